@@ -1,0 +1,155 @@
+// A phrase board, and what makes one fit to use.
+import json { Json }
+
+// Numbers are never used twice, so an old edit can't be taken to mean a newer page or button.
+pub type PageId = distinct Int
+pub type ButtonId = distinct Int
+
+pub const home = PageId(1)
+
+// The number of a row or a column, or how many of them a page has.
+pub type Line = Int where 1 <= it <= 99
+pub type Words = Text where not it.is_blank(), "can't be blank"
+
+// The SHA-256 of a recording's sound in hex, which is also the name of its file.
+pub type Recording = Text where it.size == 64 and it.bytes.all(c => c is '0'..='9' | 'a'..='f')
+
+pub data Place { page: PageId, row: Line, column: Line }
+pub data Page { name: Words, rows: Line, columns: Line }
+
+pub data Button {
+  place: Place,
+  label: Words,
+  picture: Words? = none,  // The name of a symbol that the screen draws.
+  recording: Recording? = none,
+  opens: PageId? = none,
+}
+
+pub data Board { pages: Map<PageId, Page>, buttons: Map<ButtonId, Button> = Map() }
+
+pub PageId is Json
+pub ButtonId is Json
+pub Place is Json
+pub Page is Json
+pub Button is Json
+pub Board is Json
+
+pub type Flaw =
+  | no_home
+  | off_the_page(ButtonId)
+  | overlap(ButtonId, ButtonId)
+  | dead_link(ButtonId)
+  | unreachable(PageId)
+
+pub fn Board.new(rows: Line, columns: Line) -> Board {
+  Board { pages: Map.of_pairs([(home, Page { name: "Home", rows, columns })]) }
+}
+
+pub fn Board.has_place(self, place: Place) -> Bool {
+  @pages.get(place.page) is some(page) and place.row <= page.rows and place.column <= page.columns
+}
+
+pub fn Board.occupants(self) -> Map<Place, ButtonId> {
+  var occupants = Map<Place, ButtonId>()
+  for id, button in @buttons { occupants[button.place] = id }
+  occupants
+}
+
+// Whether someone who starts on the home page can get to `page` with at most this many taps.
+pub spec fn can_reach(board: Board, page: PageId, taps: Int) -> Bool {
+  if page == home { return true }
+  taps > 0 and any _, button in board.buttons {
+    button.opens == page and can_reach(board, button.place.page, taps - 1)
+  }
+}
+
+proof fn spare_tap(board: Board, page: PageId, taps: Int) {
+  claim if can_reach(board, page, taps) { can_reach(board, page, taps + 1) }
+  decreases taps
+
+  if taps > 0 {
+    prove every _, button in board.buttons {
+      if can_reach(board, button.place.page, taps - 1) { can_reach(board, button.place.page, taps) }
+    } by {
+      spare_tap(board, button.place.page, taps - 1)
+    }
+  }
+}
+
+pub spec fn is_reachable(board: Board, page: PageId) -> Bool {
+  any taps in 0..1 << 56 { can_reach(board, page, taps) }
+}
+
+pub spec fn is_sound(board: Board) -> Bool {
+  board.pages.has(home)
+    and (every page, _ in board.pages { is_reachable(board, page) })
+    and every id, button in board.buttons {
+      board.pages.get(button.place.page) is some(page)
+        and button.place.row <= page.rows
+        and button.place.column <= page.columns
+        and (button.opens is none or button.opens is some(opened) and board.pages.has(opened))
+        and every other_id, other in board.buttons { other_id == id or other.place != button.place }
+    }
+}
+
+// Returns each page that can be reached, nearest first, with the last button on the way there. The
+// home page has none.
+pub fn Board.routes(self) -> Map<PageId, ButtonId?> {
+  claim every page, _ in result { is_reachable(self, page) }
+
+  doors = @doors_by_page()
+  var routes = Map<PageId, ButtonId?>(), visited = 0
+  routes[home] = none
+  while visited < routes.size {
+    invariant every page, _ in routes { can_reach(self, page, visited) }
+
+    prove every page, _ in routes { can_reach(self, page, visited + 1) } by {
+      spare_tap(self, page, visited)
+    }
+
+    for id in doors.get(routes.key_at(visited)) else [] {
+      invariant every page, _ in routes { can_reach(self, page, visited + 1) }
+
+      if @buttons[id].opens is some(page) and not routes.has(page) { routes[page] = id }
+    }
+
+    visited += 1
+  }
+
+  routes
+}
+
+fn Board.doors_by_page(self) -> Map<PageId, List<ButtonId>> {
+  claim every page, ids in result {
+    every id in ids {
+      @buttons.get(id) is some(button) and button.place.page == page
+    }
+  }
+
+  var doors = Map<PageId, List<ButtonId>>()
+  for id, button in @buttons {
+    if button.opens is not none { doors.get_or_insert(button.place.page, []).push(id) }
+  }
+
+  doors
+}
+
+pub fn Board.flaw(self) -> Flaw? {
+  claim if result is none { is_sound(self) }
+
+  if not @pages.has(home) { return :no_home }
+
+  var occupants = Map<Place, ButtonId>()
+  for id, button in @buttons {
+    if not @has_place(button.place) { return :off_the_page(id) }
+    if occupants.put(button.place, id) is some(other) { return :overlap(other, id) }
+    if button.opens is some(page) and not @pages.has(page) { return :dead_link(id) }
+  }
+
+  routes = @routes()
+  for page, _ in @pages {
+    if not routes.has(page) { return :unreachable(page) }
+  }
+
+  none
+}
