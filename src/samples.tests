@@ -1,5 +1,7 @@
-// Boards for the other tests to start from.
+// Boards and histories for the other tests to start from.
 import ./boards { Board, Button, ButtonId, Line, Page, PageId, Place, Words }
+import ./histories { Author, History, Start }
+import ./requests { Add, FreshIds, Move, Relabel, Remove, Request }
 
 pub const drinks = PageId(2)
 pub const yes = ButtonId(1)
@@ -24,3 +26,25 @@ pub fn small_board() -> Board {
   board.buttons[tea] = button("tea", at(2, 1, 1))
   board
 }
+
+pub fn small_history() -> History {
+  fresh = FreshIds { page: PageId(3), button: ButtonId(5) }
+  History.new(Start { board: small_board(), fresh }) catch _ { panic("the sample is sound") }
+}
+
+// Makes an edit some time after the last one. By default that's late enough to start an episode.
+pub fn perform(
+  edit history: History,
+  request: Request,
+  after: Duration = 24h,
+  by: Author = :screen,
+) {
+  board = request.applied_to(history.board, history.fresh)
+  now = (history.edits.last()?.at else Moment.epoch()) + after
+  if history.edit_to(board, by, now) is some(change) { history.replay([change]) }
+}
+
+pub fn add(label: Words, place: Place) -> Request { :add(Add { label, at: place }) }
+pub fn move(id: ButtonId, to: Place) -> Request { :move(Move { button: id, to }) }
+pub fn relabel(id: ButtonId, label: Words) -> Request { :relabel(Relabel { button: id, label }) }
+pub fn remove(id: ButtonId) -> Request { :remove(Remove { button: id }) }
