@@ -1,0 +1,64 @@
+import ./samples { no, perform, relabel, remove, small_history, tea, yes }
+
+fn three_edits() -> History {
+  var history = small_history()
+  perform(edit history, relabel(yes, "sí\n\"yes\""))
+  perform(edit history, remove(tea))
+  perform(edit history, relabel(no, "never"), by: :helper)
+  history
+}
+
+fn newline_count(bytes: [u8]) -> Int { bytes.count(byte => byte == '\n') }
+
+test "a history reads back as it was written" {
+  text = encode(three_edits())
+  journal = Journal.read(text)
+  expect journal.history.board == three_edits().board
+    and journal.history.start == three_edits().start
+  expect journal.history.edits == three_edits().edits
+    and journal.history.fresh == three_edits().fresh
+  expect journal.size == text.size and journal.ending == :clean
+}
+
+test "a journal that's cut anywhere keeps its whole lines, and can be read on from there" {
+  text = encode(three_edits())
+  for size in 0..text.size {
+    kept = text.bytes[..size]
+    if newline_count(kept) == 0 {
+      expect Journal.read(kept) fails Unreadable {}
+      continue
+    }
+
+    var journal = Journal.read(kept)
+    expect journal.history.edits.size == newline_count(kept) - 1
+    expect journal.ending == if kept.ends_with("\n") { :clean } else { :torn }
+    journal.read_on(text.bytes[journal.size..])
+    expect journal.history.board == three_edits().board and journal.ending == :clean
+  }
+}
+
+test "a changed byte is always noticed, and only in the last line is it taken for a crash" {
+  text = encode(three_edits())
+  for position in 0..text.size {
+    if text.bytes[position] == '\n' { continue }
+    var bytes = copy text.bytes
+    bytes[position] ^= 1
+    line_number = newline_count(bytes[..position]) + 1
+    if line_number == 1 {
+      expect Journal.read(bytes) fails Unreadable {}
+    } else {
+      journal = Journal.read(bytes)
+      expect journal.next_line_number() == line_number
+      expect journal.ending == if line_number == 4 { :torn } else { :damaged }
+    }
+  }
+}
+
+test "a last line from a newer version isn't taken for a crash" {
+  expect Journal.read(encode(three_edits()) + line_of(`{"news":1}`)).ending == :damaged
+}
+
+test "a journal with a line taken out is refused" {
+  lines = encode(three_edits()).lines().map(line => "{line}\n")
+  expect Journal.read(lines[0] + lines[2]) fails Unreadable {}
+}
