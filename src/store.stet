@@ -1,0 +1,115 @@
+// A board's folder, which has the file `journal` and the folder `recordings`. The lock is the
+// folder's own flock, which the kernel releases however a run ends.
+import io
+import ./boards { Board, Flaw }
+import ./histories { Author, Edit, History }
+import ./journals { Journal }
+import ./requests { BadRequest, Request }
+import ./wording { Names }
+
+// The edit isn't allowed, and nothing has changed.
+pub data Refused { reason: Text }
+
+pub type Problem = no_board | already_a_board | unreadable | damaged(line_number: Int)
+
+pub fn Problem.message(self) -> Text {
+  match self {
+    :no_board => "there's no board in that folder. Make one with init"
+    :already_a_board => "there's already a board in that folder"
+    :unreadable => "the journal can't be read. Restore it from a backup"
+    :damaged(line) =>
+      "line {line} of the journal is damaged, so that edit and all later ones are left out, and "
+        + "nothing can be changed. Restore it from a backup, or cut it off before that line"
+  }
+}
+
+fn journal_path(folder: Path) -> Path { "{folder}/journal" }
+fn recordings_path(folder: Path) -> Path { "{folder}/recordings" }
+pub fn recording_path(folder: Path, name: Str) -> Path { "{recordings_path(folder)}/{name}" }
+
+pub fn create(folder: Path, history: History) {
+  io.make_private_folders(folder)  // It holds someone's voice.
+  _lock = io.lock("{folder}/")
+  io.make_private_folders(recordings_path(folder))
+  io.save_new(
+    journal_path(folder),
+    journals.encode(history),
+  ) catch io.Error { reason: :exists, .. } {
+    fail Problem.already_a_board
+  }
+}
+
+fn lock(folder: Path, shared: Bool) -> io.Lock {
+  if not io.exists(journal_path(folder)) { fail Problem.no_board }
+  io.lock("{folder}/", shared: shared)
+}
+
+// This writes nothing, so it works on a disk that's full or has turned read-only.
+pub fn read(folder: Path) -> Journal {
+  _lock = lock(folder, shared: true)
+  parse(io.read(journal_path(folder)))
+}
+
+fn parse(bytes: [u8]) -> Journal {
+  Journal.read(bytes) catch _ { fail Problem.unreadable }
+}
+
+// One run's turn at changing the board. Other runs wait until it's dropped.
+pub unique type Turn {
+  folder: Path,
+  lock: io.Lock,
+  log: io.Appender,
+  pub readonly journal: Journal,
+}
+
+pub fn Turn.begin(folder: Path) -> Turn {
+  held = lock(folder, shared: false)
+  var log = io.open_appender(journal_path(folder))
+  journal = parse(log.file.read_all())
+  match journal.ending {
+    :clean => {}
+    :torn => {
+      Log.line(
+        "saver: dropped an edit that was never finished, at line {journal.next_line_number()}"
+      )
+      log.cut_to(journal.size)
+    }
+    :damaged => fail Problem.damaged(journal.next_line_number())
+  }
+
+  // A run that was killed may have left the journal unsynced. Nothing may be built on that, or a
+  // power cut could spoil more than the last line.
+  log.sync()
+  Turn { folder, lock: held, log, journal }
+}
+
+// Returns the edit that was saved, or none if the board was like that already.
+pub fn Turn.perform(edit self, request: Request, by: Author) -> Edit? {
+  history = @journal.history
+  board = request.applied_to(history.board, history.fresh) catch BadRequest(problem) {
+    fail Refused { reason: Names.of(history).bad_request(problem) }
+  }
+
+  // The sound is on the disk before the journal names it.
+  if request is :record(record) and record.sound is some(sound) {
+    io.save(recording_path(@folder, requests.recording_name(sound)), sound)
+  }
+
+  @commit(board, by)
+}
+
+// Makes `board` the current one, by adding one line to the journal.
+pub fn Turn.commit(edit self, board: Board, by: Author) -> Edit? {
+  change = try @journal.history.edit_to(board, by, Clock.now())
+  @journal.history.replay([change]) catch e {
+    match e {
+      Flaw(flaw) => fail Refused { reason: Names.of(@journal.history).flaw(flaw, board) }
+      histories.Misfit(_) => panic("the edit was made from this history")
+    }
+  }
+
+  @log.add(journals.encode_edit(change))
+  @log.sync()
+  @journal.size = @log.size
+  change
+}

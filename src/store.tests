@@ -1,0 +1,56 @@
+import system { FakeDisk, FakeLog }
+import ./requests { Record }
+import ./samples { drinks_door, no, relabel, remove, small_history, tea, yes }
+
+with Fs, Disk, FileInfo, FileControl = FakeDisk.new(), Log = FakeLog.new()
+
+fn save(request: Request) {
+  var turn = Turn.begin("b")
+  _ = turn.perform(request, :helper)
+}
+
+fn create_with_two_edits() {
+  create("b", small_history())
+  for id in [yes, no] { save(relabel(id, "x")) }
+}
+
+test "edits and their sounds are saved" {
+  create_with_two_edits()
+  save(:record(Record { button: tea, sound: [1, 2] }))
+  board = read("b").history.board
+  expect board.buttons[no].label == "x"
+  expect io.read(recording_path("b", board.buttons[tea].recording else "")) == [1, 2]
+}
+
+test "a board is made only once, and only by create" {
+  expect Turn.begin("b") fails Problem.no_board
+  create_with_two_edits()
+  expect create("b", small_history()) fails Problem.already_a_board
+  expect read("b").history.edits.size == 2
+}
+
+test "a refused edit saves nothing" {
+  create_with_two_edits()
+  before = io.read("b/journal")
+  expect save(remove(drinks_door)) fails Refused {
+    reason: `page 2 "Drinks" would have no way to it from the home page`,
+  }
+
+  expect io.read("b/journal") == before
+}
+
+test "a torn end is cut off before the next edit" {
+  create_with_two_edits()
+  io.save("b/journal", concat([io.read("b/journal"), "12ab"]))
+  save(remove(tea))
+  expect read("b").ending == :clean and read("b").history.edits.size == 3
+}
+
+test "a damaged journal can be read as far as the damage, and is never written" {
+  create_with_two_edits()
+  damaged = io.read_text("b/journal").replace(`"x"`, `"y"`)
+  io.save("b/journal", damaged)
+  expect read("b").history.board == small_history().board
+  expect save(remove(tea)) fails Problem.damaged(2)
+  expect io.read_text("b/journal") == damaged
+}
