@@ -54,6 +54,10 @@ fn parse(bytes: [u8]) -> Journal {
   Journal.read(bytes) catch _ { fail Problem.unreadable }
 }
 
+pub fn refuse_damage(journal: Journal) {
+  if journal.ending is :damaged { fail Problem.damaged(journal.next_line_number()) }
+}
+
 // One run's turn at changing the board. Other runs wait until it's dropped.
 pub unique type Turn {
   folder: Path,
@@ -66,15 +70,12 @@ pub fn Turn.begin(folder: Path) -> Turn {
   held = lock(folder, shared: false)
   var log = io.open_appender(journal_path(folder))
   journal = parse(log.file.read_all())
-  match journal.ending {
-    :clean => {}
-    :torn => {
-      Log.line(
-        "saver: dropped an edit that was never finished, at line {journal.next_line_number()}"
-      )
-      log.cut_to(journal.size)
-    }
-    :damaged => fail Problem.damaged(journal.next_line_number())
+  refuse_damage(journal)
+  if journal.ending is :torn {
+    Log.line(
+      "saver: dropped an unfinished edit at line {journal.next_line_number()} of the journal"
+    )
+    log.cut_to(journal.size)
   }
 
   // A run that was killed may have left the journal unsynced. Nothing may be built on that, or a
@@ -82,6 +83,8 @@ pub fn Turn.begin(folder: Path) -> Turn {
   log.sync()
   Turn { folder, lock: held, log, journal }
 }
+
+pub fn Turn.end(take self) -> Journal { take @journal }
 
 // Returns the edit that was saved, or none if the board was like that already.
 pub fn Turn.perform(edit self, request: Request, by: Author) -> Edit? {

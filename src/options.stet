@@ -1,0 +1,62 @@
+// The command line.
+import cli
+import ./boards { Line, PageId, Place, Words }
+import ./wording
+
+// Saves a phrase board, with a history from which one old mistake can be undone.
+// Pages and buttons go by the numbers that `show` prints, and a cell is PAGE:ROW,COLUMN.
+pub data Options {
+  folder: cli.File,  // the board's folder
+  command: Command,
+}
+
+pub type Command =
+  | init(Grid)                                   // make a board with an empty home page
+  | show                                         // draw every page
+  | add(label: Words, cell: Cell, Look)          // add a button
+  | move(button: Int, cell: Cell)                // move a button to a free cell
+  | swap(button: Int, other: Int)                // exchange two buttons' cells
+  | relabel(button: Int, label: Words)           // change a button's label
+  | picture(button: Int, name: Words?)           // set a button's picture, or clear it
+  | record(button: Int, file: cli.FileOrDash)    // give a button a copy of a sound file
+  | silence(button: Int)                         // take away a button's recording
+  | link(button: Int, page: Int?)                // have a button open a page, or nothing
+  | remove(button: Int)                          // remove a button
+  | add_page(name: Words, cell: Cell, PageGrid)  // add a page, and a button that opens it
+  | rename_page(page: Int, name: Words)          // change a page's name
+  | remove_page(page: Int)                       // remove a page and its buttons
+
+pub data Grid { rows: Line = 4, columns: Line = 6 }
+
+pub data PageGrid {
+  rows: Line?,     // by default, as many as the home page has
+  columns: Line?,  // likewise
+}
+
+pub data Look {
+  picture: Words?,  // the name of a symbol for the screen to draw
+}
+
+pub Options is cli.Cli { folder as "FOLDER", command as "COMMAND" }
+
+pub data Cell { place: Place }
+
+pub Cell is Shown {
+  fn text(self) -> Text { wording.address(@place) }
+}
+
+pub Cell is FromText {
+  misfit = "must be PAGE:ROW,COLUMN, such as 1:2,3"
+
+  fn read(text: Str) -> Cell? {
+    (page, rest) = text.cut(':')
+    (row, column) = (try rest).cut(',')
+    place = Place {
+      page: PageId(try page.to_int()),
+      row: try Line.of(try row.to_int()),
+      column: try Line.of(try (try column).to_int()),
+    }
+
+    Cell { place }
+  }
+}
