@@ -92,9 +92,11 @@ pub spec fn is_sound(board: Board) -> Bool {
     }
 }
 
-// Returns each page that can be reached, nearest first, with the last button on the way there. The
-// home page has none.
-pub fn Board.routes(self) -> Map<PageId, ButtonId?> {
+// Each page that can be reached, nearest first, with the last button on the way there, which is its
+// door. The home page has none.
+pub type Routes = Map<PageId, ButtonId?>
+
+pub fn Board.routes(self) -> Routes {
   claim every page, _ in result { is_reachable(self, page) }
 
   doors = @doors_by_page()

@@ -1,7 +1,9 @@
 // Boards and histories for the other tests to start from.
 import ./boards { Board, Button, ButtonId, Line, Page, PageId, Place, Words }
 import ./histories { Author, History, Start }
-import ./requests { Add, FreshIds, Move, Relabel, Remove, Request }
+import ./requests {
+  Add, AddPage, FreshIds, Link, Move, Record, Relabel, Remove, RemovePage, Request,
+}
 
 pub const drinks = PageId(2)
 pub const yes = ButtonId(1)
@@ -48,3 +50,24 @@ pub fn add(label: Words, place: Place) -> Request { :add(Add { label, at: place 
 pub fn move(id: ButtonId, to: Place) -> Request { :move(Move { button: id, to }) }
 pub fn relabel(id: ButtonId, label: Words) -> Request { :relabel(Relabel { button: id, label }) }
 pub fn remove(id: ButtonId) -> Request { :remove(Remove { button: id }) }
+pub fn link(id: ButtonId, opens: PageId?) -> Request { :link(Link { button: id, opens }) }
+
+pub fn record(id: ButtonId, sound: Str) -> Request {
+  :record(Record { button: id, sound: copy sound.bytes })
+}
+
+pub fn add_page(name: Words, door: Place) -> Request { :add_page(AddPage { name, door }) }
+pub fn remove_page(page: PageId) -> Request { :remove_page(RemovePage { page }) }
+
+// The small board after a mistake, which is episode 1, and then an episode for each later edit.
+pub fn story(mistake: [Request], later: [Request]) -> History {
+  var history = small_history()
+  {
+    for request in mistake { perform(edit history, request, after: 1s) }
+    for request in later { perform(edit history, request) }
+  } catch _ {
+    panic("every edit in a story is allowed")
+  }
+
+  history
+}
