@@ -1,10 +1,11 @@
 import ./boards { home }
-import ./histories { Target }
+import ./histories { History, Span, Target }
 import ./requests { RenamePage, Request, Swap }
 import ./samples {
   add, add_page, at, button, drinks, drinks_door, link, move, no, record, relabel, remove,
   remove_page, small_board, story, tea, yes,
 }
+import ./stories { random_history }
 
 const fifth = ButtonId(5)
 const sixth = ButtonId(6)
@@ -99,4 +100,67 @@ test "a door doesn't go back behind itself" {
   later = [move(fifth, at(1, 2, 1)), move(drinks_door, at(3, 1, 1))]
   history = story([add_page("Pain", at(2, 2, 2))], later)
   expect repair(history.board, history.edits[1].delta, home, sixth) == history.board
+}
+
+// The model: what the board would be if the episode had never happened. It's none if a later edit
+// touched the same things, or if the result isn't fit to use.
+fn board_without(history: History, span: Span) -> Board? {
+  var board = copy history.start.board
+  for position, change in history.edits {
+    if span.first <= position < span.end { continue }
+    if not change.delta.fits(board) { return none }
+    change.delta.apply_to(edit board)
+  }
+
+  if board.flaw() is none { board } else { none }
+}
+
+// Undoes each episode of a random history in turn.
+fn check_every_undo(history: History) {
+  for span in history.episodes() {
+    expected = board_without(history, span)
+    board = repair(history.board, history.net_change(span), home, history.fresh.button) catch _ {
+      expect expected is none
+      continue
+    }
+
+    expect board.flaw() is none
+    if expected is some(model) { expect board == model }
+
+    edits = history.edits[span.first..span.end]
+    for id, was in history.board.buttons {
+      changes = edits.filter_map(made => made.delta.buttons.get(id))
+      if changes.is_empty() { expect board.buttons.get(id) == was }
+      if changes.all(change => change.before?.place == change.after?.place) {
+        expect board.buttons.get(id)?.place == was.place
+      }
+    }
+  }
+}
+
+test "any undo leaves a sound board, and where it can, the one that would have been" (seed: u32) {
+  check_every_undo(random_history(seed))
+}
+
+test "the same holds of 5,000 fixed histories, which reach the rarer repairs" {
+  set_time_limit(120s)
+  for seed in 0..5000 { check_every_undo(random_history(u32(seed))) }
+}
+
+test "with a roomy overflow page, an undo always brings back all that was removed" (seed: u32) {
+  history = random_history(seed)
+  spare = history.fresh.page
+  var board = copy history.board
+  board.pages[spare] = Page { name: "Spare", rows: 20, columns: 20 }
+
+  // The way to it is from a new row of the home page.
+  board.pages[home].rows = 3
+  board.buttons[ButtonId(0)] = button("Spare", at(1, 3, 1), spare)
+  for span in history.episodes() {
+    mistake = history.net_change(span)
+    repaired = repair(board, mistake, spare, history.fresh.button)
+    expect repaired.flaw() is none
+    expect mistake.buttons.all((id, change) => change.after is not none or repaired.buttons.has(id))
+    expect mistake.pages.all((id, change) => change.after is not none or repaired.pages.has(id))
+  }
 }
