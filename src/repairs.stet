@@ -18,10 +18,69 @@ type Pins {
 
 data NewDoor { page: PageId, place: Place }
 
+// Whether the mistake added, removed or moved this button.
+spec fn was_displaced(mistake: Delta, id: ButtonId) -> Bool {
+  mistake.buttons.get(id) is some(change) and change.before?.place != change.after?.place
+}
+
+// Whether turning `current` into `repaired` takes away nothing but what the mistake did.
+spec fn spares_button(current: Button, change: Change<Button>?, repaired: Button?) -> Bool {
+  if repaired == current { return true }
+  some(Change { before: earlier, after: some(after) }) = change else return false
+  before = earlier else return repaired is none and current == after
+  now = repaired else return false
+  (now.place == current.place or current.place == after.place and after.place != before.place)
+    and (now.label == current.label or current.label == after.label and now.label == before.label)
+    and (now.picture == current.picture
+      or current.picture == after.picture and now.picture == before.picture)
+    and (now.recording == current.recording
+      or current.recording == after.recording and now.recording == before.recording)
+    and (now.opens == current.opens or current.opens == after.opens and now.opens == before.opens)
+}
+
+spec fn spares_buttons(board: Board, mistake: Delta, repaired: Map<ButtonId, Button>) -> Bool {
+  every id, current in board.buttons {
+    spares_button(current, mistake.buttons.get(id), repaired.get(id))
+  }
+}
+
+spec fn spares_pages(board: Board, mistake: Delta, repaired: Map<PageId, Page>) -> Bool {
+  every id, current in board.pages {
+    repaired.get(id) == current
+      or mistake.pages.get(id) is some(change)
+        and change.after == current
+        and repaired.get(id) == change.before
+  }
+}
+
+// Whether each recording is one that its button has now, or had just before the mistake.
+spec fn has_known_recordings(
+  board: Board,
+  mistake: Delta,
+  repaired: Map<ButtonId, Button>,
+) -> Bool {
+  every id, button in repaired {
+    button.recording is none
+      or button.recording == board.buttons.get(id)?.recording
+      or button.recording == mistake.buttons.get(id)?.before?.recording
+  }
+}
+
 // `overflow` is the page for buttons that have no room on their own. Any new button that a restored
 // page needs as its door is numbered from `fresh`.
 pub fn repair(board: Board, mistake: Delta, overflow: PageId, fresh: ButtonId) -> Board {
   require board.pages.has(overflow)
+
+  // The user finds buttons by habit.
+  claim if succeeds {
+    every id, button in board.buttons {
+      was_displaced(mistake, id) or result.buttons.get(id)?.place == button.place
+    }
+  }
+
+  claim if succeeds { spares_buttons(board, mistake, result.buttons) }
+  claim if succeeds { spares_pages(board, mistake, result.pages) }
+  claim if succeeds { has_known_recordings(board, mistake, result.buttons) }
 
   routes = board.routes()
   var pins = Pins {}
@@ -29,7 +88,7 @@ pub fn repair(board: Board, mistake: Delta, overflow: PageId, fresh: ButtonId) -
     var draft = copy board
     restore_pages(edit draft.pages, mistake)
     revert_buttons(edit draft, mistake, pins)
-    add_new_doors(edit draft, pins)
+    add_new_doors(edit draft, board, pins)
 
     unseated = seat_travelers(edit draft, board, overflow)
     for id in unseated {
@@ -52,12 +111,23 @@ pub fn repair(board: Board, mistake: Delta, overflow: PageId, fresh: ButtonId) -
 }
 
 fn restore_pages(edit pages: Map<PageId, Page>, mistake: Delta) {
+  claim every id, current in old pages {
+    pages.get(id) == current
+      or mistake.pages.get(id) is some(change)
+        and change.after == current
+        and change.before is not none
+        and pages.get(id) == change.before
+  }
+
   for id, change in mistake.pages {
     if change.before is some(before) and pages.get(id) == change.after { pages[id] = before }
   }
 }
 
 fn revert_buttons(edit draft: Board, mistake: Delta, pins: Pins) {
+  claim spares_buttons(old draft, mistake, draft.buttons)
+  claim has_known_recordings(old draft, mistake, draft.buttons)
+
   for id, change in mistake.buttons {
     match reverted(id, draft.buttons.get(id), change, draft.pages, pins) {
       some(button) => draft.buttons[id] = button
@@ -74,6 +144,11 @@ fn reverted(
   pages: Map<PageId, Page>,
   pins: Pins,
 ) -> Button? {
+  claim if current is some(button) { spares_button(button, change, result) }
+  claim result?.recording is none
+    or result?.recording == current?.recording
+    or result?.recording == change.before?.recording
+
   is_door = pins.doors.has(id)
   before = change.before
     else return if current == change.after and not is_door { none } else { current }
@@ -92,9 +167,14 @@ fn reverted(
   button
 }
 
-fn add_new_doors(edit draft: Board, pins: Pins) {
+fn add_new_doors(edit draft: Board, board: Board, pins: Pins) {
+  claim every id, _ in board.buttons { draft.buttons.get(id) == (old draft).buttons.get(id) }
+  claim every id, button in draft.buttons {
+    button.recording is none or (old draft).buttons.get(id) == button
+  }
+
   for id, door in pins.new_doors {
-    if draft.buttons.has(id) { panic("a fresh number isn't in use") }
+    if board.buttons.has(id) { panic("a fresh number isn't in use") }
     draft.buttons[id] = Button {
       place: door.place,
       label: draft.pages[door.page].name,
@@ -105,6 +185,13 @@ fn add_new_doors(edit draft: Board, pins: Pins) {
 
 // Finds a cell for each button that isn't where it is on `board`. Returns those that got none.
 fn seat_travelers(edit draft: Board, board: Board, overflow: PageId) -> List<ButtonId> {
+  claim every id: ButtonId { draft.buttons.has(id) == (old draft).buttons.has(id) }
+  claim every id, was in (old draft).buttons {
+    draft.buttons.get(id) is some(now)
+      and now == Button { ..was, place: now.place }
+      and (now.place == was.place or board.buttons.get(id)?.place != was.place)
+  }
+
   travelers = draft.buttons.filter_map((id, button) => {
     current = board.buttons.get(id)?.place
     if current == button.place { none } else { Traveler { id, wanted: button.place, current } }
@@ -124,6 +211,14 @@ fn seat_travelers(edit draft: Board, board: Board, overflow: PageId) -> List<But
 
 // A page that the mistake added goes only if nobody has renamed it, filled it or linked to it.
 fn drop_unused_pages(edit draft: Board, mistake: Delta) {
+  claim every id, page in (old draft).pages {
+    draft.pages.get(id) == page
+      or mistake.pages.get(id) is some(change)
+        and change.after == page
+        and change.before is none
+        and not draft.pages.has(id)
+  }
+
   var used = Set<PageId>()
   for _, button in draft.buttons {
     used.add(button.place.page)
