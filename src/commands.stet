@@ -1,8 +1,11 @@
 // The helper's commands. Each prints only after it has let go of the lock, so that a pager can't
 // hold up the screen.
 import io
+import system
+import zone
 import ./boards { Board, Line }
 import ./histories { Edit, History, Start }
+import ./listings
 import ./requests { Request }
 import ./store { Problem, Turn }
 import ./wording { Names }
@@ -19,6 +22,12 @@ pub fn init(folder: Path, rows: Line, columns: Line) {
 pub fn show(folder: Path) {
   journal = store.read(folder)
   io.write_stdout(wording.draw(journal.history.board))
+  store.refuse_damage(journal)
+}
+
+pub fn list_history(folder: Path, about: Str?) {
+  journal = store.read(folder)
+  io.write_stdout(listings.episodes(journal.history, about, zone.local(system.time_zone())))
   store.refuse_damage(journal)
 }
 

@@ -10,6 +10,10 @@ pub const quiet_time = 2m
 // What a helper chose to undo: a whole episode, or one of its edits, counting from 1.
 pub data Target { episode: Int, step: Int? = none }
 
+pub fn Target.number(self) -> Text {
+  if @step is some(step) { "{@episode}.{step}" } else { "{@episode}" }
+}
+
 pub type Author = screen | helper | undo(Target)
 pub data Edit { episode: Int, at: Moment, by: Author, delta: Delta }
 

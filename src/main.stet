@@ -5,6 +5,7 @@
 import cli
 import io
 import system
+import zone
 import ./boards { ButtonId, PageId }
 import ./commands
 import ./options { Command, Options }
@@ -18,6 +19,7 @@ fn run(folder: Path, command: Command) {
   request: Request = match command {
     :init(grid) => return commands.init(folder, grid.rows, grid.columns)
     :show => return commands.show(folder)
+    :history(search) => return commands.list_history(folder, search.about)
     :add(label, cell, look) => :add(Add { label, at: cell.place, picture: look.picture })
     :move(button, cell) => :move(Move { button: ButtonId(button), to: cell.place })
     :swap(button, other) => :swap(Swap { button: ButtonId(button), other: ButtonId(other) })
@@ -52,6 +54,7 @@ fn main() -> u8 {
       Refused(refused) => report(1, refused.reason)
       Problem(problem) =>
         report(if problem is :no_board | :already_a_board { 1 } else { 3 }, problem.message())
+      zone.UnknownZone(e) => report(2, "{e}")
       io.Error(e) => report(3, "{e}")
     }
   }

@@ -1,6 +1,6 @@
 // These tests run the real main on a simulated machine.
 import server/scenarios {
-  CommandResult, check_all_or_nothing, check_concurrent, read_file, run_command, write_file,
+  CommandResult, check_all_or_nothing, check_concurrent, read_file, run_command, wait, write_file,
 }
 
 fn saver(arguments: Str) -> CommandResult { run_command("b {arguments}") }
@@ -103,6 +103,16 @@ test "a damaged journal still shows the board as it was before the damage" with 
     expect shown.exit_code == 3 and shown.stderr.contains("line 5 of the journal is damaged")
     expect shown.stdout.contains("[3 Drinks →2]")
     expect saver("remove 1").exit_code == 3
+  })
+}
+
+test "the history lists episodes, and can be searched" with scenarios {
+  with_board(() => {
+    wait(3m)
+    _ = output_of("remove 4")
+    expect output_of("history").lines().filter(line => line.starts_with("Episode")).size == 2
+    found = output_of("history --about YES").lines()
+    expect found.size == 2 and found[1] == `  1.1  add button 1 "yes" at 1:1,1 (Home)`
   })
 }
 

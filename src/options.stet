@@ -25,6 +25,7 @@ pub type Command =
   | add_page(name: Words, cell: Cell, PageGrid)  // add a page, and a button that opens it
   | rename_page(page: Int, name: Words)          // change a page's name
   | remove_page(page: Int)                       // remove a page and its buttons
+  | history(Search)                              // list the episodes that can be undone
 
 pub data Grid { rows: Line = 4, columns: Line = 6 }
 
@@ -35,6 +36,10 @@ pub data PageGrid {
 
 pub data Look {
   picture: Words?,  // the name of a symbol for the screen to draw
+}
+
+pub data Search {
+  about: Words?,  // list only the edits that mention this
 }
 
 pub Options is cli.Cli { folder as "FOLDER", command as "COMMAND" }
