@@ -1,0 +1,187 @@
+// What a helper should know before an undo: which later edits are involved, and where the repair
+// falls short. Nothing here affects the repair itself.
+import ./boards { Board, Button, ButtonId, PageId, Place }
+import ./deltas { Change, Delta }
+import ./histories { History, Span, Target }
+
+pub table Relation | wording: Str {
+  occupies         | "now occupy its space"
+  depends          | "depend on it"
+}
+
+// A later edit, with its position in the history.
+pub data Involved { target: Target, position: Size, relation: Relation }
+
+// A part of the mistake that the repair doesn't simply reverse.
+pub type Shortfall =
+  | button_changed(ButtonId)
+  | cell_taken(ButtonId, Place, by: ButtonId)
+  | page_gone(ButtonId, PageId)
+  | needed_door(ButtonId, to: PageId)
+  | page_changed(PageId)
+  | page_in_use(PageId)
+
+// What the mistake left behind for later edits to run into.
+type Footprint {
+  vacated: Map<Place, ButtonId> = Map(),  // Each cell that it emptied, and who was there.
+  added_pages: Set<PageId> = Set(),
+  needed_pages: Set<PageId> = Set(),  // Its buttons were on these, or opened them.
+}
+
+// `dependent` is the pages that can now be reached only through a door that the mistake made.
+pub fn involved_edits(history: History, span: Span, dependent: Set<PageId>) -> List<Involved> {
+  mistake = history.net_change(span)
+  footprint = Footprint.of(mistake)
+  var involved = List<Involved>()
+  for episode in history.episodes() {
+    for position in max(episode.first, span.end)..max(episode.end, span.end) {
+      later = history.edits[position]
+      target = Target { episode: later.episode, step: position - episode.first + 1 }
+      if footprint.is_occupied_by(later.delta, history.board) {
+        involved.push(Involved { target, position, relation: :occupies })
+      } else if overlaps(later.delta, mistake)
+          or footprint.is_built_on_by(later.delta)
+          or closes_a_door(later.delta, dependent) {
+        involved.push(Involved { target, position, relation: :depends })
+      }
+    }
+  }
+
+  involved
+}
+
+fn Footprint.of(mistake: Delta) -> Footprint {
+  var footprint = Footprint {}
+  for id, change in mistake.pages {
+    if change.before is none { footprint.added_pages.add(id) }
+  }
+
+  for id, change in mistake.buttons {
+    if change.before is some(before) {
+      if change.after?.place != before.place { footprint.vacated[before.place] = id }
+      footprint.needed_pages.add(before.place.page)
+      if before.opens is some(page) { footprint.needed_pages.add(page) }
+    }
+  }
+
+  footprint
+}
+
+// Whether `later` put another button in a vacated cell, and that button is there today.
+fn Footprint.is_occupied_by(self, later: Delta, today: Board) -> Bool {
+  later.buttons.any((id, change) => {
+    place = change.after?.place else return false
+    owner = @vacated.get(place) else return false
+    owner != id and change.before?.place != place and today.buttons.get(id)?.place == place
+  })
+}
+
+fn overlaps(later: Delta, mistake: Delta) -> Bool {
+  later.pages.any((id, _) => mistake.pages.has(id))
+    or later.buttons.any((id, _) => mistake.buttons.has(id))
+}
+
+fn Footprint.is_built_on_by(self, later: Delta) -> Bool {
+  later.pages.any((id, change) => change.after is none and @needed_pages.has(id))
+    or later.buttons.any((_, change) => {
+      after = change.after else return false
+      @added_pages.has(after.place.page) or after.opens is some(page) and @added_pages.has(page)
+    })
+}
+
+fn closes_a_door(later: Delta, to: Set<PageId>) -> Bool {
+  later.buttons.any((_, change) => {
+    door = change.before else return false
+    is_closed = change.after?.opens != door.opens or change.after?.place.page != door.place.page
+    is_closed and door.opens is some(page) and to.has(page)
+  })
+}
+
+pub fn pages_behind_needed_doors(repaired: Board, found: [Shortfall]) -> Set<PageId> {
+  var closed = copy repaired
+  for shortfall in found {
+    if shortfall is :needed_door(id, _) { closed.buttons[id].opens = none }
+  }
+
+  reached = closed.routes()
+  Set.of(repaired.pages.keys().filter(page => not reached.has(page)))
+}
+
+pub fn shortfalls(today: Board, mistake: Delta, repaired: Board) -> List<Shortfall> {
+  var found = List<Shortfall>()
+  for id, change in mistake.pages {
+    if repaired.pages.get(id) == change.before { continue }
+    found.push(
+      if today.pages.get(id) == change.after { :page_in_use(id) } else { :page_changed(id) }
+    )
+  }
+
+  occupants = repaired.occupants()
+  for id, change in mistake.buttons {
+    current = today.buttons.get(id)
+    if repaired.buttons.get(id) == change.before { continue }
+    if was_overridden(change, current) { found.push(:button_changed(id)) }
+    button = repaired.buttons.get(id) else continue
+    before = change.before else {
+      if current == change.after { found.push(needed_door(id, button)) }
+      continue
+    }
+
+    // The repair tries to reverse only what still stands as the mistake left it.
+    if current?.place == change.after?.place and button.place != before.place {
+      found.push(
+        if not repaired.pages.has(before.place.page) {
+          :page_gone(id, before.place.page)
+        } else if occupants.get(before.place) is some(occupant)
+            and not would_cut_off(repaired, id, before.place) {
+          :cell_taken(id, before.place, by: occupant)
+        } else {
+          needed_door(id, button)
+        }
+      )
+    }
+
+    is_link_standing =
+      (current is none) == (change.after is none) and current?.opens == change.after?.opens
+    if is_link_standing and button.opens != before.opens {
+      found.push(
+        if before.opens is some(page) and not repaired.pages.has(page) {
+          :page_gone(id, page)
+        } else {
+          needed_door(id, button)
+        }
+      )
+    }
+  }
+
+  found.dedup()
+  found
+}
+
+// Whether moving this button would leave a page with no way to it.
+fn would_cut_off(board: Board, id: ButtonId, to: Place) -> Bool {
+  button = board.buttons[id]
+  if button.opens is none or button.place.page == to.page { return false }
+  var moved = copy board
+  moved.buttons[id].place = to
+  moved.routes().size < moved.pages.size
+}
+
+fn needed_door(id: ButtonId, button: Button) -> Shortfall {
+  :needed_door(id, to: button.opens else panic("only a door is kept for no other reason"))
+}
+
+// Whether a later edit has given a third value to something that the mistake changed.
+fn was_overridden(change: Change<Button>, current: Button?) -> Bool {
+  (some(before), some(after), some(now)) =
+    (change.before, change.after, current) else return current != change.after
+  is_third(before.place, after.place, now.place)
+    or is_third(before.label, after.label, now.label)
+    or is_third(before.picture, after.picture, now.picture)
+    or is_third(before.recording, after.recording, now.recording)
+    or is_third(before.opens, after.opens, now.opens)
+}
+
+fn is_third<T: Equal>(before: T, after: T, now: T) -> Bool {
+  before != after and now != after and now != before
+}
