@@ -36,20 +36,14 @@ pub fn Delta.extend(edit self, next: Delta) {
   combine(edit @buttons, next.buttons)
 }
 
-fn differences<K: Key + Plain, V: Equal + Copy + Owned>(
+// In order of their numbers, so that the same change is always written the same way.
+fn differences<K: Key + Ordered + Plain, V: Equal + Copy + Owned>(
   was: Map<K, V>,
   now: Map<K, V>,
 ) -> Map<K, Change<V>> {
-  var changes = Map<K, Change<V>>()
-  for id, before in was {
-    if now.get(id) != before { changes[id] = Change { before, after: now.get(id) } }
-  }
-
-  for id, after in now {
-    if not was.has(id) { changes[id] = Change { after } }
-  }
-
-  changes
+  var ids = was.filter_map((id, before) => if now.get(id) == before { none } else { id })
+  ids.append(now.filter_map((id, _) => if was.has(id) { none } else { id }))
+  Map.of(ids.sorted(), id => (id, Change { before: was.get(id), after: now.get(id) }))
 }
 
 fn apply<K: Key + Plain, V: Copy + Owned>(changes: Map<K, Change<V>>, edit things: Map<K, V>) {

@@ -13,7 +13,8 @@ import ./requests {
   Add, AddPage, Link, Move, Record, Relabel, Remove, RemovePage, RenamePage, Request, SetPicture,
   Swap,
 }
-import ./store { Problem, Refused }
+import ./store { Problem }
+import ./wording { Refused }
 
 fn run(folder: Path, command: Command) {
   request: Request = match command {

@@ -22,7 +22,7 @@ pub fn seat(board: Board, travelers: [Traveler], overflow: PageId) -> Map<Button
   }
 
   // A button that's off the board needs the room more than one that can stay where it is.
-  for traveler in travelers.sorted_by(each => each.current is not none) {
+  for traveler in travelers.sorted_by(each => (each.current is not none, each.id)) {
     if seats.has(traveler.id) { continue }
     var found = nearest_free(board, traveler.wanted.page, traveler, taken)
     if found is none and traveler.current is none {

@@ -5,10 +5,7 @@ import ./boards { Board, Flaw }
 import ./histories { Author, Edit, History }
 import ./journals { Journal }
 import ./requests { BadRequest, Request }
-import ./wording { Names }
-
-// The edit isn't allowed, and nothing has changed.
-pub data Refused { reason: Text }
+import ./wording { Names, Refused }
 
 pub type Problem = no_board | already_a_board | unreadable | damaged(line_number: Int)
 

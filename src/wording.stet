@@ -6,6 +6,9 @@ import ./deltas { Change, Delta }
 import ./histories { History }
 import ./requests { BadRequest }
 
+// What was asked for isn't allowed, and nothing has changed.
+pub data Refused { reason: Text }
+
 // The latest name of every page and button in a history, even those that have been removed.
 pub type Names { pages: Map<PageId, Text> = Map(), buttons: Map<ButtonId, Text> = Map() }
 
@@ -41,7 +44,7 @@ fn named(thing: Str, name: Str?) -> Text {
   if name is some(known) { "{thing} {quoted(known)}" } else { thing }
 }
 
-fn quoted(text: Str) -> Text { "\"{printf.replace_control_chars(text)}\"" }
+pub fn quoted(text: Str) -> Text { "\"{printf.replace_control_chars(text)}\"" }
 
 // One line for each thing that the delta does.
 pub fn Names.describe(self, delta: Delta) -> List<Text> {

@@ -1,0 +1,90 @@
+// What a helper is shown before an undo, and the code by which they confirm it.
+import codec
+import json
+import sha256
+import zone { Zone }
+import ./boards { Board, PageId }
+import ./deltas { Delta }
+import ./findings { Relation, Shortfall }
+import ./histories { History, Span, Target }
+import ./listings
+import ./repairs { NoRoom }
+import ./wording { Names, Refused }
+
+pub type Preview { target: Target, span: Span, pub readonly repaired: Board, repair: Delta }
+
+pub fn Preview.of(history: History, target: Target, overflow: PageId) -> Preview {
+  span = history.find(target) else fail Refused { reason: "{target.number()} isn't in the history" }
+  if not history.board.pages.has(overflow) {
+    fail Refused { reason: Names.of(history).bad_request(:no_page(overflow)) }
+  }
+
+  mistake = history.net_change(span)
+  repaired = repairs.repair(
+    history.board, mistake, overflow, history.fresh.button,
+  ) catch NoRoom(e) {
+    fail Refused { reason: no_room(history, span, e) }
+  }
+
+  Preview { target, span, repair: Delta.between(history.board, repaired), repaired }
+}
+
+pub fn Preview.is_empty(self) -> Bool { @repair.is_empty() }
+
+// This depends only on what the repair does, so an edit elsewhere on the board doesn't void it.
+pub fn Preview.code(self) -> Text {
+  codec.hex(sha256.sha256("{@target.number()} {json.encode(@repair)}")[..4])
+}
+
+pub fn Preview.text(self, history: History, local: Zone) -> Text {
+  names = Names.of(history)
+  mistake = history.net_change(@span)
+  shortfalls = findings.shortfalls(history.board, mistake, @repaired)
+  dependent = findings.pages_behind_needed_doors(@repaired, shortfalls)
+  involved = findings.involved_edits(history, @span, dependent)
+
+  origin = listings.origin(history.edits[@span.first], local)
+  kind = if @target.step is none { "Episode" } else { "Edit" }
+  var text = section("{kind} {@target.number()}, {origin}", names.describe(mistake))
+  for relation in Relation.all {
+    edits = involved.filter(later => later.relation == relation)
+    if edits.is_empty() { continue }
+    text.add("Later edits that {relation.wording}, and are kept:\n")
+    for later in edits {
+      text.add(listings.numbered(later.target, names.describe(history.edits[later.position].delta)))
+    }
+
+    text.add("\n")
+  }
+
+  text.add(section("What can't be as it was", shortfalls.map(each => explain(each, names))))
+  text.add(section("The repair will", names.describe(@repair)))
+  if @is_empty() { return text + "There's nothing to undo.\n" }
+  text + "Nothing else will change. To go ahead, repeat the command with --confirm {@code()}\n"
+}
+
+fn section(title: Str, lines: [Text]) -> Text {
+  if lines.is_empty() { return "" }
+  "{title}:\n{lines.map(line => "  {line}\n").join("")}\n"
+}
+
+fn explain(shortfall: Shortfall, names: Names) -> Text {
+  match shortfall {
+    :button_changed(id) => "{names.button(id)} has been changed again since, and that stands"
+    :cell_taken(id, place, by) =>
+      "{names.button(id)} can't have {names.place(place)}, which {names.button(by)} keeps"
+    :page_gone(id, page) => "{names.button(id)} had {names.page(page)}, which has been removed"
+    :needed_door(id, to) => "{names.button(id)} is still needed as the way to {names.page(to)}"
+    :page_changed(id) => "{names.page(id)} has been changed again since, and that stands"
+    :page_in_use(id) => "{names.page(id)} stays, because later work uses it"
+  }
+}
+
+fn no_room(history: History, span: Span, problem: NoRoom) -> Text {
+  occupying =
+    findings.involved_edits(history, span, Set()).filter(later => later.relation is :occupies)
+  numbers = occupying.map(later => later.target.number())
+  cause = if numbers.is_empty() { "" } else { " (see edit {numbers.join(", ")})" }
+  "there's no free cell for {wording.quoted(problem.button.label)}{cause}. Free one, or name a "
+    + "page that has room with --overflow"
+}

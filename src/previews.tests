@@ -1,0 +1,67 @@
+import ./boards { ButtonId, home }
+import ./samples { add, at, drinks, move, no, perform, relabel, remove, story, tea, yes }
+
+const first = Target { episode: 1 }
+
+fn code_of(history: History) -> Text { Preview.of(history, first, home).code() }
+
+test "a preview shows the mistake, the later edits, what falls short and the repair" {
+  mistake = [remove(tea), move(no, at(1, 2, 2))]
+  history = story(mistake, [add("milk", at(2, 1, 1)), relabel(no, "never"), relabel(yes, "ja")])
+  expect Preview.of(history, first, home).text(history, Zone.new_utc()) == """
+    Episode 1, Thu 1970-01-01 00:00, on the screen:
+      remove button 4 "tea" from 2:1,1 (Drinks)
+      move button 2 "no" from 1:1,2 (Home) to 1:2,2 (Home)
+
+    Later edits that now occupy its space, and are kept:
+      2.1  add button 5 "milk" at 2:1,1 (Drinks)
+
+    Later edits that depend on it, and are kept:
+      3.1  relabel button 2 "no" as "never"
+
+    What can't be as it was:
+      button 4 "tea" can't have 2:1,1 (Drinks), which button 5 "milk" keeps
+
+    The repair will:
+      move button 2 "never" from 1:2,2 (Home) to 1:1,2 (Home)
+      add button 4 "tea" at 2:1,2 (Drinks)
+
+    Nothing else will change. To go ahead, repeat the command with --confirm {code_of(history)}
+
+    """
+}
+
+test "one edit can be undone without the rest of its episode" {
+  history = story([relabel(yes, "ja"), remove(tea), relabel(no, "nein")], [])
+  repaired = Preview.of(history, Target { episode: 1, step: 2 }, home).repaired
+  expect repaired == story([relabel(yes, "ja"), relabel(no, "nein")], []).board
+}
+
+test "an episode that put itself right has nothing to undo" {
+  history = story([move(tea, at(2, 2, 2)), move(tea, at(2, 1, 1))], [])
+  expect Preview.of(history, first, home).text(history, Zone.new_utc())
+    == "There's nothing to undo.\n"
+}
+
+test "the code changes only when the repair does" {
+  var history = story([remove(tea), relabel(no, "x"), relabel(ButtonId(3), "y")], [])
+  code = code_of(history)
+  perform(edit history, remove(yes))
+  expect code_of(history) == code
+  perform(edit history, add("milk", at(2, 1, 1)))
+  expect code_of(history) != code
+}
+
+test "an undo that can't be made says why" {
+  later = [at(1, 1, 1), at(1, 2, 1), at(1, 2, 2), at(1, 2, 3)].map(place => add("new", place))
+  history = story([remove(yes)], later)
+  expect Preview.of(history, first, home) fails Refused {
+    reason: `there's no free cell for "yes" (see edit 2.1). Free one, or name a page that has room with --overflow`,
+  }
+
+  expect not Preview.of(history, first, drinks).is_empty()
+  expect Preview.of(history, first, PageId(9)) fails Refused { reason: "page 9 isn't on the board" }
+  expect Preview.of(history, Target { episode: 9 }, home) fails Refused {
+    reason: "9 isn't in the history",
+  }
+}
