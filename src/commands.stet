@@ -3,12 +3,13 @@
 import io
 import system
 import zone
-import ./boards { Board, Line }
-import ./histories { Edit, History, Start }
+import ./boards { Board, Line, PageId }
+import ./histories { Edit, History, Start, Target }
 import ./listings
+import ./previews { Preview }
 import ./requests { Request }
 import ./store { Problem, Turn }
-import ./wording { Names }
+import ./wording { Names, Refused }
 
 pub fn init(folder: Path, rows: Line, columns: Line) {
   history = History.new(Start { board: Board.new(rows, columns) }) catch _ {
@@ -34,12 +35,30 @@ pub fn list_history(folder: Path, about: Str?) {
 pub fn perform(folder: Path, request: Request) {
   var turn = Turn.begin(folder)
   saved = turn.perform(request, :helper)
-  history = turn.end().history
-  change = saved else return Console.print("The board is like that already.")
-  Console.print("Saved in episode {change.episode}:")
-  print_indented(Names.of(history).describe(change.delta))
+  print_saved(turn.end().history, saved)
 }
 
-fn print_indented(lines: [Text]) {
-  for line in lines { Console.print("  {line}") }
+pub fn preview_undo(folder: Path, target: Target, overflow: PageId) {
+  journal = store.read(folder)
+  store.refuse_damage(journal)
+  preview = Preview.of(journal.history, target, overflow)
+  io.write_stdout(preview.text(journal.history, zone.local(system.time_zone())))
+}
+
+pub fn undo(folder: Path, target: Target, overflow: PageId, code: Str) {
+  var turn = Turn.begin(folder)
+  preview = Preview.of(turn.journal.history, target, overflow)
+  if preview.is_empty() { fail Refused { reason: "there's nothing to undo" } }
+  if preview.code() != code {
+    fail Refused { reason: "that code isn't for the repair as it is now. Preview it again" }
+  }
+
+  saved = turn.commit(preview.repaired, :undo(target))
+  print_saved(turn.end().history, saved)
+}
+
+fn print_saved(history: History, saved: Edit?) {
+  change = saved else return Console.print("The board is like that already.")
+  Console.print("Saved in episode {change.episode}:")
+  for line in Names.of(history).describe(change.delta) { Console.print("  {line}") }
 }

@@ -21,6 +21,11 @@ fn run(folder: Path, command: Command) {
     :init(grid) => return commands.init(folder, grid.rows, grid.columns)
     :show => return commands.show(folder)
     :history(search) => return commands.list_history(folder, search.about)
+    :undo(choice, undo) => {
+      overflow = PageId(undo.overflow)
+      code = undo.confirm else return commands.preview_undo(folder, choice.target, overflow)
+      return commands.undo(folder, choice.target, overflow, code)
+    }
     :add(label, cell, look) => :add(Add { label, at: cell.place, picture: look.picture })
     :move(button, cell) => :move(Move { button: ButtonId(button), to: cell.place })
     :swap(button, other) => :swap(Swap { button: ButtonId(button), other: ButtonId(other) })

@@ -1,6 +1,7 @@
 // These tests run the real main on a simulated machine.
 import server/scenarios {
-  CommandResult, check_all_or_nothing, check_concurrent, read_file, run_command, wait, write_file,
+  CommandResult, check_all_or_nothing, check_concurrent, move_clock, read_file, run_command, wait,
+  write_file,
 }
 
 fn saver(arguments: Str) -> CommandResult { run_command("b {arguments}") }
@@ -113,6 +114,62 @@ test "the history lists episodes, and can be searched" with scenarios {
     expect output_of("history").lines().filter(line => line.starts_with("Episode")).size == 2
     found = output_of("history --about YES").lines()
     expect found.size == 2 and found[1] == `  1.1  add button 1 "yes" at 1:1,1 (Home)`
+  })
+}
+
+// Makes an edit a week later, so that it's an episode of its own.
+fn next_week(arguments: Str) {
+  move_clock(7 * 24h)
+  _ = output_of(arguments)
+}
+
+// Previews an undo, and returns the arguments that confirm it.
+fn confirming(undo: Str) -> Text {
+  code = output_of(undo).words().last() else panic("a preview isn't empty")
+  "{undo} --confirm {code}"
+}
+
+test "a mistake from weeks ago is undone, and that can be undone too" with scenarios {
+  with_board(() => {
+    for arguments in ["remove 4", "add milk 2:1,1", "relabel 1 ja"] { next_week(arguments) }
+    before = output_of("show")
+    confirm = confirming("undo 2")
+    expect output_of("show") == before
+
+    expect output_of(confirm)
+      == "Saved in episode 5:\n  add button 4 \"tea\" at 2:1,2 (Drinks), with its recording\n"
+    after = output_of("show")
+    expect after.contains("[5 milk]  [4 tea ♪]") and after.contains("[1 ja]")
+    expect saver(confirm) == refusal("there's nothing to undo")
+
+    _ = output_of(confirming("undo 5"))
+    expect output_of("show") == before and output_of("history").contains("the undo of 2")
+  })
+}
+
+test "a repair that has changed since its preview isn't made" with scenarios {
+  with_board(() => {
+    next_week("remove 4")
+    confirm = confirming("undo 2.1")
+    _ = output_of("add milk 2:1,1")
+    expect saver(confirm)
+      == refusal("that code isn't for the repair as it is now. Preview it again")
+    expect not output_of("show").contains("tea")
+    expect saver(each("undo 2.", "undo x")).exit_code == 2
+  })
+}
+
+test "whatever fails, an undo is made whole or not at all" with scenarios {
+  with_board(() => {
+    next_week("remove-page 2")
+    check_all_or_nothing("b {confirming("undo 2")}", reads: ["b show"])
+  })
+}
+
+test "an undo and an edit that want the same cell take turns" with scenarios {
+  with_board(() => {
+    next_week("remove 4")
+    check_concurrent("b {confirming("undo 2")}", "b add milk 2:1,1", reads: ["b show"])
   })
 }
 

@@ -1,6 +1,7 @@
 // The command line.
 import cli
 import ./boards { Line, PageId, Place, Words }
+import ./histories { Target }
 import ./wording
 
 // Saves a phrase board, with a history from which one old mistake can be undone.
@@ -26,6 +27,8 @@ pub type Command =
   | rename_page(page: Int, name: Words)          // change a page's name
   | remove_page(page: Int)                       // remove a page and its buttons
   | history(Search)                              // list the episodes that can be undone
+  // preview the undo of an episode, such as 7, or of one edit, such as 7.2
+  | undo(episode: Choice, Undo)
 
 pub data Grid { rows: Line = 4, columns: Line = 6 }
 
@@ -42,6 +45,12 @@ pub data Search {
   about: Words?,  // list only the edits that mention this
 }
 
+pub data Undo {
+  confirm: Text?,     // make the repair, if it's still the one whose preview gave this code
+  overflow: Int = 1,  // the page for buttons that have no room on their own
+}
+
+pub Undo is cli.Cli { confirm as "--confirm CODE", overflow as "--overflow PAGE" }
 pub Options is cli.Cli { folder as "FOLDER", command as "COMMAND" }
 
 pub data Cell { place: Place }
@@ -63,5 +72,22 @@ pub Cell is FromText {
     }
 
     Cell { place }
+  }
+}
+
+pub data Choice { target: Target }
+
+pub Choice is Shown {
+  fn text(self) -> Text { @target.number() }
+}
+
+pub Choice is FromText {
+  misfit = "must be a number from the history, such as 7 or 7.2"
+
+  fn read(text: Str) -> Choice? {
+    (episode, rest) = text.cut('.')
+    var target = Target { episode: try episode.to_int() }
+    if rest is some(step) { target.step = try step.to_int() }
+    Choice { target }
   }
 }
