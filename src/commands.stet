@@ -12,7 +12,7 @@ import ./store { Problem, Turn }
 import ./wording { Names, Refused }
 
 pub fn init(folder: Path, rows: Line, columns: Line) {
-  history = History.new(Start { board: Board.new(rows, columns) }) catch _ {
+  history = History.new(Start { at: Clock.now(), board: Board.new(rows, columns) }) catch _ {
     panic("an empty home page is a sound board")
   }
 

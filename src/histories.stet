@@ -18,7 +18,7 @@ pub type Author = screen | helper | undo(Target)
 pub data Edit { episode: Int, at: Moment, by: Author, delta: Delta }
 
 // How things stood before the oldest edit that's retained.
-pub data Start { board: Board, fresh: FreshIds = FreshIds {}, next_episode: Int = 1 }
+pub data Start { at: Moment, board: Board, fresh: FreshIds = FreshIds {}, next_episode: Int = 1 }
 
 pub Edit is Json { is_saved = true }
 pub Start is Json { is_saved = true }
@@ -59,6 +59,18 @@ pub fn History.replay(edit self, take edits: List<Edit>) fails Misfit | Flaw {
   @board = board
   @fresh = fresh
   @edits.append(edits)
+}
+
+// Folds the oldest `count` edits into the start. They have to be whole episodes.
+pub fn History.forget(edit self, count: Size) {
+  for change in @edits[..count] {
+    change.delta.apply_to(edit @start.board)
+    @start.fresh = ids_after(@start.fresh, change.delta)
+    @start.next_episode = change.episode + 1
+    @start.at = change.at
+  }
+
+  @edits.remove_range(0, count)
 }
 
 // Returns the edit that would turn the board into `board`, or none if they're the same.

@@ -31,7 +31,9 @@ pub fn small_board() -> Board {
 
 pub fn small_history() -> History {
   fresh = FreshIds { page: PageId(3), button: ButtonId(5) }
-  History.new(Start { board: small_board(), fresh }) catch _ { panic("the sample is sound") }
+  History.new(Start { at: Moment.epoch(), board: small_board(), fresh }) catch _ {
+    panic("the sample is sound")
+  }
 }
 
 // Makes an edit some time after the last one. By default that's late enough to start an episode.
