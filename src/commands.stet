@@ -8,6 +8,7 @@ import ./histories { Edit, History, Start, Target }
 import ./listings
 import ./previews { Preview }
 import ./requests { Request }
+import ./retention
 import ./store { Problem, Turn }
 import ./wording { Names, Refused }
 
@@ -54,7 +55,19 @@ pub fn undo(folder: Path, target: Target, overflow: PageId, code: Str) {
   }
 
   saved = turn.commit(preview.repaired, :undo(target))
+
+  // The repair has been saved, so this mustn't be reported as its failure.
+  _ = turn.clear_recordings() catch e { Log.line("saver: unused recordings weren't cleared: {e}") }
   print_saved(turn.end().history, saved)
+}
+
+pub fn tidy(folder: Path, keep: Duration) {
+  turn = Turn.begin(folder)
+  expired = retention.expired_edits(turn.journal.history, Clock.now(), keep)
+  episodes = turn.journal.history.episodes().count(span => span.end <= expired)
+  cleared = turn.forget(expired)
+  forgotten = episodes.with_noun("episode", "episodes")
+  Console.print("Forgot {forgotten} and cleared {cleared.with_noun("recording", "recordings")}.")
 }
 
 fn print_saved(history: History, saved: Edit?) {

@@ -26,6 +26,7 @@ fn run(folder: Path, command: Command) {
       code = undo.confirm else return commands.preview_undo(folder, choice.target, overflow)
       return commands.undo(folder, choice.target, overflow, code)
     }
+    :tidy(tidy) => return commands.tidy(folder, 24h * tidy.keep_days)
     :add(label, cell, look) => :add(Add { label, at: cell.place, picture: look.picture })
     :move(button, cell) => :move(Move { button: ButtonId(button), to: cell.place })
     :swap(button, other) => :swap(Swap { button: ButtonId(button), other: ButtonId(other) })

@@ -1,7 +1,8 @@
 // These tests run the real main on a simulated machine.
+import ./requests { recording_name }
 import server/scenarios {
-  CommandResult, check_all_or_nothing, check_concurrent, move_clock, read_file, run_command, wait,
-  write_file,
+  CommandResult, check_all_or_nothing, check_concurrent, move_clock, power_loss, read_file,
+  run_command, wait, write_file,
 }
 
 fn saver(arguments: Str) -> CommandResult { run_command("b {arguments}") }
@@ -173,11 +174,77 @@ test "an undo and an edit that want the same cell take turns" with scenarios {
   })
 }
 
+fn has_recording(sound: Str) -> Bool { read_file("b/recordings/{recording_name(sound)}") == sound }
+
+// In episode 2, tea's recording is replaced by noise. Episode 3 is two weeks after that.
+fn with_spoiled_recording(scene: fn()) {
+  with_board(() => {
+    next_week("record 4 noise.wav")
+    move_clock(7 * 24h + 1h)
+    next_week("relabel 1 ja")
+    scene()
+  })
+}
+
+test "a recording is kept for as long as an undo could bring it back" with scenarios {
+  with_spoiled_recording(() => {
+    expect output_of(each("tidy", "tidy --keep-days 9223372036854775807"))
+      == "Forgot 0 episodes and cleared 0 recordings.\n"
+    expect output_of("tidy --keep-days 15") == "Forgot 1 episode and cleared 0 recordings.\n"
+    expect saver("undo 1") == refusal("1 isn't in the history")
+    expect output_of(confirming("undo 2")).contains(recording_name("tea, please")[..8])
+    expect has_recording("tea, please") and has_recording("crackle")
+
+    expect output_of("tidy --keep-days 0") == "Forgot 3 episodes and cleared 1 recording.\n"
+    expect has_recording("tea, please") and not has_recording("crackle")
+    expect output_of("add milk 2:2,2").starts_with("Saved in episode 5:\n  add button 5 ")
+  })
+}
+
+test "an undo clears a recording that a crash left behind, and no other file" with scenarios {
+  with_spoiled_recording(() => {
+    write_file("b/recordings/{recording_name("stray")}", "stray")
+    write_file("b/recordings/notes.txt", "mine")
+    _ = output_of(confirming("undo 2"))
+    expect not has_recording("stray") and read_file("b/recordings/notes.txt") == "mine"
+  })
+}
+
+test "nothing is cleared while the journal is damaged" with scenarios {
+  with_spoiled_recording(() => {
+    write_file("b/journal", (read_file("b/journal") else "").replace(`"tea"`, `"tee"`))
+    expect saver("tidy --keep-days 0").exit_code == 3
+    expect has_recording("tea, please") and has_recording("crackle")
+  })
+}
+
+test "whatever fails in a tidy or the next, an undo that's offered has its recording"
+    with scenarios {
+  with_spoiled_recording(() => {
+    _ = simulate(() => saver("tidy --keep-days 14"))
+    _ = saver(each("tidy", "show"))
+    power_loss()
+    expect has_recording("crackle")
+    if output_of("history").contains("Episode 2") { expect has_recording("tea, please") }
+  })
+}
+
+test "whatever fails, a button never has a recording that isn't on the disk" with scenarios {
+  with_board(() => {
+    outcome = simulate(() => saver("record 1 noise.wav"))
+    _ = saver(each("tidy", "show"))
+    power_loss()
+    if outcome.exit_code == 0 { expect output_of("show").contains("[1 yes ♪]") }
+    if output_of("show").contains("[1 yes ♪]") { expect has_recording("crackle") }
+  })
+}
+
 table Step | arguments: Str {
   show     | "b show"
   add      | "b add milk 1:2,1"
   move     | "b move 1 1:2,1"
   record   | "b record 4 noise.wav"
+  tidy     | "b tidy --keep-days 0"
 }
 
 test "two commands at once act as if one ran after the other" (first: Step, second: Step)

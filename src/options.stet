@@ -29,6 +29,7 @@ pub type Command =
   | history(Search)                              // list the episodes that can be undone
   // preview the undo of an episode, such as 7, or of one edit, such as 7.2
   | undo(episode: Choice, Undo)
+  | tidy(Tidy)  // forget old episodes, and clear the recordings that only they needed
 
 pub data Grid { rows: Line = 4, columns: Line = 6 }
 
@@ -49,6 +50,12 @@ pub data Undo {
   confirm: Text?,     // make the repair, if it's still the one whose preview gave this code
   overflow: Int = 1,  // the page for buttons that have no room on their own
 }
+
+pub data Tidy {
+  keep_days: Days = 90,  // keep the episodes from this many days before the newest edit
+}
+
+type Days = Int where it >= 0, "can't be negative"
 
 pub Undo is cli.Cli { confirm as "--confirm CODE", overflow as "--overflow PAGE" }
 pub Options is cli.Cli { folder as "FOLDER", command as "COMMAND" }

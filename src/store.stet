@@ -1,10 +1,12 @@
 // A board's folder, which has the file `journal` and the folder `recordings`. The lock is the
 // folder's own flock, which the kernel releases however a run ends.
+import file_changes
 import io
-import ./boards { Board, Flaw }
+import ./boards { Board, Flaw, Recording }
 import ./histories { Author, Edit, History }
 import ./journals { Journal }
 import ./requests { BadRequest, Request }
+import ./retention
 import ./wording { Names, Refused }
 
 pub type Problem = no_board | already_a_board | unreadable | damaged(line_number: Int)
@@ -75,8 +77,9 @@ pub fn Turn.begin(folder: Path) -> Turn {
     log.cut_to(journal.size)
   }
 
-  // A run that was killed may have left the journal unsynced. Nothing may be built on that, or a
-  // power cut could spoil more than the last line.
+  // A run that was killed may have left the journal, or its name, unsynced. If this turn built on
+  // that, a power cut could spoil more than the last line, or bring back edits whose recordings
+  // have been cleared.
   log.sync()
   Turn { folder, lock: held, log, journal }
 }
@@ -113,3 +116,32 @@ pub fn Turn.commit(edit self, board: Board, by: Author) -> Edit? {
   @journal.size = @log.size
   change
 }
+
+// Forgets the oldest `count` edits, and then clears the recordings that only they needed. Returns
+// how many recordings that was. It ends the turn, since the journal is then another file.
+pub fn Turn.forget(take self, count: Size) -> Int {
+  if count > 0 {
+    @journal.history.forget(count)
+    io.save(journal_path(@folder), journals.encode(@journal.history))
+  }
+
+  @clear_recordings()
+}
+
+// Deletes the recordings that nothing refers to, and returns how many there were.
+pub fn Turn.clear_recordings(self) -> Int {
+  needed = retention.needed_recordings(@journal.history)
+  var cleared = 0
+  for name in io.list_names(recordings_path(@folder)) {
+    if Recording.of(name) is none or needed.has(name) { continue }
+    @delete_recording(name)
+    cleared += 1
+  }
+
+  // A crash while a recording or a journal was being written may have left part of one.
+  _ = file_changes.remove_temps(recordings_path(@folder))
+  _ = file_changes.remove_temps(@folder)
+  cleared
+}
+
+fn Turn.delete_recording(self, name: Str) { io.remove(recording_path(@folder, name)) }
