@@ -32,6 +32,11 @@ pub fn Delta.apply_to(self, edit board: Board) {
 
 // Makes this the net effect of itself and then `next`.
 pub fn Delta.extend(edit self, next: Delta) {
+  claim every id, change in @buttons {
+    (old @buttons).get(id) is some(first) and first.before == change.before
+      or next.buttons.get(id) is some(second) and second.before == change.before
+  }
+
   combine(edit @pages, next.pages)
   combine(edit @buttons, next.buttons)
 }

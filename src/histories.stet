@@ -116,6 +116,13 @@ pub fn History.find(self, target: Target) -> Span? {
 }
 
 pub fn History.net_change(self, span: Span) -> Delta {
+  require span.first <= span.end <= @edits.size
+  claim every id, change in result.buttons {
+    any made in @edits[span.first..span.end] {
+      made.delta.buttons.get(id) is some(step) and step.before == change.before
+    }
+  }
+
   var net = Delta {}
   for change in @edits[span.first..span.end] { net.extend(change.delta) }
   net

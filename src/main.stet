@@ -16,6 +16,9 @@ import ./requests {
 import ./store { Problem }
 import ./wording { Refused }
 
+claim never uses io.remove except [store.Turn.delete_recording]
+claim never uses io.Appender.add except [store.Turn.commit]
+
 fn run(folder: Path, command: Command) {
   request: Request = match command {
     :init(grid) => return commands.init(folder, grid.rows, grid.columns)

@@ -9,11 +9,34 @@ import ./findings { Relation, Shortfall }
 import ./histories { History, Span, Target }
 import ./listings
 import ./repairs { NoRoom }
+import ./retention
 import ./wording { Names, Refused }
 
-pub type Preview { target: Target, span: Span, pub readonly repaired: Board, repair: Delta }
+pub type Preview {
+  target: Target,
+  pub readonly span: Span,
+  pub readonly repaired: Board,
+  repair: Delta,
+}
 
 pub fn Preview.of(history: History, target: Target, overflow: PageId) -> Preview {
+  // A button that none of the chosen edits touched is left exactly as it is.
+  claim if succeeds {
+    every id, button in history.board.buttons {
+      result.repaired.buttons.get(id) == button
+        or any made in history.edits[result.span.first..result.span.end] {
+          made.delta.buttons.has(id)
+        }
+    }
+  }
+
+  // An undo brings back only recordings that are never cleared while it's offered.
+  claim if succeeds {
+    every _, button in result.repaired.buttons {
+      if button.recording is some(name) { retention.refers_to(history, name) }
+    }
+  }
+
   span = history.find(target) else fail Refused { reason: "{target.number()} isn't in the history" }
   if not history.board.pages.has(overflow) {
     fail Refused { reason: Names.of(history).bad_request(:no_page(overflow)) }

@@ -1,5 +1,6 @@
 // Decides which episodes can be forgotten, and which recordings are still needed.
-import ./boards { Button }
+import ./boards { Board }
+import ./deltas { Delta }
 import ./histories { History }
 
 // Returns how many of the oldest edits can be forgotten. It's always whole episodes.
@@ -22,27 +23,55 @@ pub fn expired_edits(history: History, now: Moment, keep: Duration) -> Size {
 
 // Whether the board has this recording, or a retained edit has it on either side.
 pub spec fn refers_to(history: History, name: Str) -> Bool {
-  (any _, button in history.board.buttons { button.recording == name })
-    or any made in history.edits {
-      any _, change in made.delta.buttons {
-        change.before?.recording == name or change.after?.recording == name
-      }
-    }
+  plays(history.board, name) or any made in history.edits { mentions(made.delta, name) }
+}
+
+spec fn plays(board: Board, name: Str) -> Bool {
+  any _, button in board.buttons { button.recording == name }
+}
+
+spec fn mentions(delta: Delta, name: Str) -> Bool {
+  any _, change in delta.buttons {
+    change.before?.recording == name or change.after?.recording == name
+  }
 }
 
 pub fn needed_recordings(history: History) -> Set<Text> {
-  var needed = Set<Text>()
-  for _, button in history.board.buttons { note(edit needed, button) }
-  for made in history.edits {
-    for _, change in made.delta.buttons {
-      note(edit needed, change.before)
-      note(edit needed, change.after)
+  claim every name: Text { result.has(name) == refers_to(history, name) }
+
+  var needed = played_recordings(history.board)
+  for done, made in history.edits {
+    invariant every name: Text {
+      needed.has(name)
+        == (plays(history.board, name)
+          or any earlier in history.edits[..done] { mentions(earlier.delta, name) })
     }
+
+    needed.add_all(mentioned_recordings(made.delta))
   }
 
   needed
 }
 
-fn note(edit needed: Set<Text>, button: Button?) {
-  if button?.recording is some(name) { needed.add(name) }
+fn played_recordings(board: Board) -> Set<Text> {
+  claim every name: Text { result.has(name) == plays(board, name) }
+
+  var names = Set<Text>()
+  for _, button in board.buttons {
+    if button.recording is some(name) { names.add(name) }
+  }
+
+  names
+}
+
+fn mentioned_recordings(delta: Delta) -> Set<Text> {
+  claim every name: Text { result.has(name) == mentions(delta, name) }
+
+  var names = Set<Text>()
+  for _, change in delta.buttons {
+    if change.before?.recording is some(name) { names.add(name) }
+    if change.after?.recording is some(name) { names.add(name) }
+  }
+
+  names
 }

@@ -103,6 +103,11 @@ pub fn Turn.perform(edit self, request: Request, by: Author) -> Edit? {
 
 // Makes `board` the current one, by adding one line to the journal.
 pub fn Turn.commit(edit self, board: Board, by: Author) -> Edit? {
+  // Nothing is written unless the history has accepted it, which it does only for a sound board.
+  claim before io.Appender.add(_, _) { History.replay returned _ }
+  claim io.Appender.add.calls.size <= 1
+  claim if succeeds and result is not none { io.Appender.sync returned _ }
+
   change = try @journal.history.edit_to(board, by, Clock.now())
   @journal.history.replay([change]) catch e {
     match e {
@@ -144,4 +149,8 @@ pub fn Turn.clear_recordings(self) -> Int {
   cleared
 }
 
-fn Turn.delete_recording(self, name: Str) { io.remove(recording_path(@folder, name)) }
+fn Turn.delete_recording(self, name: Str) {
+  proved require not retention.refers_to(@journal.history, name)
+
+  io.remove(recording_path(@folder, name))
+}
