@@ -70,6 +70,27 @@ pub fn tidy(folder: Path, keep: Duration) {
   Console.print("Forgot {forgotten} and cleared {cleared.with_noun("recording", "recordings")}.")
 }
 
+pub fn check(folder: Path) {
+  (journal, faulty) = store.audit(folder)
+  names = Names.of(journal.history)
+  for name in faulty {
+    users = journal.history.board.buttons.filter_map((id, button) => {
+      if button.recording == name { names.button(id) } else { none }
+    })
+
+    needed_by = if users.is_empty() { "the history" } else { users.join(" and ") }
+    Console.print("recordings/{name} is missing or damaged. It's needed by {needed_by}.")
+  }
+
+  store.refuse_damage(journal)
+  if not faulty.is_empty() { fail Problem.faulty_recordings }
+  if journal.ending is :torn {
+    Console.print("The journal ends with an unfinished edit, which is left out.")
+  }
+
+  Console.print("The board, its history and its recordings are whole.")
+}
+
 fn print_saved(history: History, saved: Edit?) {
   change = saved else return Console.print("The board is like that already.")
   Console.print("Saved in episode {change.episode}:")

@@ -30,6 +30,7 @@ fn run(folder: Path, command: Command) {
       return commands.undo(folder, choice.target, overflow, code)
     }
     :tidy(tidy) => return commands.tidy(folder, 24h * tidy.keep_days)
+    :check => return commands.check(folder)
     :add(label, cell, look) => :add(Add { label, at: cell.place, picture: look.picture })
     :move(button, cell) => :move(Move { button: ButtonId(button), to: cell.place })
     :swap(button, other) => :swap(Swap { button: ButtonId(button), other: ButtonId(other) })

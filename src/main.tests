@@ -2,7 +2,7 @@
 import ./requests { recording_name }
 import server/scenarios {
   CommandResult, check_all_or_nothing, check_concurrent, move_clock, power_loss, read_file,
-  run_command, wait, write_file,
+  remove_file, run_command, wait, write_file,
 }
 
 fn saver(arguments: Str) -> CommandResult { run_command("b {arguments}") }
@@ -236,6 +236,18 @@ test "whatever fails, a button never has a recording that isn't on the disk" wit
     power_loss()
     if outcome.exit_code == 0 { expect output_of("show").contains("[1 yes ♪]") }
     if output_of("show").contains("[1 yes ♪]") { expect has_recording("crackle") }
+  })
+}
+
+test "check finds a lost or spoiled recording, and recording it again mends that" with scenarios {
+  with_board(() => {
+    file = "recordings/{recording_name("tea, please")}"
+    if each(true, false) { remove_file("b/{file}") } else { write_file("b/{file}", "tea, plea") }
+    outcome = saver("check")
+    expect outcome.exit_code == 3
+    expect outcome.stdout == "{file} is missing or damaged. It's needed by button 4 \"tea\".\n"
+    _ = output_of("record 4 tea.wav")
+    expect output_of("check") == "The board, its history and its recordings are whole.\n"
   })
 }
 

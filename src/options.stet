@@ -30,6 +30,7 @@ pub type Command =
   // preview the undo of an episode, such as 7, or of one edit, such as 7.2
   | undo(episode: Choice, Undo)
   | tidy(Tidy)  // forget old episodes, and clear the recordings that only they needed
+  | check       // read the journal and every recording, and report any damage
 
 pub data Grid { rows: Line = 4, columns: Line = 6 }
 

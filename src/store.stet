@@ -9,13 +9,19 @@ import ./requests { BadRequest, Request }
 import ./retention
 import ./wording { Names, Refused }
 
-pub type Problem = no_board | already_a_board | unreadable | damaged(line_number: Int)
+pub type Problem =
+  | no_board
+  | already_a_board
+  | unreadable
+  | damaged(line_number: Int)
+  | faulty_recordings
 
 pub fn Problem.message(self) -> Text {
   match self {
     :no_board => "there's no board in that folder. Make one with init"
     :already_a_board => "there's already a board in that folder"
     :unreadable => "the journal can't be read. Restore it from a backup"
+    :faulty_recordings => "some recordings have to be restored from a backup, or made again"
     :damaged(line) =>
       "line {line} of the journal is damaged, so that edit and all later ones are left out, and "
         + "nothing can be changed. Restore it from a backup, or cut it off before that line"
@@ -24,7 +30,7 @@ pub fn Problem.message(self) -> Text {
 
 fn journal_path(folder: Path) -> Path { "{folder}/journal" }
 fn recordings_path(folder: Path) -> Path { "{folder}/recordings" }
-pub fn recording_path(folder: Path, name: Str) -> Path { "{recordings_path(folder)}/{name}" }
+fn recording_path(folder: Path, name: Str) -> Path { "{recordings_path(folder)}/{name}" }
 
 pub fn create(folder: Path, history: History) {
   io.make_private_folders(folder)  // It holds someone's voice.
@@ -55,6 +61,20 @@ fn parse(bytes: [u8]) -> Journal {
 
 pub fn refuse_damage(journal: Journal) {
   if journal.ending is :damaged { fail Problem.damaged(journal.next_line_number()) }
+}
+
+// Reads the journal and every recording that it needs, and returns those that are missing or whose
+// sound has changed.
+pub fn audit(folder: Path) -> (Journal, List<Text>) {
+  _lock = lock(folder, shared: true)
+  journal = parse(io.read(journal_path(folder)))
+  var faulty = List<Text>()
+  for name in retention.needed_recordings(journal.history) {
+    sound = io.read(recording_path(folder, name)) catch io.Error { reason: :missing, .. } { [] }
+    if requests.recording_name(sound) != name { faulty.push(name) }
+  }
+
+  (journal, faulty)
 }
 
 // One run's turn at changing the board. Other runs wait until it's dropped.
