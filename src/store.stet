@@ -85,26 +85,51 @@ pub unique type Turn {
   pub readonly journal: Journal,
 }
 
-pub fn Turn.begin(folder: Path) -> Turn {
+// What a run that stays open keeps between turns, so that it reads only what others have added.
+pub unique type Cache { journal: Journal, bookmark: io.Bookmark }
+
+// This changes no byte of the journal, so it's safe while someone is copying a backup over it.
+pub fn Turn.begin(folder: Path, take cache: Cache? = none) -> Turn {
   held = lock(folder, shared: false)
-  var log = io.open_appender(journal_path(folder))
-  journal = parse(log.file.read_all())
+  var (log, journal) = open_journal(folder, cache)
   refuse_damage(journal)
-  if journal.ending is :torn {
-    Log.line(
-      "saver: dropped an unfinished edit at line {journal.next_line_number()} of the journal"
-    )
-    log.cut_to(journal.size)
-  }
 
   // A run that was killed may have left the journal, or its name, unsynced. If this turn built on
   // that, a power cut could spoil more than the last line, or bring back edits whose recordings
   // have been cleared.
-  log.sync()
+  if log.change is not :same { log.sync() }
   Turn { folder, lock: held, log, journal }
 }
 
+fn open_journal(folder: Path, take cache: Cache?) -> (io.Appender, Journal) {
+  some(Cache { journal: known, bookmark }) = take cache else {
+    log = io.open_appender(journal_path(folder))
+    journal = parse(log.file.read_all())
+    return (log, journal)
+  }
+
+  log = io.open_appender(journal_path(folder), bookmark)
+  var journal = known
+  match log.change {
+    :same => {}
+    :grown(_) => {
+      var rest = List<u8>()
+      log.file.read_with(at: journal.size, piece => rest.extend(piece))
+      journal.read_on(rest) catch _ { fail Problem.unreadable }
+    }
+    :other => journal = parse(log.file.read_all())
+  }
+
+  (log, journal)
+}
+
 pub fn Turn.end(take self) -> Journal { take @journal }
+
+// It's none after a failed write, when the journal in memory may be ahead of the disk.
+pub fn Turn.end_with_cache(take self) -> Cache? {
+  Turn { log, journal, lock: _held, .. } = take self
+  Cache { bookmark: try log.into_bookmark(), journal }
+}
 
 // Returns the edit that was saved, or none if the board was like that already.
 pub fn Turn.perform(edit self, request: Request, by: Author) -> Edit? {
@@ -126,7 +151,10 @@ pub fn Turn.commit(edit self, board: Board, by: Author) -> Edit? {
   // Nothing is written unless the history has accepted it, which it does only for a sound board.
   claim before io.Appender.add(_, _) { History.replay returned _ }
   claim io.Appender.add.calls.size <= 1
-  claim if succeeds and result is not none { io.Appender.sync returned _ }
+  claim if succeeds and result is not none { io.Appender.add returned _ }
+  claim if succeeds {
+    after io.Appender.add(_, _) returned _ { io.Appender.sync returned _ }
+  }
 
   change = try @journal.history.edit_to(board, by, Clock.now())
   @journal.history.replay([change]) catch e {
@@ -136,10 +164,18 @@ pub fn Turn.commit(edit self, board: Board, by: Author) -> Edit? {
     }
   }
 
+  if @journal.ending is :torn { @cut_torn_end() }
   @log.add(journals.encode_edit(change))
   @log.sync()
   @journal.size = @log.size
   change
+}
+
+fn Turn.cut_torn_end(edit self) {
+  Log.line("saver: dropped an unfinished edit at the end of the journal")
+  @log.cut_to(@journal.size)
+  @log.sync()
+  @journal.ending = :clean
 }
 
 // Forgets the oldest `count` edits, and then clears the recordings that only they needed. Returns

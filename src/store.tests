@@ -54,3 +54,38 @@ test "a damaged journal can be read as far as the damage, and is never written" 
   expect save(remove(tea)) fails Problem.damaged(2)
   expect io.read_text("b/journal") == damaged
 }
+
+fn cached() -> Cache? { Turn.begin("b").end_with_cache() }
+
+test "a run that stays open catches up with what others have added, or replaced" {
+  create_with_two_edits()
+  cache = cached()
+  expect cache is not none
+  if each(true, false) { save(remove(tea)) }
+  if each(true, false) { _ = Turn.begin("b").forget(1) }
+  if each(true, false) { io.append_lines("b/journal", "12ab") }
+
+  expected = read("b").history
+  var turn = Turn.begin("b", cache)
+  expect turn.journal.history.board == expected.board
+    and turn.journal.history.edits == expected.edits
+  _ = turn.perform(relabel(no, "z"), :screen)
+  _ = turn.end()
+  expect read("b").ending == :clean and read("b").history.edits.size == expected.edits.size + 1
+}
+
+test "an edit that couldn't be written isn't remembered" {
+  create_with_two_edits()
+  var turn = Turn.begin("b")
+  Fs.free_bytes = 0
+  expect turn.perform(remove(tea), :screen) fails io.Error { reason: :full, .. }
+  expect turn.end_with_cache() is none
+}
+
+test "a turn that makes no edit leaves a half-copied journal alone" {
+  create_with_two_edits()
+  whole = io.read("b/journal")
+  io.save("b/journal", whole[..whole.size - 9])
+  _ = cached()
+  expect io.read("b/journal") == whole[..whole.size - 9]
+}
