@@ -13,6 +13,7 @@ import ./requests {
   Add, AddPage, Link, Move, Record, Relabel, Remove, RemovePage, RenamePage, Request, SetPicture,
   Swap,
 }
+import ./screen
 import ./store { Problem }
 import ./wording { Refused }
 
@@ -31,6 +32,7 @@ fn run(folder: Path, command: Command) {
     }
     :tidy(tidy) => return commands.tidy(folder, 24h * tidy.keep_days)
     :check => return commands.check(folder)
+    :serve => return screen.serve(folder)
     :add(label, cell, look) => :add(Add { label, at: cell.place, picture: look.picture })
     :move(button, cell) => :move(Move { button: ButtonId(button), to: cell.place })
     :swap(button, other) => :swap(Swap { button: ButtonId(button), other: ButtonId(other) })
@@ -64,7 +66,7 @@ fn main() -> u8 {
     return match failure {
       Refused(refused) => report(1, refused.reason)
       Problem(problem) =>
-        report(if problem is :no_board | :already_a_board { 1 } else { 3 }, problem.message())
+        report(if problem is :no_board | :already_a_board { 1 } else { 3 }, problem.text())
       zone.UnknownZone(e) => report(2, "{e}")
       io.Error(e) => report(3, "{e}")
     }

@@ -1,8 +1,8 @@
 // These tests run the real main on a simulated machine.
 import ./requests { recording_name }
 import server/scenarios {
-  CommandResult, check_all_or_nothing, check_concurrent, move_clock, power_loss, read_file,
-  remove_file, run_command, wait, write_file,
+  CommandResult, HostProcess, start_command, check_all_or_nothing, check_concurrent, move_clock,
+  power_loss, read_file, remove_file, run_command, wait, write_file,
 }
 
 fn saver(arguments: Str) -> CommandResult { run_command("b {arguments}") }
@@ -248,6 +248,104 @@ test "check finds a lost or spoiled recording, and recording it again mends that
     expect outcome.stdout == "{file} is missing or damaged. It's needed by button 4 \"tea\".\n"
     _ = output_of("record 4 tea.wav")
     expect output_of("check") == "The board, its history and its recordings are whole.\n"
+  })
+}
+
+// Sends the screen's request, and returns the events that follow.
+fn touch(screen: HostProcess, request: Str) -> List<Text> {
+  events_during(screen, () => screen.type_text("{request}\n"))
+}
+
+fn events_during(screen: HostProcess, action: fn()) -> List<Text> {
+  seen = screen.stdout().size
+  action()
+  wait(1s)
+  screen.stdout()[seen..].lines().map(line => copy line)
+}
+
+fn start_screen() -> HostProcess {
+  screen = start_command("b serve")
+  wait(1s)
+  expect screen.stdout().starts_with(`{"event":"board","pages":{"1":{"name":"Home","rows":2,`)
+  screen
+}
+
+test "the screen's edits are saved, in episodes of their own" with scenarios {
+  with_board(() => {
+    screen = start_screen()
+    events = touch(screen, `{"do":"move","button":1,"to":{"page":2,"row":2,"column":2}}`)
+    expect events.size == 2 and events[0] == `{"event":"saved","episode":2}`
+    expect events[1].contains(`"1":{"place":{"page":2,"row":2,"column":2},"label":"yes"}`)
+    expect touch(screen, `{"do":"record","button":2,"sound":"bm8h"}`)[0] == events[0]
+    expect has_recording("no!")
+    expect touch(screen, `{"do":"relabel","button":2,"label":"no"}`) == [`{"event":"unchanged"}`]
+    screen.close_input()
+    expect screen.wait_for_exit(1s) == 0 and output_of("history").contains("on the screen")
+  })
+}
+
+test "a bad request is refused, and the screen carries on" with scenarios {
+  with_board(() => {
+    screen = start_screen()
+    for request in [
+      `{"do":"remove","button":3}`,
+      `{"do":"record","button":4,"suond":"bm8h"}`,
+      `{"do":"add","label":" ","at":{"page":1,"row":2,"column":1}}`,
+      `{"do":"add","label":"x","at":{"page":1,"row":0,"column":1}}`,
+      `{"do":`,
+    ] {
+      events = touch(screen, request)
+      expect events.size == 1 and events[0].starts_with(`{"event":"refused","reason":"`)
+    }
+
+    expect touch(screen, `{"do":"remove","button":1}`)[0] == `{"event":"saved","episode":2}`
+  })
+}
+
+test "a helper's undo reaches the screen, even after a tidy has replaced the journal"
+    with scenarios {
+  with_board(() => {
+    screen = start_screen()
+    expect events_during(screen, () => { _ = output_of("tidy --keep-days 0") }).is_empty()
+    expect not touch(screen, `{"do":"remove","button":4}`)[1].contains("tea")
+    events = events_during(screen, () => { _ = output_of(confirming("undo 2")) })
+    expect events.size == 1 and events[0].contains(`"label":"tea"`)
+  })
+}
+
+test "damage leaves the user a board to speak with, and a restored backup is picked up"
+    with scenarios {
+  with_board(() => {
+    backup = read_file("b/journal") else ""
+    write_file("b/journal", backup.replace(`"tea"`, `"tee"`))
+    screen = start_screen()
+    expect screen.stdout().contains(`{"event":"trouble","reason":"line 5 of the journal is damaged`)
+    expect touch(screen, `{"do":"remove","button":1}`)[0].starts_with(`{"event":"failed"`)
+    write_file("b/journal", backup)
+    expect touch(screen, `{"do":"remove","button":1}`).has(`{"event":"saved","episode":2}`)
+  })
+}
+
+test "whatever fails, each edit that the screen was told is saved survives" with scenarios {
+  with_board(() => {
+    input = [1, 2].map(id => "\{\"do\":\"relabel\",\"button\":{id},\"label\":\"new\"}\n").join("")
+    outcome = simulate(() => run_command("b serve", input: input))
+    is_torn = output_of("check").contains("unfinished edit")
+    warning = if is_torn {
+      "saver: dropped an unfinished edit at the end of the journal\n"
+    } else {
+      ""
+    }
+
+    next = saver("add milk 2:2,2")
+    expect (next.exit_code, next.stderr) == (0, warning)
+    power_loss()
+    board = output_of("show")
+    expect board.contains("milk")
+    for index, answer in outcome.stdout.lines()
+        .filter(line => line.contains(`"saved"`) or line.contains(`"failed"`)) {
+      if answer.contains(`"saved"`) { expect board.contains("[{index + 1} new]") }
+    }
   })
 }
 

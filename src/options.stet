@@ -31,6 +31,7 @@ pub type Command =
   | undo(episode: Choice, Undo)
   | tidy(Tidy)  // forget old episodes, and clear the recordings that only they needed
   | check       // read the journal and every recording, and report any damage
+  | serve       // save the screen's edits, and tell it of others', in lines of JSON
 
 pub data Grid { rows: Line = 4, columns: Line = 6 }
 

@@ -1,5 +1,6 @@
 // The edits that someone can ask for, and what each one does to a board.
 import codec
+import json { Json }
 import sha256
 import ./boards { Board, Button, ButtonId, Line, Page, PageId, Place, Recording, Words, home }
 
@@ -15,6 +16,8 @@ pub type Request =
   | add_page(AddPage)
   | rename_page(RenamePage)
   | remove_page(RemovePage)
+
+pub Request is Json { tag = :member("do") }
 
 pub data Add { label: Words, at: Place, picture: Words? = none }
 pub data Move { button: ButtonId, to: Place }

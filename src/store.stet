@@ -16,15 +16,17 @@ pub type Problem =
   | damaged(line_number: Int)
   | faulty_recordings
 
-pub fn Problem.message(self) -> Text {
-  match self {
-    :no_board => "there's no board in that folder. Make one with init"
-    :already_a_board => "there's already a board in that folder"
-    :unreadable => "the journal can't be read. Restore it from a backup"
-    :faulty_recordings => "some recordings have to be restored from a backup, or made again"
-    :damaged(line) =>
-      "line {line} of the journal is damaged, so that edit and all later ones are left out, and "
-        + "nothing can be changed. Restore it from a backup, or cut it off before that line"
+pub Problem is Shown {
+  fn text(self) -> Text {
+    match self {
+      :no_board => "there's no board in that folder. Make one with init"
+      :already_a_board => "there's already a board in that folder"
+      :unreadable => "the journal can't be read. Restore it from a backup"
+      :faulty_recordings => "some recordings have to be restored from a backup, or made again"
+      :damaged(line) =>
+        "line {line} of the journal is damaged, so that edit and all later ones are left out, and "
+          + "nothing can be changed. Restore it from a backup, or cut it off before that line"
+    }
   }
 }
 
@@ -44,8 +46,12 @@ pub fn create(folder: Path, history: History) {
   }
 }
 
-fn lock(folder: Path, shared: Bool) -> io.Lock {
+pub fn require_board(folder: Path) {
   if not io.exists(journal_path(folder)) { fail Problem.no_board }
+}
+
+fn lock(folder: Path, shared: Bool) -> io.Lock {
+  require_board(folder)
   io.lock("{folder}/", shared: shared)
 }
 
