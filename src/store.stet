@@ -13,6 +13,7 @@ pub type Problem =
   | no_board
   | already_a_board
   | unreadable
+  | lost_journal
   | damaged(line_number: Int)
   | faulty_recordings
 
@@ -22,6 +23,7 @@ pub Problem is Shown {
       :no_board => "there's no board in that folder. Make one with init"
       :already_a_board => "there's already a board in that folder"
       :unreadable => "the journal can't be read. Restore it from a backup"
+      :lost_journal => "that folder has recordings but no journal. Restore it from a backup"
       :faulty_recordings => "some recordings have to be restored from a backup, or made again"
       :damaged(line) =>
         "line {line} of the journal is damaged, so that edit and all later ones are left out, and "
@@ -34,10 +36,21 @@ fn journal_path(folder: Path) -> Path { "{folder}/journal" }
 fn recordings_path(folder: Path) -> Path { "{folder}/recordings" }
 fn recording_path(folder: Path, name: Str) -> Path { "{recordings_path(folder)}/{name}" }
 
+// The folder is made for the first recording. Any other files in it are left alone.
+fn stored_recordings(folder: Path) -> List<Text> {
+  names = io.list_names(recordings_path(folder)) catch io.Error { reason: :missing, .. } { [] }
+  names.filter(name => Recording.of(name) is not none)
+}
+
 pub fn create(folder: Path, history: History) {
   io.make_private_folders(folder)  // It holds someone's voice.
   _lock = io.lock("{folder}/")
-  io.make_private_folders(recordings_path(folder))
+
+  // A new history wouldn't need the old one's recordings, so the next tidy would delete them.
+  if not io.exists(journal_path(folder)) and not stored_recordings(folder).is_empty() {
+    fail Problem.lost_journal
+  }
+
   io.save_new(
     journal_path(folder),
     journals.encode(history),
@@ -146,6 +159,7 @@ pub fn Turn.perform(edit self, request: Request, by: Author) -> Edit? {
 
   // The sound is on the disk before the journal names it.
   if request is :record(record) and record.sound is some(sound) {
+    io.make_private_folders(recordings_path(@folder))
     io.save(recording_path(@folder, requests.recording_name(sound)), sound)
   }
 
@@ -199,15 +213,15 @@ pub fn Turn.forget(take self, count: Size) -> Int {
 pub fn Turn.clear_recordings(self) -> Int {
   needed = retention.needed_recordings(@journal.history)
   var cleared = 0
-  for name in io.list_names(recordings_path(@folder)) {
-    if Recording.of(name) is none or needed.has(name) { continue }
+  for name in stored_recordings(@folder) {
+    if needed.has(name) { continue }
     @delete_recording(name)
     cleared += 1
   }
 
   // A crash while a recording or a journal was being written may have left part of one.
-  _ = file_changes.remove_temps(recordings_path(@folder))
   _ = file_changes.remove_temps(@folder)
+  if io.exists(recordings_path(@folder)) { _ = file_changes.remove_temps(recordings_path(@folder)) }
   cleared
 }
 

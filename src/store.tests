@@ -89,3 +89,10 @@ test "a turn that makes no edit leaves a half-copied journal alone" {
   _ = cached()
   expect io.read("b/journal") == whole[..whole.size - 9]
 }
+
+test "a board isn't made over the recordings of one whose journal is lost" {
+  create_with_two_edits()
+  save(:record(Record { button: tea, sound: [1, 2] }))
+  io.remove("b/journal")
+  expect create("b", small_history()) fails Problem.lost_journal
+}
