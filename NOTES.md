@@ -12,3 +12,17 @@
 4. No recording is deleted while the board, or an undo that's offered, refers to it.
 5. An undo does exactly what its preview showed, all of it or none.
 6. An edit that was reported as saved is still there after a crash or a power cut.
+
+## Other rules
+- An episode ends after 2 minutes without an edit, when the clock goes back, or when edits change from the screen's to a helper's or back. An undo is always an episode of its own.
+- An edit is refused if it would put two buttons in a cell or cut a page off. So a page's last door can't be removed without the page.
+- Removing a page removes its buttons and the buttons that open it. One that also has a recording stays, without its link.
+- A page has 1 to 99 rows and columns, fixed when it's made. No screen has more cells that can be touched.
+- An undo compares values. Something that was changed again, and later changed back to what the mistake left, counts as the mistake's.
+- A button whose old cell is taken goes to the nearest free cell on that page. If the page is full or gone, a moved button stays where it is, and a removed one goes to the home page, or to the page that `--overflow` names. If that's full too, the whole undo is refused.
+- A button that the mistake added stays if it has been edited since. A page that it added stays if later work uses it. A link stays if it has become the only way to a page.
+- A restored page whose doors are all gone gets a new one, if possible where an old one was.
+- An undo clears only recordings that nothing refers to, such as one that a crash left. Only `tidy` forgets history.
+- `tidy` ignores dates that are in the future or out of order. It can't tell if the clock is far ahead and an edit has been made by it, and then forgets too much.
+- One bad line at the end of the journal is taken for a crash, and the next edit cuts it off with a warning. Any other damage stops all changes, and `show`, `history` and a screen that starts then get the board as it was before the damage.
+- A new board's folder is private to its user. `init` refuses a folder that has recordings and no journal.
