@@ -3,6 +3,7 @@
 // Exits with 1 if the command is refused, 2 if the command line is wrong, and 3 if the disk fails
 // or the board's files are damaged.
 import cli
+import file_changes
 import io
 import system
 import zone
@@ -17,7 +18,22 @@ import ./screen
 import ./store { Problem }
 import ./wording { Refused }
 
-claim never uses io.remove except [store.Turn.delete_recording]
+// The only deletions are of recordings that are proved to be unneeded, and of half-written files.
+claim never uses files except [
+  files.read,
+  store.Turn.delete_recording,
+  file_changes.remove_temps,
+  io.save,
+  io.save_new,
+  io.make_private_folders,
+  io.lock,
+  io.open_appender,
+  io.Appender.add,
+  io.Appender.cut_to,
+  io.Appender.sync,
+  io.Appender.into_bookmark,
+]
+
 claim never uses io.Appender.add except [store.Turn.commit]
 
 fn run(folder: Path, command: Command) {
