@@ -218,6 +218,21 @@ test "nothing is cleared while the journal is damaged" with scenarios {
   })
 }
 
+test "nothing is forgotten or cleared while the journal's last line can't be read" with scenarios {
+  with_board(() => {
+    whole = read_file("b/journal") else ""
+    torn = whole[..whole.size - 9]
+    write_file("b/journal", torn)
+    outcome = saver(each("tidy", "tidy --keep-days 0"))
+    expect outcome.exit_code == 3 and outcome.stderr.contains("line 6 of the journal is unfinished")
+    expect read_file("b/journal") == torn and has_recording("tea, please")
+
+    // The next edit drops that line, and only then is its sound unneeded.
+    expect saver("relabel 1 ja").stderr.contains("dropped an unfinished edit")
+    expect output_of("tidy") == "Forgot 0 episodes and cleared 1 recording.\n"
+  })
+}
+
 test "whatever fails in a tidy or the next, an undo that's offered has its recording"
     with scenarios {
   with_spoiled_recording(() => {

@@ -15,6 +15,7 @@ pub type Problem =
   | unreadable
   | lost_journal
   | damaged(line_number: Int)
+  | unfinished(line_number: Int)
   | faulty_recordings
 
 pub Problem is Shown {
@@ -28,6 +29,9 @@ pub Problem is Shown {
       :damaged(line) =>
         "line {line} of the journal is damaged, so that edit and all later ones are left out, and "
           + "nothing can be changed. Restore it from a backup, or cut it off before that line"
+      :unfinished(line) =>
+        "line {line} of the journal is unfinished, so nothing is forgotten or cleared. If a crash "
+          + "left it, the next edit will drop it. If not, restore the journal from a backup"
     }
   }
 }
@@ -201,6 +205,7 @@ fn Turn.cut_torn_end(edit self) {
 // Forgets the oldest `count` edits, and then clears the recordings that only they needed. Returns
 // how many recordings that was. It ends the turn, since the journal is then another file.
 pub fn Turn.forget(take self, count: Size) -> Int {
+  @refuse_torn_end()
   if count > 0 {
     @journal.history.forget(count)
     io.save(journal_path(@folder), journals.encode(@journal.history))
@@ -211,6 +216,7 @@ pub fn Turn.forget(take self, count: Size) -> Int {
 
 // Deletes the recordings that nothing refers to, and returns how many there were.
 pub fn Turn.clear_recordings(self) -> Int {
+  @refuse_torn_end()
   needed = retention.needed_recordings(@journal.history)
   var cleared = 0
   for name in stored_recordings(@folder) {
@@ -225,7 +231,14 @@ pub fn Turn.clear_recordings(self) -> Int {
   cleared
 }
 
+// What looks like a crash's leavings may be a saved edit that has lost a sector, and that needs a
+// recording.
+fn Turn.refuse_torn_end(self) {
+  if @journal.ending is not :clean { fail Problem.unfinished(@journal.next_line_number()) }
+}
+
 fn Turn.delete_recording(self, name: Str) {
+  proved require @journal.ending is :clean
   proved require not retention.refers_to(@journal.history, name)
 
   io.remove(recording_path(@folder, name))
