@@ -25,5 +25,5 @@
 - An undo clears only recordings that nothing refers to, such as one that a crash left. Only `tidy` forgets history.
 - `tidy` ignores dates that are in the future or out of order. It can't tell if the clock is far ahead and an edit has been made by it, and then forgets too much.
 - `tidy` forgets and clears nothing while the journal's last line is unfinished, and exits with 3.
-- One bad line at the end of the journal is taken for a crash, and the next edit cuts it off with a warning. Any other damage stops all changes, and `show`, `history` and a screen that starts then get the board as it was before the damage.
+- A last line of the journal that stops short, or has a 512-byte sector of zeros, is taken for a crash, and the next edit cuts it off with a warning. Any other damage, such as a changed byte in that line, stops all changes, and `show`, `history` and a screen that starts then get the board as it was before the damage.
 - A new board's folder is private to its user. `init` refuses a folder that has recordings and no journal.

@@ -4,13 +4,16 @@ import crc
 import json
 import ./histories { Edit, History, Start }
 
+// A power cut loses a write in pieces of this size, which then read as zeros.
+const sector_size = 512
+
 // The start can't be read, or the edits don't add up to a sound board.
 pub data Unreadable {}
 
 // What comes after the lines that could be read.
 pub type Ending =
   | clean
-  | torn     // One bad line, which is what a crash leaves of an edit that was being saved.
+  | torn     // What a crash leaves of an edit that was being saved.
   | damaged  // Anything else. It may hold edits that were saved, so it must not be cut off.
 
 // `size` is the number of bytes that `history` was read from.
@@ -44,13 +47,9 @@ pub fn Journal.read_on(edit self, rest: [u8]) {
   var edits = List<Edit>(), used = 0
   @ending = :clean
   while used < rest.size {
-    line = first_line(rest[used..]) else {
-      @ending = :torn
-      break
-    }
-
+    line = first_line(rest[used..]) else []
     text = checked_json(line) else {
-      @ending = if used + line.size == rest.size { :torn } else { :damaged }
+      @ending = if is_torn(rest[used..], offset: @size + used) { :torn } else { :damaged }
       break
     }
 
@@ -66,6 +65,22 @@ pub fn Journal.read_on(edit self, rest: [u8]) {
   @history.replay(edits) catch _ { fail Unreadable {} }
   @size += used
 }
+
+// Whether a crash could have left these bad bytes, which are at `offset` and end the file. It can
+// stop a line short or lose some of its sectors, but it doesn't change a byte here and there.
+fn is_torn(end: [u8], offset: Size) -> Bool {
+  all_but_last = end[..end.size - 1]
+  if all_but_last.has('\n') { return false }
+  if has_lost_sector(end, offset) { return true }
+  not end.ends_with("\n") and checked_json(concat([all_but_last, "\n"])) is none
+}
+
+fn has_lost_sector(bytes: [u8], offset: Size) -> Bool {
+  first = bytes.first_items(sector_size - offset % sector_size)
+  is_zeros(first) or bytes[first.size..].chunks(sector_size).any(sector => is_zeros(sector))
+}
+
+fn is_zeros(bytes: [u8]) -> Bool { bytes.all(byte => byte == 0) }
 
 // The number of the first line that couldn't be read.
 pub fn Journal.next_line_number(self) -> Int { @history.edits.size + 2 }

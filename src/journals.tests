@@ -37,19 +37,40 @@ test "a journal that's cut anywhere keeps its whole lines, and can be read on fr
   }
 }
 
-test "a changed byte is always noticed, and only in the last line is it taken for a crash" {
+test "a changed byte is always noticed, and isn't taken for a crash" {
   text = encode(three_edits())
-  for position in 0..text.size {
-    if text.bytes[position] == '\n' { continue }
-    var bytes = copy text.bytes
-    bytes[position] ^= 1
-    line_number = newline_count(bytes[..position]) + 1
-    if line_number == 1 {
-      expect Journal.read(bytes) fails Unreadable {}
-    } else {
+  for position, was in text.bytes {
+    line_number = newline_count(text.bytes[..position]) + 1
+    for now in [was ^ 1, was ^ 0x20, was ^ 0x80, 0, '\n', ' '] {
+      if now == was { continue }
+      var bytes = copy text.bytes
+      bytes[position] = now
+      if line_number == 1 {
+        expect Journal.read(bytes) fails Unreadable {}
+      } else {
+        journal = Journal.read(bytes)
+        expect journal.next_line_number() == line_number and journal.ending == :damaged
+      }
+    }
+  }
+}
+
+test "a last line that has lost any of its sectors is taken for a crash, wherever they begin" {
+  for padding in 1..=512 {
+    var history = small_history()
+    perform(edit history, relabel(yes, "x".repeat(padding)))
+    saved = encode(history).size
+    perform(edit history, relabel(no, "y".repeat(600)))
+    whole = encode(history)
+    sectors = (whole.size - 1) / 512 - saved / 512 + 1
+    for lost in 1..1 << sectors {
+      var bytes = copy whole.bytes
+      for position in saved..bytes.size {
+        if ((lost >> (position / 512 - saved / 512)) & 1) == 1 { bytes[position] = 0 }
+      }
+
       journal = Journal.read(bytes)
-      expect journal.next_line_number() == line_number
-      expect journal.ending == if line_number == 4 { :torn } else { :damaged }
+      expect journal.ending == :torn and journal.size == saved
     }
   }
 }

@@ -218,6 +218,21 @@ test "nothing is cleared while the journal is damaged" with scenarios {
   })
 }
 
+test "a changed byte in the last line loses neither that edit nor its recording" with scenarios {
+  with_board(() => {
+    whole = read_file("b/journal") else ""
+    name = recording_name("tea, please")
+    decayed = each(whole.replace(name, "x{name[1..]}"), "{whole[..whole.size - 1]}x")
+    write_file("b/journal", decayed)
+    for arguments in ["tidy", "relabel 1 ja", "tidy --keep-days 0", "check"] {
+      outcome = saver(arguments)
+      expect outcome.exit_code == 3 and outcome.stderr.contains("line 6 of the journal is damaged")
+    }
+
+    expect read_file("b/journal") == decayed and has_recording("tea, please")
+  })
+}
+
 test "nothing is forgotten or cleared while the journal's last line can't be read" with scenarios {
   with_board(() => {
     whole = read_file("b/journal") else ""
