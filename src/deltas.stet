@@ -13,7 +13,33 @@ pub data Delta {
 pub Change<T: Json> is Json
 pub Delta is Json
 
+// Whether `delta` starts from `was`, and turns it into `now`.
+pub spec fn leads(delta: Delta, was: Board, now: Board) -> Bool {
+  (every id: PageId {
+    is_step(delta.pages.get(id), was.pages.get(id), now.pages.get(id))
+  })
+    and every id: ButtonId {
+      is_step(delta.buttons.get(id), was.buttons.get(id), now.buttons.get(id))
+    }
+}
+
+spec fn is_step<T: Equal>(change: Change<T>?, was: T?, now: T?) -> Bool {
+  if change is some(made) { made.before == was and made.after == now } else { now == was }
+}
+
+// Whether `delta` has each thing that differs between the two boards, and nothing else.
+pub spec fn is_difference(delta: Delta, was: Board, now: Board) -> Bool {
+  leads(delta, was, now) and has_only_changes(delta)
+}
+
+spec fn has_only_changes(delta: Delta) -> Bool {
+  (every _, change in delta.pages { change.before != change.after })
+    and every _, change in delta.buttons { change.before != change.after }
+}
+
 pub fn Delta.between(was: Board, now: Board) -> Delta {
+  claim is_difference(result, was, now)
+
   Delta { pages: differences(was.pages, now.pages), buttons: differences(was.buttons, now.buttons) }
 }
 
@@ -26,6 +52,8 @@ pub fn Delta.fits(self, board: Board) -> Bool {
 }
 
 pub fn Delta.apply_to(self, edit board: Board) {
+  claim if @fits(old board) { leads(self, old board, board) }
+
   apply(@pages, edit board.pages)
   apply(@buttons, edit board.buttons)
 }
@@ -37,6 +65,15 @@ pub fn Delta.extend(edit self, next: Delta) {
       or next.buttons.get(id) is some(second) and second.before == change.before
   }
 
+  claim if has_only_changes(old self) { has_only_changes(self) }
+  claim every first: Board {
+    every middle: Board {
+      every last: Board {
+        if leads(old self, first, middle) and leads(next, middle, last) { leads(self, first, last) }
+      }
+    }
+  }
+
   combine(edit @pages, next.pages)
   combine(edit @buttons, next.buttons)
 }
@@ -46,21 +83,38 @@ fn differences<K: Key + Ordered + Plain, V: Equal + Copy + Owned>(
   was: Map<K, V>,
   now: Map<K, V>,
 ) -> Map<K, Change<V>> {
+  claim every id: K { result.has(id) == (was.get(id) != now.get(id)) }
+  claim every id, change in result { change.before == was.get(id) and change.after == now.get(id) }
+
   var ids = was.filter_map((id, before) => if now.get(id) == before { none } else { id })
   ids.append(now.filter_map((id, _) => if was.has(id) { none } else { id }))
   Map.of(ids.sorted(), id => (id, Change { before: was.get(id), after: now.get(id) }))
 }
 
 fn apply<K: Key + Plain, V: Copy + Owned>(changes: Map<K, Change<V>>, edit things: Map<K, V>) {
+  claim every id: K {
+    things.get(id)
+      == if changes.get(id) is some(change) { change.after } else { (old things).get(id) }
+  }
+
   for id, change in changes {
     if change.after is some(after) { things[id] = after } else { things.swap_remove(id) }
   }
+}
+
+spec fn is_sum<T: Equal>(sum: Change<T>?, first: Change<T>?, second: Change<T>?) -> Bool {
+  next = second else return sum == first
+  before = if first is some(earlier) { earlier.before } else { next.before }
+  if before == next.after { return sum is none }
+  sum is some(change) and change.before == before and change.after == next.after
 }
 
 fn combine<K: Key + Plain, V: Equal + Copy + Owned>(
   edit net: Map<K, Change<V>>,
   next: Map<K, Change<V>>,
 ) {
+  claim every id: K { is_sum(net.get(id), (old net).get(id), next.get(id)) }
+
   for id, change in next {
     edit total = net.get_or_insert(id, change)
     total.after = change.after
