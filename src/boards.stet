@@ -45,6 +45,12 @@ pub fn Board.new(rows: Line, columns: Line) -> Board {
   Board { pages: Map.of_pairs([(home, Page { name: "Home", rows, columns })]) }
 }
 
+// Whether two boards have the same pages and the same buttons.
+pub spec fn is_same(one: Board, other: Board) -> Bool {
+  (every id: PageId { one.pages.get(id) == other.pages.get(id) })
+    and every id: ButtonId { one.buttons.get(id) == other.buttons.get(id) }
+}
+
 pub fn Board.has_place(self, place: Place) -> Bool {
   @pages.get(place.page) is some(page) and place.row <= page.rows and place.column <= page.columns
 }

@@ -1,6 +1,6 @@
 // The difference between two boards. It holds both sides, so it can be replayed or reversed.
 import json { Json }
-import ./boards { Board, Button, ButtonId, Page, PageId }
+import ./boards { Board, Button, ButtonId, Page, PageId, is_same }
 
 // `before` is none for something that was added, and `after` for something that was removed.
 pub data Change<T> { before: T? = none, after: T? = none }
@@ -53,6 +53,11 @@ pub fn Delta.fits(self, board: Board) -> Bool {
 
 pub fn Delta.apply_to(self, edit board: Board) {
   claim if @fits(old board) { leads(self, old board, board) }
+  claim every was: Board {
+    every now: Board {
+      if leads(self, was, now) and is_same(old board, was) { is_same(board, now) }
+    }
+  }
 
   apply(@pages, edit board.pages)
   apply(@buttons, edit board.buttons)

@@ -1,7 +1,7 @@
 // A board together with the edits that led to it, grouped into episodes.
 import json { Json }
-import ./boards { Board, ButtonId, Flaw, PageId, is_sound }
-import ./deltas { Delta }
+import ./boards { Board, ButtonId, Flaw, PageId, is_same, is_sound }
+import ./deltas { Delta, is_difference, leads }
 import ./requests { FreshIds }
 
 // A pause this long ends a burst of edits.
@@ -34,36 +34,77 @@ pub type History {
   pub readonly edits: List<Edit>,
   pub readonly board: Board,
   pub readonly fresh: FreshIds,
+
+  // The board as it was before each edit, and then as it is now.
+  pub readonly boards: ProofOnly<List<Board>>,
 }
   claim is_sound(@board)
+  claim is_trail(@boards, @start.board, @edits, @board)
+  claim is_in_order(@edits)
+
+// Whether the edits lead from `first` to `last`, by way of these boards.
+pub spec fn is_trail(boards: [Board], first: Board, edits: [Edit], last: Board) -> Bool {
+  boards.size == edits.size + 1
+    and is_same(boards[0], first)
+    and identical(boards[edits.size], last)
+    and every i in 0..edits.size { leads(edits[i].delta, boards[i], boards[i + 1]) }
+}
+
+spec fn is_in_order(edits: [Edit]) -> Bool {
+  every j in 0..edits.size {
+    every i in 0..j { edits[i].episode <= edits[j].episode }
+  }
+}
 
 pub fn History.new(take start: Start) -> History {
+  claim if succeeds { identical(result.start, start) and result.edits.is_empty() }
+
   if start.board.flaw() is some(flaw) { fail flaw }
-  History { board: start.board, fresh: start.fresh, edits: [], start }
+  boards: ProofOnly<List<Board>> = proof_only([start.board])
+  History { board: start.board, fresh: start.fresh, edits: [], start, boards }
 }
 
 // Adds all of these edits, or fails and adds none.
 pub fn History.replay(edit self, take edits: List<Edit>) fails Misfit | Flaw {
-  var board = copy @board, fresh = @fresh, latest = @latest_episode()
+  claim if fails { identical(self, old self) }
+  claim if succeeds {
+    identical(@start, old @start) and identical(@edits, old @edits + edits)
+  }
+
+  claim if succeeds { identical(@boards[..old @boards.size], old @boards) }
+
+  var board = copy @board, fresh = @fresh, latest = @latest_episode(), boards = @boards
   for position, change in edits {
+    invariant is_trail(boards, @start.board, @edits + edits[..position], board)
+    invariant identical(boards[..@boards.size], @boards)
+    invariant is_in_order(@edits + edits[..position])
+    invariant every made in @edits + edits[..position] { made.episode <= latest }
+
     if not change.delta.fits(board) or not latest <= change.episode <= latest + 1 {
       fail Misfit { position }
     }
 
     change.delta.apply_to(edit board)
+    boards = proof_only(boards + [board])
     fresh = ids_after(fresh, change.delta)
     latest = change.episode
   }
 
   if board.flaw() is some(flaw) { fail flaw }
   @board = board
+  @boards = boards
   @fresh = fresh
   @edits.append(edits)
 }
 
 // Folds the oldest `count` edits into the start. They have to be whole episodes.
 pub fn History.forget(edit self, count: Size) {
-  for change in @edits[..count] {
+  require count <= @edits.size
+  claim identical(@board, old @board) and identical(@edits, (old @edits)[count..])
+
+  for done, change in @edits[..count] {
+    invariant is_same(@start.board, @boards[done])
+
     change.delta.apply_to(edit @start.board)
     @start.fresh = ids_after(@start.fresh, change.delta)
     @start.next_episode = change.episode + 1
@@ -71,10 +112,17 @@ pub fn History.forget(edit self, count: Size) {
   }
 
   @edits.remove_range(0, count)
+  @boards = proof_only(@boards[count..])
 }
 
 // Returns the edit that would turn the board into `board`, or none if they're the same.
 pub fn History.edit_to(self, board: Board, by: Author, now: Moment) -> Edit? {
+  claim if result is some(made) {
+    is_difference(made.delta, @board, board)
+  } else {
+    is_same(@board, board)
+  }
+
   delta = Delta.between(@board, board)
   if delta.is_empty() { return none }
 
@@ -97,26 +145,82 @@ fn ids_after(take fresh: FreshIds, delta: Delta) -> FreshIds {
   fresh
 }
 
+// Whether `span` has every edit of this episode, and no other.
+pub spec fn is_episode(edits: [Edit], span: Span, episode: Int) -> Bool {
+  span.first < span.end <= edits.size and every i in 0..edits.size {
+    (edits[i].episode == episode) == (span.first <= i < span.end)
+  }
+}
+
+// Whether `span` is what the helper means by `target`.
+pub spec fn is_named_by(edits: [Edit], span: Span, target: Target) -> Bool {
+  step = target.step else return is_episode(edits, span, target.episode)
+  span.first < edits.size
+    and span.end == span.first + 1
+    and edits[span.first].episode == target.episode
+    and edits[..span.first].count(made => made.episode == target.episode) == step - 1
+}
+
 // Oldest first.
 pub fn History.episodes(self) -> List<Span> {
+  claim every span in result {
+    span.first < @edits.size and is_episode(@edits, span, @edits[span.first].episode)
+  }
+
+  claim every i in 0..@edits.size {
+    any span in result { span.first <= i < span.end }
+  }
+
   var episodes = List<Span>(), first = 0
-  for burst in @edits.chunks_by(change => change.episode) {
-    episodes.push(Span { first, end: first + burst.size })
-    first += burst.size
+  for end in 1..@edits.size + 1 {
+    invariant 0 <= first < end
+    invariant first < @edits.size or first == end - 1
+    invariant end <= @edits.size or first == @edits.size
+    invariant every span in episodes {
+      span.first < @edits.size and is_episode(@edits, span, @edits[span.first].episode)
+    }
+
+    invariant every i in 0..first {
+      any span in episodes { span.first <= i < span.end }
+    }
+
+    invariant if first < @edits.size {
+      every i in 0..end { (@edits[i].episode == @edits[first].episode) == (i >= first) }
+    }
+
+    if end == @edits.size or @edits[end].episode != @edits[first].episode {
+      episodes.push(Span { first, end })
+      first = end
+    }
   }
 
   episodes
 }
 
 pub fn History.find(self, target: Target) -> Span? {
+  claim if result is some(span) { is_named_by(@edits, span, target) }
+  claim (result is not none)
+    == (1 <= (target.step else 1) <= @edits.count(made => made.episode == target.episode))
+
   episode = try @episodes().first_where(span => @edits[span.first].episode == target.episode)
+  proof counts_its_edits(@edits, episode, target.episode, @edits.size)
   step = target.step else return episode
   if not 1 <= step <= episode.end - episode.first { return none }
+  proof counts_its_edits(@edits, episode, target.episode, episode.first + step - 1)
   Span { first: episode.first + step - 1, end: episode.first + step }
+}
+
+proof fn counts_its_edits(edits: [Edit], span: Span, episode: Int, end: Int) {
+  require is_episode(edits, span, episode), 0 <= end <= edits.size
+  claim edits[..end].count(made => made.episode == episode)
+    == max(min(end, span.end) - span.first, 0)
+
+  if end > 0 { counts_its_edits(edits, span, episode, end - 1) }
 }
 
 pub fn History.net_change(self, span: Span) -> Delta {
   require span.first <= span.end <= @edits.size
+  claim is_difference(result, @boards[span.first], @boards[span.end])
   claim every id, change in result.buttons {
     any made in @edits[span.first..span.end] {
       made.delta.buttons.get(id) is some(step) and step.before == change.before
@@ -124,6 +228,11 @@ pub fn History.net_change(self, span: Span) -> Delta {
   }
 
   var net = Delta {}
-  for change in @edits[span.first..span.end] { net.extend(change.delta) }
+  for done, change in @edits[span.first..span.end] {
+    invariant is_difference(net, @boards[span.first], @boards[span.first + done])
+
+    net.extend(change.delta)
+  }
+
   net
 }

@@ -4,9 +4,9 @@ import json
 import sha256
 import zone { Zone }
 import ./boards { Board, PageId }
-import ./deltas { Delta }
+import ./deltas { Delta, is_difference }
 import ./findings { Relation, Shortfall }
-import ./histories { History, Span, Target }
+import ./histories { History, Span, Target, is_named_by }
 import ./listings
 import ./repairs { NoRoom }
 import ./retention
@@ -16,10 +16,36 @@ pub type Preview {
   target: Target,
   pub readonly span: Span,
   pub readonly repaired: Board,
-  repair: Delta,
+  pub readonly repair: Delta,
 }
 
 pub fn Preview.of(history: History, target: Target, overflow: PageId) -> Preview {
+  // It's about the edits that the helper named, and lists all that it would change.
+  claim if succeeds {
+    result.target == target and is_named_by(history.edits, result.span, target)
+  }
+
+  claim if succeeds { is_difference(result.repair, history.board, result.repaired) }
+
+  // The user finds buttons by habit, so one that those edits left in its cell isn't moved.
+  claim if succeeds {
+    every id, button in history.board.buttons {
+      result.repaired.buttons.get(id)?.place == button.place
+        or history.boards[result.span.first].buttons.get(id)?.place
+          != history.boards[result.span.end].buttons.get(id)?.place
+    }
+  }
+
+  // No work that was done since is lost.
+  claim if succeeds {
+    repairs.keeps_later_work(
+      history.boards[result.span.first],
+      history.boards[result.span.end],
+      history.board,
+      result.repaired,
+    )
+  }
+
   // A button that none of the chosen edits touched is left exactly as it is.
   claim if succeeds {
     every id, button in history.board.buttons {
@@ -47,6 +73,12 @@ pub fn Preview.of(history: History, target: Target, overflow: PageId) -> Preview
     history.board, mistake, overflow, history.fresh.button,
   ) catch NoRoom(e) {
     fail Refused { reason: no_room(history, span, e) }
+  }
+
+  prove every id, button in repaired.buttons {
+    if button.recording is some(name) { retention.refers_to(history, name) }
+  } by {
+    retention.covers_every_board(history, span.first, id)
   }
 
   Preview { target, span, repair: Delta.between(history.board, repaired), repaired }

@@ -53,6 +53,18 @@ spec fn spares_pages(board: Board, mistake: Delta, repaired: Map<PageId, Page>) 
   }
 }
 
+// The same, told by the boards from just before and just after the mistake.
+pub spec fn keeps_later_work(before: Board, after: Board, today: Board, repaired: Board) -> Bool {
+  (every id, current in today.buttons {
+    change = Change { before: before.buttons.get(id), after: after.buttons.get(id) }
+    spares_button(current, change, repaired.buttons.get(id))
+  })
+    and every id, current in today.pages {
+      repaired.pages.get(id) == current
+        or after.pages.get(id) == current and repaired.pages.get(id) == before.pages.get(id)
+    }
+}
+
 // Whether each recording is one that its button has now, or had just before the mistake.
 spec fn has_known_recordings(
   board: Board,

@@ -1,5 +1,5 @@
 // Decides which episodes can be forgotten, and which recordings are still needed.
-import ./boards { Board }
+import ./boards { Board, ButtonId }
 import ./deltas { Delta }
 import ./histories { History }
 
@@ -34,6 +34,18 @@ spec fn mentions(delta: Delta, name: Str) -> Bool {
   any _, change in delta.buttons {
     change.before?.recording == name or change.after?.recording == name
   }
+}
+
+// That covers each recording that the board has had at any time in the retained history.
+pub proof fn covers_every_board(history: History, position: Int, id: ButtonId) {
+  require 0 <= position <= history.edits.size
+  claim if history.boards[position].buttons.get(id)?.recording is some(name) {
+    refers_to(history, name)
+  }
+
+  decreases history.edits.size - position
+
+  if position < history.edits.size { covers_every_board(history, position + 1, id) }
 }
 
 pub fn needed_recordings(history: History) -> Set<Text> {
