@@ -5,11 +5,13 @@ import sha256
 import zone { Zone }
 import ./boards { Board, PageId }
 import ./deltas { Delta, is_difference }
+import ./drafts { NoRoom }
 import ./findings { Relation, Shortfall }
 import ./histories { History, Span, Target, is_named_by }
 import ./listings
-import ./repairs { NoRoom }
+import ./repairs
 import ./retention
+import ./rules
 import ./wording { Names, Refused }
 
 pub type Preview {
@@ -38,7 +40,7 @@ pub fn Preview.of(history: History, target: Target, overflow: PageId) -> Preview
 
   // No work that was done since is lost.
   claim if succeeds {
-    repairs.keeps_later_work(
+    rules.keeps_later_work(
       history.boards[result.span.first],
       history.boards[result.span.end],
       history.board,

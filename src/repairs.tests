@@ -1,4 +1,5 @@
-import ./boards { home }
+import ./boards { Button, Page, home }
+import ./drafts { NoRoom }
 import ./histories { History, Span, Target }
 import ./requests { RenamePage, Request, Swap }
 import ./samples {
