@@ -5,7 +5,7 @@
 // added, and the draft is made again.
 import ./boards { Board, ButtonId, PageId, Place, Routes }
 import ./deltas { Delta }
-import ./drafts { NewDoor, Pins, drafted }
+import ./drafts { NewDoor, NoRoom, Pins, drafted }
 import ./rules { has_known_recordings, spares_buttons, spares_pages, was_displaced }
 
 // `overflow` is the page for buttons that have no room on their own. Any new button that a restored
@@ -34,9 +34,44 @@ pub fn repair(board: Board, mistake: Delta, overflow: PageId, fresh: ButtonId) -
     } else if new_door(draft, reached, mistake, overflow) is some(door) {
       pins.new_doors[ButtonId(Int(fresh) + pins.new_doors.size)] = door
     } else {
-      return draft
+      return without_spare_doors(draft, board, mistake, pins, overflow)
     }
   }
+}
+
+// A door that was pinned early may not be needed any more, if one that was pinned later has opened
+// another way to its page.
+fn without_spare_doors(
+  take draft: Board,
+  board: Board,
+  mistake: Delta,
+  take pins: Pins,
+  overflow: PageId,
+) -> Board {
+  loop {
+    pinned = pins.doors.size
+    for door in pins.doors.keys() {
+      if is_only_way(draft, door, mistake) { continue }
+      var fewer = copy pins
+      fewer.doors.swap_remove(door)
+      simpler = drafted(board, mistake, fewer, overflow) catch NoRoom(_) { continue }
+      reached = simpler.routes()
+      if simpler.pages.all((page, _) => reached.has(page)) { (draft, pins) = (simpler, fewer) }
+    }
+
+    if pins.doors.size == pinned { return draft }
+  }
+}
+
+// Whether undoing this door would take away the last link to a page that has buttons. That's the
+// usual reason for a pin, and is quicker to see than by making another draft.
+fn is_only_way(draft: Board, door: ButtonId, mistake: Delta) -> Bool {
+  page = draft.buttons.get(door)?.opens else return false
+  change = mistake.buttons.get(door) else return false
+  change.before?.opens is none
+    and change.after?.opens == page
+    and draft.buttons.any((_, button) => button.place.page == page)
+    and draft.buttons.all((id, button) => id == door or button.opens != page)
 }
 
 // Returns the door, on today's board, of the nearest page that the draft cuts off. No page on the

@@ -97,6 +97,12 @@ test "a link that has become the only way to a page stays, and the rest is undon
   expect board.buttons[yes] == button("yes", at(1, 1, 1), drinks)
 }
 
+test "a link doesn't stay if a door that has to stay leads to its page too" {
+  mistake = [link(yes, drinks), add_page("Pain", at(1, 2, 1))]
+  board = undone(mistake, [move(drinks_door, at(3, 1, 1))])
+  expect board.buttons[yes].opens is none and board.buttons[fifth].opens == third_page
+}
+
 test "a door doesn't go back behind itself" {
   later = [move(fifth, at(1, 2, 1)), move(drinks_door, at(3, 1, 1))]
   history = story([add_page("Pain", at(2, 2, 2))], later)
