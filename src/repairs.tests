@@ -1,6 +1,7 @@
 import ./boards { Button, Page, home }
 import ./drafts { NoRoom }
 import ./histories { History, Span, Target }
+import ./model { Outcome, Undo }
 import ./requests { RenamePage, Request, Swap }
 import ./samples {
   add, add_page, at, button, drinks, drinks_door, link, move, no, record, relabel, remove,
@@ -170,4 +171,67 @@ test "with a roomy overflow page, an undo always brings back all that was remove
     expect mistake.buttons.all((id, change) => change.after is not none or repaired.buttons.has(id))
     expect mistake.pages.all((id, change) => change.after is not none or repaired.pages.has(id))
   }
+}
+
+// What an undo had to work around.
+type Obstacle = taken_cell | other_page | stuck_button | kept_door | new_door | no_room
+
+fn obstacles(undo: Undo, outcome: Outcome) -> List<Obstacle> {
+  :repaired(board) = outcome else return [:no_room]
+  board.buttons.filter_map((id, now) => {
+    if id >= undo.fresh { return Obstacle.new_door }
+    (left, current) = (undo.after.buttons.get(id), undo.today.buttons.get(id))
+    if current != left { return none }
+    was = undo.before.buttons.get(id) else return :kept_door
+    if now.place == was.place { return none }
+    if now.place.page == was.place.page { return :taken_cell }
+    if current is none { :other_page } else { :stuck_button }
+  })
+}
+
+// Undoes each episode and each single edit, with one page after another for the overflow.
+fn check_against_model(history: History) -> List<Obstacle> {
+  var boards: List<Board> = [history.start.board], met = List<Obstacle>()
+  for made in history.edits {
+    var board = copy boards[boards.size - 1]
+    made.delta.apply_to(edit board)
+    boards.push(board)
+  }
+
+  pages = history.board.pages.keys()
+  single_edits = List.filled_by(history.edits.size, first => Span { first, end: first + 1 })
+  for index, span in history.episodes() + single_edits {
+    undo = Undo {
+      before: boards[span.first],
+      after: boards[span.end],
+      today: history.board,
+      overflow: pages[index % pages.size],
+      fresh: history.fresh.button,
+    }
+
+    mistake = history.net_change(span)
+    outcome = Outcome.repaired(repair(undo.today, mistake, undo.overflow, undo.fresh)) catch _ {
+      Outcome.no_room
+    }
+
+    expect undo.allowed().has(outcome)
+    met.append(obstacles(undo, outcome))
+  }
+
+  met
+}
+
+test "any undo gives a board that the model allows, whatever is in the way" (seed: u32) {
+  _ = check_against_model(random_history(seed))
+}
+
+test "the same holds of 3,000 fixed histories, which meet every obstacle" {
+  set_time_limit(120s)
+
+  // In these, a door is needless once another stays, or a restored page leads to one of today's.
+  rare = [4769, 8351, 20518, 21250, 33818, 46134, 246634]
+  met = (List.filled_by(3000, i => i) + rare).flat_map(
+    seed => check_against_model(random_history(u32(seed)))
+  )
+  for obstacle in Obstacle.all { expect met.count(each => each == obstacle) >= 20 }
 }
