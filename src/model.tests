@@ -45,7 +45,8 @@ fn Undo.outcomes(self, kept: [ButtonId], new_doors: [Button]) -> List<Outcome> {
   // Keeping another door may mend that. So may a new door for a restored page that leads there.
   var outcomes = List<Outcome>()
   if lost.any(page => @today.pages.has(page)) { outcomes.push(:cut_off) }
-  cut_off = lost.filter(page => not @today.pages.has(page) and new_doors.all(door => door.opens != page))
+  cut_off =
+    lost.filter(page => not @today.pages.has(page) and new_doors.all(door => door.opens != page))
 
   // A restored page gets a new door, if possible where an old one was.
   var doors = List<Button>()
@@ -84,7 +85,11 @@ fn Undo.reverted(self, kept: [ButtonId]) -> Board {
   for id, was in @before.buttons {
     is_link_dead = was.opens is some(page) and not board.pages.has(page)
     match (@after.buttons.get(id), @today.buttons.get(id)) {
-      (none, none) => board.buttons[id] = if is_link_dead { Button { ..was, opens: none } } else { was }
+      (none, none) => board.buttons[id] = if is_link_dead {
+        Button { ..was, opens: none }
+      } else {
+        was
+      }
       (some(left), some(now)) => {
         place = back(was.place, left.place, now.place)
         board.buttons[id] = Button {
@@ -92,7 +97,11 @@ fn Undo.reverted(self, kept: [ButtonId]) -> Board {
           label: back(was.label, left.label, now.label),
           picture: back(was.picture, left.picture, now.picture),
           recording: back(was.recording, left.recording, now.recording),
-          opens: if kept.has(id) or is_link_dead { now.opens } else { back(was.opens, left.opens, now.opens) },
+          opens: if kept.has(id) or is_link_dead {
+            now.opens
+          } else {
+            back(was.opens, left.opens, now.opens)
+          },
         }
       }
       else => {}
@@ -111,7 +120,11 @@ fn Undo.seated(self, wishes: Board) -> Board? {
 
   for id in wishes.buttons.keys().sorted().filter(id => not board.buttons.has(id)) {
     button = wishes.buttons[id]
-    if free_cells(board, button.place.page).has(button.place) { board.buttons[id] = button } else { waiting.push(id) }
+    if free_cells(board, button.place.page).has(button.place) {
+      board.buttons[id] = button
+    } else {
+      waiting.push(id)
+    }
   }
 
   var next_wishes = copy wishes
