@@ -56,6 +56,8 @@ pub fn Board.has_place(self, place: Place) -> Bool {
 }
 
 pub fn Board.occupants(self) -> Map<Place, ButtonId> {
+  claim every _, button in @buttons { result.has(button.place) }
+
   var occupants = Map<Place, ButtonId>()
   for id, button in @buttons { occupants[button.place] = id }
   occupants
@@ -87,36 +89,100 @@ pub spec fn is_reachable(board: Board, page: PageId) -> Bool {
 }
 
 pub spec fn is_sound(board: Board) -> Bool {
-  board.pages.has(home)
-    and (every page, _ in board.pages { is_reachable(board, page) })
-    and every id, button in board.buttons {
-      board.pages.get(button.place.page) is some(page)
-        and button.place.row <= page.rows
-        and button.place.column <= page.columns
-        and (button.opens is none or button.opens is some(opened) and board.pages.has(opened))
-        and every other_id, other in board.buttons { other_id == id or other.place != button.place }
-    }
+  is_laid_out(board) and every page, _ in board.pages { is_reachable(board, page) }
+}
+
+// Whether there's a home page, every button has a cell of its own, and every link leads to a page.
+pub spec fn is_laid_out(board: Board) -> Bool {
+  board.pages.has(home) and has_live_links(board) and has_own_cells(board)
+}
+
+pub spec fn has_live_links(board: Board) -> Bool {
+  every _, button in board.buttons {
+    if button.opens is some(page) { board.pages.has(page) }
+  }
+}
+
+pub spec fn has_own_cells(board: Board) -> Bool {
+  every id, button in board.buttons {
+    board.pages.get(button.place.page) is some(page)
+      and button.place.row <= page.rows
+      and button.place.column <= page.columns
+      and every other_id, other in board.buttons { other_id == id or other.place != button.place }
+  }
+}
+
+pub spec fn is_free(board: Board, cell: Place) -> Bool {
+  board.has_place(cell) and every _, button in board.buttons { button.place != cell }
 }
 
 // Each page that can be reached, nearest first, with the last button on the way there, which is its
 // door. The home page has none.
 pub type Routes = Map<PageId, ButtonId?>
 
+// Whether `routes` has the home page, and every page that a button on one of its pages opens.
+pub spec fn is_closed(routes: Routes, board: Board) -> Bool {
+  routes.has(home) and every _, button in board.buttons {
+    if routes.has(button.place.page) and button.opens is some(page) { routes.has(page) }
+  }
+}
+
+// Whether each page's door opens it, from a page that comes earlier.
+pub spec fn is_nearest_first(routes: Routes, board: Board) -> Bool {
+  every j in 0..routes.size {
+    routes.key_at(j) == home
+      or routes.value_at(j) is some(door)
+        and board.buttons.get(door) is some(button)
+        and button.opens == routes.key_at(j)
+        and any i in 0..j { routes.key_at(i) == button.place.page }
+  }
+}
+
+proof fn closed_has_all(routes: Routes, board: Board, page: PageId, taps: Int) {
+  require is_closed(routes, board)
+  claim if can_reach(board, page, taps) { routes.has(page) }
+  decreases taps
+
+  if taps > 0 {
+    prove every _, button in board.buttons {
+      if can_reach(board, button.place.page, taps - 1) { routes.has(button.place.page) }
+    } by {
+      closed_has_all(routes, board, button.place.page, taps - 1)
+    }
+  }
+}
+
 pub fn Board.routes(self) -> Routes {
   claim every page, _ in result { is_reachable(self, page) }
+  claim every page: PageId {
+    if is_reachable(self, page) { result.has(page) }
+  }
+
+  claim is_closed(result, self)
+  claim is_nearest_first(result, self)
 
   doors = @doors_by_page()
   var routes = Map<PageId, ButtonId?>(), visited = 0
   routes[home] = none
   while visited < routes.size {
     invariant every page, _ in routes { can_reach(self, page, visited) }
+    invariant routes.has(home) and 0 <= visited <= routes.size and is_nearest_first(routes, self)
+    invariant every i in 0..visited { has_all_from(routes, self, routes.key_at(i)) }
 
     prove every page, _ in routes { can_reach(self, page, visited + 1) } by {
       spare_tap(self, page, visited)
     }
 
-    for id in doors.get(routes.key_at(visited)) else [] {
+    from = routes.key_at(visited)
+    ids = doors.get(from) else []
+    for done, id in ids {
       invariant every page, _ in routes { can_reach(self, page, visited + 1) }
+      invariant routes.has(home) and visited < routes.size and routes.key_at(visited) == from
+      invariant is_nearest_first(routes, self)
+      invariant every i in 0..visited { has_all_from(routes, self, routes.key_at(i)) }
+      invariant every earlier in ids[..done] {
+        if @buttons[earlier].opens is some(page) { routes.has(page) }
+      }
 
       if @buttons[id].opens is some(page) and not routes.has(page) { routes[page] = id }
     }
@@ -124,7 +190,22 @@ pub fn Board.routes(self) -> Routes {
     visited += 1
   }
 
+  prove is_closed(routes, self)
+  prove every page: PageId {
+    every taps in 0..1 << 56 {
+      if can_reach(self, page, taps) { routes.has(page) }
+    }
+  } by {
+    closed_has_all(routes, self, page, taps)
+  }
+
   routes
+}
+
+spec fn has_all_from(routes: Routes, board: Board, from: PageId) -> Bool {
+  every _, button in board.buttons {
+    if button.place.page == from and button.opens is some(page) { routes.has(page) }
+  }
 }
 
 fn Board.doors_by_page(self) -> Map<PageId, List<ButtonId>> {
@@ -132,6 +213,10 @@ fn Board.doors_by_page(self) -> Map<PageId, List<ButtonId>> {
     every id in ids {
       @buttons.get(id) is some(button) and button.place.page == page
     }
+  }
+
+  claim every id, button in @buttons {
+    button.opens is none or result.get(button.place.page) is some(ids) and ids.has(id)
   }
 
   var doors = Map<PageId, List<ButtonId>>()
@@ -144,11 +229,23 @@ fn Board.doors_by_page(self) -> Map<PageId, List<ButtonId>> {
 
 pub fn Board.flaw(self) -> Flaw? {
   claim if result is none { is_sound(self) }
+  claim if is_sound(self) { result is none }
 
   if not @pages.has(home) { return :no_home }
 
   var occupants = Map<Place, ButtonId>()
   for id, button in @buttons {
+    invariant every place, earlier in occupants {
+      not _rest.has(earlier) and @buttons.get(earlier)?.place == place
+    }
+
+    invariant every earlier, placed in @buttons {
+      _rest.has(earlier)
+        or occupants.get(placed.place) == earlier
+          and @has_place(placed.place)
+          and (placed.opens is none or placed.opens is some(page) and @pages.has(page))
+    }
+
     if not @has_place(button.place) { return :off_the_page(id) }
     if occupants.put(button.place, id) is some(other) { return :overlap(other, id) }
     if button.opens is some(page) and not @pages.has(page) { return :dead_link(id) }

@@ -1,8 +1,15 @@
 // Reverses a mistake around the work done since, and finds each button a cell. The result is only a
 // draft of a repair, since it may leave a page with no way to it.
-import ./boards { Board, Button, ButtonId, Page, PageId, Place }
+import ./boards {
+  Board, Button, ButtonId, Page, PageId, Place, has_live_links, has_own_cells, home, is_free,
+  is_laid_out,
+}
 import ./deltas { Change, Delta }
-import ./rules { has_known_recordings, spares_button, spares_buttons, spares_pages }
+import ./rules {
+  adds_only_lost_things, has_known_recordings, is_best_cell, is_in_use, is_lost_page, is_resize,
+  is_same_door, reverses_button, reverses_buttons, reverses_pages, spares_button, spares_buttons,
+  spares_pages,
+}
 import ./seating { Traveler }
 
 // A button that has to come back has no free cell, on its own page or on the overflow page.
@@ -16,35 +23,95 @@ pub data Pins {
 
 pub data NewDoor { page: PageId, place: Place }
 
+// Whether each pinned door is a door today, and each new one has an unused number and a lost page.
+pub spec fn are_valid(pins: Pins, board: Board, mistake: Delta) -> Bool {
+  (every id in pins.doors { board.buttons.get(id)?.opens is not none })
+    and every id, door in pins.new_doors {
+      not board.buttons.has(id)
+        and not mistake.buttons.has(id)
+        and is_lost_page(board, mistake, door.page)
+    }
+}
+
+pub spec fn has_pins(draft: Board, pins: Pins, board: Board, overflow: PageId) -> Bool {
+  (every id in pins.doors { is_same_door(board.buttons.get(id), draft.buttons.get(id)) })
+    and every id, door in pins.new_doors {
+      draft.buttons.get(id) is some(button)
+        and button.opens == door.page
+        and (button.place.page == door.place.page or button.place.page == overflow)
+    }
+}
+
 pub fn drafted(board: Board, mistake: Delta, pins: Pins, overflow: PageId) -> Board {
+  proved require is_laid_out(board), are_valid(pins, board, mistake)
   claim if succeeds { spares_buttons(board, mistake, result.buttons) }
   claim if succeeds { spares_pages(board, mistake, result.pages) }
   claim if succeeds { has_known_recordings(board, mistake, result.buttons) }
+  claim if succeeds { reverses_buttons(board, mistake, result, overflow) }
+  claim if succeeds { reverses_pages(board, mistake, result) }
+  claim if succeeds { adds_only_lost_things(board, mistake, result) }
+  claim if succeeds { is_laid_out(result) }
+  claim if succeeds { has_pins(result, pins, board, overflow) }
 
   var draft = copy board
   restore_pages(edit draft.pages, mistake)
   revert_buttons(edit draft, mistake, pins)
-  add_new_doors(edit draft, board, pins)
+  add_new_doors(edit draft, pins)
+  prove has_live_links(draft)
+  spec wishes = draft
   seat_travelers(edit draft, board, overflow)
+  prove has_live_links(draft)
+  spec seated = draft
   drop_unused_pages(edit draft, mistake)
+  prove every cell: Place {
+    if is_free(draft, cell) { is_free(seated, cell) }
+  }
+
+  prove every id, button in draft.buttons {
+    is_best_cell(
+      draft,
+      button.place,
+      wishes.buttons[id].place,
+      board.buttons.get(id)?.place,
+      overflow,
+    )
+  }
+
   draft
 }
 
 fn restore_pages(edit pages: Map<PageId, Page>, mistake: Delta) {
-  claim every id, current in old pages {
-    pages.get(id) == current
-      or mistake.pages.get(id) is some(change)
-        and change.after == current
-        and change.before is not none
-        and pages.get(id) == change.before
+  claim every id: PageId {
+    pages.get(id)
+      == if mistake.pages.get(id) is some(change)
+          and change.before is not none
+          and (old pages).get(id) == change.after
+          and not is_resize(change) {
+            change.before
+          } else {
+            (old pages).get(id)
+          }
   }
 
   for id, change in mistake.pages {
-    if change.before is some(before) and pages.get(id) == change.after { pages[id] = before }
+    before = change.before else continue
+    is_same_size = change.after is none
+      or change.after?.rows == before.rows and change.after?.columns == before.columns
+    if pages.get(id) == change.after and is_same_size { pages[id] = before }
   }
 }
 
 fn revert_buttons(edit draft: Board, mistake: Delta, pins: Pins) {
+  claim identical(draft.pages, old draft.pages)
+  claim every id: ButtonId {
+    draft.buttons.get(id)
+      == if mistake.buttons.get(id) is some(change) {
+        reverted(id, (old draft).buttons.get(id), change, draft.pages, pins)
+      } else {
+        (old draft).buttons.get(id)
+      }
+  }
+
   claim spares_buttons(old draft, mistake, draft.buttons)
   claim has_known_recordings(old draft, mistake, draft.buttons)
 
@@ -87,14 +154,21 @@ fn reverted(
   button
 }
 
-fn add_new_doors(edit draft: Board, board: Board, pins: Pins) {
-  claim every id, _ in board.buttons { draft.buttons.get(id) == (old draft).buttons.get(id) }
-  claim every id, button in draft.buttons {
-    button.recording is none or (old draft).buttons.get(id) == button
+fn add_new_doors(edit draft: Board, pins: Pins) {
+  proved require every _, door in pins.new_doors { draft.pages.has(door.page) }
+  claim identical(draft.pages, old draft.pages)
+  claim every id: ButtonId {
+    if pins.new_doors.get(id) is some(door) {
+      draft.buttons.get(id) is some(button)
+        and button.place == door.place
+        and button.opens == door.page
+        and button.recording is none
+    } else {
+      draft.buttons.get(id) == (old draft).buttons.get(id)
+    }
   }
 
   for id, door in pins.new_doors {
-    if board.buttons.has(id) { panic("a fresh number isn't in use") }
     draft.buttons[id] = Button {
       place: door.place,
       label: draft.pages[door.page].name,
@@ -106,49 +180,183 @@ fn add_new_doors(edit draft: Board, board: Board, pins: Pins) {
 // Finds a cell for each button that isn't where it is on `board`. One that gets none stays where it
 // is, and the others are seated again around it.
 fn seat_travelers(edit draft: Board, board: Board, overflow: PageId) {
+  proved require has_own_cells(board),
+    every _, button in board.buttons { draft.has_place(button.place) }
+  claim identical(draft.pages, old draft.pages)
+  claim only_places_differ(old draft, draft, board)
+  claim if succeeds { has_own_cells(draft) }
+  claim if succeeds {
+    every id, was in (old draft).buttons {
+      is_best_cell(
+        draft,
+        draft.buttons[id].place,
+        was.place,
+        board.buttons.get(id)?.place,
+        overflow,
+      )
+    }
+  }
+
+  loop {
+    invariant identical(draft.pages, old draft.pages)
+    invariant only_places_differ(old draft, draft, board)
+    invariant every id, was in (old draft).buttons {
+      draft.buttons[id].place == was.place
+        or draft.buttons[id].place == board.buttons.get(id)?.place and not is_free(draft, was.place)
+    }
+
+    travelers = travelers_in(draft, board)
+    seats = seating.seat(draft, travelers, overflow)
+    spec wishes = draft
+    unseated = travelers.filter(traveler => not seats.has(traveler.id))
+    if unseated.is_empty() {
+      take_seats(edit draft, seats)
+      prove every id, _ in wishes.buttons {
+        seats.has(id) == any traveler in travelers { traveler.id == id }
+      }
+
+      prove every id, button in draft.buttons {
+        seats.get(id) == button.place
+          or not seats.has(id)
+            and board.buttons.get(id)?.place == button.place
+            and seating.has_resident(wishes, travelers, button.place)
+      }
+
+      prove has_own_cells(draft)
+      prove every cell: Place {
+        if is_free(draft, cell) { seating.is_left(wishes, travelers, seats, cell) }
+      }
+
+      prove every _, button in wishes.buttons { not is_free(draft, button.place) }
+      prove every cell: Place {
+        if is_free(draft, cell) { is_free(wishes, cell) }
+      }
+
+      prove every traveler in travelers {
+        is_best_cell(
+          draft,
+          draft.buttons[traveler.id].place,
+          traveler.wanted,
+          traveler.current,
+          overflow,
+        )
+      }
+
+      return
+    }
+
+    put_back(edit draft, unseated)
+    prove every id, button in wishes.buttons {
+      draft.buttons[id].place == button.place
+        or not seats.has(id) and board.buttons.get(id)?.place != button.place
+    }
+
+    prove every traveler in travelers { not is_free(draft, traveler.wanted) }
+    prove every _, button in wishes.buttons { not is_free(draft, button.place) }
+    prove every cell: Place {
+      if is_free(draft, cell) { is_free(wishes, cell) }
+    }
+  }
+}
+
+// Whether `now` is `was` with some buttons moved, and none of those was in its cell on `board`.
+spec fn only_places_differ(was: Board, now: Board, board: Board) -> Bool {
+  (every id: ButtonId { now.buttons.has(id) == was.buttons.has(id) })
+    and every id, button in was.buttons {
+      now.buttons.get(id) is some(moved)
+        and moved == Button { ..button, place: moved.place }
+        and (moved.place == button.place or board.buttons.get(id)?.place != button.place)
+    }
+}
+
+fn travelers_in(draft: Board, board: Board) -> List<Traveler> {
+  claim every j in 0..result.size {
+    every i in 0..j { result[i].id != result[j].id }
+  }
+
+  claim every traveler in result {
+    draft.buttons.get(traveler.id)?.place == traveler.wanted
+      and board.buttons.get(traveler.id)?.place == traveler.current
+      and traveler.current != traveler.wanted
+  }
+
+  claim every id, button in draft.buttons {
+    board.buttons.get(id)?.place == button.place or any traveler in result { traveler.id == id }
+  }
+
+  draft.buttons.filter_map((id, button) => {
+    current = board.buttons.get(id)?.place
+    if current == button.place { none } else { Traveler { id, wanted: button.place, current } }
+  })
+}
+
+fn take_seats(edit draft: Board, seats: Map<ButtonId, Place>) {
+  proved require every id, _ in seats { draft.buttons.has(id) }
+  claim identical(draft.pages, old draft.pages)
+  claim every id: ButtonId { draft.buttons.has(id) == (old draft).buttons.has(id) }
+  claim every id, was in (old draft).buttons {
+    draft.buttons.get(id) == Button { ..was, place: seats.get(id) else was.place }
+  }
+
+  for id, place in seats {
+    invariant every other: ButtonId { draft.buttons.has(other) == (old draft).buttons.has(other) }
+    invariant every other, was in (old draft).buttons {
+      draft.buttons.get(other) is some(now)
+        and now == Button { ..was, place: now.place }
+        and now.place == if _rest.has(other) { was.place } else { seats.get(other) else was.place }
+    }
+
+    draft.buttons[id].place = place
+  }
+}
+
+fn put_back(edit draft: Board, unseated: [Traveler]) {
+  proved require every traveler in unseated { draft.buttons.has(traveler.id) }
+  claim identical(draft.pages, old draft.pages)
   claim every id: ButtonId { draft.buttons.has(id) == (old draft).buttons.has(id) }
   claim every id, was in (old draft).buttons {
     draft.buttons.get(id) is some(now)
       and now == Button { ..was, place: now.place }
-      and (now.place == was.place or board.buttons.get(id)?.place != was.place)
+      and (now == was
+        or any traveler in unseated { traveler.id == id and traveler.current == now.place })
   }
 
-  loop {
-    travelers = draft.buttons.filter_map((id, button) => {
-      current = board.buttons.get(id)?.place
-      if current == button.place { none } else { Traveler { id, wanted: button.place, current } }
-    })
-
-    seats = seating.seat(draft, travelers, overflow)
-    unseated = travelers.filter(traveler => not seats.has(traveler.id))
-    if unseated.is_empty() {
-      for traveler in travelers { draft.buttons[traveler.id].place = seats[traveler.id] }
-      return
+  claim if succeeds {
+    every traveler in unseated {
+      any other in unseated {
+        other.id == traveler.id and draft.buttons[traveler.id].place == other.current
+      }
     }
+  }
 
-    for traveler in unseated {
-      edit button = draft.buttons[traveler.id]
-      button.place = traveler.current else fail NoRoom { button }
-    }
+  for traveler in unseated {
+    edit button = draft.buttons[traveler.id]
+    button.place = traveler.current else fail NoRoom { button }
   }
 }
 
 // A page that the mistake added goes only if nobody has renamed it, filled it or linked to it.
 fn drop_unused_pages(edit draft: Board, mistake: Delta) {
-  claim every id, page in (old draft).pages {
-    draft.pages.get(id) == page
-      or mistake.pages.get(id) is some(change)
-        and change.after == page
-        and change.before is none
-        and not draft.pages.has(id)
+  claim identical(draft.buttons, old draft.buttons)
+  claim every id: PageId {
+    draft.pages.get(id)
+      == if mistake.pages.get(id) is some(change)
+          and change.before is none
+          and (old draft).pages.get(id) == change.after
+          and not is_in_use(old draft, id) {
+            none
+          } else {
+            (old draft).pages.get(id)
+          }
   }
 
-  var used = Set<PageId>()
+  var used = Set.of([home])
   for _, button in draft.buttons {
     used.add(button.place.page)
     if button.opens is some(page) { used.add(page) }
   }
 
+  prove every page: PageId { used.has(page) == is_in_use(draft, page) }
   for id, change in mistake.pages {
     if change.before is none and draft.pages.get(id) == change.after and not used.has(id) {
       draft.pages.swap_remove(id)

@@ -41,6 +41,7 @@ pub type History {
   claim is_sound(@board)
   claim is_trail(@boards, @start.board, @edits, @board)
   claim is_in_order(@edits)
+  claim every board in @boards { is_numbered_below(board, @fresh) }
 
 // Whether the edits lead from `first` to `last`, by way of these boards.
 pub spec fn is_trail(boards: [Board], first: Board, edits: [Edit], last: Board) -> Bool {
@@ -48,6 +49,12 @@ pub spec fn is_trail(boards: [Board], first: Board, edits: [Edit], last: Board) 
     and is_same(boards[0], first)
     and identical(boards[edits.size], last)
     and every i in 0..edits.size { leads(edits[i].delta, boards[i], boards[i + 1]) }
+}
+
+// So a new page or button never gets the number of one that an undo could bring back.
+pub spec fn is_numbered_below(board: Board, fresh: FreshIds) -> Bool {
+  (every id, _ in board.pages { id < fresh.page })
+    and every id, _ in board.buttons { id < fresh.button }
 }
 
 spec fn is_in_order(edits: [Edit]) -> Bool {
@@ -61,7 +68,8 @@ pub fn History.new(take start: Start) -> History {
 
   if start.board.flaw() is some(flaw) { fail flaw }
   boards: ProofOnly<List<Board>> = proof_only([start.board])
-  History { board: start.board, fresh: start.fresh, edits: [], start, boards }
+  fresh = ids_after(start.fresh, Delta.between(Board { pages: Map() }, start.board))
+  History { board: start.board, fresh, edits: [], start, boards }
 }
 
 // Adds all of these edits, or fails and adds none.
@@ -77,6 +85,7 @@ pub fn History.replay(edit self, take edits: List<Edit>) fails Misfit | Flaw {
   for position, change in edits {
     invariant is_trail(boards, @start.board, @edits + edits[..position], board)
     invariant identical(boards[..@boards.size], @boards)
+    invariant every each in boards { is_numbered_below(each, fresh) }
     invariant is_in_order(@edits + edits[..position])
     invariant every made in @edits + edits[..position] { made.episode <= latest }
 
@@ -140,6 +149,9 @@ fn is_same_burst(last: Edit, by: Author, now: Moment) -> Bool {
 fn History.latest_episode(self) -> Int { @edits.last()?.episode else (@start.next_episode - 1) }
 
 fn ids_after(take fresh: FreshIds, delta: Delta) -> FreshIds {
+  claim result.page >= fresh.page and every id, _ in delta.pages { id < result.page }
+  claim result.button >= fresh.button and every id, _ in delta.buttons { id < result.button }
+
   for id, _ in delta.pages { fresh.page = PageId(max(Int(fresh.page), Int(id) + 1)) }
   for id, _ in delta.buttons { fresh.button = ButtonId(max(Int(fresh.button), Int(id) + 1)) }
   fresh

@@ -3,7 +3,7 @@ import codec
 import json
 import sha256
 import zone { Zone }
-import ./boards { Board, PageId }
+import ./boards { Board, PageId, is_sound }
 import ./deltas { Delta, is_difference }
 import ./drafts { NoRoom }
 import ./findings { Relation, Shortfall }
@@ -17,6 +17,7 @@ import ./wording { Names, Refused }
 pub type Preview {
   target: Target,
   pub readonly span: Span,
+  pub readonly mistake: Delta,
   pub readonly repaired: Board,
   pub readonly repair: Delta,
 }
@@ -38,15 +39,17 @@ pub fn Preview.of(history: History, target: Target, overflow: PageId) -> Preview
     }
   }
 
-  // No work that was done since is lost.
+  // All of the mistake that can be is reversed, and no work that was done since is lost.
   claim if succeeds {
-    rules.keeps_later_work(
+    is_difference(
+      result.mistake,
       history.boards[result.span.first],
       history.boards[result.span.end],
-      history.board,
-      result.repaired,
-    )
+    ) and rules.is_undo(history.board, result.mistake, result.repaired, overflow)
   }
+
+  // Every page can still be reached, so the history will accept it.
+  claim if succeeds { is_sound(result.repaired) }
 
   // A button that none of the chosen edits touched is left exactly as it is.
   claim if succeeds {
@@ -83,7 +86,7 @@ pub fn Preview.of(history: History, target: Target, overflow: PageId) -> Preview
     retention.covers_every_board(history, span.first, id)
   }
 
-  Preview { target, span, repair: Delta.between(history.board, repaired), repaired }
+  Preview { target, span, mistake, repair: Delta.between(history.board, repaired), repaired }
 }
 
 pub fn Preview.is_empty(self) -> Bool { @repair.is_empty() }
@@ -95,14 +98,13 @@ pub fn Preview.code(self) -> Text {
 
 pub fn Preview.text(self, history: History, local: Zone) -> Text {
   names = Names.of(history)
-  mistake = history.net_change(@span)
-  shortfalls = findings.shortfalls(history.board, mistake, @repaired)
+  shortfalls = findings.shortfalls(history.board, @mistake, @repaired)
   dependent = findings.pages_behind_needed_doors(@repaired, shortfalls)
   involved = findings.involved_edits(history, @span, dependent)
 
   origin = listings.origin(history.edits[@span.first], local)
   kind = if @target.step is none { "Episode" } else { "Edit" }
-  var text = section("{kind} {@target.number()}, {origin}", names.describe(mistake))
+  var text = section("{kind} {@target.number()}, {origin}", names.describe(@mistake))
   for relation in Relation.all {
     edits = involved.filter(later => later.relation == relation)
     if edits.is_empty() { continue }

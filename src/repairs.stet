@@ -3,15 +3,21 @@
 // Each thing that the mistake changed goes back, unless it has been changed again since. That draft
 // may leave a page with no way to it. If so, one more door is pinned where it is, or a new one is
 // added, and the draft is made again.
-import ./boards { Board, ButtonId, PageId, Place, Routes }
+import ./boards {
+  Board, ButtonId, PageId, Place, Routes, home, is_closed, is_laid_out, is_nearest_first,
+  is_reachable, is_sound,
+}
 import ./deltas { Delta }
-import ./drafts { NewDoor, NoRoom, Pins, drafted }
-import ./rules { has_known_recordings, spares_buttons, spares_pages, was_displaced }
+import ./drafts { NewDoor, NoRoom, Pins, are_valid, drafted }
+import ./rules { is_lost_page, is_undo, was_displaced }
 
 // `overflow` is the page for buttons that have no room on their own. Any new button that a restored
 // page needs as its door is numbered from `fresh`.
 pub fn repair(board: Board, mistake: Delta, overflow: PageId, fresh: ButtonId) -> Board {
   require board.pages.has(overflow)
+  proved require is_sound(board)
+  proved require every id, _ in board.buttons { id < fresh }
+  proved require every id, _ in mistake.buttons { id < fresh }
 
   // The user finds buttons by habit.
   claim if succeeds {
@@ -20,24 +26,31 @@ pub fn repair(board: Board, mistake: Delta, overflow: PageId, fresh: ButtonId) -
     }
   }
 
-  claim if succeeds { spares_buttons(board, mistake, result.buttons) }
-  claim if succeeds { spares_pages(board, mistake, result.pages) }
-  claim if succeeds { has_known_recordings(board, mistake, result.buttons) }
+  claim if succeeds { is_undo(board, mistake, result, overflow) }
+  claim if succeeds { is_sound(result) }
+  claim never panics except [number_after]
 
   routes = board.routes()
   var pins = Pins {}
   loop {
+    invariant are_valid(pins, board, mistake)
+    invariant every id, _ in pins.new_doors { Int(id) < Int(fresh) + pins.new_doors.size }
+
     draft = drafted(board, mistake, pins, overflow)
     reached = draft.routes()
     if broken_door(draft, reached, routes) is some(door) {
-      if not pins.doors.add(door) { panic("a pinned door still leads to its page") }
-    } else if new_door(draft, reached, mistake, overflow) is some(door) {
-      pins.new_doors[ButtonId(Int(fresh) + pins.new_doors.size)] = door
+      prove not pins.doors.has(door)
+      pins.doors.add(door)
+    } else if new_door(draft, reached, mistake, pins, overflow) is some(door) {
+      pins.new_doors[number_after(fresh, pins.new_doors.size)] = door
     } else {
       return without_spare_doors(draft, board, mistake, pins, overflow)
     }
   }
 }
+
+// This panics only if a board has used up all 2^63 numbers.
+fn number_after(fresh: ButtonId, count: Size) -> ButtonId { ButtonId(Int(fresh) + count) }
 
 // A door that was pinned early may not be needed any more, if one that was pinned later has opened
 // another way to its page.
@@ -48,9 +61,23 @@ fn without_spare_doors(
   take pins: Pins,
   overflow: PageId,
 ) -> Board {
+  proved require is_laid_out(board), are_valid(pins, board, mistake)
+  proved require is_sound(draft), is_undo(board, mistake, draft, overflow)
+  claim is_sound(result), is_undo(board, mistake, result, overflow)
+
   loop {
+    invariant are_valid(pins, board, mistake),
+      is_sound(draft),
+      is_undo(board, mistake, draft, overflow)
+    decreases pins.doors.size
+
     pinned = pins.doors.size
     for door in pins.doors.keys() {
+      invariant are_valid(pins, board, mistake),
+        is_sound(draft),
+        is_undo(board, mistake, draft, overflow)
+      invariant pins.doors.size <= pinned
+
       if is_only_way(draft, door, mistake) { continue }
       var fewer = copy pins
       fewer.doors.swap_remove(door)
@@ -77,19 +104,61 @@ fn is_only_way(draft: Board, door: ButtonId, mistake: Delta) -> Bool {
 // Returns the door, on today's board, of the nearest page that the draft cuts off. No page on the
 // way there is cut off, so it's this door that the draft has changed.
 fn broken_door(draft: Board, reached: Routes, routes: Routes) -> ButtonId? {
-  for page, door in routes {
+  claim if result is none {
+    is_unbroken(draft, reached, routes, routes.size)
+  } else {
+    any i in 0..routes.size {
+      routes.value_at(i) == result
+        and not reached.has(routes.key_at(i))
+        and is_unbroken(draft, reached, routes, i)
+    }
+  }
+
+  for position in 0..routes.size {
+    invariant is_unbroken(draft, reached, routes, position)
+
+    page = routes.key_at(position)
+    door = routes.value_at(position) else continue
     if draft.pages.has(page) and not reached.has(page) { return door }
   }
 
   none
 }
 
-// Makes a door for a restored page whose old ones are gone, if possible where one of them was.
-fn new_door(draft: Board, reached: Routes, mistake: Delta, overflow: PageId) -> NewDoor? {
+// Whether the draft cuts off none of the nearest `count` pages that have a door today.
+spec fn is_unbroken(draft: Board, reached: Routes, routes: Routes, count: Int) -> Bool {
+  every i in 0..min(count, routes.size) {
+    routes.value_at(i) is none
+      or reached.has(routes.key_at(i))
+      or not draft.pages.has(routes.key_at(i))
+  }
+}
+
+// Makes a door for a restored page whose old ones are gone. The first that a page gets is where an
+// old one was, if that can be reached.
+fn new_door(
+  draft: Board,
+  reached: Routes,
+  mistake: Delta,
+  pins: Pins,
+  overflow: PageId,
+) -> NewDoor? {
+  claim if result is some(door) {
+    draft.pages.has(door.page)
+      and not reached.has(door.page)
+      and (door.place.page == overflow
+        or every _, earlier in pins.new_doors { earlier.page != door.page })
+  } else {
+    every page, _ in draft.pages { reached.has(page) }
+  }
+
   cut_off = draft.pages.keys().filter(page => not reached.has(page))
   for _, change in mistake.buttons {
     before = change.before else continue
-    if before.opens is some(page) and reached.has(before.place.page) and cut_off.has(page) {
+    page = before.opens else continue
+    if reached.has(before.place.page)
+        and cut_off.has(page)
+        and pins.new_doors.all((_, earlier) => earlier.page != page) {
       return NewDoor { page, place: before.place }
     }
   }

@@ -1,6 +1,7 @@
 // What an undo must do, and must not do. The claims on a repair and a preview are in these terms.
-import ./boards { Board, Button, ButtonId, Page, PageId }
+import ./boards { Board, Button, ButtonId, Page, PageId, Place, home, is_free }
 import ./deltas { Change, Delta }
+import ./seating { distance }
 
 // Whether the mistake added, removed or moved this button.
 pub spec fn was_displaced(mistake: Delta, id: ButtonId) -> Bool {
@@ -37,18 +38,6 @@ pub spec fn spares_pages(board: Board, mistake: Delta, repaired: Map<PageId, Pag
   }
 }
 
-// The same, told by the boards from just before and just after the mistake.
-pub spec fn keeps_later_work(before: Board, after: Board, today: Board, repaired: Board) -> Bool {
-  (every id, current in today.buttons {
-    change = Change { before: before.buttons.get(id), after: after.buttons.get(id) }
-    spares_button(current, change, repaired.buttons.get(id))
-  })
-    and every id, current in today.pages {
-      repaired.pages.get(id) == current
-        or after.pages.get(id) == current and repaired.pages.get(id) == before.pages.get(id)
-    }
-}
-
 // Whether each recording is one that its button has now, or had just before the mistake.
 pub spec fn has_known_recordings(
   board: Board,
@@ -60,4 +49,121 @@ pub spec fn has_known_recordings(
       or button.recording == board.buttons.get(id)?.recording
       or button.recording == mistake.buttons.get(id)?.before?.recording
   }
+}
+
+// Whether a button that wanted a cell has it, or else that's taken or gone. It then stays in its
+// `current` cell, or has the nearest free one, and goes to `overflow` only from a page with none.
+pub spec fn is_best_cell(
+  repaired: Board,
+  place: Place,
+  wanted: Place,
+  current: Place?,
+  overflow: PageId,
+) -> Bool {
+  if place == wanted { return true }
+  if is_free(repaired, wanted) { return false }
+  if place == current { return true }
+  (place.page == wanted.page or place.page == overflow and current is none) and every cell: Place {
+    if is_free(repaired, cell) {
+      if cell.page == place.page {
+        distance(place, wanted) <= distance(cell, wanted)
+      } else {
+        cell.page != wanted.page
+      }
+    }
+  }
+}
+
+// Whether a button still opens the same page, from the same page.
+pub spec fn is_same_door(current: Button?, repaired: Button?) -> Bool {
+  current?.opens is not none
+    and repaired?.opens == current?.opens
+    and repaired?.place.page == current?.place.page
+}
+
+// Whether each part of `change` that still stands is reversed. Only a door may be let off.
+pub spec fn reverses_button(
+  current: Button?,
+  change: Change<Button>,
+  now: Button?,
+  repaired: Board,
+  overflow: PageId,
+) -> Bool {
+  (after, is_door) = (change.after, is_same_door(current, now))
+  before = change.before else return current != after or now is none or is_door
+  if (current is none) != (after is none) { return true }
+  button = now else return false
+  is_link_dead = before.opens is some(page) and not repaired.pages.has(page)
+  (current?.label != after?.label or button.label == before.label)
+    and (current?.picture != after?.picture or button.picture == before.picture)
+    and (current?.recording != after?.recording or button.recording == before.recording)
+    and (current?.opens != after?.opens or button.opens == before.opens or is_link_dead or is_door)
+    and (current?.place != after?.place
+      or is_best_cell(repaired, button.place, before.place, current?.place, overflow)
+      or is_door and button.place == current?.place and button.place.page != before.place.page)
+}
+
+pub spec fn reverses_buttons(
+  board: Board,
+  mistake: Delta,
+  repaired: Board,
+  overflow: PageId,
+) -> Bool {
+  every id, change in mistake.buttons {
+    reverses_button(board.buttons.get(id), change, repaired.buttons.get(id), repaired, overflow)
+  }
+}
+
+// No edit resizes a page, so only a journal that was written by hand can have such a change.
+pub spec fn is_resize(change: Change<Page>) -> Bool {
+  change.before is some(before)
+    and change.after is some(after)
+    and (before.rows != after.rows or before.columns != after.columns)
+}
+
+// Whether each page that's as the mistake left it goes back, except an added one that's in use.
+pub spec fn reverses_pages(board: Board, mistake: Delta, repaired: Board) -> Bool {
+  every id, change in mistake.pages {
+    board.pages.get(id) != change.after
+      or repaired.pages.get(id) == change.before
+      or change.before is none and is_in_use(repaired, id)
+      or is_resize(change)
+  }
+}
+
+pub spec fn is_in_use(board: Board, page: PageId) -> Bool {
+  page == home
+    or any _, button in board.buttons { button.place.page == page or button.opens == page }
+}
+
+// Whether the mistake removed this page, and it hasn't been brought back since.
+pub spec fn is_lost_page(board: Board, mistake: Delta, id: PageId) -> Bool {
+  not board.pages.has(id)
+    and mistake.pages.get(id) is some(change)
+    and change.before is not none
+    and change.after is none
+}
+
+// Whether all that's added is what the mistake removed, and new doors to those pages. So what was
+// removed on purpose since doesn't come back.
+pub spec fn adds_only_lost_things(board: Board, mistake: Delta, repaired: Board) -> Bool {
+  (every id, _ in repaired.pages { board.pages.has(id) or is_lost_page(board, mistake, id) })
+    and every id, button in repaired.buttons {
+      board.buttons.has(id)
+        or if mistake.buttons.get(id) is some(change) {
+          change.after is none
+        } else {
+          button.opens is some(page) and is_lost_page(board, mistake, page)
+        }
+    }
+}
+
+// All of the rules above.
+pub spec fn is_undo(board: Board, mistake: Delta, repaired: Board, overflow: PageId) -> Bool {
+  spares_buttons(board, mistake, repaired.buttons)
+    and spares_pages(board, mistake, repaired.pages)
+    and has_known_recordings(board, mistake, repaired.buttons)
+    and reverses_buttons(board, mistake, repaired, overflow)
+    and reverses_pages(board, mistake, repaired)
+    and adds_only_lost_things(board, mistake, repaired)
 }
