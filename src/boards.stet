@@ -138,6 +138,15 @@ pub spec fn is_nearest_first(routes: Routes, board: Board) -> Bool {
   }
 }
 
+proof fn pages_need_doors(routes: Routes, board: Board) {
+  require is_nearest_first(routes, board)
+  claim routes.size <= board.buttons.size + 1
+
+  opened = [some(home)] + board.buttons.entry_list().map(entry => entry.value.opens)
+  prove every entry in routes.entry_list() { opened.has(some(entry.key)) }
+  pigeonhole(routes.entry_list(), entry => some(entry.key), opened)
+}
+
 proof fn closed_has_all(routes: Routes, board: Board, page: PageId, taps: Int) {
   require is_closed(routes, board)
   claim if can_reach(board, page, taps) { routes.has(page) }
@@ -160,11 +169,13 @@ pub fn Board.routes(self) -> Routes {
 
   claim is_closed(result, self)
   claim is_nearest_first(result, self)
+  claim terminates
 
   doors = @doors_by_page()
   var routes = Map<PageId, ButtonId?>(), visited = 0
   routes[home] = none
   while visited < routes.size {
+    decreases @buttons.size + 1 - visited
     invariant every page, _ in routes { can_reach(self, page, visited) }
     invariant routes.has(home) and 0 <= visited <= routes.size and is_nearest_first(routes, self)
     invariant every i in 0..visited { has_all_from(routes, self, routes.key_at(i)) }
@@ -173,6 +184,7 @@ pub fn Board.routes(self) -> Routes {
       spare_tap(self, page, visited)
     }
 
+    proof pages_need_doors(routes, self)
     from = routes.key_at(visited)
     ids = doors.get(from) else []
     for done, id in ids {

@@ -197,7 +197,10 @@ fn seat_travelers(edit draft: Board, board: Board, overflow: PageId) {
     }
   }
 
+  claim terminates
+
   loop {
+    decreases (old draft).buttons.entry_list().count(entry => is_away(draft, board, entry.key))
     invariant identical(draft.pages, old draft.pages)
     invariant only_places_differ(old draft, draft, board)
     invariant every id, was in (old draft).buttons {
@@ -246,6 +249,13 @@ fn seat_travelers(edit draft: Board, board: Board, overflow: PageId) {
     }
 
     put_back(edit draft, unseated)
+    prove is_away(wishes, board, unseated[0].id) and not is_away(draft, board, unseated[0].id)
+    prove (old draft).buttons.has(unseated[0].id)
+    proof counts_fewer(
+      (old draft).buttons.entry_list(),
+      entry => is_away(wishes, board, entry.key),
+      entry => is_away(draft, board, entry.key),
+    )
     prove every id, button in wishes.buttons {
       draft.buttons[id].place == button.place
         or not seats.has(id) and board.buttons.get(id)?.place != button.place
@@ -257,6 +267,16 @@ fn seat_travelers(edit draft: Board, board: Board, overflow: PageId) {
       if is_free(draft, cell) { is_free(wishes, cell) }
     }
   }
+}
+
+spec fn is_away(draft: Board, board: Board, id: ButtonId) -> Bool {
+  draft.buttons.get(id)?.place != board.buttons.get(id)?.place
+}
+
+pub proof fn counts_fewer<T: Exact>(items: [T], was: fn(T) -> Bool, now: fn(T) -> Bool) {
+  require every item in items { was(item) or not now(item) }
+  claim items.count(now) <= items.count(was)
+  claim if any item in items { was(item) and not now(item) } { items.count(now) < items.count(was) }
 }
 
 // Whether `now` is `was` with some buttons moved, and none of those was in its cell on `board`.

@@ -8,7 +8,7 @@ import ./boards {
   is_reachable, is_sound,
 }
 import ./deltas { Delta }
-import ./drafts { NewDoor, NoRoom, Pins, are_valid, drafted }
+import ./drafts { NewDoor, NoRoom, Pins, are_valid, counts_fewer, drafted }
 import ./rules { is_lost_page, is_undo, was_displaced }
 
 // `overflow` is the page for buttons that have no room on their own. Any new button that a restored
@@ -28,6 +28,7 @@ pub fn repair(board: Board, mistake: Delta, overflow: PageId, fresh: ButtonId) -
 
   claim if succeeds { is_undo(board, mistake, result, overflow) }
   claim if succeeds { is_sound(result) }
+  claim terminates
   claim never panics except [number_after]
 
   routes = board.routes()
@@ -35,18 +36,90 @@ pub fn repair(board: Board, mistake: Delta, overflow: PageId, fresh: ButtonId) -
   loop {
     invariant are_valid(pins, board, mistake)
     invariant every id, _ in pins.new_doors { Int(id) < Int(fresh) + pins.new_doors.size }
+    decreases pins_left(pins, board, mistake, overflow)
 
+    spec earlier = pins
     draft = drafted(board, mistake, pins, overflow)
     reached = draft.routes()
     if broken_door(draft, reached, routes) is some(door) {
       prove not pins.doors.has(door)
       pins.doors.add(door)
+      proof door_is_progress(earlier, pins, door, board, mistake, overflow)
     } else if new_door(draft, reached, mistake, pins, overflow) is some(door) {
-      pins.new_doors[number_after(fresh, pins.new_doors.size)] = door
+      prove is_lost_page(board, mistake, door.page)
+      prove if door.place.page == overflow {
+        reached.has(overflow) or not draft.pages.has(overflow)
+      }
+
+      prove not has_door_on(pins, door.page, overflow)
+      id = number_after(fresh, pins.new_doors.size)
+      pins.new_doors[id] = door
+      proof new_door_is_progress(earlier, pins, id, door, board, mistake, overflow)
     } else {
       return without_spare_doors(draft, board, mistake, pins, overflow)
     }
   }
+}
+
+// Each of today's buttons is pinned at most once. A page gets at most one new door that isn't on
+// the overflow page, and one that is.
+spec fn pins_left(pins: Pins, board: Board, mistake: Delta, overflow: PageId) -> Int {
+  board.buttons.entry_list().count(entry => not pins.doors.has(entry.key))
+    + mistake.pages.entry_list().count(entry => not has_door(pins, entry.key))
+    + mistake.pages.entry_list().count(entry => not has_door_on(pins, entry.key, overflow))
+}
+
+spec fn has_door(pins: Pins, page: PageId) -> Bool {
+  any _, door in pins.new_doors { door.page == page }
+}
+
+spec fn has_door_on(pins: Pins, page: PageId, on: PageId) -> Bool {
+  any _, door in pins.new_doors { door.page == page and door.place.page == on }
+}
+
+proof fn door_is_progress(
+  was: Pins,
+  now: Pins,
+  door: ButtonId,
+  board: Board,
+  mistake: Delta,
+  overflow: PageId,
+) {
+  require board.buttons.has(door), not was.doors.has(door), now.doors.has(door)
+  require identical(was.new_doors, now.new_doors), every id in was.doors { now.doors.has(id) }
+  claim pins_left(now, board, mistake, overflow) < pins_left(was, board, mistake, overflow)
+
+  counts_fewer(
+    board.buttons.entry_list(),
+    entry => not was.doors.has(entry.key),
+    entry => not now.doors.has(entry.key),
+  )
+}
+
+proof fn new_door_is_progress(
+  was: Pins,
+  now: Pins,
+  id: ButtonId,
+  door: NewDoor,
+  board: Board,
+  mistake: Delta,
+  overflow: PageId,
+) {
+  require mistake.pages.has(door.page),
+    now.new_doors.get(id) == door,
+    not has_door_on(was, door.page, overflow)
+  require door.place.page == overflow or not has_door(was, door.page)
+  require identical(was.doors, now.doors),
+    every key, kept in was.new_doors { now.new_doors.get(key) == kept }
+  claim pins_left(now, board, mistake, overflow) < pins_left(was, board, mistake, overflow)
+
+  pages = mistake.pages.entry_list()
+  counts_fewer(pages, entry => not has_door(was, entry.key), entry => not has_door(now, entry.key))
+  counts_fewer(
+    pages,
+    entry => not has_door_on(was, entry.key, overflow),
+    entry => not has_door_on(now, entry.key, overflow),
+  )
 }
 
 // This panics only if a board has used up all 2^63 numbers.
