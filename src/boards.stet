@@ -88,6 +88,35 @@ pub spec fn is_reachable(board: Board, page: PageId) -> Bool {
   any taps in 0..1 << 56 { can_reach(board, page, taps) }
 }
 
+proof fn same_taps(one: Board, other: Board, page: PageId, taps: Int) {
+  require is_same(one, other)
+  claim if can_reach(one, page, taps) { can_reach(other, page, taps) }
+  decreases taps
+
+  if taps > 0 {
+    prove every id, button in one.buttons {
+      if can_reach(one, button.place.page, taps - 1) {
+        other.buttons.get(id) == button and can_reach(other, button.place.page, taps - 1)
+      }
+    } by {
+      same_taps(one, other, button.place.page, taps - 1)
+    }
+  }
+}
+
+pub proof fn same_is_sound(one: Board, other: Board) {
+  require is_same(one, other), is_sound(one)
+  claim is_sound(other)
+
+  prove every page: PageId {
+    every taps in 0..1 << 56 {
+      if can_reach(one, page, taps) { can_reach(other, page, taps) }
+    }
+  } by {
+    same_taps(one, other, page, taps)
+  }
+}
+
 pub spec fn is_sound(board: Board) -> Bool {
   is_laid_out(board) and every page, _ in board.pages { is_reachable(board, page) }
 }

@@ -2,13 +2,13 @@
 // draft of a repair, since it may leave a page with no way to it.
 import ./boards {
   Board, Button, ButtonId, Page, PageId, Place, has_live_links, has_own_cells, home, is_free,
-  is_laid_out,
+  is_laid_out, is_same,
 }
 import ./deltas { Change, Delta }
 import ./rules {
-  adds_only_lost_things, has_known_recordings, is_best_cell, is_in_use, is_lost_page, is_resize,
-  is_same_door, reverses_button, reverses_buttons, reverses_pages, spares_button, spares_buttons,
-  spares_pages,
+  adds_only_lost_things, has_known_recordings, is_best_cell, is_in_use, is_lost_page,
+  is_plain_reversal, is_resize, is_same_door, reverses_button, reverses_buttons, reverses_pages,
+  spares_button, spares_buttons, spares_pages,
 }
 import ./seating { Traveler }
 
@@ -33,6 +33,8 @@ pub spec fn are_valid(pins: Pins, board: Board, mistake: Delta) -> Bool {
     }
 }
 
+pub spec fn is_empty(pins: Pins) -> Bool { pins.doors.is_empty() and pins.new_doors.is_empty() }
+
 pub spec fn has_pins(draft: Board, pins: Pins, board: Board, overflow: PageId) -> Bool {
   (every id in pins.doors { is_same_door(board.buttons.get(id), draft.buttons.get(id)) })
     and every id, door in pins.new_doors {
@@ -52,12 +54,30 @@ pub fn drafted(board: Board, mistake: Delta, pins: Pins, overflow: PageId) -> Bo
   claim if succeeds { adds_only_lost_things(board, mistake, result) }
   claim if succeeds { is_laid_out(result) }
   claim if succeeds { has_pins(result, pins, board, overflow) }
+  claim every plain: Board {
+    if is_empty(pins) and is_plain_reversal(board, mistake, plain) and is_laid_out(plain) {
+      succeeds and is_same(result, plain)
+    }
+  }
 
   var draft = copy board
   restore_pages(edit draft.pages, mistake)
   revert_buttons(edit draft, mistake, pins)
   add_new_doors(edit draft, pins)
   prove has_live_links(draft)
+  prove every plain: Board {
+    if is_empty(pins) and is_plain_reversal(board, mistake, plain) and is_laid_out(plain) {
+      (every id, page in plain.pages { draft.pages.get(id) == page })
+        and (every id: ButtonId { draft.buttons.get(id) == plain.buttons.get(id) })
+    }
+  }
+
+  prove every plain: Board {
+    if is_empty(pins) and is_plain_reversal(board, mistake, plain) and is_laid_out(plain) {
+      has_own_cells(draft)
+    }
+  }
+
   spec wishes = draft
   seat_travelers(edit draft, board, overflow)
   prove has_live_links(draft)
@@ -197,12 +217,17 @@ fn seat_travelers(edit draft: Board, board: Board, overflow: PageId) {
     }
   }
 
+  claim if has_own_cells(old draft) {
+    succeeds and every id: ButtonId { draft.buttons.get(id) == (old draft).buttons.get(id) }
+  }
+
   claim terminates
 
   loop {
     decreases (old draft).buttons.entry_list().count(entry => is_away(draft, board, entry.key))
     invariant identical(draft.pages, old draft.pages)
     invariant only_places_differ(old draft, draft, board)
+    invariant if has_own_cells(old draft) { identical(draft, old draft) }
     invariant every id, was in (old draft).buttons {
       draft.buttons[id].place == was.place
         or draft.buttons[id].place == board.buttons.get(id)?.place and not is_free(draft, was.place)
@@ -211,6 +236,10 @@ fn seat_travelers(edit draft: Board, board: Board, overflow: PageId) {
     travelers = travelers_in(draft, board)
     seats = seating.seat(draft, travelers, overflow)
     spec wishes = draft
+    prove if has_own_cells(draft) {
+      every traveler in travelers { seats.get(traveler.id) == traveler.wanted }
+    }
+
     unseated = travelers.filter(traveler => not seats.has(traveler.id))
     if unseated.is_empty() {
       take_seats(edit draft, seats)
@@ -248,7 +277,13 @@ fn seat_travelers(edit draft: Board, board: Board, overflow: PageId) {
       return
     }
 
+    prove not seats.has(unseated[0].id) and travelers.has(unseated[0])
     put_back(edit draft, unseated)
+    prove every id, button in wishes.buttons {
+      draft.buttons[id].place == button.place
+        or draft.buttons[id].place == board.buttons.get(id)?.place
+    }
+
     prove is_away(wishes, board, unseated[0].id) and not is_away(draft, board, unseated[0].id)
     prove (old draft).buttons.has(unseated[0].id)
     proof counts_fewer(

@@ -5,11 +5,11 @@
 // added, and the draft is made again.
 import ./boards {
   Board, ButtonId, PageId, Place, Routes, home, is_closed, is_laid_out, is_nearest_first,
-  is_reachable, is_sound,
+  is_reachable, is_same, is_sound,
 }
 import ./deltas { Delta }
 import ./drafts { NewDoor, NoRoom, Pins, are_valid, counts_fewer, drafted }
-import ./rules { is_lost_page, is_undo, was_displaced }
+import ./rules { is_lost_page, is_plain_reversal, is_undo, was_displaced }
 
 // `overflow` is the page for buttons that have no room on their own. Any new button that a restored
 // page needs as its door is numbered from `fresh`.
@@ -28,6 +28,14 @@ pub fn repair(board: Board, mistake: Delta, overflow: PageId, fresh: ButtonId) -
 
   claim if succeeds { is_undo(board, mistake, result, overflow) }
   claim if succeeds { is_sound(result) }
+
+  // If no later work is in the way, the board becomes exactly what it would have been.
+  claim every plain: Board {
+    if is_plain_reversal(board, mistake, plain) and is_sound(plain) {
+      succeeds and is_same(result, plain)
+    }
+  }
+
   claim terminates
   claim never panics except [number_after]
 
@@ -36,16 +44,29 @@ pub fn repair(board: Board, mistake: Delta, overflow: PageId, fresh: ButtonId) -
   loop {
     invariant are_valid(pins, board, mistake)
     invariant every id, _ in pins.new_doors { Int(id) < Int(fresh) + pins.new_doors.size }
+    invariant every plain: Board {
+      if is_plain_reversal(board, mistake, plain) and is_sound(plain) { drafts.is_empty(pins) }
+    }
+
     decreases pins_left(pins, board, mistake, overflow)
 
     spec earlier = pins
     draft = drafted(board, mistake, pins, overflow)
     reached = draft.routes()
+    prove every plain: Board {
+      if is_plain_reversal(board, mistake, plain) and is_sound(plain) { is_sound(draft) }
+    } by {
+      boards.same_is_sound(plain, draft)
+    }
+
     if broken_door(draft, reached, routes) is some(door) {
+      prove not is_sound(draft)
+      prove not rules.is_same_door(board.buttons.get(door), draft.buttons.get(door))
       prove not pins.doors.has(door)
       pins.doors.add(door)
       proof door_is_progress(earlier, pins, door, board, mistake, overflow)
     } else if new_door(draft, reached, mistake, pins, overflow) is some(door) {
+      prove not is_sound(draft)
       prove is_lost_page(board, mistake, door.page)
       prove if door.place.page == overflow {
         reached.has(overflow) or not draft.pages.has(overflow)
@@ -137,11 +158,16 @@ fn without_spare_doors(
   proved require is_laid_out(board), are_valid(pins, board, mistake)
   proved require is_sound(draft), is_undo(board, mistake, draft, overflow)
   claim is_sound(result), is_undo(board, mistake, result, overflow)
+  claim if pins.doors.is_empty() { identical(result, draft) }
 
   loop {
     invariant are_valid(pins, board, mistake),
       is_sound(draft),
       is_undo(board, mistake, draft, overflow)
+    invariant if (old pins).doors.is_empty() {
+      pins.doors.is_empty() and identical(draft, old draft)
+    }
+
     decreases pins.doors.size
 
     pinned = pins.doors.size
@@ -150,6 +176,9 @@ fn without_spare_doors(
         is_sound(draft),
         is_undo(board, mistake, draft, overflow)
       invariant pins.doors.size <= pinned
+      invariant if (old pins).doors.is_empty() {
+        pins.doors.is_empty() and identical(draft, old draft)
+      }
 
       if is_only_way(draft, door, mistake) { continue }
       var fewer = copy pins
@@ -182,6 +211,7 @@ fn broken_door(draft: Board, reached: Routes, routes: Routes) -> ButtonId? {
   } else {
     any i in 0..routes.size {
       routes.value_at(i) == result
+        and draft.pages.has(routes.key_at(i))
         and not reached.has(routes.key_at(i))
         and is_unbroken(draft, reached, routes, i)
     }

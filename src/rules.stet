@@ -1,6 +1,6 @@
 // What an undo must do, and must not do. The claims on a repair and a preview are in these terms.
 import ./boards { Board, Button, ButtonId, Page, PageId, Place, home, is_free }
-import ./deltas { Change, Delta }
+import ./deltas { Change, Delta, leads }
 import ./seating { distance }
 
 // Whether the mistake added, removed or moved this button.
@@ -166,4 +166,10 @@ pub spec fn is_undo(board: Board, mistake: Delta, repaired: Board, overflow: Pag
     and reverses_buttons(board, mistake, repaired, overflow)
     and reverses_pages(board, mistake, repaired)
     and adds_only_lost_things(board, mistake, repaired)
+}
+
+// Whether all that the mistake changed is still as it left it, and `plain` is the board with just
+// that reversed.
+pub spec fn is_plain_reversal(board: Board, mistake: Delta, plain: Board) -> Bool {
+  leads(mistake, plain, board) and every _, change in mistake.pages { not is_resize(change) }
 }
