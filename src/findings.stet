@@ -3,6 +3,7 @@
 import ./boards { Board, Button, ButtonId, PageId, Place }
 import ./deltas { Change, Delta }
 import ./histories { History, Span, Target }
+import ./rules { reverses_buttons }
 
 pub table Relation | wording: Str {
   occupies         | "now occupy its space"
@@ -30,6 +31,10 @@ type Footprint {
 
 // `dependent` is the pages that can now be reached only through a door that the mistake made.
 pub fn involved_edits(history: History, span: Span, dependent: Set<PageId>) -> List<Involved> {
+  require span.first <= span.end <= history.edits.size
+  claim every later in result { span.end <= later.position < history.edits.size }
+  claim never panics
+
   mistake = history.net_change(span)
   footprint = Footprint.of(mistake)
   var involved = List<Involved>()
@@ -98,6 +103,9 @@ fn closes_a_door(later: Delta, to: Set<PageId>) -> Bool {
 }
 
 pub fn pages_behind_needed_doors(repaired: Board, found: [Shortfall]) -> Set<PageId> {
+  proved require names_real_doors(found, repaired)
+  claim never panics
+
   var closed = copy repaired
   for shortfall in found {
     if shortfall is :needed_door(id, _) { closed.buttons[id].opens = none }
@@ -107,7 +115,18 @@ pub fn pages_behind_needed_doors(repaired: Board, found: [Shortfall]) -> Set<Pag
   Set.of(repaired.pages.keys().filter(page => not reached.has(page)))
 }
 
+// Whether each button that's said to be needed as the way to a page does open that page.
+pub spec fn names_real_doors(found: [Shortfall], repaired: Board) -> Bool {
+  every shortfall in found {
+    if shortfall is :needed_door(id, page) { repaired.buttons.get(id)?.opens == page }
+  }
+}
+
 pub fn shortfalls(today: Board, mistake: Delta, repaired: Board) -> List<Shortfall> {
+  proved require any overflow: PageId { reverses_buttons(today, mistake, repaired, overflow) }
+  claim names_real_doors(result, repaired)
+  claim never panics
+
   var found = List<Shortfall>()
   for id, change in mistake.pages {
     if repaired.pages.get(id) == change.before { continue }
@@ -130,7 +149,7 @@ pub fn shortfalls(today: Board, mistake: Delta, repaired: Board) -> List<Shortfa
     // The repair tries to reverse only what still stands as the mistake left it.
     if current?.place == change.after?.place and button.place != before.place {
       found.push(
-        if not repaired.pages.has(before.place.page) {
+        if not repaired.has_place(before.place) {
           :page_gone(id, before.place.page)
         } else if occupants.get(before.place) is some(occupant)
             and not would_cut_off(repaired, id, before.place) {
@@ -160,6 +179,9 @@ pub fn shortfalls(today: Board, mistake: Delta, repaired: Board) -> List<Shortfa
 
 // Whether moving this button would leave a page with no way to it.
 fn would_cut_off(board: Board, id: ButtonId, to: Place) -> Bool {
+  require board.buttons.has(id)
+  claim if result { board.buttons[id].opens is not none }
+
   button = board.buttons[id]
   if button.opens is none or button.place.page == to.page { return false }
   var moved = copy board
@@ -168,6 +190,8 @@ fn would_cut_off(board: Board, id: ButtonId, to: Place) -> Bool {
 }
 
 fn needed_door(id: ButtonId, button: Button) -> Shortfall {
+  proved require button.opens is not none
+
   :needed_door(id, to: button.opens else panic("only a door is kept for no other reason"))
 }
 

@@ -68,6 +68,9 @@ pub fn Preview.of(history: History, target: Target, overflow: PageId) -> Preview
     }
   }
 
+  claim terminates
+  claim never panics except [repairs.number_after]
+
   span = history.find(target) else fail Refused { reason: "{target.number()} isn't in the history" }
   if not history.board.pages.has(overflow) {
     fail Refused { reason: Names.of(history).bad_request(:no_page(overflow)) }
@@ -97,6 +100,13 @@ pub fn Preview.code(self) -> Text {
 }
 
 pub fn Preview.text(self, history: History, local: Zone) -> Text {
+  proved require @span.first < @span.end <= history.edits.size
+  proved require any overflow: PageId {
+    rules.is_undo(history.board, @mistake, @repaired, overflow)
+  }
+
+  claim never panics
+
   names = Names.of(history)
   shortfalls = findings.shortfalls(history.board, @mistake, @repaired)
   dependent = findings.pages_behind_needed_doors(@repaired, shortfalls)
