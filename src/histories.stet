@@ -1,6 +1,6 @@
 // A board together with the edits that led to it, grouped into episodes.
 import json { Json }
-import ./boards { Board, ButtonId, Flaw, PageId, is_same, is_sound }
+import ./boards { Board, ButtonId, Flaw, PageId, is_same, is_sound, same_is_sound }
 import ./deltas { Delta, is_difference, leads }
 import ./requests { FreshIds }
 
@@ -38,9 +38,9 @@ pub type History {
   // The board as it was before each edit, and then as it is now.
   pub readonly boards: ProofOnly<List<Board>>,
 }
-  claim is_sound(@board)
+  claim is_sound(@board), is_sound(@start.board)
   claim is_trail(@boards, @start.board, @edits, @board)
-  claim is_in_order(@edits)
+  claim is_in_order(@edits), skips_no_episode(@edits, @start.next_episode - 1)
   claim every board in @boards { is_numbered_below(board, @fresh) }
 
 // Whether the edits lead from `first` to `last`, by way of these boards.
@@ -63,8 +63,27 @@ spec fn is_in_order(edits: [Edit]) -> Bool {
   }
 }
 
+pub spec fn skips_no_episode(edits: [Edit], latest: Int) -> Bool {
+  every i in 0..edits.size {
+    0 <= edits[i].episode - (if i == 0 { latest } else { edits[i - 1].episode }) <= 1
+  }
+}
+
+// Whether these edits follow on from the history, and lead by way of `boards` to a sound one.
+pub spec fn History.leads_on(self, edits: [Edit], boards: [Board]) -> Bool {
+  boards.last() is some(last)
+    and is_trail(boards, @board, edits, last)
+    and is_sound(last)
+    and skips_no_episode(
+      edits,
+      if @edits.last() is some(made) { made.episode } else { @start.next_episode - 1 },
+    )
+}
+
 pub fn History.new(take start: Start) -> History {
   claim if succeeds { identical(result.start, start) and result.edits.is_empty() }
+  claim if succeeds { identical(result.board, start.board) }
+  claim if is_sound(start.board) { succeeds }
 
   if start.board.flaw() is some(flaw) { fail flaw }
   boards: ProofOnly<List<Board>> = proof_only([start.board])
@@ -80,12 +99,21 @@ pub fn History.replay(edit self, take edits: List<Edit>) fails Misfit | Flaw {
   }
 
   claim if succeeds { identical(@boards[..old @boards.size], old @boards) }
+  claim every trail: ProofOnly<List<Board>> {
+    if (old self).leads_on(edits, trail) { succeeds and is_same(@board, trail[edits.size]) }
+  }
 
   var board = copy @board, fresh = @fresh, latest = @latest_episode(), boards = @boards
   for position, change in edits {
     invariant is_trail(boards, @start.board, @edits + edits[..position], board)
     invariant identical(boards[..@boards.size], @boards)
     invariant every each in boards { is_numbered_below(each, fresh) }
+    invariant skips_no_episode(@edits + edits[..position], @start.next_episode - 1)
+    invariant latest == if position == 0 { @latest_episode() } else { edits[position - 1].episode }
+    invariant every trail: ProofOnly<List<Board>> {
+      if @leads_on(edits, trail) { is_same(board, trail[position]) }
+    }
+
     invariant is_in_order(@edits + edits[..position])
     invariant every made in @edits + edits[..position] { made.episode <= latest }
 
@@ -99,6 +127,12 @@ pub fn History.replay(edit self, take edits: List<Edit>) fails Misfit | Flaw {
     latest = change.episode
   }
 
+  prove every trail: ProofOnly<List<Board>> {
+    if @leads_on(edits, trail) { is_sound(board) }
+  } by {
+    same_is_sound(trail[edits.size], board)
+  }
+
   if board.flaw() is some(flaw) { fail flaw }
   @board = board
   @boards = boards
@@ -109,17 +143,26 @@ pub fn History.replay(edit self, take edits: List<Edit>) fails Misfit | Flaw {
 // Folds the oldest `count` edits into the start. They have to be whole episodes.
 pub fn History.forget(edit self, count: Size) {
   require count <= @edits.size
-  claim identical(@board, old @board) and identical(@edits, (old @edits)[count..])
-
-  for done, change in @edits[..count] {
-    invariant is_same(@start.board, @boards[done])
-
-    change.delta.apply_to(edit @start.board)
-    @start.fresh = ids_after(@start.fresh, change.delta)
-    @start.next_episode = change.episode + 1
-    @start.at = change.at
+  claim if fails { identical(self, old self) }
+  claim if succeeds {
+    identical(@board, old @board) and identical(@edits, (old @edits)[count..])
   }
 
+  var start = copy @start
+  for done, change in @edits[..count] {
+    invariant is_same(start.board, @boards[done])
+    invariant start.next_episode
+      == if done == 0 { @start.next_episode } else { @edits[done - 1].episode + 1 }
+
+    change.delta.apply_to(edit start.board)
+    start.fresh = ids_after(start.fresh, change.delta)
+    start.next_episode = change.episode + 1
+    start.at = change.at
+  }
+
+  // Reading a journal checks only its first board and its last.
+  if start.board.flaw() is some(flaw) { fail flaw }
+  @start = start
   @edits.remove_range(0, count)
   @boards = proof_only(@boards[count..])
 }
@@ -131,6 +174,8 @@ pub fn History.edit_to(self, board: Board, by: Author, now: Moment) -> Edit? {
   } else {
     is_same(@board, board)
   }
+
+  claim if result is some(made) and is_sound(board) { @leads_on([made], [@board, board]) }
 
   delta = Delta.between(@board, board)
   if delta.is_empty() { return none }

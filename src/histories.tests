@@ -45,6 +45,26 @@ test "an edit can't be replayed twice, or after a missing episode" {
   expect other.replay([history.edits[1]]) fails Misfit { position: 0 }
 }
 
+test "a history isn't forgotten up to a board that couldn't be read back" {
+  var history = small_history(), spoiled = copy history.board
+  spoiled.buttons.swap_remove(drinks_door)
+  deltas = [Delta.between(history.board, spoiled), Delta.between(spoiled, history.board)]
+  history.replay(List.filled_by(2, i => Edit {
+    episode: i + 1,
+    at: Moment.epoch(),
+    by: :helper,
+    delta: deltas[i],
+  }))
+
+  expect history.forget(1) fails Flaw.unreachable(_)
+  expect history.edits.size == 2 and history.start == small_history().start
+}
+
+test "new numbers are above those on the starting board, whatever the journal says" {
+  history = History.new(Start { ..small_history().start, fresh: FreshIds {} })
+  expect history.fresh == small_history().fresh
+}
+
 test "a removed button's number isn't used again" {
   var history = small_history()
   perform(edit history, add("milk", at(2, 2, 2)))

@@ -205,9 +205,11 @@ fn Turn.cut_torn_end(edit self) {
 // Forgets the oldest `count` edits, and then clears the recordings that only they needed. Returns
 // how many recordings that was. It ends the turn, since the journal is then another file.
 pub fn Turn.forget(take self, count: Size) -> Int {
+  require count <= @journal.history.edits.size
+
   @refuse_torn_end()
   if count > 0 {
-    @journal.history.forget(count)
+    @journal.history.forget(count) catch _ { fail Problem.unreadable }
     io.save(journal_path(@folder), journals.encode(@journal.history))
   }
 
