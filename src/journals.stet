@@ -1,8 +1,11 @@
 // The journal's format. The first line is a history's start, and each other line is an edit. A line
 // is a CRC-32 in hex, a space and some JSON.
+import codec
 import crc
-import json
-import ./histories { Edit, History, Start }
+import json { Json }
+import ./boards { Board, ButtonId, Flaw, PageId, is_same, is_sound, same_is_sound }
+import ./deltas
+import ./histories { Edit, History, Misfit, Start }
 
 // A power cut loses a write in pieces of this size, which then read as zeros.
 const sector_size = 512
@@ -16,54 +19,289 @@ pub type Ending =
   | torn     // What a crash leaves of an edit that was being saved.
   | damaged  // Anything else. It may hold edits that were saved, so it must not be cut off.
 
-// `size` is the number of bytes that `history` was read from.
-pub data Journal { history: History, size: Size, ending: Ending = :clean }
+// Whether `line` is a whole line with the right checksum, whose JSON stands for `value`.
+spec fn says<T: Json>(line: [u8], value: T) -> Bool {
+  opaque
+
+  claim if result { line.size > 0 and line.find('\n') == line.size - 1 }
+
+  if line.size < 10 { return false }
+  text = line[9..line.size - 1]
+  line == checksum_of(text) + [' '] + text + ['\n']
+    and line.find('\n') == line.size - 1
+    and is_utf8(json.unmarked(text))
+    and json.means_as_saved(json.unmarked(text), value)
+}
+
+spec fn checksum_of(text: [u8]) -> [u8] {
+  codec.hex_of(big_endian_bytes(crc.crc32_of(0, text), 4)).bytes
+}
+
+// Whether `bytes` is a line for each of these edits.
+spec fn lists(bytes: [u8], edits: [Edit]) -> Bool {
+  decreases edits.size
+
+  if edits.is_empty() { return bytes.is_empty() }
+  last = bytes.find('\n') else return false
+  says(bytes[..last + 1], edits[0]) and lists(bytes[last + 1..], edits[1..])
+}
+
+// Whether `bytes` is a whole journal of this history, with nothing after it.
+pub spec fn records(bytes: [u8], history: History) -> Bool {
+  last = bytes.find('\n') else return false
+  says(bytes[..last + 1], history.start) and lists(bytes[last + 1..], history.edits)
+}
+
+// Whether these are the same edits. Their maps may have been built in different ways.
+pub spec fn are_same(edits: [Edit], others: [Edit]) -> Bool {
+  edits.size == others.size and every i in 0..edits.size { is_same_edit(edits[i], others[i]) }
+}
+
+spec fn is_same_edit(one: Edit, other: Edit) -> Bool {
+  (one.episode, one.at, one.by) == (other.episode, other.at, other.by)
+    and (every id: PageId { one.delta.pages.get(id) == other.delta.pages.get(id) })
+    and every id: ButtonId { one.delta.buttons.get(id) == other.delta.buttons.get(id) }
+}
+
+proof fn lists_join(bytes: [u8], edits: [Edit], more: [u8], later: [Edit]) {
+  require lists(bytes, edits), lists(more, later)
+  claim lists(bytes + more, edits + later)
+  decreases edits.size
+
+  if edits.size > 0 and bytes.find('\n') is some(last) {
+    lists_join(bytes[last + 1..], edits[1..], more, later)
+    prove (bytes + more).find('\n') == last
+    prove (bytes + more)[..last + 1] == bytes[..last + 1]
+    prove (bytes + more)[last + 1..] == bytes[last + 1..] + more
+    prove identical((edits + later)[1..], edits[1..] + later)
+  }
+}
+
+proof fn lists_one(line: [u8], change: Edit) {
+  require says(line, change)
+  claim lists(line, [change])
+}
+
+proof fn records_more(bytes: [u8], was: History, more: [u8], edits: [Edit], now: History) {
+  require records(bytes, was), lists(more, edits)
+  require identical(now.start, was.start), identical(now.edits, was.edits + edits)
+  claim records(bytes + more, now)
+
+  if bytes.find('\n') is some(last) {
+    lists_join(bytes[last + 1..], was.edits, more, edits)
+    prove (bytes + more).find('\n') == last
+    prove (bytes + more)[..last + 1] == bytes[..last + 1]
+    prove (bytes + more)[last + 1..] == bytes[last + 1..] + more
+  }
+}
+
+// `bytes` is the part of the file that `history` was read from, and `size` is how long that is.
+pub type Journal {
+  pub readonly history: History,
+  pub readonly bytes: ProofOnly<List<u8>>,
+  pub readonly size: Size,
+  pub ending: Ending = :clean,
+}
+  claim records(@bytes, @history), @size == @bytes.size
 
 pub fn encode(history: History) -> Text {
-  var text = line_of(json.encode(history.start))
-  for change in history.edits { text.add(encode_edit(change)) }
+  claim records(result, history)
+
+  var text = line_of(history.start)
+  spec first = text.bytes
+  for done, change in history.edits {
+    invariant first.is_prefix_of(text.bytes)
+      and lists(text.bytes[first.size..], history.edits[..done])
+
+    line = line_of(change)
+    proof lists_one(line, change)
+    proof lists_join(text.bytes[first.size..], history.edits[..done], line, [change])
+    prove identical(history.edits[..done] + [change], history.edits[..done + 1])
+    prove (text.bytes + line.bytes)[first.size..] == text.bytes[first.size..] + line.bytes
+    text.add(line)
+  }
+
+  prove text.bytes.find('\n') == first.size - 1
+  prove text.bytes[..first.size] == first
   text
 }
 
-pub fn encode_edit(change: Edit) -> Text { line_of(json.encode(change)) }
-
 pub fn Journal.read(bytes: [u8]) -> Journal {
-  first = first_line(bytes) else fail Unreadable {}
-  start = json.decode_saved<Start>(checked_json(first) else fail Unreadable {}) catch _ {
-    fail Unreadable {}
+  claim if succeeds {
+    result.bytes.is_prefix_of(bytes) and (result.ending is :clean) == (result.size == bytes.size)
   }
 
-  var journal = Journal {
-    history: History.new(start) catch _ { fail Unreadable {} },
-    size: first.size,
+  // What was written is read back, whole.
+  claim every written: History {
+    if records(bytes, written) {
+      succeeds
+        and result.ending is :clean
+        and are_same(result.history.edits, written.edits)
+        and is_same(result.history.board, written.board)
+    }
   }
 
+  first = first_line(bytes)
+  start = value_in<Start>(first) else fail Unreadable {}
+  prove every written: History {
+    if records(bytes, written) {
+      is_same(written.start.board, start.board) and start.next_episode == written.start.next_episode
+    }
+  }
+
+  prove every written: History {
+    if records(bytes, written) { is_sound(start.board) }
+  } by {
+    same_is_sound(written.start.board, start.board)
+  }
+
+  history = History.new(start) catch _ { fail Unreadable {} }
+  prove every written: History {
+    if records(bytes, written) {
+      lists(bytes[first.size..], written.edits) and history.leads_on(written.edits, written.boards)
+    }
+  }
+
+  var journal = Journal { history, bytes: proof_only(first), size: first.size }
   journal.read_on(bytes[first.size..])
   journal
 }
 
 // Takes in `rest`, which is all that comes after the first `size` bytes.
 pub fn Journal.read_on(edit self, rest: [u8]) {
-  var edits = List<Edit>(), used = 0
-  @ending = :clean
-  while used < rest.size {
-    line = first_line(rest[used..]) else []
-    text = checked_json(line) else {
-      @ending = if is_torn(rest[used..], offset: @size + used) { :torn } else { :damaged }
-      break
+  claim if succeeds {
+    old @size <= @size <= old @size + rest.size
+      and @bytes == old @bytes + rest[..@size - old @size]
+      and (@ending is :clean) == (@size == old @size + rest.size)
+  }
+
+  claim every written: History {
+    if lists(rest, written.edits) and (old @history).leads_on(written.edits, written.boards) {
+      succeeds
+        and @ending is :clean
+        and are_same(@history.edits, old @history.edits + written.edits)
+        and is_same(@history.board, written.board)
     }
+  }
 
-    // A whole line that can't be understood may be from a newer version.
-    edits.push(json.decode_saved<Edit>(text) catch _ {
-      @ending = :damaged
-      break
-    })
-
-    used += line.size
+  (edits, used) = leading_edits(rest)
+  spec (earlier, read) = (@history, edits)
+  prove every written: History {
+    if lists(rest, written.edits) and @history.leads_on(written.edits, written.boards) {
+      @history.leads_on(edits, written.boards)
+    }
   }
 
   @history.replay(edits) catch _ { fail Unreadable {} }
+  proof records_more(@bytes, earlier, rest[..used], read, @history)
+  @bytes = proof_only(@bytes + rest[..used])
   @size += used
+  @ending = if used == rest.size {
+    :clean
+  } else if is_torn(rest[used..], @size) {
+    :torn
+  } else {
+    :damaged
+  }
+}
+
+// Reads as far as the first line that isn't an edit, and returns how many bytes that was too.
+fn leading_edits(bytes: [u8]) -> (List<Edit>, Size) {
+  claim result.1 <= bytes.size and lists(bytes[..result.1], result.0)
+  claim every written: List<Edit> {
+    if lists(bytes, written) { are_same(result.0, written) and result.1 == bytes.size }
+  }
+
+  var edits = List<Edit>(), used = 0
+  while used < bytes.size {
+    invariant 0 <= used <= bytes.size and lists(bytes[..used], edits)
+    invariant every written: List<Edit> {
+      if lists(bytes, written) {
+        edits.size <= written.size
+          and are_same(edits, written[..edits.size])
+          and lists(bytes[used..], written[edits.size..])
+      }
+    }
+
+    line = first_line(bytes[used..])
+    prove every written: List<Edit> {
+      if lists(bytes, written) {
+        edits.size < written.size
+          and says(line, written[edits.size])
+          and lists(bytes[used + line.size..], written[edits.size + 1..])
+      }
+    } by {
+      lists_first(bytes[used..], written[edits.size..], line)
+    }
+
+    change = value_in<Edit>(line) else break
+    prove every written: List<Edit> {
+      if lists(bytes, written) { is_same_edit(change, written[edits.size]) }
+    }
+
+    proof lists_one(line, change)
+    proof lists_join(bytes[..used], edits, line, [change])
+    prove bytes[..used] + line == bytes[..used + line.size]
+    edits.push(change)
+    used += line.size
+  }
+
+  (edits, used)
+}
+
+proof fn lists_first(bytes: [u8], edits: [Edit], line: [u8]) {
+  require lists(bytes, edits), bytes.size > 0
+  require if bytes.find('\n') is some(last) { line == bytes[..last + 1] }
+  claim edits.size > 0
+    and line.size <= bytes.size
+    and says(line, edits[0])
+    and lists(bytes[line.size..], edits[1..])
+}
+
+// Adds an edit, and returns the line that has to be added to the file.
+pub fn Journal.add(edit self, change: Edit) -> Text fails Misfit | Flaw {
+  claim if fails { identical(self, old self) }
+  claim if succeeds {
+    @bytes == old @bytes + result.bytes and @ending == old @ending
+  }
+
+  claim if succeeds {
+    identical(@history.edits, old @history.edits + [change]) and History.replay returned _
+  }
+
+  claim every board: Board {
+    if deltas.leads(change.delta, old @history.board, board) and succeeds {
+      is_same(@history.board, board)
+    }
+  }
+
+  claim every board: Board {
+    if (old @history).leads_on([change], [old @history.board, board]) { succeeds }
+  }
+
+  spec earlier = @history
+  @history.replay([change])
+  line = line_of(change)
+  proof lists_one(line, change)
+  proof records_more(@bytes, earlier, line, [change], @history)
+  @bytes = proof_only(@bytes + line.bytes)
+  @size += line.size
+  line
+}
+
+// Forgets the oldest `count` edits, and returns the text that has to replace the file.
+pub fn Journal.forget(edit self, count: Size) -> Text {
+  require count <= @history.edits.size
+  claim if succeeds { @bytes == result.bytes and @ending is :clean }
+  claim if succeeds {
+    identical(@history.board, old @history.board)
+      and identical(@history.edits, (old @history.edits)[count..])
+  }
+
+  @history.forget(count)
+  text = encode(@history)
+  (@bytes, @size, @ending) = (proof_only(text.bytes), text.size, :clean)
+  text
 }
 
 // Whether a crash could have left these bad bytes, which are at `offset` and end the file. It can
@@ -85,14 +323,46 @@ fn is_zeros(bytes: [u8]) -> Bool { bytes.all(byte => byte == 0) }
 // The number of the first line that couldn't be read.
 pub fn Journal.next_line_number(self) -> Int { @history.edits.size + 2 }
 
-fn line_of(text: Str) -> Text { "{checksum(text)} {text}\n" }
-fn checksum(text: [u8]) -> Text { Int(crc.crc32(0, text)).hex(8) }
+fn line_of<T: Json>(value: T) -> Text {
+  proved require json.is_lossless<T>()
+  claim says(result, value)
 
-// Includes the newline, and is none if there isn't one.
-fn first_line(bytes: [u8]) -> [u8]? { bytes[..=try bytes.find('\n')] }
+  text = json.encode(value)
+  line = framed(text)
+  prove line.bytes[9..line.size - 1] == text.bytes
+  prove line.bytes.find('\n') == line.size - 1
+  line
+}
+
+fn framed(text: Str) -> Text { "{checksum(text)} {text}\n" }
+
+fn checksum(text: [u8]) -> Text {
+  claim result == checksum_of(text) and result.size == 8 and not result.bytes.has('\n')
+
+  codec.hex(crc.crc32(0, text).be_bytes())
+}
+
+// Includes the newline, and is empty if there isn't one.
+fn first_line(bytes: [u8]) -> [u8] { bytes[..=bytes.find('\n') else return []] }
+
+// It's none for a whole line that can't be understood too, which may be from a newer version.
+fn value_in<T: Json + Owned>(line: [u8]) -> T? {
+  proved require json.is_lossless<T>(), line.is_empty() or line.find('\n') == line.size - 1
+  claim if result is some(value) { says(line, value) }
+  claim every written: T {
+    if says(line, written) { json.is_copy(result, written) }
+  }
+
+  json.decode_saved<T>(try checked_json(line)) catch _ { none }
+}
 
 fn checked_json(line: [u8]) -> [u8]? {
-  (sum, rest) = (try line.strip_suffix("\n")).cut(' ')
-  text = try rest
-  if sum == checksum(text).bytes { text } else { none }
+  claim if result is some(text) { line.size >= 10 and text == line[9..line.size - 1] }
+  claim (result is not none)
+    == (line.size >= 10
+      and line == checksum_of(line[9..line.size - 1]) + [' '] + line[9..line.size - 1] + ['\n'])
+
+  if line.size < 10 or line[8] != ' ' or line[line.size - 1] != '\n' { return none }
+  text = line[9..line.size - 1]
+  if line[..8] == checksum(text).bytes { text } else { none }
 }

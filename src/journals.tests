@@ -76,10 +76,19 @@ test "a last line that has lost any of its sectors is taken for a crash, whereve
 }
 
 test "a last line from a newer version isn't taken for a crash" {
-  expect Journal.read(encode(three_edits()) + line_of(`{"news":1}`)).ending == :damaged
+  expect Journal.read(encode(three_edits()) + framed(`{"news":1}`)).ending == :damaged
 }
 
 test "a journal with a line taken out is refused" {
   lines = encode(three_edits()).lines().map(line => "{line}\n")
   expect Journal.read(lines[0] + lines[2]) fails Unreadable {}
+}
+
+// The first version wrote this. A round trip wouldn't notice if the reader and writer both changed.
+const first_journal: [u8] = embed "golden/journal"
+
+test "a journal from the first version is read, and written again byte for byte" {
+  journal = Journal.read(first_journal)
+  expect journal.ending == :clean and encode(journal.history).bytes == first_journal
+  expect journal.history.board.buttons[ButtonId(2)].label == "té"
 }

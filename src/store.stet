@@ -181,23 +181,23 @@ pub fn Turn.commit(edit self, board: Board, by: Author) -> Edit? {
   }
 
   change = try @journal.history.edit_to(board, by, Clock.now())
-  @journal.history.replay([change]) catch e {
+  saved = @journal.size
+  line = @journal.add(change) catch e {
     match e {
       Flaw(flaw) => fail Refused { reason: Names.of(@journal.history).flaw(flaw, board) }
       histories.Misfit(_) => panic("the edit was made from this history")
     }
   }
 
-  if @journal.ending is :torn { @cut_torn_end() }
-  @log.add(journals.encode_edit(change))
+  if @journal.ending is :torn { @cut_torn_end(saved) }
+  @log.add(line)
   @log.sync()
-  @journal.size = @log.size
   change
 }
 
-fn Turn.cut_torn_end(edit self) {
+fn Turn.cut_torn_end(edit self, size: Size) {
   Log.line("saver: dropped an unfinished edit at the end of the journal")
-  @log.cut_to(@journal.size)
+  @log.cut_to(size)
   @log.sync()
   @journal.ending = :clean
 }
@@ -209,8 +209,8 @@ pub fn Turn.forget(take self, count: Size) -> Int {
 
   @refuse_torn_end()
   if count > 0 {
-    @journal.history.forget(count) catch _ { fail Problem.unreadable }
-    io.save(journal_path(@folder), journals.encode(@journal.history))
+    text = @journal.forget(count) catch _ { fail Problem.unreadable }
+    io.save(journal_path(@folder), text)
   }
 
   @clear_recordings()
