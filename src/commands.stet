@@ -3,8 +3,9 @@
 import io
 import system
 import zone
-import ./boards { Board, Line, PageId }
+import ./boards { Board, Line, PageId, is_same }
 import ./histories { Edit, History, Start, Target }
+import ./journals
 import ./listings
 import ./previews { Preview }
 import ./requests { Request }
@@ -47,6 +48,29 @@ pub fn preview_undo(folder: Path, target: Target, overflow: PageId) {
 }
 
 pub fn undo(folder: Path, target: Target, overflow: PageId, code: Str) {
+  // It saves nothing but the repair that has this code.
+  claim before Turn.commit(turn, board, _) {
+    any Preview.of(history, named, _) returned preview {
+      identical(history, turn.journal.history)
+        and named == target
+        and identical(board, preview.repaired)
+        and preview.code() == code
+    }
+  }
+
+  claim never uses Turn.perform
+  claim Turn.commit.calls.size <= 1
+
+  // When it reports success, the file is a whole journal whose board is the one that was previewed.
+  claim before print_saved(_, _) { Turn.end called }
+  claim if succeeds { Turn.end called }
+  claim before Turn.end(turn) {
+    journals.records(turn.on_disk(), turn.journal.history)
+      and any Preview.of(_, _, _) returned preview {
+        is_same(turn.journal.history.board, preview.repaired)
+      }
+  }
+
   var turn = Turn.begin(folder)
   preview = Preview.of(turn.journal.history, target, overflow)
   if preview.is_empty() { fail Refused { reason: "there's nothing to undo" } }

@@ -39,6 +39,7 @@ spec fn has_only_changes(delta: Delta) -> Bool {
 
 pub fn Delta.between(was: Board, now: Board) -> Delta {
   claim is_difference(result, was, now)
+  claim result.is_empty() == is_same(was, now)
 
   Delta { pages: differences(was.pages, now.pages), buttons: differences(was.buttons, now.buttons) }
 }

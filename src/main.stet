@@ -21,7 +21,7 @@ import ./wording { Refused }
 // The only deletions are of recordings that are proved to be unneeded, and of half-written files.
 claim never uses files except [
   files.read,
-  store.Turn.delete_recording,
+  store.delete_recording,
   file_changes.remove_temps,
   io.save,
   io.save_new,
@@ -35,6 +35,7 @@ claim never uses files except [
 ]
 
 claim never uses io.Appender.add except [store.Turn.commit]
+claim never uses store.delete_recording except [store.Turn.clear_recordings, store.Turn.forget]
 
 fn run(folder: Path, command: Command) {
   request: Request = match command {

@@ -3,7 +3,7 @@ import codec
 import json
 import sha256
 import zone { Zone }
-import ./boards { Board, PageId, is_sound }
+import ./boards { Board, PageId, is_same, is_sound }
 import ./deltas { Delta, is_difference }
 import ./drafts { NoRoom }
 import ./findings { Relation, Shortfall }
@@ -29,6 +29,7 @@ pub fn Preview.of(history: History, target: Target, overflow: PageId) -> Preview
   }
 
   claim if succeeds { is_difference(result.repair, history.board, result.repaired) }
+  claim if succeeds { result.is_empty() == is_same(history.board, result.repaired) }
 
   // The user finds buttons by habit, so one that those edits left in its cell isn't moved.
   claim if succeeds {

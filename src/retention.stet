@@ -9,6 +9,11 @@ import ./histories { History }
 // nothing more. A tablet's clock can be wrong, so an episode that's dated in the future, or before
 // the one it follows, waits until a later one with a believable date is old enough.
 pub fn expired_edits(history: History, now: Moment, keep: Duration) -> Size {
+  claim result <= history.edits.size
+  claim if 0 < result < history.edits.size {
+    history.edits[result - 1].episode != history.edits[result].episode
+  }
+
   newest = history.edits.map(change => change.at).filter(at => at <= now).max() else return 0
   var count = 0, latest = if history.start.at <= now { history.start.at } else { Moment.epoch() }
   for span in history.episodes() {

@@ -82,6 +82,8 @@ fn affects_journal(change: unix.Change) -> Bool {
 fn send(event: Event) { io.write_stdout(json.encode(event) + "\n") }
 
 fn Session.answer(edit self, line: [u8]) -> Event {
+  claim if result is :saved(_) { io.Appender.sync returned _ }
+
   request = json.decode_strict<Request>(line) catch e { return :refused(Reason { reason: "{e}" }) }
   var turn = Turn.begin(@folder, @cache.take()) catch e { return :failed(Reason { reason: "{e}" }) }
   event: Event = match turn.perform(request, :screen) {

@@ -2,9 +2,9 @@
 // folder's own flock, which the kernel releases however a run ends.
 import file_changes
 import io
-import ./boards { Board, Flaw, Recording }
+import ./boards { Board, Flaw, Recording, is_same, is_sound }
 import ./histories { Author, Edit, History }
-import ./journals { Journal }
+import ./journals { Journal, records }
 import ./requests { BadRequest, Request }
 import ./retention
 import ./wording { Names, Refused }
@@ -106,6 +106,19 @@ pub unique type Turn {
   lock: io.Lock,
   log: io.Appender,
   pub readonly journal: Journal,
+  found: ProofOnly<List<u8>>,  // What the journal's file held when the turn began.
+}
+
+// What the journal's file holds now, unless a write has failed.
+pub spec fn Turn.on_disk(self) -> [u8] { @log.contents(@found) }
+
+// Whether the file has the history that's in memory, and after that only a torn end, if any.
+pub spec fn Turn.is_in_step(self) -> Bool {
+  @log.size == @on_disk().size
+    and @log.added.size <= @log.size
+    and @log.size - @log.added.size <= @found.size
+    and @journal.bytes.is_prefix_of(@on_disk())
+    and (@journal.ending is :torn or @journal.ending is :clean and @journal.size == @log.size)
 }
 
 // What a run that stays open keeps between turns, so that it reads only what others have added.
@@ -113,37 +126,53 @@ pub unique type Cache { journal: Journal, bookmark: io.Bookmark }
 
 // This changes no byte of the journal, so it's safe while someone is copying a backup over it.
 pub fn Turn.begin(folder: Path, take cache: Cache? = none) -> Turn {
+  claim if succeeds { result.is_in_step() }
+  claim if succeeds and cache is none {
+    io.Appender.sync returned _ and any io.File.read_exact(file, at, _) returned got {
+      file.name == journal_path(folder).display() and at == 0 and got == result.on_disk()
+    }
+  }
+
   held = lock(folder, shared: false)
-  var (log, journal) = open_journal(folder, cache)
+  (known, bookmark) = match take cache {
+    some(Cache { journal, bookmark }) => (some(journal), some(bookmark))
+    none => (none, none)
+  }
+
+  var log = io.open_appender(journal_path(folder), bookmark)
+  is_new = known is none or log.change is not :same
+  (journal, found) = catch_up(log, known)
   refuse_damage(journal)
 
   // A run that was killed may have left the journal, or its name, unsynced. If this turn built on
   // that, a power cut could spoil more than the last line, or bring back edits whose recordings
   // have been cleared.
-  if log.change is not :same { log.sync() }
-  Turn { folder, lock: held, log, journal }
+  if is_new { log.sync() }
+  Turn { folder, lock: held, log, journal, found }
 }
 
-fn open_journal(folder: Path, take cache: Cache?) -> (io.Appender, Journal) {
-  some(Cache { journal: known, bookmark }) = take cache else {
-    log = io.open_appender(journal_path(folder))
-    journal = parse(log.file.read_all())
-    return (log, journal)
-  }
-
-  log = io.open_appender(journal_path(folder), bookmark)
-  var journal = known
-  match log.change {
-    :same => {}
-    :grown(_) => {
-      var rest = List<u8>()
-      log.file.read_with(at: journal.size, piece => rest.extend(piece))
-      journal.read_on(rest) catch _ { fail Problem.unreadable }
+// Returns the journal, and all of the file's bytes. If the log has only grown since `known` was
+// read, it reads just the rest.
+fn catch_up(log: io.Appender, take known: Journal?) -> (Journal, ProofOnly<List<u8>>) {
+  if take known is some(earlier) and log.change is not :other and earlier.size <= log.size {
+    var journal = earlier
+    if journal.ending is :clean and journal.size == log.size {
+      found = journal.bytes
+      return (journal, found)
     }
-    :other => journal = parse(log.file.read_all())
+
+    rest = read_from(log, journal.size)
+    found: ProofOnly<List<u8>> = proof_only(journal.bytes + rest)
+    journal.read_on(rest) catch _ { fail Problem.unreadable }
+    return (journal, found)
   }
 
-  (log, journal)
+  bytes = read_from(log, 0)
+  (parse(bytes), proof_only(bytes))
+}
+
+fn read_from(log: io.Appender, at: Size) -> List<u8> {
+  log.file.read_exact(at, log.size - at) else fail log.file.error(:changed)
 }
 
 pub fn Turn.end(take self) -> Journal { take @journal }
@@ -156,6 +185,16 @@ pub fn Turn.end_with_cache(take self) -> Cache? {
 
 // Returns the edit that was saved, or none if the board was like that already.
 pub fn Turn.perform(edit self, request: Request, by: Author) -> Edit? {
+  proved require @is_in_step()
+  claim if succeeds and result is not none { io.Appender.sync returned _ }
+  claim before Turn.commit(_, _, _) {
+    if request is :record(record) and record.sound is some(sound) {
+      any io.save(path, saved, _) returned _ {
+        saved == sound and path == recording_path(old @folder, requests.recording_name(sound))
+      }
+    }
+  }
+
   history = @journal.history
   board = request.applied_to(history.board, history.fresh) catch BadRequest(problem) {
     fail Refused { reason: Names.of(history).bad_request(problem) }
@@ -172,6 +211,18 @@ pub fn Turn.perform(edit self, request: Request, by: Author) -> Edit? {
 
 // Makes `board` the current one, by adding one line to the journal.
 pub fn Turn.commit(edit self, board: Board, by: Author) -> Edit? {
+  proved require @is_in_step()
+  claim if succeeds { @is_in_step() and is_same(@journal.history.board, board) }
+  claim if is_sound(board) { never fails Refused }
+  claim if succeeds and not is_same(old @journal.history.board, board) { result is not none }
+
+  // The file then has the earlier edits and this one, and nothing else, and it's all synced.
+  claim if succeeds and result is some(change) {
+    records(@on_disk(), @journal.history)
+      and identical(@journal.history.edits, old @journal.history.edits + [change])
+      and @log.synced_size == @log.size
+  }
+
   // Nothing is written unless the history has accepted it, which it does only for a sound board.
   claim before io.Appender.add(_, _) { History.replay returned _ }
   claim io.Appender.add.calls.size <= 1
@@ -206,30 +257,40 @@ fn Turn.cut_torn_end(edit self, size: Size) {
 // how many recordings that was. It ends the turn, since the journal is then another file.
 pub fn Turn.forget(take self, count: Size) -> Int {
   require count <= @journal.history.edits.size
-
-  @refuse_torn_end()
-  if count > 0 {
-    text = @journal.forget(count) catch _ { fail Problem.unreadable }
-    io.save(journal_path(@folder), text)
+  proved require @is_in_step()
+  claim before delete_recording(_, _, _, saved) {
+    count == 0 and saved == @on_disk()
+      or any io.save(path, text, _) returned _ { path == journal_path(@folder) and text == saved }
   }
 
-  @clear_recordings()
+  if count == 0 { return @clear_recordings() }
+  @refuse_torn_end()
+  text = @journal.forget(count) catch _ { fail Problem.unreadable }
+  io.save(journal_path(@folder), text)
+  clear_unneeded(@folder, @journal)
 }
 
 // Deletes the recordings that nothing refers to, and returns how many there were.
 pub fn Turn.clear_recordings(self) -> Int {
+  proved require @is_in_step()
+  claim before delete_recording(_, _, _, saved) { saved == @on_disk() }
+
   @refuse_torn_end()
-  needed = retention.needed_recordings(@journal.history)
+  clear_unneeded(@folder, @journal)
+}
+
+fn clear_unneeded(folder: Path, journal: Journal) -> Int {
+  needed = retention.needed_recordings(journal.history)
   var cleared = 0
-  for name in stored_recordings(@folder) {
+  for name in stored_recordings(folder) {
     if needed.has(name) { continue }
-    @delete_recording(name)
+    delete_recording(folder, name, journal.history, journal.bytes)
     cleared += 1
   }
 
   // A crash while a recording or a journal was being written may have left part of one.
-  _ = file_changes.remove_temps(@folder)
-  if io.exists(recordings_path(@folder)) { _ = file_changes.remove_temps(recordings_path(@folder)) }
+  _ = file_changes.remove_temps(folder)
+  if io.exists(recordings_path(folder)) { _ = file_changes.remove_temps(recordings_path(folder)) }
   cleared
 }
 
@@ -239,9 +300,19 @@ fn Turn.refuse_torn_end(self) {
   if @journal.ending is not :clean { fail Problem.unfinished(@journal.next_line_number()) }
 }
 
-fn Turn.delete_recording(self, name: Str) {
-  proved require @journal.ending is :clean
-  proved require not retention.refers_to(@journal.history, name)
+// `saved` is all that the journal's file holds.
+fn delete_recording(folder: Path, name: Str, history: History, saved: ProofOnly<List<u8>>) {
+  proved require records(saved, history), not retention.refers_to(history, name)
 
-  io.remove(recording_path(@folder, name))
+  io.remove(recording_path(folder, name))
+}
+
+// So whoever reads that file next can read all of it, and finds no need for the recording.
+pub proof fn deleted_is_never_missed(saved: [u8], history: History, name: Str) {
+  require saved.size <= Size.max_items()
+  require records(saved, history), not retention.refers_to(history, name)
+  claim not (Journal.read(saved) fails)
+  claim if Journal.read(saved) returns journal {
+    journal.ending is :clean and not retention.refers_to(journal.history, name)
+  }
 }
