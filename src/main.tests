@@ -396,3 +396,36 @@ test "whatever fails, an edit is saved whole or not at all" with scenarios {
   command = each("b remove-page 2", "b record 1 noise.wav")
   with_board(() => check_all_or_nothing(command, reads: ["b show"]))
 }
+
+type Chore = record | silence | remove | undo | tidy | forget
+type Chores = List<Chore> where it.size <= 4
+
+// Returns the command, after previewing it if it's an undo.
+fn command_for(chore: Chore, position: Int) -> Text {
+  match chore {
+    :record => "record 4 {if position % 2 == 0 { "noise" } else { "tea" }}.wav"
+    :silence => "silence 4"
+    :remove => "remove-page 2"
+    :undo => "undo 2 --confirm {saver("undo 2").stdout.words().last() else "none"}"
+    :tidy => "tidy --keep-days 10"
+    :forget => "tidy --keep-days 0"
+  }
+}
+
+test "whatever fails in any commands, the journal on the disk has all of its recordings" (
+  chores: Chores,
+) with scenarios {
+  set_time_limit(120s)
+  with_spoiled_recording(() => {
+    for position, chore in chores {
+      move_clock(7 * 24h)
+      command = command_for(chore, position)
+      _ = simulate(() => saver(command))
+    }
+
+    // A crash is never taken for damage either.
+    _ = saver("tidy")
+    power_loss()
+    expect output_of("check").ends_with("The board, its history and its recordings are whole.\n")
+  })
+}
