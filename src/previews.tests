@@ -1,5 +1,9 @@
 import ./boards { ButtonId, home }
-import ./samples { add, at, drinks, move, no, perform, relabel, remove, story, tea, yes }
+import ./requests { RenamePage, Request, SetPicture }
+import ./samples {
+  add, add_page, at, drinks, drinks_door, link, move, no, perform, record, relabel, remove,
+  remove_page, story, tea, yes,
+}
 
 const first = Target { episode: 1 }
 
@@ -64,4 +68,48 @@ test "an undo that can't be made says why" {
   expect Preview.of(history, Target { episode: 9 }, home) fails Refused {
     reason: "9 isn't in the history",
   }
+}
+
+// The lines under one heading of a preview.
+fn lines_under(title: Str, mistake: [Request], later: [Request]) -> List<Text> {
+  history = story(mistake, later)
+  text = Preview.of(history, first, home).text(history, Zone.new_utc())
+  rest = text.cut_text("{title}:\n").1 else return []
+  rest.cut_text("\n\n").0.lines().map(line => copy line.trim())
+}
+
+test "a preview has a line for each part of a button that the repair changes" {
+  picture = Request.picture(SetPicture { button: no, picture: "cross" })
+  mistake = [
+    move(no, at(1, 2, 2)),
+    relabel(no, "nay"),
+    picture,
+    record(no, "nay"),
+    link(no, drinks),
+  ]
+  expect lines_under("The repair will", mistake, []) == [
+    `move button 2 "nay" from 1:2,2 (Home) to 1:1,2 (Home)`,
+    `relabel button 2 "nay" as "no"`,
+    `give button 2 "nay" no picture`,
+    `give button 2 "nay" no recording`,
+    `have button 2 "nay" open nothing`,
+  ]
+
+  expect lines_under("The repair will", [link(yes, drinks), link(drinks_door, none)], [])
+    == [`have button 1 "yes" open nothing`, `have button 3 "Drinks" open page 2 "Drinks"`]
+}
+
+test "a preview says which pages and doors can't be as they were" {
+  title = "What can't be as it was"
+  expect lines_under(title, [remove(tea)], [remove_page(drinks)])
+    == [`button 4 "tea" had page 2 "Drinks", which has been removed`]
+  expect lines_under(title, [add_page("Pain", at(1, 2, 1))], [add("head", at(3, 1, 1))]) == [
+    `page 3 "Pain" stays, because later work uses it`,
+    `button 5 "Pain" is still needed as the way to page 3 "Pain"`,
+  ]
+
+  cups = Request.rename_page(RenamePage { page: drinks, name: "Cups" })
+  mugs = Request.rename_page(RenamePage { page: drinks, name: "Mugs" })
+  expect lines_under(title, [cups], [mugs])
+    == [`page 2 "Mugs" has been changed again since, and that stands`]
 }
