@@ -172,7 +172,6 @@ proof fn pages_need_doors(routes: Routes, board: Board) {
   claim routes.size <= board.buttons.size + 1
 
   opened = [some(home)] + board.buttons.entry_list().map(entry => entry.value.opens)
-  prove every entry in routes.entry_list() { opened.has(some(entry.key)) }
   pigeonhole(routes.entry_list(), entry => some(entry.key), opened)
 }
 

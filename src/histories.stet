@@ -151,8 +151,6 @@ pub fn History.forget(edit self, count: Size) {
   var start = copy @start
   for done, change in @edits[..count] {
     invariant is_same(start.board, @boards[done])
-    invariant start.next_episode
-      == if done == 0 { @start.next_episode } else { @edits[done - 1].episode + 1 }
 
     change.delta.apply_to(edit start.board)
     start.fresh = ids_after(start.fresh, change.delta)
@@ -231,11 +229,6 @@ pub fn History.episodes(self) -> List<Span> {
   var episodes = List<Span>(), first = 0
   for end in 1..@edits.size + 1 {
     invariant 0 <= first < end
-    invariant first < @edits.size or first == end - 1
-    invariant end <= @edits.size or first == @edits.size
-    invariant every span in episodes {
-      span.first < @edits.size and is_episode(@edits, span, @edits[span.first].episode)
-    }
 
     invariant every i in 0..first {
       any span in episodes { span.first <= i < span.end }
@@ -263,7 +256,6 @@ pub fn History.find(self, target: Target) -> Span? {
   proof counts_its_edits(@edits, episode, target.episode, @edits.size)
   step = target.step else return episode
   if not 1 <= step <= episode.end - episode.first { return none }
-  proof counts_its_edits(@edits, episode, target.episode, episode.first + step - 1)
   Span { first: episode.first + step - 1, end: episode.first + step }
 }
 

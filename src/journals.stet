@@ -70,10 +70,6 @@ proof fn lists_join(bytes: [u8], edits: [Edit], more: [u8], later: [Edit]) {
 
   if edits.size > 0 and bytes.find('\n') is some(last) {
     lists_join(bytes[last + 1..], edits[1..], more, later)
-    prove (bytes + more).find('\n') == last
-    prove (bytes + more)[..last + 1] == bytes[..last + 1]
-    prove (bytes + more)[last + 1..] == bytes[last + 1..] + more
-    prove identical((edits + later)[1..], edits[1..] + later)
   }
 }
 
@@ -87,12 +83,7 @@ proof fn records_more(bytes: [u8], was: History, more: [u8], edits: [Edit], now:
   require identical(now.start, was.start), identical(now.edits, was.edits + edits)
   claim records(bytes + more, now)
 
-  if bytes.find('\n') is some(last) {
-    lists_join(bytes[last + 1..], was.edits, more, edits)
-    prove (bytes + more).find('\n') == last
-    prove (bytes + more)[..last + 1] == bytes[..last + 1]
-    prove (bytes + more)[last + 1..] == bytes[last + 1..] + more
-  }
+  if bytes.find('\n') is some(last) { lists_join(bytes[last + 1..], was.edits, more, edits) }
 }
 
 // `bytes` is the part of the file that `history` was read from, and `size` is how long that is.
@@ -114,15 +105,10 @@ pub fn encode(history: History) -> Text {
       and lists(text.bytes[first.size..], history.edits[..done])
 
     line = line_of(change)
-    proof lists_one(line, change)
     proof lists_join(text.bytes[first.size..], history.edits[..done], line, [change])
-    prove identical(history.edits[..done] + [change], history.edits[..done + 1])
-    prove (text.bytes + line.bytes)[first.size..] == text.bytes[first.size..] + line.bytes
     text.add(line)
   }
 
-  prove text.bytes.find('\n') == first.size - 1
-  prove text.bytes[..first.size] == first
   text
 }
 

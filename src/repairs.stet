@@ -109,12 +109,6 @@ proof fn door_is_progress(
   require board.buttons.has(door), not was.doors.has(door), now.doors.has(door)
   require identical(was.new_doors, now.new_doors), every id in was.doors { now.doors.has(id) }
   claim pins_left(now, board, mistake, overflow) < pins_left(was, board, mistake, overflow)
-
-  counts_fewer(
-    board.buttons.entry_list(),
-    entry => not was.doors.has(entry.key),
-    entry => not now.doors.has(entry.key),
-  )
 }
 
 proof fn new_door_is_progress(
@@ -135,7 +129,6 @@ proof fn new_door_is_progress(
   claim pins_left(now, board, mistake, overflow) < pins_left(was, board, mistake, overflow)
 
   pages = mistake.pages.entry_list()
-  counts_fewer(pages, entry => not has_door(was, entry.key), entry => not has_door(now, entry.key))
   counts_fewer(
     pages,
     entry => not has_door_on(was, entry.key, overflow),
@@ -172,14 +165,6 @@ fn without_spare_doors(
 
     pinned = pins.doors.size
     for door in pins.doors.keys() {
-      invariant are_valid(pins, board, mistake),
-        is_sound(draft),
-        is_undo(board, mistake, draft, overflow)
-      invariant pins.doors.size <= pinned
-      invariant if (old pins).doors.is_empty() {
-        pins.doors.is_empty() and identical(draft, old draft)
-      }
-
       if is_only_way(draft, door, mistake) { continue }
       var fewer = copy pins
       fewer.doors.swap_remove(door)
@@ -218,8 +203,6 @@ fn broken_door(draft: Board, reached: Routes, routes: Routes) -> ButtonId? {
   }
 
   for position in 0..routes.size {
-    invariant is_unbroken(draft, reached, routes, position)
-
     page = routes.key_at(position)
     door = routes.value_at(position) else continue
     if draft.pages.has(page) and not reached.has(page) { return door }

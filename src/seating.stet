@@ -198,15 +198,6 @@ fn nearest_free(board: Board, page: PageId, traveler: Traveler, taken: Set<Place
   grid = try board.pages.get(page)
   var best: Place? = none, least = Int.max_value()
   for row in 1..grid.rows + 1 {
-    invariant if best is some(place) {
-      place.page == page
-        and board.has_place(place)
-        and not taken.has(place)
-        and least == distance(place, traveler.wanted)
-    } else {
-      least == Int.max_value()
-    }
-
     invariant every cell: Place {
       if cell.page == page and board.has_place(cell) and not taken.has(cell) and cell.row < row {
         best is not none and least <= distance(cell, traveler.wanted)
