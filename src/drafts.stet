@@ -6,7 +6,7 @@ import ./boards {
 }
 import ./deltas { Change, Delta }
 import ./rules {
-  adds_only_lost_things, has_known_recordings, is_best_cell, is_in_use, is_lost_page,
+  adds_only_lost_things, has_known_recordings, has_losses, is_best_cell, is_in_use, is_lost_page,
   is_plain_reversal, is_resize, is_same_door, reverses_button, reverses_buttons, reverses_pages,
   spares_button, spares_buttons, spares_pages,
 }
@@ -53,6 +53,7 @@ pub fn drafted(board: Board, mistake: Delta, pins: Pins, overflow: PageId) -> Bo
   claim if succeeds { reverses_pages(board, mistake, result) }
   claim if succeeds { adds_only_lost_things(board, mistake, result) }
   claim if succeeds { is_laid_out(result) }
+  claim if fails { has_losses(board, mistake) }
   claim if succeeds { has_pins(result, pins, board, overflow) }
   claim every plain: Board {
     if is_empty(pins) and is_plain_reversal(board, mistake, plain) and is_laid_out(plain) {
@@ -204,6 +205,10 @@ fn seat_travelers(edit draft: Board, board: Board, overflow: PageId) {
     every _, button in board.buttons { draft.has_place(button.place) }
   claim identical(draft.pages, old draft.pages)
   claim only_places_differ(old draft, draft, board)
+  claim if fails {
+    any id, _ in (old draft).buttons { not board.buttons.has(id) }
+  }
+
   claim if succeeds { has_own_cells(draft) }
   claim if succeeds {
     every id, was in (old draft).buttons {
@@ -296,6 +301,14 @@ fn seat_travelers(edit draft: Board, board: Board, overflow: PageId) {
         or not seats.has(id) and board.buttons.get(id)?.place != button.place
     }
 
+    prove every traveler in travelers {
+      if seats.get(traveler.id) == traveler.wanted { not is_free(draft, traveler.wanted) }
+    }
+
+    prove every cell: Place {
+      if seating.has_resident(wishes, travelers, cell) { not is_free(draft, cell) }
+    }
+
     prove every traveler in travelers { not is_free(draft, traveler.wanted) }
     prove every _, button in wishes.buttons { not is_free(draft, button.place) }
     prove every cell: Place {
@@ -374,6 +387,10 @@ fn put_back(edit draft: Board, unseated: [Traveler]) {
       and now == Button { ..was, place: now.place }
       and (now == was
         or any traveler in unseated { traveler.id == id and traveler.current == now.place })
+  }
+
+  claim if fails {
+    any traveler in unseated { traveler.current is none }
   }
 
   claim if succeeds {

@@ -69,6 +69,11 @@ pub fn Preview.of(history: History, target: Target, overflow: PageId) -> Preview
     }
   }
 
+  // An undo that the history lists is refused only for its overflow page, or for want of room.
+  claim if fails and history.find(target) is not none and history.board.pages.has(overflow) {
+    repairs.repair failed _
+  }
+
   claim terminates
   claim never panics except [repairs.number_after]
 

@@ -9,7 +9,7 @@ import ./boards {
 }
 import ./deltas { Delta }
 import ./drafts { NewDoor, NoRoom, Pins, are_valid, counts_fewer, drafted }
-import ./rules { is_lost_page, is_plain_reversal, is_undo, was_displaced }
+import ./rules { has_losses, is_lost_page, is_plain_reversal, is_undo, was_displaced }
 
 // `overflow` is the page for buttons that have no room on their own. Any new button that a restored
 // page needs as its door is numbered from `fresh`.
@@ -28,6 +28,7 @@ pub fn repair(board: Board, mistake: Delta, overflow: PageId, fresh: ButtonId) -
 
   claim if succeeds { is_undo(board, mistake, result, overflow) }
   claim if succeeds { is_sound(result) }
+  claim if fails { has_losses(board, mistake) }
 
   // If no later work is in the way, the board becomes exactly what it would have been.
   claim every plain: Board {

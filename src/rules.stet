@@ -144,6 +144,12 @@ pub spec fn is_lost_page(board: Board, mistake: Delta, id: PageId) -> Bool {
     and change.after is none
 }
 
+// Whether an undo would have to bring back a button or a page.
+pub spec fn has_losses(board: Board, mistake: Delta) -> Bool {
+  (any id, change in mistake.buttons { change.after is none and not board.buttons.has(id) })
+    or any id, _ in mistake.pages { is_lost_page(board, mistake, id) }
+}
+
 // Whether all that's added is what the mistake removed, and new doors to those pages. So what was
 // removed on purpose since doesn't come back.
 pub spec fn adds_only_lost_things(board: Board, mistake: Delta, repaired: Board) -> Bool {
