@@ -1,4 +1,6 @@
 // A phrase board, and what makes one fit to use.
+part proofs/boards
+
 import json { Json }
 
 // Numbers are never used twice, so an old edit can't be taken to mean a newer page or button.
@@ -71,37 +73,8 @@ pub spec fn can_reach(board: Board, page: PageId, taps: Int) -> Bool {
   }
 }
 
-proof fn spare_tap(board: Board, page: PageId, taps: Int) {
-  claim if can_reach(board, page, taps) { can_reach(board, page, taps + 1) }
-  decreases taps
-
-  if taps > 0 {
-    prove every _, button in board.buttons {
-      if can_reach(board, button.place.page, taps - 1) { can_reach(board, button.place.page, taps) }
-    } by {
-      spare_tap(board, button.place.page, taps - 1)
-    }
-  }
-}
-
 pub spec fn is_reachable(board: Board, page: PageId) -> Bool {
   any taps in 0..1 << 56 { can_reach(board, page, taps) }
-}
-
-proof fn same_taps(one: Board, other: Board, page: PageId, taps: Int) {
-  require is_same(one, other)
-  claim if can_reach(one, page, taps) { can_reach(other, page, taps) }
-  decreases taps
-
-  if taps > 0 {
-    prove every id, button in one.buttons {
-      if can_reach(one, button.place.page, taps - 1) {
-        other.buttons.get(id) == button and can_reach(other, button.place.page, taps - 1)
-      }
-    } by {
-      same_taps(one, other, button.place.page, taps - 1)
-    }
-  }
 }
 
 pub proof fn same_is_sound(one: Board, other: Board) {
@@ -164,28 +137,6 @@ pub spec fn is_nearest_first(routes: Routes, board: Board) -> Bool {
         and board.buttons.get(door) is some(button)
         and button.opens == routes.key_at(j)
         and any i in 0..j { routes.key_at(i) == button.place.page }
-  }
-}
-
-proof fn pages_need_doors(routes: Routes, board: Board) {
-  require is_nearest_first(routes, board)
-  claim routes.size <= board.buttons.size + 1
-
-  opened = [some(home)] + board.buttons.entry_list().map(entry => entry.value.opens)
-  pigeonhole(routes.entry_list(), entry => some(entry.key), opened)
-}
-
-proof fn closed_has_all(routes: Routes, board: Board, page: PageId, taps: Int) {
-  require is_closed(routes, board)
-  claim if can_reach(board, page, taps) { routes.has(page) }
-  decreases taps
-
-  if taps > 0 {
-    prove every _, button in board.buttons {
-      if can_reach(board, button.place.page, taps - 1) { routes.has(button.place.page) }
-    } by {
-      closed_has_all(routes, board, button.place.page, taps - 1)
-    }
   }
 }
 

@@ -116,6 +116,8 @@ fn restore_pages(edit pages: Map<PageId, Page>, mistake: Delta) {
 
   for id, change in mistake.pages {
     before = change.before else continue
+
+    // A smaller page might have no cell for a button that mustn't move.
     is_same_size = change.after is none
       or change.after?.rows == before.rows and change.after?.columns == before.columns
     if pages.get(id) == change.after and is_same_size { pages[id] = before }
@@ -321,6 +323,7 @@ spec fn is_away(draft: Board, board: Board, id: ButtonId) -> Bool {
   draft.buttons.get(id)?.place != board.buttons.get(id)?.place
 }
 
+// A stricter test passes no more items, and fewer if it turns one away.
 pub proof fn counts_fewer<T: Exact>(items: [T], was: fn(T) -> Bool, now: fn(T) -> Bool) {
   require every item in items { was(item) or not now(item) }
   claim items.count(now) <= items.count(was)

@@ -1,5 +1,7 @@
 // The journal's format. The first line is a history's start, and each other line is an edit. A line
 // is a CRC-32 in hex, a space and some JSON.
+part proofs/journals
+
 import codec
 import crc
 import json { Json }
@@ -61,29 +63,6 @@ spec fn is_same_edit(one: Edit, other: Edit) -> Bool {
   (one.episode, one.at, one.by) == (other.episode, other.at, other.by)
     and (every id: PageId { one.delta.pages.get(id) == other.delta.pages.get(id) })
     and every id: ButtonId { one.delta.buttons.get(id) == other.delta.buttons.get(id) }
-}
-
-proof fn lists_join(bytes: [u8], edits: [Edit], more: [u8], later: [Edit]) {
-  require lists(bytes, edits), lists(more, later)
-  claim lists(bytes + more, edits + later)
-  decreases edits.size
-
-  if edits.size > 0 and bytes.find('\n') is some(last) {
-    lists_join(bytes[last + 1..], edits[1..], more, later)
-  }
-}
-
-proof fn lists_one(line: [u8], change: Edit) {
-  require says(line, change)
-  claim lists(line, [change])
-}
-
-proof fn records_more(bytes: [u8], was: History, more: [u8], edits: [Edit], now: History) {
-  require records(bytes, was), lists(more, edits)
-  require identical(now.start, was.start), identical(now.edits, was.edits + edits)
-  claim records(bytes + more, now)
-
-  if bytes.find('\n') is some(last) { lists_join(bytes[last + 1..], was.edits, more, edits) }
 }
 
 // `bytes` is the part of the file that `history` was read from, and `size` is how long that is.
@@ -233,15 +212,6 @@ fn leading_edits(bytes: [u8]) -> (List<Edit>, Size) {
   }
 
   (edits, used)
-}
-
-proof fn lists_first(bytes: [u8], edits: [Edit], line: [u8]) {
-  require lists(bytes, edits), bytes.size > 0
-  require if bytes.find('\n') is some(last) { line == bytes[..last + 1] }
-  claim edits.size > 0
-    and line.size <= bytes.size
-    and says(line, edits[0])
-    and lists(bytes[line.size..], edits[1..])
 }
 
 // Adds an edit, and returns the line that has to be added to the file.

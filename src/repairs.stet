@@ -3,6 +3,8 @@
 // Each thing that the mistake changed goes back, unless it has been changed again since. That draft
 // may leave a page with no way to it. If so, one more door is pinned where it is, or a new one is
 // added, and the draft is made again.
+part proofs/repairs
+
 import ./boards {
   Board, ButtonId, PageId, Place, Routes, home, is_closed, is_laid_out, is_nearest_first,
   is_reachable, is_same, is_sound,
@@ -63,6 +65,8 @@ pub fn repair(board: Board, mistake: Delta, overflow: PageId, fresh: ButtonId) -
     if broken_door(draft, reached, routes) is some(door) {
       prove not is_sound(draft)
       prove not rules.is_same_door(board.buttons.get(door), draft.buttons.get(door))
+
+      // Every draft keeps its pinned doors, so this one is new.
       prove not pins.doors.has(door)
       pins.doors.add(door)
       proof door_is_progress(earlier, pins, door, board, mistake, overflow)
@@ -73,6 +77,7 @@ pub fn repair(board: Board, mistake: Delta, overflow: PageId, fresh: ButtonId) -
         reached.has(overflow) or not draft.pages.has(overflow)
       }
 
+      // The overflow page isn't cut off, so a page with a door there wouldn't be either.
       prove not has_door_on(pins, door.page, overflow)
       id = number_after(fresh, pins.new_doors.size)
       pins.new_doors[id] = door
@@ -81,60 +86,6 @@ pub fn repair(board: Board, mistake: Delta, overflow: PageId, fresh: ButtonId) -
       return without_spare_doors(draft, board, mistake, pins, overflow)
     }
   }
-}
-
-// Each of today's buttons is pinned at most once. A page gets at most one new door that isn't on
-// the overflow page, and one that is.
-spec fn pins_left(pins: Pins, board: Board, mistake: Delta, overflow: PageId) -> Int {
-  board.buttons.entry_list().count(entry => not pins.doors.has(entry.key))
-    + mistake.pages.entry_list().count(entry => not has_door(pins, entry.key))
-    + mistake.pages.entry_list().count(entry => not has_door_on(pins, entry.key, overflow))
-}
-
-spec fn has_door(pins: Pins, page: PageId) -> Bool {
-  any _, door in pins.new_doors { door.page == page }
-}
-
-spec fn has_door_on(pins: Pins, page: PageId, on: PageId) -> Bool {
-  any _, door in pins.new_doors { door.page == page and door.place.page == on }
-}
-
-proof fn door_is_progress(
-  was: Pins,
-  now: Pins,
-  door: ButtonId,
-  board: Board,
-  mistake: Delta,
-  overflow: PageId,
-) {
-  require board.buttons.has(door), not was.doors.has(door), now.doors.has(door)
-  require identical(was.new_doors, now.new_doors), every id in was.doors { now.doors.has(id) }
-  claim pins_left(now, board, mistake, overflow) < pins_left(was, board, mistake, overflow)
-}
-
-proof fn new_door_is_progress(
-  was: Pins,
-  now: Pins,
-  id: ButtonId,
-  door: NewDoor,
-  board: Board,
-  mistake: Delta,
-  overflow: PageId,
-) {
-  require mistake.pages.has(door.page),
-    now.new_doors.get(id) == door,
-    not has_door_on(was, door.page, overflow)
-  require door.place.page == overflow or not has_door(was, door.page)
-  require identical(was.doors, now.doors),
-    every key, kept in was.new_doors { now.new_doors.get(key) == kept }
-  claim pins_left(now, board, mistake, overflow) < pins_left(was, board, mistake, overflow)
-
-  pages = mistake.pages.entry_list()
-  counts_fewer(
-    pages,
-    entry => not has_door_on(was, entry.key, overflow),
-    entry => not has_door_on(now, entry.key, overflow),
-  )
 }
 
 // This panics only if a board has used up all 2^63 numbers.

@@ -164,7 +164,7 @@ pub spec fn adds_only_lost_things(board: Board, mistake: Delta, repaired: Board)
     }
 }
 
-// All of the rules above.
+// Whether `repaired` reverses all of the mistake that it can, and changes nothing else.
 pub spec fn is_undo(board: Board, mistake: Delta, repaired: Board, overflow: PageId) -> Bool {
   spares_buttons(board, mistake, repaired.buttons)
     and spares_pages(board, mistake, repaired.pages)

@@ -127,6 +127,8 @@ pub unique type Cache { journal: Journal, bookmark: io.Bookmark }
 // This changes no byte of the journal, so it's safe while someone is copying a backup over it.
 pub fn Turn.begin(folder: Path, take cache: Cache? = none) -> Turn {
   claim if succeeds { result.is_in_step() }
+
+  // With no cache, what the turn takes for the file's contents was really read, and is synced.
   claim if succeeds and cache is none {
     io.Appender.sync returned _ and any io.File.read_exact(file, at, _) returned got {
       file.name == journal_path(folder).display() and at == 0 and got == result.on_disk()
@@ -187,6 +189,8 @@ pub fn Turn.end_with_cache(take self) -> Cache? {
 pub fn Turn.perform(edit self, request: Request, by: Author) -> Edit? {
   proved require @is_in_step()
   claim if succeeds and result is not none { io.Appender.sync returned _ }
+
+  // The sound is on the disk before the journal names it.
   claim before Turn.commit(_, _, _) {
     if request is :record(record) and record.sound is some(sound) {
       any io.save(path, saved, _) returned _ {
@@ -200,7 +204,6 @@ pub fn Turn.perform(edit self, request: Request, by: Author) -> Edit? {
     fail Refused { reason: Names.of(history).bad_request(problem) }
   }
 
-  // The sound is on the disk before the journal names it.
   if request is :record(record) and record.sound is some(sound) {
     io.make_private_folders(recordings_path(@folder))
     io.save(recording_path(@folder, requests.recording_name(sound)), sound)
@@ -258,6 +261,8 @@ fn Turn.cut_torn_end(edit self, size: Size) {
 pub fn Turn.forget(take self, count: Size) -> Int {
   require count <= @journal.history.edits.size
   proved require @is_in_step()
+
+  // The journal that excuses a deletion is the one that was found, or one that's already saved.
   claim before delete_recording(_, _, _, saved) {
     count == 0 and saved == @on_disk()
       or any io.save(path, text, _) returned _ { path == journal_path(@folder) and text == saved }
