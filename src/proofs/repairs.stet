@@ -46,11 +46,4 @@ proof fn new_door_is_progress(
   require identical(was.doors, now.doors),
     every key, kept in was.new_doors { now.new_doors.get(key) == kept }
   claim pins_left(now, board, mistake, overflow) < pins_left(was, board, mistake, overflow)
-
-  pages = mistake.pages.entry_list()
-  counts_fewer(
-    pages,
-    entry => not has_door_on(was, entry.key, overflow),
-    entry => not has_door_on(now, entry.key, overflow),
-  )
 }
