@@ -4,6 +4,7 @@
 - SPEC.md doesn't name a board app or a file format. So the saver owns the board's folder, and both the screen and the helper make their edits through it. It draws no pictures and plays no sound.
 - SPEC.md doesn't say what happens to later edits that depend on a mistake. They're always kept, even if part of the mistake then has to stay, and the preview says which part and why.
 - SPEC.md doesn't say how long history is retained. Nothing is forgotten until someone runs `tidy`, which keeps 90 days unless it's told otherwise.
+- SPEC.md doesn't say what to do with a last line of the journal that may have been saved and then spoiled. If it stops short or has lost a whole sector, nothing tells it from a crash, and refusing every edit after each power cut seemed worse. So the next edit drops it with a warning, and its recording can then be cleared. Until then it's kept.
 
 ## Rules that always hold
 1. An undo never moves a button that the mistake didn't move.
@@ -21,7 +22,7 @@
 - An undo compares values. Something that was changed again, and later changed back to what the mistake left, counts as the mistake's.
 - A button whose old cell is taken goes to the nearest free cell on that page. If the page is full or gone, a moved button stays where it is, and a removed one goes to the home page, or to the page that `--overflow` names. If that's full too, the whole undo is refused.
 - A button that the mistake added stays if it has been edited since. A page that it added stays if later work uses it. A link stays if it has become the only way to a page.
-- A restored page whose doors are all gone gets a new one, if possible where an old one was.
+- A restored page that has no way to it gets a new door, if possible where an old one was, and otherwise on the overflow page.
 - An undo clears only recordings that nothing refers to, such as one that a crash left. Only `tidy` forgets history.
 - `tidy` ignores dates that are in the future or out of order. It can't tell if the clock is far ahead and an edit has been made by it, and then forgets too much.
 - `tidy` forgets and clears nothing while the journal's last line is unfinished, and exits with 3.

@@ -68,18 +68,35 @@ The program that draws the board runs `saver FOLDER serve`, and writes one JSON 
 Each request is answered in order, by a line whose `"event"` is `saved` (it's on the disk), `unchanged`, `refused` or `failed`. A `board` event has the whole board. It comes at the start and after any change, including a helper's, which is noticed through inotify. A `trouble` event says that the folder needs a helper. A button's `recording` is the name of its sound file in `FOLDER/recordings`.
 
 ## What's proved
-- A repair leaves a button exactly as it is if none of the edits being undone touched it, and leaves it in its cell unless the mistake added, removed or moved it.
-- A repair changes a label, picture, recording, link, cell or page only where that still stands as the mistake left it. It removes a button or a page only if the mistake added it and it's unchanged.
-- The saver deletes no recording that the board or a retained edit refers to, and a repair brings back no other recording.
+**Which mistake is undone**
+- `undo 7` is of every edit in episode 7 and no other, and `undo 7.2` is of its second edit. The mistake is exactly the difference between the boards just before and just after those edits.
 
-Those take the mistake as given. Finding an episode's edits, and adding them up to its net change, are only tested.
+**What a repair leaves alone**
+- It leaves a button exactly as it is if none of those edits touched it, and leaves it in its cell unless the mistake added, removed or moved it.
+- It changes a label, picture, recording, link, cell or page only where that still stands as the mistake left it. It removes a button or a page only if the mistake added it and it's unchanged. It adds only what the mistake removed, and doors to those pages.
+
+**What a repair does**
+- If all that the mistake changed is still as it left it, and simply reversing it gives a board that's fit to use, the repair gives exactly that board.
+- Otherwise it still reverses each part that stands, with these exceptions. A button whose old cell is taken or gone stays where it is, or gets the nearest free cell on that page. A removed one goes to the overflow page only if its own has no free cell. A link to a page that's gone doesn't come back, an added page stays if it's in use, and a button that opens a page may stay as it is. That a door or a displaced button stays only when it has to is only tested.
+- Afterward every page can be reached from the home page, every button has a cell of its own, and every link leads to a page.
+- Working out a repair always ends. Neither that nor writing its preview can panic, unless a board has used up all 2^63 button numbers. There can be no room for it only if a button or a page has to come back.
+
+**What's saved**
+- `undo --confirm CODE` saves only a repair that has that code, as one line. When it reports success, the journal's file has been synced, and reads back as the repaired board.
+- Any journal that's written whole reads back with the same edits and the same board. The screen is told that an edit is saved only after a sync, and a sound is saved before the journal names it.
+- `tidy` picks only whole episodes to forget.
+- A recording is deleted only if every byte of the journal's file could be read, and neither its board nor any of its edits refers to that recording. If `tidy` forgets episodes, that's the new file, which has been saved first. A repair brings back no other recording.
+
+The proofs about the file take it to hold what the command read from it and wrote to it. They don't cover a crash, or a program that writes there without the lock.
 
 ## What's checked at run time
-Before each edit or undo is saved, the new board is checked: every page can be reached from the home page, every button has a cell of its own, and every link leads to a page. It's proved that a board that passes is like that. That a repair always passes is only tested.
+Before each edit or undo is saved, the new board is checked: every page can be reached from the home page, every button has a cell of its own, and every link leads to a page. It's proved that a board passes just when it's like that, so a repair always does. Each line of the journal is checked against its checksum, and against the lines before it, whenever it's read.
 
 ## What's only tested
-- That an undo does reverse the mistake. Thousands of random histories are compared with the board that would have been without it.
-- Where a displaced button goes, what a preview says, and that the repair is the one that was previewed.
-- How edits are grouped, which episodes expire, and the journal's format.
+- Which doors stay, where a new door goes, which of two equally near cells is chosen, and just when there's no room. Thousands of random histories, with later edits in the way, are compared with a plain model of NOTES.md's rules in src/model.tests.
+- What a preview and the history say in words, which later edits a preview lists, and that the code changes when the repair does. The code is a 32-bit hash, so two repairs share one about once in four billion times.
+- What each kind of edit does, how edits are grouped, and how old an episode has to be to expire.
+- That a changed byte in the journal is told from a crash, and that the first version's journals are still read.
 - That an edit or an undo is saved whole or not at all, and that recordings survive, under simulated kills, power cuts, failing disks and commands that run at once.
+- That `serve` notices what others have saved.
 - The scripts in test/ use the real locks, inotify and SIGKILL, and a board of 3,200 buttons.
