@@ -96,3 +96,23 @@ test "a board isn't made over the recordings of one whose journal is lost" {
   io.remove("b/journal")
   expect create("b", small_history()) fails Problem.lost_journal
 }
+
+// Makes an edit that works, and cuts the power.
+fn check_next_edit_lasts() {
+  save(remove(tea))
+  Disk.restart(0)
+  journal = read("b")
+  expect journal.ending == :clean and not journal.history.board.buttons.has(tea)
+}
+
+test "an edit isn't lost with an earlier line that could be neither synced nor cut off" {
+  create_with_two_edits()
+  {
+    var turn = Turn.begin("b")
+    Fs.failing_syncs = 1
+    Disk.truncate_and_reopen.answer_next(:failed(:other))
+    expect turn.perform(relabel(yes, "y".repeat(5000)), :screen) fails io.Error { .. }
+  }
+
+  check_next_edit_lasts()
+}
