@@ -116,3 +116,19 @@ test "an edit isn't lost with an earlier line that could be neither synced nor c
 
   check_next_edit_lasts()
 }
+
+test "whichever disk calls fail during an edit, the next one survives a power cut" {
+  create_with_two_edits()
+  if each(false, true) { io.append_lines("b/journal", "12ab") }
+
+  // One call fails, and then either one more or all the rest, as if the run had been killed.
+  (first, gap) = (each(0..=100), each(0..6))
+  faults = [first] + if gap == 0 { List.filled(100, 0) } else { [gap - 1] }
+  Fs.failing_calls = faults
+  save(relabel(yes, "y".repeat(5000))) catch _ {}
+
+  // An edit makes fewer than 100 calls, so each of them has had its turn to fail.
+  if first == 100 { expect Fs.failing_calls.size == faults.size }
+  Fs.failing_calls = []
+  check_next_edit_lasts()
+}
