@@ -18,10 +18,13 @@ import ./screen
 import ./store { Problem }
 import ./wording { Refused }
 
-// The only deletions are of recordings that are proved to be unneeded, and of half-written files.
+// The only deletions are of recordings that are proved to be unneeded, of half-written files, and
+// of the marker for a sync.
 claim never uses files except [
   files.read,
   store.delete_recording,
+  store.set_marker,
+  store.clear_marker,
   file_changes.remove_temps,
   io.save,
   io.save_new,

@@ -37,6 +37,7 @@ pub Problem is Shown {
 }
 
 fn journal_path(folder: Path) -> Path { "{folder}/journal" }
+fn marker_path(folder: Path) -> Path { "{folder}/journal.syncing" }
 fn recordings_path(folder: Path) -> Path { "{folder}/recordings" }
 fn recording_path(folder: Path, name: Str) -> Path { "{recordings_path(folder)}/{name}" }
 
@@ -124,7 +125,8 @@ pub spec fn Turn.is_in_step(self) -> Bool {
 // What a run that stays open keeps between turns, so that it reads only what others have added.
 pub unique type Cache { journal: Journal, bookmark: io.Bookmark }
 
-// This changes no byte of the journal, so it's safe while someone is copying a backup over it.
+// Unless a sync has failed, this writes nothing to the journal, so it's safe while someone is
+// copying a backup over it.
 pub fn Turn.begin(folder: Path, take cache: Cache? = none) -> Turn {
   claim if succeeds { result.is_in_step() }
 
@@ -141,6 +143,7 @@ pub fn Turn.begin(folder: Path, take cache: Cache? = none) -> Turn {
     none => (none, none)
   }
 
+  recover_from_failed_sync(folder)
   var log = io.open_appender(journal_path(folder), bookmark)
   is_new = known is none or log.change is not :same
   (journal, found) = catch_up(log, known)
@@ -149,9 +152,27 @@ pub fn Turn.begin(folder: Path, take cache: Cache? = none) -> Turn {
   // A run that was killed may have left the journal, or its name, unsynced. If this turn built on
   // that, a power cut could spoil more than the last line, or bring back edits whose recordings
   // have been cleared.
-  if is_new { log.sync() }
+  if is_new { sync(folder, edit log) }
   Turn { folder, lock: held, log, journal, found }
 }
+
+// What a failed sync has lost still reads back until the power goes, and no later sync saves it. So
+// a marker stays in the folder unless the sync is seen to work. It needn't outlast a power cut.
+fn sync(folder: Path, edit log: io.Appender) {
+  set_marker(folder)
+  log.sync()
+  clear_marker(folder)
+}
+
+// Only a new copy of the journal is sure to reach the disk.
+fn recover_from_failed_sync(folder: Path) {
+  if not io.exists(marker_path(folder)) { return }
+  io.save(journal_path(folder), io.read(journal_path(folder)))
+  clear_marker(folder)
+}
+
+fn set_marker(folder: Path) { _ = io.open_to_write(marker_path(folder), durable: false) }
+fn clear_marker(folder: Path) { io.remove(marker_path(folder), durable: false) }
 
 // Returns the journal, and all of the file's bytes. If the log has only grown since `known` was
 // read, it reads just the rest.
@@ -245,14 +266,14 @@ pub fn Turn.commit(edit self, board: Board, by: Author) -> Edit? {
 
   if @journal.ending is :torn { @cut_torn_end(saved) }
   @log.add(line)
-  @log.sync()
+  sync(@folder, edit @log)
   change
 }
 
 fn Turn.cut_torn_end(edit self, size: Size) {
   Log.line("saver: dropped an unfinished edit at the end of the journal")
   @log.cut_to(size)
-  @log.sync()
+  sync(@folder, edit @log)
   @journal.ending = :clean
 }
 
