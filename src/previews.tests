@@ -113,3 +113,25 @@ test "a preview says which pages and doors can't be as they were" {
   expect lines_under(title, [cups], [mugs])
     == [`page 2 "Mugs" has been changed again since, and that stands`]
 }
+
+test "a preview doesn't call a later edit kept if the repair overrides it" {
+  // The slip was put right by hand, and later the button was moved there on purpose.
+  slip = move(tea, at(2, 2, 2))
+  later = [move(tea, at(2, 1, 1)), slip]
+  expect lines_under("Later edits that depend on it, and are kept", [slip], later)
+    == [`2.1  move button 4 "tea" from 2:2,2 (Drinks) to 2:1,1 (Drinks)`]
+  expect lines_under("Later edits that the repair overrides", [slip], later)
+    == [`3.1  move button 4 "tea" from 2:1,1 (Drinks) to 2:2,2 (Drinks)`]
+}
+
+test "undoing the earlier of two removals says that the work between them doesn't come back" {
+  var history = story([remove(tea)], [])
+  repaired = Preview.of(history, first, home).repaired
+  history.replay([history.edit_to(repaired, :undo(first), Moment.epoch()) else panic("it's back")])
+  for request in [record(tea, "abc"), remove(tea)] { perform(edit history, request) }
+  expect Preview.of(history, first, home).text(history, Zone.new_utc()).contains("""
+    Later edits that the repair overrides:
+      3.1  give button 4 "tea" the recording ba7816bf
+      4.1  remove button 4 "tea" from 2:1,1 (Drinks)
+    """)
+}
