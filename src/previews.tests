@@ -1,9 +1,10 @@
-import ./boards { ButtonId, home }
+import ./boards { Button, ButtonId, Page, home }
 import ./requests { RenamePage, Request, SetPicture }
 import ./samples {
   add, add_page, at, drinks, drinks_door, link, move, no, perform, record, relabel, remove,
   remove_page, story, tea, yes,
 }
+import ./stories { random_history }
 
 const first = Target { episode: 1 }
 
@@ -134,4 +135,70 @@ test "undoing the earlier of two removals says that the work between them doesn'
       3.1  give button 4 "tea" the recording ba7816bf
       4.1  remove button 4 "tea" from 2:1,1 (Drinks)
     """)
+}
+
+// All that can be said of a button or a page. The first is whether it's there.
+fn button_facts(found: Button?) -> List<Text> {
+  button = found else return ["gone"]
+  [
+    "there",
+    "at {button.place}",
+    "says {button.label}",
+    "shows {button.picture else ""}",
+    "plays {button.recording else ""}",
+    "opens {Int(button.opens else PageId(0))}",
+  ]
+}
+
+fn page_facts(found: Page?) -> List<Text> {
+  page = found else return ["gone"]
+  ["there", "called {page.name}"]
+}
+
+// For each thing that an edit made so, whether it's so on this board.
+fn standing(delta: Delta, board: Board) -> List<Bool> {
+  var facts = delta.pages.map(
+    (id, change) => [change.before, change.after, board.pages.get(id)].map(page => page_facts(page))
+  )
+  facts.append(delta.buttons.map((id, change) => {
+    [change.before, change.after, board.buttons.get(id)].map(button => button_facts(button))
+  }))
+
+  facts.flat_map(sides => {
+    (before, after, now) = (sides[0], sides[1], sides[2])
+    made = if before[0] == after[0] {
+      after.filter(fact => not before.has(fact))
+    } else {
+      [after[0]]
+    }
+
+    made.map(fact => now.has(fact))
+  })
+}
+
+test "a preview lists each later edit that the repair takes away, and none that it leaves whole" {
+  var overridden = 0
+  for seed in 0..2000 {
+    history = random_history(u32(seed))
+    for span in history.episodes() {
+      target = Target { episode: history.edits[span.first].episode }
+      preview = Preview.of(history, target, home) catch _ { continue }
+      text = preview.text(history, Zone.new_utc())
+      listed = (text.cut_text("the repair overrides:").1 else "").cut_text("\n\n").0
+      for position in span.end..history.edits.size {
+        later = history.edits[position]
+        step = history.edits[..=position].count(made => made.episode == later.episode)
+        (now, next) =
+          (standing(later.delta, history.board), standing(later.delta, preview.repaired))
+        if listed.contains("\n  {later.episode}.{step}  ") {
+          expect next.has(false)
+          overridden += 1
+        } else {
+          for index, stands in now { expect next[index] or not stands }
+        }
+      }
+    }
+  }
+
+  expect overridden >= 100
 }
