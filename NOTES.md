@@ -2,13 +2,14 @@
 
 ## Open questions
 - SPEC.md doesn't name a board app or a file format. So the saver owns the board's folder, and both the screen and the helper make their edits through it. It draws no pictures and plays no sound.
-- SPEC.md doesn't say what happens to later edits that depend on a mistake. They're always kept, even if part of the mistake then has to stay, and the preview says which part and why.
+- SPEC.md doesn't say what happens to later edits that depend on a mistake. They're kept, even if part of the mistake then has to stay, and the preview says which part and why.
+- Should an undo reverse something that was put right, and later changed back to what the mistake left? It does, since it compares values, and the preview lists the later edits that it overrides. That lets a helper undo two slips on one button, newest first. But undoing the earlier of two removals brings the button back without the work between them. The alternative is to leave alone whatever was edited since.
 - SPEC.md doesn't say how long history is retained. Nothing is forgotten until someone runs `tidy`, which keeps 90 days unless it's told otherwise.
 - SPEC.md doesn't say what to do with a last line of the journal that may have been saved and then spoiled. If it stops short or has lost a whole sector, nothing tells it from a crash, and refusing every edit after each power cut seemed worse. So the next edit drops it with a warning, and its recording can then be cleared. Until then it's kept.
 
 ## Rules that always hold
 1. An undo never moves a button that the mistake didn't move.
-2. An undo never loses work that was done since.
+2. An undo never loses work that was done since, unless that work ended just where the mistake did. Its preview then says so.
 3. I can get to every page from the home page, and no button hides another.
 4. No recording is deleted while the board, or an undo that's offered, refers to it.
 5. An undo does exactly what its preview showed, all of it or none.
@@ -19,7 +20,6 @@
 - An edit is refused if it would put two buttons in a cell or cut a page off. So a page's last door can't be removed without the page.
 - Removing a page removes its buttons and the buttons that open it. One that also has a recording stays, without its link.
 - A page has 1 to 99 rows and columns, fixed when it's made. No screen has more cells that can be touched.
-- An undo compares values. Something that was changed again, and later changed back to what the mistake left, counts as the mistake's.
 - A button whose old cell is taken goes to the nearest free cell on that page. If the page is full or gone, a moved button stays where it is, and a removed one goes to the home page, or to the page that `--overflow` names. If that's full too, the whole undo is refused.
 - A button that the mistake added stays if it has been edited since. A page that it added stays if later work uses it. A link stays if it has become the only way to a page.
 - A restored page that has no way to it gets a new door, if possible where an old one was, and otherwise on the overflow page.

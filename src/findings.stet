@@ -1,13 +1,14 @@
 // What a helper should know before an undo: which later edits are involved, and where the repair
 // falls short. Nothing here affects the repair itself.
-import ./boards { Board, Button, ButtonId, PageId, Place }
+import ./boards { Board, Button, ButtonId, Page, PageId, Place }
 import ./deltas { Change, Delta }
 import ./histories { History, Span, Target }
 import ./rules { reverses_buttons }
 
-pub table Relation | wording: Str {
-  occupies         | "now occupy its space"
-  depends          | "depend on it"
+pub table Relation | heading: Str {
+  overridden       | "Later edits that the repair overrides"
+  occupies         | "Later edits that now occupy its space, and are kept"
+  depends          | "Later edits that depend on it, and are kept"
 }
 
 // A later edit, with its position in the history.
@@ -30,7 +31,12 @@ type Footprint {
 }
 
 // `dependent` is the pages that can now be reached only through a door that the mistake made.
-pub fn involved_edits(history: History, span: Span, dependent: Set<PageId>) -> List<Involved> {
+pub fn involved_edits(
+  history: History,
+  span: Span,
+  repaired: Board,
+  dependent: Set<PageId>,
+) -> List<Involved> {
   require span.first <= span.end <= history.edits.size
   claim every later in result { span.end <= later.position < history.edits.size }
   claim never panics
@@ -42,7 +48,9 @@ pub fn involved_edits(history: History, span: Span, dependent: Set<PageId>) -> L
     for position in max(episode.first, span.end)..max(episode.end, span.end) {
       later = history.edits[position]
       target = Target { episode: later.episode, step: position - episode.first + 1 }
-      if footprint.is_occupied_by(later.delta, history.board) {
+      if is_overridden(later.delta, history.board, repaired) {
+        involved.push(Involved { target, position, relation: :overridden })
+      } else if footprint.is_occupied_by(later.delta, history.board) {
         involved.push(Involved { target, position, relation: :occupies })
       } else if overlaps(later.delta, mistake)
           or footprint.is_built_on_by(later.delta)
@@ -53,6 +61,44 @@ pub fn involved_edits(history: History, span: Span, dependent: Set<PageId>) -> L
   }
 
   involved
+}
+
+// An undo compares values, so it also reverses what later edits changed and then changed back.
+fn is_overridden(later: Delta, today: Board, repaired: Board) -> Bool {
+  later.pages.any(
+    (id, change) => overrides_page(change, today.pages.get(id), repaired.pages.get(id))
+  )
+    or later.buttons.any((id, change) => {
+      overrides_button(change, today.buttons.get(id), repaired.buttons.get(id))
+    })
+}
+
+fn overrides_page(later: Change<Page>, today: Page?, repaired: Page?) -> Bool {
+  (some(before), some(after), some(now)) = (later.before, later.after, repaired)
+    else return overrides_presence(later.after is none, today is none, repaired is none)
+
+  overrides(before, after, today else after, now)
+}
+
+fn overrides_button(later: Change<Button>, today: Button?, repaired: Button?) -> Bool {
+  (some(before), some(after), some(now)) = (later.before, later.after, repaired)
+    else return overrides_presence(later.after is none, today is none, repaired is none)
+
+  current = today else after
+  overrides(before.place, after.place, current.place, now.place)
+    or overrides(before.label, after.label, current.label, now.label)
+    or overrides(before.picture, after.picture, current.picture, now.picture)
+    or overrides(before.recording, after.recording, current.recording, now.recording)
+    or overrides(before.opens, after.opens, current.opens, now.opens)
+}
+
+fn overrides_presence(was_removed: Bool, is_gone: Bool, will_be_gone: Bool) -> Bool {
+  will_be_gone != is_gone and will_be_gone != was_removed
+}
+
+// Whether an edit set this value, and the repair sets it to another.
+fn overrides<T: Equal>(before: T, after: T, today: T, repaired: T) -> Bool {
+  after != before and repaired != today and repaired != after
 }
 
 fn Footprint.of(mistake: Delta) -> Footprint {
@@ -139,7 +185,7 @@ pub fn shortfalls(today: Board, mistake: Delta, repaired: Board) -> List<Shortfa
   for id, change in mistake.buttons {
     current = today.buttons.get(id)
     if repaired.buttons.get(id) == change.before { continue }
-    if was_overridden(change, current) { found.push(:button_changed(id)) }
+    if was_changed_again(change, current) { found.push(:button_changed(id)) }
     button = repaired.buttons.get(id) else continue
     before = change.before else {
       if current == change.after { found.push(needed_door(id, button)) }
@@ -196,7 +242,7 @@ fn needed_door(id: ButtonId, button: Button) -> Shortfall {
 }
 
 // Whether a later edit has given a third value to something that the mistake changed.
-fn was_overridden(change: Change<Button>, current: Button?) -> Bool {
+fn was_changed_again(change: Change<Button>, current: Button?) -> Bool {
   (some(before), some(after), some(now)) =
     (change.before, change.after, current) else return current != change.after
   is_third(before.place, after.place, now.place)

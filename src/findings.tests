@@ -16,7 +16,7 @@ fn findings_in(
   repaired: Board,
 ) -> (List<Shortfall>, List<(Int, Relation)>) {
   found = shortfalls(history.board, history.net_change(span), repaired)
-  edits = involved_edits(history, span, pages_behind_needed_doors(repaired, found))
+  edits = involved_edits(history, span, repaired, pages_behind_needed_doors(repaired, found))
   (found, edits.map(later => (later.target.episode, later.relation)))
 }
 

@@ -116,7 +116,7 @@ pub fn Preview.text(self, history: History, local: Zone) -> Text {
   names = Names.of(history)
   shortfalls = findings.shortfalls(history.board, @mistake, @repaired)
   dependent = findings.pages_behind_needed_doors(@repaired, shortfalls)
-  involved = findings.involved_edits(history, @span, dependent)
+  involved = findings.involved_edits(history, @span, @repaired, dependent)
 
   origin = listings.origin(history.edits[@span.first], local)
   kind = if @target.step is none { "Episode" } else { "Edit" }
@@ -124,7 +124,7 @@ pub fn Preview.text(self, history: History, local: Zone) -> Text {
   for relation in Relation.all {
     edits = involved.filter(later => later.relation == relation)
     if edits.is_empty() { continue }
-    text.add("Later edits that {relation.wording}, and are kept:\n")
+    text.add("{relation.heading}:\n")
     for later in edits {
       text.add(listings.numbered(later.target, names.describe(history.edits[later.position].delta)))
     }
@@ -156,8 +156,8 @@ fn explain(shortfall: Shortfall, names: Names) -> Text {
 }
 
 fn no_room(history: History, span: Span, problem: NoRoom) -> Text {
-  occupying =
-    findings.involved_edits(history, span, Set()).filter(later => later.relation is :occupies)
+  involved = findings.involved_edits(history, span, repaired: history.board, dependent: Set())
+  occupying = involved.filter(later => later.relation is :occupies)
   numbers = occupying.map(later => later.target.number())
   cause = if numbers.is_empty() { "" } else { " (see edit {numbers.join(", ")})" }
   "there's no free cell for {wording.quoted(problem.button.label)}{cause}. Free one, or name a "
