@@ -356,6 +356,16 @@ test "damage leaves the user a board to speak with, and a restored backup is pic
   })
 }
 
+test "the screen is told of trouble when the journal is cut short under it" with scenarios {
+  with_board(() => {
+    screen = start_screen()
+    whole = read_file("b/journal") else ""
+    events = events_during(screen, () => write_file("b/journal", whole[..whole.size - 9]))
+    expect events.size == 2 and not events[0].contains("recording")
+    expect events[1].starts_with(`{"event":"trouble","reason":"line 6 of the journal is unfinished`)
+  })
+}
+
 test "whatever fails, each edit that the screen was told is saved survives" with scenarios {
   with_board(() => {
     input = [1, 2].map(id => "\{\"do\":\"relabel\",\"button\":{id},\"label\":\"new\"}\n").join("")
