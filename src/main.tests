@@ -366,6 +366,26 @@ test "the screen is told of trouble when the journal is cut short under it" with
   })
 }
 
+test "nobody is shown a board with part of its journal left out, unless they're told" (cut: u16)
+    with scenarios {
+  with_board(() => {
+    next_week("remove 1")
+    whole = read_file("b/journal") else ""
+    first = whole.lines()[0].size + 1
+    kept = whole[..first + cut % (whole.size - first)]
+    if kept.ends_with("\n") { return }  // That's a whole journal, such as an older backup.
+
+    write_file("b/journal", kept)
+    for arguments in ["show", "history", "undo 1", "check", "tidy", "serve"] {
+      outcome = saver(arguments)
+      told = if arguments == "serve" { outcome.stdout } else { outcome.stdout + outcome.stderr }
+      expect told.contains("unfinished")
+    }
+
+    expect read_file("b/journal") == kept
+  })
+}
+
 test "whatever fails, each edit that the screen was told is saved survives" with scenarios {
   with_board(() => {
     input = [1, 2].map(id => "\{\"do\":\"relabel\",\"button\":{id},\"label\":\"new\"}\n").join("")
