@@ -5,7 +5,7 @@ import system
 import zone
 import ./boards { Board, Line, PageId, is_same }
 import ./histories { Edit, History, Start, Target }
-import ./journals
+import ./journals { Journal }
 import ./listings
 import ./previews { Preview }
 import ./requests { Request }
@@ -25,13 +25,13 @@ pub fn init(folder: Path, rows: Line, columns: Line) {
 pub fn show(folder: Path) {
   journal = store.read(folder)
   io.write_stdout(wording.draw(journal.history.board))
-  store.refuse_damage(journal)
+  report_ending(journal)
 }
 
 pub fn list_history(folder: Path, about: Str?) {
   journal = store.read(folder)
   io.write_stdout(listings.episodes(journal.history, about, zone.local(system.time_zone())))
-  store.refuse_damage(journal)
+  report_ending(journal)
 }
 
 pub fn perform(folder: Path, request: Request) {
@@ -42,7 +42,7 @@ pub fn perform(folder: Path, request: Request) {
 
 pub fn preview_undo(folder: Path, target: Target, overflow: PageId) {
   journal = store.read(folder)
-  store.refuse_damage(journal)
+  report_ending(journal)
   preview = Preview.of(journal.history, target, overflow)
   io.write_stdout(preview.text(journal.history, zone.local(system.time_zone())))
 }
@@ -113,6 +113,11 @@ pub fn check(folder: Path) {
   }
 
   Console.print("The board, its history and its recordings are whole.")
+}
+
+fn report_ending(journal: Journal) {
+  store.refuse_damage(journal)
+  if store.warning(journal) is some(warning) { io.print_error("saver: {warning}") }
 }
 
 fn print_saved(history: History, saved: Edit?) {

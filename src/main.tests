@@ -264,8 +264,12 @@ test "whatever fails, a button never has a recording that isn't on the disk" wit
     outcome = simulate(() => saver("record 1 noise.wav"))
     _ = saver(each("tidy", "show"))
     power_loss()
-    if outcome.exit_code == 0 { expect output_of("show").contains("[1 yes ♪]") }
-    if output_of("show").contains("[1 yes ♪]") { expect has_recording("crackle") }
+    shown = saver("show")
+    is_torn = output_of("check").contains("unfinished edit")
+    warning = if is_torn { "saver: {Problem.unfinished(7).text()}\n" } else { "" }
+    expect (shown.exit_code, shown.stderr) == (0, warning)
+    if outcome.exit_code == 0 { expect shown.stdout.contains("[1 yes ♪]") }
+    if shown.stdout.contains("[1 yes ♪]") { expect has_recording("crackle") }
   })
 }
 

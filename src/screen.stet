@@ -28,7 +28,13 @@ data Layout { pages: Map<Text, Page>, buttons: Map<Text, Button> }
 
 Event is Json { tag = :member("event") }
 
-type Session { folder: Path, cache: Cache? = none, shown: Board? = none, trouble: Text? = none }
+type Session {
+  folder: Path,
+  cache: Cache? = none,
+  shown: Board? = none,
+  trouble: Text? = none,  // What the latest turn found.
+  told: Text? = none,     // What the screen knows of.
+}
 
 // Runs until standard input ends.
 pub fn serve(folder: Path) {
@@ -61,7 +67,9 @@ pub fn serve(folder: Path) {
     var is_stale = changes.any(affects_journal)
     while lines.next_from_buffer(edit came, has_ended) catch _ { panic("lines have no limit") } {
       if lines.line().trim().is_empty() { continue }
-      send(session.answer(lines.line()))
+      answer = session.answer(lines.line())
+      session.tell_trouble()
+      send(answer)
       is_stale = true
     }
 
@@ -86,6 +94,7 @@ fn Session.answer(edit self, line: [u8]) -> Event {
 
   request = json.decode_strict<Request>(line) catch e { return :refused(Reason { reason: "{e}" }) }
   var turn = Turn.begin(@folder, @cache.take()) catch e { return :failed(Reason { reason: "{e}" }) }
+  @trouble = store.warning(turn.journal)
   event: Event = match turn.perform(request, :screen) {
     some(change) => :saved(Saved { episode: change.episode })
     none => :unchanged
@@ -108,8 +117,13 @@ fn Session.refresh(edit self) {
     @shown = board
   }
 
-  if trouble is some(reason) and trouble != @trouble { send(:trouble(Reason { reason })) }
   @trouble = trouble
+  @tell_trouble()
+}
+
+fn Session.tell_trouble(edit self) {
+  if @trouble is some(reason) and @trouble != @told { send(:trouble(Reason { reason })) }
+  @told = @trouble
 }
 
 fn Session.look(edit self) -> (Board?, Text?) {
@@ -120,9 +134,9 @@ fn Session.look(edit self) -> (Board?, Text?) {
     return (store.read(@folder).history.board, "{e}")
   }
 
-  board = copy turn.journal.history.board
+  (board, warning) = (copy turn.journal.history.board, store.warning(turn.journal))
   @cache = turn.end_with_cache()
-  (board, none)
+  (board, warning)
 }
 
 fn layout(board: Board) -> Layout {

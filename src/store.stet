@@ -30,8 +30,9 @@ pub Problem is Shown {
         "line {line} of the journal is damaged, so that edit and all later ones are left out, and "
           + "nothing can be changed. Restore it from a backup, or cut it off before that line"
       :unfinished(line) =>
-        "line {line} of the journal is unfinished, so nothing is forgotten or cleared. If a crash "
-          + "left it, the next edit will drop it. If not, restore the journal from a backup"
+        "line {line} of the journal is unfinished, so it's left out, and nothing is forgotten or "
+          + "cleared. If a crash left it, the next edit will drop it. If not, restore the journal "
+          + "from a backup"
     }
   }
 }
@@ -85,6 +86,12 @@ fn parse(bytes: [u8]) -> Journal {
 
 pub fn refuse_damage(journal: Journal) {
   if journal.ending is :damaged { fail Problem.damaged(journal.next_line_number()) }
+}
+
+// What to tell whoever is shown this journal. An unfinished end may have been saved edits, which
+// can be restored only until the next edit drops it.
+pub fn warning(journal: Journal) -> Text? {
+  if journal.ending is :torn { Problem.unfinished(journal.next_line_number()).text() } else { none }
 }
 
 // Reads the journal and every recording that it needs, and returns those that are missing or whose
