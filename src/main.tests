@@ -360,6 +360,18 @@ test "damage leaves the user a board to speak with, and a restored backup is pic
   })
 }
 
+test "a line that's taken out of the journal leaves the user a board to speak with" with scenarios {
+  with_board(() => {
+    // Line 5 adds "tea", and line 6 gives it a recording.
+    lines = (read_file("b/journal") else "").lines().map(line => "{line}\n")
+    write_file("b/journal", lines[..4].join("") + lines[5])
+    screen = start_screen()
+    expect screen.stdout().contains(`"label":"Drinks"`)
+    expect screen.stdout().contains(`{"event":"trouble","reason":"line 5 of the journal is damaged`)
+    expect saver("tidy").exit_code == 3 and has_recording("tea, please")
+  })
+}
+
 test "the screen is told of trouble when the journal is cut short under it" with scenarios {
   with_board(() => {
     screen = start_screen()
