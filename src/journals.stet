@@ -96,6 +96,11 @@ pub fn Journal.read(bytes: [u8]) -> Journal {
     result.bytes.is_prefix_of(bytes) and (result.ending is :clean) == (result.size == bytes.size)
   }
 
+  // Whatever comes after the first line, the user has a board to speak with.
+  claim every start: Start {
+    if says(first_line(bytes), start) and is_sound(start.board) { succeeds }
+  }
+
   // What was written is read back, whole.
   claim every written: History {
     if records(bytes, written) {

@@ -1,4 +1,5 @@
 import ./samples { no, perform, relabel, remove, small_history, tea, yes }
+import ./stories { random_history }
 
 fn three_edits() -> History {
   var history = small_history()
@@ -82,6 +83,32 @@ test "a last line from a newer version isn't taken for a crash" {
 test "a journal with a line taken out is refused" {
   lines = encode(three_edits()).lines().map(line => "{line}\n")
   expect Journal.read(lines[0] + lines[2]) fails Unreadable {}
+}
+
+type Mishap = drop | repeat | move
+
+test "whatever happens to a line, the edits before it are read, and as many more as fit" (
+  seed: u32,
+  mishap: Mishap,
+  from: u8,
+  to: u8,
+) {
+  history = random_history(seed)
+  if history.edits.is_empty() { return }
+  var edits = copy history.edits
+  (source, target) = (Int(from) % edits.size, Int(to) % edits.size)
+  if mishap is not :repeat { _ = edits.remove(source) }
+  if mishap is not :drop { edits.insert(target, history.edits[source]) }
+
+  journal = Journal.read(line_of(history.start) + edits.map(change => line_of(change)).join(""))
+  count = journal.history.edits.size
+  expect count >= if mishap is :drop { source } else { min(source, target) }
+  expect journal.history.edits == edits[..count]
+  expect journal.ending == if count == edits.size { :clean } else { :damaged }
+  if count < edits.size {
+    var longer = copy journal.history
+    expect longer.replay([edits[count]]) fails _
+  }
 }
 
 // The first version wrote this. A round trip wouldn't notice if the reader and writer both changed.
