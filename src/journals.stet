@@ -12,7 +12,7 @@ import ./histories { Edit, History, Misfit, Start }
 // A power cut loses a write in pieces of this size, which then read as zeros.
 const sector_size = 512
 
-// The start can't be read, or the edits don't add up to a sound board.
+// The first line can't be read, or its board isn't sound.
 pub data Unreadable {}
 
 // What comes after the lines that could be read.
@@ -125,6 +125,12 @@ pub fn Journal.read(bytes: [u8]) -> Journal {
     same_is_sound(written.start.board, start.board)
   }
 
+  prove every written: Start {
+    if says(first, written) and is_sound(written.board) { is_sound(start.board) }
+  } by {
+    same_is_sound(written.board, start.board)
+  }
+
   history = History.new(start) catch _ { fail Unreadable {} }
   prove every written: History {
     if records(bytes, written) {
@@ -139,39 +145,83 @@ pub fn Journal.read(bytes: [u8]) -> Journal {
 
 // Takes in `rest`, which is all that comes after the first `size` bytes.
 pub fn Journal.read_on(edit self, rest: [u8]) {
-  claim if succeeds {
-    old @size <= @size <= old @size + rest.size
-      and @bytes == old @bytes + rest[..@size - old @size]
-      and (@ending is :clean) == (@size == old @size + rest.size)
-  }
+  claim old @size <= @size <= old @size + rest.size
+    and @bytes == old @bytes + rest[..@size - old @size]
+    and (@ending is :clean) == (@size == old @size + rest.size)
 
   claim every written: History {
     if lists(rest, written.edits) and (old @history).leads_on(written.edits, written.boards) {
-      succeeds
-        and @ending is :clean
+      @ending is :clean
         and are_same(@history.edits, old @history.edits + written.edits)
         and is_same(@history.board, written.board)
     }
   }
 
-  (edits, used) = leading_edits(rest)
-  spec (earlier, read) = (@history, edits)
-  prove every written: History {
-    if lists(rest, written.edits) and @history.leads_on(written.edits, written.boards) {
-      @history.leads_on(edits, written.boards)
-    }
+  used = @take_lines(rest) catch _ {
+    @take_lines_that_fit(rest)
+    @ending = :damaged
+    return
   }
 
-  @history.replay(edits) catch _ { fail Unreadable {} }
-  proof records_more(@bytes, earlier, rest[..used], read, @history)
-  @bytes = proof_only(@bytes + rest[..used])
-  @size += used
   @ending = if used == rest.size {
     :clean
   } else if is_torn(rest[used..], @size) {
     :torn
   } else {
     :damaged
+  }
+}
+
+// Takes in all the edits that `bytes` begins with, or none, and returns how many bytes that was.
+fn Journal.take_lines(edit self, bytes: [u8]) -> Size fails Misfit | Flaw {
+  claim if fails { identical(self, old self) and not bytes.is_empty() }
+  claim if succeeds {
+    result <= bytes.size and @bytes == old @bytes + bytes[..result]
+  }
+
+  claim every written: History {
+    if lists(bytes, written.edits) and (old @history).leads_on(written.edits, written.boards) {
+      succeeds
+        and result == bytes.size
+        and are_same(@history.edits, old @history.edits + written.edits)
+        and is_same(@history.board, written.board)
+    }
+  }
+
+  if bytes.is_empty() { return 0 }
+  (edits, used) = leading_edits(bytes)
+  spec (earlier, read) = (@history, edits)
+  prove every written: History {
+    if lists(bytes, written.edits) and @history.leads_on(written.edits, written.boards) {
+      @history.leads_on(edits, written.boards)
+    }
+  }
+
+  @history.replay(edits)
+  proof records_more(@bytes, earlier, bytes[..used], read, @history)
+  @bytes = proof_only(@bytes + bytes[..used])
+  @size += used
+  used
+}
+
+// For lines that don't all follow from those before them, as when one has been taken out. It finds
+// where to stop by halving, since checking the board after each line would be slow.
+fn Journal.take_lines_that_fit(edit self, bytes: [u8]) {
+  require not bytes.is_empty()
+  claim old @size <= @size < old @size + bytes.size
+    and @bytes == old @bytes + bytes[..@size - old @size]
+
+  var used = 0, fits = 0, too_many = bytes.size
+  while too_many - fits > 1 {
+    invariant 0 <= used <= fits < too_many <= bytes.size and @bytes == old @bytes + bytes[..used]
+
+    middle = fits + (too_many - fits) / 2
+    used += @take_lines(bytes[used..middle]) catch _ {
+      too_many = middle
+      continue
+    }
+
+    fits = middle
   }
 }
 

@@ -80,9 +80,10 @@ test "a last line from a newer version isn't taken for a crash" {
   expect Journal.read(encode(three_edits()) + framed(`{"news":1}`)).ending == :damaged
 }
 
-test "a journal with a line taken out is refused" {
+test "a journal with a line taken out is damaged from there on" {
   lines = encode(three_edits()).lines().map(line => "{line}\n")
-  expect Journal.read(lines[0] + lines[2]) fails Unreadable {}
+  journal = Journal.read(lines[0] + lines[2])
+  expect journal.ending == :damaged and journal.history.edits.is_empty()
 }
 
 type Mishap = drop | repeat | move

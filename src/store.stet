@@ -193,7 +193,7 @@ fn catch_up(log: io.Appender, take known: Journal?) -> (Journal, ProofOnly<List<
 
     rest = read_from(log, journal.size)
     found: ProofOnly<List<u8>> = proof_only(journal.bytes + rest)
-    journal.read_on(rest) catch _ { fail Problem.unreadable }
+    journal.read_on(rest)
     return (journal, found)
   }
 
