@@ -27,5 +27,6 @@
 - `tidy` ignores dates that are in the future or out of order. It can't tell if the clock is far ahead and an edit has been made by it, and then forgets too much.
 - `tidy` forgets and clears nothing while the journal's last line is unfinished, and exits with 3.
 - A last line of the journal that stops short, or has a 512-byte sector of zeros, is taken for a crash. `show`, `history`, a preview and `check` warn of it, and the screen gets a `trouble` event, until the next edit cuts it off. Any other damage, such as a changed byte or a line that doesn't follow from those before it, stops all changes, and `show`, `history` and a screen that starts then get the board as it was before the damage. If the first line is damaged, there's no board to give.
+- `serve` outlives its folder. It sends `trouble` while there's none, and picks up one that's put in its place within 2 seconds.
 - A file `journal.syncing` that's left in the folder means that a sync may have failed. The next change then first writes the journal again, which needs room for a copy.
 - A new board's folder is private to its user. `init` refuses a folder that has recordings and no journal.

@@ -1,16 +1,15 @@
 // Serves the program that draws the board. That sends a request on each line of standard input, and
 // reads an event from each line of standard output. The folder is watched with inotify, so a
 // helper's edit or undo reaches the screen at once.
-import file_watch
 import io
 import json { Json }
 import streams
 import system
 import tasks
-import unix
 import ./boards { Board, Button, Page }
 import ./requests { Request }
-import ./store { Cache, Problem, Turn }
+import ./store { Cache, Turn }
+import ./watching { News, Watch }
 import ./wording { Refused }
 
 // Each request gets one of the first four, in order.
@@ -41,16 +40,16 @@ pub fn serve(folder: Path) {
   store.require_board(folder)
 
   // The watch begins before the first read, so that no change can come unseen between the two.
-  var watch = file_watch.watch_tree(folder, ["/recordings"])
+  var watch = Watch.new(folder)
   var session = Session { folder }, lines = streams.LineReader.new(system.no_limit)
   session.refresh()
   loop {
-    var changes = List<unix.Change>(), watch_failure: io.Error? = none
+    var news = News.nothing, watch_failure: io.Error? = none
     (_, input) = tasks.race(
       () => {
-        changes = (watch.next() else []) catch e {
+        news = watch.next() catch e {
           watch_failure = e
-          []
+          News.nothing
         }
       },
       () => Stdin.read(65_536),
@@ -64,7 +63,7 @@ pub fn serve(folder: Path) {
       :malformed => fail io.Error { path: "standard input", reason: :other }
     }
 
-    var is_stale = changes.any(affects_journal)
+    var is_stale = news is not :nothing
     while lines.next_from_buffer(edit came, has_ended) catch _ { panic("lines have no limit") } {
       if lines.line().trim().is_empty() { continue }
       answer = session.answer(lines.line())
@@ -74,17 +73,10 @@ pub fn serve(folder: Path) {
     }
 
     if watch_failure is some(failure) { fail failure }
-    if changes.any(change => change.kind is :watch_ended) { fail Problem.no_board }
+    if news is :folder_changed { watch = Watch.new(folder) }
     if is_stale { session.refresh() }
     if has_ended { return }
   }
-}
-
-// A close doesn't count, since every refresh closes the journal and would set off the next one.
-fn affects_journal(change: unix.Change) -> Bool {
-  change.kind is :events_lost
-    or change.name == "journal".bytes
-      and change.kind is :written | :created | :moved_here | :moved_away | :removed
 }
 
 fn send(event: Event) { io.write_stdout(json.encode(event) + "\n") }
