@@ -4,7 +4,7 @@ import ./histories { History, Span, Target }
 import ./model { Outcome, Undo }
 import ./requests { RenamePage, Request, Swap }
 import ./samples {
-  add, add_page, at, button, drinks, drinks_door, link, move, no, record, relabel, remove,
+  add, add_page, at, button, drinks, drinks_door, link, move, no, perform, record, relabel, remove,
   remove_page, small_board, story, tea, yes,
 }
 import ./stories { random_history }
@@ -70,6 +70,27 @@ test "a restored page gets a new door if its old one has been removed since" {
   mistake = [record(drinks_door, "I'm thirsty"), remove_page(drinks)]
   board = undone(mistake, [remove(drinks_door)])
   expect board.buttons[fifth] == button("Drinks", at(1, 1, 3), drinks) and board.buttons.has(tea)
+}
+
+test "a restored page that another one leads to needs no door, and no room for one" {
+  // The Tea page is opened from Drinks, and from the home page by a door that speaks.
+  setup = [
+    add_page("Tea", at(1, 2, 1)),
+    link(tea, third_page),
+    record(fifth, "tea, please"),
+    record(drinks_door, "I'm thirsty"),
+  ]
+
+  var history = story(setup, [remove_page(third_page)])
+  perform(edit history, remove_page(drinks), after: 1s)
+  for id in [fifth, drinks_door] { perform(edit history, remove(id)) }
+  for column in 1..=each(2, 3) { perform(edit history, add("new", at(1, 2, column))) }
+
+  removal = history.net_change(history.episodes()[1])
+  board = repair(history.board, removal, home, history.fresh.button)
+  new_doors =
+    board.buttons.filter_map((id, door) => if id >= history.fresh.button { door } else { none })
+  expect new_doors == [button("Drinks", at(1, 1, 3), drinks)]
 }
 
 test "an added page goes, unless later work depends on it" {
