@@ -7,7 +7,7 @@ import ./samples {
   add, add_page, at, button, drinks, drinks_door, link, move, no, perform, record, relabel, remove,
   remove_page, small_board, story, tea, yes,
 }
-import ./stories { random_history }
+import ./stories { history_of_lost_pages, random_history }
 
 const fifth = ButtonId(5)
 const sixth = ButtonId(6)
@@ -192,6 +192,37 @@ test "with a roomy overflow page, an undo always brings back all that was remove
     expect mistake.buttons.all((id, change) => change.after is not none or repaired.buttons.has(id))
     expect mistake.pages.all((id, change) => change.after is not none or repaired.pages.has(id))
   }
+}
+
+// Returns how many doors the undos of its episodes added.
+fn check_new_doors(history: History) -> Int {
+  var count = 0
+  for span in history.episodes() {
+    board = repair(history.board, history.net_change(span), home, history.fresh.button) catch _ {
+      continue
+    }
+
+    for door in board.buttons.keys().filter(id => id >= history.fresh.button) {
+      var without = copy board
+      without.buttons.swap_remove(door)
+      expect without.flaw() is some(:unreachable(_))
+      count += 1
+    }
+  }
+
+  count
+}
+
+test "an undo adds a door only if a page would be cut off without it" (seed: u32) {
+  for history in [random_history(seed), history_of_lost_pages(seed)] {
+    _ = check_new_doors(history)
+  }
+}
+
+test "the same holds of 5,000 fixed histories that lose pages" {
+  set_time_limit(120s)
+  histories = List.filled_by(5000, seed => history_of_lost_pages(u32(seed)))
+  expect histories.sum(history => check_new_doors(history)) >= 1000
 }
 
 // What an undo had to work around.

@@ -21,6 +21,41 @@ pub fn random_history(seed: u32) -> History {
   history
 }
 
+// Pages that lead to each other by doors that speak, and so outlive them. One episode then removes
+// many of the pages, and later ones remove many of the buttons that are left.
+pub fn history_of_lost_pages(seed: u32) -> History {
+  var rng = random.new(seed), history = small_history()
+  for _ in 0..40 {
+    (button, place) = (random_button(edit rng, history.board), random_place(edit rng, history.board))
+    request = match rng.below(5) {
+      0 => :add_page(AddPage { name: "page", door: place })
+      1 => add("word", place)
+      2 => link(button, rng.choice(history.board.pages.keys()))
+      else => record(button, "sound")
+    }
+
+    perform(edit history, request, after: 1s) catch _ {}
+  }
+
+  for _ in 0..10 {
+    page = rng.choice(history.board.pages.keys()) else home
+    perform(edit history, remove_page(page), after: 1s, by: :helper) catch _ {}
+  }
+
+  for _ in 0..6 { perform(edit history, remove(random_button(edit rng, history.board))) catch _ {} }
+  history
+}
+
+fn random_button(edit rng: Rng, board: Board) -> ButtonId {
+  rng.choice(board.buttons.keys()) else ButtonId(1)
+}
+
+fn random_place(edit rng: Rng, board: Board) -> Place {
+  page = rng.choice(board.pages.keys()) else home
+  grid = board.pages[page]
+  Place { page, row: 1 + rng.below(grid.rows), column: 1 + rng.below(grid.columns) }
+}
+
 fn undo(edit history: History, span: Span) {
   board = repairs.repair(history.board, history.net_change(span), home, history.fresh.button)
   target = Target { episode: history.edits[span.first].episode }
@@ -29,11 +64,9 @@ fn undo(edit history: History, span: Span) {
 }
 
 fn random_request(edit rng: Rng, board: Board) -> Request {
-  button = rng.choice(board.buttons.keys()) else ButtonId(1)
-  other = rng.choice(board.buttons.keys()) else ButtonId(1)
-  page = rng.choice(board.pages.keys()) else home
-  grid = board.pages[page]
-  place = Place { page, row: 1 + rng.below(grid.rows), column: 1 + rng.below(grid.columns) }
+  (button, other) = (random_button(edit rng, board), random_button(edit rng, board))
+  place = random_place(edit rng, board)
+  page = place.page
   word: Words = "word {rng.below(3)}"
   size: Line = 1 + rng.below(2)
   match rng.below(16) {
