@@ -22,7 +22,7 @@
 - A page has 1 to 99 rows and columns, fixed when it's made. No screen has more cells that can be touched.
 - A button whose old cell is taken goes to the nearest free cell on that page. If the page is full or gone, a moved button stays where it is, and a removed one goes to the home page, or to the page that `--overflow` names. If that's full too, the whole undo is refused.
 - A button that the mistake added stays if it has been edited since. A page that it added stays if later work uses it. A link stays if it has become the only way to a page.
-- A restored page that has no way to it gets a new door, if possible where an old one was, and otherwise on the overflow page.
+- A restored page that has no way to it, even through another restored page, gets a new door, if possible where an old one was, and otherwise on the overflow page.
 - An undo clears only recordings that nothing refers to, such as one that a crash left. Only `tidy` forgets history.
 - `tidy` ignores dates that are in the future or out of order. It can't tell if the clock is far ahead and an edit has been made by it, and then forgets too much.
 - `tidy` forgets and clears nothing while the journal's last line is unfinished, and exits with 3.

@@ -21,6 +21,8 @@ pub data Pins {
   new_doors: Map<ButtonId, NewDoor> = Map(),
 }
 
+pub fn Pins.count(self) -> Int { @doors.size + @new_doors.size }
+
 pub data NewDoor { page: PageId, place: Place }
 
 // Whether each pinned door is a door today, and each new one has an unused number and a lost page.

@@ -45,8 +45,13 @@ fn Undo.outcomes(self, kept: [ButtonId], new_doors: [Button]) -> List<Outcome> {
   // Keeping another door may mend that. So may a new door for a restored page that leads there.
   var outcomes = List<Outcome>()
   if lost.any(page => @today.pages.has(page)) { outcomes.push(:cut_off) }
-  cut_off =
+  restored =
     lost.filter(page => not @today.pages.has(page) and new_doors.all(door => door.opens != page))
+
+  // A page waits for the door of another that leads to it, unless it leads back there.
+  cut_off = restored.filter(page => {
+    restored.all(other => reached(board, page).has(other) or not reached(board, other).has(page))
+  })
 
   // A restored page gets a new door, if possible where an old one was.
   var doors = List<Button>()
@@ -158,8 +163,8 @@ fn free_cells(board: Board, page: PageId) -> List<Place> {
   cells.filter(cell => board.buttons.all((_, button) => button.place != cell))
 }
 
-fn reached(board: Board) -> Set<PageId> {
-  var pages = Set.of([home])
+fn reached(board: Board, from: PageId = home) -> Set<PageId> {
+  var pages = Set.of([from])
   for _ in 0..board.pages.size {
     for _, button in board.buttons {
       if pages.has(button.place.page) and button.opens is some(page) { pages.add(page) }

@@ -91,7 +91,7 @@ pub fn repair(board: Board, mistake: Delta, overflow: PageId, fresh: ButtonId) -
 // This panics only if a board has used up all 2^63 numbers.
 fn number_after(fresh: ButtonId, count: Size) -> ButtonId { ButtonId(Int(fresh) + count) }
 
-// A door that was pinned early may not be needed any more, if one that was pinned later has opened
+// A door that was pinned or added may not be needed any more, if what came after it has opened
 // another way to its page.
 fn without_spare_doors(
   take draft: Board,
@@ -103,29 +103,28 @@ fn without_spare_doors(
   proved require is_laid_out(board), are_valid(pins, board, mistake)
   proved require is_sound(draft), is_undo(board, mistake, draft, overflow)
   claim is_sound(result), is_undo(board, mistake, result, overflow)
-  claim if pins.doors.is_empty() { identical(result, draft) }
+  claim if drafts.is_empty(pins) { identical(result, draft) }
 
   loop {
     invariant are_valid(pins, board, mistake),
       is_sound(draft),
       is_undo(board, mistake, draft, overflow)
-    invariant if (old pins).doors.is_empty() {
-      pins.doors.is_empty() and identical(draft, old draft)
-    }
+    invariant if drafts.is_empty(old pins) { drafts.is_empty(pins) and identical(draft, old draft) }
 
-    decreases pins.doors.size
+    decreases pins.count()
 
-    pinned = pins.doors.size
-    for door in pins.doors.keys() {
+    pinned = pins.count()
+    for door in pins.doors.keys() + pins.new_doors.keys() {
       if is_only_way(draft, door, mistake) { continue }
       var fewer = copy pins
       fewer.doors.swap_remove(door)
+      fewer.new_doors.swap_remove(door)
       simpler = drafted(board, mistake, fewer, overflow) catch NoRoom(_) { continue }
       reached = simpler.routes()
       if simpler.pages.all((page, _) => reached.has(page)) { (draft, pins) = (simpler, fewer) }
     }
 
-    if pins.doors.size == pinned { return draft }
+    if pins.count() == pinned { return draft }
   }
 }
 
@@ -191,15 +190,49 @@ fn new_door(
   }
 
   cut_off = draft.pages.keys().filter(page => not reached.has(page))
+  inner = inner_pages(draft, cut_off)
   for _, change in mistake.buttons {
     before = change.before else continue
     page = before.opens else continue
     if reached.has(before.place.page)
         and cut_off.has(page)
+        and not inner.has(page)
         and pins.new_doors.all((_, earlier) => earlier.page != page) {
       return NewDoor { page, place: before.place }
     }
   }
 
-  NewDoor { page: try cut_off.min(), place: Place { page: overflow, row: 1, column: 1 } }
+  outermost = try cut_off.min_by(page => (inner.has(page), page))
+  NewDoor { page: outermost, place: Place { page: overflow, row: 1, column: 1 } }
+}
+
+// Those of these pages that another one leads to, with no way back. The door that the other one
+// gets will serve them too.
+fn inner_pages(draft: Board, pages: [PageId]) -> Set<PageId> {
+  var links = Map<PageId, List<PageId>>()
+  for _, button in draft.buttons {
+    if button.opens is some(page) and pages.has(page) {
+      links.get_or_insert(button.place.page, []).push(page)
+    }
+  }
+
+  beyond = Map.of(pages, page => (page, pages_beyond(page, links, pages.size)))
+  var inner = Set<PageId>()
+  for page, others in beyond {
+    inner.extend(others.filter(other => beyond.get(other) is some(back) and not back.has(page)))
+  }
+
+  inner
+}
+
+// `links` has the pages that each page opens, of which there are `most` in all. The result includes
+// `first`.
+fn pages_beyond(first: PageId, links: Map<PageId, List<PageId>>, most: Size) -> List<PageId> {
+  var found: List<PageId> = [first]
+  for visited in 0..most {
+    from = found.get(visited) else break
+    for page in links.get(from) else [] { found.push_unique(page) }
+  }
+
+  found
 }

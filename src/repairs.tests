@@ -93,6 +93,19 @@ test "a restored page that another one leads to needs no door, and no room for o
   expect new_doors == [button("Drinks", at(1, 1, 3), drinks)]
 }
 
+test "a restored page needs no door if a link to it turns out to be free to go back" {
+  setup = [add_page("Tea", at(1, 2, 1)), record(fifth, "tea, please"), link(yes, third_page)]
+  var history = story(setup, [link(yes, drinks)])
+  for request in [remove_page(third_page), add_page("Pain", at(1, 2, 2))] {
+    perform(edit history, request, after: 1s)
+  }
+
+  for request in [remove(fifth), move(drinks_door, at(4, 1, 1))] { perform(edit history, request) }
+  mistake = history.net_change(history.episodes()[1])
+  board = repair(history.board, mistake, home, history.fresh.button)
+  expect board.buttons[yes].opens == third_page and not board.buttons.has(history.fresh.button)
+}
+
 test "an added page goes, unless later work depends on it" {
   mistake = [add_page("Pain", at(1, 2, 1))]
   expect undone(mistake, []) == small_board()

@@ -26,7 +26,8 @@ pub fn random_history(seed: u32) -> History {
 pub fn history_of_lost_pages(seed: u32) -> History {
   var rng = random.new(seed), history = small_history()
   for _ in 0..40 {
-    (button, place) = (random_button(edit rng, history.board), random_place(edit rng, history.board))
+    (button, place) =
+      (random_button(edit rng, history.board), random_place(edit rng, history.board))
     request = match rng.below(5) {
       0 => :add_page(AddPage { name: "page", door: place })
       1 => add("word", place)
@@ -42,7 +43,10 @@ pub fn history_of_lost_pages(seed: u32) -> History {
     perform(edit history, remove_page(page), after: 1s, by: :helper) catch _ {}
   }
 
-  for _ in 0..6 { perform(edit history, remove(random_button(edit rng, history.board))) catch _ {} }
+  for _ in 0..6 {
+    perform(edit history, remove(random_button(edit rng, history.board))) catch _ {}
+  }
+
   history
 }
 
