@@ -86,6 +86,13 @@ pub fn undo(folder: Path, target: Target, overflow: PageId, code: Str) {
 }
 
 pub fn tidy(folder: Path, keep: Duration) {
+  // It forgets just the edits that have expired in the journal that it holds.
+  claim before Turn.forget(turn, count) {
+    any retention.expired_edits(history, _, kept) returned expired {
+      identical(history, turn.journal.history) and kept == keep and count == expired
+    }
+  }
+
   turn = Turn.begin(folder)
   expired = retention.expired_edits(turn.journal.history, Clock.now(), keep)
   episodes = turn.journal.history.episodes().count(span => span.end <= expired)

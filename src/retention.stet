@@ -14,6 +14,9 @@ pub fn expired_edits(history: History, now: Moment, keep: Duration) -> Size {
     history.edits[result - 1].episode != history.edits[result].episode
   }
 
+  // The last one to go is at least `keep` old.
+  claim if result > 0 { now - history.edits[result - 1].at >= keep }
+
   newest = history.edits.map(change => change.at).filter(at => at <= now).max() else return 0
   var count = 0, latest = if history.start.at <= now { history.start.at } else { Moment.epoch() }
   for span in history.episodes() {

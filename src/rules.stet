@@ -97,7 +97,10 @@ pub spec fn reverses_button(
   (current?.label != after?.label or button.label == before.label)
     and (current?.picture != after?.picture or button.picture == before.picture)
     and (current?.recording != after?.recording or button.recording == before.recording)
-    and (current?.opens != after?.opens or button.opens == before.opens or is_link_dead or is_door)
+    and (current?.opens != after?.opens
+      or button.opens == before.opens
+      or is_link_dead and button.opens == current?.opens
+      or is_door)
     and (current?.place != after?.place
       or is_best_cell(repaired, button.place, before.place, current?.place, overflow)
       or is_door and button.place == current?.place and button.place.page != before.place.page)
