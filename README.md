@@ -49,7 +49,12 @@ Now and then, or from a timer:
     saver board tidy     # forgets episodes 90 days older than the newest edit, and clears unneeded recordings
     saver board check    # reports a damaged journal or recording
 
-The exit code is 1 if a command is refused, 2 if its arguments are wrong, and 3 if the disk fails or a file is damaged. To back a board up, copy its folder under its lock: `flock -s board cp -a board backup`.
+The exit code is 1 if a command is refused, 2 if its arguments are wrong, and 3 if the disk fails or a file is damaged.
+
+To back a board up, copy its folder under its lock, to a new name each time. To restore one, move a copy into place. A screen that's running picks it up.
+
+    flock -s board cp -aT board "backup-$(date +%F-%H%M%S)"
+    cp -aT BACKUP restored && mv -T board spoiled && mv -T restored board
 
 ## Connecting a screen
 The program that draws the board runs `saver FOLDER serve`, and writes one JSON request on each line. A PLACE is `{"page":1,"row":2,"column":3}`, and fields in brackets may be left out.
@@ -65,7 +70,7 @@ The program that draws the board runs `saver FOLDER serve`, and writes one JSON 
 | `add_page` | `name`, `door`: PLACE, [`rows`], [`columns`] |
 | `rename_page`, `remove_page` | `page`, and for a rename `name` |
 
-Each request is answered in order, by a line whose `"event"` is `saved` (it's on the disk), `unchanged`, `refused` or `failed`. A `board` event has the whole board. It comes at the start and after any change, including a helper's, which is noticed through inotify. A `trouble` event says that the folder needs a helper. A button's `recording` is the name of its sound file in `FOLDER/recordings`.
+Each request is answered in order, by a line whose `"event"` is `saved` (it's on the disk), `unchanged`, `refused` or `failed`. A `board` event has the whole board. It comes at the start and after any change, including a helper's, which is noticed through inotify. A `trouble` event says that the folder needs a helper, or that the journal's end is unfinished and the next edit will drop it. A button's `recording` is the name of its sound file in `FOLDER/recordings`.
 
 ## What's proved
 **Which mistake is undone**
@@ -73,7 +78,7 @@ Each request is answered in order, by a line whose `"event"` is `saved` (it's on
 
 **What a repair leaves alone**
 - It leaves a button exactly as it is if none of those edits touched it, and leaves it in its cell unless the mistake added, removed or moved it.
-- It changes a label, picture, recording, link, cell or page only where that still stands as the mistake left it. It removes a button or a page only if the mistake added it and it's unchanged. It adds only what the mistake removed, and doors to those pages.
+- It changes a label, picture, recording, link, cell or page only where that's as the mistake left it. It removes a button or a page only if the mistake added it just as it is now. It adds only what the mistake removed, and doors to those pages. This goes by values, so it doesn't protect later edits that ended where the mistake did. The preview lists those.
 
 **What a repair does**
 - If all that the mistake changed is still as it left it, and simply reversing it gives a board that's fit to use, the repair gives exactly that board.
@@ -84,19 +89,21 @@ Each request is answered in order, by a line whose `"event"` is `saved` (it's on
 **What's saved**
 - `undo --confirm CODE` saves only a repair that has that code, as one line. When it reports success, the journal's file has been synced, and reads back as the repaired board.
 - Any journal that's written whole reads back with the same edits and the same board. The screen is told that an edit is saved only after a sync, and a sound is saved before the journal names it.
-- `tidy` picks only whole episodes to forget.
+- A journal whose first line is whole gives a board that's fit to use, whatever comes after that line.
+- `tidy` forgets only whole episodes, up to one that's dated at least `--keep-days` ago.
 - A recording is deleted only if every byte of the journal's file could be read, and neither its board nor any of its edits refers to that recording. If `tidy` forgets episodes, that's the new file, which has been saved first. A repair brings back no other recording.
 
 The proofs about the file take it to hold what the command read from it and wrote to it. They don't cover a crash, or a program that writes there without the lock.
 
 ## What's checked at run time
-Before each edit or undo is saved, the new board is checked: every page can be reached from the home page, every button has a cell of its own, and every link leads to a page. It's proved that a board passes just when it's like that, so a repair always does. Each line of the journal is checked against its checksum, and against the lines before it, whenever it's read.
+Before each edit or undo is saved, the new board is checked: every page can be reached from the home page, every button has a cell of its own, and every link leads to a page. It's proved that a board passes just when it's like that, so a repair always does. Each line of the journal is checked against its checksum, and against the lines before it, whenever it's read. A line that's missing altogether is noticed only if a later one doesn't fit without it.
 
 ## What's only tested
-- Which doors stay, where a new door goes, which of two equally near cells is chosen, and just when there's no room. Thousands of random histories, with later edits in the way, are compared with a plain model of NOTES.md's rules in src/model.tests.
-- What a preview and the history say in words, which later edits a preview lists, and that the code changes when the repair does. The code is a 32-bit hash, so two repairs share one about once in four billion times.
-- What each kind of edit does, how edits are grouped, and how old an episode has to be to expire.
-- That a changed byte in the journal is told from a crash, and that the first version's journals are still read.
+- Which doors stay, that a new door is needed and where it goes, which of two equally near cells is chosen, and just when there's no room. Thousands of random histories, with later edits in the way, are compared with a plain model of NOTES.md's rules in src/model.tests.
+- What a preview and the history say in words, which later edits a preview lists as kept or overridden, and that the code changes when the repair does. The code is a 32-bit hash, so two repairs share one about once in four billion times.
+- What each kind of edit does, how edits are grouped, and the rest of the rule for when an episode expires.
+- That a changed byte in the journal is told from a crash, that the edits before any damage are shown with a warning, and that the first version's journals are still read.
 - That an edit or an undo is saved whole or not at all, and that recordings survive, under simulated kills, power cuts, failing disks and commands that run at once.
-- That `serve` notices what others have saved.
+- That a saved edit survives a power cut even if an earlier sync failed.
+- That `serve` notices what others have saved, and a backup that's restored.
 - The scripts in test/ use the real locks, inotify and SIGKILL, and a board of 3,200 buttons.
