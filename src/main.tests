@@ -475,3 +475,41 @@ test "whatever fails in any commands, the journal on the disk has all of its rec
     expect output_of("check").ends_with("The board, its history and its recordings are whole.\n")
   })
 }
+
+// "tea" is removed in episode 2, brought back, recorded anew, relabeled "chai", and removed again.
+const chai_journal: [u8] = embed "golden/chai"
+
+// Starts with a folder that has this journal and these sounds.
+fn with_folder(journal: [u8], sounds: [Str], scene: fn()) {
+  scenarios.run(main, autostart: false, () => {
+    _ = output_of("init")
+    write_file("b/journal", journal)
+    for sound in sounds { write_file("b/recordings/{recording_name(sound)}", sound) }
+    scene()
+  })
+}
+
+test "undoing the earlier of two removals leaves the work between them to the later"
+    with scenarios {
+  with_folder(chai_journal, ["old", "new"], () => {
+    expect output_of("undo 2") == """
+      Episode 2, Sat 2020-01-11 10:00, on the screen:
+        remove button 2 "tea" from 1:1,2 (Home)
+
+      Later edits that depend on it, and are kept:
+        3.1  add button 2 "tea" at 1:1,2 (Home), with its recording
+        4.1  give button 2 "tea" the recording 11507a0e
+        4.2  relabel button 2 "tea" as "chai"
+        5.1  remove button 2 "chai" from 1:1,2 (Home)
+
+      What can't be as it was:
+        button 2 "chai" came back, and edit 5.1 removed it again
+
+      There's nothing to undo.
+
+      """
+
+    expect output_of(confirming("undo 5"))
+      == "Saved in episode 6:\n  add button 2 \"chai\" at 1:1,2 (Home), with its recording\n"
+  })
+}
