@@ -3,8 +3,15 @@
 // stays, it lists every outcome that they allow.
 import ./boards { Board, Button, ButtonId, PageId, Place, home }
 
-// `before` and `after` are the boards on each side of the mistake.
-pub data Undo { before: Board, after: Board, today: Board, overflow: PageId, fresh: ButtonId }
+// `before` and `after` are the boards on each side of the mistake, and `since` is each later one.
+pub data Undo {
+  before: Board,
+  after: Board,
+  since: [Board],
+  today: Board,
+  overflow: PageId,
+  fresh: ButtonId,
+}
 
 pub type Outcome = repaired(Board) | no_room | cut_off
 
@@ -78,6 +85,7 @@ fn back<T: Equal + Copy + Owned>(before: T, after: T, today: T) -> T {
 fn Undo.reverted(self, kept: [ButtonId]) -> Board {
   var board = copy @today
   for id, page in @before.pages {
+    if not @today.pages.has(id) and @since.any(later => later.pages.has(id)) { continue }
     if @today.pages.get(id) == @after.pages.get(id) { board.pages[id] = page }
   }
 
@@ -88,6 +96,7 @@ fn Undo.reverted(self, kept: [ButtonId]) -> Board {
   }
 
   for id, was in @before.buttons {
+    if not @today.buttons.has(id) and @since.any(later => later.buttons.has(id)) { continue }
     is_link_dead = was.opens is some(page) and not board.pages.has(page)
     match (@after.buttons.get(id), @today.buttons.get(id)) {
       (none, none) => board.buttons[id] = if is_link_dead {

@@ -49,6 +49,15 @@ pub fn Preview.of(history: History, target: Target, overflow: PageId) -> Preview
     ) and rules.is_undo(history.board, result.mistake, result.repaired, overflow)
   }
 
+  // What those edits removed comes back just if nobody can have worked on it since.
+  claim if succeeds {
+    rules.restores_what_stayed_away(
+      history.boards[result.span.first],
+      history.boards[result.span.end..],
+      result.repaired,
+    )
+  }
+
   // Every page can still be reached, so the history will accept it.
   claim if succeeds { is_sound(result.repaired) }
 

@@ -2,6 +2,7 @@ import ./boards { Button, Page, home }
 import ./drafts { NoRoom }
 import ./histories { History, Span, Target }
 import ./model { Outcome, Undo }
+import ./previews { Preview }
 import ./requests { RenamePage, Request, Swap }
 import ./samples {
   add, add_page, at, button, drinks, drinks_door, link, move, no, perform, record, relabel, remove,
@@ -269,13 +270,16 @@ fn check_against_model(history: History) -> List<Obstacle> {
     undo = Undo {
       before: boards[span.first],
       after: boards[span.end],
+      since: boards[span.end + 1..],
       today: history.board,
       overflow: pages[index % pages.size],
       fresh: history.fresh.button,
     }
 
-    mistake = history.net_change(span)
-    outcome = Outcome.repaired(repair(undo.today, mistake, undo.overflow, undo.fresh)) catch _ {
+    episode = history.edits[span.first].episode
+    step = history.edits[..=span.first].count(made => made.episode == episode)
+    target = Target { episode, step: if span.end == span.first + 1 { step } else { none } }
+    outcome = Outcome.repaired(Preview.of(history, target, undo.overflow).repaired) catch _ {
       Outcome.no_room
     }
 

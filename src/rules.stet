@@ -167,6 +167,22 @@ pub spec fn adds_only_lost_things(board: Board, mistake: Delta, repaired: Board)
     }
 }
 
+// Whether each thing that was there `before` a mistake, and is gone both after it and today, comes
+// back just if it has been gone all along. `since` is every board from the mistake's to today's.
+pub spec fn restores_what_stayed_away(before: Board, since: [Board], repaired: Board) -> Bool {
+  (some(after), some(today)) = (since.first(), since.last()) else return false
+  (every id, _ in before.pages {
+    after.pages.has(id)
+      or today.pages.has(id)
+      or repaired.pages.has(id) == every board in since { not board.pages.has(id) }
+  })
+    and every id, _ in before.buttons {
+      after.buttons.has(id)
+        or today.buttons.has(id)
+        or repaired.buttons.has(id) == every board in since { not board.buttons.has(id) }
+    }
+}
+
 // Whether `repaired` reverses all of the mistake that it can, and changes nothing else.
 pub spec fn is_undo(board: Board, mistake: Delta, repaired: Board, overflow: PageId) -> Bool {
   spares_buttons(board, mistake, repaired.buttons)
