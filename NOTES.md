@@ -3,7 +3,6 @@
 ## Open questions
 - SPEC.md doesn't name a board app or a file format. So the saver owns the board's folder, and both the screen and the helper make their edits through it. It draws no pictures and plays no sound.
 - SPEC.md doesn't say what happens to later edits that depend on a mistake. They're kept, even if part of the mistake then has to stay, and the preview says which part and why.
-- Should an undo reverse something that was put right, and later changed back to what the mistake left? It does, since it compares values, and the preview lists the later edits that it overrides. That lets a helper undo two slips on one button, newest first. But undoing the earlier of two removals brings the button back without the work between them. The alternative is to leave alone whatever was edited since.
 - SPEC.md doesn't say how long history is retained. Nothing is forgotten until someone runs `tidy`, which keeps 90 days unless it's told otherwise.
 - Should `tidy` guard against a clock that's far ahead? It can't tell that from a long pause. So one edit by such a clock, and then `tidy`, forgets all earlier history and clears the recordings that only that needed. It could refuse to forget more than, say, a year at once without a flag.
 - Should the unfinished end of a journal be set aside before it's dropped? If the file stops short or ends in lost sectors, nothing tells that from a crash, and refusing every edit after each power cut seemed worse. So the next edit drops it, and its recordings can then be cleared, at once if that edit is an undo. It may have been several saved edits, or a whole one that lacks only its newline. There are warnings until then, but one touch on the screen is enough. Keeping those bytes and recordings would need a way for a helper to release them.
@@ -13,7 +12,7 @@
 
 ## Rules that always hold
 1. An undo never moves a button that the mistake didn't move.
-2. An undo never loses work that was done since, unless that work ended just where the mistake did. Its preview then says so.
+2. An undo never loses work that was done since.
 3. I can get to every page from the home page, and no button hides another.
 4. No recording is deleted while the board, or an undo that's offered, refers to it.
 5. An undo does exactly what its preview showed, all of it or none.
@@ -24,6 +23,8 @@
 - An edit is refused if it would put two buttons in a cell or cut a page off. So a page's last door can't be removed without the page.
 - Removing a page removes its buttons and the buttons that open it. One that also has a recording stays, without its link.
 - A page has 1 to 99 rows and columns, fixed when it's made. No screen has more cells that can be touched.
+- A button or a page that has been on the board since a mistake removed it isn't brought back by that mistake's undo, even if it wasn't changed meanwhile. The rest of the mistake is undone. If it's gone now, the preview names its latest removal.
+- What's on the board goes by value. A cell, label or other part that's again what the mistake left counts as the mistake's, and the preview lists the later edits that it overrides. So two slips on one button can be undone, newest first.
 - A button whose old cell is taken goes to the nearest free cell on that page. If the page is full or gone, a moved button stays where it is, and a removed one goes to the home page, or to the page that `--overflow` names. If that's full too, the whole undo is refused.
 - A button that the mistake added stays if it has been edited since. A page that it added stays if later work uses it. A link stays if it has become the only way to a page.
 - A restored page that has no way to it, even through another restored page, gets a new door, if possible where an old one was, and otherwise on the overflow page.

@@ -78,9 +78,12 @@ Each request is answered in order, by a line whose `"event"` is `saved` (it's on
 
 **What a repair leaves alone**
 - It leaves a button exactly as it is if none of those edits touched it, and leaves it in its cell unless the mistake added, removed or moved it.
-- It changes a label, picture, recording, link, cell or page only where that's as the mistake left it. It removes a button or a page only if the mistake added it just as it is now. It adds only what the mistake removed, and doors to those pages. This goes by values, so it doesn't protect later edits that ended where the mistake did. The preview lists those.
+- It changes a label, picture, recording, link, cell or page only where that's as the mistake left it. It removes a button or a page only if the mistake added it just as it is now. It adds only what the mistake removed, and doors to those pages. This goes by values, so a part that later edits have put back to what the mistake left counts as the mistake's.
+- A button or a page that the mistake removed, and that's gone now, comes back just if it hasn't been on the board since.
 
 **What a repair does**
+
+Here the mistake doesn't include its removals of what has been back since.
 - If all that the mistake changed is still as it left it, and simply reversing it gives a board that's fit to use, the repair gives exactly that board.
 - Otherwise it still reverses each part that stands, with these exceptions. A button whose old cell is taken or gone stays where it is, or gets the nearest free cell on that page. A removed one goes to the overflow page only if its own has no free cell. A link to a page that's gone doesn't come back, an added page stays if it's in use, and a button that opens a page may stay as it is. That a door or a displaced button stays only when it has to is only tested.
 - Afterward every page can be reached from the home page, every button has a cell of its own, and every link leads to a page.
@@ -100,7 +103,7 @@ Before each edit or undo is saved, the new board is checked: every page can be r
 
 ## What's only tested
 - Which doors stay, that a new door is needed and where it goes, which of two equally near cells is chosen, and just when there's no room. Thousands of random histories, with later edits in the way, are compared with a plain model of NOTES.md's rules in src/model.tests.
-- What a preview and the history say in words, which later edits a preview lists as kept or overridden, and that the code changes when the repair does. The code is a 32-bit hash, so two repairs share one about once in four billion times.
+- What a preview and the history say in words, which later edits a preview lists as kept or overridden, which removal it names as the latest, and that the code changes when the repair does. The code is a 32-bit hash, so two repairs share one about once in four billion times.
 - What each kind of edit does, how edits are grouped, and the rest of the rule for when an episode expires.
 - That a changed byte in the journal is told from a crash, that the edits before any damage are shown with a warning, and that the first version's journals are still read.
 - That an edit or an undo is saved whole or not at all, and that recordings survive, under simulated kills, power cuts, failing disks and commands that run at once.

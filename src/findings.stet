@@ -1,6 +1,7 @@
 // What a helper should know before an undo: which later edits are involved, and where the repair
 // falls short. Nothing here affects the repair itself.
 import ./boards { Board, Button, ButtonId, Page, PageId, Place }
+import ./comebacks { Comebacks }
 import ./deltas { Change, Delta }
 import ./histories { History, Span, Target }
 import ./rules { reverses_buttons }
@@ -22,6 +23,8 @@ pub type Shortfall =
   | needed_door(ButtonId, to: PageId)
   | page_changed(PageId)
   | page_in_use(PageId)
+  | button_removed_again(ButtonId, by: Target)
+  | page_removed_again(PageId, by: Target)
 
 // What the mistake left behind for later edits to run into.
 type Footprint {
@@ -74,26 +77,20 @@ fn is_overridden(later: Delta, today: Board, repaired: Board) -> Bool {
 }
 
 fn overrides_page(later: Change<Page>, today: Page?, repaired: Page?) -> Bool {
-  (some(before), some(after), some(now)) = (later.before, later.after, repaired)
-    else return overrides_presence(later.after is none, today is none, repaired is none)
-
-  overrides(before, after, today else after, now)
+  (some(after), some(current)) = (later.after, today) else return false
+  now = repaired else return true
+  later.before is some(before) and overrides(before, after, current, now)
 }
 
 fn overrides_button(later: Change<Button>, today: Button?, repaired: Button?) -> Bool {
-  (some(before), some(after), some(now)) = (later.before, later.after, repaired)
-    else return overrides_presence(later.after is none, today is none, repaired is none)
-
-  current = today else after
+  (some(after), some(current)) = (later.after, today) else return false
+  now = repaired else return true
+  before = later.before else return false
   overrides(before.place, after.place, current.place, now.place)
     or overrides(before.label, after.label, current.label, now.label)
     or overrides(before.picture, after.picture, current.picture, now.picture)
     or overrides(before.recording, after.recording, current.recording, now.recording)
     or overrides(before.opens, after.opens, current.opens, now.opens)
-}
-
-fn overrides_presence(was_removed: Bool, is_gone: Bool, will_be_gone: Bool) -> Bool {
-  will_be_gone != is_gone and will_be_gone != was_removed
 }
 
 // Whether an edit set this value, and the repair sets it to another.
@@ -168,7 +165,12 @@ pub spec fn names_real_doors(found: [Shortfall], repaired: Board) -> Bool {
   }
 }
 
-pub fn shortfalls(today: Board, mistake: Delta, repaired: Board) -> List<Shortfall> {
+pub fn shortfalls(
+  today: Board,
+  mistake: Delta,
+  comebacks: Comebacks,
+  repaired: Board,
+) -> List<Shortfall> {
   proved require any overflow: PageId { reverses_buttons(today, mistake, repaired, overflow) }
   claim names_real_doors(result, repaired)
   claim never panics
@@ -177,7 +179,13 @@ pub fn shortfalls(today: Board, mistake: Delta, repaired: Board) -> List<Shortfa
   for id, change in mistake.pages {
     if repaired.pages.get(id) == change.before { continue }
     found.push(
-      if today.pages.get(id) == change.after { :page_in_use(id) } else { :page_changed(id) }
+      if comebacks.pages.get(id) is some(removal) {
+        :page_removed_again(id, by: removal)
+      } else if today.pages.get(id) == change.after {
+        :page_in_use(id)
+      } else {
+        :page_changed(id)
+      }
     )
   }
 
@@ -185,7 +193,12 @@ pub fn shortfalls(today: Board, mistake: Delta, repaired: Board) -> List<Shortfa
   for id, change in mistake.buttons {
     current = today.buttons.get(id)
     if repaired.buttons.get(id) == change.before { continue }
-    if was_changed_again(change, current) { found.push(:button_changed(id)) }
+    if comebacks.buttons.get(id) is some(removal) {
+      found.push(:button_removed_again(id, by: removal))
+    } else if was_changed_again(change, current) {
+      found.push(:button_changed(id))
+    }
+
     button = repaired.buttons.get(id) else continue
     before = change.before else {
       if current == change.after { found.push(needed_door(id, button)) }

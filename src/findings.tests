@@ -1,5 +1,5 @@
 import ./boards { home }
-import ./repairs
+import ./previews { Preview }
 import ./requests { Request }
 import ./samples {
   add, add_page, at, drinks, drinks_door, link, move, no, relabel, remove, remove_page, story, tea,
@@ -10,20 +10,17 @@ import ./stories { random_history }
 const fifth = ButtonId(5)
 
 // Returns the shortfalls, and the episodes of the edits that are involved.
-fn findings_in(
-  history: History,
-  span: Span,
-  repaired: Board,
-) -> (List<Shortfall>, List<(Int, Relation)>) {
-  found = shortfalls(history.board, history.net_change(span), repaired)
-  edits = involved_edits(history, span, repaired, pages_behind_needed_doors(repaired, found))
+fn findings_in(history: History, preview: Preview) -> (List<Shortfall>, List<(Int, Relation)>) {
+  repaired = preview.repaired
+  found = shortfalls(history.board, preview.left, preview.comebacks, repaired)
+  dependent = pages_behind_needed_doors(repaired, found)
+  edits = involved_edits(history, preview.span, repaired, dependent)
   (found, edits.map(later => (later.target.episode, later.relation)))
 }
 
 fn findings_of(mistake: Request, later: [Request]) -> (List<Shortfall>, List<(Int, Relation)>) {
   history = story([mistake], later)
-  repaired = repairs.repair(history.board, history.edits[0].delta, home, history.fresh.button)
-  findings_in(history, Span { first: 0, end: 1 }, repaired)
+  findings_in(history, Preview.of(history, Target { episode: 1 }, home))
 }
 
 fn shortfalls_of(mistake: Request, later: [Request]) -> List<Shortfall> {
@@ -70,12 +67,10 @@ test "whenever a repair falls short it says so, and names a later edit" {
   for seed in List.filled_by(5000, i => i) + [18507, 63497, 72983] {
     history = random_history(u32(seed))
     for span in history.episodes() {
-      mistake = history.net_change(span)
-      repaired = repairs.repair(history.board, mistake, home, history.fresh.button) catch _ {
-        continue
-      }
-
-      (found, later) = findings_in(history, span, repaired)
+      target = Target { episode: history.edits[span.first].episode }
+      preview = Preview.of(history, target, home) catch _ { continue }
+      (mistake, repaired) = (preview.mistake, preview.repaired)
+      (found, later) = findings_in(history, preview)
       is_exact = mistake.pages.all((id, change) => repaired.pages.get(id) == change.before)
         and mistake.buttons.all((id, change) => repaired.buttons.get(id) == change.before)
       if is_exact { expect found.is_empty() }

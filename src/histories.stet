@@ -259,6 +259,14 @@ pub fn History.find(self, target: Target) -> Span? {
   Span { first: episode.first + step - 1, end: episode.first + step }
 }
 
+// The number that a helper knows this edit by.
+pub fn History.target_at(self, position: Size) -> Target {
+  require position < @edits.size
+
+  episode = @edits[position].episode
+  Target { episode, step: position - @edits.partition_point(made => made.episode < episode) + 1 }
+}
+
 proof fn counts_its_edits(edits: [Edit], span: Span, episode: Int, end: Int) {
   require is_episode(edits, span, episode), 0 <= end <= edits.size
   claim edits[..end].count(made => made.episode == episode)

@@ -4,6 +4,7 @@ import json
 import sha256
 import zone { Zone }
 import ./boards { Board, PageId, is_same, is_sound }
+import ./comebacks { Comebacks }
 import ./deltas { Delta, is_difference }
 import ./drafts { NoRoom }
 import ./findings { Relation, Shortfall }
@@ -18,6 +19,8 @@ pub type Preview {
   target: Target,
   pub readonly span: Span,
   pub readonly mistake: Delta,
+  pub readonly comebacks: Comebacks,
+  pub readonly left: Delta,  // What's left of the mistake to undo.
   pub readonly repaired: Board,
   pub readonly repair: Delta,
 }
@@ -46,7 +49,9 @@ pub fn Preview.of(history: History, target: Target, overflow: PageId) -> Preview
       result.mistake,
       history.boards[result.span.first],
       history.boards[result.span.end],
-    ) and rules.is_undo(history.board, result.mistake, result.repaired, overflow)
+    )
+      and rules.is_left_to_undo(result.left, result.mistake, history.boards[result.span.end..])
+      and rules.is_undo(history.board, result.left, result.repaired, overflow)
   }
 
   // What those edits removed comes back just if nobody can have worked on it since.
@@ -92,9 +97,9 @@ pub fn Preview.of(history: History, target: Target, overflow: PageId) -> Preview
   }
 
   mistake = history.net_change(span)
-  repaired = repairs.repair(
-    history.board, mistake, overflow, history.fresh.button,
-  ) catch NoRoom(e) {
+  comebacks = Comebacks.of(history, mistake, span.end)
+  left = comebacks.left_to_undo(mistake)
+  repaired = repairs.repair(history.board, left, overflow, history.fresh.button) catch NoRoom(e) {
     fail Refused { reason: no_room(history, span, e) }
   }
 
@@ -104,7 +109,16 @@ pub fn Preview.of(history: History, target: Target, overflow: PageId) -> Preview
     retention.covers_every_board(history, span.first, id)
   }
 
-  Preview { target, span, mistake, repair: Delta.between(history.board, repaired), repaired }
+  proof rules.undo_restores_what_stayed_away(
+    history.boards[span.first],
+    history.boards[span.end..],
+    mistake,
+    left,
+    repaired,
+    overflow,
+  )
+  repair = Delta.between(history.board, repaired)
+  Preview { target, span, mistake, comebacks, left, repaired, repair }
 }
 
 pub fn Preview.is_empty(self) -> Bool { @repair.is_empty() }
@@ -116,14 +130,12 @@ pub fn Preview.code(self) -> Text {
 
 pub fn Preview.text(self, history: History, local: Zone) -> Text {
   proved require @span.first < @span.end <= history.edits.size
-  proved require any overflow: PageId {
-    rules.is_undo(history.board, @mistake, @repaired, overflow)
-  }
+  proved require any overflow: PageId { rules.is_undo(history.board, @left, @repaired, overflow) }
 
   claim never panics
 
   names = Names.of(history)
-  shortfalls = findings.shortfalls(history.board, @mistake, @repaired)
+  shortfalls = findings.shortfalls(history.board, @left, @comebacks, @repaired)
   dependent = findings.pages_behind_needed_doors(@repaired, shortfalls)
   involved = findings.involved_edits(history, @span, @repaired, dependent)
 
@@ -161,7 +173,13 @@ fn explain(shortfall: Shortfall, names: Names) -> Text {
     :needed_door(id, to) => "{names.button(id)} is still needed as the way to {names.page(to)}"
     :page_changed(id) => "{names.page(id)} has been changed again since, and that stands"
     :page_in_use(id) => "{names.page(id)} stays, because later work uses it"
+    :button_removed_again(id, by) => came_back(names.button(id), by)
+    :page_removed_again(id, by) => came_back(names.page(id), by)
   }
+}
+
+fn came_back(name: Str, removal: Target) -> Text {
+  "{name} came back, and edit {removal.number()} removed it again"
 }
 
 fn no_room(history: History, span: Span, problem: NoRoom) -> Text {

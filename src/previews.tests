@@ -125,16 +125,48 @@ test "a preview doesn't call a later edit kept if the repair overrides it" {
     == [`3.1  move button 4 "tea" from 2:1,1 (Drinks) to 2:2,2 (Drinks)`]
 }
 
-test "undoing the earlier of two removals says that the work between them doesn't come back" {
-  var history = story([remove(tea)], [])
-  repaired = Preview.of(history, first, home).repaired
-  history.replay([history.edit_to(repaired, :undo(first), Moment.epoch()) else panic("it's back")])
-  for request in [record(tea, "abc"), remove(tea)] { perform(edit history, request) }
+// Saves the undo of an episode or an edit.
+fn undo(edit history: History, episode: Int, step: Int? = none) {
+  target = Target { episode, step }
+  repaired = Preview.of(history, target, home).repaired
+  history.replay([
+    history.edit_to(repaired, :undo(target), Moment.epoch()) else panic("it changes"),
+  ])
+}
+
+test "what came back unchanged stays away too, and the rest of the mistake is undone" {
+  var history = story([remove_page(drinks), remove(yes)], [])
+  undo(edit history, 1, step: 1)
+  perform(edit history, remove_page(drinks))
+  undo(edit history, 3)
+  perform(edit history, remove(tea))
+  perform(edit history, remove_page(drinks), after: 1s)
   expect Preview.of(history, first, home).text(history, Zone.new_utc()).contains("""
-    Later edits that the repair overrides:
-      3.1  give button 4 "tea" the recording ba7816bf
-      4.1  remove button 4 "tea" from 2:1,1 (Drinks)
+    What can't be as it was:
+      page 2 "Drinks" came back, and edit 5.2 removed it again
+      button 3 "Drinks" came back, and edit 5.2 removed it again
+      button 4 "tea" came back, and edit 5.1 removed it again
+
+    The repair will:
+      add button 1 "yes" at 1:1,1 (Home)
+
+    Nothing else will change.
     """)
+}
+
+test "a new door goes where an old one was, even one that came back and was removed again" {
+  var history = story([link(yes, drinks), remove(drinks_door), remove_page(drinks)], [])
+  undo(edit history, 1, step: 2)
+  perform(edit history, remove(drinks_door))
+  board = Preview.of(history, first, home).repaired
+  expect not board.buttons.has(drinks_door) and board.buttons[ButtonId(5)].place == at(1, 1, 3)
+}
+
+test "two slips on one button are undone, newest first" {
+  slip = move(tea, at(2, 2, 2))
+  var history = story([slip], [each(move(tea, at(2, 1, 2)), remove(tea))])
+  for episode in [2, 1] { undo(edit history, episode) }
+  expect history.board == history.start.board
 }
 
 // All that can be said of a button or a page. The first is whether it's there.

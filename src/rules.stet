@@ -167,6 +167,37 @@ pub spec fn adds_only_lost_things(board: Board, mistake: Delta, repaired: Board)
     }
 }
 
+pub spec fn removes<T>(change: Change<T>?) -> Bool { change is some(made) and made.after is none }
+
+// Whether `left` is all of the mistake, except its removals of what has been back and is gone
+// again. `since` is every board from the mistake's to today's.
+pub spec fn is_left_to_undo(left: Delta, mistake: Delta, since: [Board]) -> Bool {
+  today = since.last() else return false
+  (every id: PageId {
+    is_left(
+      left.pages.get(id),
+      mistake.pages.get(id),
+      removes(mistake.pages.get(id))
+        and not today.pages.has(id)
+        and any board in since { board.pages.has(id) },
+    )
+  })
+    and every id: ButtonId {
+      is_left(
+        left.buttons.get(id),
+        mistake.buttons.get(id),
+        removes(mistake.buttons.get(id))
+          and not today.buttons.has(id)
+          and any board in since { board.buttons.has(id) },
+      )
+    }
+}
+
+pub spec fn is_left<T: Equal>(left: Change<T>?, made: Change<T>?, is_let_off: Bool) -> Bool {
+  if made is none or not is_let_off { return left == made }
+  left is some(nothing) and nothing.before == made?.before and nothing.after == nothing.before
+}
+
 // Whether each thing that was there `before` a mistake, and is gone both after it and today, comes
 // back just if it has been gone all along. `since` is every board from the mistake's to today's.
 pub spec fn restores_what_stayed_away(before: Board, since: [Board], repaired: Board) -> Bool {
@@ -191,6 +222,19 @@ pub spec fn is_undo(board: Board, mistake: Delta, repaired: Board, overflow: Pag
     and reverses_buttons(board, mistake, repaired, overflow)
     and reverses_pages(board, mistake, repaired)
     and adds_only_lost_things(board, mistake, repaired)
+}
+
+pub proof fn undo_restores_what_stayed_away(
+  before: Board,
+  since: [Board],
+  mistake: Delta,
+  left: Delta,
+  repaired: Board,
+  overflow: PageId,
+) {
+  require since.size > 0, leads(mistake, before, since[0]), is_left_to_undo(left, mistake, since)
+  require is_undo(since[since.size - 1], left, repaired, overflow)
+  claim restores_what_stayed_away(before, since, repaired)
 }
 
 // Whether all that the mistake changed is still as it left it, and `plain` is the board with just

@@ -60,6 +60,8 @@ fn random_place(edit rng: Rng, board: Board) -> Place {
   Place { page, row: 1 + rng.below(grid.rows), column: 1 + rng.below(grid.columns) }
 }
 
+// As the first versions did, this brings back even what has been back since, so that these
+// histories include any that an old journal may have.
 fn undo(edit history: History, span: Span) {
   board = repairs.repair(history.board, history.net_change(span), home, history.fresh.button)
   target = Target { episode: history.edits[span.first].episode }
