@@ -513,3 +513,16 @@ test "undoing the earlier of two removals leaves the work between them to the la
       == "Saved in episode 6:\n  add button 2 \"chai\" at 1:1,2 (Home), with its recording\n"
   })
 }
+
+fn chai_lines(count: Int) -> Text {
+  chai_journal.utf8_lossy().lines()[..count].map(line => "{line}\n").join("")
+}
+
+test "one edit by a clock that's years ahead ages the history by 30 days" with scenarios {
+  wrong = `d25c1409 {"episode":3,"at":"2025-01-01T10:00:00Z","by":"helper","delta":{"pages":[],`
+    + `"buttons":[[3,{"after":{"place":{"page":1,"row":2,"column":1},"label":"no"}}]]}}`
+  with_folder("{chai_lines(5)}{wrong}\n", ["old"], () => {
+    expect output_of("tidy") == "Forgot 0 episodes and cleared 0 recordings.\n"
+    expect output_of("tidy --keep-days 30") == "Forgot 2 episodes and cleared 1 recording.\n"
+  })
+}
