@@ -17,6 +17,11 @@ pub fn expired_edits(history: History, now: Moment, keep: Duration) -> Size {
   // The last one to go is at least `keep` old.
   claim if result > 0 { now - history.edits[result - 1].at >= keep }
 
+  // Whatever the clock does, each edit that's kept has added at most 30 days to that age.
+  claim if result > 0 {
+    keep.micros() <= (history.edits.size - result) * (30 * 24h).micros()
+  }
+
   newest = history.edits.map(change => change.at).filter(at => at <= now).max() else return 0
   var count = 0, latest = if history.start.at <= now { history.start.at } else { Moment.epoch() }
   for span in history.episodes() {

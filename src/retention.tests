@@ -1,3 +1,4 @@
+import random
 import ./boards { home }
 import ./histories
 import ./repairs
@@ -50,6 +51,69 @@ test "a board that was made while the clock was ahead can still forget" {
   var early = History.new(histories.Start { ..history.start, at: day(9000) })
   early.replay(history.edits)
   expect expired_edits(early, day(100), 24h * 90) == 1
+}
+
+// Edits that are up to 255 days apart, in either direction, or that are in one burst.
+fn edited_by_any_clock(seed: u32) -> History {
+  var rng = random.new(seed), history = small_history()
+  for index in 0..rng.below(20) {
+    pause = match rng.below(6) {
+      0 | 1 => 1m
+      2 | 3 => 24h * rng.below(35)
+      4 => 24h * rng.below(256)
+      else => -24h * rng.below(256)
+    }
+
+    perform(edit history, relabel(yes, "{index}"), after: pause) catch _ {
+      panic("any label is allowed")
+    }
+  }
+
+  history
+}
+
+// A plain model, from NOTES.md. It's none for an edit whose date isn't believed.
+fn age_of(history: History, position: Int, now: Moment) -> Duration? {
+  dates = [history.start.at] + history.edits.map(change => change.at)
+  believed = List.filled_by(dates.size, i => i).filter(i => {
+    dates[i] <= now and dates[..i].all(earlier => earlier <= dates[i] or earlier > now)
+  })
+
+  from = believed[try believed.find(position + 1)..]
+  var age = 0s
+  for i in 1..from.size { age += min(dates[from[i]] - dates[from[i - 1]], 30 * 24h) }
+  age
+}
+
+// What expired when every pause counted in full.
+fn expired_by_calendar(history: History, now: Moment, keep: Duration) -> Int {
+  newest = history.edits.map(change => change.at).filter(at => at <= now).max() else return 0
+  var count = 0, latest = history.start.at
+  for span in history.episodes() {
+    ended = history.edits[span.end - 1].at
+    if not latest <= ended <= now { continue }
+    if newest - ended < keep { break }
+    (count, latest) = (span.end, ended)
+  }
+
+  count
+}
+
+test "whatever the clock does, a pause counts as 30 days at most, and nothing goes sooner" {
+  for seed in 0..3000 {
+    history = edited_by_any_clock(u32(seed))
+    for now in [day(100), day(9000), max(day(0), (history.edits.last()?.at else day(0)) - 30s)] {
+      for keep in [0s, 1m, 30 * 24h, 30 * 24h + 1m, 90 * 24h] {
+        old_enough = history.episodes().filter(span => {
+          age_of(history, span.end - 1, now) is some(age) and age >= keep
+        })
+
+        count = expired_edits(history, now, keep)
+        expect count == (old_enough.last()?.end else 0)
+        expect count <= expired_by_calendar(history, now, keep)
+      }
+    }
+  }
 }
 
 test "forgetting twice forgets no more than once" (days: List<u8>, today: u8) {
