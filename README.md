@@ -49,6 +49,8 @@ Now and then, or from a timer:
     saver board tidy     # forgets episodes 90 days older than the newest edit, and clears unneeded recordings
     saver board check    # reports a damaged journal or recording
 
+`tidy` counts a pause between two edits as 30 days at most, since it can't tell a long one from a wrong clock. So a jump of the clock can still cost 30 days of history.
+
 The exit code is 1 if a command is refused, 2 if its arguments are wrong, and 3 if the disk fails or a file is damaged.
 
 To back a board up, copy its folder under its lock, to a new name each time. To restore one, move a copy into place. A screen that's running picks it up.
@@ -93,7 +95,7 @@ Here the mistake doesn't include its removals of what has been back since.
 - `undo --confirm CODE` saves only a repair that has that code, as one line. When it reports success, the journal's file has been synced, and reads back as the repaired board.
 - Any journal that's written whole reads back with the same edits and the same board. The screen is told that an edit is saved only after a sync, and a sound is saved before the journal names it.
 - A journal whose first line is whole gives a board that's fit to use, whatever comes after that line.
-- `tidy` forgets only whole episodes, up to one that's dated at least `--keep-days` ago.
+- `tidy` forgets only whole episodes, up to one that's dated at least `--keep-days` ago. However they're dated, it keeps at least one edit for every 30 of those days, or else forgets nothing.
 - A recording is deleted only if every byte of the journal's file could be read, and neither its board nor any of its edits refers to that recording. If `tidy` forgets episodes, that's the new file, which has been saved first. A repair brings back no other recording.
 
 The proofs about the file take it to hold what the command read from it and wrote to it. They don't cover a crash, or a program that writes there without the lock.

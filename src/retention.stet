@@ -3,11 +3,13 @@ import ./boards { Board, ButtonId }
 import ./deltas { Delta }
 import ./histories { History }
 
+// A longer pause can't be told from a clock that has jumped ahead, so it counts as this much.
+const longest_pause = 30 * 24h
+
 // Returns how many of the oldest edits can be forgotten. It's always whole episodes.
 //
 // Age is counted back from the newest edit, and not from `now`, so a board that's left alone loses
-// nothing more. A tablet's clock can be wrong, so an episode that's dated in the future, or before
-// the one it follows, waits until a later one with a believable date is old enough.
+// nothing more. An episode whose date isn't believed waits until a later one is old enough.
 pub fn expired_edits(history: History, now: Moment, keep: Duration) -> Size {
   claim result <= history.edits.size
   claim if 0 < result < history.edits.size {
@@ -22,16 +24,43 @@ pub fn expired_edits(history: History, now: Moment, keep: Duration) -> Size {
     keep.micros() <= (history.edits.size - result) * (30 * 24h).micros()
   }
 
-  newest = history.edits.map(change => change.at).filter(at => at <= now).max() else return 0
-  var count = 0, latest = if history.start.at <= now { history.start.at } else { Moment.epoch() }
-  for span in history.episodes() {
-    ended = history.edits[span.end - 1].at
-    if not latest <= ended <= now { continue }
-    if newest - ended < keep { break }
-    (count, latest) = (span.end, ended)
+  is_believed = believed_dates(history, now)
+  var age = 0s, next: Moment? = none
+  for position, made in reverse history.edits {
+    invariant if next is some(later) {
+      age <= now - later
+        and age.micros() <= (history.edits.size - position - 1) * longest_pause.micros()
+    } else {
+      age == 0s
+    }
+
+    if not is_believed[position] { continue }
+    if next is some(later) { age += min(later - made.at, longest_pause) }
+    next = made.at
+    ends_episode = history.edits.get(position + 1)?.episode != made.episode
+    if ends_episode and age >= keep { return position + 1 }
   }
 
-  count
+  0
+}
+
+// Whether each edit's date is believed. A tablet's clock can be wrong, so it isn't if it's in the
+// future, or before one that it follows.
+fn believed_dates(history: History, now: Moment) -> List<Bool> {
+  claim result.size == history.edits.size
+  claim every i in 0..result.size {
+    if result[i] { history.edits[i].at <= now }
+  }
+
+  var latest = if history.start.at <= now { history.start.at } else { Moment.epoch() }
+  var is_believed = List<Bool>()
+  for made in history.edits {
+    is_in_order = latest <= made.at <= now
+    if is_in_order { latest = made.at }
+    is_believed.push(is_in_order)
+  }
+
+  is_believed
 }
 
 // Whether the board has this recording, or a retained edit has it on either side.

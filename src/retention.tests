@@ -25,29 +25,30 @@ fn expired(days: [Int], today: Int) -> Int { expired_edits(edited_on(days), day(
 
 test "an episode expires once it's 90 days older than the newest edit" {
   expect expired([], 500) == 0
-  expect expired([10, 11, 100], 100) == 1
-  expect expired([10, 11, 100], 50_000) == 1
+  expect expired([10, 11, 40, 70, 100], 100) == 1
+  expect expired([10, 11, 40, 70, 100], 50_000) == 1
+  expect expired([10, 11, 100], 100) == 0
   expect expired_edits(edited_on([10, 11]), day(11), 0s) == 2
 }
 
 test "a burst expires whole, by its last edit" {
   var history = edited_on([10])
   perform(edit history, relabel(yes, "a"), after: 1s)
-  perform(edit history, relabel(yes, "b"), after: 24h * 90 - 1s)
-  expect expired_edits(history, day(200), 24h * 90) == 0
-  expect expired_edits(history, day(200), 24h * 89) == 2
+  perform(edit history, relabel(yes, "b"), after: 24h * 30 - 1s)
+  expect expired_edits(history, day(200), 24h * 30) == 0
+  expect expired_edits(history, day(200), 24h * 29) == 2
 }
 
 test "a clock that was wrong neither ages an episode nor keeps it forever" {
-  expect expired([100, 1, 200], 200) == 1
-  expect expired([100, 1, 101, 200], 200) == 3
-  expect expired([150, 9000, 200], 200) == 0
-  expect expired([100, 9000, 101, 200], 200) == 3
-  expect expired([100, 200], 1) == 0
+  expect expired([100, 1, 140, 170, 200], 200) == 1
+  expect expired([100, 1, 101, 140, 170, 200], 200) == 3
+  expect expired([150, 9000, 170, 185, 200], 200) == 0
+  expect expired([100, 9000, 101, 140, 170, 200], 200) == 3
+  expect expired([100, 140, 170, 200], 1) == 0
 }
 
 test "a board that was made while the clock was ahead can still forget" {
-  history = edited_on([10, 100])
+  history = edited_on([10, 40, 70, 100])
   var early = History.new(histories.Start { ..history.start, at: day(9000) })
   early.replay(history.edits)
   expect expired_edits(early, day(100), 24h * 90) == 1
