@@ -526,3 +526,17 @@ test "one edit by a clock that's years ahead ages the history by 30 days" with s
     expect output_of("tidy --keep-days 30") == "Forgot 2 episodes and cleared 1 recording.\n"
   })
 }
+
+test "a last line that lacks only its newline is kept by the next edit" with scenarios {
+  with_folder(chai_lines(4).trim_end(), ["old"], () => {
+    expect output_of("relabel 2 chai")
+      == "Saved in episode 2:\n  relabel button 2 \"tea\" as \"chai\"\n"
+    expect output_of("show") == """
+      Page 1 "Home"
+         1        2           3
+      1  [1 yes]  [2 chai ♪]  .
+      2  .        .           .
+
+      """
+  })
+}
