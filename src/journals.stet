@@ -111,6 +111,16 @@ pub fn Journal.read(bytes: [u8]) -> Journal {
     }
   }
 
+  // So it is if the file has lost its last newline.
+  claim every written: History {
+    if records(bytes + ['\n'], written) {
+      succeeds
+        and result.ending is not :torn | :damaged
+        and are_same(result.history.edits, written.edits)
+        and is_same(result.history.board, written.board)
+    }
+  }
+
   first = first_line(bytes)
   start = value_in<Start>(first) else fail Unreadable {}
   prove every written: History {

@@ -540,3 +540,61 @@ test "a last line that lacks only its newline is kept by the next edit" with sce
       """
   })
 }
+
+test "every command does the same, whether or not the journal has its last newline" with scenarios {
+  whole = chai_lines(each(1..=9))
+  with_folder(whole, ["old", "new"], () => {
+    for arguments in [
+      "show",
+      "history",
+      "check",
+      "serve",
+      "undo 1",
+      "undo 1 --confirm {saver("undo 1").stdout.words().last() else "none"}",
+      "add milk 1:2,2",
+      "add milk 1:9,9",
+      "tidy",
+      "tidy --keep-days 0",
+    ] {
+      outcomes = [whole, whole[..whole.size - 1]].map(journal => {
+        write_file("b/journal", journal)
+        for sound in ["old", "new"] { write_file("b/recordings/{recording_name(sound)}", sound) }
+        (saver(arguments), saver("show"), saver("check"), output_of("history").lines().size)
+      })
+
+      expect outcomes[0] == outcomes[1]
+    }
+  })
+}
+
+fn remove_last_newline() {
+  write_file("b/journal", (read_file("b/journal") else "").trim_end())
+}
+
+test "the screen isn't troubled by a lost newline, and keeps the edit before it" with scenarios {
+  with_board(() => {
+    screen = start_screen()
+    expect events_during(screen, remove_last_newline).is_empty()
+    if each(false, true) { _ = output_of("relabel 1 ja") }
+    wait(1s)
+    for id in [1, 2] {
+      events = touch(screen, "\{\"do\":\"remove\",\"button\":{id}}")
+      expect events.size == 2 and events[0] == `{"event":"saved","episode":2}`
+      expect events[1].contains(recording_name("tea, please"))
+    }
+
+    expect not screen.stdout().contains("trouble") and output_of("show").contains("[4 tea ♪]")
+  })
+}
+
+test "whatever fails in the next command, a line with no newline is still a saved edit"
+    with scenarios {
+  command = each("relabel 1 ja", "tidy")
+  with_board(() => {
+    remove_last_newline()
+    _ = simulate(() => saver(command))
+    power_loss()
+    expect saver("relabel 2 nein").exit_code == 0 and output_of("show").contains("[4 tea ♪]")
+    expect has_recording("tea, please")
+  })
+}
