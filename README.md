@@ -93,7 +93,7 @@ Here the mistake doesn't include its removals of what has been back since.
 
 **What's saved**
 - `undo --confirm CODE` saves only a repair that has that code, as one line. When it reports success, the journal's file has been synced, and reads back as the repaired board.
-- Any journal that's written whole reads back with the same edits and the same board. The screen is told that an edit is saved only after a sync, and a sound is saved before the journal names it.
+- Any journal that's written whole reads back with the same edits and the same board, even if it loses its last newline. The screen is told that an edit is saved only after a sync, and a sound is saved before the journal names it.
 - A journal whose first line is whole gives a board that's fit to use, whatever comes after that line.
 - `tidy` forgets only whole episodes, up to one that's dated at least `--keep-days` ago. However they're dated, it keeps at least one edit for every 30 of those days, or else forgets nothing.
 - A recording is deleted only if every byte of the journal's file could be read, and neither its board nor any of its edits refers to that recording. If `tidy` forgets episodes, that's the new file, which has been saved first. A repair brings back no other recording.

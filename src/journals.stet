@@ -18,14 +18,15 @@ pub data Unreadable {}
 // What comes after the lines that could be read.
 pub type Ending =
   | clean
-  | torn     // What a crash leaves of an edit that was being saved.
-  | damaged  // Anything else. It may hold edits that were saved, so it must not be cut off.
+  | no_newline  // The last line is whole but for that, as a text editor may leave it. It's read.
+  | torn        // What a crash leaves of an edit that was being saved.
+  | damaged     // Anything else. It may hold edits that were saved, so it must not be cut off.
 
 // Whether `line` is a whole line with the right checksum, whose JSON stands for `value`.
 spec fn says<T: Json>(line: [u8], value: T) -> Bool {
   opaque
 
-  claim if result { line.size > 0 and line.find('\n') == line.size - 1 }
+  claim if result { line.size > 1 and line.find('\n') == line.size - 1 }
 
   if line.size < 10 { return false }
   text = line[9..line.size - 1]
@@ -66,6 +67,7 @@ spec fn is_same_edit(one: Edit, other: Edit) -> Bool {
 }
 
 // `bytes` is the part of the file that `history` was read from, and `size` is how long that is.
+// They include the last newline even if the file lacks it.
 pub type Journal {
   pub readonly history: History,
   pub readonly bytes: ProofOnly<List<u8>>,
@@ -73,6 +75,12 @@ pub type Journal {
   pub ending: Ending = :clean,
 }
   claim records(@bytes, @history), @size == @bytes.size
+
+// Whether the journal has as much of `file` as its ending says.
+pub spec fn Journal.is_read_from(self, file: [u8]) -> Bool {
+  if @ending is :no_newline { return @bytes == file + ['\n'] }
+  @bytes.is_prefix_of(file) and (@ending is :clean) == (@size == file.size)
+}
 
 pub fn encode(history: History) -> Text {
   claim records(result, history)
@@ -92,9 +100,7 @@ pub fn encode(history: History) -> Text {
 }
 
 pub fn Journal.read(bytes: [u8]) -> Journal {
-  claim if succeeds {
-    result.bytes.is_prefix_of(bytes) and (result.ending is :clean) == (result.size == bytes.size)
-  }
+  claim if succeeds { result.is_read_from(bytes) }
 
   // Whatever comes after the first line, the user has a board to speak with.
   claim every start: Start {
@@ -115,22 +121,22 @@ pub fn Journal.read(bytes: [u8]) -> Journal {
   claim every written: History {
     if records(bytes + ['\n'], written) {
       succeeds
-        and result.ending is not :torn | :damaged
+        and result.ending is :no_newline
         and are_same(result.history.edits, written.edits)
         and is_same(result.history.board, written.board)
     }
   }
 
-  first = first_line(bytes)
+  first = concat([bytes[..bytes.find_or_end('\n')], "\n"])
   start = value_in<Start>(first) else fail Unreadable {}
   prove every written: History {
-    if records(bytes, written) {
+    if records(bytes, written) or records(bytes + ['\n'], written) {
       is_same(written.start.board, start.board) and start.next_episode == written.start.next_episode
     }
   }
 
   prove every written: History {
-    if records(bytes, written) { is_sound(start.board) }
+    if records(bytes, written) or records(bytes + ['\n'], written) { is_sound(start.board) }
   } by {
     same_is_sound(written.start.board, start.board)
   }
@@ -142,22 +148,33 @@ pub fn Journal.read(bytes: [u8]) -> Journal {
   }
 
   history = History.new(start) catch _ { fail Unreadable {} }
+  var journal = Journal { history, bytes: proof_only(first), size: first.size }
+  if first.size > bytes.size {
+    journal.ending = :no_newline
+    return journal
+  }
+
   prove every written: History {
-    if records(bytes, written) {
-      lists(bytes[first.size..], written.edits) and history.leads_on(written.edits, written.boards)
+    if records(bytes + ['\n'], written) {
+      lists(bytes[first.size..] + ['\n'], written.edits)
+        and journal.history.leads_on(written.edits, written.boards)
     }
   }
 
-  var journal = Journal { history, bytes: proof_only(first), size: first.size }
+  prove every written: History {
+    if records(bytes, written) {
+      lists(bytes[first.size..], written.edits)
+        and journal.history.leads_on(written.edits, written.boards)
+    }
+  }
+
   journal.read_on(bytes[first.size..])
   journal
 }
 
 // Takes in `rest`, which is all that comes after the first `size` bytes.
 pub fn Journal.read_on(edit self, rest: [u8]) {
-  claim old @size <= @size <= old @size + rest.size
-    and @bytes == old @bytes + rest[..@size - old @size]
-    and (@ending is :clean) == (@size == old @size + rest.size)
+  claim old @size <= @size and @is_read_from(old @bytes + rest)
 
   claim every written: History {
     if lists(rest, written.edits) and (old @history).leads_on(written.edits, written.boards) {
@@ -167,7 +184,29 @@ pub fn Journal.read_on(edit self, rest: [u8]) {
     }
   }
 
-  used = @take_lines(rest) catch _ {
+  claim every written: History {
+    if lists(rest + ['\n'], written.edits)
+        and (old @history).leads_on(written.edits, written.boards) {
+      @ending is :no_newline
+        and are_same(@history.edits, old @history.edits + written.edits)
+        and is_same(@history.board, written.board)
+    }
+  }
+
+  lacks_newline = rest.last() is some(byte) and byte != '\n'
+  prove every edits: List<Edit> {
+    (not lists(rest, edits) or not lacks_newline)
+      and (not lists(rest + ['\n'], edits) or lacks_newline)
+  } by {
+    lists_end(rest, edits)
+    lists_end(rest + ['\n'], edits)
+  }
+
+  used = (if lacks_newline {
+    @take_lines(concat([rest, "\n"]))
+  } else {
+    @take_lines(rest)
+  }) catch _ {
     @take_lines_that_fit(rest)
     @ending = :damaged
     return
@@ -175,6 +214,8 @@ pub fn Journal.read_on(edit self, rest: [u8]) {
 
   @ending = if used == rest.size {
     :clean
+  } else if used > rest.size {
+    :no_newline
   } else if is_torn(rest[used..], @size) {
     :torn
   } else {
@@ -325,14 +366,25 @@ pub fn Journal.forget(edit self, count: Size) -> Text {
   text
 }
 
+// Returns the text that has to replace the file.
+pub fn Journal.rewrite(edit self) -> Text {
+  claim @bytes == result.bytes and @ending is :clean and identical(@history, old @history)
+
+  text = encode(@history)
+  (@bytes, @size, @ending) = (proof_only(text.bytes), text.size, :clean)
+  text
+}
+
 // Whether a crash could have left these bad bytes, which are at `offset` and end the file. It can
 // stop a line short or lose some of its sectors, but it doesn't change a byte here and there.
 fn is_torn(end: [u8], offset: Size) -> Bool {
   all_but_last = end[..end.size - 1]
   if all_but_last.has('\n') { return false }
   if has_lost_sector(end, offset) { return true }
-  not end.ends_with("\n") and checked_json(concat([all_but_last, "\n"])) is none
+  not end.ends_with("\n") and not is_whole(all_but_last) and not is_whole(end)
 }
+
+fn is_whole(bare_line: [u8]) -> Bool { checked_json(concat([bare_line, "\n"])) is not none }
 
 fn has_lost_sector(bytes: [u8], offset: Size) -> Bool {
   first = bytes.first_items(sector_size - offset % sector_size)

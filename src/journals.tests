@@ -25,6 +25,12 @@ test "a journal that's cut anywhere keeps its whole lines, and can be read on fr
   text = encode(three_edits())
   for size in 0..text.size {
     kept = text.bytes[..size]
+    if text.bytes[size] == '\n' {
+      journal = Journal.read(kept)
+      expect journal.history.edits.size == newline_count(kept) and journal.ending == :no_newline
+      continue
+    }
+
     if newline_count(kept) == 0 {
       expect Journal.read(kept) fails Unreadable {}
       continue
@@ -77,12 +83,13 @@ test "a last line that has lost any of its sectors is taken for a crash, whereve
 }
 
 test "a last line from a newer version isn't taken for a crash" {
-  expect Journal.read(encode(three_edits()) + framed(`{"news":1}`)).ending == :damaged
+  text = encode(three_edits()) + framed(`{"news":1}`)
+  expect Journal.read(each(text[..], text.trim_end())).ending == :damaged
 }
 
 test "a journal with a line taken out is damaged from there on" {
   lines = encode(three_edits()).lines().map(line => "{line}\n")
-  journal = Journal.read(lines[0] + lines[2])
+  journal = Journal.read(lines[0] + each(lines[2][..], lines[2].trim_end()))
   expect journal.ending == :damaged and journal.history.edits.is_empty()
 }
 

@@ -389,7 +389,9 @@ test "nobody is shown a board with part of its journal left out, unless they're 
     whole = read_file("b/journal") else ""
     first = whole.lines()[0].size + 1
     kept = whole[..first + cut % (whole.size - first)]
-    if kept.ends_with("\n") { return }  // That's a whole journal, such as an older backup.
+
+    // That's a whole journal, such as an older backup, with or without its last newline.
+    if kept.ends_with("\n") or whole[kept.size] == '\n' { return }
 
     write_file("b/journal", kept)
     for arguments in ["show", "history", "undo 1", "check", "tidy", "serve"] {

@@ -121,12 +121,13 @@ pub unique type Turn {
 pub spec fn Turn.on_disk(self) -> [u8] { @log.contents(@found) }
 
 // Whether the file has the history that's in memory, and after that only a torn end, if any.
+// It may lack its last newline.
 pub spec fn Turn.is_in_step(self) -> Bool {
   @log.size == @on_disk().size
     and @log.added.size <= @log.size
     and @log.size - @log.added.size <= @found.size
-    and @journal.bytes.is_prefix_of(@on_disk())
-    and (@journal.ending is :torn or @journal.ending is :clean and @journal.size == @log.size)
+    and @journal.is_read_from(@on_disk())
+    and @journal.ending is not :damaged
 }
 
 // What a run that stays open keeps between turns, so that it reads only what others have added.
@@ -184,7 +185,10 @@ fn clear_marker(folder: Path) { io.remove(marker_path(folder), durable: false) }
 // Returns the journal, and all of the file's bytes. If the log has only grown since `known` was
 // read, it reads just the rest.
 fn catch_up(log: io.Appender, take known: Journal?) -> (Journal, ProofOnly<List<u8>>) {
-  if take known is some(earlier) and log.change is not :other and earlier.size <= log.size {
+  if take known is some(earlier)
+      and log.change is not :other
+      and earlier.ending is not :no_newline
+      and earlier.size <= log.size {
     var journal = earlier
     if journal.ending is :clean and journal.size == log.size {
       found = journal.bytes
@@ -251,6 +255,7 @@ pub fn Turn.commit(edit self, board: Board, by: Author) -> Edit? {
   claim if succeeds and result is some(change) {
     records(@on_disk(), @journal.history)
       and identical(@journal.history.edits, old @journal.history.edits + [change])
+      and @journal.ending is :clean
       and @log.synced_size == @log.size
   }
 
@@ -263,6 +268,7 @@ pub fn Turn.commit(edit self, board: Board, by: Author) -> Edit? {
   }
 
   change = try @journal.history.edit_to(board, by, Clock.now())
+  if @journal.ending is :no_newline and board.flaw() is none { @restore_newline() }
   saved = @journal.size
   line = @journal.add(change) catch e {
     match e {
@@ -271,10 +277,24 @@ pub fn Turn.commit(edit self, board: Board, by: Author) -> Edit? {
     }
   }
 
+  proof boards.same_is_sound(@journal.history.board, board)
   if @journal.ending is :torn { @cut_torn_end(saved) }
   @log.add(line)
   sync(@folder, edit @log)
   change
+}
+
+// It writes the whole file again. If it just added the newline, a power cut could leave a zero in
+// its place, and that would spoil a saved edit.
+fn Turn.restore_newline(edit self) {
+  claim if succeeds { @is_in_step() and @journal.ending is :clean }
+  claim identical(@journal.history, old @journal.history)
+
+  text = @journal.rewrite()
+  io.save(journal_path(@folder), text)
+  @log = io.open_appender(journal_path(@folder))
+  if @log.size != text.size { fail @log.file.error(:changed) }
+  @found = proof_only(text.bytes)
 }
 
 fn Turn.cut_torn_end(edit self, size: Size) {
@@ -296,8 +316,11 @@ pub fn Turn.forget(take self, count: Size) -> Int {
       or any io.save(path, text, _) returned _ { path == journal_path(@folder) and text == saved }
   }
 
-  if count == 0 { return @clear_recordings() }
-  @refuse_torn_end()
+  if count == 0 and @journal.ending is :clean { return @clear_recordings() }
+
+  // What looks like a crash's leavings may be a saved edit that has lost a sector, and that needs a
+  // recording.
+  if @journal.ending is :torn { fail Problem.unfinished(@journal.next_line_number()) }
   text = @journal.forget(count) catch _ { fail Problem.unreadable }
   io.save(journal_path(@folder), text)
   clear_unneeded(@folder, @journal)
@@ -305,10 +328,9 @@ pub fn Turn.forget(take self, count: Size) -> Int {
 
 // Deletes the recordings that nothing refers to, and returns how many there were.
 pub fn Turn.clear_recordings(self) -> Int {
-  proved require @is_in_step()
+  proved require @is_in_step(), @journal.ending is :clean
   claim before delete_recording(_, _, _, saved) { saved == @on_disk() }
 
-  @refuse_torn_end()
   clear_unneeded(@folder, @journal)
 }
 
@@ -325,12 +347,6 @@ fn clear_unneeded(folder: Path, journal: Journal) -> Int {
   _ = file_changes.remove_temps(folder)
   if io.exists(recordings_path(folder)) { _ = file_changes.remove_temps(recordings_path(folder)) }
   cleared
-}
-
-// What looks like a crash's leavings may be a saved edit that has lost a sector, and that needs a
-// recording.
-fn Turn.refuse_torn_end(self) {
-  if @journal.ending is not :clean { fail Problem.unfinished(@journal.next_line_number()) }
 }
 
 // `saved` is all that the journal's file holds.

@@ -74,6 +74,21 @@ test "a run that stays open catches up with what others have added, or replaced"
   expect read("b").ending == :clean and read("b").history.edits.size == expected.edits.size + 1
 }
 
+test "a run that stays open follows a line that arrives before its newline" {
+  create_with_two_edits()
+  whole = io.read("b/journal")
+  io.save("b/journal", whole[..whole.size - 9])
+  var cache = cached()
+  for end in whole.size - 8..=whole.size {
+    io.open_to_write("b/journal").add(whole[end - 1..end])
+    turn = Turn.begin("b", cache)
+    afresh = parse(whole[..end])
+    expect turn.journal.ending == afresh.ending
+      and turn.journal.history.edits == afresh.history.edits
+    cache = turn.end_with_cache()
+  }
+}
+
 test "an edit that couldn't be written isn't remembered" {
   create_with_two_edits()
   var turn = Turn.begin("b")

@@ -32,3 +32,13 @@ proof fn lists_first(bytes: [u8], edits: [Edit], line: [u8]) {
     and says(line, edits[0])
     and lists(bytes[line.size..], edits[1..])
 }
+
+proof fn lists_end(bytes: [u8], edits: [Edit]) {
+  claim if lists(bytes, edits) and bytes.size > 0 {
+    bytes.size > 1 and bytes[bytes.size - 1] == '\n' and bytes[bytes.size - 2] != '\n'
+  }
+
+  decreases edits.size
+
+  if edits.size > 0 and bytes.find('\n') is some(last) { lists_end(bytes[last + 1..], edits[1..]) }
+}
