@@ -600,3 +600,18 @@ test "whatever fails in the next command, a line with no newline is still a save
     expect has_recording("tea, please")
   })
 }
+
+test "the recording that an unfinished end named can be given to a button again" with scenarios {
+  torn = chai_lines(3) + `ed91ed69 {"episode":1,"at":"2020-01-01T10:00:30Z","by":"help`
+  with_folder(torn, ["old"], () => {
+    added = saver("add no 1:2,1")
+    expect added.exit_code == 0
+    expect added.stdout == "Saved in episode 2:\n  add button 3 \"no\" at 1:2,1 (Home)\n"
+    _ = output_of("tidy")
+    expect output_of("record 2 b/set-aside/{recording_name("old")}")
+      == "Saved in episode 2:\n  give button 2 \"tea\" the recording cba06b57\n"
+    expect added.stderr
+      == "saver: dropped an unfinished edit at the end of the journal, and moved 1 recording to "
+        + "b/set-aside\n"
+  })
+}
