@@ -615,3 +615,85 @@ test "the recording that an unfinished end named can be given to a button again"
         + "b/set-aside\n"
   })
 }
+
+fn is_set_aside(sound: Str) -> Bool { read_file("b/set-aside/{recording_name(sound)}") == sound }
+
+// Two saved edits, which gave "yes" and "no" a recording each, have been turned to zeros.
+fn with_lost_end(scene: fn()) {
+  with_board(() => {
+    next_week("relabel 1 ja")
+    kept = read_file("b/journal") else ""
+    _ = output_of("record 1 noise.wav")
+    expect run_command("b record 2 -", input: "no!").exit_code == 0
+    lost = (read_file("b/journal") else "").size - kept.size
+    write_file("b/journal", concat([kept, List.filled(lost, u8(0))]))
+    scene()
+  })
+}
+
+type Ender = edit_label | same_sound | new_sound | undo | touch
+
+// Runs a command that drops an unfinished end. An undo needs `code`.
+fn drop_end(ender: Ender, code: Str) -> CommandResult {
+  match ender {
+    :edit_label => saver("relabel 2 nein")
+    :same_sound => saver("record 1 noise.wav")
+    :new_sound => run_command("b record 1 -", input: "yes!")
+    :undo => saver("undo 2 --confirm {code}")
+    :touch => run_command("b serve", input: `{"do":"remove","button":2}`)
+  }
+}
+
+fn code_for_undo() -> Text { saver("undo 2").stdout.words().last() else "none" }
+
+test "whatever drops an end, just the recordings that nothing else needs are set aside"
+    with scenarios {
+  ender = each(Ender.all)
+  with_lost_end(() => {
+    outcome = drop_end(ender, code_for_undo())
+    expect outcome.exit_code == 0 and outcome.stderr.contains("moved 2 recordings to b/set-aside")
+    expect not is_set_aside("tea, please") and not is_set_aside("yes!")
+    _ = output_of("check")
+    _ = output_of("tidy --keep-days 0")
+    expect is_set_aside("crackle") and is_set_aside("no!") and has_recording("tea, please")
+  })
+}
+
+test "a command that saves no edit neither drops an end nor sets anything aside" with scenarios {
+  with_lost_end(() => {
+    torn = read_file("b/journal")
+    for arguments in ["move 1 1:1,2", "record 9 tea.wav", "record 4 tea.wav", "tidy", "serve"] {
+      _ = saver(arguments)
+    }
+
+    expect read_file("b/journal") == torn and has_recording("crackle") and has_recording("no!")
+  })
+}
+
+test "whatever fails as an end is dropped, none of its recordings is lost" with scenarios {
+  set_time_limit(120s)
+  ender = each(Ender.all)
+  with_lost_end(() => {
+    code = code_for_undo()
+    _ = simulate(() => drop_end(ender, code))
+    if each(false, true) { expect saver("relabel 4 chai").exit_code == 0 }
+    power_loss()
+    expect saver("relabel 4 cocoa").exit_code == 0
+    _ = output_of("tidy --keep-days 0")
+    expect is_set_aside("crackle") and is_set_aside("no!")
+    _ = output_of("check")
+  })
+}
+
+test "setting a recording aside loses no file that has its name there" with scenarios {
+  (held, arriving) = each(("crackle", "crackle"), ("crack", "crackle"), ("crackle", "crack"))
+  with_lost_end(() => {
+    name = recording_name("crackle")
+    write_file("b/set-aside/{name}", held)
+    write_file("b/recordings/{name}", arriving)
+    expect saver("relabel 2 nein").exit_code == 0 and is_set_aside("crackle")
+    if held != arriving {
+      expect read_file("b/set-aside/{name}.{recording_name("crack")}") == "crack"
+    }
+  })
+}

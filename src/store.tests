@@ -147,3 +147,22 @@ test "whichever disk calls fail during an edit, the next one survives a power cu
   Fs.failing_calls = []
   check_next_edit_lasts()
 }
+
+test "wherever a run that drops an end is killed, a power cut after the next loses no recording" {
+  create_with_two_edits()
+  save(:record(Record { button: tea, sound: [1, 2] }))
+  whole = io.read("b/journal")
+  io.save("b/journal", whole[..whole.size - 9])
+
+  first = each(0..=200)
+  Fs.failing_calls = [first] + List.filled(200, 0)
+  save(relabel(yes, "y")) catch _ {}
+
+  // That edit makes fewer than 200 calls, so it has been stopped at each of them.
+  if first == 200 { expect Fs.failing_calls.size == 201 }
+  Fs.failing_calls = []
+  save(relabel(no, "z"))
+  Disk.restart(each(0..4))
+  _ = Turn.begin("b").forget(0)
+  expect io.read("b/set-aside/{requests.recording_name([1, 2])}") == [1, 2]
+}
