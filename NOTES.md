@@ -4,7 +4,6 @@
 - SPEC.md doesn't name a board app or a file format. So the saver owns the board's folder, and both the screen and the helper make their edits through it. It draws no pictures and plays no sound.
 - SPEC.md doesn't say what happens to later edits that depend on a mistake. They're kept, even if part of the mistake then has to stay, and the preview says which part and why.
 - SPEC.md doesn't say how long history is retained. Nothing is forgotten until someone runs `tidy`, which keeps 90 days unless it's told otherwise.
-- Should the unfinished end of a journal be set aside before it's dropped? If the file stops short or ends in lost sectors, nothing tells that from a crash, and refusing every edit after each power cut seemed worse. So the next edit drops it, and its recordings can then be cleared, at once if that edit is an undo. It may have been several saved edits. There are warnings until then, but one touch on the screen is enough. Keeping those bytes and recordings would need a way for a helper to release them.
 - Does the board have to run on a file system that leaves old bytes, and not zeros, after a power cut? There a crash can look like damage, and stop all changes until a helper cuts the line off.
 - Should a missing line always be noticed? If no later line depends on it, `check` calls the journal whole, and `tidy` clears its recording. Chaining the checksums would catch all but a last line, and would change the format.
 - Should `history --about` follow a button through its labels? It matches the label that an edit had at the time, so "chai" doesn't find a slip from when that button was "tea". `--about 'button 4 '` does.
@@ -16,6 +15,7 @@
 4. No recording is deleted while the board, or an undo that's offered, refers to it.
 5. An undo does exactly what its preview showed, all of it or none.
 6. An edit that was reported as saved is still there after a crash or a power cut.
+7. No recording is deleted because the journal's end was dropped, even if the power fails meanwhile.
 
 ## Other rules
 - An episode ends after 2 minutes without an edit, when the clock goes back, or when edits change from the screen's to a helper's or back. An undo is always an episode of its own.
@@ -32,6 +32,8 @@
 - `tidy` forgets and clears nothing while the journal's last line is unfinished, and exits with 3.
 - A last line of the journal that lacks only its newline is read like any other, with no warning. The next edit or `tidy` writes the journal again with it, which needs room for a copy.
 - A last line that otherwise stops short, or has a 512-byte sector of zeros, is taken for a crash. `show`, `history`, a preview and `check` warn of it, and the screen gets a `trouble` event, until the next edit cuts it off. Any other damage, such as a changed byte or a line that doesn't follow from those before it, stops all changes, and `show`, `history` and a screen that starts then get the board as it was before the damage. If the first line is damaged, there's no board to give.
+- Before an unfinished end is cut off, every recording that neither the board nor the remaining history refers to is moved to `set-aside`, even one that the new edit records again. If that fails, so does the edit. An edit that's refused or changes nothing leaves the end alone.
+- If `set-aside` has another sound under the same name, both are kept. The one that doesn't match the name gets its own SHA-256 as a suffix.
 - `serve` outlives its folder. It sends `trouble` while there's none, and picks up one that's put in its place within 2 seconds.
 - A file `journal.syncing` that's left in the folder means that a sync may have failed. The next change then first writes the journal again, which needs room for a copy.
 - A new board's folder is private to its user. `init` refuses a folder that has recordings and no journal.

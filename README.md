@@ -53,6 +53,10 @@ Now and then, or from a timer:
 
 The exit code is 1 if a command is refused, 2 if its arguments are wrong, and 3 if the disk fails or a file is damaged.
 
+A crash can leave the journal with an unfinished end, which the next edit drops. It first moves the recordings that nothing else refers to into `board/set-aside`, and its warning says so. The saver never deletes from there. To use one again:
+
+    saver board record 3 board/set-aside/NAME
+
 To back a board up, copy its folder under its lock, to a new name each time. To restore one, move a copy into place. A screen that's running picks it up.
 
     flock -s board cp -aT board "backup-$(date +%F-%H%M%S)"
@@ -97,6 +101,7 @@ Here the mistake doesn't include its removals of what has been back since.
 - A journal whose first line is whole gives a board that's fit to use, whatever comes after that line.
 - `tidy` forgets only whole episodes, up to one that's dated at least `--keep-days` ago. However they're dated, it keeps at least one edit for every 30 of those days, or else forgets nothing.
 - A recording is deleted only if every byte of the journal's file could be read, and neither its board nor any of its edits refers to that recording. If `tidy` forgets episodes, that's the new file, which has been saved first. A repair brings back no other recording.
+- An unfinished end is cut off only after each recording in the folder that the rest of the journal doesn't refer to has been handed to the step that sets it aside, and no other is. The move itself is only tested.
 
 The proofs about the file take it to hold what the command read from it and wrote to it. They don't cover a crash, or a program that writes there without the lock.
 
@@ -109,6 +114,7 @@ Before each edit or undo is saved, the new board is checked: every page can be r
 - What each kind of edit does, how edits are grouped, and the rest of the rule for when an episode expires.
 - That a changed byte in the journal is told from a crash, that the edits before any damage are shown with a warning, and that the first version's journals are still read.
 - That an edit or an undo is saved whole or not at all, and that recordings survive, under simulated kills, power cuts, failing disks and commands that run at once.
+- That the recordings of a dropped end reach `set-aside`, and a line with no newline is kept, under the same faults.
 - That a saved edit survives a power cut even if an earlier sync failed.
 - That `serve` notices what others have saved, and a backup that's restored.
 - The scripts in test/ use the real locks, inotify and SIGKILL, and a board of 3,200 buttons.

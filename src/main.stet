@@ -19,16 +19,18 @@ import ./store { Problem }
 import ./wording { Refused }
 
 // The only deletions are of recordings that are proved to be unneeded, of half-written files, and
-// of the marker for a sync.
+// of the marker for a sync. Only unneeded recordings are set aside.
 claim never uses files except [
   files.read,
   store.delete_recording,
+  store.set_aside,
   store.set_marker,
   store.clear_marker,
   file_changes.remove_temps,
   io.save,
   io.save_new,
   io.make_private_folders,
+  io.sync,
   io.lock,
   io.open_appender,
   io.Appender.add,
@@ -38,6 +40,7 @@ claim never uses files except [
 ]
 
 claim never uses io.Appender.add except [store.Turn.commit]
+claim never uses io.Appender.cut_to except [store.Turn.drop_torn_end]
 claim never uses store.delete_recording except [store.Turn.clear_recordings, store.Turn.forget]
 
 fn run(folder: Path, command: Command) {

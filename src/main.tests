@@ -242,9 +242,10 @@ test "nothing is forgotten or cleared while the journal's last line can't be rea
     expect outcome.exit_code == 3 and outcome.stderr.contains("line 6 of the journal is unfinished")
     expect read_file("b/journal") == torn and has_recording("tea, please")
 
-    // The next edit drops that line, and only then is its sound unneeded.
+    // The next edit drops that line, and sets its sound aside.
     expect saver("relabel 1 ja").stderr.contains("dropped an unfinished edit")
-    expect output_of("tidy") == "Forgot 0 episodes and cleared 1 recording.\n"
+    expect output_of("tidy") == "Forgot 0 episodes and cleared 0 recordings.\n"
+    expect is_set_aside("tea, please") and not has_recording("tea, please")
   })
 }
 

@@ -1,7 +1,8 @@
-// A board's folder, which has the file `journal` and the folder `recordings`. The lock is the
-// folder's own flock, which the kernel releases however a run ends.
+// A board's folder, which has the file `journal` and the folders `recordings` and `set-aside`. The
+// lock is the folder's own flock, which the kernel releases however a run ends.
 import file_changes
 import io
+import system
 import ./boards { Board, Flaw, Recording, is_same, is_sound }
 import ./histories { Author, Edit, History }
 import ./journals { Journal, records }
@@ -41,6 +42,8 @@ fn journal_path(folder: Path) -> Path { "{folder}/journal" }
 fn marker_path(folder: Path) -> Path { "{folder}/journal.syncing" }
 fn recordings_path(folder: Path) -> Path { "{folder}/recordings" }
 fn recording_path(folder: Path, name: Str) -> Path { "{recordings_path(folder)}/{name}" }
+fn set_aside_path(folder: Path) -> Path { "{folder}/set-aside" }
+fn aside_path(folder: Path, name: Str) -> Path { "{set_aside_path(folder)}/{name}" }
 
 // The folder is made for the first recording. Any other files in it are left alone.
 fn stored_recordings(folder: Path) -> List<Text> {
@@ -237,6 +240,8 @@ pub fn Turn.perform(edit self, request: Request, by: Author) -> Edit? {
   }
 
   if request is :record(record) and record.sound is some(sound) {
+    // A torn end goes first, or this sound would be set aside with it.
+    if @journal.ending is :torn and board != @journal.history.board { @drop_torn_end() }
     io.make_private_folders(recordings_path(@folder))
     io.save(recording_path(@folder, requests.recording_name(sound)), sound)
   }
@@ -268,8 +273,12 @@ pub fn Turn.commit(edit self, board: Board, by: Author) -> Edit? {
   }
 
   change = try @journal.history.edit_to(board, by, Clock.now())
-  if @journal.ending is :no_newline and board.flaw() is none { @restore_newline() }
-  saved = @journal.size
+
+  // An edit that's refused leaves the file's end as it is.
+  if @journal.ending is not :clean and board.flaw() is none {
+    if @journal.ending is :torn { @drop_torn_end() } else { @restore_newline() }
+  }
+
   line = @journal.add(change) catch e {
     match e {
       Flaw(flaw) => fail Refused { reason: Names.of(@journal.history).flaw(flaw, board) }
@@ -278,7 +287,6 @@ pub fn Turn.commit(edit self, board: Board, by: Author) -> Edit? {
   }
 
   proof boards.same_is_sound(@journal.history.board, board)
-  if @journal.ending is :torn { @cut_torn_end(saved) }
   @log.add(line)
   sync(@folder, edit @log)
   change
@@ -297,11 +305,74 @@ fn Turn.restore_newline(edit self) {
   @found = proof_only(text.bytes)
 }
 
-fn Turn.cut_torn_end(edit self, size: Size) {
-  Log.line("saver: dropped an unfinished edit at the end of the journal")
-  @log.cut_to(size)
+fn Turn.drop_torn_end(edit self) {
+  proved require @is_in_step(), @journal.ending is :torn
+  claim if succeeds { @is_in_step() and @journal.ending is :clean }
+  claim identical(@journal.history, old @journal.history) and @folder == old @folder
+  claim before io.Appender.cut_to(_, _) {
+    any set_aside_unneeded(folder, history) returned _ {
+      folder == old @folder and identical(history, old @journal.history)
+    }
+  }
+
+  moved = set_aside_unneeded(@folder, @journal.history)
+  var warning = "dropped an unfinished edit at the end of the journal"
+  if moved > 0 {
+    recordings = moved.with_noun("recording", "recordings")
+    warning += ", and moved {recordings} to {set_aside_path(@folder).display()}"
+  }
+
+  Log.line("saver: {system.unquoted_line(warning)}")
+  @log.cut_to(@journal.size)
   sync(@folder, edit @log)
   @journal.ending = :clean
+}
+
+// A torn end may have named any recording that the history doesn't. Returns how many there were.
+fn set_aside_unneeded(folder: Path, history: History) -> Int {
+  claim if succeeds {
+    any stored_recordings(_) returned names {
+      every stored in names {
+        retention.refers_to(history, stored) or set_aside(name: stored) returned _
+      }
+    }
+  }
+
+  needed = retention.needed_recordings(history)
+  unneeded = stored_recordings(folder).filter(name => not needed.has(name))
+  if not unneeded.is_empty() { io.make_private_folders(set_aside_path(folder)) }
+
+  // A run that was killed may have left that folder, or its moves, unsynced. A power cut would then
+  // lose a recording, or put it back where it gets cleared.
+  io.sync(folder)
+  for done, name in unneeded {
+    invariant every moved in unneeded[..done] { set_aside(name: moved) returned _ }
+
+    set_aside(folder, name, history)
+  }
+
+  io.sync(set_aside_path(folder))
+  io.sync(recordings_path(folder))
+  unneeded.size
+}
+
+fn set_aside(folder: Path, name: Str, history: History) {
+  proved require not retention.refers_to(history, name)
+
+  (from, to) = (recording_path(folder, name), aside_path(folder, name))
+  if io.exists(to) {
+    // Only the same sound may be replaced. Otherwise one of the two isn't what its name says, and
+    // that one gets its true name as a suffix.
+    held = requests.recording_name(io.read(to))
+    arriving = requests.recording_name(io.read(from))
+    if held != name {
+      io.rename(to, aside_path(folder, "{name}.{held}"))
+    } else if arriving != name {
+      return io.rename(from, aside_path(folder, "{name}.{arriving}"))
+    }
+  }
+
+  io.rename(from, to)
 }
 
 // Forgets the oldest `count` edits, and then clears the recordings that only they needed. Returns
