@@ -698,3 +698,13 @@ test "setting a recording aside loses no file that has its name there" with scen
     }
   })
 }
+
+test "check doesn't call a history whole if its end is unfinished" with scenarios {
+  with_folder(chai_lines(3) + "ed91ed69 ", ["old"], () => {
+    expect saver("check") == CommandResult {
+      exit_code: 3,
+      stdout: "The journal ends with an unfinished edit, which is left out.\n",
+      stderr: "saver: {Problem.unfinished(4).text()}\n",
+    }
+  })
+}
