@@ -102,6 +102,13 @@ pub fn tidy(folder: Path, keep: Duration) {
 }
 
 pub fn check(folder: Path) {
+  // It passes only if all of the journal was read, and no recording is faulty.
+  claim if succeeds {
+    any store.audit(_) returned found {
+      found.0.ending is :clean | :no_newline and found.1.is_empty()
+    }
+  }
+
   (journal, faulty) = store.audit(folder)
   names = Names.of(journal.history)
   for name in faulty {

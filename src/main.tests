@@ -708,3 +708,16 @@ test "check doesn't call a history whole if its end is unfinished" with scenario
     }
   })
 }
+
+test "check reports each thing that's wrong, and says that all is whole only if nothing is"
+    with scenarios {
+  (ending, fault) = each(("", ""), ("12ab", "unfinished"), ("12ab\n", "is damaged"))
+  has_sound = each(true, false)
+  with_folder(chai_lines(4) + ending, if has_sound { ["old"] } else { ["new"] }, () => {
+    outcome = saver("check")
+    (told, is_whole) = (outcome.stdout + outcome.stderr, ending == "" and has_sound)
+    expect outcome.exit_code == if is_whole { 0 } else { 3 }
+    expect told.contains("whole") == is_whole and told.contains(fault)
+    expect told.contains("is missing") != has_sound
+  })
+}
