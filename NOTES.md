@@ -31,7 +31,7 @@
 - `tidy` ignores dates that are in the future or out of order. Among the rest, an episode's age is the sum of the pauses from its last edit to the newest, and each pause counts as 30 days at most.
 - `tidy` forgets and clears nothing while the journal's last line is unfinished, and exits with 3.
 - A last line of the journal that lacks only its newline is read like any other, with no warning. The next edit or `tidy` writes the journal again with it, which needs room for a copy.
-- A last line that otherwise stops short, or has a 512-byte sector of zeros, is taken for a crash. `show`, `history`, a preview and `check` warn of it, and the screen gets a `trouble` event, until the next edit cuts it off. Any other damage, such as a changed byte or a line that doesn't follow from those before it, stops all changes, and `show`, `history` and a screen that starts then get the board as it was before the damage. If the first line is damaged, there's no board to give.
+- A last line that otherwise stops short, or has a 512-byte sector of zeros, is taken for a crash. `show`, `history` and a preview warn of it, `check` reports it and exits with 3, and the screen gets a `trouble` event, until the next edit cuts it off. Any other damage, such as a changed byte or a line that doesn't follow from those before it, stops all changes, and `show`, `history` and a screen that starts then get the board as it was before the damage. If the first line is damaged, there's no board to give.
 - Before an unfinished end is cut off, every recording that neither the board nor the remaining history refers to is moved to `set-aside`, even one that the new edit records again. If that fails, so does the edit. An edit that's refused or changes nothing leaves the end alone.
 - If `set-aside` has another sound under the same name, both are kept. The one that doesn't match the name gets its own SHA-256 as a suffix.
 - `serve` outlives its folder. It sends `trouble` while there's none, and picks up one that's put in its place within 2 seconds.

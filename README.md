@@ -47,11 +47,11 @@ The code works only for the repair that was shown. An undo is an episode too, so
 Now and then, or from a timer:
 
     saver board tidy     # forgets episodes 90 days older than the newest edit, and clears unneeded recordings
-    saver board check    # reports a damaged journal or recording
+    saver board check    # reports a damaged or unfinished journal, or a damaged recording
 
 `tidy` counts a pause between two edits as 30 days at most, since it can't tell a long one from a wrong clock. So a jump of the clock can still cost 30 days of history.
 
-The exit code is 1 if a command is refused, 2 if its arguments are wrong, and 3 if the disk fails or a file is damaged.
+The exit code is 1 if a command is refused, 2 if its arguments are wrong, and 3 if the disk fails or a file is damaged. `check` and `tidy` also exit with 3 if the journal's end is unfinished.
 
 A crash can leave the journal with an unfinished end, which the next edit drops. It first moves the recordings that nothing else refers to into `board/set-aside`, and its warning says so. The saver never deletes from there. To use one again:
 

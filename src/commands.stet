@@ -121,11 +121,12 @@ pub fn check(folder: Path) {
   }
 
   store.refuse_damage(journal)
-  if not faulty.is_empty() { fail Problem.faulty_recordings }
   if journal.ending is :torn {
     Console.print("The journal ends with an unfinished edit, which is left out.")
   }
 
+  if not faulty.is_empty() { fail Problem.faulty_recordings }
+  store.refuse_torn_end(journal)
   Console.print("The board, its history and its recordings are whole.")
 }
 

@@ -1,8 +1,9 @@
 // These tests run the real main on a simulated machine.
+import ./journals
 import ./requests { recording_name }
 import server/scenarios {
   CommandResult, HostProcess, start_command, check_all_or_nothing, check_concurrent, move_clock,
-  power_loss, read_file, remove_file, run_command, wait, write_file,
+  power_loss, read_file, read_file_bytes, remove_file, run_command, wait, write_file,
 }
 
 fn saver(arguments: Str) -> CommandResult { run_command("b {arguments}") }
@@ -260,13 +261,35 @@ test "whatever fails in a tidy or the next, an undo that's offered has its recor
   })
 }
 
+// Expects `check` to find nothing wrong but the end that a crash may leave, and returns whether it
+// found that.
+fn check_allowing_torn_end() -> Bool {
+  journal = journals.Journal.read(read_file_bytes("b/journal") else []) catch _ {
+    panic("a crash leaves the first line whole")
+  }
+
+  is_torn = journal.ending is :torn
+  expect saver("check")
+    == if is_torn {
+      CommandResult {
+        exit_code: 3,
+        stdout: "The journal ends with an unfinished edit, which is left out.\n",
+        stderr: "saver: {Problem.unfinished(journal.next_line_number()).text()}\n",
+      }
+    } else {
+      CommandResult { stdout: "The board, its history and its recordings are whole.\n" }
+    }
+
+  is_torn
+}
+
 test "whatever fails, a button never has a recording that isn't on the disk" with scenarios {
   with_board(() => {
     outcome = simulate(() => saver("record 1 noise.wav"))
     _ = saver(each("tidy", "show"))
     power_loss()
     shown = saver("show")
-    is_torn = output_of("check").contains("unfinished edit")
+    is_torn = check_allowing_torn_end()
     warning = if is_torn { "saver: {Problem.unfinished(7).text()}\n" } else { "" }
     expect (shown.exit_code, shown.stderr) == (0, warning)
     if outcome.exit_code == 0 { expect shown.stdout.contains("[1 yes ♪]") }
@@ -409,7 +432,7 @@ test "whatever fails, each edit that the screen was told is saved survives" with
   with_board(() => {
     input = [1, 2].map(id => "\{\"do\":\"relabel\",\"button\":{id},\"label\":\"new\"}\n").join("")
     outcome = simulate(() => run_command("b serve", input: input))
-    is_torn = output_of("check").contains("unfinished edit")
+    is_torn = check_allowing_torn_end()
     warning = if is_torn {
       "saver: dropped an unfinished edit at the end of the journal\n"
     } else {
@@ -475,7 +498,7 @@ test "whatever fails in any commands, the journal on the disk has all of its rec
     // A crash is never taken for damage either.
     _ = saver("tidy")
     power_loss()
-    expect output_of("check").ends_with("The board, its history and its recordings are whole.\n")
+    _ = check_allowing_torn_end()
   })
 }
 

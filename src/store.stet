@@ -91,6 +91,10 @@ pub fn refuse_damage(journal: Journal) {
   if journal.ending is :damaged { fail Problem.damaged(journal.next_line_number()) }
 }
 
+pub fn refuse_torn_end(journal: Journal) {
+  if journal.ending is :torn { fail Problem.unfinished(journal.next_line_number()) }
+}
+
 // What to tell whoever is shown this journal. An unfinished end may have been saved edits, which
 // can be restored only until the next edit drops it.
 pub fn warning(journal: Journal) -> Text? {
@@ -391,7 +395,7 @@ pub fn Turn.forget(take self, count: Size) -> Int {
 
   // What looks like a crash's leavings may be a saved edit that has lost a sector, and that needs a
   // recording.
-  if @journal.ending is :torn { fail Problem.unfinished(@journal.next_line_number()) }
+  refuse_torn_end(@journal)
   text = @journal.forget(count) catch _ { fail Problem.unreadable }
   io.save(journal_path(@folder), text)
   clear_unneeded(@folder, @journal)
