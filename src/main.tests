@@ -744,3 +744,27 @@ test "check reports each thing that's wrong, and says that all is whole only if 
     expect told.contains("is missing") != has_sound
   })
 }
+
+test "a search by a button's label finds the slip from when it had another" with scenarios {
+  with_folder(chai_journal, ["old", "new"], () => {
+    expect output_of("history --about CHAI") == """
+      Episode 1, Wed 2020-01-01 10:00, by a helper
+        1.2  add button 2 "tea" at 1:1,2 (Home)
+        1.3  give button 2 "tea" the recording cba06b57
+
+      Episode 2, Sat 2020-01-11 10:00, on the screen
+        2.1  remove button 2 "tea" from 1:1,2 (Home)
+
+      Episode 3, Sun 2020-01-12 10:00, the undo of 2
+        3.1  add button 2 "tea" at 1:1,2 (Home), with its recording
+
+      Episode 4, Mon 2020-01-13 10:00, by a helper
+        4.1  give button 2 "tea" the recording 11507a0e
+        4.2  relabel button 2 "tea" as "chai"
+
+      Episode 5, Mon 2020-01-20 10:00, on the screen
+        5.1  remove button 2 "chai" from 1:1,2 (Home)
+
+      """
+  })
+}
