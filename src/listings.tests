@@ -1,4 +1,6 @@
+import ./boards { Board }
 import ./samples { at, drinks, move, relabel, remove_page, small_history, story, tea, yes }
+import ./stories { random_history }
 
 fn listed(about: Str?) -> Text {
   history = story([relabel(yes, "Yes!"), move(tea, at(2, 2, 2))], [remove_page(drinks)])
@@ -25,3 +27,44 @@ test "a search ignores case, and keeps the edits' numbers" {
 }
 
 expect episodes(small_history(), none, Zone.new_utc()) == "No edits were found.\n"
+
+// The numbers of the edits that a search has to list, worked out from every board in the history.
+fn numbers_about(history: History, sought: Str) -> List<Text> {
+  var boards: List<Board> = [history.start.board], numbers = List<Text>()
+  for made in history.edits {
+    var board = copy boards[boards.size - 1]
+    made.delta.apply_to(edit board)
+    boards.push(board)
+  }
+
+  names = Names.of(history)
+  for position, made in history.edits {
+    is_mentioned = names.describe(made.delta).any(line => line.lower_ascii().contains(sought))
+    was_called = boards.any(board => {
+      board.pages.any(
+        (id, page) => made.delta.pages.has(id) and page.name.lower_ascii().contains(sought)
+      )
+        or board.buttons.any(
+          (id, button) => made.delta.buttons.has(id) and button.label.lower_ascii().contains(sought)
+        )
+    })
+
+    step = history.edits[..=position].count(other => other.episode == made.episode)
+    if is_mentioned or was_called { numbers.push("{made.episode}.{step}") }
+  }
+
+  numbers
+}
+
+test "a search lists just the edits that mention it, or are to something that was ever called so" (
+  seed: u32,
+  forgotten: u8,
+) {
+  var history = random_history(seed)
+  if history.episodes().get(forgotten % 8) is some(span) { history.forget(span.first) }
+  for sought in ["word 0", "d 1", "tea", "drinks", "home", "move"] {
+    lines = episodes(history, sought.upper_ascii(), Zone.new_utc()).lines().map(line => copy line)
+    numbers = lines.filter(line => line.starts_with("  ") and line[2] != ' ')
+    expect numbers.map(line => copy line.trim().cut(' ').0) == numbers_about(history, sought)
+  }
+}
