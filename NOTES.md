@@ -6,7 +6,6 @@
 - SPEC.md doesn't say how long history is retained. Nothing is forgotten until someone runs `tidy`, which keeps 90 days unless it's told otherwise.
 - Does the board have to run on a file system that leaves old bytes, and not zeros, after a power cut? There a crash can look like damage, and stop all changes until a helper cuts the line off.
 - Should a missing line always be noticed? If no later line depends on it, `check` calls the journal whole, and `tidy` clears its recording. Chaining the checksums would catch all but a last line, and would change the format.
-- Should `history --about` follow a button through its labels? It matches the label that an edit had at the time, so "chai" doesn't find a slip from when that button was "tea". `--about 'button 4 '` does.
 
 ## Rules that always hold
 1. An undo never moves a button that the mistake didn't move.
@@ -19,6 +18,7 @@
 
 ## Other rules
 - An episode ends after 2 minutes without an edit, when the clock goes back, or when edits change from the screen's to a helper's or back. An undo is always an episode of its own.
+- `history --about` lists each edit whose description has the text, in either case, and each edit to a button or a page whose label or name has had it at any time in the retained history. An edit to a button isn't an edit to the page that it's on.
 - An edit is refused if it would put two buttons in a cell or cut a page off. So a page's last door can't be removed without the page.
 - Removing a page removes its buttons and the buttons that open it. One that also has a recording stays, without its link.
 - A page has 1 to 99 rows and columns, fixed when it's made. No screen has more cells that can be touched.

@@ -18,7 +18,7 @@ An unsteady touch on the screen deletes "tea", and later someone fills the gap.
     echo '{"do":"remove","button":3}' | saver board serve
     saver board add milk 2:1,1
 
-Find the mistake, and preview its undo.
+Find the mistake, by any label that the button has had, and preview its undo.
 
     saver board history --about tea
     saver board undo 2
@@ -110,7 +110,7 @@ Before each edit or undo is saved, the new board is checked: every page can be r
 
 ## What's only tested
 - Which doors stay, that a new door is needed and where it goes, which of two equally near cells is chosen, and just when there's no room. Thousands of random histories, with later edits in the way, are compared with a plain model of NOTES.md's rules in src/model.tests.
-- What a preview and the history say in words, which later edits a preview lists as kept or overridden, which removal it names as the latest, and that the code changes when the repair does. The code is a 32-bit hash, so two repairs share one about once in four billion times.
+- What a preview and the history say in words, which edits a search finds, which later edits a preview lists as kept or overridden, which removal it names as the latest, and that the code changes when the repair does. The code is a 32-bit hash, so two repairs share one about once in four billion times.
 - What each kind of edit does, how edits are grouped, and the rest of the rule for when an episode expires.
 - That a changed byte in the journal is told from a crash, that the edits before any damage are shown with a warning, and that the first version's journals are still read.
 - That an edit or an undo is saved whole or not at all, and that recordings survive, under simulated kills, power cuts, failing disks and commands that run at once.

@@ -45,7 +45,7 @@ pub data Look {
 }
 
 pub data Search {
-  about: Words?,  // list only the edits that mention this
+  about: Words?,  // list only the edits that mention this, or are to what was ever called so
 }
 
 pub data Undo {
