@@ -1,11 +1,7 @@
 # Notes
 
 ## Open questions
-- SPEC.md doesn't name a board app or a file format. So the saver owns the board's folder, and both the screen and the helper make their edits through it. It draws no pictures and plays no sound.
-- SPEC.md doesn't say what happens to later edits that depend on a mistake. They're kept, even if part of the mistake then has to stay, and the preview says which part and why.
-- SPEC.md doesn't say how long history is retained. Nothing is forgotten until someone runs `tidy`, which keeps 90 days unless it's told otherwise.
-- Does the board have to run on a file system that leaves old bytes, and not zeros, after a power cut? There a crash can look like damage, and stop all changes until a helper cuts the line off.
-- Should a missing line always be noticed? If no later line depends on it, `check` calls the journal whole, and `tidy` clears its recording. Chaining the checksums would catch all but a last line, and would change the format.
+None.
 
 ## Rules that always hold
 1. An undo never moves a button that the mistake didn't move.
@@ -17,21 +13,25 @@
 7. No recording is deleted because the journal's end was dropped, even if the power fails meanwhile.
 
 ## Other rules
+- The saver owns the board's folder, and both the screen and the helper make their edits through it. It draws no pictures and plays no sound.
 - An episode ends after 2 minutes without an edit, when the clock goes back, or when edits change from the screen's to a helper's or back. An undo is always an episode of its own.
 - `history --about` lists each edit whose description has the text, in either case, and each edit to a button or a page whose label or name has had it at any time in the retained history. An edit to a button isn't an edit to the page that it's on.
 - An edit is refused if it would put two buttons in a cell or cut a page off. So a page's last door can't be removed without the page.
 - Removing a page removes its buttons and the buttons that open it. One that also has a recording stays, without its link.
 - A page has 1 to 99 rows and columns, fixed when it's made. No screen has more cells that can be touched.
+- Later work wins. Edits that depend on a mistake are kept, even if part of the mistake then has to stay, and the preview says which part and why.
 - A button or a page that has been on the board since a mistake removed it isn't brought back by that mistake's undo, even if it wasn't changed meanwhile. The rest of the mistake is undone. If it's gone now, the preview names its latest removal.
 - What's on the board goes by value. A cell, label or other part that's again what the mistake left counts as the mistake's, and the preview lists the later edits that it overrides. So two slips on one button can be undone, newest first.
 - A button whose old cell is taken goes to the nearest free cell on that page. If the page is full or gone, a moved button stays where it is, and a removed one goes to the home page, or to the page that `--overflow` names. If that's full too, the whole undo is refused.
-- A button that the mistake added stays if it has been edited since. A page that it added stays if later work uses it. A link stays if it has become the only way to a page.
+- A button that the mistake added stays if it's no longer as the mistake left it. A page that it added stays if later work uses it. A link stays if it has become the only way to a page.
 - A restored page that has no way to it, even through another restored page, gets a new door, if possible where an old one was, and otherwise on the overflow page.
-- An undo clears only recordings that nothing refers to, such as one that a crash left. Only `tidy` forgets history.
+- An undo clears only recordings that nothing refers to, such as one that a crash left. Only `tidy` forgets history, and it keeps 90 days unless it's told otherwise.
 - `tidy` ignores dates that are in the future or out of order. Among the rest, an episode's age is the sum of the pauses from its last edit to the newest, and each pause counts as 30 days at most.
 - `tidy` forgets and clears nothing while the journal's last line is unfinished, and exits with 3.
 - A last line of the journal that lacks only its newline is read like any other, with no warning. The next edit or `tidy` writes the journal again with it, which needs room for a copy.
 - A last line that otherwise stops short, or has a 512-byte sector of zeros, is taken for a crash. `show`, `history` and a preview warn of it, `check` reports it and exits with 3, and the screen gets a `trouble` event, until the next edit cuts it off. Any other damage, such as a changed byte or a line that doesn't follow from those before it, stops all changes, and `show`, `history` and a screen that starts then get the board as it was before the damage. If the first line is damaged, there's no board to give.
+- Old bytes that a file system leaves after a power cut, in place of zeros, count as damage. They stop all changes until a helper cuts the line off.
+- A missing line goes unnoticed if no later line depends on it. `check` then calls the journal whole, and `tidy` clears its recording.
 - Before an unfinished end is cut off, every recording that neither the board nor the remaining history refers to is moved to `set-aside`, even one that the new edit records again. If that fails, so does the edit. An edit that's refused or changes nothing leaves the end alone.
 - If `set-aside` has another sound under the same name, both are kept. The one that doesn't match the name gets its own SHA-256 as a suffix.
 - `serve` outlives its folder. It sends `trouble` while there's none, and picks up one that's put in its place within 2 seconds.
