@@ -28,9 +28,10 @@ pub fn show(folder: Path) {
   report_ending(journal)
 }
 
-pub fn list_history(folder: Path, about: Str?) {
+pub fn list_history(folder: Path, about: Str?, only_screen: Bool) {
   journal = store.read(folder)
-  io.write_stdout(listings.episodes(journal.history, about, zone.local(system.time_zone())))
+  local = zone.local(system.time_zone())
+  io.write_stdout(listings.episodes(journal.history, about, local, only_screen))
   report_ending(journal)
 }
 

@@ -8,8 +8,8 @@ import ./histories { Edit, History, Target }
 import ./wording { Names }
 
 // Oldest first. With `about`, it has only the edits whose description mentions that, and those to a
-// page or a button that has been called so.
-pub fn episodes(history: History, about: Str?, local: Zone) -> Text {
+// page or a button that has been called so. With `only_screen`, it leaves out helpers' edits.
+pub fn episodes(history: History, about: Str?, local: Zone, only_screen: Bool = false) -> Text {
   names = Names.of(history)
   sought = unicode.lower(about else "")
   subjects = if about is none { Subjects {} } else { Subjects.called(sought, history) }
@@ -17,6 +17,7 @@ pub fn episodes(history: History, about: Str?, local: Zone) -> Text {
   for span in history.episodes() {
     var text = ""
     for index, change in history.edits[span.first..span.end] {
+      if only_screen and change.by is not :screen { continue }
       lines = names.describe(change.delta)
       if subjects.are_changed_by(change.delta) or lines.any(line => mentions(line, sought)) {
         text.add(numbered(Target { episode: change.episode, step: index + 1 }, lines))

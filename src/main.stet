@@ -47,7 +47,7 @@ fn run(folder: Path, command: Command) {
   request: Request = match command {
     :init(grid) => return commands.init(folder, grid.rows, grid.columns)
     :show => return commands.show(folder)
-    :history(search) => return commands.list_history(folder, search.about)
+    :history(search) => return commands.list_history(folder, search.about, search.screen)
     :undo(choice, undo) => {
       overflow = PageId(undo.overflow)
       code = undo.confirm else return commands.preview_undo(folder, choice.target, overflow)

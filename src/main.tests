@@ -768,3 +768,18 @@ test "a search by a button's label finds the slip from when it had another" with
       """
   })
 }
+
+test "the history can be narrowed to the screen's edits, with or without a search" with scenarios {
+  with_folder(chai_journal, ["old", "new"], () => {
+    expect output_of(each("history --screen", "history --screen --about chai")) == """
+      Episode 2, Sat 2020-01-11 10:00, on the screen
+        2.1  remove button 2 "tea" from 1:1,2 (Home)
+
+      Episode 5, Mon 2020-01-20 10:00, on the screen
+        5.1  remove button 2 "chai" from 1:1,2 (Home)
+
+      """
+
+    expect output_of("history --screen --about yes") == "No edits were found.\n"
+  })
+}

@@ -46,6 +46,7 @@ pub data Look {
 
 pub data Search {
   about: Words?,  // list only the edits that mention this, or are to what was ever called so
+  screen: Bool,   // list only the edits that were made on the screen
 }
 
 pub data Undo {
