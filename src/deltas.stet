@@ -23,7 +23,7 @@ pub spec fn leads(delta: Delta, was: Board, now: Board) -> Bool {
     }
 }
 
-spec fn is_step<T: Equal>(change: Change<T>?, was: T?, now: T?) -> Bool {
+pub spec fn is_step<T: Equal>(change: Change<T>?, was: T?, now: T?) -> Bool {
   if change is some(made) { made.before == was and made.after == now } else { now == was }
 }
 
@@ -62,6 +62,12 @@ pub fn Delta.apply_to(self, edit board: Board) {
 
   apply(@pages, edit board.pages)
   apply(@buttons, edit board.buttons)
+}
+
+// The opposite of `apply_to`.
+pub fn Delta.revert_on(self, edit board: Board) {
+  revert(@pages, edit board.pages)
+  revert(@buttons, edit board.buttons)
 }
 
 // Makes this the net effect of itself and then `next`.
@@ -105,6 +111,17 @@ fn apply<K: Key + Plain, V: Copy + Owned>(changes: Map<K, Change<V>>, edit thing
 
   for id, change in changes {
     if change.after is some(after) { things[id] = after } else { things.swap_remove(id) }
+  }
+}
+
+fn revert<K: Key + Plain, V: Copy + Owned>(changes: Map<K, Change<V>>, edit things: Map<K, V>) {
+  claim every id: K {
+    things.get(id)
+      == if changes.get(id) is some(change) { change.before } else { (old things).get(id) }
+  }
+
+  for id, change in changes {
+    if change.before is some(before) { things[id] = before } else { things.swap_remove(id) }
   }
 }
 

@@ -4,7 +4,8 @@ import ./boards {
   Board, Button, ButtonId, Page, PageId, Place, has_live_links, has_own_cells, home, is_free,
   is_laid_out, is_same,
 }
-import ./deltas { Change, Delta }
+import ./deltas { Change }
+import ./mistakes { Door, Mistake }
 import ./rules {
   adds_only_lost_things, has_known_recordings, has_losses, is_best_cell, is_in_use, is_lost_page,
   is_plain_reversal, is_resize, is_same_door, reverses_button, reverses_buttons, reverses_pages,
@@ -18,15 +19,13 @@ pub data NoRoom { button: Button }
 // What a draft has to keep, or add, for every page to have a way to it.
 pub data Pins {
   doors: Set<ButtonId> = Set(),  // These go on opening the same page, from the same page.
-  new_doors: Map<ButtonId, NewDoor> = Map(),
+  new_doors: Map<ButtonId, Door> = Map(),
 }
 
 pub fn Pins.count(self) -> Int { @doors.size + @new_doors.size }
 
-pub data NewDoor { page: PageId, place: Place }
-
 // Whether each pinned door is a door today, and each new one has an unused number and a lost page.
-pub spec fn are_valid(pins: Pins, board: Board, mistake: Delta) -> Bool {
+pub spec fn are_valid(pins: Pins, board: Board, mistake: Mistake) -> Bool {
   (every id in pins.doors { board.buttons.get(id)?.opens is not none })
     and every id, door in pins.new_doors {
       not board.buttons.has(id)
@@ -46,7 +45,7 @@ pub spec fn has_pins(draft: Board, pins: Pins, board: Board, overflow: PageId) -
     }
 }
 
-pub fn drafted(board: Board, mistake: Delta, pins: Pins, overflow: PageId) -> Board {
+pub fn drafted(board: Board, mistake: Mistake, pins: Pins, overflow: PageId) -> Board {
   proved require is_laid_out(board), are_valid(pins, board, mistake)
   claim if succeeds { spares_buttons(board, mistake, result.buttons) }
   claim if succeeds { spares_pages(board, mistake, result.pages) }
@@ -103,7 +102,7 @@ pub fn drafted(board: Board, mistake: Delta, pins: Pins, overflow: PageId) -> Bo
   draft
 }
 
-fn restore_pages(edit pages: Map<PageId, Page>, mistake: Delta) {
+fn restore_pages(edit pages: Map<PageId, Page>, mistake: Mistake) {
   claim every id: PageId {
     pages.get(id)
       == if mistake.pages.get(id) is some(change)
@@ -126,7 +125,7 @@ fn restore_pages(edit pages: Map<PageId, Page>, mistake: Delta) {
   }
 }
 
-fn revert_buttons(edit draft: Board, mistake: Delta, pins: Pins) {
+fn revert_buttons(edit draft: Board, mistake: Mistake, pins: Pins) {
   claim identical(draft.pages, old draft.pages)
   claim every id: ButtonId {
     draft.buttons.get(id)
@@ -413,7 +412,7 @@ fn put_back(edit draft: Board, unseated: [Traveler]) {
 }
 
 // A page that the mistake added goes only if nobody has renamed it, filled it or linked to it.
-fn drop_unused_pages(edit draft: Board, mistake: Delta) {
+fn drop_unused_pages(edit draft: Board, mistake: Mistake) {
   claim identical(draft.buttons, old draft.buttons)
   claim every id: PageId {
     draft.pages.get(id)

@@ -1,9 +1,9 @@
 // What a helper should know before an undo: which later edits are involved, and where the repair
 // falls short. Nothing here affects the repair itself.
 import ./boards { Board, Button, ButtonId, Page, PageId, Place }
-import ./comebacks { Comebacks }
 import ./deltas { Change, Delta }
 import ./histories { History, Span, Target }
+import ./reversals { Reversal }
 import ./rules { reverses_buttons }
 
 pub table Relation | heading: Str {
@@ -165,24 +165,27 @@ pub spec fn names_real_doors(found: [Shortfall], repaired: Board) -> Bool {
   }
 }
 
-pub fn shortfalls(
-  today: Board,
-  mistake: Delta,
-  comebacks: Comebacks,
-  repaired: Board,
-) -> List<Shortfall> {
-  proved require any overflow: PageId { reverses_buttons(today, mistake, repaired, overflow) }
+pub fn shortfalls(history: History, reversal: Reversal, repaired: Board) -> List<Shortfall> {
+  proved require any overflow: PageId {
+    reverses_buttons(history.board, reversal.mistake, repaired, overflow)
+  }
+
+  proved require reversal.removals.are_latest(history, history.edits.size)
   claim names_real_doors(result, repaired)
   claim never panics
 
+  (today, wished, removals) = (history.board, reversal.wished, reversal.removals)
+  originals = Originals.of(today, reversal)
   var found = List<Shortfall>()
-  for id, change in mistake.pages {
-    if repaired.pages.get(id) == change.before { continue }
+  for id, original in originals.pages {
+    if repaired.pages.get(id) == original { continue }
     found.push(
-      if comebacks.pages.get(id) is some(removal) {
-        :page_removed_again(id, by: removal)
-      } else if today.pages.get(id) == change.after {
+      if wished.pages.get(id) == original {
         :page_in_use(id)
+      } else if not wished.pages.has(id)
+          and originals.removed_pages.has(id)
+          and removals.pages.get(id) is some(position) {
+        :page_removed_again(id, by: history.target_at(position))
       } else {
         :page_changed(id)
       }
@@ -190,15 +193,21 @@ pub fn shortfalls(
   }
 
   occupants = repaired.occupants()
-  for id, change in mistake.buttons {
-    current = today.buttons.get(id)
-    if repaired.buttons.get(id) == change.before { continue }
-    if comebacks.buttons.get(id) is some(removal) {
-      found.push(:button_removed_again(id, by: removal))
-    } else if was_changed_again(change, current) {
-      found.push(:button_changed(id))
+  for id, original in originals.buttons {
+    if wished.buttons.get(id) != original {
+      found.push(
+        if not wished.buttons.has(id)
+            and originals.removed_buttons.has(id)
+            and removals.buttons.get(id) is some(position) {
+          :button_removed_again(id, by: history.target_at(position))
+        } else {
+          :button_changed(id)
+        }
+      )
     }
 
+    current = today.buttons.get(id)
+    change = reversal.mistake.buttons.get(id) else continue
     button = repaired.buttons.get(id) else continue
     before = change.before else {
       if current == change.after { found.push(needed_door(id, button)) }
@@ -254,17 +263,41 @@ fn needed_door(id: ButtonId, button: Button) -> Shortfall {
   :needed_door(id, to: button.opens else panic("only a door is kept for no other reason"))
 }
 
-// Whether a later edit has given a third value to something that the mistake changed.
-fn was_changed_again(change: Change<Button>, current: Button?) -> Bool {
-  (some(before), some(after), some(now)) =
-    (change.before, change.after, current) else return current != change.after
-  is_third(before.place, after.place, now.place)
-    or is_third(before.label, after.label, now.label)
-    or is_third(before.picture, after.picture, now.picture)
-    or is_third(before.recording, after.recording, now.recording)
-    or is_third(before.opens, after.opens, now.opens)
+// Each thing that the slips changed, as it would be if all of those changes could go back.
+type Originals {
+  pages: Map<PageId, Page?> = Map(),
+  buttons: Map<ButtonId, Button?> = Map(),
+  removed_pages: Set<PageId> = Set(),  // A slip removed these.
+  removed_buttons: Set<ButtonId> = Set(),
 }
 
-fn is_third<T: Equal>(before: T, after: T, now: T) -> Bool {
-  before != after and now != after and now != before
+fn Originals.of(today: Board, reversal: Reversal) -> Originals {
+  var originals = Originals {}
+  for slip in reverse reversal.slips {
+    for id, change in slip.made.pages {
+      originals.pages[id] = change.before
+      if change.after is none { originals.removed_pages.add(id) }
+    }
+
+    for id, change in slip.made.buttons {
+      edit original = originals.buttons.get_or_insert(id, today.buttons.get(id))
+      original = forced_back(change, original)
+      if change.after is none { originals.removed_buttons.add(id) }
+    }
+  }
+
+  originals
+}
+
+// Puts back each part that `change` set, even if it has been changed again since.
+fn forced_back(change: Change<Button>, current: Button?) -> Button? {
+  (some(before), some(after), some(now)) =
+    (change.before, change.after, current) else return change.before
+  Button {
+    place: if before.place == after.place { now.place } else { before.place },
+    label: if before.label == after.label { now.label } else { before.label },
+    picture: if before.picture == after.picture { now.picture } else { before.picture },
+    recording: if before.recording == after.recording { now.recording } else { before.recording },
+    opens: if before.opens == after.opens { now.opens } else { before.opens },
+  }
 }

@@ -12,7 +12,7 @@ const fifth = ButtonId(5)
 // Returns the shortfalls, and the episodes of the edits that are involved.
 fn findings_in(history: History, preview: Preview) -> (List<Shortfall>, List<(Int, Relation)>) {
   repaired = preview.repaired
-  found = shortfalls(history.board, preview.left, preview.comebacks, repaired)
+  found = shortfalls(history, preview.reversal, repaired)
   dependent = pages_behind_needed_doors(repaired, found)
   edits = involved_edits(history, preview.span, repaired, dependent)
   (found, edits.map(later => (later.target.episode, later.relation)))
@@ -69,7 +69,7 @@ test "whenever a repair falls short it says so, and names a later edit" {
     for span in history.episodes() {
       target = Target { episode: history.edits[span.first].episode }
       preview = Preview.of(history, target, home) catch _ { continue }
-      (mistake, repaired) = (preview.mistake, preview.repaired)
+      (mistake, repaired) = (history.net_change(span), preview.repaired)
       (found, later) = findings_in(history, preview)
       is_exact = mistake.pages.all((id, change) => repaired.pages.get(id) == change.before)
         and mistake.buttons.all((id, change) => repaired.buttons.get(id) == change.before)

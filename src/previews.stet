@@ -4,7 +4,6 @@ import json
 import sha256
 import zone { Zone }
 import ./boards { Board, PageId, is_same, is_sound }
-import ./comebacks { Comebacks }
 import ./deltas { Delta, is_difference }
 import ./drafts { NoRoom }
 import ./findings { Relation, Shortfall }
@@ -12,15 +11,14 @@ import ./histories { History, Span, Target, is_named_by }
 import ./listings
 import ./repairs
 import ./retention
+import ./reversals { Reversal }
 import ./rules
 import ./wording { Names, Refused }
 
 pub type Preview {
   target: Target,
   pub readonly span: Span,
-  pub readonly mistake: Delta,
-  pub readonly comebacks: Comebacks,
-  pub readonly left: Delta,  // What's left of the mistake to undo.
+  pub readonly reversal: Reversal,
   pub readonly repaired: Board,
   pub readonly repair: Delta,
 }
@@ -45,13 +43,8 @@ pub fn Preview.of(history: History, target: Target, overflow: PageId) -> Preview
 
   // All of the mistake that can be is reversed, and no work that was done since is lost.
   claim if succeeds {
-    is_difference(
-      result.mistake,
-      history.boards[result.span.first],
-      history.boards[result.span.end],
-    )
-      and rules.is_left_to_undo(result.left, result.mistake, history.boards[result.span.end..])
-      and rules.is_undo(history.board, result.left, result.repaired, overflow)
+    rules.is_mistake(result.reversal.mistake, history.boards, [result.span])
+      and rules.is_undo(history.board, result.reversal.mistake, result.repaired, overflow)
   }
 
   // What those edits removed comes back just if nobody can have worked on it since.
@@ -96,29 +89,16 @@ pub fn Preview.of(history: History, target: Target, overflow: PageId) -> Preview
     fail Refused { reason: Names.of(history).bad_request(:no_page(overflow)) }
   }
 
-  mistake = history.net_change(span)
-  comebacks = Comebacks.of(history, mistake, span.end)
-  left = comebacks.left_to_undo(mistake)
-  repaired = repairs.repair(history.board, left, overflow, history.fresh.button) catch NoRoom(e) {
+  reversal = Reversal.of(history, [span])
+  mistake = reversal.mistake
+  repaired = repairs.repair(
+    history.board, mistake, overflow, history.fresh.button,
+  ) catch NoRoom(e) {
     fail Refused { reason: no_room(history, span, e) }
   }
 
-  prove every id, button in repaired.buttons {
-    if button.recording is some(name) { retention.refers_to(history, name) }
-  } by {
-    retention.covers_every_board(history, span.first, id)
-  }
-
-  proof rules.undo_restores_what_stayed_away(
-    history.boards[span.first],
-    history.boards[span.end..],
-    mistake,
-    left,
-    repaired,
-    overflow,
-  )
   repair = Delta.between(history.board, repaired)
-  Preview { target, span, mistake, comebacks, left, repaired, repair }
+  Preview { target, span, reversal, repaired, repair }
 }
 
 pub fn Preview.is_empty(self) -> Bool { @repair.is_empty() }
@@ -130,18 +110,21 @@ pub fn Preview.code(self) -> Text {
 
 pub fn Preview.text(self, history: History, local: Zone) -> Text {
   proved require @span.first < @span.end <= history.edits.size
-  proved require any overflow: PageId { rules.is_undo(history.board, @left, @repaired, overflow) }
+  proved require any overflow: PageId {
+    rules.is_undo(history.board, @reversal.mistake, @repaired, overflow)
+  }
 
   claim never panics
 
   names = Names.of(history)
-  shortfalls = findings.shortfalls(history.board, @left, @comebacks, @repaired)
+  shortfalls = findings.shortfalls(history, @reversal, @repaired)
   dependent = findings.pages_behind_needed_doors(@repaired, shortfalls)
   involved = findings.involved_edits(history, @span, @repaired, dependent)
 
   origin = listings.origin(history.edits[@span.first], local)
   kind = if @target.step is none { "Episode" } else { "Edit" }
-  var text = section("{kind} {@target.number()}, {origin}", names.describe(@mistake))
+  var text =
+    section("{kind} {@target.number()}, {origin}", names.describe(history.net_change(@span)))
   for relation in Relation.all {
     edits = involved.filter(later => later.relation == relation)
     if edits.is_empty() { continue }

@@ -9,13 +9,13 @@ import ./boards {
   Board, ButtonId, PageId, Place, Routes, home, is_closed, is_laid_out, is_nearest_first,
   is_reachable, is_same, is_sound,
 }
-import ./deltas { Delta }
-import ./drafts { NewDoor, NoRoom, Pins, are_valid, counts_fewer, drafted }
+import ./drafts { NoRoom, Pins, are_valid, counts_fewer, drafted }
+import ./mistakes { Door, Mistake }
 import ./rules { has_losses, is_lost_page, is_plain_reversal, is_undo, was_displaced }
 
 // `overflow` is the page for buttons that have no room on their own. Any new button that a restored
 // page needs as its door is numbered from `fresh`.
-pub fn repair(board: Board, mistake: Delta, overflow: PageId, fresh: ButtonId) -> Board {
+pub fn repair(board: Board, mistake: Mistake, overflow: PageId, fresh: ButtonId) -> Board {
   require board.pages.has(overflow)
   proved require is_sound(board)
   proved require every id, _ in board.buttons { id < fresh }
@@ -96,7 +96,7 @@ fn number_after(fresh: ButtonId, count: Size) -> ButtonId { ButtonId(Int(fresh) 
 fn without_spare_doors(
   take draft: Board,
   board: Board,
-  mistake: Delta,
+  mistake: Mistake,
   take pins: Pins,
   overflow: PageId,
 ) -> Board {
@@ -130,7 +130,7 @@ fn without_spare_doors(
 
 // Whether undoing this door would take away the last link to a page that has buttons. That's the
 // usual reason for a pin, and is quicker to see than by making another draft.
-fn is_only_way(draft: Board, door: ButtonId, mistake: Delta) -> Bool {
+fn is_only_way(draft: Board, door: ButtonId, mistake: Mistake) -> Bool {
   page = draft.buttons.get(door)?.opens else return false
   change = mistake.buttons.get(door) else return false
   change.before?.opens is none
@@ -176,10 +176,10 @@ spec fn is_unbroken(draft: Board, reached: Routes, routes: Routes, count: Int) -
 fn new_door(
   draft: Board,
   reached: Routes,
-  mistake: Delta,
+  mistake: Mistake,
   pins: Pins,
   overflow: PageId,
-) -> NewDoor? {
+) -> Door? {
   claim if result is some(door) {
     draft.pages.has(door.page)
       and not reached.has(door.page)
@@ -191,19 +191,17 @@ fn new_door(
 
   cut_off = draft.pages.keys().filter(page => not reached.has(page))
   inner = inner_pages(draft, cut_off)
-  for _, change in mistake.buttons {
-    before = change.before else continue
-    page = before.opens else continue
-    if reached.has(before.place.page)
-        and cut_off.has(page)
-        and not inner.has(page)
-        and pins.new_doors.all((_, earlier) => earlier.page != page) {
-      return NewDoor { page, place: before.place }
+  for door in mistake.old_doors {
+    if reached.has(door.place.page)
+        and cut_off.has(door.page)
+        and not inner.has(door.page)
+        and pins.new_doors.all((_, earlier) => earlier.page != door.page) {
+      return door
     }
   }
 
   outermost = try cut_off.min_by(page => (inner.has(page), page))
-  NewDoor { page: outermost, place: Place { page: overflow, row: 1, column: 1 } }
+  Door { page: outermost, place: Place { page: overflow, row: 1, column: 1 } }
 }
 
 // Those of these pages that another one leads to, with no way back. The door that the other one

@@ -6,7 +6,7 @@ import ./previews { Preview }
 import ./requests { RenamePage, Request, Swap }
 import ./samples {
   add, add_page, at, button, drinks, drinks_door, link, move, no, perform, record, relabel, remove,
-  remove_page, small_board, story, tea, yes,
+  remove_page, small_board, story, tea, whole_mistake, yes,
 }
 import ./stories { history_of_lost_pages, random_history }
 
@@ -17,7 +17,7 @@ const third_page = PageId(3)
 fn undone(mistake: [Request], later: [Request], overflow: PageId = home) -> Board {
   history = story(mistake, later)
   span = history.find(Target { episode: 1 }) else panic("the mistake changed something")
-  board = repair(history.board, history.net_change(span), overflow, history.fresh.button)
+  board = repair(history.board, whole_mistake(history, span), overflow, history.fresh.button)
   expect board.flaw() is none
   board
 }
@@ -87,7 +87,7 @@ test "a restored page that another one leads to needs no door, and no room for o
   for id in [fifth, drinks_door] { perform(edit history, remove(id)) }
   for column in 1..=each(2, 3) { perform(edit history, add("new", at(1, 2, column))) }
 
-  removal = history.net_change(history.episodes()[1])
+  removal = whole_mistake(history, history.episodes()[1])
   board = repair(history.board, removal, home, history.fresh.button)
   new_doors =
     board.buttons.filter_map((id, door) => if id >= history.fresh.button { door } else { none })
@@ -102,7 +102,7 @@ test "a restored page needs no door if a link to it turns out to be free to go b
   }
 
   for request in [remove(fifth), move(drinks_door, at(4, 1, 1))] { perform(edit history, request) }
-  mistake = history.net_change(history.episodes()[1])
+  mistake = whole_mistake(history, history.episodes()[1])
   board = repair(history.board, mistake, home, history.fresh.button)
   expect board.buttons[yes].opens == third_page and not board.buttons.has(history.fresh.button)
 }
@@ -142,7 +142,8 @@ test "a link doesn't stay if a door that has to stay leads to its page too" {
 test "a door doesn't go back behind itself" {
   later = [move(fifth, at(1, 2, 1)), move(drinks_door, at(3, 1, 1))]
   history = story([add_page("Pain", at(2, 2, 2))], later)
-  expect repair(history.board, history.edits[1].delta, home, sixth) == history.board
+  expect repair(history.board, whole_mistake(history, history.episodes()[1]), home, sixth)
+    == history.board
 }
 
 // The model: what the board would be if the episode had never happened. It's none if a later edit
@@ -162,7 +163,12 @@ fn board_without(history: History, span: Span) -> Board? {
 fn check_every_undo(history: History) {
   for span in history.episodes() {
     expected = board_without(history, span)
-    board = repair(history.board, history.net_change(span), home, history.fresh.button) catch _ {
+    board = repair(
+      history.board,
+      whole_mistake(history, span),
+      home,
+      history.fresh.button,
+    ) catch _ {
       expect expected is none
       continue
     }
@@ -200,7 +206,7 @@ test "with a roomy overflow page, an undo always brings back all that was remove
   board.pages[home].rows = 3
   board.buttons[ButtonId(0)] = button("Spare", at(1, 3, 1), spare)
   for span in history.episodes() {
-    mistake = history.net_change(span)
+    mistake = whole_mistake(history, span)
     repaired = repair(board, mistake, spare, history.fresh.button)
     expect repaired.flaw() is none
     expect mistake.buttons.all((id, change) => change.after is not none or repaired.buttons.has(id))
@@ -212,7 +218,12 @@ test "with a roomy overflow page, an undo always brings back all that was remove
 fn check_new_doors(history: History) -> Int {
   var count = 0
   for span in history.episodes() {
-    board = repair(history.board, history.net_change(span), home, history.fresh.button) catch _ {
+    board = repair(
+      history.board,
+      whole_mistake(history, span),
+      home,
+      history.fresh.button,
+    ) catch _ {
       continue
     }
 

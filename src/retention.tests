@@ -2,7 +2,7 @@ import random
 import ./boards { home }
 import ./histories
 import ./repairs
-import ./samples { perform, relabel, small_history, yes }
+import ./samples { whole_mistake, perform, relabel, small_history, yes }
 import ./stories { random_history }
 
 fn day(number: Int) -> Moment { Moment.epoch() + 24h * number }
@@ -133,7 +133,7 @@ test "after forgetting, the rest replays, and each undo has its recordings" (see
 
   needed = needed_recordings(history)
   for span in history.episodes() {
-    repaired = repairs.repair(board, history.net_change(span), home, fresh.button) catch _ {
+    repaired = repairs.repair(board, whole_mistake(history, span), home, fresh.button) catch _ {
       continue
     }
 

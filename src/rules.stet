@@ -1,10 +1,12 @@
 // What an undo must do, and must not do. The claims on a repair and a preview are in these terms.
 import ./boards { Board, Button, ButtonId, Page, PageId, Place, home, is_free }
-import ./deltas { Change, Delta, leads }
+import ./deltas { Change, Delta, is_step }
+import ./histories { Span }
+import ./mistakes { Mistake }
 import ./seating { distance }
 
 // Whether the mistake added, removed or moved this button.
-pub spec fn was_displaced(mistake: Delta, id: ButtonId) -> Bool {
+pub spec fn was_displaced(mistake: Mistake, id: ButtonId) -> Bool {
   mistake.buttons.get(id) is some(change) and change.before?.place != change.after?.place
 }
 
@@ -23,13 +25,17 @@ pub spec fn spares_button(current: Button, change: Change<Button>?, repaired: Bu
     and (now.opens == current.opens or current.opens == after.opens and now.opens == before.opens)
 }
 
-pub spec fn spares_buttons(board: Board, mistake: Delta, repaired: Map<ButtonId, Button>) -> Bool {
+pub spec fn spares_buttons(
+  board: Board,
+  mistake: Mistake,
+  repaired: Map<ButtonId, Button>,
+) -> Bool {
   every id, current in board.buttons {
     spares_button(current, mistake.buttons.get(id), repaired.get(id))
   }
 }
 
-pub spec fn spares_pages(board: Board, mistake: Delta, repaired: Map<PageId, Page>) -> Bool {
+pub spec fn spares_pages(board: Board, mistake: Mistake, repaired: Map<PageId, Page>) -> Bool {
   every id, current in board.pages {
     repaired.get(id) == current
       or mistake.pages.get(id) is some(change)
@@ -41,7 +47,7 @@ pub spec fn spares_pages(board: Board, mistake: Delta, repaired: Map<PageId, Pag
 // Whether each recording is one that its button has now, or had just before the mistake.
 pub spec fn has_known_recordings(
   board: Board,
-  mistake: Delta,
+  mistake: Mistake,
   repaired: Map<ButtonId, Button>,
 ) -> Bool {
   every id, button in repaired {
@@ -108,7 +114,7 @@ pub spec fn reverses_button(
 
 pub spec fn reverses_buttons(
   board: Board,
-  mistake: Delta,
+  mistake: Mistake,
   repaired: Board,
   overflow: PageId,
 ) -> Bool {
@@ -125,7 +131,7 @@ pub spec fn is_resize(change: Change<Page>) -> Bool {
 }
 
 // Whether each page that's as the mistake left it goes back, except an added one that's in use.
-pub spec fn reverses_pages(board: Board, mistake: Delta, repaired: Board) -> Bool {
+pub spec fn reverses_pages(board: Board, mistake: Mistake, repaired: Board) -> Bool {
   every id, change in mistake.pages {
     board.pages.get(id) != change.after
       or repaired.pages.get(id) == change.before
@@ -140,7 +146,7 @@ pub spec fn is_in_use(board: Board, page: PageId) -> Bool {
 }
 
 // Whether the mistake removed this page, and it hasn't been brought back since.
-pub spec fn is_lost_page(board: Board, mistake: Delta, id: PageId) -> Bool {
+pub spec fn is_lost_page(board: Board, mistake: Mistake, id: PageId) -> Bool {
   not board.pages.has(id)
     and mistake.pages.get(id) is some(change)
     and change.before is not none
@@ -148,14 +154,15 @@ pub spec fn is_lost_page(board: Board, mistake: Delta, id: PageId) -> Bool {
 }
 
 // Whether an undo would have to bring back a button or a page.
-pub spec fn has_losses(board: Board, mistake: Delta) -> Bool {
-  (any id, change in mistake.buttons { change.after is none and not board.buttons.has(id) })
-    or any id, _ in mistake.pages { is_lost_page(board, mistake, id) }
+pub spec fn has_losses(board: Board, mistake: Mistake) -> Bool {
+  (any id, change in mistake.buttons {
+    change.before is not none and change.after is none and not board.buttons.has(id)
+  }) or any id, _ in mistake.pages { is_lost_page(board, mistake, id) }
 }
 
 // Whether all that's added is what the mistake removed, and new doors to those pages. So what was
 // removed on purpose since doesn't come back.
-pub spec fn adds_only_lost_things(board: Board, mistake: Delta, repaired: Board) -> Bool {
+pub spec fn adds_only_lost_things(board: Board, mistake: Mistake, repaired: Board) -> Bool {
   (every id, _ in repaired.pages { board.pages.has(id) or is_lost_page(board, mistake, id) })
     and every id, button in repaired.buttons {
       board.buttons.has(id)
@@ -167,35 +174,63 @@ pub spec fn adds_only_lost_things(board: Board, mistake: Delta, repaired: Board)
     }
 }
 
-pub spec fn removes<T>(change: Change<T>?) -> Bool { change is some(made) and made.after is none }
+// What a page is once these slips are reversed, newest first. `boards` is the board before each
+// edit in the history, and then today's.
+pub spec fn page_without(boards: [Board], slips: [Span], id: PageId) -> Page? {
+  decreases slips.size
 
-// Whether `left` is all of the mistake, except its removals of what has been back and is gone
-// again. `since` is every board from the mistake's to today's.
-pub spec fn is_left_to_undo(left: Delta, mistake: Delta, since: [Board]) -> Bool {
-  today = since.last() else return false
-  (every id: PageId {
-    is_left(
-      left.pages.get(id),
-      mistake.pages.get(id),
-      removes(mistake.pages.get(id))
-        and not today.pages.has(id)
-        and any board in since { board.pages.has(id) },
-    )
-  })
-    and every id: ButtonId {
-      is_left(
-        left.buttons.get(id),
-        mistake.buttons.get(id),
-        removes(mistake.buttons.get(id))
-          and not today.buttons.has(id)
-          and any board in since { board.buttons.has(id) },
-      )
-    }
+  slip = slips.first() else return page_on(boards, boards.size - 1, id)
+  current = page_without(boards, slips[1..], id)
+  (before, after) = (page_on(boards, slip.first, id), page_on(boards, slip.end, id))
+  has_been_back = after is none and any i in slip.end..boards.size { boards[i].pages.has(id) }
+  if current == after and not has_been_back { before } else { current }
 }
 
-pub spec fn is_left<T: Equal>(left: Change<T>?, made: Change<T>?, is_let_off: Bool) -> Bool {
-  if made is none or not is_let_off { return left == made }
-  left is some(nothing) and nothing.before == made?.before and nothing.after == nothing.before
+// The same for a button, which goes back part by part.
+pub spec fn button_without(boards: [Board], slips: [Span], id: ButtonId) -> Button? {
+  decreases slips.size
+
+  slip = slips.first() else return button_on(boards, boards.size - 1, id)
+  current = button_without(boards, slips[1..], id)
+  (before, after) = (button_on(boards, slip.first, id), button_on(boards, slip.end, id))
+  has_been_back = after is none and any i in slip.end..boards.size { boards[i].buttons.has(id) }
+  if has_been_back { current } else { parts_back(before, after, current) }
+}
+
+pub spec fn page_on(boards: [Board], position: Int, id: PageId) -> Page? {
+  if 0 <= position < boards.size { boards[position].pages.get(id) } else { none }
+}
+
+pub spec fn button_on(boards: [Board], position: Int, id: ButtonId) -> Button? {
+  if 0 <= position < boards.size { boards[position].buttons.get(id) } else { none }
+}
+
+// Each part that's as a slip left it goes back. What it added or removed is a single part.
+pub spec fn parts_back(before: Button?, after: Button?, current: Button?) -> Button? {
+  (some(was), some(left), some(now)) = (before, after, current)
+    else return if current == after { before } else { current }
+  Button {
+    place: if now.place == left.place { was.place } else { now.place },
+    label: if now.label == left.label { was.label } else { now.label },
+    picture: if now.picture == left.picture { was.picture } else { now.picture },
+    recording: if now.recording == left.recording { was.recording } else { now.recording },
+    opens: if now.opens == left.opens { was.opens } else { now.opens },
+  }
+}
+
+// Whether `mistake` leads to today's board from the one with these slips reversed.
+pub spec fn is_mistake(mistake: Mistake, boards: [Board], slips: [Span]) -> Bool {
+  today = boards.size - 1
+  (every id: PageId {
+    is_step(mistake.pages.get(id), page_without(boards, slips, id), page_on(boards, today, id))
+  })
+    and every id: ButtonId {
+      is_step(
+        mistake.buttons.get(id),
+        button_without(boards, slips, id),
+        button_on(boards, today, id),
+      )
+    }
 }
 
 // Whether each thing that was there `before` a mistake, and is gone both after it and today, comes
@@ -215,7 +250,7 @@ pub spec fn restores_what_stayed_away(before: Board, since: [Board], repaired: B
 }
 
 // Whether `repaired` reverses all of the mistake that it can, and changes nothing else.
-pub spec fn is_undo(board: Board, mistake: Delta, repaired: Board, overflow: PageId) -> Bool {
+pub spec fn is_undo(board: Board, mistake: Mistake, repaired: Board, overflow: PageId) -> Bool {
   spares_buttons(board, mistake, repaired.buttons)
     and spares_pages(board, mistake, repaired.pages)
     and has_known_recordings(board, mistake, repaired.buttons)
@@ -224,21 +259,9 @@ pub spec fn is_undo(board: Board, mistake: Delta, repaired: Board, overflow: Pag
     and adds_only_lost_things(board, mistake, repaired)
 }
 
-pub proof fn undo_restores_what_stayed_away(
-  before: Board,
-  since: [Board],
-  mistake: Delta,
-  left: Delta,
-  repaired: Board,
-  overflow: PageId,
-) {
-  require since.size > 0, leads(mistake, before, since[0]), is_left_to_undo(left, mistake, since)
-  require is_undo(since[since.size - 1], left, repaired, overflow)
-  claim restores_what_stayed_away(before, since, repaired)
-}
-
 // Whether all that the mistake changed is still as it left it, and `plain` is the board with just
 // that reversed.
-pub spec fn is_plain_reversal(board: Board, mistake: Delta, plain: Board) -> Bool {
-  leads(mistake, plain, board) and every _, change in mistake.pages { not is_resize(change) }
+pub spec fn is_plain_reversal(board: Board, mistake: Mistake, plain: Board) -> Bool {
+  deltas.leads(Delta { pages: mistake.pages, buttons: mistake.buttons }, plain, board)
+    and every _, change in mistake.pages { not is_resize(change) }
 }

@@ -1,6 +1,7 @@
 // Boards and histories for the other tests to start from.
 import ./boards { Board, Button, ButtonId, Line, Page, PageId, Place, Words }
-import ./histories { Author, History, Start }
+import ./histories { Author, History, Span, Start }
+import ./mistakes { Door, Mistake }
 import ./requests {
   Add, AddPage, FreshIds, Link, Move, Record, Relabel, Remove, RemovePage, Request,
 }
@@ -72,4 +73,15 @@ pub fn story(mistake: [Request], later: [Request]) -> History {
   }
 
   history
+}
+
+// All that these edits did, even what has been changed again or has been back since.
+pub fn whole_mistake(history: History, span: Span) -> Mistake {
+  made = history.net_change(span)
+  old_doors = made.buttons.filter_map((_, change) => Door {
+    page: try change.before?.opens,
+    place: try change.before?.place,
+  })
+
+  Mistake { pages: made.pages, buttons: made.buttons, old_doors }
 }

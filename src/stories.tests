@@ -4,7 +4,9 @@ import ./boards { Board, ButtonId, Line, PageId, Place, Words, home }
 import ./histories { History, Span, Target }
 import ./repairs
 import ./requests { AddPage, RenamePage, Request, SetPicture, Swap }
-import ./samples { add, link, move, perform, record, relabel, remove, remove_page, small_history }
+import ./samples {
+  add, link, move, perform, record, relabel, remove, remove_page, small_history, whole_mistake,
+}
 
 pub fn random_history(seed: u32) -> History {
   var rng = random.new(seed), history = small_history()
@@ -50,6 +52,24 @@ pub fn history_of_lost_pages(seed: u32) -> History {
   history
 }
 
+// Some ways to choose slips in a history, from a few of its edits to most. An undo is never one.
+pub fn random_slips(history: History, seed: u32) -> List<List<Span>> {
+  var rng = random.new(seed)
+  [1, 2, 3, 5, 7].map(tenths => {
+    var spans = List<Span>()
+    for position, made in history.edits {
+      if rng.below(10) >= tenths or made.by is not :screen | :helper { continue }
+      if spans.last()?.end == position {
+        spans[spans.size - 1].end += 1
+      } else {
+        spans.push(Span { first: position, end: position + 1 })
+      }
+    }
+
+    spans
+  })
+}
+
 fn random_button(edit rng: Rng, board: Board) -> ButtonId {
   rng.choice(board.buttons.keys()) else ButtonId(1)
 }
@@ -63,7 +83,7 @@ fn random_place(edit rng: Rng, board: Board) -> Place {
 // As the first versions did, this brings back even what has been back since, so that these
 // histories include any that an old journal may have.
 fn undo(edit history: History, span: Span) {
-  board = repairs.repair(history.board, history.net_change(span), home, history.fresh.button)
+  board = repairs.repair(history.board, whole_mistake(history, span), home, history.fresh.button)
   target = Target { episode: history.edits[span.first].episode }
   now = history.edits[history.edits.size - 1].at + 1h
   if history.edit_to(board, :undo(target), now) is some(change) { history.replay([change]) }

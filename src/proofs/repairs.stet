@@ -3,7 +3,7 @@ part of repairs
 
 // Each of today's buttons is pinned at most once. A page gets at most one new door that isn't on
 // the overflow page, and one that is.
-spec fn pins_left(pins: Pins, board: Board, mistake: Delta, overflow: PageId) -> Int {
+spec fn pins_left(pins: Pins, board: Board, mistake: Mistake, overflow: PageId) -> Int {
   board.buttons.entry_list().count(entry => not pins.doors.has(entry.key))
     + mistake.pages.entry_list().count(entry => not has_door(pins, entry.key))
     + mistake.pages.entry_list().count(entry => not has_door_on(pins, entry.key, overflow))
@@ -22,7 +22,7 @@ proof fn door_is_progress(
   now: Pins,
   door: ButtonId,
   board: Board,
-  mistake: Delta,
+  mistake: Mistake,
   overflow: PageId,
 ) {
   require board.buttons.has(door), not was.doors.has(door), now.doors.has(door)
@@ -34,9 +34,9 @@ proof fn new_door_is_progress(
   was: Pins,
   now: Pins,
   id: ButtonId,
-  door: NewDoor,
+  door: Door,
   board: Board,
-  mistake: Delta,
+  mistake: Mistake,
   overflow: PageId,
 ) {
   require mistake.pages.has(door.page),

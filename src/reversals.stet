@@ -1,0 +1,115 @@
+// Reverses slips by value, newest first, and adds up what that changes as one mistake. Cells, pages
+// and doors are left to the repair, so the board needn't be fit to use along the way.
+import ./boards { Board, Button, ButtonId }
+import ./comebacks { Removals, has_been_back }
+import ./deltas { Change, Delta }
+import ./histories { History, Span }
+import ./mistakes { Door, Mistake }
+import ./rules { is_mistake, parts_back }
+
+// Chosen edits with no other edit between them.
+pub data Slip {
+  span: Span,
+  made: Delta,
+  standing: Delta,  // What's left of that to reverse, once the newer slips are reversed.
+}
+
+pub data Reversal {
+  slips: List<Slip>,  // Oldest first.
+  removals: Removals,
+  wished: Board,     // Today's board with the slips reversed.
+  mistake: Mistake,  // From that board to today's.
+}
+
+// Whether these spans are in the history, oldest first, with an edit between each and the next.
+pub spec fn are_slips(spans: [Span], history: History) -> Bool {
+  (every span in spans { span.first < span.end <= history.edits.size })
+    and every j in 0..spans.size {
+      every i in 0..j { spans[i].end < spans[j].first }
+    }
+}
+
+pub fn Reversal.of(history: History, spans: [Span]) -> Reversal {
+  proved require are_slips(spans, history)
+  claim is_mistake(result.mistake, history.boards, spans)
+
+  removals = Removals.of(history)
+  var wished = copy history.board, mistake = Mistake {}, slips = List<Slip>()
+  for span in reverse spans {
+    made = history.net_change(span)
+    standing = still_standing(made, span.end, wished, history.board, removals)
+    standing.revert_on(edit wished)
+    add_older(edit mistake, standing)
+    slips.push(Slip { span, made, standing })
+  }
+
+  slips.reverse()
+  mistake.old_doors = old_doors(slips)
+  Reversal { slips, removals, wished, mistake }
+}
+
+// Returns what of a slip is as it left it on `board`. The edits since it begin at `end`.
+fn still_standing(made: Delta, end: Size, board: Board, today: Board, removals: Removals) -> Delta {
+  var standing = Delta {}
+  for id, change in made.pages {
+    if change.after is none and has_been_back(id, end, today.pages, removals.pages) { continue }
+    if board.pages.get(id) == change.after { standing.pages[id] = change }
+  }
+
+  for id, change in made.buttons {
+    if change.after is none and has_been_back(id, end, today.buttons, removals.buttons) { continue }
+    current = board.buttons.get(id)
+    earlier = reversed(change, current)
+    if earlier != current {
+      standing.buttons[id] = Change { before: earlier, after: current }
+    }
+  }
+
+  standing
+}
+
+fn reversed(change: Change<Button>, current: Button?) -> Button? {
+  claim result == parts_back(change.before, change.after, current)
+
+  if current == change.after { return change.before }
+  (some(before), some(after)) = (change.before, change.after) else return current
+  var button = try current
+  if button.place == after.place { button.place = before.place }
+  if button.label == after.label { button.label = before.label }
+  if button.picture == after.picture { button.picture = before.picture }
+  if button.recording == after.recording { button.recording = before.recording }
+  if button.opens == after.opens { button.opens = before.opens }
+  button
+}
+
+// Extends the mistake back over one more slip.
+fn add_older(edit mistake: Mistake, standing: Delta) {
+  for id, change in standing.pages {
+    mistake.pages.get_or_insert(id, change).before = change.before
+  }
+
+  for id, change in standing.buttons {
+    mistake.buttons.get_or_insert(id, change).before = change.before
+  }
+}
+
+// The doors that the slips changed, newest first, each in the cell that it had before they moved
+// it.
+fn old_doors(slips: [Slip]) -> List<Door> {
+  var by_button = Map<ButtonId, List<Door>>()
+  for slip in reverse slips {
+    for id, change in slip.made.buttons {
+      before = change.before else continue
+      if edit by_button.get(id) is some(doors) {
+        for edit door in doors {
+          if door.place == change.after?.place { door.place = before.place }
+        }
+      }
+
+      page = before.opens else continue
+      by_button.get_or_insert(id, []).push_unique(Door { page, place: before.place })
+    }
+  }
+
+  by_button.values().flat_map(doors => copy doors)
+}

@@ -1,0 +1,87 @@
+import ./boards { PageId, home }
+import ./repairs
+import ./requests { Request }
+import ./samples {
+  add, add_page, at, button, drinks, drinks_door, move, no, record, relabel, remove, remove_page,
+  small_board, story, tea, yes,
+}
+import ./stories { random_history, random_slips }
+
+const fifth = ButtonId(5)
+
+fn repaired(history: History, spans: [Span]) -> Board {
+  repairs.repair(history.board, Reversal.of(history, spans).mistake, home, history.fresh.button)
+}
+
+// The board after these edits, with the first, the third and so on undone as slips.
+fn without_odd_edits(edits: [Request]) -> Board {
+  spans = List.filled_by(edits.size.ceil_div(2), i => Span { first: 2 * i, end: 2 * i + 1 })
+  repaired(story([], edits), spans)
+}
+
+test "a cell that a button only passed through doesn't matter" {
+  (other, milk) = (relabel(yes, "ja"), add("milk", at(2, 1, 2)))
+  edits = [move(tea, at(2, 1, 2)), other, move(tea, at(2, 2, 2)), milk]
+  expect without_odd_edits(edits) == story([], [other, milk]).board
+}
+
+test "a button that slipped, was recorded anew and was removed returns with that recording" {
+  anew = record(tea, "tea, please")
+  expect without_odd_edits([move(tea, at(2, 2, 2)), anew, remove(tea)]) == story([], [anew]).board
+}
+
+test "a deliberate move between two slips stands" {
+  edits = [move(tea, at(2, 1, 2)), move(tea, at(2, 2, 1)), move(tea, at(2, 2, 2))]
+  expect without_odd_edits(edits).buttons[tea].place == at(2, 2, 1)
+}
+
+test "a lack of room halfway doesn't matter" {
+  filling = [at(1, 2, 1), at(1, 2, 2), at(1, 2, 3)].map(place => add("new", place))
+  history = story([], [add("zz", at(1, 2, 1)), relabel(no, "nein"), remove(fifth)] + filling)
+  expect repaired(history, [Span { first: 0, end: 1 }, Span { first: 2, end: 3 }]) == history.board
+}
+
+test "a new door goes where an old one was before it slipped, unless it was moved on purpose" {
+  (between, expected) =
+    each((relabel(no, "nein"), at(1, 1, 3)), (move(drinks_door, at(1, 2, 1)), at(1, 2, 1)))
+  edits = [move(drinks_door, at(1, 2, 3)), between, remove_page(drinks), remove(drinks_door)]
+  history = story([record(drinks_door, "I'm thirsty")], edits)
+  board = repaired(history, [Span { first: 1, end: 2 }, Span { first: 3, end: 4 }])
+  expect board.buttons[fifth] == button("Drinks", expected, drinks)
+}
+
+// What the board would be if the slips had never happened. It's none if another edit has touched
+// what they changed, or if the result isn't fit to use.
+fn board_without(history: History, spans: [Span]) -> Board? {
+  var board = copy history.start.board, pages = Set<PageId>(), buttons = Set<ButtonId>()
+  for position, change in history.edits {
+    if spans.any(span => span.first <= position < span.end) {
+      pages.extend(change.delta.pages.keys())
+      buttons.extend(change.delta.buttons.keys())
+      continue
+    }
+
+    if change.delta.pages.any((id, _) => pages.has(id))
+        or change.delta.buttons.any((id, _) => buttons.has(id)) {
+      return none
+    }
+
+    change.delta.apply_to(edit board)
+  }
+
+  if board.flaw() is none { board } else { none }
+}
+
+test "if no other edit touched the slips' work or is in the way, it's as if they never happened" {
+  var compared = 0
+  for seed in 0..10000 {
+    history = random_history(u32(seed))
+    for spans in random_slips(history, u32(seed)) {
+      expected = board_without(history, spans) else continue
+      expect repaired(history, spans) == expected
+      if spans.size > 1 { compared += 1 }
+    }
+  }
+
+  expect compared >= 1000
+}
