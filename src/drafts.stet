@@ -81,7 +81,7 @@ pub fn drafted(board: Board, mistake: Mistake, pins: Pins, overflow: PageId) -> 
   }
 
   spec wishes = draft
-  seat_travelers(edit draft, board, overflow)
+  seat_travelers(edit draft, board, mistake, overflow)
   prove has_live_links(draft)
   spec seated = draft
   drop_unused_pages(edit draft, mistake)
@@ -155,7 +155,12 @@ fn reverted(
   pages: Map<PageId, Page>,
   pins: Pins,
 ) -> Button? {
-  claim if current is some(button) { spares_button(button, change, result) }
+  claim every mistake: Mistake {
+    if mistake.buttons.get(id) == change and current is some(button) {
+      spares_button(button, mistake, id, result)
+    }
+  }
+
   claim result?.recording is none
     or result?.recording == current?.recording
     or result?.recording == change.before?.recording
@@ -201,13 +206,37 @@ fn add_new_doors(edit draft: Board, pins: Pins) {
   }
 }
 
-// Finds a cell for each button that isn't where it is on `board`. One that gets none stays where it
-// is, and the others are seated again around it.
-fn seat_travelers(edit draft: Board, board: Board, overflow: PageId) {
+// The buttons that one slip took from a cell and another put back there. Each is seated like any
+// other that goes back, since another button may have had that cell meanwhile.
+fn round_trips(board: Board, mistake: Mistake) -> Set<ButtonId> {
+  claim every id: ButtonId { result.has(id) == is_round_trip(board, mistake, id) }
+
+  var found = Set<ButtonId>()
+  for id, change in mistake.buttons {
+    place = board.buttons.get(id)?.place else continue
+    if mistake.left_at.has(id) and change.before?.place == place and change.after?.place == place {
+      found.add(id)
+    }
+  }
+
+  found
+}
+
+spec fn is_round_trip(board: Board, mistake: Mistake, id: ButtonId) -> Bool {
+  mistake.left_at.has(id)
+    and mistake.buttons.get(id) is some(change)
+    and board.buttons.get(id) is some(button)
+    and change.before?.place == button.place
+    and change.after?.place == button.place
+}
+
+// Finds a cell for each button that isn't where it is on `board`, or has made a round trip. One
+// that gets none stays where it is, and the others are seated again around it.
+fn seat_travelers(edit draft: Board, board: Board, mistake: Mistake, overflow: PageId) {
   proved require has_own_cells(board),
     every _, button in board.buttons { draft.has_place(button.place) }
   claim identical(draft.pages, old draft.pages)
-  claim only_places_differ(old draft, draft, board)
+  claim only_places_differ(old draft, draft, board, mistake)
   claim if fails {
     any id, _ in (old draft).buttons { not board.buttons.has(id) }
   }
@@ -231,19 +260,22 @@ fn seat_travelers(edit draft: Board, board: Board, overflow: PageId) {
 
   claim terminates
 
+  var returning = round_trips(board, mistake)
   loop {
-    decreases (old draft).buttons.entry_list().count(entry => is_away(draft, board, entry.key))
+    decreases (old draft).buttons.entry_list()
+      .count(entry => is_away(draft, board, returning, entry.key))
+    invariant every id in returning { is_round_trip(board, mistake, id) }
     invariant identical(draft.pages, old draft.pages)
-    invariant only_places_differ(old draft, draft, board)
+    invariant only_places_differ(old draft, draft, board, mistake)
     invariant if has_own_cells(old draft) { identical(draft, old draft) }
     invariant every id, was in (old draft).buttons {
       draft.buttons[id].place == was.place
         or draft.buttons[id].place == board.buttons.get(id)?.place and not is_free(draft, was.place)
     }
 
-    travelers = travelers_in(draft, board)
+    travelers = travelers_in(draft, board, returning, mistake.left_at)
     seats = seating.seat(draft, travelers, overflow)
-    spec wishes = draft
+    spec (wishes, were_returning) = (draft, returning)
     prove if has_own_cells(draft) {
       every traveler in travelers { seats.get(traveler.id) == traveler.wanted }
     }
@@ -287,17 +319,19 @@ fn seat_travelers(edit draft: Board, board: Board, overflow: PageId) {
 
     prove not seats.has(unseated[0].id) and travelers.has(unseated[0])
     put_back(edit draft, unseated)
+    returning.retain(id => seats.has(id))
     prove every id, button in wishes.buttons {
       draft.buttons[id].place == button.place
         or draft.buttons[id].place == board.buttons.get(id)?.place
     }
 
-    prove is_away(wishes, board, unseated[0].id) and not is_away(draft, board, unseated[0].id)
+    prove is_away(wishes, board, were_returning, unseated[0].id)
+      and not is_away(draft, board, returning, unseated[0].id)
     prove (old draft).buttons.has(unseated[0].id)
     proof counts_fewer(
       (old draft).buttons.entry_list(),
-      entry => is_away(wishes, board, entry.key),
-      entry => is_away(draft, board, entry.key),
+      entry => is_away(wishes, board, were_returning, entry.key),
+      entry => is_away(draft, board, returning, entry.key),
     )
     prove every id, button in wishes.buttons {
       draft.buttons[id].place == button.place
@@ -320,8 +354,8 @@ fn seat_travelers(edit draft: Board, board: Board, overflow: PageId) {
   }
 }
 
-spec fn is_away(draft: Board, board: Board, id: ButtonId) -> Bool {
-  draft.buttons.get(id)?.place != board.buttons.get(id)?.place
+spec fn is_away(draft: Board, board: Board, returning: Set<ButtonId>, id: ButtonId) -> Bool {
+  draft.buttons.get(id)?.place != board.buttons.get(id)?.place or returning.has(id)
 }
 
 // A stricter test passes no more items, and fewer if it turns one away.
@@ -331,17 +365,27 @@ pub proof fn counts_fewer<T: Exact>(items: [T], was: fn(T) -> Bool, now: fn(T) -
   claim if any item in items { was(item) and not now(item) } { items.count(now) < items.count(was) }
 }
 
-// Whether `now` is `was` with some buttons moved, and none of those was in its cell on `board`.
-spec fn only_places_differ(was: Board, now: Board, board: Board) -> Bool {
+// Whether `now` is `was` with some buttons moved, and none of those was in its cell on `board`,
+// unless after a round trip.
+spec fn only_places_differ(was: Board, now: Board, board: Board, mistake: Mistake) -> Bool {
   (every id: ButtonId { now.buttons.has(id) == was.buttons.has(id) })
     and every id, button in was.buttons {
       now.buttons.get(id) is some(moved)
         and moved == Button { ..button, place: moved.place }
-        and (moved.place == button.place or board.buttons.get(id)?.place != button.place)
+        and (moved.place == button.place
+          or board.buttons.get(id)?.place != button.place
+          or is_round_trip(board, mistake, id) and moved.place.page == button.place.page)
     }
 }
 
-fn travelers_in(draft: Board, board: Board) -> List<Traveler> {
+// The first to ask for a cell gets it, so those that left theirs last come first, and new doors
+// last.
+fn travelers_in(
+  draft: Board,
+  board: Board,
+  returning: Set<ButtonId>,
+  left_at: Map<ButtonId, Size>,
+) -> List<Traveler> {
   claim every j in 0..result.size {
     every i in 0..j { result[i].id != result[j].id }
   }
@@ -349,17 +393,20 @@ fn travelers_in(draft: Board, board: Board) -> List<Traveler> {
   claim every traveler in result {
     draft.buttons.get(traveler.id)?.place == traveler.wanted
       and board.buttons.get(traveler.id)?.place == traveler.current
-      and traveler.current != traveler.wanted
+      and is_away(draft, board, returning, traveler.id)
   }
 
-  claim every id, button in draft.buttons {
-    board.buttons.get(id)?.place == button.place or any traveler in result { traveler.id == id }
+  claim every id, _ in draft.buttons {
+    not is_away(draft, board, returning, id) or any traveler in result { traveler.id == id }
   }
 
-  draft.buttons.filter_map((id, button) => {
+  travelers = draft.buttons.filter_map((id, button) => {
     current = board.buttons.get(id)?.place
-    if current == button.place { none } else { Traveler { id, wanted: button.place, current } }
+    if current == button.place and not returning.has(id) { return none }
+    Traveler { id, wanted: button.place, current }
   })
+
+  travelers.sorted_by(each => if left_at.get(each.id) is some(position) { -position } else { 1 })
 }
 
 fn take_seats(edit draft: Board, seats: Map<ButtonId, Place>) {

@@ -2,15 +2,28 @@
 // and shares no code with the repair. Where the rules leave a choice, such as which of two doors
 // stays, it lists every outcome that they allow.
 import ./boards { Board, Button, ButtonId, PageId, Place, home }
+import ./histories { Span }
 
-// `before` and `after` are the boards on each side of the mistake, and `since` is each later one.
-pub data Undo {
-  before: Board,
-  after: Board,
-  since: [Board],
-  today: Board,
-  overflow: PageId,
-  fresh: ButtonId,
+// `before` and `after` are the boards on each side of a slip, and `since` is each later one.
+pub data Slip { before: Board, after: Board, since: [Board] }
+
+pub type Undo {
+  pub slips: List<Slip>,  // Oldest first.
+  pub today: Board,
+  pub overflow: PageId,
+  pub fresh: ButtonId,
+  stages: List<Board>,  // Today's board with the slips from each on reversed, and then with none.
+}
+
+pub fn Undo.new(take slips: List<Slip>, today: Board, overflow: PageId, fresh: ButtonId) -> Undo {
+  var stages: List<Board> = [today]
+  for slip in reverse slips { stages.insert(0, slip.reversed_on(stages[0])) }
+  Undo { slips, today, overflow, fresh, stages }
+}
+
+// `boards` has the board before each edit, and then today's.
+pub fn Slip.of(boards: [Board], span: Span) -> Slip {
+  Slip { before: boards[span.first], after: boards[span.end], since: boards[span.end + 1..] }
 }
 
 pub type Outcome = repaired(Board) | no_room | cut_off
@@ -19,7 +32,9 @@ pub type Outcome = repaired(Board) | no_room | cut_off
 pub fn Undo.allowed(self) -> List<Outcome> {
   var choices: List<List<ButtonId>> = [[]], allowed = List<Outcome>()
   for id, button in @today.buttons {
-    if button.opens is not none and @before.buttons.get(id) != @after.buttons.get(id) {
+    wish = @stages[0].buttons.get(id)
+    if button.opens is not none
+        and (wish?.opens != button.opens or wish?.place.page != button.place.page) {
       choices.append(choices.map(kept => kept + [id]))
     }
   }
@@ -38,12 +53,13 @@ pub fn Undo.allowed(self) -> List<Outcome> {
 fn Undo.outcomes(self, kept: [ButtonId], new_doors: [Button]) -> List<Outcome> {
   var wishes = @reverted(kept)
   for i, door in new_doors { wishes.buttons[ButtonId(Int(@fresh) + i)] = door }
-  var board = @seated(wishes) else return [:no_room]
-  for id, page in @after.pages {
+  reversed = @stages[0]
+  var turns = @turns()
+  turns.retain((id, _) => wishes.buttons.get(id)?.place == reversed.buttons.get(id)?.place)
+  var board = @seated(wishes, turns) else return [:no_room]
+  for id in board.pages.keys() {
     is_used = board.buttons.any((_, button) => button.place.page == id or button.opens == id)
-    if not @before.pages.has(id) and board.pages.get(id) == page and not is_used {
-      board.pages.swap_remove(id)
-    }
+    if not reversed.pages.has(id) and not is_used { board.pages.swap_remove(id) }
   }
 
   lost = board.pages.keys().filter(page => not reached(board).has(page))
@@ -62,10 +78,20 @@ fn Undo.outcomes(self, kept: [ButtonId], new_doors: [Button]) -> List<Outcome> {
 
   // A restored page gets a new door, if possible where an old one was.
   var doors = List<Button>()
-  for id, was in @before.buttons {
-    page = was.opens else continue
-    if @after.buttons.get(id) != was and cut_off.has(page) and reached(board).has(was.place.page) {
-      doors.push(Button { place: was.place, label: board.pages[page].name, opens: page })
+  for index, slip in @slips {
+    for id, was in slip.before.buttons {
+      page = was.opens else continue
+      if slip.after.buttons.get(id) == was or not cut_off.has(page) { continue }
+      var place = was.place
+      for older in reverse @slips[..index] {
+        if older.after.buttons.get(id)?.place == place {
+          place = older.before.buttons.get(id)?.place else place
+        }
+      }
+
+      if reached(board).has(place.page) {
+        doors.push_unique(Button { place, label: board.pages[page].name, opens: page })
+      }
     }
   }
 
@@ -81,42 +107,30 @@ fn back<T: Equal + Copy + Owned>(before: T, after: T, today: T) -> T {
   if today == after { before } else { today }
 }
 
-// Puts back each value that still stands as the mistake left it, even if its cell is taken.
-fn Undo.reverted(self, kept: [ButtonId]) -> Board {
-  var board = copy @today
-  for id, page in @before.pages {
-    if not @today.pages.has(id) and @since.any(later => later.pages.has(id)) { continue }
-    if @today.pages.get(id) == @after.pages.get(id) { board.pages[id] = page }
-  }
-
-  for id, added in @after.buttons {
-    if not @before.buttons.has(id) and @today.buttons.get(id) == added and not kept.has(id) {
-      board.buttons.swap_remove(id)
+// Each value that's as the slip left it goes back, whatever that does to the board.
+fn Slip.reversed_on(self, take board: Board) -> Board {
+  for id in Set.of(@before.pages.keys() + @after.pages.keys()) {
+    if board.pages.get(id) != @after.pages.get(id) { continue }
+    if not @after.pages.has(id) and @since.any(later => later.pages.has(id)) { continue }
+    if @before.pages.get(id) is some(page) {
+      board.pages[id] = page
+    } else {
+      board.pages.swap_remove(id)
     }
   }
 
-  for id, was in @before.buttons {
-    if not @today.buttons.has(id) and @since.any(later => later.buttons.has(id)) { continue }
-    is_link_dead = was.opens is some(page) and not board.pages.has(page)
-    match (@after.buttons.get(id), @today.buttons.get(id)) {
-      (none, none) => board.buttons[id] = if is_link_dead {
-        Button { ..was, opens: none }
-      } else {
-        was
+  for id in Set.of(@before.buttons.keys() + @after.buttons.keys()) {
+    match (@before.buttons.get(id), @after.buttons.get(id), board.buttons.get(id)) {
+      (none, some(left), some(now)) => if now == left { board.buttons.swap_remove(id) }
+      (some(was), none, none) => if not @since.any(later => later.buttons.has(id)) {
+        board.buttons[id] = was
       }
-      (some(left), some(now)) => {
-        place = back(was.place, left.place, now.place)
-        board.buttons[id] = Button {
-          place: if kept.has(id) and place.page != now.place.page { now.place } else { place },
-          label: back(was.label, left.label, now.label),
-          picture: back(was.picture, left.picture, now.picture),
-          recording: back(was.recording, left.recording, now.recording),
-          opens: if kept.has(id) or is_link_dead {
-            now.opens
-          } else {
-            back(was.opens, left.opens, now.opens)
-          },
-        }
+      (some(was), some(left), some(now)) => board.buttons[id] = Button {
+        place: back(was.place, left.place, now.place),
+        label: back(was.label, left.label, now.label),
+        picture: back(was.picture, left.picture, now.picture),
+        recording: back(was.recording, left.recording, now.recording),
+        opens: back(was.opens, left.opens, now.opens),
       }
       else => {}
     }
@@ -125,14 +139,52 @@ fn Undo.reverted(self, kept: [ButtonId]) -> Board {
   board
 }
 
-// Returns none if a button that's off the board finds no cell.
-fn Undo.seated(self, wishes: Board) -> Board? {
-  var board = Board { pages: wishes.pages }, waiting = List<ButtonId>()
-  for id, button in wishes.buttons {
-    if @today.buttons.get(id)?.place == button.place { board.buttons[id] = button }
+// The board with every slip reversed, but with the `kept` doors and each added page still there,
+// and no link to a page that's gone. A button's cell may be taken.
+fn Undo.reverted(self, kept: [ButtonId]) -> Board {
+  var board = copy @stages[0]
+  for id, page in @today.pages { _ = board.pages.get_or_insert(id, page) }
+  for id in kept {
+    now = @today.buttons[id]
+    edit door = board.buttons.get_or_insert(id, now)
+    door.opens = now.opens
+    if door.place.page != now.place.page { door.place = now.place }
   }
 
-  for id in wishes.buttons.keys().sorted().filter(id => not board.buttons.has(id)) {
+  for id, edit button in board.buttons {
+    if button.opens is some(page) and not board.pages.has(page) {
+      button.opens = @today.buttons.get(id)?.opens
+    }
+  }
+
+  board
+}
+
+// The place in the queue for its cell of each button that goes back to one: whoever had it last is
+// first.
+fn Undo.turns(self) -> Map<ButtonId, Int> {
+  var turns = Map<ButtonId, Int>()
+  for first in reverse 0..@slips.size {
+    newer = @stages[first + 1]
+    for id, button in @stages[first].buttons {
+      if newer.buttons.get(id)?.place != button.place { turns[id] = @slips.size - first }
+    }
+  }
+
+  turns
+}
+
+// Returns none if a button that's off the board finds no cell.
+fn Undo.seated(self, wishes: Board, turns: Map<ButtonId, Int>) -> Board? {
+  var board = Board { pages: wishes.pages }, waiting = List<ButtonId>()
+  for id, button in wishes.buttons {
+    if @today.buttons.get(id)?.place == button.place and not turns.has(id) {
+      board.buttons[id] = button
+    }
+  }
+
+  travelers = wishes.buttons.keys().filter(id => not board.buttons.has(id))
+  for id in travelers.sorted_by(each => (turns.get(each) else Int.max_value(), each)) {
     button = wishes.buttons[id]
     if free_cells(board, button.place.page).has(button.place) {
       board.buttons[id] = button
@@ -141,8 +193,8 @@ fn Undo.seated(self, wishes: Board) -> Board? {
     }
   }
 
-  var next_wishes = copy wishes
-  for id in waiting.sorted_by(each => @today.buttons.has(each)) {
+  var next_wishes = copy wishes, next_turns = copy turns
+  for id in waiting.sorted_by(each => (@today.buttons.has(each), each)) {
     (wanted, current) = (wishes.buttons[id].place, @today.buttons.get(id)?.place)
     var cells = free_cells(board, wanted.page)
     if cells.is_empty() and current is none { cells = free_cells(board, @overflow) }
@@ -155,10 +207,11 @@ fn Undo.seated(self, wishes: Board) -> Board? {
       board.buttons[id] = Button { ..wishes.buttons[id], place }
     } else {
       next_wishes.buttons[id].place = try current
+      next_turns.swap_remove(id)
     }
   }
 
-  if next_wishes == wishes { board } else { @seated(next_wishes) }
+  if board.buttons.size == wishes.buttons.size { board } else { @seated(next_wishes, next_turns) }
 }
 
 // In reading order.

@@ -1,12 +1,12 @@
 import ./boards { Button, Page, home }
 import ./drafts { NoRoom }
 import ./histories { History, Span, Target }
-import ./model { Outcome, Undo }
+import ./model { Outcome, Slip, Undo }
 import ./previews { Preview }
 import ./requests { RenamePage, Request, Swap }
 import ./samples {
-  add, add_page, at, button, drinks, drinks_door, link, move, no, perform, record, relabel, remove,
-  remove_page, small_board, story, tea, whole_mistake, yes,
+  add, add_page, at, boards_of, button, drinks, drinks_door, link, move, no, perform, record,
+  relabel, remove, remove_page, small_board, story, tea, whole_mistake, yes,
 }
 import ./stories { history_of_lost_pages, random_history }
 
@@ -257,9 +257,9 @@ fn obstacles(undo: Undo, outcome: Outcome) -> List<Obstacle> {
   :repaired(board) = outcome else return [:no_room]
   board.buttons.filter_map((id, now) => {
     if id >= undo.fresh { return Obstacle.new_door }
-    (left, current) = (undo.after.buttons.get(id), undo.today.buttons.get(id))
+    (left, current) = (undo.slips[0].after.buttons.get(id), undo.today.buttons.get(id))
     if current != left { return none }
-    was = undo.before.buttons.get(id) else return :kept_door
+    was = undo.slips[0].before.buttons.get(id) else return :kept_door
     if now.place == was.place { return none }
     if now.place.page == was.place.page { return :taken_cell }
     if current is none { :other_page } else { :stuck_button }
@@ -268,24 +268,17 @@ fn obstacles(undo: Undo, outcome: Outcome) -> List<Obstacle> {
 
 // Undoes each episode and each single edit, with one page after another for the overflow.
 fn check_against_model(history: History) -> List<Obstacle> {
-  var boards: List<Board> = [history.start.board], met = List<Obstacle>()
-  for made in history.edits {
-    var board = copy boards[boards.size - 1]
-    made.delta.apply_to(edit board)
-    boards.push(board)
-  }
-
+  boards = boards_of(history)
+  var met = List<Obstacle>()
   pages = history.board.pages.keys()
   single_edits = List.filled_by(history.edits.size, first => Span { first, end: first + 1 })
   for index, span in history.episodes() + single_edits {
-    undo = Undo {
-      before: boards[span.first],
-      after: boards[span.end],
-      since: boards[span.end + 1..],
+    undo = Undo(
+      slips: [Slip.of(boards, span)],
       today: history.board,
       overflow: pages[index % pages.size],
       fresh: history.fresh.button,
-    }
+    )
 
     episode = history.edits[span.first].episode
     step = history.edits[..=span.first].count(made => made.episode == episode)

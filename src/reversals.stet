@@ -39,7 +39,7 @@ pub fn Reversal.of(history: History, spans: [Span]) -> Reversal {
     made = history.net_change(span)
     standing = still_standing(made, span.end, wished, history.board, removals)
     standing.revert_on(edit wished)
-    add_older(edit mistake, standing)
+    add_older(edit mistake, standing, span.first)
     slips.push(Slip { span, made, standing })
   }
 
@@ -82,14 +82,17 @@ fn reversed(change: Change<Button>, current: Button?) -> Button? {
   button
 }
 
-// Extends the mistake back over one more slip.
-fn add_older(edit mistake: Mistake, standing: Delta) {
+// Extends the mistake back over one more slip, which begins at `position`.
+fn add_older(edit mistake: Mistake, standing: Delta, position: Size) {
   for id, change in standing.pages {
     mistake.pages.get_or_insert(id, change).before = change.before
   }
 
   for id, change in standing.buttons {
     mistake.buttons.get_or_insert(id, change).before = change.before
+    if change.before is some(before) and before.place != change.after?.place {
+      mistake.left_at[id] = position
+    }
   }
 }
 

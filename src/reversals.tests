@@ -1,9 +1,10 @@
 import ./boards { PageId, home }
+import ./model { Outcome, Undo }
 import ./repairs
-import ./requests { Request }
+import ./requests { Request, Swap }
 import ./samples {
-  add, add_page, at, button, drinks, drinks_door, move, no, record, relabel, remove, remove_page,
-  small_board, story, tea, yes,
+  add, add_page, at, boards_of, button, drinks, drinks_door, move, no, record, relabel, remove,
+  remove_page, small_board, story, tea, yes,
 }
 import ./stories { random_history, random_slips }
 
@@ -38,6 +39,26 @@ test "a deliberate move between two slips stands" {
 test "a lack of room halfway doesn't matter" {
   filling = [at(1, 2, 1), at(1, 2, 2), at(1, 2, 3)].map(place => add("new", place))
   history = story([], [add("zz", at(1, 2, 1)), relabel(no, "nein"), remove(fifth)] + filling)
+  expect repaired(history, [Span { first: 0, end: 1 }, Span { first: 2, end: 3 }]) == history.board
+}
+
+test "of two buttons that left a cell, the one that was put there between the slips gets it" {
+  (first, second) = each((yes, no), (no, yes))
+  cell = small_board().buttons[first].place
+  slip = each(move(second, at(2, 2, 2)), remove(second))
+  board = without_odd_edits([move(first, at(2, 2, 1)), move(second, cell), slip])
+  expect board.buttons[second].place == cell
+  expect board.buttons[first].place == small_board().buttons[second].place
+}
+
+test "it does even if a slip has put the other back there, unless that has nowhere to go" {
+  swap = Request.swap(Swap { button: tea, other: fifth })
+  edits = [move(tea, at(1, 2, 2)), add("milk", at(2, 1, 1)), swap]
+  board = without_odd_edits(edits)
+  expect board.buttons[fifth].place == at(2, 1, 1) and board.buttons[tea].place == at(2, 1, 2)
+
+  filling = [at(2, 1, 2), at(2, 2, 1), at(2, 2, 2)].map(place => add("new", place))
+  history = story([], edits + filling)
   expect repaired(history, [Span { first: 0, end: 1 }, Span { first: 2, end: 3 }]) == history.board
 }
 
@@ -84,4 +105,34 @@ test "if no other edit touched the slips' work or is in the way, it's as if they
   }
 
   expect compared >= 1000
+}
+
+fn check_against_model(history: History, seed: u32) {
+  (boards, pages) = (boards_of(history), history.board.pages.keys())
+  for index, spans in random_slips(history, seed) {
+    undo = Undo(
+      slips: spans.map(span => model.Slip.of(boards, span)),
+      today: history.board,
+      overflow: pages[index % pages.size],
+      fresh: history.fresh.button,
+    )
+
+    mistake = Reversal.of(history, spans).mistake
+    outcome = Outcome.repaired(
+      repairs.repair(undo.today, mistake, undo.overflow, undo.fresh)
+    ) catch _ {
+      Outcome.no_room
+    }
+
+    expect undo.allowed().has(outcome)
+  }
+}
+
+test "the undo of any slips gives a board that the model allows" (seed: u32) {
+  check_against_model(random_history(seed), seed)
+}
+
+test "the same holds of 3,000 fixed histories" {
+  set_time_limit(120s)
+  for seed in 0..3000 { check_against_model(random_history(u32(seed)), u32(seed)) }
 }

@@ -5,18 +5,24 @@ import ./histories { Span }
 import ./mistakes { Mistake }
 import ./seating { distance }
 
-// Whether the mistake added, removed or moved this button.
+// Whether the mistake added, removed or moved this button, even if one slip undid another.
 pub spec fn was_displaced(mistake: Mistake, id: ButtonId) -> Bool {
-  mistake.buttons.get(id) is some(change) and change.before?.place != change.after?.place
+  mistake.buttons.get(id) is some(change)
+    and (change.before?.place != change.after?.place or mistake.left_at.has(id))
 }
 
 // Whether turning `current` into `repaired` takes away nothing but what the mistake did.
-pub spec fn spares_button(current: Button, change: Change<Button>?, repaired: Button?) -> Bool {
+pub spec fn spares_button(
+  current: Button,
+  mistake: Mistake,
+  id: ButtonId,
+  repaired: Button?,
+) -> Bool {
   if repaired == current { return true }
-  some(Change { before: earlier, after: some(after) }) = change else return false
+  some(Change { before: earlier, after: some(after) }) = mistake.buttons.get(id) else return false
   before = earlier else return repaired is none and current == after
   now = repaired else return false
-  (now.place == current.place or current.place == after.place and after.place != before.place)
+  (now.place == current.place or current.place == after.place and was_displaced(mistake, id))
     and (now.label == current.label or current.label == after.label and now.label == before.label)
     and (now.picture == current.picture
       or current.picture == after.picture and now.picture == before.picture)
@@ -30,9 +36,7 @@ pub spec fn spares_buttons(
   mistake: Mistake,
   repaired: Map<ButtonId, Button>,
 ) -> Bool {
-  every id, current in board.buttons {
-    spares_button(current, mistake.buttons.get(id), repaired.get(id))
-  }
+  every id, current in board.buttons { spares_button(current, mistake, id, repaired.get(id)) }
 }
 
 pub spec fn spares_pages(board: Board, mistake: Mistake, repaired: Map<PageId, Page>) -> Bool {

@@ -75,6 +75,18 @@ pub fn story(mistake: [Request], later: [Request]) -> History {
   history
 }
 
+// The board before each edit, and then today's.
+pub fn boards_of(history: History) -> List<Board> {
+  var boards: List<Board> = [history.start.board]
+  for made in history.edits {
+    var board = copy boards[boards.size - 1]
+    made.delta.apply_to(edit board)
+    boards.push(board)
+  }
+
+  boards
+}
+
 // All that these edits did, even what has been changed again or has been back since.
 pub fn whole_mistake(history: History, span: Span) -> Mistake {
   made = history.net_change(span)
