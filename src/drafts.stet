@@ -84,7 +84,7 @@ pub fn drafted(board: Board, mistake: Mistake, pins: Pins, overflow: PageId) -> 
   seat_travelers(edit draft, board, mistake, overflow)
   prove has_live_links(draft)
   spec seated = draft
-  drop_unused_pages(edit draft, mistake)
+  drop_unused_pages(edit draft, board, mistake)
   prove every cell: Place {
     if is_free(draft, cell) { is_free(seated, cell) }
   }
@@ -106,17 +106,17 @@ fn restore_pages(edit pages: Map<PageId, Page>, mistake: Mistake) {
   claim every id: PageId {
     pages.get(id)
       == if mistake.pages.get(id) is some(change)
-          and change.before is not none
+          and mistake.old_page(id) is some(before)
           and (old pages).get(id) == change.after
-          and not is_resize(change) {
-            change.before
+          and not is_resize(Change { before, after: change.after }) {
+            some(before)
           } else {
             (old pages).get(id)
           }
   }
 
   for id, change in mistake.pages {
-    before = change.before else continue
+    before = mistake.old_page(id) else continue
 
     // A smaller page might have no cell for a button that mustn't move.
     is_same_size = change.after is none
@@ -128,46 +128,41 @@ fn restore_pages(edit pages: Map<PageId, Page>, mistake: Mistake) {
 fn revert_buttons(edit draft: Board, mistake: Mistake, pins: Pins) {
   claim identical(draft.pages, old draft.pages)
   claim every id: ButtonId {
-    draft.buttons.get(id)
-      == if mistake.buttons.get(id) is some(change) {
-        reverted(id, (old draft).buttons.get(id), change, draft.pages, pins)
-      } else {
-        (old draft).buttons.get(id)
-      }
+    draft.buttons.get(id) == reverted(id, (old draft).buttons.get(id), mistake, draft.pages, pins)
   }
 
   claim spares_buttons(old draft, mistake, draft.buttons)
   claim has_known_recordings(old draft, mistake, draft.buttons)
 
-  for id, change in mistake.buttons {
-    match reverted(id, draft.buttons.get(id), change, draft.pages, pins) {
+  for id, _ in mistake.buttons {
+    match reverted(id, draft.buttons.get(id), mistake, draft.pages, pins) {
       some(button) => draft.buttons[id] = button
       none => _ = draft.buttons.swap_remove(id)
     }
   }
 }
 
-// Returns what becomes of one button that the mistake changed. Its cell may turn out to be taken.
+// Returns what becomes of one button. Its cell may turn out to be taken.
 fn reverted(
   id: ButtonId,
   current: Button?,
-  change: Change<Button>,
+  mistake: Mistake,
   pages: Map<PageId, Page>,
   pins: Pins,
 ) -> Button? {
-  claim every mistake: Mistake {
-    if mistake.buttons.get(id) == change and current is some(button) {
-      spares_button(button, mistake, id, result)
-    }
-  }
-
+  claim if current is some(button) { spares_button(button, mistake, id, result) }
   claim result?.recording is none
     or result?.recording == current?.recording
-    or result?.recording == change.before?.recording
+    or result?.recording == mistake.old_button(id)?.recording
 
+  change = mistake.buttons.get(id) else return current
   is_door = pins.doors.has(id)
-  before = change.before
-    else return if current == change.after and not is_door { none } else { current }
+  if change.before is none {
+    if current != change.after { return current }
+    if not is_door { return none }
+  }
+
+  before = mistake.old_button(id) else return current
   can_link = before.opens is none or before.opens is some(page) and pages.has(page)
   after = change.after else {
     return current else Button { ..before, opens: if can_link { before.opens } else { none } }
@@ -214,7 +209,9 @@ fn round_trips(board: Board, mistake: Mistake) -> Set<ButtonId> {
   var found = Set<ButtonId>()
   for id, change in mistake.buttons {
     place = board.buttons.get(id)?.place else continue
-    if mistake.left_at.has(id) and change.before?.place == place and change.after?.place == place {
+    if mistake.left_at.has(id)
+        and mistake.old_button(id)?.place == place
+        and change.after?.place == place {
       found.add(id)
     }
   }
@@ -226,7 +223,7 @@ spec fn is_round_trip(board: Board, mistake: Mistake, id: ButtonId) -> Bool {
   mistake.left_at.has(id)
     and mistake.buttons.get(id) is some(change)
     and board.buttons.get(id) is some(button)
-    and change.before?.place == button.place
+    and mistake.old_button(id)?.place == button.place
     and change.after?.place == button.place
 }
 
@@ -459,13 +456,13 @@ fn put_back(edit draft: Board, unseated: [Traveler]) {
 }
 
 // A page that the mistake added goes only if nobody has renamed it, filled it or linked to it.
-fn drop_unused_pages(edit draft: Board, mistake: Mistake) {
+fn drop_unused_pages(edit draft: Board, board: Board, mistake: Mistake) {
   claim identical(draft.buttons, old draft.buttons)
   claim every id: PageId {
     draft.pages.get(id)
       == if mistake.pages.get(id) is some(change)
           and change.before is none
-          and (old draft).pages.get(id) == change.after
+          and board.pages.get(id) == change.after
           and not is_in_use(old draft, id) {
             none
           } else {
@@ -481,7 +478,7 @@ fn drop_unused_pages(edit draft: Board, mistake: Mistake) {
 
   prove every page: PageId { used.has(page) == is_in_use(draft, page) }
   for id, change in mistake.pages {
-    if change.before is none and draft.pages.get(id) == change.after and not used.has(id) {
+    if change.before is none and board.pages.get(id) == change.after and not used.has(id) {
       draft.pages.swap_remove(id)
     }
   }

@@ -1,5 +1,5 @@
 // What a repair has to reverse.
-import ./boards { Button, ButtonId, Page, PageId, Place }
+import ./boards { Board, Button, ButtonId, Page, PageId, Place }
 import ./deltas { Change }
 
 // A way to `page`, from a button at `place`.
@@ -13,4 +13,16 @@ pub data Mistake {
   // For each button that goes back to a cell, the position in the history at which it left it. Of
   // two that left the same cell, the later one was put there after the other had gone, and gets it.
   left_at: Map<ButtonId, Size> = Map(),
+
+  // What one slip added, as that slip left it. If it has to stay, the newer slips still go.
+  as_added: Board = Board { pages: Map() },
+}
+
+// What a page that the mistake changed goes back to, if it's on the board at all afterward.
+pub fn Mistake.old_page(self, id: PageId) -> Page? {
+  (try @pages.get(id)).before else @as_added.pages.get(id)
+}
+
+pub fn Mistake.old_button(self, id: ButtonId) -> Button? {
+  (try @buttons.get(id)).before else @as_added.buttons.get(id)
 }

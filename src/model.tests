@@ -40,7 +40,7 @@ pub fn Undo.allowed(self) -> List<Outcome> {
   }
 
   for kept in choices {
-    if kept.all(door => @outcomes(kept.filter(id => id != door), []).has(:cut_off)) {
+    if kept.all(door => @is_needed(door, kept)) {
       for outcome in @outcomes(kept, []) {
         if outcome is not :cut_off { allowed.push_unique(outcome) }
       }
@@ -50,12 +50,18 @@ pub fn Undo.allowed(self) -> List<Outcome> {
   allowed
 }
 
+// Once other doors have to stay, one may also stay because there's no room without it.
+fn Undo.is_needed(self, door: ButtonId, kept: [ButtonId]) -> Bool {
+  outcomes = @outcomes(kept.filter(id => id != door), [])
+  outcomes.has(:cut_off) or kept.size > 1 and outcomes.has(:no_room)
+}
+
 fn Undo.outcomes(self, kept: [ButtonId], new_doors: [Button]) -> List<Outcome> {
   var wishes = @reverted(kept)
   for i, door in new_doors { wishes.buttons[ButtonId(Int(@fresh) + i)] = door }
   reversed = @stages[0]
   var turns = @turns()
-  turns.retain((id, _) => wishes.buttons.get(id)?.place == reversed.buttons.get(id)?.place)
+  turns.retain((id, _) => wishes.buttons.get(id)?.place == @oldest(id)?.place)
   var board = @seated(wishes, turns) else return [:no_room]
   for id in board.pages.keys() {
     is_used = board.buttons.any((_, button) => button.place.page == id or button.opens == id)
@@ -76,8 +82,9 @@ fn Undo.outcomes(self, kept: [ButtonId], new_doors: [Button]) -> List<Outcome> {
     restored.all(other => reached(board, page).has(other) or not reached(board, other).has(page))
   })
 
-  // A restored page gets a new door, if possible where an old one was.
-  var doors = List<Button>()
+  // A restored page gets a new door, if possible where an old one was, even if an added page
+  // has to stay for that.
+  var doors = List<Button>(), on_added_pages = List<Button>(), on_full_pages = List<Button>()
   for index, slip in @slips {
     for id, was in slip.before.buttons {
       page = was.opens else continue
@@ -89,15 +96,23 @@ fn Undo.outcomes(self, kept: [ButtonId], new_doors: [Button]) -> List<Outcome> {
         }
       }
 
-      if reached(board).has(place.page) {
-        doors.push_unique(Button { place, label: board.pages[page].name, opens: page })
+      door = Button { place, label: board.pages[page].name, opens: page }
+      if reached(board).has(place.page) { doors.push_unique(door) }
+      if wishes.pages.has(place.page) and not board.pages.has(place.page) {
+        on_added_pages.push_unique(door)
+      } else if board.pages.has(place.page) and free_cells(board, place.page).is_empty() {
+        on_full_pages.push_unique(door)
       }
     }
   }
 
+  if doors.is_empty() { doors = on_added_pages }
   if doors.is_empty() and cut_off.min() is some(page) {
     corner = Place { page: @overflow, row: 1, column: 1 }
     doors.push(Button { place: corner, label: board.pages[page].name, opens: page })
+
+    // One that asks for a full page goes to the overflow page too, though not to its corner.
+    doors.append(on_full_pages)
   }
 
   outcomes + doors.flat_map(door => @outcomes(kept, new_doors + [door]))
@@ -143,10 +158,13 @@ fn Slip.reversed_on(self, take board: Board) -> Board {
 // and no link to a page that's gone. A button's cell may be taken.
 fn Undo.reverted(self, kept: [ButtonId]) -> Board {
   var board = copy @stages[0]
-  for id, page in @today.pages { _ = board.pages.get_or_insert(id, page) }
+  for stage in @stages {
+    for id, page in stage.pages { _ = board.pages.get_or_insert(id, page) }
+  }
+
   for id in kept {
     now = @today.buttons[id]
-    edit door = board.buttons.get_or_insert(id, now)
+    edit door = board.buttons.get_or_insert(id, @oldest(id) else now)
     door.opens = now.opens
     if door.place.page != now.place.page { door.place = now.place }
   }
@@ -158,6 +176,11 @@ fn Undo.reverted(self, kept: [ButtonId]) -> Board {
   }
 
   board
+}
+
+// A button with as many slips reversed as can be, short of the one that added it.
+fn Undo.oldest(self, id: ButtonId) -> Button? {
+  (try @stages.first_where(stage => stage.buttons.has(id))).buttons.get(id)
 }
 
 // The place in the queue for its cell of each button that goes back to one: whoever had it last is

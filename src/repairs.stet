@@ -172,7 +172,7 @@ spec fn is_unbroken(draft: Board, reached: Routes, routes: Routes, count: Int) -
 }
 
 // Makes a door for a restored page whose old ones are gone. The first that a page gets is where an
-// old one was, if that can be reached.
+// old one was, if that can be reached, or is on a page that a slip added and the door would keep.
 fn new_door(
   draft: Board,
   reached: Routes,
@@ -191,13 +191,19 @@ fn new_door(
 
   cut_off = draft.pages.keys().filter(page => not reached.has(page))
   inner = inner_pages(draft, cut_off)
-  for door in mistake.old_doors {
-    if reached.has(door.place.page)
-        and cut_off.has(door.page)
-        and not inner.has(door.page)
-        and pins.new_doors.all((_, earlier) => earlier.page != door.page) {
-      return door
-    }
+  old_doors = mistake.old_doors.filter(door => {
+    cut_off.has(door.page)
+      and not inner.has(door.page)
+      and pins.new_doors.all((_, earlier) => earlier.page != door.page)
+  })
+
+  for door in old_doors {
+    if reached.has(door.place.page) { return door }
+  }
+
+  for door in old_doors {
+    on = door.place.page
+    if mistake.as_added.pages.has(on) and not draft.pages.has(on) { return door }
   }
 
   outermost = try cut_off.min_by(page => (inner.has(page), page))

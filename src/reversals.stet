@@ -86,10 +86,15 @@ fn reversed(change: Change<Button>, current: Button?) -> Button? {
 fn add_older(edit mistake: Mistake, standing: Delta, position: Size) {
   for id, change in standing.pages {
     mistake.pages.get_or_insert(id, change).before = change.before
+    if change is Change { before: none, after: some(page) } { mistake.as_added.pages[id] = page }
   }
 
   for id, change in standing.buttons {
     mistake.buttons.get_or_insert(id, change).before = change.before
+    if change is Change { before: none, after: some(button) } {
+      mistake.as_added.buttons[id] = button
+    }
+
     if change.before is some(before) and before.place != change.after?.place {
       mistake.left_at[id] = position
     }

@@ -1,10 +1,10 @@
 import ./boards { PageId, home }
 import ./model { Outcome, Undo }
 import ./repairs
-import ./requests { Request, Swap }
+import ./requests { RenamePage, Request, Swap }
 import ./samples {
-  add, add_page, at, boards_of, button, drinks, drinks_door, move, no, record, relabel, remove,
-  remove_page, small_board, story, tea, yes,
+  add, add_page, at, boards_of, button, drinks, drinks_door, move, no, perform, record, relabel,
+  remove, remove_page, small_board, story, tea, yes,
 }
 import ./stories { random_history, random_slips }
 
@@ -60,6 +60,38 @@ test "it does even if a slip has put the other back there, unless that has nowhe
   filling = [at(2, 1, 2), at(2, 2, 1), at(2, 2, 2)].map(place => add("new", place))
   history = story([], edits + filling)
   expect repaired(history, [Span { first: 0, end: 1 }, Span { first: 2, end: 3 }]) == history.board
+}
+
+const pain = PageId(3)
+
+test "an added page that's in use stays with its door, as they were before the newer slips" {
+  work = [add_page("Pain", at(1, 2, 1)), add("head", at(3, 1, 1))]
+  slip = each(
+    move(fifth, at(1, 2, 3)),
+    record(fifth, "crackle"),
+    :rename_page(RenamePage { page: pain, name: "zz" }),
+  )
+  expect without_odd_edits(work + [slip]) == story([], work).board
+}
+
+test "a page that one slip added and another removed comes back if work between them uses it" {
+  (slip, removal) = (add_page("Pain", at(1, 2, 1)), remove_page(pain))
+  board = without_odd_edits([slip, add("head", at(3, 1, 1)), removal])
+  expect board.buttons[ButtonId(6)] == button("head", at(3, 1, 1))
+  expect board.buttons[ButtonId(7)] == button("Pain", at(1, 2, 1), pain)
+
+  other = relabel(no, "nein")
+  expect without_odd_edits([slip, other, removal]) == story([], [other]).board
+}
+
+test "so does the way there, through another page that the slip added" {
+  inner = PageId(4)
+  slip = [add_page("Pain", at(1, 2, 1)), add_page("Head", at(3, 2, 2))]
+  var history = story(slip, [add("eyes", at(4, 1, 1))])
+  for page in [inner, pain][..each(1, 2)] { perform(edit history, remove_page(page)) }
+  board = repaired(history, [Span { first: 0, end: 2 }, Span { first: 3, end: history.edits.size }])
+  expect board.buttons.values().has(button("Pain", at(1, 2, 1), pain))
+  expect board.buttons.values().has(button("Head", at(3, 2, 2), inner))
 }
 
 test "a new door goes where an old one was before it slipped, unless it was moved on purpose" {
@@ -134,5 +166,10 @@ test "the undo of any slips gives a board that the model allows" (seed: u32) {
 
 test "the same holds of 3,000 fixed histories" {
   set_time_limit(120s)
-  for seed in 0..3000 { check_against_model(random_history(u32(seed)), u32(seed)) }
+
+  // In these, a door stays on a board with no room to spare, or a new one's old page is full.
+  rare = [14888, 24020, 26333, 87958]
+  for seed in List.filled_by(3000, i => i) + rare {
+    check_against_model(random_history(u32(seed)), u32(seed))
+  }
 }

@@ -20,8 +20,9 @@ pub spec fn spares_button(
 ) -> Bool {
   if repaired == current { return true }
   some(Change { before: earlier, after: some(after) }) = mistake.buttons.get(id) else return false
-  before = earlier else return repaired is none and current == after
-  now = repaired else return false
+  if earlier is none and current != after { return false }
+  now = repaired else return earlier is none
+  before = mistake.old_button(id) else return false
   (now.place == current.place or current.place == after.place and was_displaced(mistake, id))
     and (now.label == current.label or current.label == after.label and now.label == before.label)
     and (now.picture == current.picture
@@ -44,7 +45,7 @@ pub spec fn spares_pages(board: Board, mistake: Mistake, repaired: Map<PageId, P
     repaired.get(id) == current
       or mistake.pages.get(id) is some(change)
         and change.after == current
-        and repaired.get(id) == change.before
+        and (repaired.get(id) == change.before or repaired.get(id) == mistake.old_page(id))
   }
 }
 
@@ -57,7 +58,7 @@ pub spec fn has_known_recordings(
   every id, button in repaired {
     button.recording is none
       or button.recording == board.buttons.get(id)?.recording
-      or button.recording == mistake.buttons.get(id)?.before?.recording
+      or button.recording == mistake.old_button(id)?.recording
   }
 }
 
@@ -153,7 +154,7 @@ pub spec fn is_in_use(board: Board, page: PageId) -> Bool {
 pub spec fn is_lost_page(board: Board, mistake: Mistake, id: PageId) -> Bool {
   not board.pages.has(id)
     and mistake.pages.get(id) is some(change)
-    and change.before is not none
+    and mistake.old_page(id) is not none
     and change.after is none
 }
 
