@@ -2,7 +2,7 @@
 // falls short. Nothing here affects the repair itself.
 import ./boards { Board, Button, ButtonId, Page, PageId, Place }
 import ./deltas { Change, Delta }
-import ./histories { History, Span, Target }
+import ./histories { History, Target }
 import ./reversals { Reversal }
 import ./rules { reverses_buttons }
 
@@ -26,64 +26,89 @@ pub type Shortfall =
   | button_removed_again(ButtonId, by: Target)
   | page_removed_again(PageId, by: Target)
 
-// What the mistake left behind for later edits to run into.
+// What the slips so far left behind for later edits to run into.
 type Footprint {
-  vacated: Map<Place, ButtonId> = Map(),  // Each cell that it emptied, and who was there.
+  pages: Set<PageId> = Set(),  // They changed these.
+  buttons: Set<ButtonId> = Set(),
+  vacated: Map<Place, List<ButtonId>> = Map(),  // Each cell that they emptied, and who was there.
+  moved_to: Map<ButtonId, Place> = Map(),  // Where they last put each button that they displaced.
   added_pages: Set<PageId> = Set(),
-  needed_pages: Set<PageId> = Set(),  // Its buttons were on these, or opened them.
+  needed_pages: Set<PageId> = Set(),  // Their buttons were on these, or opened them.
+  doors: Set<ButtonId> = Set(),       // The doors that they made, and that have to stay.
+  behind_doors: Set<PageId> = Set(),  // These can be reached only through those.
 }
 
-// `dependent` is the pages that can now be reached only through a door that the mistake made.
+// Each edit that isn't chosen is compared with the slips before it.
 pub fn involved_edits(
   history: History,
-  span: Span,
+  reversal: Reversal,
   repaired: Board,
-  dependent: Set<PageId>,
+  found: [Shortfall],
 ) -> List<Involved> {
-  require span.first <= span.end <= history.edits.size
-  claim every later in result { span.end <= later.position < history.edits.size }
+  proved require every slip in reversal.slips { slip.span.first <= history.edits.size }
+  claim every later in result { later.position < history.edits.size }
+  claim every later in result {
+    any slip in reversal.slips { slip.span.end <= later.position }
+  }
+
   claim never panics
 
-  mistake = history.net_change(span)
-  footprint = Footprint.of(mistake)
-  var involved = List<Involved>()
-  for episode in history.episodes() {
-    for position in max(episode.first, span.end)..max(episode.end, span.end) {
-      later = history.edits[position]
-      target = Target { episode: later.episode, step: position - episode.first + 1 }
-      if is_overridden(later.delta, history.board, repaired) {
-        involved.push(Involved { target, position, relation: :overridden })
-      } else if footprint.is_occupied_by(later.delta, history.board) {
-        involved.push(Involved { target, position, relation: :occupies })
-      } else if overlaps(later.delta, mistake)
-          or footprint.is_built_on_by(later.delta)
-          or closes_a_door(later.delta, dependent) {
-        involved.push(Involved { target, position, relation: :depends })
-      }
+  // For the edits after each slip, `halfway` is today's board with the newer slips reversed.
+  var halfway = copy reversal.wished, footprint = Footprint {}, involved = List<Involved>()
+  doors = needed_doors(found)
+  for index, slip in reversal.slips {
+    footprint.add(slip.made, reversal.wished)
+    footprint.add_doors(slip.made, doors, repaired)
+    slip.standing.apply_to(edit halfway)
+    for position in slip.span.end..(reversal.slips.get(index + 1)?.span.first
+        else history.edits.size) {
+      later = history.edits[position].delta
+      relation = footprint.relation_to(later, history.board, halfway, repaired) else continue
+      involved.push(Involved { target: history.target_at(position), position, relation })
     }
   }
 
   involved
 }
 
+fn Footprint.relation_to(
+  self,
+  later: Delta,
+  today: Board,
+  halfway: Board,
+  repaired: Board,
+) -> Relation? {
+  if @overrides(later, today, halfway, repaired) { return :overridden }
+  if @is_occupied_by(later, today, halfway, repaired) { return :occupies }
+  if @overlaps(later) or @is_built_on_by(later) or closes_a_door(later, @behind_doors) {
+    return :depends
+  }
+
+  none
+}
+
 // An undo compares values, so it also reverses what later edits changed and then changed back.
-fn is_overridden(later: Delta, today: Board, repaired: Board) -> Bool {
-  later.pages.any(
-    (id, change) => overrides_page(change, today.pages.get(id), repaired.pages.get(id))
-  )
+fn Footprint.overrides(self, later: Delta, today: Board, halfway: Board, repaired: Board) -> Bool {
+  later.pages.any((id, change) => {
+    @pages.has(id)
+      and repaired.pages.get(id) != today.pages.get(id)
+      and overrides_page(change, halfway.pages.get(id), repaired.pages.get(id))
+  })
     or later.buttons.any((id, change) => {
-      overrides_button(change, today.buttons.get(id), repaired.buttons.get(id))
+      @buttons.has(id)
+        and repaired.buttons.get(id) != today.buttons.get(id)
+        and overrides_button(change, halfway.buttons.get(id), repaired.buttons.get(id))
     })
 }
 
-fn overrides_page(later: Change<Page>, today: Page?, repaired: Page?) -> Bool {
-  (some(after), some(current)) = (later.after, today) else return false
+fn overrides_page(later: Change<Page>, halfway: Page?, repaired: Page?) -> Bool {
+  (some(after), some(current)) = (later.after, halfway) else return false
   now = repaired else return true
   later.before is some(before) and overrides(before, after, current, now)
 }
 
-fn overrides_button(later: Change<Button>, today: Button?, repaired: Button?) -> Bool {
-  (some(after), some(current)) = (later.after, today) else return false
+fn overrides_button(later: Change<Button>, halfway: Button?, repaired: Button?) -> Bool {
+  (some(after), some(current)) = (later.after, halfway) else return false
   now = repaired else return true
   before = later.before else return false
   overrides(before.place, after.place, current.place, now.place)
@@ -94,39 +119,69 @@ fn overrides_button(later: Change<Button>, today: Button?, repaired: Button?) ->
 }
 
 // Whether an edit set this value, and the repair sets it to another.
-fn overrides<T: Equal>(before: T, after: T, today: T, repaired: T) -> Bool {
-  after != before and repaired != today and repaired != after
+fn overrides<T: Equal>(before: T, after: T, current: T, repaired: T) -> Bool {
+  after != before and repaired != current and repaired != after
 }
 
-fn Footprint.of(mistake: Delta) -> Footprint {
-  var footprint = Footprint {}
-  for id, change in mistake.pages {
-    if change.before is none { footprint.added_pages.add(id) }
+// Takes in what the next slip made. `wished` is the board with every slip reversed.
+fn Footprint.add(edit self, made: Delta, wished: Board) {
+  for id, change in made.pages {
+    @pages.add(id)
+    if change.before is none { @added_pages.add(id) }
   }
 
-  for id, change in mistake.buttons {
+  for id, change in made.buttons {
+    @buttons.add(id)
+    (from, to) = (change.before?.place, change.after?.place)
+    if from is some(cell) and to != cell {
+      is_passed_through = @moved_to.get(id) == cell and wished.buttons.get(id)?.place != cell
+      if not is_passed_through { @vacated.get_or_insert(cell, []).push_unique(id) }
+    }
+
+    if to is some(cell) and from != cell { @moved_to[id] = cell }
     if change.before is some(before) {
-      if change.after?.place != before.place { footprint.vacated[before.place] = id }
-      footprint.needed_pages.add(before.place.page)
-      if before.opens is some(page) { footprint.needed_pages.add(page) }
+      @needed_pages.add(before.place.page)
+      if before.opens is some(page) { @needed_pages.add(page) }
     }
   }
-
-  footprint
 }
 
-// Whether `later` put another button in a vacated cell, and that button is there today.
-fn Footprint.is_occupied_by(self, later: Delta, today: Board) -> Bool {
+fn Footprint.add_doors(edit self, made: Delta, needed: Set<ButtonId>, repaired: Board) {
+  known = @doors.size
+  for id, change in made.buttons {
+    if needed.has(id) and changes_the_way(change) { @doors.add(id) }
+  }
+
+  if @doors.size > known { @behind_doors = pages_behind(@doors, repaired) }
+}
+
+// Whether a button now opens another page, or does so from another.
+fn changes_the_way(change: Change<Button>) -> Bool {
+  change.before?.opens != change.after?.opens
+    or change.before?.place.page != change.after?.place.page
+}
+
+// Whether `later` put another button in a vacated cell, and that button is there today, or goes
+// back there from a newer slip.
+fn Footprint.is_occupied_by(
+  self,
+  later: Delta,
+  today: Board,
+  halfway: Board,
+  repaired: Board,
+) -> Bool {
   later.buttons.any((id, change) => {
     place = change.after?.place else return false
-    owner = @vacated.get(place) else return false
-    owner != id and change.before?.place != place and today.buttons.get(id)?.place == place
+    owners = @vacated.get(place) else return false
+    owners.any(owner => owner != id)
+      and change.before?.place != place
+      and halfway.buttons.get(id)?.place == place
+      and (today.buttons.get(id)?.place == place or repaired.buttons.get(id)?.place == place)
   })
 }
 
-fn overlaps(later: Delta, mistake: Delta) -> Bool {
-  later.pages.any((id, _) => mistake.pages.has(id))
-    or later.buttons.any((id, _) => mistake.buttons.has(id))
+fn Footprint.overlaps(self, later: Delta) -> Bool {
+  later.pages.any((id, _) => @pages.has(id)) or later.buttons.any((id, _) => @buttons.has(id))
 }
 
 fn Footprint.is_built_on_by(self, later: Delta) -> Bool {
@@ -139,19 +194,19 @@ fn Footprint.is_built_on_by(self, later: Delta) -> Bool {
 
 fn closes_a_door(later: Delta, to: Set<PageId>) -> Bool {
   later.buttons.any((_, change) => {
-    door = change.before else return false
-    is_closed = change.after?.opens != door.opens or change.after?.place.page != door.place.page
-    is_closed and door.opens is some(page) and to.has(page)
+    change.before?.opens is some(page) and to.has(page) and changes_the_way(change)
   })
 }
 
-pub fn pages_behind_needed_doors(repaired: Board, found: [Shortfall]) -> Set<PageId> {
-  proved require names_real_doors(found, repaired)
-  claim never panics
+fn needed_doors(found: [Shortfall]) -> Set<ButtonId> {
+  Set.of(found.filter_map(each => if each is :needed_door(id, _) { id } else { none }))
+}
 
+// The pages that can be reached only through these doors.
+fn pages_behind(doors: Set<ButtonId>, repaired: Board) -> Set<PageId> {
   var closed = copy repaired
-  for shortfall in found {
-    if shortfall is :needed_door(id, _) { closed.buttons[id].opens = none }
+  for id, edit button in closed.buttons {
+    if doors.has(id) { button.opens = none }
   }
 
   reached = closed.routes()

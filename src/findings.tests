@@ -1,26 +1,35 @@
 import ./boards { home }
+import ./histories { Span }
 import ./previews { Preview }
+import ./repairs
 import ./requests { Request }
 import ./samples {
   add, add_page, at, drinks, drinks_door, link, move, no, relabel, remove, remove_page, story, tea,
   yes,
 }
-import ./stories { random_history }
+import ./stories { random_history, random_slips }
 
 const fifth = ButtonId(5)
 
+type Findings = (List<Shortfall>, List<(Int, Relation)>)
+
 // Returns the shortfalls, and the episodes of the edits that are involved.
-fn findings_in(history: History, preview: Preview) -> (List<Shortfall>, List<(Int, Relation)>) {
-  repaired = preview.repaired
-  found = shortfalls(history, preview.reversal, repaired)
-  dependent = pages_behind_needed_doors(repaired, found)
-  edits = involved_edits(history, preview.span, repaired, dependent)
+fn findings_in(history: History, reversal: Reversal, repaired: Board) -> Findings {
+  found = shortfalls(history, reversal, repaired)
+  edits = involved_edits(history, reversal, repaired, found)
   (found, edits.map(later => (later.target.episode, later.relation)))
 }
 
-fn findings_of(mistake: Request, later: [Request]) -> (List<Shortfall>, List<(Int, Relation)>) {
-  history = story([mistake], later)
-  findings_in(history, Preview.of(history, Target { episode: 1 }, home))
+// Each edit is an episode, and `slips` are the episodes to undo.
+fn findings_for(edits: [Request], slips: [Size]) -> Findings {
+  history = story([], edits)
+  reversal = Reversal.of(history, slips.map(episode => Span { first: episode - 1, end: episode }))
+  repaired = repairs.repair(history.board, reversal.mistake, home, history.fresh.button)
+  findings_in(history, reversal, repaired)
+}
+
+fn findings_of(mistake: Request, later: [Request]) -> Findings {
+  findings_for([mistake] + later, [1])
 }
 
 fn shortfalls_of(mistake: Request, later: [Request]) -> List<Shortfall> {
@@ -60,6 +69,67 @@ test "so does removing the other way to a page, or the page that a button came f
   expect shortfalls_of(remove(tea), [remove_page(drinks)]) == [:page_gone(tea, drinks)]
 }
 
+test "an edit between slips is involved once, and only with the slips before it" {
+  (slip, chai) = (move(tea, at(2, 2, 2)), relabel(tea, "chai"))
+  edits = [slip, chai, remove(tea), relabel(no, "x"), move(no, at(1, 2, 2)), relabel(no, "y")]
+  expect findings_for(edits, [1, 3, 5]) == ([], [(2, :depends), (6, :depends)])
+
+  // Only a newer slip changed what these edits made.
+  edits_to_no = [slip, relabel(no, "a"), relabel(no, "b"), relabel(no, "c")]
+  expect findings_for(edits_to_no, [1, 4]) == ([], [])
+  expect findings_for(
+    [relabel(no, "x"), link(yes, drinks), remove(drinks_door), link(no, drinks), link(yes, none)],
+    [1, 4],
+  ) == ([:needed_door(no, to: drinks)], [(5, :depends)])
+}
+
+test "an edit between slips is overridden only if an older slip is reversed past it" {
+  (slip, away) = (move(tea, at(2, 2, 2)), move(tea, at(2, 1, 2)))
+  expect findings_for([slip, away, slip, remove(tea)], [1, 4])
+    == ([], [(2, :overridden), (3, :overridden)])
+  expect findings_for([slip, away, move(tea, at(2, 2, 1)), slip], [1, 4])
+    == ([:button_changed(tea)], [(2, :depends), (3, :depends)])
+}
+
+test "a cell that was passed through isn't a slip's space, unless the button was put there" {
+  (first, second) = (move(tea, at(2, 1, 2)), move(tea, at(2, 2, 2)))
+  expect findings_for([first, relabel(no, "x"), second, add("milk", at(2, 1, 2))], [1, 3])
+    == ([], [])
+  expect findings_for([first, move(tea, at(2, 2, 1)), second, add("milk", at(2, 2, 1))], [1, 3])
+    == (
+      [:button_changed(tea), :cell_taken(tea, at(2, 2, 1), by: fifth)],
+      [(2, :depends), (4, :occupies)],
+    )
+}
+
+test "a button that goes back to a slip's space occupies it" {
+  expect findings_for([remove(tea), add("milk", at(2, 1, 1)), remove(fifth)], [1, 3])
+    == ([:cell_taken(tea, at(2, 1, 1), by: fifth)], [(2, :occupies)])
+}
+
+test "with any slips, an edit that isn't chosen is involved once at most, and explains a shortfall" {
+  set_time_limit(120s)
+  for seed in 0..3000 {
+    history = random_history(u32(seed))
+    for spans in random_slips(history, u32(seed)) {
+      reversal = Reversal.of(history, spans)
+      var repaired = repairs.repair(
+        history.board, reversal.mistake, home, history.fresh.button,
+      ) catch _ {
+        continue
+      }
+
+      found = shortfalls(history, reversal, repaired)
+      positions = involved_edits(history, reversal, repaired, found).map(later => later.position)
+      expect positions.is_sorted() and Set.of(positions).size == positions.size
+      expect positions.all(position => not spans.any(span => span.first <= position < span.end))
+      if positions.is_empty() { expect found.is_empty() }
+      repaired.buttons.retain((id, _) => id < history.fresh.button)  // A new door is no shortfall.
+      if found.is_empty() { expect repaired == reversal.wished }
+    }
+  }
+}
+
 test "whenever a repair falls short it says so, and names a later edit" {
   set_time_limit(120s)
 
@@ -70,7 +140,7 @@ test "whenever a repair falls short it says so, and names a later edit" {
       target = Target { episode: history.edits[span.first].episode }
       preview = Preview.of(history, target, home) catch _ { continue }
       (mistake, repaired) = (history.net_change(span), preview.repaired)
-      (found, later) = findings_in(history, preview)
+      (found, later) = findings_in(history, preview.reversal, repaired)
       is_exact = mistake.pages.all((id, change) => repaired.pages.get(id) == change.before)
         and mistake.buttons.all((id, change) => repaired.buttons.get(id) == change.before)
       if is_exact { expect found.is_empty() }

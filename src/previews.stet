@@ -94,7 +94,7 @@ pub fn Preview.of(history: History, target: Target, overflow: PageId) -> Preview
   repaired = repairs.repair(
     history.board, mistake, overflow, history.fresh.button,
   ) catch NoRoom(e) {
-    fail Refused { reason: no_room(history, span, e) }
+    fail Refused { reason: no_room(history, reversal, e) }
   }
 
   repair = Delta.between(history.board, repaired)
@@ -118,8 +118,7 @@ pub fn Preview.text(self, history: History, local: Zone) -> Text {
 
   names = Names.of(history)
   shortfalls = findings.shortfalls(history, @reversal, @repaired)
-  dependent = findings.pages_behind_needed_doors(@repaired, shortfalls)
-  involved = findings.involved_edits(history, @span, @repaired, dependent)
+  involved = findings.involved_edits(history, @reversal, @repaired, shortfalls)
 
   origin = listings.origin(history.edits[@span.first], local)
   kind = if @target.step is none { "Episode" } else { "Edit" }
@@ -165,8 +164,8 @@ fn came_back(name: Str, removal: Target) -> Text {
   "{name} came back, and edit {removal.number()} removed it again"
 }
 
-fn no_room(history: History, span: Span, problem: NoRoom) -> Text {
-  involved = findings.involved_edits(history, span, repaired: history.board, dependent: Set())
+fn no_room(history: History, reversal: Reversal, problem: NoRoom) -> Text {
+  involved = findings.involved_edits(history, reversal, repaired: history.board, found: [])
   occupying = involved.filter(later => later.relation is :occupies)
   numbers = occupying.map(later => later.target.number())
   cause = if numbers.is_empty() { "" } else { " (see edit {numbers.join(", ")})" }
