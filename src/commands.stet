@@ -4,7 +4,8 @@ import io
 import system
 import zone
 import ./boards { Board, Line, PageId, is_same }
-import ./histories { Edit, History, Start, Target }
+import ./choices { Choice }
+import ./histories { Edit, History, Start }
 import ./journals { Journal }
 import ./listings
 import ./previews { Preview }
@@ -41,19 +42,19 @@ pub fn perform(folder: Path, request: Request) {
   print_saved(turn.end().history, saved)
 }
 
-pub fn preview_undo(folder: Path, target: Target, overflow: PageId) {
+pub fn preview_undo(folder: Path, choice: Choice, overflow: PageId) {
   journal = store.read(folder)
   report_ending(journal)
-  preview = Preview.of(journal.history, target, overflow)
+  preview = Preview.of(journal.history, choice, overflow)
   io.write_stdout(preview.text(journal.history, zone.local(system.time_zone())))
 }
 
-pub fn undo(folder: Path, target: Target, overflow: PageId, code: Str) {
+pub fn undo(folder: Path, choice: Choice, overflow: PageId, code: Str) {
   // It saves nothing but the repair that has this code.
   claim before Turn.commit(turn, board, _) {
     any Preview.of(history, named, _) returned preview {
       identical(history, turn.journal.history)
-        and named == target
+        and identical(named, choice)
         and identical(board, preview.repaired)
         and preview.code() == code
     }
@@ -73,13 +74,13 @@ pub fn undo(folder: Path, target: Target, overflow: PageId, code: Str) {
   }
 
   var turn = Turn.begin(folder)
-  preview = Preview.of(turn.journal.history, target, overflow)
+  preview = Preview.of(turn.journal.history, choice, overflow)
   if preview.is_empty() { fail Refused { reason: "there's nothing to undo" } }
   if preview.code() != code {
     fail Refused { reason: "that code isn't for the repair as it is now. Preview it again" }
   }
 
-  saved = turn.commit(preview.repaired, :undo(target))
+  saved = turn.commit(preview.repaired, preview.selection.author())
 
   // The repair has been saved, so this mustn't be reported as its failure.
   _ = turn.clear_recordings() catch e { Log.line("saver: unused recordings weren't cleared: {e}") }

@@ -220,7 +220,13 @@ pub spec fn names_real_doors(found: [Shortfall], repaired: Board) -> Bool {
   }
 }
 
-pub fn shortfalls(history: History, reversal: Reversal, repaired: Board) -> List<Shortfall> {
+// Pages come first. Unless `by_number`, things are in the order of the slips' own lines.
+pub fn shortfalls(
+  history: History,
+  reversal: Reversal,
+  repaired: Board,
+  by_number: Bool = false,
+) -> List<Shortfall> {
   proved require any overflow: PageId {
     reverses_buttons(history.board, reversal.mistake, repaired, overflow)
   }
@@ -230,7 +236,12 @@ pub fn shortfalls(history: History, reversal: Reversal, repaired: Board) -> List
   claim never panics
 
   (today, wished, removals) = (history.board, reversal.wished, reversal.removals)
-  originals = Originals.of(today, reversal)
+  var originals = Originals.of(today, reversal)
+  if by_number {
+    originals.pages = in_order(originals.pages)
+    originals.buttons = in_order(originals.buttons)
+  }
+
   var found = List<Shortfall>()
   for id, original in originals.pages {
     if repaired.pages.get(id) == original { continue }
@@ -342,6 +353,10 @@ fn Originals.of(today: Board, reversal: Reversal) -> Originals {
   }
 
   originals
+}
+
+fn in_order<K: Key + Ordered + Plain, V: Copy + Owned>(things: Map<K, V>) -> Map<K, V> {
+  Map.of(things.keys().sorted(), id => (id, things[id]))
 }
 
 // Puts back each part that `change` set, even if it has been changed again since.

@@ -4,8 +4,8 @@ import ./previews { Preview }
 import ./repairs
 import ./requests { Request }
 import ./samples {
-  add, add_page, at, drinks, drinks_door, link, move, no, relabel, remove, remove_page, story, tea,
-  yes,
+  add, add_page, at, drinks, drinks_door, link, move, no, only, relabel, remove, remove_page, story,
+  tea, yes,
 }
 import ./stories { random_history, random_slips }
 
@@ -137,8 +137,10 @@ test "whenever a repair falls short it says so, and names a later edit" {
   for seed in List.filled_by(5000, i => i) + [18507, 63497, 72983] {
     history = random_history(u32(seed))
     for span in history.episodes() {
-      target = Target { episode: history.edits[span.first].episode }
-      preview = Preview.of(history, target, home) catch _ { continue }
+      preview = Preview.of(history, only(history.edits[span.first].episode), home) catch _ {
+        continue
+      }
+
       (mistake, repaired) = (history.net_change(span), preview.repaired)
       (found, later) = findings_in(history, preview.reversal, repaired)
       is_exact = mistake.pages.all((id, change) => repaired.pages.get(id) == change.before)

@@ -14,7 +14,12 @@ pub fn Target.number(self) -> Text {
   if @step is some(step) { "{@episode}.{step}" } else { "{@episode}" }
 }
 
-pub type Author = screen | helper | undo(Target)
+pub fn numbers(targets: [Target]) -> Text { targets.map(target => target.number()).join(",") }
+
+pub type Author = screen | helper | undo(Target) | undo_list(List<Target>)
+
+pub fn Author.is_undo(self) -> Bool { self is :undo(_) | :undo_list(_) }
+
 pub data Edit { episode: Int, at: Moment, by: Author, delta: Delta }
 
 // How things stood before the oldest edit that's retained.
@@ -186,7 +191,7 @@ pub fn History.edit_to(self, board: Board, by: Author, now: Moment) -> Edit? {
 // A slip on the screen is never grouped with the helper's work, and an undo stands alone, so that
 // each can be undone without the other.
 fn is_same_burst(last: Edit, by: Author, now: Moment) -> Bool {
-  by is not :undo(_) and by == last.by and last.at <= now < last.at + quiet_time
+  not by.is_undo() and by == last.by and last.at <= now < last.at + quiet_time
 }
 
 fn History.latest_episode(self) -> Int { @edits.last()?.episode else (@start.next_episode - 1) }
@@ -252,7 +257,12 @@ pub fn History.find(self, target: Target) -> Span? {
   claim (result is not none)
     == (1 <= (target.step else 1) <= @edits.count(made => made.episode == target.episode))
 
-  episode = try @episodes().first_where(span => @edits[span.first].episode == target.episode)
+  episode = Span {
+    first: @edits.partition_point(made => made.episode < target.episode),
+    end: @edits.partition_point(made => made.episode <= target.episode),
+  }
+
+  if episode.first >= episode.end { return none }
   proof counts_its_edits(@edits, episode, target.episode, @edits.size)
   step = target.step else return episode
   if not 1 <= step <= episode.end - episode.first { return none }

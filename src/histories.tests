@@ -16,7 +16,8 @@ test "edits are one episode until there's a pause of two minutes" {
 
 test "another author, an undo or a clock that went back starts an episode" {
   var history = small_history()
-  undo = Author.undo(Target { episode: 1 })
+  (first, second) = (Target { episode: 1 }, Target { episode: 2 })
+  undo = each(Author.undo(first), Author.undo_list([first, second]))
   perform(edit history, relabel(yes, "a"))
   perform(edit history, relabel(yes, "b"), after: -1s)
   perform(edit history, relabel(yes, "c"), after: 0s, by: :helper)

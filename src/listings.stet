@@ -74,6 +74,7 @@ pub fn origin(change: Edit, local: Zone) -> Text {
     :screen => "on the screen"
     :helper => "by a helper"
     :undo(target) => "the undo of {target.number()}"
+    :undo_list(targets) => "the undo of {histories.numbers(targets)}"
   }
 
   "{local.format("%a %Y-%m-%d %H:%M", change.at)}, {author}"

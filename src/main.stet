@@ -8,6 +8,7 @@ import io
 import system
 import zone
 import ./boards { ButtonId, PageId }
+import ./choices { Choice }
 import ./commands
 import ./options { Command, Options }
 import ./requests {
@@ -48,10 +49,10 @@ fn run(folder: Path, command: Command) {
     :init(grid) => return commands.init(folder, grid.rows, grid.columns)
     :show => return commands.show(folder)
     :history(search) => return commands.list_history(folder, search.about, search.screen)
-    :undo(choice, undo) => {
-      overflow = PageId(undo.overflow)
-      code = undo.confirm else return commands.preview_undo(folder, choice.target, overflow)
-      return commands.undo(folder, choice.target, overflow, code)
+    :undo(list, undo) => {
+      (choice, overflow) = (Choice { items: list.items }, PageId(undo.overflow))
+      code = undo.confirm else return commands.preview_undo(folder, choice, overflow)
+      return commands.undo(folder, choice, overflow, code)
     }
     :tidy(tidy) => return commands.tidy(folder, 24h * tidy.keep_days)
     :check => return commands.check(folder)

@@ -783,3 +783,85 @@ test "the history can be narrowed to the screen's edits, with or without a searc
     expect output_of("history --screen --about yes") == "No edits were found.\n"
   })
 }
+
+// Episodes 2 and 4 are slips. "yes" is moved on purpose between them, and "milk" is added after.
+const drinks_journal: [u8] = embed "golden/drinks"
+
+test "a list's preview speaks of the end result" with scenarios {
+  with_folder(drinks_journal, [], () => {
+    expect output_of(each("undo 4,2", "undo 2.2,4-4,2.1,4.2")) == """
+      Episode 2, Thu 2020-01-02 10:00, on the screen:
+        move button 1 "yes" from 1:1,1 (Home) to 1:2,2 (Home)
+        move button 3 "tea" from 2:1,1 (Drinks) to 1:2,1 (Home)
+
+      Episode 4, Sat 2020-01-04 10:00, on the screen:
+        remove page 2 "Drinks"
+        move button 1 "yes" from 1:2,3 (Home) to 1:1,3 (Home)
+        remove button 2 "Drinks" from 1:1,2 (Home)
+
+      Later edits that now occupy its space, and are kept:
+        5.1  add button 4 "milk" at 1:1,2 (Home)
+
+      Later edits that depend on it, and are kept:
+        3.1  move button 1 "yes" from 1:2,2 (Home) to 1:2,3 (Home)
+
+      What can't be as it was:
+        button 1 "yes" has been changed again since, and that stands
+        button 2 "Drinks" can't have 1:1,2 (Home), which button 4 "milk" keeps
+
+      The repair will:
+        add page 2 "Drinks"
+        move button 1 "yes" from 1:1,3 (Home) to 1:2,3 (Home)
+        add button 2 "Drinks" at 1:1,1 (Home), to open page 2 "Drinks"
+        move button 3 "tea" from 1:2,1 (Home) to 2:1,1 (Drinks)
+
+      Nothing else will change. To go ahead, repeat the command with --confirm 57145fe6
+
+      """
+
+    expect saver("undo 4-2").exit_code == 2
+    expect saver("undo 2,4-6") == refusal("6 isn't in the history")
+  })
+}
+
+// Episode 2 adds a button and episode 4 removes it. The page is then filled.
+const full_journal: [u8] = embed "golden/full"
+
+test "slips that cancel out need no room" with scenarios {
+  with_folder(full_journal, [], () => {
+    expect output_of("undo 2,4") == """
+      Episode 2, Thu 2020-01-02 10:00, on the screen:
+        add button 2 "zz" at 1:1,2 (Home)
+
+      Episode 4, Sat 2020-01-04 10:00, on the screen:
+        remove button 2 "zz" from 1:1,2 (Home)
+
+      There's nothing to undo.
+
+      """
+  })
+}
+
+test "a list's repair is one episode, which can be undone, though not along with others"
+    with scenarios {
+  with_folder(drinks_journal, [], () => {
+    before = output_of("show")
+    expect output_of(confirming("undo 4,2.2")).starts_with("Saved in episode 6:")
+    expect output_of("history").contains(", the undo of 2.2,4\n  6.1  add page 2")
+    expect saver("undo 5-6") == refusal("episode 6 is an undo, so it can only be undone by itself")
+    expect output_of(confirming("undo 6")).starts_with("Saved in episode 7:")
+    expect output_of("show") == before
+  })
+}
+
+test "whatever fails, a list's repair is made whole or not at all" with scenarios {
+  with_folder(drinks_journal, [], () => {
+    check_all_or_nothing("b {confirming("undo 2,4")}", reads: ["b show"])
+  })
+}
+
+test "a list's repair and an edit that want the same cell take turns" with scenarios {
+  with_folder(drinks_journal, [], () => {
+    check_concurrent("b {confirming("undo 2,4")}", "b add juice 1:1,1", reads: ["b show"])
+  })
+}

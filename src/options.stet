@@ -1,6 +1,7 @@
 // The command line.
 import cli
 import ./boards { Line, PageId, Place, Words }
+import ./choices { Item }
 import ./histories { Target }
 import ./wording
 
@@ -27,8 +28,8 @@ pub type Command =
   | rename_page(page: Int, name: Words)          // change a page's name
   | remove_page(page: Int)                       // remove a page and its buttons
   | history(Search)                              // list the episodes that can be undone
-  // preview the undo of an episode, such as 7, or of one edit, such as 7.2
-  | undo(episode: Choice, Undo)
+  // preview the undo of an episode, such as 7, an edit, such as 7.2, or a list, such as 7-9,2,5.3
+  | undo(list: Edits, Undo)
   | tidy(Tidy)  // forget old episodes, and clear the recordings that only they needed
   | check       // read the journal and every recording, and report any damage
   | serve       // save the screen's edits, and tell it of others', in lines of JSON
@@ -85,19 +86,41 @@ pub Cell is FromText {
   }
 }
 
-pub data Choice { target: Target }
+pub data Edits { items: List<Item> }
 
-pub Choice is Shown {
-  fn text(self) -> Text { @target.number() }
+pub Edits is Shown {
+  fn text(self) -> Text {
+    parts = @items.map(item => match item {
+      :one(target) => target.number()
+      :range(first, last) => "{first}-{last}"
+    })
+
+    parts.join(",")
+  }
 }
 
-pub Choice is FromText {
-  misfit = "must be a number from the history, such as 7 or 7.2"
+pub Edits is FromText {
+  misfit = "must be numbers from the history, or ranges of episodes that go up, such as 7-9,2,5.3"
 
-  fn read(text: Str) -> Choice? {
-    (episode, rest) = text.cut('.')
-    var target = Target { episode: try episode.to_int() }
-    if rest is some(step) { target.step = try step.to_int() }
-    Choice { target }
+  fn read(text: Str) -> Edits? {
+    // Only a single number may have a sign, since in a list that's half of a range.
+    if read_target(text) is some(target) { return Edits { items: [:one(target)] } }
+    var items = List<Item>()
+    for word in text.split(',') { items.push(try read_item(word)) }
+    Edits { items }
   }
+}
+
+fn read_item(text: Str) -> Item? {
+  if text.has('+') { return none }
+  (start, some(end)) = text.cut('-') else return :one(try read_target(text))
+  (first, last) = (try start.to_int(), try end.bytes.parse_digits(10))
+  if first <= last { :range(first, last) } else { none }
+}
+
+fn read_target(text: Str) -> Target? {
+  (episode, rest) = text.cut('.')
+  var target = Target { episode: try episode.to_int() }
+  if rest is some(step) { target.step = try step.to_int() }
+  target
 }

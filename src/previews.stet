@@ -4,10 +4,11 @@ import json
 import sha256
 import zone { Zone }
 import ./boards { Board, PageId, is_same, is_sound }
+import ./choices { Choice, Entry, Selection, are_chosen }
 import ./deltas { Delta, is_difference }
 import ./drafts { NoRoom }
 import ./findings { Relation, Shortfall }
-import ./histories { History, Span, Target, is_named_by }
+import ./histories { History, Target }
 import ./listings
 import ./repairs
 import ./retention
@@ -16,19 +17,15 @@ import ./rules
 import ./wording { Names, Refused }
 
 pub type Preview {
-  target: Target,
-  pub readonly span: Span,
+  pub readonly selection: Selection,
   pub readonly reversal: Reversal,
   pub readonly repaired: Board,
   pub readonly repair: Delta,
 }
 
-pub fn Preview.of(history: History, target: Target, overflow: PageId) -> Preview {
+pub fn Preview.of(history: History, choice: Choice, overflow: PageId) -> Preview {
   // It's about the edits that the helper named, and lists all that it would change.
-  claim if succeeds {
-    result.target == target and is_named_by(history.edits, result.span, target)
-  }
-
+  claim if succeeds { are_chosen(result.selection.slips, choice, history) }
   claim if succeeds { is_difference(result.repair, history.board, result.repaired) }
   claim if succeeds { result.is_empty() == is_same(history.board, result.repaired) }
 
@@ -36,24 +33,19 @@ pub fn Preview.of(history: History, target: Target, overflow: PageId) -> Preview
   claim if succeeds {
     every id, button in history.board.buttons {
       result.repaired.buttons.get(id)?.place == button.place
-        or history.boards[result.span.first].buttons.get(id)?.place
-          != history.boards[result.span.end].buttons.get(id)?.place
+        or any slip in result.selection.slips { rules.displaces(history.boards, slip, id) }
     }
   }
 
   // All of the mistake that can be is reversed, and no work that was done since is lost.
   claim if succeeds {
-    rules.is_mistake(result.reversal.mistake, history.boards, [result.span])
+    rules.is_mistake(result.reversal.mistake, history.boards, result.selection.slips)
       and rules.is_undo(history.board, result.reversal.mistake, result.repaired, overflow)
   }
 
   // What those edits removed comes back just if nobody can have worked on it since.
   claim if succeeds {
-    rules.restores_what_stayed_away(
-      history.boards[result.span.first],
-      history.boards[result.span.end..],
-      result.repaired,
-    )
+    rules.restores_what_stayed_away(history.boards, result.selection.slips, result.repaired)
   }
 
   // Every page can still be reached, so the history will accept it.
@@ -62,10 +54,9 @@ pub fn Preview.of(history: History, target: Target, overflow: PageId) -> Preview
   // A button that none of the chosen edits touched is left exactly as it is.
   claim if succeeds {
     every id, button in history.board.buttons {
-      result.repaired.buttons.get(id) == button
-        or any made in history.edits[result.span.first..result.span.end] {
-          made.delta.buttons.has(id)
-        }
+      result.repaired.buttons.get(id) == button or any i in 0..history.edits.size {
+        choices.is_chosen(choice, history.edits, i) and history.edits[i].delta.buttons.has(id)
+      }
     }
   }
 
@@ -76,20 +67,20 @@ pub fn Preview.of(history: History, target: Target, overflow: PageId) -> Preview
     }
   }
 
-  // An undo that the history lists is refused only for its overflow page, or for want of room.
-  claim if fails and history.find(target) is not none and history.board.pages.has(overflow) {
-    repairs.repair failed _
+  // An undo of what may be chosen is refused only for its overflow page, or for want of room.
+  claim if fails and history.board.pages.has(overflow) {
+    Selection.of failed _ or repairs.repair failed _
   }
 
   claim terminates
   claim never panics except [repairs.number_after]
 
-  span = history.find(target) else fail Refused { reason: "{target.number()} isn't in the history" }
+  selection = Selection.of(history, choice)
   if not history.board.pages.has(overflow) {
     fail Refused { reason: Names.of(history).bad_request(:no_page(overflow)) }
   }
 
-  reversal = Reversal.of(history, [span])
+  reversal = Reversal.of(history, selection.slips)
   mistake = reversal.mistake
   repaired = repairs.repair(
     history.board, mistake, overflow, history.fresh.button,
@@ -98,18 +89,22 @@ pub fn Preview.of(history: History, target: Target, overflow: PageId) -> Preview
   }
 
   repair = Delta.between(history.board, repaired)
-  Preview { target, span, reversal, repaired, repair }
+  Preview { selection, reversal, repaired, repair }
 }
 
 pub fn Preview.is_empty(self) -> Bool { @repair.is_empty() }
 
 // This depends only on what the repair does, so an edit elsewhere on the board doesn't void it.
 pub fn Preview.code(self) -> Text {
-  codec.hex(sha256.sha256("{@target.number()} {json.encode(@repair)}")[..4])
+  form = histories.numbers(@selection.targets())
+  codec.hex(sha256.sha256("{form} {json.encode(@repair)}")[..4])
 }
 
 pub fn Preview.text(self, history: History, local: Zone) -> Text {
-  proved require @span.first < @span.end <= history.edits.size
+  proved require every entry in @selection.form {
+    entry.span.first < entry.span.end <= history.edits.size
+  }
+
   proved require any overflow: PageId {
     rules.is_undo(history.board, @reversal.mistake, @repaired, overflow)
   }
@@ -117,13 +112,12 @@ pub fn Preview.text(self, history: History, local: Zone) -> Text {
   claim never panics
 
   names = Names.of(history)
-  shortfalls = findings.shortfalls(history, @reversal, @repaired)
+  shortfalls =
+    findings.shortfalls(history, @reversal, @repaired, by_number: @selection.form.size > 1)
   involved = findings.involved_edits(history, @reversal, @repaired, shortfalls)
 
-  origin = listings.origin(history.edits[@span.first], local)
-  kind = if @target.step is none { "Episode" } else { "Edit" }
-  var text =
-    section("{kind} {@target.number()}, {origin}", names.describe(history.net_change(@span)))
+  var text = ""
+  for entry in @selection.form { text.add(opening(entry, history, names, local)) }
   for relation in Relation.all {
     edits = involved.filter(later => later.relation == relation)
     if edits.is_empty() { continue }
@@ -139,6 +133,17 @@ pub fn Preview.text(self, history: History, local: Zone) -> Text {
   text.add(section("The repair will", names.describe(@repair)))
   if @is_empty() { return text + "There's nothing to undo.\n" }
   text + "Nothing else will change. To go ahead, repeat the command with --confirm {@code()}\n"
+}
+
+fn opening(entry: Entry, history: History, names: Names, local: Zone) -> Text {
+  require entry.span.first < entry.span.end <= history.edits.size
+
+  origin = listings.origin(history.edits[entry.span.first], local)
+  kind = if entry.target.step is none { "Episode" } else { "Edit" }
+  section(
+    "{kind} {entry.target.number()}, {origin}",
+    names.describe(history.net_change(entry.span)),
+  )
 }
 
 fn section(title: Str, lines: [Text]) -> Text {

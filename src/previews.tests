@@ -1,12 +1,12 @@
 import ./boards { Button, ButtonId, Page, home }
 import ./requests { RenamePage, Request, SetPicture }
 import ./samples {
-  add, add_page, at, drinks, drinks_door, link, move, no, perform, record, relabel, remove,
+  add, add_page, at, drinks, drinks_door, link, move, no, only, perform, record, relabel, remove,
   remove_page, story, tea, yes,
 }
 import ./stories { random_history }
 
-const first = Target { episode: 1 }
+const first = only(1)
 
 fn code_of(history: History) -> Text { Preview.of(history, first, home).code() }
 
@@ -38,7 +38,7 @@ test "a preview shows the mistake, the later edits, what falls short and the rep
 
 test "one edit can be undone without the rest of its episode" {
   history = story([relabel(yes, "ja"), remove(tea), relabel(no, "nein")], [])
-  repaired = Preview.of(history, Target { episode: 1, step: 2 }, home).repaired
+  repaired = Preview.of(history, only(1, step: 2), home).repaired
   expect repaired == story([relabel(yes, "ja"), relabel(no, "nein")], []).board
 }
 
@@ -66,9 +66,7 @@ test "an undo that can't be made says why" {
 
   expect not Preview.of(history, first, drinks).is_empty()
   expect Preview.of(history, first, PageId(9)) fails Refused { reason: "page 9 isn't on the board" }
-  expect Preview.of(history, Target { episode: 9 }, home) fails Refused {
-    reason: "9 isn't in the history",
-  }
+  expect Preview.of(history, only(9), home) fails Refused { reason: "9 isn't in the history" }
 }
 
 // The lines under one heading of a preview.
@@ -128,7 +126,7 @@ test "a preview doesn't call a later edit kept if the repair overrides it" {
 // Saves the undo of an episode or an edit.
 fn undo(edit history: History, episode: Int, step: Int? = none) {
   target = Target { episode, step }
-  repaired = Preview.of(history, target, home).repaired
+  repaired = Preview.of(history, only(episode, step), home).repaired
   history.replay([
     history.edit_to(repaired, :undo(target), Moment.epoch()) else panic("it changes"),
   ])
@@ -213,8 +211,10 @@ test "a preview lists each later edit that the repair takes away, and none that 
   for seed in 0..2000 {
     history = random_history(u32(seed))
     for span in history.episodes() {
-      target = Target { episode: history.edits[span.first].episode }
-      preview = Preview.of(history, target, home) catch _ { continue }
+      preview = Preview.of(history, only(history.edits[span.first].episode), home) catch _ {
+        continue
+      }
+
       text = preview.text(history, Zone.new_utc())
       listed = (text.cut_text("the repair overrides:").1 else "").cut_text("\n\n").0
       for position in span.end..history.edits.size {

@@ -5,7 +5,7 @@ import ./model { Outcome, Slip, Undo }
 import ./previews { Preview }
 import ./requests { RenamePage, Request, Swap }
 import ./samples {
-  add, add_page, at, boards_of, button, drinks, drinks_door, link, move, no, perform, record,
+  add, add_page, at, boards_of, button, drinks, drinks_door, link, move, no, only, perform, record,
   relabel, remove, remove_page, small_board, story, tea, whole_mistake, yes,
 }
 import ./stories { history_of_lost_pages, random_history }
@@ -282,8 +282,8 @@ fn check_against_model(history: History) -> List<Obstacle> {
 
     episode = history.edits[span.first].episode
     step = history.edits[..=span.first].count(made => made.episode == episode)
-    target = Target { episode, step: if span.end == span.first + 1 { step } else { none } }
-    outcome = Outcome.repaired(Preview.of(history, target, undo.overflow).repaired) catch _ {
+    choice = only(episode, if span.end == span.first + 1 { step } else { none })
+    outcome = Outcome.repaired(Preview.of(history, choice, undo.overflow).repaired) catch _ {
       Outcome.no_room
     }
 

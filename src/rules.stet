@@ -238,19 +238,29 @@ pub spec fn is_mistake(mistake: Mistake, boards: [Board], slips: [Span]) -> Bool
     }
 }
 
-// Whether each thing that was there `before` a mistake, and is gone both after it and today, comes
-// back just if it has been gone all along. `since` is every board from the mistake's to today's.
-pub spec fn restores_what_stayed_away(before: Board, since: [Board], repaired: Board) -> Bool {
-  (some(after), some(today)) = (since.first(), since.last()) else return false
+// Whether a slip added, removed or moved this button.
+pub spec fn displaces(boards: [Board], slip: Span, id: ButtonId) -> Bool {
+  button_on(boards, slip.first, id)?.place != button_on(boards, slip.end, id)?.place
+}
+
+// Whether each thing that was there before the oldest slip, and is gone today, comes back just if a
+// slip removed it and it has been gone ever since.
+pub spec fn restores_what_stayed_away(boards: [Board], slips: [Span], repaired: Board) -> Bool {
+  (some(oldest), some(today)) = (slips.first(), boards.last()) else return true
+  before = boards.get(oldest.first) else return false
   (every id, _ in before.pages {
-    after.pages.has(id)
-      or today.pages.has(id)
-      or repaired.pages.has(id) == every board in since { not board.pages.has(id) }
+    today.pages.has(id)
+      or repaired.pages.has(id) == any slip in slips {
+        page_on(boards, slip.first, id) is not none
+          and every i in slip.end..boards.size { page_on(boards, i, id) is none }
+      }
   })
     and every id, _ in before.buttons {
-      after.buttons.has(id)
-        or today.buttons.has(id)
-        or repaired.buttons.has(id) == every board in since { not board.buttons.has(id) }
+      today.buttons.has(id)
+        or repaired.buttons.has(id) == any slip in slips {
+          button_on(boards, slip.first, id) is not none
+            and every i in slip.end..boards.size { button_on(boards, i, id) is none }
+        }
     }
 }
 

@@ -1,6 +1,7 @@
 // Boards and histories for the other tests to start from.
 import ./boards { Board, Button, ButtonId, Line, Page, PageId, Place, Words }
-import ./histories { Author, History, Span, Start }
+import ./choices { Choice }
+import ./histories { Author, History, Span, Start, Target }
 import ./mistakes { Door, Mistake }
 import ./requests {
   Add, AddPage, FreshIds, Link, Move, Record, Relabel, Remove, RemovePage, Request,
@@ -73,6 +74,10 @@ pub fn story(mistake: [Request], later: [Request]) -> History {
   }
 
   history
+}
+
+pub fn only(episode: Int, step: Int? = none) -> Choice {
+  Choice { items: [:one(Target { episode, step })] }
 }
 
 // The board before each edit, and then today's.
