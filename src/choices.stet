@@ -7,7 +7,10 @@ import ./wording { Refused }
 pub type Item = one(Target) | range(first: Int, last: Int)
 
 // As the helper wrote it, in any order and with any overlaps.
-pub data Choice { items: List<Item> }
+pub data Choice {
+  items: List<Item>,
+  only_screen: Bool = false,  // Of those edits, keep just the ones that were made on the screen.
+}
 
 // An item of a standard form, and its edits.
 pub data Entry { target: Target, span: Span }
@@ -31,7 +34,8 @@ pub spec fn names(item: Item, edits: [Edit], position: Int) -> Bool {
 }
 
 pub spec fn is_chosen(choice: Choice, edits: [Edit], position: Int) -> Bool {
-  any item in choice.items { names(item, edits, position) }
+  (any item in choice.items { names(item, edits, position) })
+    and (not choice.only_screen or edits[position].by is :screen)
 }
 
 // Whether `spans` has each chosen edit and no other, in runs that are as long as they can be.
@@ -48,6 +52,12 @@ pub fn Selection.of(history: History, choice: Choice) -> Selection {
   }
 
   marks = chosen_edits(history, choice)
+  if choice.only_screen and not marks.has(true) {
+    fail Refused {
+      reason: "none of those edits was made on the screen, so --screen leaves nothing",
+    }
+  }
+
   var form = standard_form(history, marks)
 
   // A single number keeps its name, even if it's the only edit of its episode.
@@ -79,6 +89,12 @@ fn chosen_edits(history: History, choice: Choice) -> List<Bool> {
   for item in choice.items {
     span = span_of(item, history)
     for position in span.first..span.end { marks[position] = true }
+  }
+
+  if choice.only_screen {
+    for position, made in history.edits {
+      if made.by is not :screen { marks[position] = false }
+    }
   }
 
   marks

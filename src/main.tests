@@ -865,3 +865,19 @@ test "a list's repair and an edit that want the same cell take turns" with scena
     check_concurrent("b {confirming("undo 2,4")}", "b add juice 1:1,1", reads: ["b show"])
   })
 }
+
+// The screen made episodes 2, 4 and 6. A helper recorded "help" anew in 3, and added "milk" in 5.
+const month_journal: [u8] = embed "golden/month"
+
+test "a list can be narrowed to the screen's edits" with scenarios {
+  with_folder(month_journal, ["old", "new"], () => {
+    expect output_of("undo 1-6 --screen") == output_of("undo 2,4,6")
+    expect output_of("undo 3-5 --screen") == output_of("undo 4")
+    expect saver(each("undo 3,5 --screen", "undo 1.2 --screen"))
+      == refusal("none of those edits was made on the screen, so --screen leaves nothing")
+
+    // An undo that's left out is no obstacle.
+    _ = output_of(confirming("undo 6"))
+    expect output_of("undo 2-7 --screen") == output_of("undo 2,4,6")
+  })
+}

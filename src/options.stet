@@ -53,6 +53,7 @@ pub data Search {
 pub data Undo {
   confirm: Text?,     // make the repair, if it's still the one whose preview gave this code
   overflow: Int = 1,  // the page for buttons that have no room on their own
+  screen: Bool,       // keep only the chosen edits that were made on the screen
 }
 
 pub data Tidy {
