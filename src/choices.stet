@@ -1,7 +1,8 @@
 // Which edits a helper has chosen to undo.
+import ./boards { ButtonId }
 import ./histories { Author, Edit, History, Span, Target, is_named_by }
 import ./reversals { are_slips }
-import ./wording { Refused }
+import ./wording { Names, Refused }
 
 // A range includes both of its episodes.
 pub type Item = one(Target) | range(first: Int, last: Int)
@@ -9,7 +10,8 @@ pub type Item = one(Target) | range(first: Int, last: Int)
 // As the helper wrote it, in any order and with any overlaps.
 pub data Choice {
   items: List<Item>,
-  only_screen: Bool = false,  // Of those edits, keep just the ones that were made on the screen.
+  only_screen: Bool = false,     // Of those edits, keep just the ones that were made on the screen.
+  leave: Set<ButtonId> = Set(),  // Repair as if they hadn't touched these.
 }
 
 // An item of a standard form, and its edits.
@@ -18,6 +20,7 @@ pub data Entry { target: Target, span: Span }
 pub data Selection {
   form: List<Entry>,  // The standard form: oldest first, with each whole episode by its number.
   slips: List<Span>,  // The same edits, split only where another comes between.
+  left_alone: List<ButtonId>,  // By number.
 }
 
 // Whether `item` has the edit at this position.
@@ -75,7 +78,27 @@ pub fn Selection.of(history: History, choice: Choice) -> Selection {
     }
   }
 
-  Selection { form, slips: runs(marks) }
+  left_alone = choice.leave.keys().sorted()
+  if untouched(left_alone, history, marks).first() is some(id) {
+    fail Refused {
+      reason: "no chosen edit touched {Names.of(history).button(id)}, so it can't be left",
+    }
+  }
+
+  Selection { form, slips: runs(marks), left_alone }
+}
+
+// Those of these buttons that no marked edit touched.
+fn untouched(ids: [ButtonId], history: History, marks: [Bool]) -> List<ButtonId> {
+  require marks.size == history.edits.size
+
+  if ids.is_empty() { return [] }
+  var touched = Set<ButtonId>()
+  for position, made in history.edits {
+    if marks[position] { touched.extend(made.delta.buttons.keys()) }
+  }
+
+  ids.filter(id => not touched.has(id))
 }
 
 // Whether each edit is chosen.

@@ -50,7 +50,8 @@ fn run(folder: Path, command: Command) {
     :show => return commands.show(folder)
     :history(search) => return commands.list_history(folder, search.about, search.screen)
     :undo(list, undo) => {
-      choice = Choice { items: list.items, only_screen: undo.screen }
+      leave = Set.of(undo.leave?.ids else [])
+      choice = Choice { items: list.items, only_screen: undo.screen, leave }
       overflow = PageId(undo.overflow)
       code = undo.confirm else return commands.preview_undo(folder, choice, overflow)
       return commands.undo(folder, choice, overflow, code)

@@ -881,3 +881,76 @@ test "a list can be narrowed to the screen's edits" with scenarios {
     expect output_of("undo 2-7 --screen") == output_of("undo 2,4,6")
   })
 }
+
+test "a month's slips are undone as one repair, however the list is written" with scenarios {
+  with_folder(month_journal, ["old", "new"], () => {
+    expect output_of("undo 2-6 --screen --leave 1") == """
+      Episode 2, Thu 2020-01-02 10:00, on the screen:
+        move button 2 "tea" from 1:1,2 (Home) to 1:2,2 (Home)
+        move button 3 "help" from 1:1,3 (Home) to 1:2,3 (Home)
+
+      Episode 4, Sat 2020-01-04 10:00, on the screen:
+        move button 2 "tea" from 1:2,2 (Home) to 1:3,2 (Home)
+        remove button 3 "help" from 1:2,3 (Home)
+
+      Episode 6, Mon 2020-01-06 10:00, on the screen:
+        move button 1 "yes" from 1:1,1 (Home) to 1:2,1 (Home)
+
+      Later edits that depend on it, and are kept:
+        3.1  give button 3 "help" the recording 11507a0e
+
+      Left alone, as you asked:
+        button 1 "yes"
+
+      The repair will:
+        move button 2 "tea" from 1:3,2 (Home) to 1:1,2 (Home)
+        add button 3 "help" at 1:1,3 (Home), with its recording
+
+      Nothing else will change. To go ahead, repeat the command with --confirm 27e21b1c
+
+      """
+
+    expect output_of("undo 6,4.2,2,4.1,2.1 --leave 1 --confirm 27e21b1c") == """
+      Saved in episode 7:
+        move button 2 "tea" from 1:3,2 (Home) to 1:1,2 (Home)
+        add button 3 "help" at 1:1,3 (Home), with its recording
+
+      """
+
+    expect output_of("history --screen --about help") == """
+      Episode 2, Thu 2020-01-02 10:00, on the screen
+        2.2  move button 3 "help" from 1:1,3 (Home) to 1:2,3 (Home)
+
+      Episode 4, Sat 2020-01-04 10:00, on the screen
+        4.2  remove button 3 "help" from 1:2,3 (Home)
+
+      """
+
+    expect saver("undo 6-7") == refusal("episode 7 is an undo, so it can only be undone by itself")
+  })
+}
+
+test "only a button that a chosen edit touched can be left" with scenarios {
+  with_folder(drinks_journal, [], () => {
+    expect saver(each("undo 2,4 --leave 4", "undo 2-5 --screen --leave 1,4"))
+      == refusal(`no chosen edit touched button 4 "milk", so it can't be left`)
+    expect saver("undo 2,4 --leave {each("1,", "1-3", "x")}").exit_code == 2
+  })
+}
+
+test "buttons that are left are listed once each, by number, under their latest labels"
+    with scenarios {
+  with_folder(month_journal, ["old", "new"], () => {
+    _ = output_of("relabel 2 chai")
+    expect output_of(each("undo 4 --leave 3,2,3", "undo 2,4 --leave 2,3")).ends_with("""
+        remove button 3 "help" from 1:2,3 (Home)
+
+      Left alone, as you asked:
+        button 2 "chai"
+        button 3 "help"
+
+      There's nothing to undo.
+
+      """)
+  })
+}

@@ -26,6 +26,13 @@ pub fn Slip.of(boards: [Board], span: Span) -> Slip {
   Slip { before: boards[span.first], after: boards[span.end], since: boards[span.end + 1..] }
 }
 
+// As if it hadn't touched these buttons.
+pub fn Slip.leaving(take self, ids: Set<ButtonId>) -> Slip {
+  @before.buttons.retain((id, _) => not ids.has(id))
+  @after.buttons.retain((id, _) => not ids.has(id))
+  self
+}
+
 pub type Outcome = repaired(Board) | no_room | cut_off
 
 // A door stays as it is only if the undo would otherwise cut a page off.

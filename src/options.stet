@@ -1,6 +1,6 @@
 // The command line.
 import cli
-import ./boards { Line, PageId, Place, Words }
+import ./boards { ButtonId, Line, PageId, Place, Words }
 import ./choices { Item }
 import ./histories { Target }
 import ./wording
@@ -54,6 +54,7 @@ pub data Undo {
   confirm: Text?,     // make the repair, if it's still the one whose preview gave this code
   overflow: Int = 1,  // the page for buttons that have no room on their own
   screen: Bool,       // keep only the chosen edits that were made on the screen
+  leave: Buttons?,    // repair as if the chosen edits hadn't touched these buttons, such as 3,8
 }
 
 pub data Tidy {
@@ -62,7 +63,10 @@ pub data Tidy {
 
 type Days = Int where it >= 0, "can't be negative"
 
-pub Undo is cli.Cli { confirm as "--confirm CODE", overflow as "--overflow PAGE" }
+pub Undo is cli.Cli {
+  confirm as "--confirm CODE", overflow as "--overflow PAGE", leave as "--leave BUTTONS"
+}
+
 pub Options is cli.Cli { folder as "FOLDER", command as "COMMAND" }
 
 pub data Cell { place: Place }
@@ -124,4 +128,20 @@ fn read_target(text: Str) -> Target? {
   var target = Target { episode: try episode.to_int() }
   if rest is some(step) { target.step = try step.to_int() }
   target
+}
+
+pub data Buttons { ids: List<ButtonId> }
+
+pub Buttons is Shown {
+  fn text(self) -> Text { @ids.map(id => "{Int(id)}").join(",") }
+}
+
+pub Buttons is FromText {
+  misfit = "must be the numbers of buttons, such as 3,8"
+
+  fn read(text: Str) -> Buttons? {
+    var ids = List<ButtonId>()
+    for word in text.split(',') { ids.push(ButtonId(try word.bytes.parse_digits(10))) }
+    Buttons { ids }
+  }
 }

@@ -39,13 +39,15 @@ pub fn Preview.of(history: History, choice: Choice, overflow: PageId) -> Preview
 
   // All of the mistake that can be is reversed, and no work that was done since is lost.
   claim if succeeds {
-    rules.is_mistake(result.reversal.mistake, history.boards, result.selection.slips)
+    rules.is_mistake(result.reversal.mistake, history.boards, result.selection.slips, choice.leave)
       and rules.is_undo(history.board, result.reversal.mistake, result.repaired, overflow)
   }
 
   // What those edits removed comes back just if nobody can have worked on it since.
   claim if succeeds {
-    rules.restores_what_stayed_away(history.boards, result.selection.slips, result.repaired)
+    rules.restores_what_stayed_away(
+      history.boards, result.selection.slips, choice.leave, result.repaired,
+    )
   }
 
   // Every page can still be reached, so the history will accept it.
@@ -57,6 +59,13 @@ pub fn Preview.of(history: History, choice: Choice, overflow: PageId) -> Preview
       result.repaired.buttons.get(id) == button or any i in 0..history.edits.size {
         choices.is_chosen(choice, history.edits, i) and history.edits[i].delta.buttons.has(id)
       }
+    }
+  }
+
+  // So is one that the helper asked to leave.
+  claim if succeeds {
+    every id in choice.leave {
+      result.repaired.buttons.get(id) == history.board.buttons.get(id)
     }
   }
 
@@ -80,7 +89,7 @@ pub fn Preview.of(history: History, choice: Choice, overflow: PageId) -> Preview
     fail Refused { reason: Names.of(history).bad_request(:no_page(overflow)) }
   }
 
-  reversal = Reversal.of(history, selection.slips)
+  reversal = Reversal.of(history, selection.slips, choice.leave)
   mistake = reversal.mistake
   repaired = repairs.repair(
     history.board, mistake, overflow, history.fresh.button,
@@ -130,6 +139,7 @@ pub fn Preview.text(self, history: History, local: Zone) -> Text {
   }
 
   text.add(section("What can't be as it was", shortfalls.map(each => explain(each, names))))
+  text.add(section("Left alone, as you asked", @selection.left_alone.map(id => names.button(id))))
   text.add(section("The repair will", names.describe(@repair)))
   if @is_empty() { return text + "There's nothing to undo.\n" }
   text + "Nothing else will change. To go ahead, repeat the command with --confirm {@code()}\n"

@@ -29,14 +29,16 @@ pub spec fn are_slips(spans: [Span], history: History) -> Bool {
     }
 }
 
-pub fn Reversal.of(history: History, spans: [Span]) -> Reversal {
+// It's as if the slips hadn't touched the buttons in `leave`.
+pub fn Reversal.of(history: History, spans: [Span], leave: Set<ButtonId> = Set()) -> Reversal {
   proved require are_slips(spans, history)
-  claim is_mistake(result.mistake, history.boards, spans)
+  claim is_mistake(result.mistake, history.boards, spans, leave)
 
   removals = Removals.of(history)
   var wished = copy history.board, mistake = Mistake {}, slips = List<Slip>()
   for span in reverse spans {
-    made = history.net_change(span)
+    var made = history.net_change(span)
+    made.buttons.retain((id, _) => not leave.has(id))
     standing = still_standing(made, span.end, wished, history.board, removals)
     standing.revert_on(edit wished)
     add_older(edit mistake, standing, span.first)

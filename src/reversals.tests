@@ -10,8 +10,9 @@ import ./stories { random_history, random_slips }
 
 const fifth = ButtonId(5)
 
-fn repaired(history: History, spans: [Span]) -> Board {
-  repairs.repair(history.board, Reversal.of(history, spans).mistake, home, history.fresh.button)
+fn repaired(history: History, spans: [Span], leave: [ButtonId] = []) -> Board {
+  mistake = Reversal.of(history, spans, Set.of(leave)).mistake
+  repairs.repair(history.board, mistake, home, history.fresh.button)
 }
 
 // The board after these edits, with the first, the third and so on undone as slips.
@@ -139,17 +140,28 @@ test "if no other edit touched the slips' work or is in the way, it's as if they
   expect compared >= 1000
 }
 
-fn check_against_model(history: History, seed: u32) {
+test "a button that's left keeps its cell, and a door that's left away is replaced" {
+  swap = story([:swap(Swap { button: yes, other: tea })], [])
+  whole = [Span { first: 0, end: 1 }]
+  board = repaired(swap, whole, leave: [tea])
+  expect board.buttons[tea].place == at(1, 1, 1) and board.buttons[yes].place == at(1, 2, 1)
+
+  restored = repaired(story([remove_page(drinks)], []), whole, leave: [drinks_door])
+  expect restored.buttons[fifth] == button("Drinks", at(1, 2, 1), drinks)
+  expect restored.buttons.has(tea) and not restored.buttons.has(drinks_door)
+}
+
+fn check_against_model(history: History, seed: u32, leave: Set<ButtonId> = Set()) {
   (boards, pages) = (boards_of(history), history.board.pages.keys())
   for index, spans in random_slips(history, seed) {
     undo = Undo(
-      slips: spans.map(span => model.Slip.of(boards, span)),
+      slips: spans.map(span => model.Slip.of(boards, span).leaving(leave)),
       today: history.board,
       overflow: pages[index % pages.size],
       fresh: history.fresh.button,
     )
 
-    mistake = Reversal.of(history, spans).mistake
+    mistake = Reversal.of(history, spans, leave).mistake
     outcome = Outcome.repaired(
       repairs.repair(undo.today, mistake, undo.overflow, undo.fresh)
     ) catch _ {
@@ -171,5 +183,13 @@ test "the same holds of 3,000 fixed histories" {
   rare = [14888, 24020, 26333, 87958]
   for seed in List.filled_by(3000, i => i) + rare {
     check_against_model(random_history(u32(seed)), u32(seed))
+  }
+}
+
+test "the same holds with some buttons left alone" {
+  set_time_limit(120s)
+  for seed in 0..2000 {
+    leave = Set.of([ButtonId(1 + seed % 4), ButtonId(5 + seed % 7)])
+    check_against_model(random_history(u32(seed)), u32(seed), leave)
   }
 }

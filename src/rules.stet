@@ -223,18 +223,28 @@ pub spec fn parts_back(before: Button?, after: Button?, current: Button?) -> But
   }
 }
 
-// Whether `mistake` leads to today's board from the one with these slips reversed.
-pub spec fn is_mistake(mistake: Mistake, boards: [Board], slips: [Span]) -> Bool {
+// Whether `mistake` leads to today's board from the one with these slips reversed, except for
+// the buttons in `leave`.
+pub spec fn is_mistake(
+  mistake: Mistake,
+  boards: [Board],
+  slips: [Span],
+  leave: Set<ButtonId>,
+) -> Bool {
   today = boards.size - 1
   (every id: PageId {
     is_step(mistake.pages.get(id), page_without(boards, slips, id), page_on(boards, today, id))
   })
     and every id: ButtonId {
-      is_step(
-        mistake.buttons.get(id),
-        button_without(boards, slips, id),
-        button_on(boards, today, id),
-      )
+      if leave.has(id) {
+        not mistake.buttons.has(id)
+      } else {
+        is_step(
+          mistake.buttons.get(id),
+          button_without(boards, slips, id),
+          button_on(boards, today, id),
+        )
+      }
     }
 }
 
@@ -245,7 +255,12 @@ pub spec fn displaces(boards: [Board], slip: Span, id: ButtonId) -> Bool {
 
 // Whether each thing that was there before the oldest slip, and is gone today, comes back just if a
 // slip removed it and it has been gone ever since.
-pub spec fn restores_what_stayed_away(boards: [Board], slips: [Span], repaired: Board) -> Bool {
+pub spec fn restores_what_stayed_away(
+  boards: [Board],
+  slips: [Span],
+  leave: Set<ButtonId>,
+  repaired: Board,
+) -> Bool {
   (some(oldest), some(today)) = (slips.first(), boards.last()) else return true
   before = boards.get(oldest.first) else return false
   (every id, _ in before.pages {
@@ -257,6 +272,7 @@ pub spec fn restores_what_stayed_away(boards: [Board], slips: [Span], repaired: 
   })
     and every id, _ in before.buttons {
       today.buttons.has(id)
+        or leave.has(id)
         or repaired.buttons.has(id) == any slip in slips {
           button_on(boards, slip.first, id) is not none
             and every i in slip.end..boards.size { button_on(boards, i, id) is none }
