@@ -48,10 +48,43 @@ pub spec fn are_chosen(spans: [Span], choice: Choice, history: History) -> Bool 
   }
 }
 
+// Whether the history has this number, or both ends of this range.
+spec fn is_listed(item: Item, edits: [Edit]) -> Bool {
+  match item {
+    :one(target) => has_edit(edits, target.episode, target.step else 1)
+    :range(first, last) => has_edit(edits, first, 1) and has_edit(edits, last, 1)
+  }
+}
+
+spec fn has_edit(edits: [Edit], episode: Int, step: Int) -> Bool {
+  1 <= step <= edits.count(made => made.episode == episode)
+}
+
+// Whether it names only what's in the history, leaves an edit after `--screen`, leaves alone only
+// buttons that its edits touched, and has an undo only by itself.
+spec fn is_allowed(choice: Choice, edits: [Edit]) -> Bool {
+  (every item in choice.items { is_listed(item, edits) })
+    and (not choice.only_screen or any i in 0..edits.size { is_chosen(choice, edits, i) })
+    and (every id in choice.leave {
+      any i in 0..edits.size {
+        is_chosen(choice, edits, i) and edits[i].delta.buttons.has(id)
+      }
+    })
+    and every i in 0..edits.size {
+      every j in 0..edits.size {
+        if is_chosen(choice, edits, i) and is_chosen(choice, edits, j) and edits[i].by.is_undo() {
+          edits[i].episode == edits[j].episode
+        }
+      }
+    }
+}
+
 pub fn Selection.of(history: History, choice: Choice) -> Selection {
+  claim succeeds == is_allowed(choice, history.edits)
   claim if succeeds { are_chosen(result.slips, choice, history) }
-  claim if succeeds {
-    every entry in result.form { entry.span.first < entry.span.end <= history.edits.size }
+  claim if succeeds { are_named(result.form, history) }
+  claim if succeeds and choice.items is [:one(target)] and not choice.only_screen {
+    result.form is [entry] and entry.target == target
   }
 
   marks = chosen_edits(history, choice)
@@ -61,21 +94,8 @@ pub fn Selection.of(history: History, choice: Choice) -> Selection {
     }
   }
 
-  var form = standard_form(history, marks)
-
-  // A single number keeps its name, even if it's the only edit of its episode.
-  if choice.items is [:one(target)] and target.step is not none and form.size == 1 {
-    form[0].target = target
-  }
-
-  if form.size > 1 {
-    for position, made in history.edits {
-      if marks[position] and made.by.is_undo() {
-        fail Refused {
-          reason: "episode {made.episode} is an undo, so it can only be undone by itself",
-        }
-      }
-    }
+  if undo_among_others(history, marks) is some(episode) {
+    fail Refused { reason: "episode {episode} is an undo, so it can only be undone by itself" }
   }
 
   left_alone = choice.leave.keys().sorted()
@@ -85,16 +105,52 @@ pub fn Selection.of(history: History, choice: Choice) -> Selection {
     }
   }
 
-  Selection { form, slips: runs(marks), left_alone }
+  Selection { form: form_of(choice, history, marks), slips: runs(marks), left_alone }
+}
+
+// The episode of the oldest marked undo, if any other episode has a marked edit.
+fn undo_among_others(history: History, marks: [Bool]) -> Int? {
+  require marks.size == history.edits.size
+  claim (result is none) == every i in 0..marks.size {
+    every j in 0..marks.size {
+      if marks[i] and marks[j] and history.edits[i].by.is_undo() {
+        history.edits[i].episode == history.edits[j].episode
+      }
+    }
+  }
+
+  var undo: Int? = none
+  for position, made in history.edits {
+    if marks[position] and made.by.is_undo() {
+      undo = made.episode
+      break
+    }
+  }
+
+  episode = try undo
+  for position, made in history.edits {
+    if marks[position] and made.episode != episode { return episode }
+  }
+
+  none
 }
 
 // Those of these buttons that no marked edit touched.
 fn untouched(ids: [ButtonId], history: History, marks: [Bool]) -> List<ButtonId> {
   require marks.size == history.edits.size
 
+  claim result.is_empty() == every id in ids {
+    any i in 0..marks.size { marks[i] and history.edits[i].delta.buttons.has(id) }
+  }
+
   if ids.is_empty() { return [] }
   var touched = Set<ButtonId>()
   for position, made in history.edits {
+    invariant every id: ButtonId {
+      touched.has(id)
+        == any i in 0..position { marks[i] and history.edits[i].delta.buttons.has(id) }
+    }
+
     if marks[position] { touched.extend(made.delta.buttons.keys()) }
   }
 
@@ -103,19 +159,37 @@ fn untouched(ids: [ButtonId], history: History, marks: [Bool]) -> List<ButtonId>
 
 // Whether each edit is chosen.
 fn chosen_edits(history: History, choice: Choice) -> List<Bool> {
+  claim succeeds == every item in choice.items { is_listed(item, history.edits) }
   claim if succeeds {
     result.size == history.edits.size
       and every i in 0..result.size { result[i] == is_chosen(choice, history.edits, i) }
   }
 
   var marks = List.filled(history.edits.size, false)
-  for item in choice.items {
+  for done, item in choice.items {
+    invariant marks.size == history.edits.size
+    invariant every earlier in choice.items[..done] { is_listed(earlier, history.edits) }
+    invariant every i in 0..marks.size {
+      marks[i] == any earlier in choice.items[..done] { names(earlier, history.edits, i) }
+    }
+
     span = span_of(item, history)
-    for position in span.first..span.end { marks[position] = true }
+    spec before = marks
+    for position in span.first..span.end {
+      invariant marks.size == before.size
+        and every i in 0..marks.size { marks[i] == (before[i] or span.first <= i < position) }
+
+      marks[position] = true
+    }
   }
 
   if choice.only_screen {
+    spec named = marks
     for position, made in history.edits {
+      invariant marks.size == named.size and every i in 0..marks.size {
+        marks[i] == (named[i] and (i >= position or history.edits[i].by is :screen))
+      }
+
       if made.by is not :screen { marks[position] = false }
     }
   }
@@ -124,6 +198,7 @@ fn chosen_edits(history: History, choice: Choice) -> List<Bool> {
 }
 
 fn span_of(item: Item, history: History) -> Span {
+  claim succeeds == is_listed(item, history.edits)
   claim if succeeds {
     result.end <= history.edits.size and every i in 0..history.edits.size {
       names(item, history.edits, i) == (result.first <= i < result.end)
@@ -140,14 +215,34 @@ fn span_of(item: Item, history: History) -> Span {
 }
 
 fn found(target: Target, history: History) -> Span {
+  claim succeeds == has_edit(history.edits, target.episode, target.step else 1)
   claim if succeeds { is_named_by(history.edits, result, target) }
 
   history.find(target) else fail Refused { reason: "{target.number()} isn't in the history" }
 }
 
+// Whether each entry has the edits that its number stands for.
+pub spec fn are_named(form: [Entry], history: History) -> Bool {
+  every entry in form { is_named_by(history.edits, entry.span, entry.target) }
+}
+
+// A single number keeps its name, even if it's the only edit of its episode.
+fn form_of(choice: Choice, history: History, marks: [Bool]) -> List<Entry> {
+  require marks.size == history.edits.size
+  claim are_named(result, history)
+
+  if choice.items is [:one(target)]
+      and history.find(target) is some(span)
+      and not marks[span.first..span.end].has(false) {
+    return [Entry { target, span }]
+  }
+
+  standard_form(history, marks)
+}
+
 fn standard_form(history: History, marks: [Bool]) -> List<Entry> {
   require marks.size == history.edits.size
-  claim every entry in result { entry.span.first < entry.span.end <= history.edits.size }
+  claim are_named(result, history)
 
   var form = List<Entry>()
   for span in history.episodes() {
@@ -159,6 +254,7 @@ fn standard_form(history: History, marks: [Bool]) -> List<Entry> {
 
     for position in span.first..span.end {
       if not marks[position] { continue }
+      proof histories.counts_its_edits(history.edits, span, episode, position)
       target = Target { episode, step: position - span.first + 1 }
       form.push(Entry { target, span: Span { first: position, end: position + 1 } })
     }
@@ -179,6 +275,13 @@ fn runs(marks: [Bool]) -> List<Span> {
 
   var spans = List<Span>(), first = 0
   for end in 0..marks.size + 1 {
+    invariant 0 <= first <= end and every i in first..min(end, marks.size) { marks[i] }
+    invariant first >= end or end <= marks.size
+    invariant every span in spans { span.first < span.end < first and span.end <= marks.size }
+    invariant every i in 0..min(first, marks.size) {
+      marks[i] == any span in spans { span.first <= i < span.end }
+    }
+
     if marks.get(end) == true { continue }
     if first < end { spans.push(Span { first, end }) }
     first = end + 1

@@ -25,12 +25,12 @@ fn selected(list: Str) -> Selection {
   Selection.of(sample(), Choice { items: edits.items })
 }
 
-fn form_of(list: Str) -> Text { histories.numbers(selected(list).targets()) }
+fn spelling(list: Str) -> Text { histories.numbers(selected(list).targets()) }
 
 test "a standard form is oldest first, without ranges, and gives a whole episode by its number" {
-  expect form_of(each("4-5,1,2.2", "5.2,2.2,1-1,4,5.1,4.1,1")) == "1,2.2,4,5"
-  expect form_of(each("2.2,2.1", "2,2", "2-2")) == "2"
-  expect form_of("3.1,3.1") == "3" and form_of("3.1") == "3.1"
+  expect spelling(each("4-5,1,2.2", "5.2,2.2,1-1,4,5.1,4.1,1")) == "1,2.2,4,5"
+  expect spelling(each("2.2,2.1", "2,2", "2-2")) == "2"
+  expect spelling("3.1,3.1") == "3" and spelling("3.1") == "3.1"
 }
 
 test "chosen edits with no other between them are one slip" {
@@ -44,7 +44,7 @@ test "a list is refused if it names what isn't in the history" {
 }
 
 test "an undo can be chosen only by itself" {
-  expect form_of(each("6", "6-6", "6.1,6")) == "6"
+  expect spelling(each("6", "6-6", "6.1,6")) == "6"
   expect selected(each("5-6", "6.1,1.1")) fails Refused {
     reason: "episode 6 is an undo, so it can only be undone by itself",
   }

@@ -45,6 +45,17 @@ pub spec fn has_pins(draft: Board, pins: Pins, board: Board, overflow: PageId) -
     }
 }
 
+pub spec fn adds_only_pinned_doors(
+  draft: Board,
+  pins: Pins,
+  board: Board,
+  mistake: Mistake,
+) -> Bool {
+  every id, _ in draft.buttons {
+    board.buttons.has(id) or mistake.buttons.has(id) or pins.new_doors.has(id)
+  }
+}
+
 pub fn drafted(board: Board, mistake: Mistake, pins: Pins, overflow: PageId) -> Board {
   proved require is_laid_out(board), are_valid(pins, board, mistake)
   claim if succeeds { spares_buttons(board, mistake, result.buttons) }
@@ -53,6 +64,7 @@ pub fn drafted(board: Board, mistake: Mistake, pins: Pins, overflow: PageId) -> 
   claim if succeeds { reverses_buttons(board, mistake, result, overflow) }
   claim if succeeds { reverses_pages(board, mistake, result) }
   claim if succeeds { adds_only_lost_things(board, mistake, result) }
+  claim if succeeds { adds_only_pinned_doors(result, pins, board, mistake) }
   claim if succeeds { is_laid_out(result) }
   claim if fails { has_losses(board, mistake) }
   claim if succeeds { has_pins(result, pins, board, overflow) }
@@ -81,7 +93,12 @@ pub fn drafted(board: Board, mistake: Mistake, pins: Pins, overflow: PageId) -> 
   }
 
   spec wishes = draft
-  seat_travelers(edit draft, board, mistake, overflow)
+  returning = round_trips(board, mistake)
+  prove every id in returning {
+    not wishes.buttons.has(id) or wishes.buttons[id].place == board.buttons.get(id)?.place
+  }
+
+  seat_travelers(edit draft, board, returning, mistake.left_at, overflow)
   prove has_live_links(draft)
   spec seated = draft
   drop_unused_pages(edit draft, board, mistake)
@@ -208,10 +225,10 @@ fn round_trips(board: Board, mistake: Mistake) -> Set<ButtonId> {
 
   var found = Set<ButtonId>()
   for id, change in mistake.buttons {
-    place = board.buttons.get(id)?.place else continue
+    button = board.buttons.get(id) else continue
     if mistake.left_at.has(id)
-        and mistake.old_button(id)?.place == place
-        and change.after?.place == place {
+        and change.after == button
+        and mistake.old_button(id)?.place == button.place {
       found.add(id)
     }
   }
@@ -221,134 +238,178 @@ fn round_trips(board: Board, mistake: Mistake) -> Set<ButtonId> {
 
 spec fn is_round_trip(board: Board, mistake: Mistake, id: ButtonId) -> Bool {
   mistake.left_at.has(id)
-    and mistake.buttons.get(id) is some(change)
     and board.buttons.get(id) is some(button)
+    and mistake.buttons.get(id)?.after == button
     and mistake.old_button(id)?.place == button.place
-    and change.after?.place == button.place
 }
 
-// Finds a cell for each button that isn't where it is on `board`, or has made a round trip. One
-// that gets none stays where it is, and the others are seated again around it.
-fn seat_travelers(edit draft: Board, board: Board, mistake: Mistake, overflow: PageId) {
+// Finds a cell for each button that isn't where it is on `board`, or is `returning` there. One that
+// gets none stays where it is, and the others are seated again around it.
+fn seat_travelers(
+  edit draft: Board,
+  board: Board,
+  take returning: Set<ButtonId>,
+  left_at: Map<ButtonId, Size>,
+  overflow: PageId,
+) {
   proved require has_own_cells(board),
     every _, button in board.buttons { draft.has_place(button.place) }
   claim identical(draft.pages, old draft.pages)
-  claim only_places_differ(old draft, draft, board, mistake)
+  claim only_places_differ(old draft, draft, board, old returning)
   claim if fails {
     any id, _ in (old draft).buttons { not board.buttons.has(id) }
   }
 
   claim if succeeds { has_own_cells(draft) }
-  claim if succeeds {
-    every id, was in (old draft).buttons {
-      is_best_cell(
-        draft,
-        draft.buttons[id].place,
-        was.place,
-        board.buttons.get(id)?.place,
-        overflow,
-      )
-    }
-  }
-
+  claim if succeeds { has_best_cells(draft, old draft, board, overflow) }
   claim if has_own_cells(old draft) {
     succeeds and every id: ButtonId { draft.buttons.get(id) == (old draft).buttons.get(id) }
   }
 
   claim terminates
 
-  var returning = round_trips(board, mistake)
   loop {
     decreases (old draft).buttons.entry_list()
       .count(entry => is_away(draft, board, returning, entry.key))
-    invariant every id in returning { is_round_trip(board, mistake, id) }
+    invariant every id in returning {
+      (old returning).has(id) and draft.buttons.get(id)?.place == (old draft).buttons.get(id)?.place
+    }
+
     invariant identical(draft.pages, old draft.pages)
-    invariant only_places_differ(old draft, draft, board, mistake)
+    invariant only_places_differ(old draft, draft, board, old returning)
     invariant if has_own_cells(old draft) { identical(draft, old draft) }
     invariant every id, was in (old draft).buttons {
       draft.buttons[id].place == was.place
         or draft.buttons[id].place == board.buttons.get(id)?.place and not is_free(draft, was.place)
     }
 
-    travelers = travelers_in(draft, board, returning, mistake.left_at)
-    seats = seating.seat(draft, travelers, overflow)
     spec (wishes, were_returning) = (draft, returning)
-    prove if has_own_cells(draft) {
-      every traveler in travelers { seats.get(traveler.id) == traveler.wanted }
-    }
+    stuck = try_to_seat(edit draft, board, returning, left_at, overflow)
+    if stuck.is_empty() { return }
 
-    unseated = travelers.filter(traveler => not seats.has(traveler.id))
-    if unseated.is_empty() {
-      take_seats(edit draft, seats)
-      prove every id, _ in wishes.buttons {
-        seats.has(id) == any traveler in travelers { traveler.id == id }
-      }
-
-      prove every id, button in draft.buttons {
-        seats.get(id) == button.place
-          or not seats.has(id)
-            and board.buttons.get(id)?.place == button.place
-            and seating.has_resident(wishes, travelers, button.place)
-      }
-
-      prove has_own_cells(draft)
-      prove every cell: Place {
-        if is_free(draft, cell) { seating.is_left(wishes, travelers, seats, cell) }
-      }
-
-      prove every _, button in wishes.buttons { not is_free(draft, button.place) }
-      prove every cell: Place {
-        if is_free(draft, cell) { is_free(wishes, cell) }
-      }
-
-      prove every traveler in travelers {
-        is_best_cell(
-          draft,
-          draft.buttons[traveler.id].place,
-          traveler.wanted,
-          traveler.current,
-          overflow,
-        )
-      }
-
-      return
-    }
-
-    prove not seats.has(unseated[0].id) and travelers.has(unseated[0])
-    put_back(edit draft, unseated)
-    returning.retain(id => seats.has(id))
-    prove every id, button in wishes.buttons {
-      draft.buttons[id].place == button.place
-        or draft.buttons[id].place == board.buttons.get(id)?.place
-    }
-
-    prove is_away(wishes, board, were_returning, unseated[0].id)
-      and not is_away(draft, board, returning, unseated[0].id)
-    prove (old draft).buttons.has(unseated[0].id)
+    for id in stuck { returning.swap_remove(id) }
+    prove is_away(wishes, board, were_returning, stuck[0])
+      and not is_away(draft, board, returning, stuck[0])
+    prove (old draft).buttons.has(stuck[0])
     proof counts_fewer(
       (old draft).buttons.entry_list(),
       entry => is_away(wishes, board, were_returning, entry.key),
       entry => is_away(draft, board, returning, entry.key),
     )
-    prove every id, button in wishes.buttons {
-      draft.buttons[id].place == button.place
-        or not seats.has(id) and board.buttons.get(id)?.place != button.place
-    }
+  }
+}
 
-    prove every traveler in travelers {
-      if seats.get(traveler.id) == traveler.wanted { not is_free(draft, traveler.wanted) }
-    }
+spec fn has_best_cells(seated: Board, wishes: Board, board: Board, overflow: PageId) -> Bool {
+  every id, wish in wishes.buttons {
+    seated.buttons.get(id) is some(button)
+      and is_best_cell(seated, button.place, wish.place, board.buttons.get(id)?.place, overflow)
+  }
+}
 
-    prove every cell: Place {
-      if seating.has_resident(wishes, travelers, cell) { not is_free(draft, cell) }
-    }
+// Seats all the travelers, or else puts back those that get no cell, and returns them.
+fn try_to_seat(
+  edit draft: Board,
+  board: Board,
+  returning: Set<ButtonId>,
+  left_at: Map<ButtonId, Size>,
+  overflow: PageId,
+) -> List<ButtonId> {
+  proved require has_own_cells(board),
+    every _, button in board.buttons { draft.has_place(button.place) }
+  claim identical(draft.pages, old draft.pages)
+  claim only_places_differ(old draft, draft, board, returning)
+  claim if fails {
+    any id, _ in (old draft).buttons { not board.buttons.has(id) }
+  }
 
-    prove every traveler in travelers { not is_free(draft, traveler.wanted) }
-    prove every _, button in wishes.buttons { not is_free(draft, button.place) }
-    prove every cell: Place {
-      if is_free(draft, cell) { is_free(wishes, cell) }
+  claim if succeeds {
+    every cell: Place {
+      if is_free(draft, cell) { is_free(old draft, cell) }
     }
   }
+
+  claim if succeeds and result.is_empty() {
+    has_own_cells(draft) and has_best_cells(draft, old draft, board, overflow)
+  }
+
+  claim if succeeds {
+    every id in result {
+      (old draft).buttons.has(id)
+        and is_away(old draft, board, returning, id)
+        and draft.buttons.get(id)?.place == board.buttons.get(id)?.place
+    }
+  }
+
+  claim if succeeds and not result.is_empty() {
+    every id, was in (old draft).buttons { result.has(id) or draft.buttons.get(id) == was }
+  }
+
+  claim if has_own_cells(old draft) {
+    succeeds
+      and result.is_empty()
+      and every id: ButtonId { draft.buttons.get(id) == (old draft).buttons.get(id) }
+  }
+
+  travelers = travelers_in(draft, board, returning, left_at)
+  seats = seating.seat(draft, travelers, overflow)
+  spec wishes = draft
+  prove if has_own_cells(draft) {
+    every traveler in travelers { seats.get(traveler.id) == traveler.wanted }
+  }
+
+  unseated = travelers.filter(traveler => not seats.has(traveler.id))
+  if unseated.is_empty() {
+    take_seats(edit draft, seats)
+    prove every id, _ in wishes.buttons {
+      seats.has(id) == any traveler in travelers { traveler.id == id }
+    }
+
+    prove every id, button in draft.buttons {
+      seats.get(id) == button.place
+        or not seats.has(id)
+          and board.buttons.get(id)?.place == button.place
+          and seating.has_resident(wishes, travelers, button.place)
+    }
+
+    prove has_own_cells(draft)
+    prove every cell: Place {
+      if is_free(draft, cell) { seating.is_left(wishes, travelers, seats, cell) }
+    }
+
+    prove every _, button in wishes.buttons { not is_free(draft, button.place) }
+    prove every traveler in travelers {
+      is_best_cell(
+        draft,
+        draft.buttons[traveler.id].place,
+        traveler.wanted,
+        traveler.current,
+        overflow,
+      )
+    }
+
+    return []
+  }
+
+  prove every traveler in unseated { travelers.has(traveler) and not seats.has(traveler.id) }
+  put_back(edit draft, unseated)
+  prove every id, button in wishes.buttons {
+    draft.buttons[id].place == button.place
+      or not seats.has(id)
+        and board.buttons.get(id)?.place != button.place
+        and any traveler in travelers { traveler.id == id }
+  }
+
+  prove every traveler in travelers {
+    if seats.get(traveler.id) == traveler.wanted { not is_free(draft, traveler.wanted) }
+  }
+
+  prove every cell: Place {
+    if seating.has_resident(wishes, travelers, cell) { not is_free(draft, cell) }
+  }
+
+  prove every traveler in travelers { not is_free(draft, traveler.wanted) }
+  prove every _, button in wishes.buttons { not is_free(draft, button.place) }
+  unseated.map(traveler => traveler.id)
 }
 
 spec fn is_away(draft: Board, board: Board, returning: Set<ButtonId>, id: ButtonId) -> Bool {
@@ -363,15 +424,15 @@ pub proof fn counts_fewer<T: Exact>(items: [T], was: fn(T) -> Bool, now: fn(T) -
 }
 
 // Whether `now` is `was` with some buttons moved, and none of those was in its cell on `board`,
-// unless after a round trip.
-spec fn only_places_differ(was: Board, now: Board, board: Board, mistake: Mistake) -> Bool {
+// unless it's `returning` there.
+spec fn only_places_differ(was: Board, now: Board, board: Board, returning: Set<ButtonId>) -> Bool {
   (every id: ButtonId { now.buttons.has(id) == was.buttons.has(id) })
     and every id, button in was.buttons {
       now.buttons.get(id) is some(moved)
         and moved == Button { ..button, place: moved.place }
         and (moved.place == button.place
           or board.buttons.get(id)?.place != button.place
-          or is_round_trip(board, mistake, id) and moved.place.page == button.place.page)
+          or returning.has(id) and moved.place.page == button.place.page)
     }
 }
 

@@ -45,7 +45,7 @@ pub fn involved_edits(
   repaired: Board,
   found: [Shortfall],
 ) -> List<Involved> {
-  proved require every slip in reversal.slips { slip.span.first <= history.edits.size }
+  proved require reversal.is_within(history)
   claim every later in result { later.position < history.edits.size }
   claim every later in result {
     any slip in reversal.slips { slip.span.end <= later.position }
@@ -231,7 +231,7 @@ pub fn shortfalls(
     reverses_buttons(history.board, reversal.mistake, repaired, overflow)
   }
 
-  proved require reversal.removals.are_latest(history, history.edits.size)
+  proved require reversal.is_within(history)
   claim names_real_doors(result, repaired)
   claim never panics
 

@@ -277,12 +277,21 @@ pub fn History.target_at(self, position: Size) -> Target {
   Target { episode, step: position - @edits.partition_point(made => made.episode < episode) + 1 }
 }
 
-proof fn counts_its_edits(edits: [Edit], span: Span, episode: Int, end: Int) {
+pub proof fn counts_its_edits(edits: [Edit], span: Span, episode: Int, end: Int) {
   require is_episode(edits, span, episode), 0 <= end <= edits.size
   claim edits[..end].count(made => made.episode == episode)
     == max(min(end, span.end) - span.first, 0)
 
   if end > 0 { counts_its_edits(edits, span, episode, end - 1) }
+}
+
+pub proof fn only_edits_change(history: History, first: Int, end: Int, id: ButtonId) {
+  require 0 <= first <= end <= history.edits.size
+  claim history.boards[first].buttons.get(id) == history.boards[end].buttons.get(id)
+    or any i in first..end { history.edits[i].delta.buttons.has(id) }
+  decreases end - first
+
+  if first < end { only_edits_change(history, first, end - 1, id) }
 }
 
 pub fn History.net_change(self, span: Span) -> Delta {

@@ -3,7 +3,7 @@ import codec
 import json
 import sha256
 import zone { Zone }
-import ./boards { Board, PageId, is_same, is_sound }
+import ./boards { Board, ButtonId, PageId, is_same, is_sound }
 import ./choices { Choice, Entry, Selection, are_chosen }
 import ./deltas { Delta, is_difference }
 import ./drafts { NoRoom }
@@ -26,6 +26,10 @@ pub type Preview {
 pub fn Preview.of(history: History, choice: Choice, overflow: PageId) -> Preview {
   // It's about the edits that the helper named, and lists all that it would change.
   claim if succeeds { are_chosen(result.selection.slips, choice, history) }
+  claim if succeeds and choice.items is [:one(target)] and not choice.only_screen {
+    result.selection.form is [entry] and entry.target == target
+  }
+
   claim if succeeds { is_difference(result.repair, history.board, result.repaired) }
   claim if succeeds { result.is_empty() == is_same(history.board, result.repaired) }
 
@@ -33,7 +37,7 @@ pub fn Preview.of(history: History, choice: Choice, overflow: PageId) -> Preview
   claim if succeeds {
     every id, button in history.board.buttons {
       result.repaired.buttons.get(id)?.place == button.place
-        or any slip in result.selection.slips { rules.displaces(history.boards, slip, id) }
+        or rules.displaces(history.boards, result.selection.slips, id)
     }
   }
 
@@ -46,7 +50,7 @@ pub fn Preview.of(history: History, choice: Choice, overflow: PageId) -> Preview
   // What those edits removed comes back just if nobody can have worked on it since.
   claim if succeeds {
     rules.restores_what_stayed_away(
-      history.boards, result.selection.slips, choice.leave, result.repaired,
+      history.boards, result.selection.slips, choice.leave, history.fresh.button, result.repaired,
     )
   }
 
@@ -65,7 +69,7 @@ pub fn Preview.of(history: History, choice: Choice, overflow: PageId) -> Preview
   // So is one that the helper asked to leave.
   claim if succeeds {
     every id in choice.leave {
-      result.repaired.buttons.get(id) == history.board.buttons.get(id)
+      id >= history.fresh.button or result.repaired.buttons.get(id) == history.board.buttons.get(id)
     }
   }
 
@@ -97,6 +101,37 @@ pub fn Preview.of(history: History, choice: Choice, overflow: PageId) -> Preview
     fail Refused { reason: no_room(history, reversal, e) }
   }
 
+  spec (boards, slips) = (history.boards, selection.slips)
+  prove every id, button in repaired.buttons {
+    if button.recording is some(name) { retention.refers_to(history, name) }
+  } by {
+    prove rules.has_had_recording(boards, id, button)
+    prove every i in 0..boards.size {
+      if rules.button_on(boards, i, id)?.recording is some(name) {
+        retention.refers_to(history, name)
+      }
+    } by {
+      retention.covers_every_board(history, i, id)
+    }
+  }
+
+  prove every id, button in history.board.buttons {
+    repaired.buttons.get(id) == button or rules.touches(boards, slips, id)
+  }
+
+  prove every id: ButtonId {
+    every slip in slips {
+      boards[slip.first].buttons.get(id) == boards[slip.end].buttons.get(id)
+        or any i in slip.first..slip.end { history.edits[i].delta.buttons.has(id) }
+    }
+  } by {
+    histories.only_edits_change(history, slip.first, slip.end, id)
+  }
+
+  prove every id in choice.leave { not mistake.buttons.has(id) }
+  proof rules.undo_restores_what_stayed_away(
+    boards, slips, choice.leave, history.fresh.button, mistake, repaired, overflow,
+  )
   repair = Delta.between(history.board, repaired)
   Preview { selection, reversal, repaired, repair }
 }
@@ -114,6 +149,7 @@ pub fn Preview.text(self, history: History, local: Zone) -> Text {
     entry.span.first < entry.span.end <= history.edits.size
   }
 
+  proved require @reversal.is_within(history)
   proved require any overflow: PageId {
     rules.is_undo(history.board, @reversal.mistake, @repaired, overflow)
   }
@@ -180,6 +216,8 @@ fn came_back(name: Str, removal: Target) -> Text {
 }
 
 fn no_room(history: History, reversal: Reversal, problem: NoRoom) -> Text {
+  proved require reversal.is_within(history)
+
   involved = findings.involved_edits(history, reversal, repaired: history.board, found: [])
   occupying = involved.filter(later => later.relation is :occupies)
   numbers = occupying.map(later => later.target.number())

@@ -9,7 +9,7 @@ import ./boards {
   Board, ButtonId, PageId, Place, Routes, home, is_closed, is_laid_out, is_nearest_first,
   is_reachable, is_same, is_sound,
 }
-import ./drafts { NoRoom, Pins, are_valid, counts_fewer, drafted }
+import ./drafts { NoRoom, Pins, adds_only_pinned_doors, are_valid, counts_fewer, drafted }
 import ./mistakes { Door, Mistake }
 import ./rules { has_losses, is_lost_page, is_plain_reversal, is_undo, was_displaced }
 
@@ -32,6 +32,13 @@ pub fn repair(board: Board, mistake: Mistake, overflow: PageId, fresh: ButtonId)
   claim if succeeds { is_sound(result) }
   claim if fails { has_losses(board, mistake) }
 
+  // A new door never has the number of a button that has been removed.
+  claim if succeeds {
+    every id, _ in result.buttons {
+      board.buttons.has(id) or mistake.buttons.has(id) or id >= fresh
+    }
+  }
+
   // If no later work is in the way, the board becomes exactly what it would have been.
   claim every plain: Board {
     if is_plain_reversal(board, mistake, plain) and is_sound(plain) {
@@ -46,7 +53,10 @@ pub fn repair(board: Board, mistake: Mistake, overflow: PageId, fresh: ButtonId)
   var pins = Pins {}
   loop {
     invariant are_valid(pins, board, mistake)
-    invariant every id, _ in pins.new_doors { Int(id) < Int(fresh) + pins.new_doors.size }
+    invariant every id, _ in pins.new_doors {
+      Int(fresh) <= Int(id) < Int(fresh) + pins.new_doors.size
+    }
+
     invariant every plain: Board {
       if is_plain_reversal(board, mistake, plain) and is_sound(plain) { drafts.is_empty(pins) }
     }
@@ -102,6 +112,8 @@ fn without_spare_doors(
 ) -> Board {
   proved require is_laid_out(board), are_valid(pins, board, mistake)
   proved require is_sound(draft), is_undo(board, mistake, draft, overflow)
+  proved require adds_only_pinned_doors(draft, pins, board, mistake)
+  claim adds_only_pinned_doors(result, old pins, board, mistake)
   claim is_sound(result), is_undo(board, mistake, result, overflow)
   claim if drafts.is_empty(pins) { identical(result, draft) }
 
@@ -109,6 +121,8 @@ fn without_spare_doors(
     invariant are_valid(pins, board, mistake),
       is_sound(draft),
       is_undo(board, mistake, draft, overflow)
+    invariant adds_only_pinned_doors(draft, old pins, board, mistake)
+    invariant every id, _ in pins.new_doors { (old pins).new_doors.has(id) }
     invariant if drafts.is_empty(old pins) { drafts.is_empty(pins) and identical(draft, old draft) }
 
     decreases pins.count()

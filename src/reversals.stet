@@ -1,11 +1,11 @@
 // Reverses slips by value, newest first, and adds up what that changes as one mistake. Cells, pages
 // and doors are left to the repair, so the board needn't be fit to use along the way.
-import ./boards { Board, Button, ButtonId }
+import ./boards { Board, Button, ButtonId, PageId }
 import ./comebacks { Removals, has_been_back }
-import ./deltas { Change, Delta }
+import ./deltas { Change, Delta, is_difference, is_step }
 import ./histories { History, Span }
 import ./mistakes { Door, Mistake }
-import ./rules { is_mistake, parts_back }
+import ./rules { button_without, is_mistake, page_without, parts_back }
 
 // Chosen edits with no other edit between them.
 pub data Slip {
@@ -29,17 +29,58 @@ pub spec fn are_slips(spans: [Span], history: History) -> Bool {
     }
 }
 
+pub spec fn Reversal.is_within(self, history: History) -> Bool {
+  (every slip in @slips { slip.span.first <= history.edits.size })
+    and (every _, position in @removals.pages { position < history.edits.size })
+    and every _, position in @removals.buttons { position < history.edits.size }
+}
+
 // It's as if the slips hadn't touched the buttons in `leave`.
 pub fn Reversal.of(history: History, spans: [Span], leave: Set<ButtonId> = Set()) -> Reversal {
   proved require are_slips(spans, history)
   claim is_mistake(result.mistake, history.boards, spans, leave)
+  claim every id, _ in result.mistake.buttons { id < history.fresh.button }
+  claim result.is_within(history)
 
   removals = Removals.of(history)
   var wished = copy history.board, mistake = Mistake {}, slips = List<Slip>()
-  for span in reverse spans {
+  for at, span in reverse spans {
+    invariant is_mistake(mistake, history.boards, spans[at..], leave)
+    invariant every id: PageId {
+      wished.pages.get(id) == page_without(history.boards, spans[at..], id)
+    }
+
+    invariant every id: ButtonId {
+      leave.has(id) or wished.buttons.get(id) == button_without(history.boards, spans[at..], id)
+    }
+
+    invariant every id, _ in mistake.buttons { id < history.fresh.button }
+    invariant every slip in slips { slip.span.first <= history.edits.size }
+
     var made = history.net_change(span)
     made.buttons.retain((id, _) => not leave.has(id))
     standing = still_standing(made, span.end, wished, history.board, removals)
+    prove spans[at..][1..] == spans[at + 1..] and spans[at..].first() == span
+    prove every id: PageId {
+      is_step(
+        standing.pages.get(id),
+        page_without(history.boards, spans[at..], id),
+        wished.pages.get(id),
+      )
+    }
+
+    prove every id: ButtonId {
+      if leave.has(id) {
+        not standing.buttons.has(id)
+      } else {
+        is_step(
+          standing.buttons.get(id),
+          button_without(history.boards, spans[at..], id),
+          wished.buttons.get(id),
+        )
+      }
+    }
+
     standing.revert_on(edit wished)
     add_older(edit mistake, standing, span.first)
     slips.push(Slip { span, made, standing })
@@ -52,6 +93,30 @@ pub fn Reversal.of(history: History, spans: [Span], leave: Set<ButtonId> = Set()
 
 // Returns what of a slip is as it left it on `board`. The edits since it begin at `end`.
 fn still_standing(made: Delta, end: Size, board: Board, today: Board, removals: Removals) -> Delta {
+  claim every id: PageId {
+    result.pages.get(id)
+      == if made.pages.get(id) is some(change)
+          and board.pages.get(id) == change.after
+          and not (change.after is none and has_been_back(id, end, today.pages, removals.pages)) {
+            some(change)
+          } else {
+            none
+          }
+  }
+
+  claim every id: ButtonId {
+    if made.buttons.get(id) is some(change)
+        and not (change.after is none and has_been_back(id, end, today.buttons, removals.buttons)) {
+      is_step(
+        result.buttons.get(id),
+        parts_back(change.before, change.after, board.buttons.get(id)),
+        board.buttons.get(id),
+      )
+    } else {
+      not result.buttons.has(id)
+    }
+  }
+
   var standing = Delta {}
   for id, change in made.pages {
     if change.after is none and has_been_back(id, end, today.pages, removals.pages) { continue }
@@ -86,6 +151,23 @@ fn reversed(change: Change<Button>, current: Button?) -> Button? {
 
 // Extends the mistake back over one more slip, which begins at `position`.
 fn add_older(edit mistake: Mistake, standing: Delta, position: Size) {
+  claim every id: PageId {
+    older = standing.pages.get(id)
+    is_joined(mistake.pages.get(id), older, (old mistake).pages.get(id))
+      and mistake.as_added.pages.get(id)
+        == (added_by(older) else (old mistake).as_added.pages.get(id))
+  }
+
+  claim every id: ButtonId {
+    older = standing.buttons.get(id)
+    is_joined(mistake.buttons.get(id), older, (old mistake).buttons.get(id))
+      and mistake.as_added.buttons.get(id)
+        == (added_by(older) else (old mistake).as_added.buttons.get(id))
+      and mistake.left_at.has(id)
+        == ((old mistake).left_at.has(id)
+          or older?.before is some(before) and before.place != older?.after?.place)
+  }
+
   for id, change in standing.pages {
     mistake.pages.get_or_insert(id, change).before = change.before
     if change is Change { before: none, after: some(page) } { mistake.as_added.pages[id] = page }
@@ -101,6 +183,17 @@ fn add_older(edit mistake: Mistake, standing: Delta, position: Size) {
       mistake.left_at[id] = position
     }
   }
+}
+
+spec fn is_joined<T: Equal>(joined: Change<T>?, older: Change<T>?, newer: Change<T>?) -> Bool {
+  first = older else return joined == newer
+  joined is some(change)
+    and change.before == first.before
+    and change.after == (newer else first).after
+}
+
+spec fn added_by<T: Equal>(change: Change<T>?) -> T? {
+  if change?.before is none { change?.after } else { none }
 }
 
 // The doors that the slips changed, newest first, each in the cell that it had before they moved

@@ -182,6 +182,10 @@ pub spec fn adds_only_lost_things(board: Board, mistake: Mistake, repaired: Boar
 // What a page is once these slips are reversed, newest first. `boards` is the board before each
 // edit in the history, and then today's.
 pub spec fn page_without(boards: [Board], slips: [Span], id: PageId) -> Page? {
+  claim if page_on(boards, boards.size - 1, id) is none and not adds_page(boards, slips, id) {
+    (result is not none) == any slip in slips { loses_page(boards, slip, id) }
+  }
+
   decreases slips.size
 
   slip = slips.first() else return page_on(boards, boards.size - 1, id)
@@ -193,6 +197,14 @@ pub spec fn page_without(boards: [Board], slips: [Span], id: PageId) -> Page? {
 
 // The same for a button, which goes back part by part.
 pub spec fn button_without(boards: [Board], slips: [Span], id: ButtonId) -> Button? {
+  claim result == button_on(boards, boards.size - 1, id) or touches(boards, slips, id)
+  claim result?.place == button_on(boards, boards.size - 1, id)?.place
+    or displaces(boards, slips, id)
+  claim has_had_recording(boards, id, result)
+  claim if button_on(boards, boards.size - 1, id) is none and not adds_button(boards, slips, id) {
+    (result is not none) == any slip in slips { loses_button(boards, slip, id) }
+  }
+
   decreases slips.size
 
   slip = slips.first() else return button_on(boards, boards.size - 1, id)
@@ -200,6 +212,39 @@ pub spec fn button_without(boards: [Board], slips: [Span], id: ButtonId) -> Butt
   (before, after) = (button_on(boards, slip.first, id), button_on(boards, slip.end, id))
   has_been_back = after is none and any i in slip.end..boards.size { boards[i].buttons.has(id) }
   if has_been_back { current } else { parts_back(before, after, current) }
+}
+
+// What a page is just before the reversal of a slip takes it away, if one does.
+pub spec fn page_as_added(boards: [Board], slips: [Span], id: PageId) -> Page? {
+  claim result is none or adds_page(boards, slips, id)
+  decreases slips.size
+
+  if slips.is_empty() { return none }
+  current = page_without(boards, slips[1..], id)
+  if current is not none and page_without(boards, slips, id) is none { return current }
+  page_as_added(boards, slips[1..], id)
+}
+
+pub spec fn button_as_added(boards: [Board], slips: [Span], id: ButtonId) -> Button? {
+  claim result is none or touches(boards, slips, id) and displaces(boards, slips, id)
+  claim has_had_recording(boards, id, result)
+  decreases slips.size
+
+  if slips.is_empty() { return none }
+  current = button_without(boards, slips[1..], id)
+  if current is not none and button_without(boards, slips, id) is none { return current }
+  button_as_added(boards, slips[1..], id)
+}
+
+// Whether the reversal of some slip puts this button in a cell.
+pub spec fn moves_back(boards: [Board], slips: [Span], id: ButtonId) -> Bool {
+  claim if result { touches(boards, slips, id) and displaces(boards, slips, id) }
+  decreases slips.size
+
+  if slips.is_empty() { return false }
+  place = button_without(boards, slips, id)?.place
+  place is not none and place != button_without(boards, slips[1..], id)?.place
+    or moves_back(boards, slips[1..], id)
 }
 
 pub spec fn page_on(boards: [Board], position: Int, id: PageId) -> Page? {
@@ -223,60 +268,104 @@ pub spec fn parts_back(before: Button?, after: Button?, current: Button?) -> But
   }
 }
 
-// Whether `mistake` leads to today's board from the one with these slips reversed, except for
-// the buttons in `leave`.
+// Whether `mistake` leads to today's board from the one with these slips reversed, except for the
+// buttons in `leave`.
 pub spec fn is_mistake(
   mistake: Mistake,
   boards: [Board],
   slips: [Span],
   leave: Set<ButtonId>,
 ) -> Bool {
-  today = boards.size - 1
-  (every id: PageId {
-    is_step(mistake.pages.get(id), page_without(boards, slips, id), page_on(boards, today, id))
-  })
-    and every id: ButtonId {
-      if leave.has(id) {
-        not mistake.buttons.has(id)
-      } else {
-        is_step(
-          mistake.buttons.get(id),
-          button_without(boards, slips, id),
-          button_on(boards, today, id),
-        )
-      }
+  (every id: PageId { has_page_right(mistake, boards, slips, id) }) and every id: ButtonId {
+    if leave.has(id) {
+      not mistake.buttons.has(id)
+    } else {
+      has_button_right(mistake, boards, slips, id)
     }
+  }
+}
+
+pub spec fn has_page_right(mistake: Mistake, boards: [Board], slips: [Span], id: PageId) -> Bool {
+  today = page_on(boards, boards.size - 1, id)
+  is_step(mistake.pages.get(id), page_without(boards, slips, id), today)
+    and mistake.as_added.pages.get(id) == page_as_added(boards, slips, id)
+}
+
+pub spec fn has_button_right(
+  mistake: Mistake,
+  boards: [Board],
+  slips: [Span],
+  id: ButtonId,
+) -> Bool {
+  today = button_on(boards, boards.size - 1, id)
+  is_step(mistake.buttons.get(id), button_without(boards, slips, id), today)
+    and mistake.as_added.buttons.get(id) == button_as_added(boards, slips, id)
+    and mistake.left_at.has(id) == moves_back(boards, slips, id)
+}
+
+pub spec fn touches(boards: [Board], slips: [Span], id: ButtonId) -> Bool {
+  any slip in slips {
+    button_on(boards, slip.first, id) != button_on(boards, slip.end, id)
+  }
 }
 
 // Whether a slip added, removed or moved this button.
-pub spec fn displaces(boards: [Board], slip: Span, id: ButtonId) -> Bool {
-  button_on(boards, slip.first, id)?.place != button_on(boards, slip.end, id)?.place
+pub spec fn displaces(boards: [Board], slips: [Span], id: ButtonId) -> Bool {
+  any slip in slips {
+    button_on(boards, slip.first, id)?.place != button_on(boards, slip.end, id)?.place
+  }
 }
 
-// Whether each thing that was there before the oldest slip, and is gone today, comes back just if a
-// slip removed it and it has been gone ever since.
+pub spec fn has_had_recording(boards: [Board], id: ButtonId, button: Button?) -> Bool {
+  button?.recording is none
+    or any i in 0..boards.size { button_on(boards, i, id)?.recording == button?.recording }
+}
+
+pub spec fn adds_page(boards: [Board], slips: [Span], id: PageId) -> Bool {
+  any slip in slips {
+    page_on(boards, slip.first, id) is none and page_on(boards, slip.end, id) is not none
+  }
+}
+
+pub spec fn adds_button(boards: [Board], slips: [Span], id: ButtonId) -> Bool {
+  any slip in slips {
+    button_on(boards, slip.first, id) is none and button_on(boards, slip.end, id) is not none
+  }
+}
+
+// Whether this slip removed the page, and it has been gone ever since.
+pub spec fn loses_page(boards: [Board], slip: Span, id: PageId) -> Bool {
+  page_on(boards, slip.first, id) is not none
+    and every i in slip.end..boards.size { not boards[i].pages.has(id) }
+}
+
+pub spec fn loses_button(boards: [Board], slip: Span, id: ButtonId) -> Bool {
+  button_on(boards, slip.first, id) is not none
+    and every i in slip.end..boards.size { not boards[i].buttons.has(id) }
+}
+
+// Whether each thing that's gone today, and that no slip added, comes back just if a slip removed
+// it and it has been gone ever since. Numbers from `fresh` on are for new doors.
 pub spec fn restores_what_stayed_away(
   boards: [Board],
   slips: [Span],
   leave: Set<ButtonId>,
+  fresh: ButtonId,
   repaired: Board,
 ) -> Bool {
-  (some(oldest), some(today)) = (slips.first(), boards.last()) else return true
-  before = boards.get(oldest.first) else return false
-  (every id, _ in before.pages {
-    today.pages.has(id)
-      or repaired.pages.has(id) == any slip in slips {
-        page_on(boards, slip.first, id) is not none
-          and every i in slip.end..boards.size { page_on(boards, i, id) is none }
-      }
+  today = boards.size - 1
+  (every id: PageId {
+    if page_on(boards, today, id) is none and not adds_page(boards, slips, id) {
+      repaired.pages.has(id) == any slip in slips { loses_page(boards, slip, id) }
+    }
   })
-    and every id, _ in before.buttons {
-      today.buttons.has(id)
-        or leave.has(id)
-        or repaired.buttons.has(id) == any slip in slips {
-          button_on(boards, slip.first, id) is not none
-            and every i in slip.end..boards.size { button_on(boards, i, id) is none }
-        }
+    and every id: ButtonId {
+      if button_on(boards, today, id) is none
+          and not adds_button(boards, slips, id)
+          and id < fresh {
+        repaired.buttons.has(id)
+          == (not leave.has(id) and any slip in slips { loses_button(boards, slip, id) })
+      }
     }
 }
 
@@ -288,6 +377,44 @@ pub spec fn is_undo(board: Board, mistake: Mistake, repaired: Board, overflow: P
     and reverses_buttons(board, mistake, repaired, overflow)
     and reverses_pages(board, mistake, repaired)
     and adds_only_lost_things(board, mistake, repaired)
+}
+
+pub proof fn undo_restores_what_stayed_away(
+  boards: [Board],
+  slips: [Span],
+  leave: Set<ButtonId>,
+  fresh: ButtonId,
+  mistake: Mistake,
+  repaired: Board,
+  overflow: PageId,
+) {
+  require boards.size > 0, is_mistake(mistake, boards, slips, leave)
+  require is_undo(boards[boards.size - 1], mistake, repaired, overflow)
+  require every id, _ in repaired.buttons {
+    boards[boards.size - 1].buttons.has(id) or mistake.buttons.has(id) or id >= fresh
+  }
+
+  claim restores_what_stayed_away(boards, slips, leave, fresh, repaired)
+
+  today = boards[boards.size - 1]
+  prove every id: PageId {
+    if not today.pages.has(id) and not adds_page(boards, slips, id) {
+      repaired.pages.has(id) == (page_without(boards, slips, id) is not none)
+    }
+  } by {
+    prove has_page_right(mistake, boards, slips, id)
+  }
+
+  prove every id: ButtonId {
+    if not today.buttons.has(id) and id < fresh and not leave.has(id) {
+      repaired.buttons.has(id) == (button_without(boards, slips, id) is not none)
+    }
+  } by {
+    prove has_button_right(mistake, boards, slips, id)
+    prove if mistake.buttons.get(id) is some(change) {
+      reverses_button(none, change, repaired.buttons.get(id), repaired, overflow)
+    }
+  }
 }
 
 // Whether all that the mistake changed is still as it left it, and `plain` is the board with just
