@@ -167,29 +167,17 @@ fn chosen_edits(history: History, choice: Choice) -> List<Bool> {
 
   var marks = List.filled(history.edits.size, false)
   for done, item in choice.items {
-    invariant marks.size == history.edits.size
     invariant every earlier in choice.items[..done] { is_listed(earlier, history.edits) }
     invariant every i in 0..marks.size {
       marks[i] == any earlier in choice.items[..done] { names(earlier, history.edits, i) }
     }
 
     span = span_of(item, history)
-    spec before = marks
-    for position in span.first..span.end {
-      invariant marks.size == before.size
-        and every i in 0..marks.size { marks[i] == (before[i] or span.first <= i < position) }
-
-      marks[position] = true
-    }
+    for position in span.first..span.end { marks[position] = true }
   }
 
   if choice.only_screen {
-    spec named = marks
     for position, made in history.edits {
-      invariant marks.size == named.size and every i in 0..marks.size {
-        marks[i] == (named[i] and (i >= position or history.edits[i].by is :screen))
-      }
-
       if made.by is not :screen { marks[position] = false }
     }
   }
@@ -276,7 +264,6 @@ fn runs(marks: [Bool]) -> List<Span> {
   var spans = List<Span>(), first = 0
   for end in 0..marks.size + 1 {
     invariant 0 <= first <= end and every i in first..min(end, marks.size) { marks[i] }
-    invariant first >= end or end <= marks.size
     invariant every span in spans { span.first < span.end < first and span.end <= marks.size }
     invariant every i in 0..min(first, marks.size) {
       marks[i] == any span in spans { span.first <= i < span.end }

@@ -263,7 +263,6 @@ pub fn History.find(self, target: Target) -> Span? {
   }
 
   if episode.first >= episode.end { return none }
-  proof counts_its_edits(@edits, episode, target.episode, @edits.size)
   step = target.step else return episode
   if not 1 <= step <= episode.end - episode.first { return none }
   Span { first: episode.first + step - 1, end: episode.first + step }

@@ -401,8 +401,6 @@ pub proof fn undo_restores_what_stayed_away(
     if not today.pages.has(id) and not adds_page(boards, slips, id) {
       repaired.pages.has(id) == (page_without(boards, slips, id) is not none)
     }
-  } by {
-    prove has_page_right(mistake, boards, slips, id)
   }
 
   prove every id: ButtonId {
@@ -410,7 +408,6 @@ pub proof fn undo_restores_what_stayed_away(
       repaired.buttons.has(id) == (button_without(boards, slips, id) is not none)
     }
   } by {
-    prove has_button_right(mistake, boards, slips, id)
     prove if mistake.buttons.get(id) is some(change) {
       reverses_button(none, change, repaired.buttons.get(id), repaired, overflow)
     }
