@@ -4,7 +4,7 @@ import ./samples {
   add, add_page, at, drinks, drinks_door, link, move, no, only, perform, record, relabel, remove,
   remove_page, story, tea, yes,
 }
-import ./stories { random_history }
+import ./stories { random_history, random_slips }
 
 const first = only(1)
 
@@ -233,4 +233,78 @@ test "a preview lists each later edit that the repair takes away, and none that 
   }
 
   expect overridden >= 100
+}
+
+test "a list's shortfalls are pages and then buttons, by number" {
+  cups = Request.rename_page(RenamePage { page: drinks, name: "Cups" })
+  mugs = Request.rename_page(RenamePage { page: drinks, name: "Mugs" })
+  slips = [cups, relabel(yes, "a"), relabel(tea, "b"), relabel(no, "c")]
+  history = story([], slips + [relabel(tea, "d"), relabel(no, "e"), relabel(yes, "f"), mugs])
+  preview = Preview.of(history, Choice { items: [:range(1, 4)] }, home)
+  expect preview.text(history, Zone.new_utc()).contains("""
+    What can't be as it was:
+      page 2 "Mugs" has been changed again since, and that stands
+      button 1 "f" has been changed again since, and that stands
+      button 2 "e" has been changed again since, and that stands
+      button 4 "d" has been changed again since, and that stands
+
+    """)
+}
+
+test "a list brings back a button for its latest removal, and not for an earlier one" {
+  var history = story([remove(tea)], [])
+  undo(edit history, 1)
+  for request in [relabel(tea, "chai"), remove(tea), relabel(no, "nein")] {
+    perform(edit history, request)
+  }
+
+  with_latest = Choice { items: [:range(1, 1), :range(4, 4)] }
+  expect Preview.of(history, with_latest, home).repaired.buttons[tea].label == "chai"
+
+  without = Preview.of(history, Choice { items: [:range(1, 1), :range(5, 5)] }, home)
+  expect not without.repaired.buttons.has(tea)
+  expect without.text(history, Zone.new_utc()).contains("came back, and edit 4.1 removed it again")
+}
+
+test "a list takes away no other edit's work without saying so, however it's written" {
+  set_time_limit(120s)
+  var overridden = 0
+  for seed in 0..2000 {
+    history = random_history(u32(seed))
+    for spans in random_slips(history, u32(seed)) {
+      chosen = spans.flat_map(span => List.filled_by(span.end - span.first, i => span.first + i))
+      items = chosen.map(position => choices.Item.one(history.target_at(position)))
+      if items.size < 2 { continue }
+      preview = Preview.of(history, Choice { items }, home) catch _ { continue }
+      text = preview.text(history, Zone.new_utc())
+      respelled = Preview.of(history, Choice { items: items.reversed() + items }, home)
+      expect respelled.text(history, Zone.new_utc()) == text
+
+      listed = (text.cut_text("the repair overrides:").1 else "").cut_text("\n\n").0
+      for position in chosen[0]..history.edits.size {
+        if chosen.has(position) { continue }
+        made = history.edits[position].delta
+        (now, next) = (standing(made, history.board), standing(made, preview.repaired))
+        if listed.contains("\n  {history.target_at(position).number()}  ") {
+          expect next.has(false)
+          overridden += 1
+        } else if not is_redone_by_a_slip(history, position, chosen) {
+          for index, stands in now { expect next[index] or not stands }
+        }
+      }
+    }
+  }
+
+  expect overridden >= 100
+}
+
+// Whether a newer chosen edit touched what this one did. What stands today may then be its doing.
+fn is_redone_by_a_slip(history: History, position: Size, chosen: [Int]) -> Bool {
+  made = history.edits[position].delta
+  chosen.any(other => {
+    slip = history.edits[other].delta
+    other > position
+      and (slip.pages.any((id, _) => made.pages.has(id))
+        or slip.buttons.any((id, _) => made.buttons.has(id)))
+  })
 }

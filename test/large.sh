@@ -33,6 +33,12 @@ saver show > before
 undo 3
 test "$(saver show | grep -c ' w[0-9]')" = 0
 undo 4
+
+# Every other one of the 3,000 additions is a slip of its own, and they're undone as one repair.
+undo "$(seq -s , -f 3.%g 1 2 3000)"
+test "$(saver show | grep -o ' w[0-9]' | wc -l)" = 1500
+undo 6
+
 saver tidy --keep-days 0 > /dev/null
 saver show | cmp - before
 test "$(wc -l < board/journal)" = 1
