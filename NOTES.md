@@ -34,7 +34,7 @@
 - What's on the board goes by value. A cell, label or other part that's again what the mistake left counts as the mistake's, and the preview lists the later edits that it overrides. So two slips on one button can be undone, newest first.
 - A button whose old cell is taken goes to the nearest free cell on that page. If the page is full or gone, a moved button stays where it is, and a removed one goes to the home page, or to the page that `--overflow` names. If that's full too, the whole undo is refused.
 - A button that the mistake added stays if it's no longer as the mistake left it. A page that it added stays if later work uses it. A link stays if it has become the only way to a page.
-- A restored page that has no way to it, even through another restored page, gets a new door, if possible where an old one was, and otherwise on the overflow page. A door that `--leave` names doesn't count as an old one.
+- A restored page that has no way to it, even through another restored page, gets a new door, if possible where an old one was, and otherwise on the overflow page. A page that a slip added stays if the old door was on it. A door that `--leave` names doesn't count as an old one.
 - An undo clears only recordings that nothing refers to, such as one that a crash left. Only `tidy` forgets history, and it keeps 90 days unless it's told otherwise.
 - `tidy` ignores dates that are in the future or out of order. Among the rest, an episode's age is the sum of the pauses from its last edit to the newest, and each pause counts as 30 days at most.
 - `tidy` forgets and clears nothing while the journal's last line is unfinished, and exits with 3.

@@ -1,6 +1,6 @@
 # Undo One Old Mistake
 
-`saver` keeps a phrase board: pages of picture buttons that someone speaks through. It journals every edit and groups bursts of edits into episodes. Weeks later, a helper can undo the one episode in which a button was moved or deleted by accident, and keep all the work done since. It runs on Linux.
+`saver` keeps a phrase board: pages of picture buttons that someone speaks through. It journals every edit and groups bursts of edits into episodes. Weeks later, a helper can undo the episode in which a button was moved or deleted by accident, or a whole month's slips as one repair, and keep all the other work done since. It runs on Linux.
 
 Build it with `stet release -o out/saver`, and put `out` on your PATH. `saver --help` lists the commands.
 
@@ -44,6 +44,15 @@ Nothing else will change. To go ahead, repeat the command with --confirm CODE
 
 The code works only for the repair that was shown. An undo is an episode too, so it can be undone. `undo 2.1` undoes one edit of an episode.
 
+Slips that have piled up are undone as one repair, from a list of episodes, edits and ranges in any order. Work that was done between them is kept too.
+
+    saver board history --screen              # only the edits that were made on the screen
+    saver board undo 7-9,2,5.3
+    saver board undo 2-30 --screen            # of those, only the screen's
+    saver board undo 2-30 --screen --leave 3  # as if they hadn't touched button 3
+
+An earlier undo can only be undone by itself. Once a journal has the undo of a list, versions from before lists take that line for damage.
+
 Now and then, or from a timer:
 
     saver board tidy     # forgets episodes 90 days older than the newest edit, and clears unneeded recordings
@@ -80,20 +89,20 @@ Each request is answered in order, by a line whose `"event"` is `saved` (it's on
 
 ## What's proved
 **Which mistake is undone**
-- `undo 7` is of every edit in episode 7 and no other, and `undo 7.2` is of its second edit. The mistake is exactly the difference between the boards just before and just after those edits.
+- `undo 7` is of every edit in episode 7 and no other, `undo 7.2` is of its second edit, and a list is of just the edits that its items name, or with `--screen` those made on the screen. Chosen edits with no other between them are one slip. Reading the list from the command line is only tested.
+- A choice is refused just if a number or a range's end isn't in the history, `--screen` leaves nothing, no chosen edit touched a button to leave, or an undo is chosen with another episode's edit.
+- The mistake is exactly the difference between today's board and that board with the slips reversed, newest first. A part goes back if it's as its slip left it, once the newer slips are reversed, except that nothing is brought back for a slip if it has been back since.
 
 **What a repair leaves alone**
-- It leaves a button exactly as it is if none of those edits touched it, and leaves it in its cell unless the mistake added, removed or moved it.
-- It changes a label, picture, recording, link, cell or page only where that's as the mistake left it. It removes a button or a page only if the mistake added it just as it is now. It adds only what the mistake removed, and doors to those pages. This goes by values, so a part that later edits have put back to what the mistake left counts as the mistake's.
-- A button or a page that the mistake removed, and that's gone now, comes back just if it hasn't been on the board since.
+- It leaves a button exactly as it is if no chosen edit touched it or `--leave` names it, and leaves it in its cell unless a slip added, removed or moved it.
+- It changes a label, picture, recording, link, cell or page only where the reversal of a slip does. It removes a button or a page only if a slip added it just as it is, once the newer slips are reversed. It adds only what a slip removed, and doors to those pages. This goes by values, so a part that later edits have put back to what a slip left counts as the slip's.
+- A button or a page that's gone now, and that no slip added, comes back just if a slip removed it, it hasn't been on the board since, and `--leave` doesn't name it.
 
 **What a repair does**
-
-Here the mistake doesn't include its removals of what has been back since.
-- If all that the mistake changed is still as it left it, and simply reversing it gives a board that's fit to use, the repair gives exactly that board.
+- If reversing the slips gives a board that's fit to use, the repair gives exactly that board.
 - Otherwise it still reverses each part that stands, with these exceptions. A button whose old cell is taken or gone stays where it is, or gets the nearest free cell on that page. A removed one goes to the overflow page only if its own has no free cell. A link to a page that's gone doesn't come back, an added page stays if it's in use, and a button that opens a page may stay as it is. That a door or a displaced button stays only when it has to is only tested.
 - Afterward every page can be reached from the home page, every button has a cell of its own, and every link leads to a page.
-- Working out a repair always ends. Neither that nor writing its preview can panic, unless a board has used up all 2^63 button numbers. There can be no room for it only if a button or a page has to come back.
+- Working out a repair always ends. Neither that nor writing its preview can panic, unless a board has used up all 2^63 button numbers. There can be no room for it only if the reversal of a slip brings back a button or a page.
 
 **What's saved**
 - `undo --confirm CODE` saves only a repair that has that code, as one line. When it reports success, the journal's file has been synced, and reads back as the repaired board.
@@ -109,7 +118,9 @@ The proofs about the file take it to hold what the command read from it and wrot
 Before each edit or undo is saved, the new board is checked: every page can be reached from the home page, every button has a cell of its own, and every link leads to a page. It's proved that a board passes just when it's like that, so a repair always does. Each line of the journal is checked against its checksum, and against the lines before it, whenever it's read. A line that's missing altogether is noticed only if a later one doesn't fit without it.
 
 ## What's only tested
-- Which doors stay, that a new door is needed and where it goes, which of two equally near cells is chosen, and just when there's no room. Thousands of random histories, with later edits in the way, are compared with a plain model of NOTES.md's rules in src/model.tests.
+- Which doors stay, that a new door is needed and where it goes, which of two equally near cells is chosen, and just when there's no room. Thousands of random histories, with one slip or many and other edits in the way, are compared with a plain model of NOTES.md's rules in src/model.tests. On a crowded board, the search for doors can very rarely find no room where other doors would have left some. `--overflow` can then name a page that has room.
+- Which of two buttons gets a cell that both left, and that the newer slips are reversed on an added page or door that has to stay.
+- That reversing slips which no other edit has touched gives the board that the other edits alone would have made, and that each way of writing a list gives the same standard form, preview and code.
 - What a preview and the history say in words, which edits a search finds, which later edits a preview lists as kept or overridden, which removal it names as the latest, and that the code changes when the repair does. The code is a 32-bit hash, so two repairs share one about once in four billion times.
 - What each kind of edit does, how edits are grouped, and the rest of the rule for when an episode expires.
 - That a changed byte in the journal is told from a crash, that the edits before any damage are shown with a warning, and that the first version's journals are still read.
@@ -117,4 +128,4 @@ Before each edit or undo is saved, the new board is checked: every page can be r
 - That the recordings of a dropped end reach `set-aside`, and a line with no newline is kept, under the same faults.
 - That a saved edit survives a power cut even if an earlier sync failed.
 - That `serve` notices what others have saved, and a backup that's restored.
-- The scripts in test/ use the real locks, inotify and SIGKILL, and a board of 3,200 buttons.
+- The scripts in test/ use the real locks, inotify and SIGKILL, a board of 3,200 buttons, and a list of 1,500 slips.
