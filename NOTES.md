@@ -1,9 +1,7 @@
 # Notes
 
 ## Open questions
-- Should `undo 2.1` be called `2` if episode 2 has no other edit? A single number has to work as it did, but a list's standard form gives a whole episode by its number. For now a lone `2.1` keeps its name and its code, and only a longer list becomes `2`. The repair is the same.
-- Who gets a cell that two buttons left in different slips? For now it's the one that had it last, since it was put there between the slips. The other goes to the nearest free cell, even if a slip has since put it back in that very cell.
-- If a page or a door that one slip added has to stay, are the newer slips to it still reversed? For now they are. If a newer slip removed such a page, and work done between the slips uses it, it comes back with a new door.
+- May a page's last door be hidden, so that the whole page is revealed later? Touching a hidden button does nothing, so the page couldn't be reached, against rule 3 and SPEC.md. For now that's refused, and an undo never does it either. The buttons on the page can be hidden instead.
 
 ## Rules that always hold
 1. An undo never moves a button that the mistake didn't move.
@@ -16,24 +14,30 @@
 8. If no other edit has touched what the slips changed, or is in the way, the board ends just as if they had never happened.
 9. Work done between the slips is as safe as work done after them.
 10. How I write the list never changes the repair.
+11. Hiding or unhiding a button changes nothing else about it, and nothing about any other.
+12. If I hide a button and then unhide it, the board is exactly as it was.
 
 ## Other rules
 - The saver owns the board's folder, and both the screen and the helper make their edits through it. It draws no pictures and plays no sound.
 - An episode ends after 2 minutes without an edit, when the clock goes back, or when edits change from the screen's to a helper's or back. An undo is always an episode of its own.
 - `history --about` lists each edit whose description has the text, in either case, and each edit to a button or a page whose label or name has had it at any time in the retained history. An edit to a button isn't an edit to the page that it's on. With `--screen` it lists only those that were made on the screen.
-- An edit is refused if it would put two buttons in a cell or cut a page off. So a page's last door can't be removed without the page.
+- An edit is refused if it would put two buttons in a cell or cut a page off. So a page's last door can't be hidden, or removed without the page.
+- A hidden button keeps its cell, which counts as taken, and stays hidden when it's edited. It keeps its link too, but doesn't count as a door, even as an old one. Hiding a hidden button, or unhiding a visible one, changes nothing.
+- Hiding and unhiding are ordinary edits, described after any other lines for that button. For an undo, being hidden is one more part of a button. One that was removed while hidden comes back hidden, and its "add button" line ends with `, hidden`.
 - Removing a page removes its buttons and the buttons that open it. One that also has a recording stays, without its link.
 - A page has 1 to 99 rows and columns, fixed when it's made. No screen has more cells that can be touched.
 - `undo` takes a list of episodes, edits and inclusive ranges of episodes, in any order, and overlaps count once. `--screen` keeps only the chosen edits that were made on the screen. `--leave` repairs as if they hadn't touched the buttons that it names.
 - A malformed list or a backward range exits with 2. These exit with 1: a number or a range's end that isn't in the history, nothing left after `--screen`, a button to leave that no chosen edit touched, and an earlier undo that's still chosen along with anything else.
 - Chosen edits with no other edit between them are one slip, and the mistake is all of the slips. They're reversed newest first, part by part: a part goes back if it's as that slip left it, once the newer slips are reversed. The rules below for cells, pages and doors then apply once, to the result, so a cell that a button only passed through doesn't matter.
-- A list's standard form is oldest first, without ranges, and gives a wholly chosen episode by its number. The preview opens with a section for each item of it, and the code and `history` go by it. If it has several items, "What can't be as it was" gives pages and then buttons, by number.
+- A list's standard form is oldest first, without ranges, and gives a wholly chosen episode by its number. A lone `2.1` keeps its name and its code, even if it's all of episode 2. The preview opens with a section for each item of it, and the code and `history` go by it. If it has several items, "What can't be as it was" gives pages and then buttons, by number.
 - A preview lists an edit that isn't chosen, once, if it bears on a slip before it. It's judged against the board with the slips after it reversed. A cell that a button only passed through isn't "its space".
 - Later work wins. Edits that depend on a mistake are kept, even if part of the mistake then has to stay, and the preview says which part and why.
 - A button or a page that has been on the board since a slip removed it isn't brought back for that slip, even if it wasn't changed meanwhile. The rest of the mistake is undone. If it stays away, the preview names its latest removal.
 - What's on the board goes by value. A cell, label or other part that's again what the mistake left counts as the mistake's, and the preview lists the later edits that it overrides. So two slips on one button can be undone, newest first.
 - A button whose old cell is taken goes to the nearest free cell on that page. If the page is full or gone, a moved button stays where it is, and a removed one goes to the home page, or to the page that `--overflow` names. If that's full too, the whole undo is refused.
-- A button that the mistake added stays if it's no longer as the mistake left it. A page that it added stays if later work uses it. A link stays if it has become the only way to a page.
+- Of two buttons that left one cell in different slips, the one that had it last gets it. The other goes to the nearest free cell, even if a slip has since put it back in that very cell.
+- A button that the mistake added stays if it's no longer as the mistake left it. A page that it added stays if later work uses it. A link stays, and a door that the mistake unhid stays visible, if it has become the only way to a page.
+- If a page or a door that one slip added has to stay, the newer slips to it are still reversed. If a newer slip removed such a page, and work done between the slips uses it, it comes back with a new door.
 - A restored page that has no way to it, even through another restored page, gets a new door, if possible where an old one was, and otherwise on the overflow page. A page that a slip added stays if the old door was on it. A door that `--leave` names doesn't count as an old one.
 - An undo clears only recordings that nothing refers to, such as one that a crash left. Only `tidy` forgets history, and it keeps 90 days unless it's told otherwise.
 - `tidy` ignores dates that are in the future or out of order. Among the rest, an episode's age is the sum of the pauses from its last edit to the newest, and each pause counts as 30 days at most.
