@@ -25,6 +25,7 @@ pub data Button {
   picture: Words? = none,  // The name of a symbol that the screen draws.
   recording: Recording? = none,
   opens: PageId? = none,
+  hidden: Bool = false,  // The screen draws its cell as empty, and touching it does nothing.
 }
 
 pub data Board { pages: Map<PageId, Page>, buttons: Map<ButtonId, Button> = Map() }
@@ -33,8 +34,11 @@ pub PageId is Json
 pub ButtonId is Json
 pub Place is Json
 pub Page is Json
-pub Button is Json
 pub Board is Json
+
+// A visible button is written as it was before any could be hidden. A repair's code depends on
+// that.
+pub Button is Json { omits_defaults = true }
 
 pub type Flaw =
   | no_home

@@ -12,8 +12,8 @@ import ./choices { Choice }
 import ./commands
 import ./options { Command, Options }
 import ./requests {
-  Add, AddPage, Link, Move, Record, Relabel, Remove, RemovePage, RenamePage, Request, SetPicture,
-  Swap,
+  Add, AddPage, Hide, Link, Move, Record, Relabel, Remove, RemovePage, RenamePage, Request,
+  SetPicture, Swap, Unhide,
 }
 import ./screen
 import ./store { Problem }
@@ -68,6 +68,8 @@ fn run(folder: Path, command: Command) {
     :record(button, file) => :record(Record { button: ButtonId(button), sound: read_sound(file) })
     :silence(button) => :record(Record { button: ButtonId(button), sound: none })
     :link(button, page) => :link(Link { button: ButtonId(button), opens: page.map(n => PageId(n)) })
+    :hide(button) => :hide(Hide { button: ButtonId(button) })
+    :unhide(button) => :unhide(Unhide { button: ButtonId(button) })
     :remove(button) => :remove(Remove { button: ButtonId(button) })
     :add_page(name, cell, grid) =>
       :add_page(AddPage { name, door: cell.place, rows: grid.rows, columns: grid.columns })

@@ -954,3 +954,69 @@ test "buttons that are left are listed once each, by number, under their latest 
       """)
   })
 }
+
+// "tea" is removed in episode 2. In episode 3, "milk" is added in its cell and given a recording.
+const milk_journal: [u8] = embed "golden/milk"
+
+// Starts with "milk" hidden, in episode 4.
+fn with_hidden_milk(scene: fn()) {
+  with_folder(milk_journal, ["milk"], () => {
+    expect output_of("hide 4") == "Saved in episode 4:\n  hide button 4 \"milk\"\n"
+    scene()
+  })
+}
+
+test "a hidden button keeps its cell, and is drawn in round brackets" with scenarios {
+  with_hidden_milk(() => {
+    expect output_of(each("hide 4", "unhide 1")) == "The board is like that already.\n"
+    expect saver("add juice 1:1,2") == refusal("two buttons would be at 1:1,2 (Home)")
+    expect saver(each("hide 9", "unhide 9")) == refusal("button 9 isn't on the board")
+    expect saver("hide 2") == refusal(`button 2 "tea" isn't on the board`)
+    expect output_of("show") == """
+      Page 1 "Home"
+         1        2           3
+      1  [1 yes]  (4 milk ♪)  [3 no]
+      2  .        .           .
+
+      """
+
+    expect output_of("unhide 4") == "Saved in episode 4:\n  unhide button 4 \"milk\"\n"
+    expect output_of("show").contains("[4 milk ♪]")
+  })
+}
+
+test "a repair goes around a hidden button, with the code that it had before" with scenarios {
+  with_hidden_milk(() => {
+    expect output_of("undo 2 --confirm a24a6a26")
+      == "Saved in episode 5:\n  add button 2 \"tea\" at 1:2,2 (Home)\n"
+    expect output_of("show") == """
+      Page 1 "Home"
+         1        2           3
+      1  [1 yes]  (4 milk ♪)  [3 no]
+      2  .        [2 tea]     .
+
+      """
+  })
+}
+
+test "the screen is told which buttons are hidden, and can hide and unhide them" with scenarios {
+  with_hidden_milk(() => {
+    _ = output_of("undo 2 --confirm a24a6a26")
+    up_to_milks_end = `{"event":"board","pages":{"1":{"name":"Home","rows":2,"columns":3}},`
+      + `"buttons":{"1":{"place":{"page":1,"row":1,"column":1},"label":"yes"},`
+      + `"2":{"place":{"page":1,"row":2,"column":2},"label":"tea"},`
+      + `"3":{"place":{"page":1,"row":1,"column":3},"label":"no"},`
+      + `"4":{"place":{"page":1,"row":1,"column":2},"label":"milk",`
+      + `"recording":"8825e76530f87ff5c737b3254c6936bc0a90bba3a10a91bbba739268208d378a"`
+    (hidden, visible) = (up_to_milks_end + `,"hidden":true}}}`, up_to_milks_end + `}}}`)
+    saved = `{"event":"saved","episode":6}`
+
+    screen = start_screen()
+    expect screen.stdout() == "{hidden}\n"
+    expect touch(screen, `{"do":"unhide","button":4}`) == [saved, visible]
+    expect touch(screen, `{"do":"hide","button":4}`) == [saved, hidden]
+    expect touch(screen, `{"do":"hide","button":4}`) == [`{"event":"unchanged"}`]
+    expect touch(screen, `{"do":"unhide","button":9}`)
+      == [`{"event":"refused","reason":"button 9 isn't on the board"}`]
+  })
+}

@@ -23,6 +23,8 @@ pub type Command =
   | record(button: Int, file: cli.FileOrDash)    // give a button a copy of a sound file
   | silence(button: Int)                         // take away a button's recording
   | link(button: Int, page: Int?)                // have a button open a page, or nothing
+  | hide(button: Int)                            // take a button off the screen, and keep its cell
+  | unhide(button: Int)                          // put a hidden button back on the screen
   | remove(button: Int)                          // remove a button
   | add_page(name: Words, cell: Cell, PageGrid)  // add a page, and a button that opens it
   | rename_page(page: Int, name: Words)          // change a page's name

@@ -12,6 +12,8 @@ pub type Request =
   | picture(SetPicture)
   | record(Record)
   | link(Link)
+  | hide(Hide)
+  | unhide(Unhide)
   | remove(Remove)
   | add_page(AddPage)
   | rename_page(RenamePage)
@@ -26,6 +28,8 @@ pub data Relabel { button: ButtonId, label: Words }
 pub data SetPicture { button: ButtonId, picture: Words? }
 pub data Record { button: ButtonId, sound: List<u8>? }
 pub data Link { button: ButtonId, opens: PageId? }
+pub data Hide { button: ButtonId }
+pub data Unhide { button: ButtonId }
 pub data Remove { button: ButtonId }
 pub data RenamePage { page: PageId, name: Words }
 pub data RemovePage { page: PageId }
@@ -66,6 +70,8 @@ pub fn Request.applied_to(self, take board: Board, fresh: FreshIds) -> Board {
       change_button(edit board, button, found => found.recording = recording)
     }
     :link(Link { button, opens }) => change_button(edit board, button, found => found.opens = opens)
+    :hide(Hide { button }) => change_button(edit board, button, found => found.hidden = true)
+    :unhide(Unhide { button }) => change_button(edit board, button, found => found.hidden = false)
     :remove(Remove { button }) => if board.buttons.swap_remove(button) is none {
       fail BadRequest.no_button(button)
     }

@@ -1,4 +1,7 @@
-import ./samples { at, button, drinks, drinks_door, no, small_board, tea, yes }
+import ./samples {
+  at, button, drinks, drinks_door, hide, link, move, no, record, relabel, small_board, story, tea,
+  unhide, yes,
+}
 
 const fresh = FreshIds { page: PageId(7), button: ButtonId(8) }
 
@@ -30,11 +33,30 @@ test "removing a page removes its buttons and its silent doors, and a door that 
   expect board.buttons[no].opens is none and board.flaw() is none
 }
 
+test "a hidden button is edited like any other, and stays hidden" {
+  request = each(
+    move(no, at(2, 2, 2)),
+    :swap(Swap { button: tea, other: no }),
+    relabel(no, "never"),
+    :picture(SetPicture { button: no, picture: "cross" }),
+    record(no, "never"),
+    link(no, none),
+    samples.remove_page(drinks),
+  )
+
+  setup = [record(no, "no"), link(no, drinks)]
+  var expected = story(setup, [request]).board
+  expect story(setup, [hide(no), request, unhide(no)]).board == expected
+  expected.buttons[no].hidden = true
+  expect story(setup, [hide(no), request]).board == expected
+}
+
 test "requests that name nothing, or make no sense, are refused" {
   missing = ButtonId(9)
   expect applied(:move(Move { button: missing, to: at(1, 2, 1) })) fails :no_button(_)
   expect applied(:swap(Swap { button: yes, other: missing })) fails :no_button(_)
   expect applied(:remove(Remove { button: missing })) fails :no_button(_)
+  expect applied(each(hide(missing), unhide(missing))) fails :no_button(_)
   expect applied(:rename_page(RenamePage { page: PageId(9), name: "x" })) fails :no_page(_)
   expect applied(:remove_page(RemovePage { page: PageId(9) })) fails :no_page(_)
   expect applied(:remove_page(RemovePage { page: home })) fails :removes_home

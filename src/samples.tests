@@ -4,7 +4,7 @@ import ./choices { Choice }
 import ./histories { Author, History, Span, Start, Target }
 import ./mistakes { Door, Mistake }
 import ./requests {
-  Add, AddPage, FreshIds, Link, Move, Record, Relabel, Remove, RemovePage, Request,
+  Add, AddPage, FreshIds, Hide, Link, Move, Record, Relabel, Remove, RemovePage, Request, Unhide,
 }
 
 pub const drinks = PageId(2)
@@ -54,6 +54,8 @@ pub fn add(label: Words, place: Place) -> Request { :add(Add { label, at: place 
 pub fn move(id: ButtonId, to: Place) -> Request { :move(Move { button: id, to }) }
 pub fn relabel(id: ButtonId, label: Words) -> Request { :relabel(Relabel { button: id, label }) }
 pub fn remove(id: ButtonId) -> Request { :remove(Remove { button: id }) }
+pub fn hide(id: ButtonId) -> Request { :hide(Hide { button: id }) }
+pub fn unhide(id: ButtonId) -> Request { :unhide(Unhide { button: id }) }
 pub fn link(id: ButtonId, opens: PageId?) -> Request { :link(Link { button: id, opens }) }
 
 pub fn record(id: ButtonId, sound: Str) -> Request {

@@ -90,6 +90,10 @@ fn Names.describe_button(self, id: ButtonId, change: Change<Button>) -> List<Tex
     lines.push("have {button} open {after.opens.map(page => @page(page)) else "nothing"}")
   }
 
+  if after.hidden != before.hidden {
+    lines.push(if after.hidden { "hide {button}" } else { "unhide {button}" })
+  }
+
   lines
 }
 
@@ -136,9 +140,9 @@ pub fn draw(board: Board) -> Text {
 }
 
 fn cell(id: ButtonId, button: Button) -> Text {
-  var text = "[{Int(id)} {button.label}"
+  var text = "{Int(id)} {button.label}"
   if button.picture is some(picture) { text += " ({picture})" }
   if button.recording is not none { text += " ♪" }
   if button.opens is some(page) { text += " →{Int(page)}" }
-  text + "]"
+  if button.hidden { "({text})" } else { "[{text}]" }
 }

@@ -1,5 +1,8 @@
 import ./requests { AddPage, Link, Record, RemovePage, RenamePage, Request, SetPicture }
-import ./samples { at, drinks, move, perform, relabel, small_board, small_history, tea, yes }
+import ./samples {
+  at, drinks, hide, link, move, perform, relabel, small_board, small_history, story, tea, unhide,
+  yes,
+}
 
 fn described(request: Request) -> List<Text> {
   var history = small_history()
@@ -21,6 +24,19 @@ test "each kind of change is put in words" {
     == [`rename page 2 "Drinks" to "Cups"`]
   expect described(:add_page(AddPage { name: "Pain", door: at(1, 2, 1) }))
     == [`add page 3 "Pain"`, `add button 5 "Pain" at 1:2,1 (Home), to open page 3 "Pain"`]
+}
+
+test "hiding and unhiding come after a button's other lines" {
+  history = story([hide(yes), link(yes, drinks), relabel(tea, "chai")], [unhide(yes)])
+  lines = history.episodes().map(span => Names.of(history).describe(history.net_change(span)))
+  expect lines == [
+    [
+      `have button 1 "yes" open page 2 "Drinks"`,
+      `hide button 1 "yes"`,
+      `relabel button 4 "tea" as "chai"`,
+    ],
+    [`unhide button 1 "yes"`],
+  ]
 }
 
 test "a page that has been removed keeps its name" {
