@@ -192,6 +192,7 @@ fn reverted(
   if button.picture == after.picture { button.picture = before.picture }
   if button.recording == after.recording { button.recording = before.recording }
   if button.opens == after.opens and can_link and not is_door { button.opens = before.opens }
+  if button.hidden == after.hidden { button.hidden = before.hidden }
   button
 }
 

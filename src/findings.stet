@@ -116,6 +116,7 @@ fn overrides_button(later: Change<Button>, halfway: Button?, repaired: Button?) 
     or overrides(before.picture, after.picture, current.picture, now.picture)
     or overrides(before.recording, after.recording, current.recording, now.recording)
     or overrides(before.opens, after.opens, current.opens, now.opens)
+    or overrides(before.hidden, after.hidden, current.hidden, now.hidden)
 }
 
 // Whether an edit set this value, and the repair sets it to another.
@@ -369,5 +370,6 @@ fn forced_back(change: Change<Button>, current: Button?) -> Button? {
     picture: if before.picture == after.picture { now.picture } else { before.picture },
     recording: if before.recording == after.recording { now.recording } else { before.recording },
     opens: if before.opens == after.opens { now.opens } else { before.opens },
+    hidden: if before.hidden == after.hidden { now.hidden } else { before.hidden },
   }
 }

@@ -1020,3 +1020,28 @@ test "the screen is told which buttons are hidden, and can hide and unhide them"
       == [`{"event":"refused","reason":"button 9 isn't on the board"}`]
   })
 }
+
+test "hiding a button is later work, which an undo of its addition keeps" with scenarios {
+  with_hidden_milk(() => {
+    expect output_of("undo 3") == """
+      Episode 3, Fri 2020-01-03 10:00, by a helper:
+        add button 4 "milk" at 1:1,2 (Home), with its recording
+
+      Later edits that depend on it, and are kept:
+        4.1  hide button 4 "milk"
+
+      What can't be as it was:
+        button 4 "milk" has been changed again since, and that stands
+
+      There's nothing to undo.
+
+      """
+  })
+}
+
+test "an accidental hiding is undone, and that can be undone too" with scenarios {
+  with_hidden_milk(() => {
+    expect output_of(confirming("undo 4")) == "Saved in episode 5:\n  unhide button 4 \"milk\"\n"
+    expect output_of(confirming("undo 5")) == "Saved in episode 6:\n  hide button 4 \"milk\"\n"
+  })
+}

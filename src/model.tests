@@ -153,6 +153,7 @@ fn Slip.reversed_on(self, take board: Board) -> Board {
         picture: back(was.picture, left.picture, now.picture),
         recording: back(was.recording, left.recording, now.recording),
         opens: back(was.opens, left.opens, now.opens),
+        hidden: back(was.hidden, left.hidden, now.hidden),
       }
       else => {}
     }

@@ -1,8 +1,8 @@
 import ./boards { Button, ButtonId, Page, home }
 import ./requests { RenamePage, Request, SetPicture }
 import ./samples {
-  add, add_page, at, drinks, drinks_door, link, move, no, only, perform, record, relabel, remove,
-  remove_page, story, tea, yes,
+  add, add_page, at, drinks, drinks_door, hide, link, move, no, only, perform, record, relabel,
+  remove, remove_page, story, tea, unhide, yes,
 }
 import ./stories { random_history, random_slips }
 
@@ -85,6 +85,7 @@ test "a preview has a line for each part of a button that the repair changes" {
     picture,
     record(no, "nay"),
     link(no, drinks),
+    hide(no),
   ]
   expect lines_under("The repair will", mistake, []) == [
     `move button 2 "nay" from 1:2,2 (Home) to 1:1,2 (Home)`,
@@ -92,6 +93,7 @@ test "a preview has a line for each part of a button that the repair changes" {
     `give button 2 "nay" no picture`,
     `give button 2 "nay" no recording`,
     `have button 2 "nay" open nothing`,
+    `unhide button 2 "nay"`,
   ]
 
   expect lines_under("The repair will", [link(yes, drinks), link(drinks_door, none)], [])
@@ -121,6 +123,24 @@ test "a preview doesn't call a later edit kept if the repair overrides it" {
     == [`2.1  move button 4 "tea" from 2:2,2 (Drinks) to 2:1,1 (Drinks)`]
   expect lines_under("Later edits that the repair overrides", [slip], later)
     == [`3.1  move button 4 "tea" from 2:1,1 (Drinks) to 2:2,2 (Drinks)`]
+}
+
+test "a preview says whether a later hiding is overridden or kept" {
+  expect lines_under("Later edits that the repair overrides", [hide(tea)], [unhide(tea), hide(tea)])
+    == [`3.1  hide button 4 "tea"`]
+
+  slip = relabel(tea, "tee")
+  expect lines_under("Later edits that depend on it, and are kept", [slip], [hide(tea)])
+    == [`2.1  hide button 4 "tee"`]
+  expect lines_under("What can't be as it was", [slip], [hide(tea)]) == []
+}
+
+test "a button that was removed while it was hidden comes back hidden" {
+  history = story([record(tea, "tea, please"), link(tea, home), hide(tea)], [remove(tea)])
+  preview = Preview.of(history, only(2), home)
+  expect preview.repaired.buttons[tea].hidden
+  expect Names.of(history).describe(preview.repair)
+    == [`add button 4 "tea" at 2:1,1 (Drinks), with its recording, to open page 1 "Home", hidden`]
 }
 
 // Saves the undo of an episode or an edit.
@@ -177,6 +197,7 @@ fn button_facts(found: Button?) -> List<Text> {
     "shows {button.picture else ""}",
     "plays {button.recording else ""}",
     "opens {Int(button.opens else PageId(0))}",
+    "hidden {button.hidden}",
   ]
 }
 

@@ -5,8 +5,8 @@ import ./model { Outcome, Slip, Undo }
 import ./previews { Preview }
 import ./requests { RenamePage, Request, Swap }
 import ./samples {
-  add, add_page, at, boards_of, button, drinks, drinks_door, link, move, no, only, perform, record,
-  relabel, remove, remove_page, small_board, story, tea, whole_mistake, yes,
+  add, add_page, at, boards_of, button, drinks, drinks_door, hide, link, move, no, only, perform,
+  record, relabel, remove, remove_page, small_board, story, tea, whole_mistake, yes,
 }
 import ./stories { history_of_lost_pages, random_history }
 
@@ -25,6 +25,12 @@ fn undone(mistake: [Request], later: [Request], overflow: PageId = home) -> Boar
 test "a moved button goes back, and keeps the label and the recording that it got since" {
   later = [relabel(tea, "chai"), record(tea, "chai, please")]
   expect undone([move(tea, at(1, 2, 2))], later) == story([], later).board
+}
+
+test "being hidden goes back or stays by itself, like any other part of a button" {
+  other = each(move(tea, at(1, 2, 2)), relabel(tea, "chai"), record(tea, "chai, please"))
+  expect undone([hide(tea)], [other]) == story([], [other]).board
+  expect undone([other], [hide(tea)]) == story([], [hide(tea)]).board
 }
 
 test "a swap is swapped back" {

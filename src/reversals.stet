@@ -146,6 +146,7 @@ fn reversed(change: Change<Button>, current: Button?) -> Button? {
   if button.picture == after.picture { button.picture = before.picture }
   if button.recording == after.recording { button.recording = before.recording }
   if button.opens == after.opens { button.opens = before.opens }
+  if button.hidden == after.hidden { button.hidden = before.hidden }
   button
 }
 

@@ -3,8 +3,8 @@ import ./model { Outcome, Undo }
 import ./repairs
 import ./requests { RenamePage, Request, Swap }
 import ./samples {
-  add, add_page, at, boards_of, button, drinks, drinks_door, move, no, perform, record, relabel,
-  remove, remove_page, small_board, story, tea, yes,
+  add, add_page, at, boards_of, button, drinks, drinks_door, hide, move, no, perform, record,
+  relabel, remove, remove_page, small_board, story, tea, unhide, yes,
 }
 import ./stories { random_history, random_slips }
 
@@ -30,6 +30,12 @@ test "a cell that a button only passed through doesn't matter" {
 test "a button that slipped, was recorded anew and was removed returns with that recording" {
   anew = record(tea, "tea, please")
   expect without_odd_edits([move(tea, at(2, 2, 2)), anew, remove(tea)]) == story([], [anew]).board
+}
+
+test "a button that's hidden or unhidden between two slips stays so" {
+  slipped = move(tea, at(2, 2, 2))
+  expect without_odd_edits([slipped, hide(tea), remove(tea)]) == story([], [hide(tea)]).board
+  expect without_odd_edits([hide(tea), unhide(tea), hide(tea)]) == small_board()
 }
 
 test "a deliberate move between two slips stands" {

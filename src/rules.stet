@@ -30,6 +30,8 @@ pub spec fn spares_button(
     and (now.recording == current.recording
       or current.recording == after.recording and now.recording == before.recording)
     and (now.opens == current.opens or current.opens == after.opens and now.opens == before.opens)
+    and (now.hidden == current.hidden
+      or current.hidden == after.hidden and now.hidden == before.hidden)
 }
 
 pub spec fn spares_buttons(
@@ -108,6 +110,7 @@ pub spec fn reverses_button(
   (current?.label != after?.label or button.label == before.label)
     and (current?.picture != after?.picture or button.picture == before.picture)
     and (current?.recording != after?.recording or button.recording == before.recording)
+    and (current?.hidden != after?.hidden or button.hidden == before.hidden)
     and (current?.opens != after?.opens
       or button.opens == before.opens
       or is_link_dead and button.opens == current?.opens
@@ -265,6 +268,7 @@ pub spec fn parts_back(before: Button?, after: Button?, current: Button?) -> But
     picture: if now.picture == left.picture { was.picture } else { now.picture },
     recording: if now.recording == left.recording { was.recording } else { now.recording },
     opens: if now.opens == left.opens { was.opens } else { now.opens },
+    hidden: if now.hidden == left.hidden { was.hidden } else { now.hidden },
   }
 }
 

@@ -67,6 +67,7 @@ fn Names.describe_button(self, id: ButtonId, change: Change<Button>) -> List<Tex
     var line = "add {button} at {@place(after.place)}"
     if after.recording is not none { line += ", with its recording" }
     if after.opens is some(page) { line += ", to open {@page(page)}" }
+    if after.hidden { line += ", hidden" }
     return [line]
   }
 
