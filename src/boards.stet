@@ -40,6 +40,12 @@ pub Board is Json
 // that.
 pub Button is Json { omits_defaults = true }
 
+// The page that touching this button opens. A hidden one keeps its link, but is no way to that
+// page.
+pub fn Button.leads_to(self) -> PageId? {
+  if @hidden { none } else { @opens }
+}
+
 pub type Flaw =
   | no_home
   | off_the_page(ButtonId)
@@ -73,7 +79,7 @@ pub fn Board.occupants(self) -> Map<Place, ButtonId> {
 pub spec fn can_reach(board: Board, page: PageId, taps: Int) -> Bool {
   if page == home { return true }
   taps > 0 and any _, button in board.buttons {
-    button.opens == page and can_reach(board, button.place.page, taps - 1)
+    not button.hidden and button.opens == page and can_reach(board, button.place.page, taps - 1)
   }
 }
 
@@ -126,20 +132,20 @@ pub spec fn is_free(board: Board, cell: Place) -> Bool {
 // door. The home page has none.
 pub type Routes = Map<PageId, ButtonId?>
 
-// Whether `routes` has the home page, and every page that a button on one of its pages opens.
+// Whether `routes` has the home page, and every page that a button on one of its pages leads to.
 pub spec fn is_closed(routes: Routes, board: Board) -> Bool {
   routes.has(home) and every _, button in board.buttons {
-    if routes.has(button.place.page) and button.opens is some(page) { routes.has(page) }
+    if routes.has(button.place.page) and button.leads_to() is some(page) { routes.has(page) }
   }
 }
 
-// Whether each page's door opens it, from a page that comes earlier.
+// Whether each page's door leads to it, from a page that comes earlier.
 pub spec fn is_nearest_first(routes: Routes, board: Board) -> Bool {
   every j in 0..routes.size {
     routes.key_at(j) == home
       or routes.value_at(j) is some(door)
         and board.buttons.get(door) is some(button)
-        and button.opens == routes.key_at(j)
+        and button.leads_to() == routes.key_at(j)
         and any i in 0..j { routes.key_at(i) == button.place.page }
   }
 }
@@ -176,10 +182,10 @@ pub fn Board.routes(self) -> Routes {
       invariant is_nearest_first(routes, self)
       invariant every i in 0..visited { has_all_from(routes, self, routes.key_at(i)) }
       invariant every earlier in ids[..done] {
-        if @buttons[earlier].opens is some(page) { routes.has(page) }
+        if @buttons[earlier].leads_to() is some(page) { routes.has(page) }
       }
 
-      if @buttons[id].opens is some(page) and not routes.has(page) { routes[page] = id }
+      if @buttons[id].leads_to() is some(page) and not routes.has(page) { routes[page] = id }
     }
 
     visited += 1
@@ -199,7 +205,7 @@ pub fn Board.routes(self) -> Routes {
 
 spec fn has_all_from(routes: Routes, board: Board, from: PageId) -> Bool {
   every _, button in board.buttons {
-    if button.place.page == from and button.opens is some(page) { routes.has(page) }
+    if button.place.page == from and button.leads_to() is some(page) { routes.has(page) }
   }
 }
 

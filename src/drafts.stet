@@ -18,7 +18,7 @@ pub data NoRoom { button: Button }
 
 // What a draft has to keep, or add, for every page to have a way to it.
 pub data Pins {
-  doors: Set<ButtonId> = Set(),  // These go on opening the same page, from the same page.
+  doors: Set<ButtonId> = Set(),  // These go on leading to the same page, from the same page.
   new_doors: Map<ButtonId, Door> = Map(),
 }
 
@@ -26,7 +26,7 @@ pub fn Pins.count(self) -> Int { @doors.size + @new_doors.size }
 
 // Whether each pinned door is a door today, and each new one has an unused number and a lost page.
 pub spec fn are_valid(pins: Pins, board: Board, mistake: Mistake) -> Bool {
-  (every id in pins.doors { board.buttons.get(id)?.opens is not none })
+  (every id in pins.doors { board.buttons.get(id)?.leads_to() is not none })
     and every id, door in pins.new_doors {
       not board.buttons.has(id)
         and not mistake.buttons.has(id)
@@ -40,7 +40,7 @@ pub spec fn has_pins(draft: Board, pins: Pins, board: Board, overflow: PageId) -
   (every id in pins.doors { is_same_door(board.buttons.get(id), draft.buttons.get(id)) })
     and every id, door in pins.new_doors {
       draft.buttons.get(id) is some(button)
-        and button.opens == door.page
+        and button.leads_to() == door.page
         and (button.place.page == door.place.page or button.place.page == overflow)
     }
 }
@@ -192,7 +192,7 @@ fn reverted(
   if button.picture == after.picture { button.picture = before.picture }
   if button.recording == after.recording { button.recording = before.recording }
   if button.opens == after.opens and can_link and not is_door { button.opens = before.opens }
-  if button.hidden == after.hidden { button.hidden = before.hidden }
+  if button.hidden == after.hidden and not is_door { button.hidden = before.hidden }
   button
 }
 
@@ -203,7 +203,7 @@ fn add_new_doors(edit draft: Board, pins: Pins) {
     if pins.new_doors.get(id) is some(door) {
       draft.buttons.get(id) is some(button)
         and button.place == door.place
-        and button.opens == door.page
+        and button.leads_to() == door.page
         and button.recording is none
     } else {
       draft.buttons.get(id) == (old draft).buttons.get(id)

@@ -156,9 +156,10 @@ fn Footprint.add_doors(edit self, made: Delta, needed: Set<ButtonId>, repaired: 
   if @doors.size > known { @behind_doors = pages_behind(@doors, repaired) }
 }
 
-// Whether a button now opens another page, or does so from another.
+// Whether a button now opens another page, does so from another, or has been hidden or unhidden.
 fn changes_the_way(change: Change<Button>) -> Bool {
   change.before?.opens != change.after?.opens
+    or change.before?.hidden != change.after?.hidden
     or change.before?.place.page != change.after?.place.page
 }
 
@@ -195,7 +196,7 @@ fn Footprint.is_built_on_by(self, later: Delta) -> Bool {
 
 fn closes_a_door(later: Delta, to: Set<PageId>) -> Bool {
   later.buttons.any((_, change) => {
-    change.before?.opens is some(page) and to.has(page) and changes_the_way(change)
+    change.before?.leads_to() is some(page) and to.has(page) and changes_the_way(change)
   })
 }
 
@@ -214,10 +215,10 @@ fn pages_behind(doors: Set<ButtonId>, repaired: Board) -> Set<PageId> {
   Set.of(repaired.pages.keys().filter(page => not reached.has(page)))
 }
 
-// Whether each button that's said to be needed as the way to a page does open that page.
+// Whether each button that's said to be needed as the way to a page does lead there.
 pub spec fn names_real_doors(found: [Shortfall], repaired: Board) -> Bool {
   every shortfall in found {
-    if shortfall is :needed_door(id, page) { repaired.buttons.get(id)?.opens == page }
+    if shortfall is :needed_door(id, page) { repaired.buttons.get(id)?.leads_to() == page }
   }
 }
 
@@ -306,6 +307,10 @@ pub fn shortfalls(
         }
       )
     }
+
+    if current?.hidden == change.after?.hidden and button.hidden != before.hidden {
+      found.push_unique(needed_door(id, button))
+    }
   }
 
   found.dedup()
@@ -315,17 +320,17 @@ pub fn shortfalls(
 // Whether moving this button would leave a page with no way to it.
 fn would_cut_off(board: Board, id: ButtonId, to: Place) -> Bool {
   require board.buttons.has(id)
-  claim if result { board.buttons[id].opens is not none }
+  claim if result { board.buttons[id].leads_to() is not none }
 
   button = board.buttons[id]
-  if button.opens is none or button.place.page == to.page { return false }
+  if button.leads_to() is none or button.place.page == to.page { return false }
   var moved = copy board
   moved.buttons[id].place = to
   moved.routes().size < moved.pages.size
 }
 
 fn needed_door(id: ButtonId, button: Button) -> Shortfall {
-  proved require button.opens is not none
+  proved require button.leads_to() is not none
 
   :needed_door(id, to: button.opens else panic("only a door is kept for no other reason"))
 }

@@ -4,8 +4,8 @@ import ./previews { Preview }
 import ./repairs
 import ./requests { Request }
 import ./samples {
-  add, add_page, at, drinks, drinks_door, link, move, no, only, relabel, remove, remove_page, story,
-  tea, yes,
+  add, add_page, at, drinks, drinks_door, hide, link, move, no, only, relabel, remove, remove_page,
+  story, tea, unhide, yes,
 }
 import ./stories { random_history, random_slips }
 
@@ -67,6 +67,14 @@ test "so does removing the other way to a page, or the page that a button came f
   expect shortfalls_of(link(yes, drinks), [remove(drinks_door)]) == [:needed_door(yes, to: drinks)]
   expect involved(remove(tea), [remove_page(drinks)]) == [(2, :depends)]
   expect shortfalls_of(remove(tea), [remove_page(drinks)]) == [:page_gone(tea, drinks)]
+}
+
+test "so does hiding the other way, but not removing a door that was hidden already" {
+  expect findings_of(link(yes, drinks), [hide(drinks_door)])
+    == ([:needed_door(yes, to: drinks)], [(2, :depends)])
+
+  edits = [link(yes, drinks), hide(yes), unhide(yes), hide(drinks_door), remove(drinks_door)]
+  expect findings_for(edits, [3]) == ([:needed_door(yes, to: drinks)], [(4, :depends)])
 }
 
 test "an edit between slips is involved once, and only with the slips before it" {

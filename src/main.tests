@@ -1045,3 +1045,22 @@ test "an accidental hiding is undone, and that can be undone too" with scenarios
     expect output_of(confirming("undo 5")) == "Saved in episode 6:\n  hide button 4 \"milk\"\n"
   })
 }
+
+test "a page's last visible door can't be hidden or taken away" with scenarios {
+  with_board(() => {
+    cut_off = refusal(`page 2 "Drinks" would have no way to it from the home page`)
+    before = read_file("b/journal")
+    expect saver("hide 3") == cut_off and read_file("b/journal") == before
+
+    for arguments in ["link 1 2", "hide 3"] { _ = output_of(arguments) }
+    expect saver(each("hide 1", "remove 1", "link 1", "move 1 2:2,2")) == cut_off
+    expect output_of("show").contains("[1 yes →2]  [2 no]  (3 Drinks →2)")
+  })
+}
+
+test "of two helpers who each hide one of a page's two doors, only one may" with scenarios {
+  with_board(() => {
+    _ = output_of("link 1 2")
+    check_concurrent("b hide 1", "b hide 3", reads: ["b show"])
+  })
+}

@@ -142,15 +142,15 @@ fn without_spare_doors(
   }
 }
 
-// Whether undoing this door would take away the last link to a page that has buttons. That's the
+// Whether undoing this door would take away the last way to a page that has buttons. That's the
 // usual reason for a pin, and is quicker to see than by making another draft.
 fn is_only_way(draft: Board, door: ButtonId, mistake: Mistake) -> Bool {
-  page = draft.buttons.get(door)?.opens else return false
+  page = draft.buttons.get(door)?.leads_to() else return false
   change = mistake.buttons.get(door) else return false
-  change.before?.opens is none
-    and change.after?.opens == page
+  change.before?.leads_to() is none
+    and change.after?.leads_to() == page
     and draft.buttons.any((_, button) => button.place.page == page)
-    and draft.buttons.all((id, button) => id == door or button.opens != page)
+    and draft.buttons.all((id, button) => id == door or button.leads_to() != page)
 }
 
 // Returns the door, on today's board, of the nearest page that the draft cuts off. No page on the
@@ -229,7 +229,7 @@ fn new_door(
 fn inner_pages(draft: Board, pages: [PageId]) -> Set<PageId> {
   var links = Map<PageId, List<PageId>>()
   for _, button in draft.buttons {
-    if button.opens is some(page) and pages.has(page) {
+    if button.leads_to() is some(page) and pages.has(page) {
       links.get_or_insert(button.place.page, []).push(page)
     }
   }

@@ -6,7 +6,7 @@ import ./previews { Preview }
 import ./requests { RenamePage, Request, Swap }
 import ./samples {
   add, add_page, at, boards_of, button, drinks, drinks_door, hide, link, move, no, only, perform,
-  record, relabel, remove, remove_page, small_board, story, tea, whole_mistake, yes,
+  record, relabel, remove, remove_page, small_board, story, tea, unhide, whole_mistake, yes,
 }
 import ./stories { history_of_lost_pages, random_history }
 
@@ -150,6 +150,35 @@ test "a door doesn't go back behind itself" {
   history = story([add_page("Pain", at(2, 2, 2))], later)
   expect repair(history.board, whole_mistake(history, history.episodes()[1]), home, sixth)
     == history.board
+}
+
+test "an unhidden door stays visible just if it has become the only way to its page" {
+  loss = each(hide(drinks_door), remove(drinks_door), relabel(no, "nein"))
+  var history = story([link(yes, drinks), hide(yes)], [unhide(yes)])
+  perform(edit history, relabel(yes, "yez"), after: 1s)
+  perform(edit history, loss)
+  board = Preview.of(history, only(2), home).repaired
+  expect board.flaw() is none and board.buttons[yes].label == "yes"
+  expect board.buttons[yes].hidden == (loss is :relabel(_))
+}
+
+test "a link stays if the page's other door has been hidden since" {
+  expect undone([link(yes, drinks)], [hide(drinks_door)]).buttons[yes].opens == drinks
+}
+
+test "a restored page whose door comes back hidden gets a new one, where the visible one was" {
+  setup = [link(no, drinks), record(no, "I'm thirsty"), hide(drinks_door)]
+  history = story(setup, [remove_page(drinks), remove(no)])
+  board = Preview.of(history, only(2), home).repaired
+  expect board.buttons[drinks_door].hidden and board.buttons[drinks_door].opens == drinks
+  expect board.buttons[fifth] == button("Drinks", at(1, 1, 2), drinks)
+}
+
+test "so does one whose door has been hidden since, and that stays hidden" {
+  history = story([record(drinks_door, "I'm thirsty")], [remove_page(drinks), hide(drinks_door)])
+  board = Preview.of(history, only(2), home).repaired
+  expect board.buttons[drinks_door].hidden and board.buttons[drinks_door].opens == drinks
+  expect board.buttons[fifth] == button("Drinks", at(1, 2, 3), drinks)
 }
 
 // The model: what the board would be if the episode had never happened. It's none if a later edit

@@ -210,7 +210,7 @@ fn old_doors(slips: [Slip]) -> List<Door> {
         }
       }
 
-      page = before.opens else continue
+      page = before.leads_to() else continue
       by_button.get_or_insert(id, []).push_unique(Door { page, place: before.place })
     }
   }

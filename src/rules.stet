@@ -87,9 +87,11 @@ pub spec fn is_best_cell(
   }
 }
 
-// Whether a button still opens the same page, from the same page.
+// Whether a visible button is still visible, and opens the same page from the same page.
 pub spec fn is_same_door(current: Button?, repaired: Button?) -> Bool {
   current?.opens is not none
+    and current?.hidden == false
+    and repaired?.hidden == false
     and repaired?.opens == current?.opens
     and repaired?.place.page == current?.place.page
 }
@@ -110,7 +112,7 @@ pub spec fn reverses_button(
   (current?.label != after?.label or button.label == before.label)
     and (current?.picture != after?.picture or button.picture == before.picture)
     and (current?.recording != after?.recording or button.recording == before.recording)
-    and (current?.hidden != after?.hidden or button.hidden == before.hidden)
+    and (current?.hidden != after?.hidden or button.hidden == before.hidden or is_door)
     and (current?.opens != after?.opens
       or button.opens == before.opens
       or is_link_dead and button.opens == current?.opens
