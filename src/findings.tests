@@ -117,8 +117,9 @@ test "a button that goes back to a slip's space occupies it" {
 
 test "with any slips, an edit that isn't chosen is involved once at most, and explains a shortfall" {
   set_time_limit(120s)
+  hiding = each(false, true)
   for seed in 0..3000 {
-    history = random_history(u32(seed))
+    history = random_history(u32(seed), hiding)
     for spans in random_slips(history, u32(seed)) {
       reversal = Reversal.of(history, spans)
       var repaired = repairs.repair(
@@ -140,10 +141,11 @@ test "with any slips, an edit that isn't chosen is involved once at most, and ex
 
 test "whenever a repair falls short it says so, and names a later edit" {
   set_time_limit(120s)
+  hiding = each(false, true)
 
   // In the last three, a door has to stay, and its old cell happens to be taken too.
   for seed in List.filled_by(5000, i => i) + [18507, 63497, 72983] {
-    history = random_history(u32(seed))
+    history = random_history(u32(seed), hiding)
     for span in history.episodes() {
       preview = Preview.of(history, only(history.edits[span.first].episode), home) catch _ {
         continue

@@ -101,7 +101,7 @@ test "whatever happens to a line, the edits before it are read, and as many more
   from: u8,
   to: u8,
 ) {
-  history = random_history(seed)
+  history = random_history(seed, hiding: each(false, true))
   if history.edits.is_empty() { return }
   var edits = copy history.edits
   (source, target) = (Int(from) % edits.size, Int(to) % edits.size)

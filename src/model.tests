@@ -41,7 +41,10 @@ pub fn Undo.allowed(self) -> List<Outcome> {
   for id, button in @today.buttons {
     wish = @stages[0].buttons.get(id)
     if button.opens is not none
-        and (wish?.opens != button.opens or wish?.place.page != button.place.page) {
+        and not button.hidden
+        and (wish?.opens != button.opens
+          or wish?.place.page != button.place.page
+          or wish?.hidden == true) {
       choices.append(choices.map(kept => kept + [id]))
     }
   }
@@ -95,7 +98,7 @@ fn Undo.outcomes(self, kept: [ButtonId], new_doors: [Button]) -> List<Outcome> {
   for index, slip in @slips {
     for id, was in slip.before.buttons {
       page = was.opens else continue
-      if slip.after.buttons.get(id) == was or not cut_off.has(page) { continue }
+      if was.hidden or slip.after.buttons.get(id) == was or not cut_off.has(page) { continue }
       var place = was.place
       for older in reverse @slips[..index] {
         if older.after.buttons.get(id)?.place == place {
@@ -174,6 +177,7 @@ fn Undo.reverted(self, kept: [ButtonId]) -> Board {
     now = @today.buttons[id]
     edit door = board.buttons.get_or_insert(id, @oldest(id) else now)
     door.opens = now.opens
+    door.hidden = false
     if door.place.page != now.place.page { door.place = now.place }
   }
 
@@ -260,6 +264,7 @@ fn reached(board: Board, from: PageId = home) -> Set<PageId> {
   var pages = Set.of([from])
   for _ in 0..board.pages.size {
     for _, button in board.buttons {
+      if button.hidden { continue }
       if pages.has(button.place.page) and button.opens is some(page) { pages.add(page) }
     }
   }

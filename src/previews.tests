@@ -228,9 +228,10 @@ fn standing(delta: Delta, board: Board) -> List<Bool> {
 }
 
 test "a preview lists each later edit that the repair takes away, and none that it leaves whole" {
+  hiding = each(false, true)
   var overridden = 0
   for seed in 0..2000 {
-    history = random_history(u32(seed))
+    history = random_history(u32(seed), hiding)
     for span in history.episodes() {
       preview = Preview.of(history, only(history.edits[span.first].episode), home) catch _ {
         continue
@@ -289,9 +290,10 @@ test "a list brings back a button for its latest removal, and not for an earlier
 
 test "a list takes away no other edit's work without saying so, however it's written" {
   set_time_limit(120s)
+  hiding = each(false, true)
   var overridden = 0
   for seed in 0..2000 {
-    history = random_history(u32(seed))
+    history = random_history(u32(seed), hiding)
     for spans in random_slips(history, u32(seed)) {
       chosen = spans.flat_map(span => List.filled_by(span.end - span.first, i => span.first + i))
       items = chosen.map(position => choices.Item.one(history.target_at(position)))

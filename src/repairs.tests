@@ -223,16 +223,19 @@ fn check_every_undo(history: History) {
 }
 
 test "any undo leaves a sound board, and where it can, the one that would have been" (seed: u32) {
-  check_every_undo(random_history(seed))
+  hiding = each(false, true)
+  check_every_undo(random_history(seed, hiding))
 }
 
 test "the same holds of 5,000 fixed histories, which reach the rarer repairs" {
   set_time_limit(120s)
-  for seed in 0..5000 { check_every_undo(random_history(u32(seed))) }
+  hiding = each(false, true)
+  for seed in 0..5000 { check_every_undo(random_history(u32(seed), hiding)) }
 }
 
 test "with a roomy overflow page, an undo always brings back all that was removed" (seed: u32) {
-  history = random_history(seed)
+  hiding = each(false, true)
+  history = random_history(seed, hiding)
   spare = history.fresh.page
   var board = copy history.board
   board.pages[spare] = Page { name: "Spare", rows: 20, columns: 20 }
@@ -274,14 +277,16 @@ fn check_new_doors(history: History) -> Int {
 }
 
 test "an undo adds a door only if a page would be cut off without it" (seed: u32) {
-  for history in [random_history(seed), history_of_lost_pages(seed)] {
+  hiding = each(false, true)
+  for history in [random_history(seed, hiding), history_of_lost_pages(seed, hiding)] {
     _ = check_new_doors(history)
   }
 }
 
 test "the same holds of 5,000 fixed histories that lose pages" {
   set_time_limit(120s)
-  histories = List.filled_by(5000, seed => history_of_lost_pages(u32(seed)))
+  hiding = each(false, true)
+  histories = List.filled_by(5000, seed => history_of_lost_pages(u32(seed), hiding))
   expect histories.sum(history => check_new_doors(history)) >= 1000
 }
 
@@ -330,16 +335,18 @@ fn check_against_model(history: History) -> List<Obstacle> {
 }
 
 test "any undo gives a board that the model allows, whatever is in the way" (seed: u32) {
-  _ = check_against_model(random_history(seed))
+  hiding = each(false, true)
+  _ = check_against_model(random_history(seed, hiding))
 }
 
 test "the same holds of 3,000 fixed histories, which meet every obstacle" {
   set_time_limit(120s)
+  hiding = each(false, true)
 
   // In these, a door is needless once another stays, or a restored page leads to one of today's.
   rare = [4769, 8351, 20518, 21250, 33818, 46134, 246634]
   met = (List.filled_by(3000, i => i) + rare).flat_map(
-    seed => check_against_model(random_history(u32(seed)))
+    seed => check_against_model(random_history(u32(seed), hiding))
   )
   for obstacle in Obstacle.all { expect met.count(each => each == obstacle) >= 20 }
 }

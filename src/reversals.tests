@@ -133,9 +133,11 @@ fn board_without(history: History, spans: [Span]) -> Board? {
 }
 
 test "if no other edit touched the slips' work or is in the way, it's as if they never happened" {
+  set_time_limit(120s)
+  hiding = each(false, true)
   var compared = 0
   for seed in 0..10000 {
-    history = random_history(u32(seed))
+    history = random_history(u32(seed), hiding)
     for spans in random_slips(history, u32(seed)) {
       expected = board_without(history, spans) else continue
       expect repaired(history, spans) == expected
@@ -179,23 +181,25 @@ fn check_against_model(history: History, seed: u32, leave: Set<ButtonId> = Set()
 }
 
 test "the undo of any slips gives a board that the model allows" (seed: u32) {
-  check_against_model(random_history(seed), seed)
+  check_against_model(random_history(seed, hiding: each(false, true)), seed)
 }
 
 test "the same holds of 3,000 fixed histories" {
   set_time_limit(120s)
+  hiding = each(false, true)
 
   // In these, a door stays on a board with no room to spare, or a new one's old page is full.
   rare = [14888, 24020, 26333, 87958]
   for seed in List.filled_by(3000, i => i) + rare {
-    check_against_model(random_history(u32(seed)), u32(seed))
+    check_against_model(random_history(u32(seed), hiding), u32(seed))
   }
 }
 
 test "the same holds with some buttons left alone" {
   set_time_limit(120s)
+  hiding = each(false, true)
   for seed in 0..2000 {
     leave = Set.of([ButtonId(1 + seed % 4), ButtonId(5 + seed % 7)])
-    check_against_model(random_history(u32(seed)), u32(seed), leave)
+    check_against_model(random_history(u32(seed), hiding), u32(seed), leave)
   }
 }

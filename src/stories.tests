@@ -5,12 +5,17 @@ import ./histories { History, Span, Target }
 import ./repairs
 import ./requests { AddPage, RenamePage, Request, SetPicture, Swap }
 import ./samples {
-  add, link, move, perform, record, relabel, remove, remove_page, small_history, whole_mistake,
+  add, hide, link, move, perform, record, relabel, remove, remove_page, small_history, unhide,
+  whole_mistake,
 }
 
-pub fn random_history(seed: u32) -> History {
+// Some tests name seeds that reach rare repairs, so without `hiding` a seed's history never
+// changes.
+pub fn random_history(seed: u32, hiding: Bool = false) -> History {
   var rng = random.new(seed), history = small_history()
   for _ in 0..rng.below(80) {
+    if hiding { hide_at_random(edit rng, edit history) }
+
     // Many of these are refused, which leaves the history as it was.
     if rng.below(10) == 0 and rng.choice(history.episodes()) is some(span) {
       undo(edit history, span) catch _ {}
@@ -25,9 +30,10 @@ pub fn random_history(seed: u32) -> History {
 
 // Pages that lead to each other by doors that speak, and so outlive them. One episode then removes
 // many of the pages, and later ones remove many of the buttons that are left.
-pub fn history_of_lost_pages(seed: u32) -> History {
+pub fn history_of_lost_pages(seed: u32, hiding: Bool = false) -> History {
   var rng = random.new(seed), history = small_history()
   for _ in 0..40 {
+    if hiding { hide_at_random(edit rng, edit history) }
     (button, place) =
       (random_button(edit rng, history.board), random_place(edit rng, history.board))
     request = match rng.below(5) {
@@ -68,6 +74,19 @@ pub fn random_slips(history: History, seed: u32) -> List<List<Span>> {
 
     spans
   })
+}
+
+// A door can be hidden only if its page has another, so this makes more links too.
+fn hide_at_random(edit rng: Rng, edit history: History) {
+  button = random_button(edit rng, history.board)
+  request = match rng.below(10) {
+    0 | 1 => hide(button)
+    2 | 3 => unhide(button)
+    4 => link(button, rng.choice(history.board.pages.keys()))
+    else => return
+  }
+
+  perform(edit history, request, after: if rng.below(2) == 0 { 1s } else { 24h }) catch _ {}
 }
 
 fn random_button(edit rng: Rng, board: Board) -> ButtonId {
