@@ -2,7 +2,9 @@
 import codec
 import json { Json }
 import sha256
-import ./boards { Board, Button, ButtonId, Line, Page, PageId, Place, Recording, Words, home }
+import ./boards {
+  Board, Button, ButtonId, Line, Page, PageId, Place, Recording, Words, home, is_same,
+}
 
 pub type Request =
   | add(Add)
@@ -48,6 +50,22 @@ pub fn recording_name(sound: [u8]) -> Recording {
 
 // Returns the board as it would be. That may have a flaw, which the history refuses.
 pub fn Request.applied_to(self, take board: Board, fresh: FreshIds) -> Board {
+  claim if self is :hide(asked) {
+    if (old board).buttons.has(asked.button) {
+      succeeds and only_sets_hidden(old board, result, asked.button, true)
+    } else {
+      fails
+    }
+  }
+
+  claim if self is :unhide(asked) {
+    if (old board).buttons.has(asked.button) {
+      succeeds and only_sets_hidden(old board, result, asked.button, false)
+    } else {
+      fails
+    }
+  }
+
   match self {
     :add(Add { label, at, picture }) => board.buttons[fresh.button] = Button {
       place: at,
@@ -89,6 +107,26 @@ pub fn Request.applied_to(self, take board: Board, fresh: FreshIds) -> Board {
   }
 
   board
+}
+
+// Whether `now` is `was` with this button hidden or not, and no other change to it or anything
+// else.
+pub spec fn only_sets_hidden(was: Board, now: Board, id: ButtonId, hidden: Bool) -> Bool {
+  button = was.buttons.get(id) else return false
+  identical(now.pages, was.pages)
+    and now.buttons.get(id) == Button { ..button, hidden }
+    and every other: ButtonId {
+      other == id or now.buttons.get(other) == was.buttons.get(other)
+    }
+}
+
+pub proof fn unhiding_undoes_hiding(board: Board, button: ButtonId, fresh: FreshIds) {
+  require board.buttons.get(button)?.hidden == false
+  claim is_same(
+    Request.unhide(Unhide { button })
+      .applied_to(Request.hide(Hide { button }).applied_to(board, fresh), fresh),
+    board,
+  )
 }
 
 fn place_of(board: Board, id: ButtonId) -> Place {

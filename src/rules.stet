@@ -262,6 +262,10 @@ pub spec fn button_on(boards: [Board], position: Int, id: ButtonId) -> Button? {
 
 // Each part that's as a slip left it goes back. What it added or removed is a single part.
 pub spec fn parts_back(before: Button?, after: Button?, current: Button?) -> Button? {
+  opaque
+
+  claim if before == after { result == current }
+
   (some(was), some(left), some(now)) = (before, after, current)
     else return if current == after { before } else { current }
   Button {
