@@ -417,10 +417,6 @@ pub proof fn undo_restores_what_stayed_away(
     if not today.buttons.has(id) and id < fresh and not leave.has(id) {
       repaired.buttons.has(id) == (button_without(boards, slips, id) is not none)
     }
-  } by {
-    prove if mistake.buttons.get(id) is some(change) {
-      reverses_button(none, change, repaired.buttons.get(id), repaired, overflow)
-    }
   }
 }
 
