@@ -39,6 +39,13 @@ undo "$(seq -s , -f 3.%g 1 2 3000)"
 test "$(saver show | grep -o ' w[0-9]' | wc -l)" = 1500
 undo 6
 
+# Every button can be hidden except the 200 doors, and one undo reveals them all.
+seq -f '{"do":"hide","button":%g}' 3201 | saver serve | grep -v '"board"' > events
+test "$(grep -c '"saved"' events)" = 3001
+test "$(grep -c 'would have no way to it' events)" = 200
+test "$(saver show | grep -o '([0-9]* w[0-9]*)' | wc -l)" = 3000
+undo 8
+
 saver tidy --keep-days 0 > /dev/null
 saver show | cmp - before
 test "$(wc -l < board/journal)" = 1
