@@ -95,42 +95,55 @@ The program that draws the board runs `saver FOLDER serve`, and writes one JSON 
 Each request is answered in order, by a line whose `"event"` is `saved` (it's on the disk), `unchanged`, `refused` or `failed`. A `board` event has the whole board. It comes at the start and after any change, including a helper's, which is noticed through inotify. A `trouble` event says that the folder needs a helper, or that the journal's end is unfinished and the next edit will drop it. A button's `recording` is the name of its sound file in `FOLDER/recordings`. A hidden button ends with `"hidden":true`. The screen has to draw its cell as empty, and do nothing when it's touched.
 
 ## What's proved
+A *slip* is a run of chosen edits with no other edit between them. A button's *parts* are its cell, label, picture, recording and link, and whether it's hidden. A *door* is a visible button that opens a page. A board is *fit to use* if every page can be reached from the home page through doors, every button has a cell of its own, and every link leads to a page.
+
+Reading a command or a request is only tested, for all of the rules below.
+
 **Hiding a button**
-- The board that `hide` or `unhide` asks for differs from today's only in whether that button is hidden, and a button that isn't on the board is refused. Hiding a visible button and then unhiding it gives exactly the same board. Reading the command or the request is only tested.
-- Wherever this page says that a page can be reached, that's by touching visible buttons alone.
+- The board that `hide` or `unhide` works out differs from today's only in whether that button is hidden. A button that isn't on the board is refused.
+- Hiding a visible button and then unhiding it gives exactly the same board.
 
 **Which mistake is undone**
-- `undo 7` is of every edit in episode 7 and no other, `undo 7.2` is of its second edit, and a list is of just the edits that its items name, or with `--screen` those made on the screen. Chosen edits with no other between them are one slip. Reading the list from the command line is only tested.
-- A choice is refused just if a number or a range's end isn't in the history, `--screen` leaves nothing, no chosen edit touched a button to leave, or an undo is chosen with another episode's edit.
-- The mistake is exactly the difference between today's board and that board with the slips reversed, newest first. A part goes back if it's as its slip left it, once the newer slips are reversed, except that nothing is brought back for a slip if it has been back since.
+- `undo 7` chooses every edit in episode 7 and no other, and `undo 7.2` its second edit. A list chooses just the edits that it names, or with `--screen` those of them that were made on the screen.
+- A well-formed list is refused as a choice in just four cases: a number or a range's end isn't in the history, `--screen` leaves nothing, no chosen edit touched a button that `--leave` names, or an undo is chosen with another episode's edit.
+- The slips are reversed newest first. A part goes back if, by then, it's as its slip left it. This goes by values, so it holds even if later edits changed that part and changed it back.
 
 **What a repair leaves alone**
-- It leaves a button exactly as it is if no chosen edit touched it or `--leave` names it, and leaves it in its cell unless a slip added, removed or moved it.
-- It changes a label, picture, recording, link, cell or page, or whether a button is hidden, only where the reversal of a slip does. It removes a button or a page only if a slip added it just as it is, once the newer slips are reversed. It adds only what a slip removed, and doors to those pages. This goes by values, so a part that later edits have put back to what a slip left counts as the slip's.
-- A button or a page that's gone now, and that no slip added, comes back just if a slip removed it, it hasn't been on the board since, and `--leave` doesn't name it.
+- A button stays exactly as it is if no chosen edit touched it, or if `--leave` names it. It stays in its cell unless a slip added, removed or moved it.
+- A part of a button, or a page, changes only if reversing a slip changes it.
+- A button or a page is removed only if a slip added it, and it's as that slip left it once the newer slips are reversed.
+- Nothing is added but what a slip removed, and doors to those pages.
+- A button or a page that's gone, and that no slip added, comes back just if a slip removed it, it hasn't been on the board since, and `--leave` doesn't name it.
 
 **What a repair does**
+- The repaired board is fit to use.
 - If reversing the slips gives a board that's fit to use, the repair gives exactly that board.
-- Otherwise it still reverses each part that stands, with these exceptions. A button whose old cell is taken or gone stays where it is, or gets the nearest free cell on that page. A removed one goes to the overflow page only if its own has no free cell. A link to a page that's gone doesn't come back, an added page stays if it's in use, and a visible button that opens a page may stay visible, with its link, on the page that it's on. That a door or a displaced button stays only when it has to is only tested.
-- Afterward every page can be reached from the home page, every button has a cell of its own, and every link leads to a page.
-- Working out a repair always ends. Neither that nor writing its preview can panic, unless a board has used up all 2^63 button numbers. There can be no room for it only if the reversal of a slip brings back a button or a page.
+- Otherwise each part that can go back still does, with these exceptions:
+  - A button whose old cell is taken or gone stays where it is, or gets the nearest free cell on its old page. A removed one goes to the overflow page only if its own has no free cell.
+  - A link to a page that's gone doesn't come back.
+  - A page that a slip added stays if it's in use.
+  - A door may stay a door, on the page that it's on.
+- It isn't proved that a door or a displaced button stays only when it has to. A door that's needed isn't moved back from another page even when it could be, which is bug 1 in REVIEWS.md.
+- A repair that brings back no button or page is never refused for lack of room.
+- Working out a repair always ends. Neither that nor writing its preview can panic, unless a board has used up all 2^63 button numbers.
 
 **What's saved**
 - `undo --confirm CODE` saves only a repair that has that code, as one line. When it reports success, the journal's file has been synced, and reads back as the repaired board.
-- Any journal that's written whole reads back with the same edits and the same board, even if it loses its last newline. The screen is told that an edit is saved only after a sync, and a sound is saved before the journal names it.
+- For any other edit, the screen is told that it's saved only after a sync, and a sound is saved before the journal names it. That the saved edit is the one that was asked for is only tested, even for `hide` and `unhide`.
+- A journal that's written whole reads back with the same edits and the same board, even if it loses its last newline.
 - A journal whose first line is whole gives a board that's fit to use, whatever comes after that line.
-- `tidy` forgets only whole episodes, up to one that's dated at least `--keep-days` ago. However they're dated, it keeps at least one edit for every 30 of those days, or else forgets nothing.
-- A recording is deleted only if every byte of the journal's file could be read, and neither its board nor any of its edits refers to that recording. If `tidy` forgets episodes, that's the new file, which has been saved first. A repair brings back no other recording.
-- An unfinished end is cut off only after each recording in the folder that the rest of the journal doesn't refer to has been handed to the step that sets it aside, and no other is. The move itself is only tested.
+- `tidy` forgets only whole episodes, oldest first, and the last to go is dated at least `--keep-days` ago. If it forgets any, it keeps at least one edit for every 30 of those days, whatever their dates.
+- A recording is deleted only if the whole journal can be read, as it's saved at that moment, and neither its board nor any of its edits refers to that recording. A repair brings back only recordings that the journal refers to.
+- The step that cuts off an unfinished end first asks for each recording that it finds, and that the rest of the journal doesn't refer to, to be set aside. No other recording is. Finding and moving them is only tested. So is that edits always take this step, and that `tidy` leaves such an end alone.
 
-The proofs about the file take it to hold what the command read from it and wrote to it. They don't cover a crash, or a program that writes there without the lock.
+These proofs assume that the journal's file holds what the command read from it and wrote to it. They don't cover a crash, or a program that writes there without the lock. A journal that has lost whole lines, or that a helper has cut off by hand, can still count as whole. The next `tidy` or undo then deletes the recordings that only those lines named, so copy `recordings` before you cut one.
 
 ## What's checked at run time
-Before each edit or undo is saved, the new board is checked: every page can be reached from the home page, every button has a cell of its own, and every link leads to a page. It's proved that a board passes just when it's like that, so a repair always does. Each line of the journal is checked against its checksum, and against the lines before it, whenever it's read. A line that's missing altogether is noticed only if a later one doesn't fit without it.
+Before each edit or undo is saved, the new board is checked to be fit to use. It's proved that a board passes just when it is, so a repair always does. Each line of the journal is checked against its checksum, and against the lines before it, whenever it's read. A line that's missing altogether is noticed only if a later one doesn't fit without it.
 
 ## What's only tested
-- Which doors stay, that a new door is needed and where it goes, which of two equally near cells is chosen, and just when there's no room. Thousands of random histories, with one slip or many, with and without hidden buttons, and with other edits in the way, are compared with a plain model of NOTES.md's rules in src/model.tests. On a crowded board, the search for doors can very rarely find no room where other doors would have left some. `--overflow` can then name a page that has room.
-- Which of two buttons gets a cell that both left, and that the newer slips are reversed on an added page or door that has to stay.
+- Which doors stay, that a new door is needed and where it goes, which of two equally near cells is chosen, and just when there's no room. Thousands of random histories, with one slip or many, with and without hidden buttons, and with other edits in the way, are compared with a plain model of NOTES.md's rules in src/model.tests. On a crowded board, an undo can find no room where keeping other doors would have left some. `--overflow` can then name a page that has room.
+- Which of two buttons gets a cell that both left, and that the newer slips are reversed on an added page or door that has to stay, except for a door's move to another page (bug 1 in REVIEWS.md).
 - That reversing slips which no other edit has touched gives the board that the other edits alone would have made, and that each way of writing a list gives the same standard form, preview and code.
 - What a preview and the history say in words, which edits a search finds, which later edits a preview lists as kept or overridden, which removal it names as the latest, and that the code changes when the repair does. The code is a 32-bit hash, so two repairs share one about once in four billion times.
 - How a hidden button is drawn and sent to the screen, that other edits leave it hidden, and that a repair which changes none has the code that it had before hiding was added.
