@@ -1,7 +1,7 @@
 # Notes
 
 ## Open questions
-- May a page's last door be hidden, so that the whole page is revealed later? Touching a hidden button does nothing, so the page couldn't be reached, against rule 3 and SPEC.md. For now that's refused, and an undo never does it either. The buttons on the page can be hidden instead.
+None.
 
 ## Rules that always hold
 1. An undo never moves a button that the mistake didn't move.
@@ -21,7 +21,7 @@
 - The saver owns the board's folder, and both the screen and the helper make their edits through it. It draws no pictures and plays no sound.
 - An episode ends after 2 minutes without an edit, when the clock goes back, or when edits change from the screen's to a helper's or back. An undo is always an episode of its own.
 - `history --about` lists each edit whose description has the text, in either case, and each edit to a button or a page whose label or name has had it at any time in the retained history. An edit to a button isn't an edit to the page that it's on. With `--screen` it lists only those that were made on the screen.
-- An edit is refused if it would put two buttons in a cell or cut a page off. So a page's last door can't be hidden, or removed without the page.
+- An edit is refused if it would put two buttons in a cell or cut a page off. So a page's last visible door can't be hidden, or removed without the page.
 - A hidden button keeps its cell, which counts as taken, and stays hidden when it's edited. It keeps its link too, but doesn't count as a door, even as an old one. Hiding a hidden button, or unhiding a visible one, changes nothing.
 - Hiding and unhiding are ordinary edits, described after any other lines for that button. For an undo, being hidden is one more part of a button. One that was removed while hidden comes back hidden, and its "add button" line ends with `, hidden`.
 - Removing a page removes its buttons and the buttons that open it. One that also has a recording stays, without its link.
