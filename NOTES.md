@@ -16,6 +16,7 @@ None.
 10. How I write the list never changes the repair.
 11. Hiding or unhiding a button changes nothing else about it, and nothing about any other.
 12. If I hide a button and then unhide it, the board is exactly as it was.
+13. A backup that I make and restore as README.md says gives me that board with all its recordings, whatever else is running.
 
 ## Other rules
 - The saver owns the board's folder, and both the screen and the helper make their edits through it. It draws no pictures and plays no sound.

@@ -73,10 +73,15 @@ A crash can leave the journal with an unfinished end, which the next edit drops.
 
     saver board record 3 board/set-aside/NAME
 
-To back a board up, copy its folder under its lock, to a new name each time. To restore one, move a copy into place. A screen that's running picks it up.
+To back a board up, copy its folder under its lock, to a new name each time. This follows any links, so the backup is a separate copy in the current folder.
 
-    flock -s board cp -aT board "backup-$(date +%F-%H%M%S)"
-    cp -aT BACKUP restored && mv -T board spoiled && mv -T restored board
+    env -C board flock -s . cp -aLT . "$PWD/backup-$(date +%F-%H%M%S)"
+
+To restore one, put its name for BACKUP, and a copy of it is moved into place. Nothing has to be stopped, and a screen that's running picks it up.
+
+    copy=$(mktemp -d restored-XXXXXX) && cp -aLT BACKUP "$copy" && mv -T --backup=numbered "$copy" board
+
+The restored board then lives in a plain folder called `board`, in the current folder, and what had that name becomes `board.~1~`, `board.~2~` and so on. If `board` was a link to a memory card, just the link is renamed. The card keeps the old board and gets no more edits, so the screen and any timer have to go by the name `board`. A backup that `ls -ld` shows to be a link is no copy, so make a new one.
 
 ## Connecting a screen
 The program that draws the board runs `saver FOLDER serve`, and writes one JSON request on each line. A PLACE is `{"page":1,"row":2,"column":3}`, and fields in brackets may be left out.
@@ -153,4 +158,5 @@ Before each edit or undo is saved, the new board is checked to be fit to use. It
 - That the recordings of a dropped end reach `set-aside`, and a line with no newline is kept, under the same faults.
 - That a saved edit survives a power cut even if an earlier sync failed.
 - That `serve` notices what others have saved, and a backup that's restored.
+- That the commands above for a backup and a restore give the board back with its recordings, link or no link. test/backup.sh runs them as they're written here.
 - The scripts in test/ use the real locks, inotify and SIGKILL, a board of 3,200 buttons, the hiding of 3,000 of them, and a list of 1,500 slips.
