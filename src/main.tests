@@ -1064,3 +1064,37 @@ test "of two helpers who each hide one of a page's two doors, only one may" with
     check_concurrent("b hide 1", "b hide 3", reads: ["b show"])
   })
 }
+
+// "tea" is added in episode 1, and moved in episode 2.
+const moved_journal: [u8] = embed "golden/moved"
+
+// "tea" gets "an old take" in episode 1, and is removed in episode 2. Episode 3 adds "milk".
+const retaken_journal: [u8] = embed "golden/retaken"
+
+const set_one_aside = "saver: moved 1 recording that the journal doesn't name to b/set-aside\n"
+
+test "an undo sets aside the recording of an edit that was cut off" with scenarios {
+  with_folder(moved_journal, ["her own voice"], () => {
+    expect saver("undo 2 --confirm d378b7f5") == CommandResult {
+      stdout: "Saved in episode 3:\n  move button 1 \"tea\" from 1:1,2 (Home) to 1:1,1 (Home)\n",
+      stderr: set_one_aside,
+    }
+
+    expect output_of("record 1 b/set-aside/{recording_name("her own voice")}")
+      == "Saved in episode 4:\n  give button 1 \"tea\" the recording 713bd91d\n"
+  })
+}
+
+test "so does tidy, which clears only the recording of the episodes that it forgets"
+    with scenarios {
+  with_folder(retaken_journal, ["an old take", "her own voice"], () => {
+    expect saver("tidy --keep-days 0") == CommandResult {
+      stdout: "Forgot 3 episodes and cleared 1 recording.\n",
+      stderr: set_one_aside,
+    }
+
+    expect not has_recording("an old take") and not is_set_aside("an old take")
+    expect output_of("record 2 b/set-aside/{recording_name("her own voice")}")
+      == "Saved in episode 4:\n  give button 2 \"milk\" the recording 713bd91d\n"
+  })
+}
