@@ -42,7 +42,8 @@ claim never uses files except [
 
 claim never uses io.Appender.add except [store.Turn.commit]
 claim never uses io.Appender.cut_to except [store.Turn.drop_torn_end]
-claim never uses store.delete_recording except [store.Turn.clear_recordings, store.Turn.forget]
+claim never uses store.delete_recording except [store.Turn.forget]
+claim never uses store.Turn.forget except [commands.tidy]
 
 fn run(folder: Path, command: Command) {
   request: Request = match command {

@@ -72,7 +72,7 @@ spec fn plays(board: Board, name: Str) -> Bool {
   any _, button in board.buttons { button.recording == name }
 }
 
-spec fn mentions(delta: Delta, name: Str) -> Bool {
+pub spec fn mentions(delta: Delta, name: Str) -> Bool {
   any _, change in delta.buttons {
     change.before?.recording == name or change.after?.recording == name
   }

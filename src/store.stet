@@ -385,6 +385,11 @@ pub fn Turn.forget(take self, count: Size) -> Int {
   require count <= @journal.history.edits.size
   proved require @is_in_step()
 
+  // A recording goes only with an edit that refers to it.
+  claim before delete_recording(_, name, _, _) {
+    any made in @journal.history.edits[..count] { retention.mentions(made.delta, name) }
+  }
+
   // The journal that excuses a deletion is the one that was found, or one that's already saved.
   claim before delete_recording(_, _, _, saved) {
     count == 0 and saved == @on_disk()
