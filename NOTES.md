@@ -16,7 +16,8 @@ None.
 10. How I write the list never changes the repair.
 11. Hiding or unhiding a button changes nothing else about it, and nothing about any other.
 12. If I hide a button and then unhide it, the board is exactly as it was.
-13. A backup that I make and restore as README.md says gives me that board with all its recordings, whatever else is running.
+13. A recording is deleted only when the last episode that needs it is forgotten.
+14. A backup that I make and restore as README.md says gives me that board with all its recordings, whatever else is running.
 
 ## Other rules
 - The saver owns the board's folder, and both the screen and the helper make their edits through it. It draws no pictures and plays no sound.
@@ -40,13 +41,14 @@ None.
 - A button that the mistake added stays if it's no longer as the mistake left it. A page that it added stays if later work uses it. A link stays, and a door that the mistake unhid stays visible, if it has become the only way to a page.
 - If a page or a door that one slip added has to stay, the newer slips to it are still reversed. If a newer slip removed such a page, and work done between the slips uses it, it comes back with a new door.
 - A restored page that has no way to it, even through another restored page, gets a new door, if possible where an old one was, and otherwise on the overflow page. A page that a slip added stays if the old door was on it. A door that `--leave` names doesn't count as an old one.
-- An undo clears only recordings that nothing refers to, such as one that a crash left. Only `tidy` forgets history, and it keeps 90 days unless it's told otherwise.
+- Only `tidy` forgets history, and it keeps 90 days unless it's told otherwise. Only it deletes a recording, and only one that an episode which it forgets in that run refers to.
+- `tidy` and a confirmed undo clear half-written files, and move each recording that nothing refers to into `set-aside`, with a warning. That doesn't count as cleared, or change the exit code. If the move fails, `tidy` forgets nothing and exits with 3, and an undo is still saved, with a warning.
 - `tidy` ignores dates that are in the future or out of order. Among the rest, an episode's age is the sum of the pauses from its last edit to the newest, and each pause counts as 30 days at most.
 - `tidy` forgets and clears nothing while the journal's last line is unfinished, and exits with 3.
 - A last line of the journal that lacks only its newline is read like any other, with no warning. The next edit or `tidy` writes the journal again with it, which needs room for a copy.
 - A last line that otherwise stops short, or has a 512-byte sector of zeros, is taken for a crash. `show`, `history` and a preview warn of it, `check` reports it and exits with 3, and the screen gets a `trouble` event, until the next edit cuts it off. Any other damage, such as a changed byte or a line that doesn't follow from those before it, stops all changes, and `show`, `history` and a screen that starts then get the board as it was before the damage. If the first line is damaged, there's no board to give.
 - Old bytes that a file system leaves after a power cut, in place of zeros, count as damage. They stop all changes until a helper cuts the line off.
-- A missing line goes unnoticed if no later line depends on it. `check` then calls the journal whole, and `tidy` clears its recording.
+- A missing line goes unnoticed if no later line depends on it. `check` then calls the journal whole, and `tidy` sets its recording aside.
 - Before an unfinished end is cut off, every recording that neither the board nor the remaining history refers to is moved to `set-aside`, even one that the new edit records again. If that fails, so does the edit. An edit that's refused or changes nothing leaves the end alone.
 - If `set-aside` has another sound under the same name, both are kept. The one that doesn't match the name gets its own SHA-256 as a suffix.
 - `serve` outlives its folder. It sends `trouble` while there's none, and picks up one that's put in its place within 2 seconds.

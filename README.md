@@ -62,14 +62,14 @@ A hidden button opens nothing, so a page's last visible door can't be hidden. On
 
 Now and then, or from a timer:
 
-    saver board tidy     # forgets episodes 90 days older than the newest edit, and clears unneeded recordings
+    saver board tidy     # forgets episodes 90 days older than the newest edit, and the recordings that only they needed
     saver board check    # reports a damaged or unfinished journal, or a damaged recording
 
 `tidy` counts a pause between two edits as 30 days at most, since it can't tell a long one from a wrong clock. So a jump of the clock can still cost 30 days of history.
 
 The exit code is 1 if a command is refused, 2 if its arguments are wrong, and 3 if the disk fails or a file is damaged. `check` and `tidy` also exit with 3 if the journal's end is unfinished.
 
-A crash can leave the journal with an unfinished end, which the next edit drops. It first moves the recordings that nothing else refers to into `board/set-aside`, and its warning says so. The saver never deletes from there. To use one again:
+A crash can leave the journal with an unfinished end, which the next edit drops. It first moves the recordings that nothing else refers to into `board/set-aside`, and its warning says so. `tidy` and an undo do the same with any that the journal doesn't name, as when you've cut it off before a damaged line. The saver never deletes from there. To use one again:
 
     saver board record 3 board/set-aside/NAME
 
@@ -138,10 +138,11 @@ Reading a command or a request is only tested, for all of the rules below.
 - A journal that's written whole reads back with the same edits and the same board, even if it loses its last newline.
 - A journal whose first line is whole gives a board that's fit to use, whatever comes after that line.
 - `tidy` forgets only whole episodes, oldest first, and the last to go is dated at least `--keep-days` ago. If it forgets any, it keeps at least one edit for every 30 of those days, whatever their dates.
+- Only `tidy` deletes a recording, and only one that an edit which it's forgetting in that run refers to.
 - A recording is deleted only if the whole journal can be read, as it's saved at that moment, and neither its board nor any of its edits refers to that recording. A repair brings back only recordings that the journal refers to.
 - The step that cuts off an unfinished end first asks for each recording that it finds, and that the rest of the journal doesn't refer to, to be set aside. No other recording is. Finding and moving them is only tested. So is that edits always take this step, and that `tidy` leaves such an end alone.
 
-These proofs assume that the journal's file holds what the command read from it and wrote to it. They don't cover a crash, or a program that writes there without the lock. A journal that has lost whole lines, or that a helper has cut off by hand, can still count as whole. The next `tidy` or undo then deletes the recordings that only those lines named, so copy `recordings` before you cut one.
+These proofs assume that the journal's file holds what the command read from it and wrote to it. They don't cover a crash, or a program that writes there without the lock. A journal that has lost whole lines, or that a helper has cut off by hand, can still count as whole. The next `tidy` or undo then sets aside the recordings that only those lines named.
 
 ## What's checked at run time
 Before each edit or undo is saved, the new board is checked to be fit to use. It's proved that a board passes just when it is, so a repair always does. Each line of the journal is checked against its checksum, and against the lines before it, whenever it's read. A line that's missing altogether is noticed only if a later one doesn't fit without it.
@@ -155,7 +156,7 @@ Before each edit or undo is saved, the new board is checked to be fit to use. It
 - What each other kind of edit does, how edits are grouped, and the rest of the rule for when an episode expires.
 - That a changed byte in the journal is told from a crash, that the edits before any damage are shown with a warning, and that the first version's journals are still read.
 - That an edit or an undo is saved whole or not at all, and that recordings survive, under simulated kills, power cuts, failing disks and commands that run at once.
-- That the recordings of a dropped end reach `set-aside`, and a line with no newline is kept, under the same faults.
+- That the recordings of a dropped end, and others that the journal doesn't name, reach `set-aside` with a warning, and a line with no newline is kept, under the same faults.
 - That a saved edit survives a power cut even if an earlier sync failed.
 - That `serve` notices what others have saved, and a backup that's restored.
 - That the commands above for a backup and a restore give the board back with its recordings, link or no link. test/backup.sh runs them as they're written here.

@@ -83,7 +83,7 @@ pub fn undo(folder: Path, choice: Choice, overflow: PageId, code: Str) {
   saved = turn.commit(preview.repaired, preview.selection.author())
 
   // The repair has been saved, so this mustn't be reported as its failure.
-  _ = turn.clear_recordings() catch e { Log.line("saver: unused recordings weren't cleared: {e}") }
+  turn.sweep() catch e { Log.line("saver: unused recordings weren't set aside: {e}") }
   print_saved(turn.end().history, saved)
 }
 

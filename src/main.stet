@@ -19,8 +19,8 @@ import ./screen
 import ./store { Problem }
 import ./wording { Refused }
 
-// The only deletions are of recordings that are proved to be unneeded, of half-written files, and
-// of the marker for a sync. Only unneeded recordings are set aside.
+// The only deletions are of recordings whose last episode `tidy` has forgotten, of half-written
+// files, and of the marker for a sync. Only unneeded recordings are set aside.
 claim never uses files except [
   files.read,
   store.delete_recording,

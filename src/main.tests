@@ -202,12 +202,14 @@ test "a recording is kept for as long as an undo could bring it back" with scena
   })
 }
 
-test "an undo clears a recording that a crash left behind, and no other file" with scenarios {
+test "an undo sets aside a recording that a crash left behind, and no other file" with scenarios {
   with_spoiled_recording(() => {
     write_file("b/recordings/{recording_name("stray")}", "stray")
     write_file("b/recordings/notes.txt", "mine")
-    _ = output_of(confirming("undo 2"))
-    expect not has_recording("stray") and read_file("b/recordings/notes.txt") == "mine"
+    outcome = saver(confirming("undo 2"))
+    expect (outcome.exit_code, outcome.stderr) == (0, set_one_aside)
+    expect is_set_aside("stray") and not has_recording("stray")
+    expect read_file("b/recordings/notes.txt") == "mine"
   })
 }
 
@@ -703,7 +705,14 @@ test "whatever fails as an end is dropped, none of its recordings is lost" with 
     if each(false, true) { expect saver("relabel 4 chai").exit_code == 0 }
     power_loss()
     expect saver("relabel 4 cocoa").exit_code == 0
-    _ = output_of("tidy --keep-days 0")
+
+    // An edit that failed may have left the sound that it had saved.
+    journal = read_file("b/journal") else ""
+    has_stray = ["crackle", "yes!"].any(
+      sound => has_recording(sound) and not journal.contains(recording_name(sound))
+    )
+    tidied = saver("tidy --keep-days 0")
+    expect (tidied.exit_code, tidied.stderr) == (0, if has_stray { set_one_aside } else { "" })
     expect is_set_aside("crackle") and is_set_aside("no!")
     _ = output_of("check")
   })
@@ -1096,5 +1105,59 @@ test "so does tidy, which clears only the recording of the episodes that it forg
     expect not has_recording("an old take") and not is_set_aside("an old take")
     expect output_of("record 2 b/set-aside/{recording_name("her own voice")}")
       == "Saved in episode 4:\n  give button 2 \"milk\" the recording 713bd91d\n"
+  })
+}
+
+test "wherever a journal is cut off, tidy deletes no sound that only the lost lines named"
+    with scenarios {
+  (kept, days) = (chai_lines(each(1..=9)), each(0, 5, 90))
+  with_folder(kept, ["old", "new"], () => {
+    outcome = saver("tidy --keep-days {days}")
+    left = read_file("b/journal") else ""
+    var cleared = 0, moved = 0
+    for sound in ["old", "new"] {
+      name = recording_name(sound)
+      expect has_recording(sound) == left.contains(name)
+      expect is_set_aside(sound) != kept.contains(name)
+      if is_set_aside(sound) { moved += 1 } else if not has_recording(sound) { cleared += 1 }
+    }
+
+    expect outcome.exit_code == 0 and outcome.stdout.contains("cleared {cleared} recording")
+    expect outcome.stderr.contains("set-aside") == (moved > 0)
+  })
+}
+
+test "whatever fails in a tidy or an undo, a recording that the journal doesn't name isn't lost"
+    with scenarios {
+  is_undo = each(false, true)
+  with_folder(retaken_journal, ["an old take", "her own voice"], () => {
+    command = if is_undo { confirming("undo 3") } else { "tidy --keep-days 0" }
+    _ = simulate(() => saver(command))
+    power_loss()
+    expect has_recording("her own voice") or is_set_aside("her own voice")
+  })
+}
+
+test "if a recording can't be set aside, it stays, and tidy forgets nothing" with scenarios {
+  with_folder(moved_journal, ["her own voice"], () => {
+    write_file("b/set-aside", "not a folder")
+    outcome = saver("tidy --keep-days 0")
+    expect outcome.exit_code == 3 and outcome.stderr.contains("set-aside")
+
+    undone = saver("undo 2 --confirm d378b7f5")
+    expect undone.exit_code == 0 and undone.stderr.contains("set-aside")
+    expect has_recording("her own voice")
+  })
+}
+
+test "a tidy or an undo clears half-written files" with scenarios {
+  leavings = ["b/.journal", "b/recordings/.{recording_name("x")}"].map(
+    name => "{name}.468a462e28c043be.saving~"
+  )
+  command = each("tidy", "undo 2 --confirm d378b7f5")
+  with_folder(moved_journal, [], () => {
+    for path in leavings { write_file(path, "half") }
+    _ = output_of(command)
+    for path in leavings { expect read_file(path) is none }
   })
 }

@@ -1,7 +1,7 @@
 // Decides which episodes can be forgotten, and which recordings are still needed.
 import ./boards { Board, ButtonId }
 import ./deltas { Delta }
-import ./histories { History }
+import ./histories { Edit, History }
 
 // A longer pause can't be told from a clock that has jumped ahead, so it counts as this much.
 const longest_pause = 30 * 24h
@@ -94,17 +94,25 @@ pub fn needed_recordings(history: History) -> Set<Text> {
   claim every name: Text { result.has(name) == refers_to(history, name) }
 
   var needed = played_recordings(history.board)
-  for done, made in history.edits {
-    invariant every name: Text {
-      needed.has(name)
-        == (plays(history.board, name)
-          or any earlier in history.edits[..done] { mentions(earlier.delta, name) })
-    }
+  needed.add_all(recordings_in(history.edits))
+  needed
+}
 
-    needed.add_all(mentioned_recordings(made.delta))
+pub fn recordings_in(edits: [Edit]) -> Set<Text> {
+  claim every name: Text {
+    result.has(name) == any made in edits { mentions(made.delta, name) }
   }
 
-  needed
+  var names = Set<Text>()
+  for done, made in edits {
+    invariant every name: Text {
+      names.has(name) == any earlier in edits[..done] { mentions(earlier.delta, name) }
+    }
+
+    names.add_all(mentioned_recordings(made.delta))
+  }
+
+  names
 }
 
 fn played_recordings(board: Board) -> Set<Text> {

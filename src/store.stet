@@ -55,7 +55,7 @@ pub fn create(folder: Path, history: History) {
   io.make_private_folders(folder)  // It holds someone's voice.
   _lock = io.lock("{folder}/")
 
-  // A new history wouldn't need the old one's recordings, so the next tidy would delete them.
+  // A new history wouldn't need the old one's recordings, so the next tidy would set them aside.
   if not io.exists(journal_path(folder)) and not stored_recordings(folder).is_empty() {
     fail Problem.lost_journal
   }
@@ -326,13 +326,14 @@ fn Turn.drop_torn_end(edit self) {
     warning += ", and moved {recordings} to {set_aside_path(@folder).display()}"
   }
 
-  Log.line("saver: {system.unquoted_line(warning)}")
+  warn(warning)
   @log.cut_to(@journal.size)
   sync(@folder, edit @log)
   @journal.ending = :clean
 }
 
-// A torn end may have named any recording that the history doesn't. Returns how many there were.
+// Lines that are torn or lost may have named any recording that the history doesn't. Returns how
+// many there were.
 fn set_aside_unneeded(folder: Path, history: History) -> Int {
   claim if succeeds {
     any stored_recordings(_) returned names {
@@ -347,7 +348,7 @@ fn set_aside_unneeded(folder: Path, history: History) -> Int {
   if not unneeded.is_empty() { io.make_private_folders(set_aside_path(folder)) }
 
   // A run that was killed may have left that folder, or its moves, unsynced. A power cut would then
-  // lose a recording, or put it back where it gets cleared.
+  // lose a recording, or put it back.
   io.sync(folder)
   for done, name in unneeded {
     invariant every moved in unneeded[..done] { set_aside(name: moved) returned _ }
@@ -390,44 +391,45 @@ pub fn Turn.forget(take self, count: Size) -> Int {
     any made in @journal.history.edits[..count] { retention.mentions(made.delta, name) }
   }
 
-  // The journal that excuses a deletion is the one that was found, or one that's already saved.
+  // The journal that excuses a deletion is one that's already saved.
   claim before delete_recording(_, _, _, saved) {
-    count == 0 and saved == @on_disk()
-      or any io.save(path, text, _) returned _ { path == journal_path(@folder) and text == saved }
+    any io.save(path, text, _) returned _ { path == journal_path(@folder) and text == saved }
   }
-
-  if count == 0 and @journal.ending is :clean { return @clear_recordings() }
 
   // What looks like a crash's leavings may be a saved edit that has lost a sector, and that needs a
   // recording.
   refuse_torn_end(@journal)
+  @sweep()
+  if count == 0 and @journal.ending is :clean { return 0 }
+
+  forgotten = retention.recordings_in(@journal.history.edits[..count])
   text = @journal.forget(count) catch _ { fail Problem.unreadable }
   io.save(journal_path(@folder), text)
-  clear_unneeded(@folder, @journal)
-}
 
-// Deletes the recordings that nothing refers to, and returns how many there were.
-pub fn Turn.clear_recordings(self) -> Int {
-  proved require @is_in_step(), @journal.ending is :clean
-  claim before delete_recording(_, _, _, saved) { saved == @on_disk() }
-
-  clear_unneeded(@folder, @journal)
-}
-
-fn clear_unneeded(folder: Path, journal: Journal) -> Int {
-  needed = retention.needed_recordings(journal.history)
+  needed = retention.needed_recordings(@journal.history)
   var cleared = 0
-  for name in stored_recordings(folder) {
-    if needed.has(name) { continue }
-    delete_recording(folder, name, journal.history, journal.bytes)
+  for name in stored_recordings(@folder) {
+    if needed.has(name) or not forgotten.has(name) { continue }
+    delete_recording(@folder, name, @journal.history, @journal.bytes)
     cleared += 1
   }
 
-  // A crash while a recording or a journal was being written may have left part of one.
-  _ = file_changes.remove_temps(folder)
-  if io.exists(recordings_path(folder)) { _ = file_changes.remove_temps(recordings_path(folder)) }
   cleared
 }
+
+// Clears half-written files, and sets aside the recordings that nothing refers to. One of those may
+// be a crash's leavings, or the voice of an edit that the journal has lost.
+pub fn Turn.sweep(self) {
+  _ = file_changes.remove_temps(@folder)
+  if io.exists(recordings_path(@folder)) { _ = file_changes.remove_temps(recordings_path(@folder)) }
+
+  moved = set_aside_unneeded(@folder, @journal.history)
+  if moved == 0 { return }
+  recordings = moved.with_noun("recording", "recordings")
+  warn("moved {recordings} that the journal doesn't name to {set_aside_path(@folder).display()}")
+}
+
+fn warn(warning: Str) { Log.line("saver: {system.unquoted_line(warning)}") }
 
 // `saved` is all that the journal's file holds.
 fn delete_recording(folder: Path, name: Str, history: History, saved: ProofOnly<List<u8>>) {
