@@ -1,9 +1,10 @@
 // These tests run the real main on a simulated machine.
+import sim
 import ./journals
 import ./requests { recording_name }
 import server/scenarios {
-  CommandResult, HostProcess, start_command, check_all_or_nothing, check_concurrent, move_clock,
-  power_loss, read_file, read_file_bytes, remove_file, run_command, wait, write_file,
+  CommandResult, HostProcess, start_command, check_all_or_nothing, check_concurrent, main_host,
+  move_clock, power_loss, read_file, read_file_bytes, remove_file, run_command, wait, write_file,
 }
 
 fn saver(arguments: Str) -> CommandResult { run_command("b {arguments}") }
@@ -1159,5 +1160,34 @@ test "a tidy or an undo clears half-written files" with scenarios {
     for path in leavings { write_file(path, "half") }
     _ = output_of(command)
     for path in leavings { expect read_file(path) is none }
+  })
+}
+
+// Runs a command, and restores the folder `copy` just before its nth file operation, as README.md
+// says. Returns none if it makes fewer.
+fn restoring_during(n: Int, command: concurrent fn() -> CommandResult) -> CommandResult? {
+  (outcome, restored) = sim.pause_at_file_operation(n, 1m, command, _ => {
+    main_host().run_function(() => {
+      {
+        io.rename("b", "spoiled")
+        io.rename("copy", "b")
+      } catch e {
+        panic("the restore failed: {e}")
+      }
+    })
+  })
+
+  restored.map(_ => outcome)
+}
+
+test "a tidy that's at work during a restore leaves the restored board alone" with scenarios {
+  (arguments, n) = (each("tidy", "tidy --keep-days 0"), each(1..=300))
+  with_folder(retaken_journal, ["an old take", "her own voice"], () => {
+    write_file("copy/journal", chai_lines(4))
+    write_file("copy/recordings/{recording_name("old")}", "old")
+    outcome = restoring_during(n, () => saver(arguments)) else return
+    expect n < 300
+    expect outcome.exit_code is 0 | 3
+    expect output_of("show").contains("[2 tea ♪]") and has_recording("old")
   })
 }
