@@ -40,6 +40,28 @@ claim never uses files except [
   io.Appender.into_bookmark,
 ]
 
+// A backup may be put at the board's path at any moment, so no file is changed by its path, only
+// through a folder that's held open.
+claim never uses files except [
+  files.read,
+  io.make_private_folders,
+  io.lock,
+  io.Folder.open_to_edit,
+  io.Folder.make_folders,
+  io.Folder.open_appender,
+  io.Folder.open_to_write,
+  io.Folder.remove,
+  io.Folder.rename,
+  io.Folder.save,
+  io.Folder.save_new,
+  io.Folder.sync,
+  io.Appender.add,
+  io.Appender.cut_to,
+  io.Appender.sync,
+  io.Appender.into_bookmark,
+]
+
+claim never uses io.make_private_folders except [store.create]
 claim never uses io.Appender.add except [store.Turn.commit]
 claim never uses io.Appender.cut_to except [store.Turn.drop_torn_end]
 claim never uses store.delete_recording except [store.Turn.forget]
