@@ -51,6 +51,7 @@ None.
 - A missing line goes unnoticed if no later line depends on it. `check` then calls the journal whole, and `tidy` sets its recording aside.
 - Before an unfinished end is cut off, every recording that neither the board nor the remaining history refers to is moved to `set-aside`, even one that the new edit records again. If that fails, so does the edit. An edit that's refused or changes nothing leaves the end alone.
 - If `set-aside` has another sound under the same name, both are kept. The one that doesn't match the name gets its own SHA-256 as a suffix.
+- A command works on the one folder that it locked. If a backup is moved into that one's place meanwhile, it finishes on the old board. One that's still waiting for the lock gets the restored board.
 - `serve` outlives its folder. It sends `trouble` while there's none, and picks up one that's put in its place within 2 seconds.
 - A file `journal.syncing` that's left in the folder means that a sync may have failed. The next change then first writes the journal again, which needs room for a copy.
 - A new board's folder is private to its user. `init` refuses a folder that has recordings and no journal.

@@ -77,7 +77,7 @@ To back a board up, copy its folder under its lock, to a new name each time. Thi
 
     env -C board flock -s . cp -aLT . "$PWD/backup-$(date +%F-%H%M%S)"
 
-To restore one, put its name for BACKUP, and a copy of it is moved into place. Nothing has to be stopped, and a screen that's running picks it up.
+To restore one, put its name for BACKUP, and a copy of it is moved into place. Nothing has to be stopped: a command that's at work finishes on the old board, and a screen that's running picks up the restored one.
 
     copy=$(mktemp -d restored-XXXXXX) && cp -aLT BACKUP "$copy" && mv -T --backup=numbered "$copy" board
 
@@ -158,6 +158,7 @@ Before each edit or undo is saved, the new board is checked to be fit to use. It
 - That an edit or an undo is saved whole or not at all, and that recordings survive, under simulated kills, power cuts, failing disks and commands that run at once.
 - That the recordings of a dropped end, and others that the journal doesn't name, reach `set-aside` with a warning, and a line with no newline is kept, under the same faults.
 - That a saved edit survives a power cut even if an earlier sync failed.
+- That a backup that's restored at any moment of another command isn't spoiled by it. The compiler checks that no file is changed by its path, only through a folder that's held open.
 - That `serve` notices what others have saved, and a backup that's restored.
 - That the commands above for a backup and a restore give the board back with its recordings, link or no link. test/backup.sh runs them as they're written here.
 - The scripts in test/ use the real locks, inotify and SIGKILL, a board of 3,200 buttons, the hiding of 3,000 of them, and a list of 1,500 slips.

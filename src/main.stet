@@ -3,13 +3,13 @@
 // Exits with 1 if the command is refused, 2 if the command line is wrong, and 3 if the disk fails
 // or the board's files are damaged.
 import cli
-import file_changes
 import io
 import system
 import zone
 import ./boards { ButtonId, PageId }
 import ./choices { Choice }
 import ./commands
+import ./folders
 import ./options { Command, Options }
 import ./requests {
   Add, AddPage, Hide, Link, Move, Record, Relabel, Remove, RemovePage, RenamePage, Request,
@@ -18,27 +18,6 @@ import ./requests {
 import ./screen
 import ./store { Problem }
 import ./wording { Refused }
-
-// The only deletions are of recordings whose last episode `tidy` has forgotten, of half-written
-// files, and of the marker for a sync. Only unneeded recordings are set aside.
-claim never uses files except [
-  files.read,
-  store.delete_recording,
-  store.set_aside,
-  store.set_marker,
-  store.clear_marker,
-  file_changes.remove_temps,
-  io.save,
-  io.save_new,
-  io.make_private_folders,
-  io.sync,
-  io.lock,
-  io.open_appender,
-  io.Appender.add,
-  io.Appender.cut_to,
-  io.Appender.sync,
-  io.Appender.into_bookmark,
-]
 
 // A backup may be put at the board's path at any moment, so no file is changed by its path, only
 // through a folder that's held open.
@@ -62,6 +41,18 @@ claim never uses files except [
 ]
 
 claim never uses io.make_private_folders except [store.create]
+claim never uses io.Folder.open_to_edit except [folders.Folder.hold]
+
+// The only deletions are of recordings whose last episode `tidy` has forgotten, of half-written
+// files, and of the marker for a sync. Only unneeded recordings are set aside.
+claim never uses io.Folder.remove except [
+  store.delete_recording,
+  store.clear_half_written,
+  store.clear_marker,
+]
+
+claim never uses io.Folder.rename except [store.set_aside]
+claim never uses io.Folder.open_to_write except [store.set_marker]
 claim never uses io.Appender.add except [store.Turn.commit]
 claim never uses io.Appender.cut_to except [store.Turn.drop_torn_end]
 claim never uses store.delete_recording except [store.Turn.forget]

@@ -1,9 +1,10 @@
-// A board's folder, which has the file `journal` and the folders `recordings` and `set-aside`. The
-// lock is the folder's own flock, which the kernel releases however a run ends.
-import file_changes
+// What's kept in a board's folder: the file `journal`, and the folders `recordings` and
+// `set-aside`.
+import file_trees
 import io
 import system
 import ./boards { Board, Flaw, Recording, is_same, is_sound }
+import ./folders { Folder }
 import ./histories { Author, Edit, History }
 import ./journals { Journal, records }
 import ./requests { BadRequest, Request }
@@ -38,49 +39,48 @@ pub Problem is Shown {
   }
 }
 
-fn journal_path(folder: Path) -> Path { "{folder}/journal" }
-fn marker_path(folder: Path) -> Path { "{folder}/journal.syncing" }
-fn recordings_path(folder: Path) -> Path { "{folder}/recordings" }
-fn recording_path(folder: Path, name: Str) -> Path { "{recordings_path(folder)}/{name}" }
-fn set_aside_path(folder: Path) -> Path { "{folder}/set-aside" }
-fn aside_path(folder: Path, name: Str) -> Path { "{set_aside_path(folder)}/{name}" }
+const marker = "journal.syncing"
 
-// The folder is made for the first recording. Any other files in it are left alone.
-fn stored_recordings(folder: Path) -> List<Text> {
-  names = io.list_names(recordings_path(folder)) catch io.Error { reason: :missing, .. } { [] }
-  names.filter(name => Recording.of(name) is not none)
+// `recordings` is made for the first recording.
+fn names_in(folder: Folder, inner: Str) -> List<Text> {
+  folder.files.list_names(inner) catch io.Error { reason: :missing, .. } { [] }
 }
 
-pub fn create(folder: Path, history: History) {
-  io.make_private_folders(folder)  // It holds someone's voice.
-  _lock = io.lock("{folder}/")
+// Any other files there are left alone.
+fn stored_recordings(folder: Folder) -> List<Text> {
+  names_in(folder, folder.recordings).filter(name => Recording.of(name) is not none)
+}
+
+pub fn create(path: Path, history: History) {
+  io.make_private_folders(path)  // It holds someone's voice.
+  folder = Folder.hold(path, shared: false)
 
   // A new history wouldn't need the old one's recordings, so the next tidy would set them aside.
-  if not io.exists(journal_path(folder)) and not stored_recordings(folder).is_empty() {
+  if not folder.files.exists(folder.journal) and not stored_recordings(folder).is_empty() {
     fail Problem.lost_journal
   }
 
-  io.save_new(
-    journal_path(folder),
+  folder.files.save_new(
+    folder.journal,
     journals.encode(history),
   ) catch io.Error { reason: :exists, .. } {
     fail Problem.already_a_board
   }
 }
 
-pub fn require_board(folder: Path) {
-  if not io.exists(journal_path(folder)) { fail Problem.no_board }
+pub fn require_board(path: Path) {
+  if not io.exists("{path}/journal") { fail Problem.no_board }
 }
 
-fn lock(folder: Path, shared: Bool) -> io.Lock {
-  require_board(folder)
-  io.lock("{folder}/", shared: shared)
+fn hold(path: Path, shared: Bool) -> Folder {
+  require_board(path)
+  Folder.hold(path, shared)
 }
 
 // This writes nothing, so it works on a disk that's full or has turned read-only.
-pub fn read(folder: Path) -> Journal {
-  _lock = lock(folder, shared: true)
-  parse(io.read(journal_path(folder)))
+pub fn read(path: Path) -> Journal {
+  folder = hold(path, shared: true)
+  parse(folder.files.read(folder.journal))
 }
 
 fn parse(bytes: [u8]) -> Journal {
@@ -103,12 +103,12 @@ pub fn warning(journal: Journal) -> Text? {
 
 // Reads the journal and every recording that it needs, and returns those that are missing or whose
 // sound has changed.
-pub fn audit(folder: Path) -> (Journal, List<Text>) {
-  _lock = lock(folder, shared: true)
-  journal = parse(io.read(journal_path(folder)))
+pub fn audit(path: Path) -> (Journal, List<Text>) {
+  folder = hold(path, shared: true)
+  journal = parse(folder.files.read(folder.journal))
   var faulty = List<Text>()
   for name in retention.needed_recordings(journal.history) {
-    sound = io.read(recording_path(folder, name)) catch io.Error { reason: :missing, .. } { [] }
+    sound = folder.read_sound(folder.recording(name)) catch io.Error { reason: :missing, .. } { [] }
     if requests.recording_name(sound) != name { faulty.push(name) }
   }
 
@@ -117,8 +117,7 @@ pub fn audit(folder: Path) -> (Journal, List<Text>) {
 
 // One run's turn at changing the board. Other runs wait until it's dropped.
 pub unique type Turn {
-  folder: Path,
-  lock: io.Lock,
+  folder: Folder,
   log: io.Appender,
   pub readonly journal: Journal,
   found: ProofOnly<List<u8>>,  // What the journal's file held when the turn began.
@@ -142,24 +141,26 @@ pub unique type Cache { journal: Journal, bookmark: io.Bookmark }
 
 // Unless a sync has failed, this writes nothing to the journal, so it's safe while someone is
 // copying a backup over it.
-pub fn Turn.begin(folder: Path, take cache: Cache? = none) -> Turn {
+pub fn Turn.begin(path: Path, take cache: Cache? = none) -> Turn {
   claim if succeeds { result.is_in_step() }
 
   // With no cache, what the turn takes for the file's contents was really read, and is synced.
-  claim if succeeds and cache is none {
+  claim if succeeds
+      and cache is none
+      and result.folder.files.name_of(result.folder.journal) returns name {
     io.Appender.sync returned _ and any io.File.read_exact(file, at, _) returned got {
-      file.name == journal_path(folder).display() and at == 0 and got == result.on_disk()
+      file.name == name and at == 0 and got == result.on_disk()
     }
   }
 
-  held = lock(folder, shared: false)
+  folder = hold(path, shared: false)
   (known, bookmark) = match take cache {
     some(Cache { journal, bookmark }) => (some(journal), some(bookmark))
     none => (none, none)
   }
 
   recover_from_failed_sync(folder)
-  var log = io.open_appender(journal_path(folder), bookmark)
+  var log = folder.files.open_appender(folder.journal, bookmark)
   is_new = known is none or log.change is not :same
   (journal, found) = catch_up(log, known)
   refuse_damage(journal)
@@ -168,26 +169,26 @@ pub fn Turn.begin(folder: Path, take cache: Cache? = none) -> Turn {
   // that, a power cut could spoil more than the last line, or bring back edits whose recordings
   // have been cleared.
   if is_new { sync(folder, edit log) }
-  Turn { folder, lock: held, log, journal, found }
+  Turn { folder, log, journal, found }
 }
 
 // What a failed sync has lost still reads back until the power goes, and no later sync saves it. So
 // a marker stays in the folder unless the sync is seen to work. It needn't outlast a power cut.
-fn sync(folder: Path, edit log: io.Appender) {
+fn sync(folder: Folder, edit log: io.Appender) {
   set_marker(folder)
   log.sync()
   clear_marker(folder)
 }
 
 // Only a new copy of the journal is sure to reach the disk.
-fn recover_from_failed_sync(folder: Path) {
-  if not io.exists(marker_path(folder)) { return }
-  io.save(journal_path(folder), io.read(journal_path(folder)))
+fn recover_from_failed_sync(folder: Folder) {
+  if not folder.files.exists(marker) { return }
+  folder.files.save(folder.journal, folder.files.read(folder.journal))
   clear_marker(folder)
 }
 
-fn set_marker(folder: Path) { _ = io.open_to_write(marker_path(folder), durable: false) }
-fn clear_marker(folder: Path) { io.remove(marker_path(folder), durable: false) }
+fn set_marker(folder: Folder) { _ = folder.files.open_to_write(marker, durable: false) }
+fn clear_marker(folder: Folder) { folder.files.remove(marker, durable: false) }
 
 // Returns the journal, and all of the file's bytes. If the log has only grown since `known` was
 // read, it reads just the rest.
@@ -220,7 +221,7 @@ pub fn Turn.end(take self) -> Journal { take @journal }
 
 // It's none after a failed write, when the journal in memory may be ahead of the disk.
 pub fn Turn.end_with_cache(take self) -> Cache? {
-  Turn { log, journal, lock: _held, .. } = take self
+  Turn { log, journal, folder: _held, .. } = take self
   Cache { bookmark: try log.into_bookmark(), journal }
 }
 
@@ -232,8 +233,8 @@ pub fn Turn.perform(edit self, request: Request, by: Author) -> Edit? {
   // The sound is on the disk before the journal names it.
   claim before Turn.commit(_, _, _) {
     if request is :record(record) and record.sound is some(sound) {
-      any io.save(path, saved, _) returned _ {
-        saved == sound and path == recording_path(old @folder, requests.recording_name(sound))
+      any io.Folder.save(_, path, saved, _, _) returned _ {
+        saved == sound and path == (old @folder).recording(requests.recording_name(sound))
       }
     }
   }
@@ -246,8 +247,8 @@ pub fn Turn.perform(edit self, request: Request, by: Author) -> Edit? {
   if request is :record(record) and record.sound is some(sound) {
     // A torn end goes first, or this sound would be set aside with it.
     if @journal.ending is :torn and board != @journal.history.board { @drop_torn_end() }
-    io.make_private_folders(recordings_path(@folder))
-    io.save(recording_path(@folder, requests.recording_name(sound)), sound)
+    @folder.files.make_folders(@folder.recordings, mode: 0o700)
+    @folder.files.save(@folder.recording(requests.recording_name(sound)), sound)
   }
 
   @commit(board, by)
@@ -303,8 +304,8 @@ fn Turn.restore_newline(edit self) {
   claim identical(@journal.history, old @journal.history)
 
   text = @journal.rewrite()
-  io.save(journal_path(@folder), text)
-  @log = io.open_appender(journal_path(@folder))
+  @folder.files.save(@folder.journal, text)
+  @log = @folder.files.open_appender(@folder.journal)
   if @log.size != text.size { fail @log.file.error(:changed) }
   @found = proof_only(text.bytes)
 }
@@ -312,10 +313,10 @@ fn Turn.restore_newline(edit self) {
 fn Turn.drop_torn_end(edit self) {
   proved require @is_in_step(), @journal.ending is :torn
   claim if succeeds { @is_in_step() and @journal.ending is :clean }
-  claim identical(@journal.history, old @journal.history) and @folder == old @folder
+  claim identical(@journal.history, old @journal.history) and identical(@folder, old @folder)
   claim before io.Appender.cut_to(_, _) {
     any set_aside_unneeded(folder, history) returned _ {
-      folder == old @folder and identical(history, old @journal.history)
+      identical(folder, old @folder) and identical(history, old @journal.history)
     }
   }
 
@@ -323,7 +324,7 @@ fn Turn.drop_torn_end(edit self) {
   var warning = "dropped an unfinished edit at the end of the journal"
   if moved > 0 {
     recordings = moved.with_noun("recording", "recordings")
-    warning += ", and moved {recordings} to {set_aside_path(@folder).display()}"
+    warning += ", and moved {recordings} to {@folder.files.name_of(@folder.set_aside)}"
   }
 
   warn(warning)
@@ -334,7 +335,7 @@ fn Turn.drop_torn_end(edit self) {
 
 // Lines that are torn or lost may have named any recording that the history doesn't. Returns how
 // many there were.
-fn set_aside_unneeded(folder: Path, history: History) -> Int {
+fn set_aside_unneeded(folder: Folder, history: History) -> Int {
   claim if succeeds {
     any stored_recordings(_) returned names {
       every stored in names {
@@ -345,39 +346,39 @@ fn set_aside_unneeded(folder: Path, history: History) -> Int {
 
   needed = retention.needed_recordings(history)
   unneeded = stored_recordings(folder).filter(name => not needed.has(name))
-  if not unneeded.is_empty() { io.make_private_folders(set_aside_path(folder)) }
+  if not unneeded.is_empty() { folder.files.make_folders(folder.set_aside, mode: 0o700) }
 
   // A run that was killed may have left that folder, or its moves, unsynced. A power cut would then
   // lose a recording, or put it back.
-  io.sync(folder)
+  folder.files.sync()
   for done, name in unneeded {
     invariant every moved in unneeded[..done] { set_aside(name: moved) returned _ }
 
     set_aside(folder, name, history)
   }
 
-  io.sync(set_aside_path(folder))
-  io.sync(recordings_path(folder))
+  folder.files.sync(folder.set_aside)
+  folder.files.sync(folder.recordings)
   unneeded.size
 }
 
-fn set_aside(folder: Path, name: Str, history: History) {
+fn set_aside(folder: Folder, name: Str, history: History) {
   proved require not retention.refers_to(history, name)
 
-  (from, to) = (recording_path(folder, name), aside_path(folder, name))
-  if io.exists(to) {
+  (from, to) = (folder.recording(name), folder.aside(name))
+  if folder.files.exists(to) {
     // Only the same sound may be replaced. Otherwise one of the two isn't what its name says, and
     // that one gets its true name as a suffix.
-    held = requests.recording_name(io.read(to))
-    arriving = requests.recording_name(io.read(from))
+    held = requests.recording_name(folder.read_sound(to))
+    arriving = requests.recording_name(folder.read_sound(from))
     if held != name {
-      io.rename(to, aside_path(folder, "{name}.{held}"))
+      folder.files.rename(to, folder.aside("{name}.{held}"))
     } else if arriving != name {
-      return io.rename(from, aside_path(folder, "{name}.{arriving}"))
+      return folder.files.rename(from, folder.aside("{name}.{arriving}"))
     }
   }
 
-  io.rename(from, to)
+  folder.files.rename(from, to)
 }
 
 // Forgets the oldest `count` edits, and then clears the recordings that only they needed. Returns
@@ -393,7 +394,7 @@ pub fn Turn.forget(take self, count: Size) -> Int {
 
   // The journal that excuses a deletion is one that's already saved.
   claim before delete_recording(_, _, _, saved) {
-    any io.save(path, text, _) returned _ { path == journal_path(@folder) and text == saved }
+    any io.Folder.save(_, path, text, _, _) returned _ { path == @folder.journal and text == saved }
   }
 
   // What looks like a crash's leavings may be a saved edit that has lost a sector, and that needs a
@@ -404,7 +405,7 @@ pub fn Turn.forget(take self, count: Size) -> Int {
 
   forgotten = retention.recordings_in(@journal.history.edits[..count])
   text = @journal.forget(count) catch _ { fail Problem.unreadable }
-  io.save(journal_path(@folder), text)
+  @folder.files.save(@folder.journal, text)
 
   needed = retention.needed_recordings(@journal.history)
   var cleared = 0
@@ -420,22 +421,31 @@ pub fn Turn.forget(take self, count: Size) -> Int {
 // Clears half-written files, and sets aside the recordings that nothing refers to. One of those may
 // be a crash's leavings, or the voice of an edit that the journal has lost.
 pub fn Turn.sweep(self) {
-  _ = file_changes.remove_temps(@folder)
-  if io.exists(recordings_path(@folder)) { _ = file_changes.remove_temps(recordings_path(@folder)) }
-
+  for inner in ["", @folder.recordings] { clear_half_written(@folder, inner) }
   moved = set_aside_unneeded(@folder, @journal.history)
   if moved == 0 { return }
   recordings = moved.with_noun("recording", "recordings")
-  warn("moved {recordings} that the journal doesn't name to {set_aside_path(@folder).display()}")
+  warn(
+    "moved {recordings} that the journal doesn't name to {@folder.files.name_of(@folder.set_aside)}"
+  )
+}
+
+// Whoever saves a file holds the lock, so no save is still using one of these.
+fn clear_half_written(folder: Folder, inner: Str) {
+  for name in names_in(folder, inner) {
+    if not file_trees.is_unfinished(name) { continue }
+    path = if inner.is_empty() { name } else { "{inner}/{name}" }
+    if folder.files.stat(path)?.kind == :file { folder.files.remove(path, durable: false) }
+  }
 }
 
 fn warn(warning: Str) { Log.line("saver: {system.unquoted_line(warning)}") }
 
 // `saved` is all that the journal's file holds.
-fn delete_recording(folder: Path, name: Str, history: History, saved: ProofOnly<List<u8>>) {
+fn delete_recording(folder: Folder, name: Str, history: History, saved: ProofOnly<List<u8>>) {
   proved require records(saved, history), not retention.refers_to(history, name)
 
-  io.remove(recording_path(folder, name))
+  folder.files.remove(folder.recording(name))
 }
 
 // So whoever reads that file next can read all of it, and finds no need for the recording.

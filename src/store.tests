@@ -1,3 +1,4 @@
+import file_details
 import system { FakeDisk, FakeLog }
 import ./requests { Record }
 import ./samples { drinks_door, no, relabel, remove, small_history, tea, yes }
@@ -19,7 +20,7 @@ test "edits and their sounds are saved" {
   save(:record(Record { button: tea, sound: [1, 2] }))
   board = read("b").history.board
   expect board.buttons[no].label == "x"
-  expect io.read(recording_path("b", board.buttons[tea].recording else "")) == [1, 2]
+  expect io.read("b/recordings/{board.buttons[tea].recording else ""}") == [1, 2]
 }
 
 test "a board is made only once, and only by create" {
@@ -165,4 +166,23 @@ test "wherever a run that drops an end is killed, a power cut after the next los
   Disk.restart(each(0..4))
   _ = Turn.begin("b").forget(0)
   expect io.read("b/set-aside/{requests.recording_name([1, 2])}") == [1, 2]
+}
+
+test "a link that stays inside the folder is followed" {
+  create_with_two_edits()
+  save(:record(Record { button: tea, sound: [1, 2] }))
+  name = requests.recording_name([1, 2])
+  (link, target): (Path, Path) = match each(0..3) {
+    0 => ("b/journal", "moved")
+    1 => ("b/recordings", "moved")
+    else => ("b/recordings/{name}", "../moved")
+  }
+
+  io.rename(link, "b/moved")
+  file_details.make_symlink(target, link)
+
+  save(:record(Record { button: no, sound: [3] }))
+  expect Turn.begin("b").forget(4) == 0
+  (journal, faulty) = audit("b")
+  expect journal.history.edits.is_empty() and faulty.is_empty()
 }

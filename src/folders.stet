@@ -1,0 +1,45 @@
+// A board's folder, locked and held open. A helper may move a backup to its path at any moment, and
+// `files` is then still the folder that was locked.
+import file_details
+import io
+
+// The lock is the folder's own flock, which the kernel releases however a run ends. The last three
+// fields are paths inside `files`.
+pub unique type Folder {
+  path: Path,
+  lock: io.Lock,
+  pub readonly files: io.Folder,
+  pub readonly journal: Text,
+  pub readonly recordings: Text,
+  pub readonly set_aside: Text,
+}
+
+// With `shared`, other readers are let in, and nothing can be changed.
+pub fn Folder.hold(path: Path, shared: Bool) -> Folder {
+  loop {
+    lock = io.lock("{path}/", shared: shared)
+    journal = followed(path, "journal")
+    recordings = followed(path, "recordings")
+    set_aside = followed(path, "set-aside")
+    files = if shared { io.Folder.open_to_read(path) } else { io.Folder.open_to_edit(path) }
+
+    // These differ if a backup was restored just now.
+    (locked, opened) = (file_details.metadata_of(lock.file), file_details.metadata_of(files))
+    if (locked.device, locked.inode) == (opened.device, opened.inode) {
+      return Folder { path, lock, files, journal, recordings, set_aside }
+    }
+  }
+}
+
+pub fn Folder.recording(self, name: Str) -> Text { "{@recordings}/{name}" }
+pub fn Folder.aside(self, name: Str) -> Text { "{@set_aside}/{name}" }
+
+pub fn Folder.read_sound(self, file: Str) -> List<u8> {
+  @files.read(file) catch io.Error { reason: :link, .. } { @files.read(followed(@path, file)) }
+}
+
+// An open folder follows no link, so this says where one leads inside it. If it leads nowhere or
+// outside, that's reported by the first call that needs it.
+fn followed(path: Path, name: Str) -> Text {
+  file_details.resolve_inside_text(path, name, :follow) catch _ { copy name }
+}
