@@ -1237,3 +1237,20 @@ test "whenever a backup is restored, a command changes it only as one that had r
     expect outcome.exit_code is 0 | 3 or outcome == afterward
   })
 }
+
+fn limit_watches(most: Int) {
+  main_host().edit_disk(disk => { disk.max_watches = most })
+}
+
+test "with no inotify watch left, the screen still gets its board and saves its edits"
+    with scenarios {
+  with_board(() => {
+    limit_watches(0)
+    screen = start_screen()
+    expect touch(screen, `{"do":"remove","button":1}`)[0] == `{"event":"saved","episode":2}`
+    screen.close_input()
+    expect screen.wait_for_exit(1s) == 0
+    expect screen.stderr()
+      == "saver: can't watch \"b\": too many files are open. It will be checked every second instead\n"
+  })
+}
