@@ -1163,20 +1163,22 @@ test "a tidy or an undo clears half-written files" with scenarios {
   })
 }
 
-// Runs a command, and restores the folder `copy` just before its nth file operation, as README.md
-// says. Returns none if it makes fewer.
-fn restoring_during(n: Int, command: concurrent fn() -> CommandResult) -> CommandResult? {
-  (outcome, restored) = sim.pause_at_file_operation(n, 1m, command, _ => {
-    main_host().run_function(() => {
-      {
-        io.rename("b", "spoiled")
-        io.rename("copy", "b")
-      } catch e {
-        panic("the restore failed: {e}")
-      }
-    })
+// Moves the folder `copy` into the board's place, as README.md says, and the board to `spoiled`.
+fn restore(spoiled: Str = "spoiled") {
+  main_host().run_function(() => {
+    {
+      io.rename("b", "./{spoiled}")
+      io.rename("copy", "b")
+    } catch e {
+      panic("the restore failed: {e}")
+    }
   })
+}
 
+// Runs a command, with a restore just before its nth file operation. Returns none if it makes
+// fewer.
+fn restoring_during(n: Int, command: concurrent fn() -> CommandResult) -> CommandResult? {
+  (outcome, restored) = sim.pause_at_file_operation(n, 1m, command, _ => restore())
   restored.map(_ => outcome)
 }
 
@@ -1252,5 +1254,57 @@ test "with no inotify watch left, the screen still gets its board and saves its 
     expect screen.wait_for_exit(1s) == 0
     expect screen.stderr()
       == "saver: can't watch \"b\": too many files are open. It will be checked every second instead\n"
+  })
+}
+
+type Happening = helper_edit | screen_edit | tidy | new_folder | restore | no_watches | watches
+type Happenings = List<Happening> where it.size <= 6
+
+test "whenever the watches run out, the screen has each new board within 2 seconds" (
+  happenings: Happenings,
+  first_watches: u8,
+  is_chatty: Bool,
+) with scenarios {
+  with_board(() => {
+    backup = read_file("b/journal") else ""
+    limit_watches(first_watches % 3)
+    screen = start_screen()
+    var label = "yes"
+    for step, happening in happenings {
+      match happening {
+        :helper_edit => {
+          label = "helper{step}"
+          _ = output_of("relabel 1 {label}")
+        }
+        :screen_edit => {
+          label = "screen{step}"
+          screen.type_text("\{\"do\":\"relabel\",\"button\":1,\"label\":\"{label}\"}\n")
+        }
+        :tidy => _ = output_of("tidy --keep-days 0")
+        :new_folder => write_file("b/notes {step}/mine", "")
+        :restore => {
+          label = "yes"
+          write_file("copy/journal", backup)
+          restore("spoiled {step}")
+        }
+        :no_watches => limit_watches(0)
+        :watches => limit_watches(100)
+      }
+
+      // Input that isn't a whole request mustn't put off the next look.
+      for _ in 0..10 {
+        if is_chatty { screen.type_text("\n") }
+        wait(200ms)
+      }
+
+      shown = screen.stdout().lines().last_where(line => line.contains(`"board"`)) else ""
+      expect shown.contains("\"label\":\"{label}\"") and output_of("show").contains("[1 {label}]")
+    }
+
+    screen.close_input()
+    expect screen.wait_for_exit(1s) == 0 and not screen.stdout().contains("trouble")
+    warnings = screen.stderr().lines().size
+    expect warnings <= 1
+    if first_watches % 3 == 0 { expect warnings == 1 }
   })
 }
