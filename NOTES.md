@@ -53,5 +53,6 @@ None.
 - If `set-aside` has another sound under the same name, both are kept. The one that doesn't match the name gets its own SHA-256 as a suffix.
 - A command works on the one folder that it locked. If a backup is moved into that one's place meanwhile, it finishes on the old board. One that's still waiting for the lock gets the restored board.
 - `serve` outlives its folder. It sends `trouble` while there's none, and picks up one that's put in its place within 2 seconds.
+- If the folder can't be watched, at the start or later, `serve` goes on without inotify until the folder is replaced, and notices changes within 2 seconds. It warns only once in a run.
 - A file `journal.syncing` that's left in the folder means that a sync may have failed. The next change then first writes the journal again, which needs room for a copy.
 - A new board's folder is private to its user. `init` refuses a folder that has recordings and no journal.

@@ -97,7 +97,7 @@ The program that draws the board runs `saver FOLDER serve`, and writes one JSON 
 | `add_page` | `name`, `door`: PLACE, [`rows`], [`columns`] |
 | `rename_page`, `remove_page` | `page`, and for a rename `name` |
 
-Each request is answered in order, by a line whose `"event"` is `saved` (it's on the disk), `unchanged`, `refused` or `failed`. A `board` event has the whole board. It comes at the start and after any change, including a helper's, which is noticed through inotify. A `trouble` event says that the folder needs a helper, or that the journal's end is unfinished and the next edit will drop it. A button's `recording` is the name of its sound file in `FOLDER/recordings`. A hidden button ends with `"hidden":true`. The screen has to draw its cell as empty, and do nothing when it's touched.
+Each request is answered in order, by a line whose `"event"` is `saved` (it's on the disk), `unchanged`, `refused` or `failed`. A `board` event has the whole board. It comes at the start and after any change, including a helper's, which is noticed through inotify. If the folder can't be watched, as when other programs have used up the watches, `serve` warns once on standard error and looks every second instead. A `trouble` event says that the folder needs a helper, or that the journal's end is unfinished and the next edit will drop it. A button's `recording` is the name of its sound file in `FOLDER/recordings`. A hidden button ends with `"hidden":true`. The screen has to draw its cell as empty, and do nothing when it's touched.
 
 ## What's proved
 A *slip* is a run of chosen edits with no other edit between them. A button's *parts* are its cell, label, picture, recording and link, and whether it's hidden. A *door* is a visible button that opens a page. A board is *fit to use* if every page can be reached from the home page through doors, every button has a cell of its own, and every link leads to a page.
@@ -159,6 +159,6 @@ Before each edit or undo is saved, the new board is checked to be fit to use. It
 - That the recordings of a dropped end, and others that the journal doesn't name, reach `set-aside` with a warning, and a line with no newline is kept, under the same faults.
 - That a saved edit survives a power cut even if an earlier sync failed.
 - That a backup that's restored at any moment of another command isn't spoiled by it. The compiler checks that no file is changed by its path, only through a folder that's held open.
-- That `serve` notices what others have saved, and a backup that's restored.
+- That `serve` notices what others have saved, and a backup that's restored, within 2 seconds even if the folder can't be watched.
 - That the commands above for a backup and a restore give the board back with its recordings, link or no link. test/backup.sh runs them as they're written here.
 - The scripts in test/ use the real locks, inotify and SIGKILL, a board of 3,200 buttons, the hiding of 3,000 of them, and a list of 1,500 slips.

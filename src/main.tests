@@ -1302,7 +1302,13 @@ test "whenever the watches run out, the screen has each new board within 2 secon
     }
 
     screen.close_input()
-    expect screen.wait_for_exit(1s) == 0 and not screen.stdout().contains("trouble")
+    expect screen.wait_for_exit(1s) == 0
+
+    // There's no folder between a restore's two moves.
+    for trouble in screen.stdout().lines().filter(line => line.contains(`"trouble"`)) {
+      expect happenings.has(:restore) and trouble.contains(Problem.no_board.text())
+    }
+
     warnings = screen.stderr().lines().size
     expect warnings <= 1
     if first_watches % 3 == 0 { expect warnings == 1 }

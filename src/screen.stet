@@ -1,6 +1,6 @@
 // Serves the program that draws the board. That sends a request on each line of standard input, and
-// reads an event from each line of standard output. The folder is watched with inotify, so a
-// helper's edit or undo reaches the screen at once.
+// reads an event from each line of standard output. The folder is watched with inotify if it can
+// be, so a helper's edit or undo reaches the screen at once.
 import io
 import json { Json }
 import streams
@@ -9,7 +9,7 @@ import tasks
 import ./boards { Board, Button, Page }
 import ./requests { Request }
 import ./store { Cache, Turn }
-import ./watching { News, Watch }
+import ./watching { Watch }
 import ./wording { Refused }
 
 // Each request gets one of the first four, in order.
@@ -44,17 +44,7 @@ pub fn serve(folder: Path) {
   var session = Session { folder }, lines = streams.LineReader.new(system.no_limit)
   session.refresh()
   loop {
-    var news = News.nothing, watch_failure: io.Error? = none
-    (_, input) = tasks.race(
-      () => {
-        news = watch.next() catch e {
-          watch_failure = e
-          News.nothing
-        }
-      },
-      () => Stdin.read(65_536),
-    )
-
+    (news, input) = tasks.race(() => watch.next(), () => Stdin.read(65_536))
     has_ended = input is :closed
     var came = match take input {
       :ok(bytes) => bytes
@@ -72,8 +62,7 @@ pub fn serve(folder: Path) {
       is_stale = true
     }
 
-    if watch_failure is some(failure) { fail failure }
-    if news is :folder_changed { watch = Watch.new(folder) }
+    if news is :folder_changed { watch.restart() }
     if is_stale { session.refresh() }
     if has_ended { return }
   }
