@@ -1314,3 +1314,43 @@ test "whenever the watches run out, the screen has each new board within 2 secon
     if first_watches % 3 == 0 { expect warnings == 1 }
   })
 }
+
+// Episode 2 adds Drinks, a helper puts "tea" on it, and episode 4 drags its door to Food.
+const dragged_journal: [u8] = embed "golden/dragged"
+
+test "the door of a page that has to stay goes back from another page" with scenarios {
+  with_folder(dragged_journal, [], () => {
+    expect output_of("undo 2,4") == """
+      Episode 2, Thu 2020-01-02 10:00, on the screen:
+        add page 3 "Drinks"
+        add button 2 "Drinks" at 1:1,2 (Home), to open page 3 "Drinks"
+
+      Episode 4, Sat 2020-01-04 10:00, on the screen:
+        move button 2 "Drinks" from 1:1,2 (Home) to 2:1,1 (Food)
+
+      Later edits that depend on it, and are kept:
+        3.1  add button 3 "tea" at 3:1,1 (Drinks)
+
+      What can't be as it was:
+        page 3 "Drinks" stays, because later work uses it
+        button 2 "Drinks" is still needed as the way to page 3 "Drinks"
+
+      The repair will:
+        move button 2 "Drinks" from 2:1,1 (Food) to 1:1,2 (Home)
+
+      Nothing else will change. To go ahead, repeat the command with --confirm 1a8754fc
+
+      """
+  })
+}
+
+// Episode 2 unhides "thirsty", which opens Drinks, and drags it to Food. Episode 3 removes the
+// other door to Drinks.
+const thirsty_journal: [u8] = embed "golden/thirsty"
+
+test "so does a door that has to stay visible" with scenarios {
+  with_folder(thirsty_journal, [], () => {
+    expect output_of("undo 2 --confirm 92acfc9c")
+      == "Saved in episode 4:\n  move button 3 \"thirsty\" from 3:1,1 (Food) to 1:2,1 (Home)\n"
+  })
+}
