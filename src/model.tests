@@ -35,18 +35,19 @@ pub fn Slip.leaving(take self, ids: Set<ButtonId>) -> Slip {
 
 pub type Outcome = repaired(Board) | no_room | cut_off
 
-// A door stays as it is only if the undo would otherwise cut a page off.
+// A button that stays a door. It goes back like any moved button, unless it's held on its page.
+data Kept { id: ButtonId, is_held: Bool }
+
+// A door stays a door, or stays on its page, only if the undo would otherwise cut a page off.
 pub fn Undo.allowed(self) -> List<Outcome> {
-  var choices: List<List<ButtonId>> = [[]], allowed = List<Outcome>()
+  var choices: List<List<Kept>> = [[]], allowed = List<Outcome>()
   for id, button in @today.buttons {
+    if button.opens is none or button.hidden { continue }
     wish = @stages[0].buttons.get(id)
-    if button.opens is not none
-        and not button.hidden
-        and (wish?.opens != button.opens
-          or wish?.place.page != button.place.page
-          or wish?.hidden == true) {
-      choices.append(choices.map(kept => kept + [id]))
-    }
+    var ways = List<Kept>()
+    if wish?.opens != button.opens or wish?.hidden == true { ways.push(Kept { id, is_held: false }) }
+    if @oldest(id)?.place.page != button.place.page { ways.push(Kept { id, is_held: true }) }
+    choices.append(choices.flat_map(kept => ways.map(way => kept + [way])))
   }
 
   for kept in choices {
@@ -60,13 +61,17 @@ pub fn Undo.allowed(self) -> List<Outcome> {
   allowed
 }
 
-// Once other doors have to stay, one may also stay because there's no room without it.
-fn Undo.is_needed(self, door: ButtonId, kept: [ButtonId]) -> Bool {
-  outcomes = @outcomes(kept.filter(id => id != door), [])
-  outcomes.has(:cut_off) or kept.size > 1 and outcomes.has(:no_room)
+// Once other doors have to stay, one may also stay because there's no room without it. One that has
+// to stay a door may be held for want of room too.
+fn Undo.is_needed(self, door: Kept, kept: [Kept]) -> Bool {
+  others = kept.filter(each => each != door)
+  without = @outcomes(others, [])
+  if not (without.has(:cut_off) or kept.size > 1 and without.has(:no_room)) { return false }
+  not door.is_held
+    or @outcomes(others + [Kept { ..door, is_held: false }], []).any(each => each is not :repaired(_))
 }
 
-fn Undo.outcomes(self, kept: [ButtonId], new_doors: [Button]) -> List<Outcome> {
+fn Undo.outcomes(self, kept: [Kept], new_doors: [Button]) -> List<Outcome> {
   var wishes = @reverted(kept)
   for i, door in new_doors { wishes.buttons[ButtonId(Int(@fresh) + i)] = door }
   reversed = @stages[0]
@@ -167,18 +172,18 @@ fn Slip.reversed_on(self, take board: Board) -> Board {
 
 // The board with every slip reversed, but with the `kept` doors and each added page still there,
 // and no link to a page that's gone. A button's cell may be taken.
-fn Undo.reverted(self, kept: [ButtonId]) -> Board {
+fn Undo.reverted(self, kept: [Kept]) -> Board {
   var board = copy @stages[0]
   for stage in @stages {
     for id, page in stage.pages { _ = board.pages.get_or_insert(id, page) }
   }
 
-  for id in kept {
+  for Kept { id, is_held } in kept {
     now = @today.buttons[id]
     edit door = board.buttons.get_or_insert(id, @oldest(id) else now)
     door.opens = now.opens
     door.hidden = false
-    if door.place.page != now.place.page { door.place = now.place }
+    if is_held { door.place = now.place }
   }
 
   for id, edit button in board.buttons {
@@ -191,7 +196,7 @@ fn Undo.reverted(self, kept: [ButtonId]) -> Board {
 }
 
 // A button with as many slips reversed as can be, short of the one that added it.
-fn Undo.oldest(self, id: ButtonId) -> Button? {
+pub fn Undo.oldest(self, id: ButtonId) -> Button? {
   (try @stages.first_where(stage => stage.buttons.has(id))).buttons.get(id)
 }
 

@@ -6,7 +6,7 @@ import ./samples {
   add, add_page, at, boards_of, button, drinks, drinks_door, hide, move, no, perform, record,
   relabel, remove, remove_page, small_board, story, tea, unhide, yes,
 }
-import ./stories { random_history, random_slips }
+import ./stories { history_of_dragged_doors, random_history, random_slips }
 
 const fifth = ButtonId(5)
 
@@ -202,4 +202,39 @@ test "the same holds with some buttons left alone" {
     leave = Set.of([ButtonId(1 + seed % 4), ButtonId(5 + seed % 7)])
     check_against_model(random_history(u32(seed), hiding), u32(seed), leave)
   }
+}
+
+test "the same holds of 3,000 histories in which doors are dragged about" {
+  set_time_limit(120s)
+  for seed in 0..3000 {
+    check_against_model(history_of_dragged_doors(u32(seed)), u32(seed))
+  }
+}
+
+// The user finds a door by habit, like any other button.
+test "no button is left out of its old cell if that's free, and every page could be reached" {
+  set_time_limit(120s)
+  var doors_moved = 0
+  for seed in 0..20000 {
+    history = history_of_dragged_doors(u32(seed))
+    boards = boards_of(history)
+    for spans in random_slips(history, u32(seed)) {
+      board = repaired(history, spans) catch _ { continue }
+      slips = spans.map(span => model.Slip.of(boards, span))
+      undo = Undo(slips, history.board, home, history.fresh.button)
+      for id, now in board.buttons {
+        old_cell = undo.oldest(id)?.place else continue
+        var moved = copy board
+        moved.buttons[id].place = old_cell
+        expect now.place == old_cell or moved.flaw() is not none
+
+        is_slips_door = now.opens is not none
+          and slips.any(slip => not slip.before.buttons.has(id) and slip.after.buttons.has(id))
+        was_on = history.board.buttons.get(id)?.place.page else continue
+        if is_slips_door and now.place.page != was_on { doors_moved += 1 }
+      }
+    }
+  }
+
+  expect doors_moved >= 100
 }

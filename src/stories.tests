@@ -58,6 +58,30 @@ pub fn history_of_lost_pages(seed: u32, hiding: Bool = false) -> History {
   history
 }
 
+// Doors that are made, hidden, dragged about and removed, on pages that later work fills.
+pub fn history_of_dragged_doors(seed: u32) -> History {
+  var rng = random.new(seed), history = small_history()
+  for _ in 0..rng.below(40) {
+    board = history.board
+    (button, place) = (random_button(edit rng, board), random_place(edit rng, board))
+    doors = board.buttons.keys().filter(id => board.buttons[id].opens is not none)
+    door = rng.choice(doors) else button
+    request = match rng.below(12) {
+      0 | 1 => :add_page(AddPage { name: "page", door: place, rows: 1 + rng.below(2), columns: 2 })
+      2 | 3 => add("word", place)
+      4 => link(button, place.page)
+      5 => if board.buttons.get(door)?.hidden == true { unhide(door) } else { hide(door) }
+      6 => remove(if rng.below(2) == 0 { door } else { button })
+      7 => :swap(Swap { button: door, other: button })
+      else => move(door, place)
+    }
+
+    perform(edit history, request, after: if rng.below(2) == 0 { 1s } else { 24h }) catch _ {}
+  }
+
+  history
+}
+
 // Some ways to choose slips in a history, from a few of its edits to most. An undo is never one.
 pub fn random_slips(history: History, seed: u32) -> List<List<Span>> {
   var rng = random.new(seed)
