@@ -40,6 +40,7 @@ None.
 - Of two buttons that left one cell in different slips, the one that had it last gets it. The other goes to the nearest free cell, even if a slip has since put it back in that very cell.
 - A button that the mistake added stays if it's no longer as the mistake left it. A page that it added stays if later work uses it. A link stays, and a door that the mistake unhid stays visible, if it has become the only way to a page.
 - If a page or a door that one slip added has to stay, the newer slips to it are still reversed. If a newer slip removed such a page, and work done between the slips uses it, it comes back with a new door.
+- A door that has to stay still goes back like any moved button, from another page too. It stays on the page that it's on only if going back would cut a page off or leave a removed button no room, or if its old page is one that a slip added and nothing else keeps.
 - A restored page that has no way to it, even through another restored page, gets a new door, if possible where an old one was, and otherwise on the overflow page. A page that a slip added stays if the old door was on it. A door that `--leave` names doesn't count as an old one.
 - Only `tidy` forgets history, and it keeps 90 days unless it's told otherwise. Only it deletes a recording, and only one that an episode which it forgets in that run refers to.
 - `tidy` and a confirmed undo clear half-written files, and move each recording that nothing refers to into `set-aside`, with a warning. That doesn't count as cleared, or change the exit code. If the move fails, `tidy` forgets nothing and exits with 3, and an undo is still saved, with a warning.

@@ -127,8 +127,8 @@ Reading a command or a request is only tested, for all of the rules below.
   - A button whose old cell is taken or gone stays where it is, or gets the nearest free cell on its old page. A removed one goes to the overflow page only if its own has no free cell.
   - A link to a page that's gone doesn't come back.
   - A page that a slip added stays if it's in use.
-  - A door may stay a door, on the page that it's on.
-- It isn't proved that a door or a displaced button stays only when it has to. A door that's needed isn't moved back from another page even when it could be, which is bug 1 in REVIEWS.md.
+  - A door may stay a door, and may stay on the page that it's on. One that a slip added ends on that page or on the one where it was added, and its cell there is only tested.
+- It isn't proved that a door or a displaced button stays only when it has to.
 - A repair that brings back no button or page is never refused for lack of room.
 - Working out a repair always ends. Neither that nor writing its preview can panic, unless a board has used up all 2^63 button numbers.
 
@@ -149,7 +149,7 @@ Before each edit or undo is saved, the new board is checked to be fit to use. It
 
 ## What's only tested
 - Which doors stay, that a new door is needed and where it goes, which of two equally near cells is chosen, and just when there's no room. Thousands of random histories, with one slip or many, with and without hidden buttons, and with other edits in the way, are compared with a plain model of NOTES.md's rules in src/model.tests. On a crowded board, an undo can find no room where keeping other doors would have left some. `--overflow` can then name a page that has room.
-- Which of two buttons gets a cell that both left, and that the newer slips are reversed on an added page or door that has to stay, except for a door's move to another page (bug 1 in REVIEWS.md).
+- Which of two buttons gets a cell that both left, and that the newer slips are reversed on an added page or door that has to stay. Such a door goes back from another page too, if every page can then be reached. On a crowded board it may stay, if a button that went back to the cell it left would cut a page off.
 - That reversing slips which no other edit has touched gives the board that the other edits alone would have made, and that each way of writing a list gives the same standard form, preview and code.
 - What a preview and the history say in words, which edits a search finds, which later edits a preview lists as kept or overridden, which removal it names as the latest, and that the code changes when the repair does. The code is a 32-bit hash, so two repairs share one about once in four billion times.
 - How a hidden button is drawn and sent to the screen, that other edits leave it hidden, and that a repair which changes none has the code that it had before hiding was added.

@@ -18,11 +18,12 @@ pub data NoRoom { button: Button }
 
 // What a draft has to keep, or add, for every page to have a way to it.
 pub data Pins {
-  doors: Set<ButtonId> = Set(),  // These go on leading to the same page, from the same page.
+  doors: Set<ButtonId> = Set(),  // These go on leading to the same page.
+  held: Set<ButtonId> = Set(),   // Of those, these don't go back to another page either.
   new_doors: Map<ButtonId, Door> = Map(),
 }
 
-pub fn Pins.count(self) -> Int { @doors.size + @new_doors.size }
+pub fn Pins.count(self) -> Int { @doors.size + @held.size + @new_doors.size }
 
 // Whether each pinned door is a door today, and each new one has an unused number and a lost page.
 pub spec fn are_valid(pins: Pins, board: Board, mistake: Mistake) -> Bool {
@@ -34,10 +35,16 @@ pub spec fn are_valid(pins: Pins, board: Board, mistake: Mistake) -> Bool {
     }
 }
 
-pub spec fn is_empty(pins: Pins) -> Bool { pins.doors.is_empty() and pins.new_doors.is_empty() }
+pub spec fn is_empty(pins: Pins) -> Bool {
+  pins.doors.is_empty() and pins.held.is_empty() and pins.new_doors.is_empty()
+}
 
 pub spec fn has_pins(draft: Board, pins: Pins, board: Board, overflow: PageId) -> Bool {
-  (every id in pins.doors { is_same_door(board.buttons.get(id), draft.buttons.get(id)) })
+  (every id in pins.doors {
+    is_same_door(board.buttons.get(id), draft.buttons.get(id))
+      and (not pins.held.has(id)
+        or draft.buttons.get(id)?.place.page == board.buttons.get(id)?.place.page)
+  })
     and every id, door in pins.new_doors {
       draft.buttons.get(id) is some(button)
         and button.leads_to() == door.page
@@ -186,7 +193,7 @@ fn reverted(
   }
 
   var button = try current
-  can_move = not is_door or before.place.page == after.place.page
+  can_move = not (is_door and pins.held.has(id)) or before.place.page == after.place.page
   if button.place == after.place and can_move { button.place = before.place }
   if button.label == after.label { button.label = before.label }
   if button.picture == after.picture { button.picture = before.picture }

@@ -45,7 +45,10 @@ pub fn Undo.allowed(self) -> List<Outcome> {
     if button.opens is none or button.hidden { continue }
     wish = @stages[0].buttons.get(id)
     var ways = List<Kept>()
-    if wish?.opens != button.opens or wish?.hidden == true { ways.push(Kept { id, is_held: false }) }
+    if wish?.opens != button.opens or wish?.hidden == true {
+      ways.push(Kept { id, is_held: false })
+    }
+
     if @oldest(id)?.place.page != button.place.page { ways.push(Kept { id, is_held: true }) }
     choices.append(choices.flat_map(kept => ways.map(way => kept + [way])))
   }
@@ -68,7 +71,8 @@ fn Undo.is_needed(self, door: Kept, kept: [Kept]) -> Bool {
   without = @outcomes(others, [])
   if not (without.has(:cut_off) or kept.size > 1 and without.has(:no_room)) { return false }
   not door.is_held
-    or @outcomes(others + [Kept { ..door, is_held: false }], []).any(each => each is not :repaired(_))
+    or @outcomes(others + [Kept { ..door, is_held: false }], [])
+      .any(each => each is not :repaired(_))
 }
 
 fn Undo.outcomes(self, kept: [Kept], new_doors: [Button]) -> List<Outcome> {

@@ -2,7 +2,8 @@
 //
 // Each thing that the mistake changed goes back, unless it has been changed again since. That draft
 // may leave a page with no way to it. If so, one more door is pinned where it is, or a new one is
-// added, and the draft is made again.
+// added, and the draft is made again. Once every page has a way to it, each pin that can be is
+// taken out or loosened.
 part proofs/repairs
 
 import ./boards {
@@ -50,7 +51,7 @@ pub fn repair(board: Board, mistake: Mistake, overflow: PageId, fresh: ButtonId)
   claim never panics except [number_after]
 
   routes = board.routes()
-  var pins = Pins {}
+  var pins = Pins {}, is_crowded = false
   loop {
     invariant are_valid(pins, board, mistake)
     invariant every id, _ in pins.new_doors {
@@ -61,10 +62,18 @@ pub fn repair(board: Board, mistake: Mistake, overflow: PageId, fresh: ButtonId)
       if is_plain_reversal(board, mistake, plain) and is_sound(plain) { drafts.is_empty(pins) }
     }
 
-    decreases pins_left(pins, board, mistake, overflow)
+    decreases (if is_crowded { 0 } else { 1 }, pins_left(pins, board, mistake, overflow))
 
     spec earlier = pins
-    draft = drafted(board, mistake, pins, overflow)
+    draft = drafted(board, mistake, pins, overflow) catch NoRoom(e) {
+      if is_crowded or pins.held.is_empty() { fail e }
+
+      // A held door may have the cell that's needed. So start again, and hold a door only once
+      // pinning it has turned out not to be enough.
+      (pins, is_crowded) = (Pins {}, true)
+      continue
+    }
+
     reached = draft.routes()
     prove every plain: Board {
       if is_plain_reversal(board, mistake, plain) and is_sound(plain) { is_sound(draft) }
@@ -75,9 +84,11 @@ pub fn repair(board: Board, mistake: Mistake, overflow: PageId, fresh: ButtonId)
     if broken_door(draft, reached, routes) is some(door) {
       prove not is_sound(draft)
       prove not rules.is_same_door(board.buttons.get(door), draft.buttons.get(door))
+        or draft.buttons.get(door)?.place.page != board.buttons.get(door)?.place.page
 
-      // Every draft keeps its pinned doors, so this one is new.
-      prove not pins.doors.has(door)
+      // Every draft keeps its pins, so this door lacks one.
+      prove not (pins.doors.has(door) and pins.held.has(door))
+      if pins.doors.has(door) or not is_crowded { pins.held.add(door) }
       pins.doors.add(door)
       proof door_is_progress(earlier, pins, door, board, mistake, overflow)
     } else if new_door(draft, reached, mistake, pins, overflow) is some(door) {
@@ -93,7 +104,7 @@ pub fn repair(board: Board, mistake: Mistake, overflow: PageId, fresh: ButtonId)
       pins.new_doors[id] = door
       proof new_door_is_progress(earlier, pins, id, door, board, mistake, overflow)
     } else {
-      return without_spare_doors(draft, board, mistake, pins, overflow)
+      return without_spare_pins(draft, board, mistake, pins, overflow)
     }
   }
 }
@@ -102,8 +113,8 @@ pub fn repair(board: Board, mistake: Mistake, overflow: PageId, fresh: ButtonId)
 fn number_after(fresh: ButtonId, count: Size) -> ButtonId { ButtonId(Int(fresh) + count) }
 
 // A door that was pinned or added may not be needed any more, if what came after it has opened
-// another way to its page.
-fn without_spare_doors(
+// another way to its page. One that is needed may still be free to go back to its old page.
+fn without_spare_pins(
   take draft: Board,
   board: Board,
   mistake: Mistake,
@@ -117,6 +128,7 @@ fn without_spare_doors(
   claim is_sound(result), is_undo(board, mistake, result, overflow)
   claim if drafts.is_empty(pins) { identical(result, draft) }
 
+  var untried = copy pins.held
   loop {
     invariant are_valid(pins, board, mistake),
       is_sound(draft),
@@ -125,31 +137,86 @@ fn without_spare_doors(
     invariant every id, _ in pins.new_doors { (old pins).new_doors.has(id) }
     invariant if drafts.is_empty(old pins) { drafts.is_empty(pins) and identical(draft, old draft) }
 
-    decreases pins.count()
+    decreases (untried.size, pins.count())
 
-    pinned = pins.count()
+    (to_try, pinned) = (untried.size, pins.count())
     for door in pins.doors.keys() + pins.new_doors.keys() {
       if is_only_way(draft, door, mistake) { continue }
       var fewer = copy pins
       fewer.doors.swap_remove(door)
+      fewer.held.swap_remove(door)
       fewer.new_doors.swap_remove(door)
-      simpler = drafted(board, mistake, fewer, overflow) catch NoRoom(_) { continue }
-      reached = simpler.routes()
-      if simpler.pages.all((page, _) => reached.has(page)) { (draft, pins) = (simpler, fewer) }
+      if sound_draft(board, mistake, fewer, overflow) is some(simpler) {
+        (draft, pins) = (simpler, fewer)
+      }
     }
 
-    if pins.count() == pinned { return draft }
+    if pins.count() < pinned { continue }
+    for door in pins.held.keys() {
+      if not is_astray(draft, door, mistake) { continue }
+      var looser = copy pins
+      looser.held.swap_remove(door)
+      var found = sound_draft(board, mistake, looser, overflow)
+
+      // Another door may have gone back to the cell that this one left, and cut a page off. So try
+      // with those held. That adds pins, so it's done only once for each door.
+      if found is none and untried.swap_remove(door) {
+        others = stuck_doors(draft, board, mistake).filter(id => not pins.held.has(id))
+        looser.doors.extend(others)
+        looser.held.extend(others)
+        if not others.is_empty() { found = sound_draft(board, mistake, looser, overflow) }
+      }
+
+      if found is some(better) { (draft, pins) = (better, looser) }
+    }
+
+    if (untried.size, pins.count()) == (to_try, pinned) { return draft }
   }
 }
 
-// Whether undoing this door would take away the last way to a page that has buttons. That's the
-// usual reason for a pin, and is quicker to see than by making another draft.
+// Whether a button isn't on the page that it would go back to.
+fn is_astray(draft: Board, id: ButtonId, mistake: Mistake) -> Bool {
+  mistake.old_button(id) is some(was) and was.place.page != draft.buttons.get(id)?.place.page
+}
+
+// Today's doors that are still doors, and haven't gone back to their old pages.
+fn stuck_doors(draft: Board, board: Board, mistake: Mistake) -> List<ButtonId> {
+  claim every id in result { board.buttons.get(id)?.leads_to() is not none }
+
+  board.buttons.filter_map((id, button) => {
+    page = try button.leads_to()
+    if draft.buttons.get(id)?.leads_to() == page and is_astray(draft, id, mistake) {
+      id
+    } else {
+      none
+    }
+  })
+}
+
+// It's none if these pins leave no room, or cut a page off.
+fn sound_draft(board: Board, mistake: Mistake, pins: Pins, overflow: PageId) -> Board? {
+  proved require is_laid_out(board), are_valid(pins, board, mistake)
+  claim if result is some(draft) {
+    is_sound(draft)
+      and is_undo(board, mistake, draft, overflow)
+      and adds_only_pinned_doors(draft, pins, board, mistake)
+  }
+
+  draft = drafted(board, mistake, pins, overflow) catch NoRoom(_) { return none }
+  reached = draft.routes()
+  if draft.pages.all((page, _) => reached.has(page)) { draft } else { none }
+}
+
+// Whether undoing this door would take away the last way to a page that has buttons of its own.
+// That's the usual reason for a pin, and is quicker to see than by making another draft.
 fn is_only_way(draft: Board, door: ButtonId, mistake: Mistake) -> Bool {
   page = draft.buttons.get(door)?.leads_to() else return false
   change = mistake.buttons.get(door) else return false
   change.before?.leads_to() is none
     and change.after?.leads_to() == page
-    and draft.buttons.any((_, button) => button.place.page == page)
+    and draft.buttons.any(
+      (id, button) => button.place.page == page and not is_astray(draft, id, mistake)
+    )
     and draft.buttons.all((id, button) => id == door or button.leads_to() != page)
 }
 

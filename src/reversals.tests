@@ -3,7 +3,7 @@ import ./model { Outcome, Undo }
 import ./repairs
 import ./requests { RenamePage, Request, Swap }
 import ./samples {
-  add, add_page, at, boards_of, button, drinks, drinks_door, hide, move, no, perform, record,
+  add, add_page, at, boards_of, button, drinks, drinks_door, hide, link, move, no, perform, record,
   relabel, remove, remove_page, small_board, story, tea, unhide, yes,
 }
 import ./stories { history_of_dragged_doors, random_history, random_slips }
@@ -79,6 +79,39 @@ test "an added page that's in use stays with its door, as they were before the n
     :rename_page(RenamePage { page: pain, name: "zz" }),
   )
   expect without_odd_edits(work + [slip]) == story([], work).board
+}
+
+test "a door that has to stay goes back from another page, or beside its cell if that's taken" {
+  edits = [add_page("Pain", at(1, 2, 1)), add("head", at(3, 1, 1)), move(fifth, at(2, 2, 2))]
+  expect without_odd_edits(edits).buttons[fifth].place == at(1, 2, 1)
+  expect without_odd_edits(edits + [add("milk", at(1, 2, 1))]).buttons[fifth].place == at(1, 2, 2)
+
+  var linked = story([], [add_page("Pain", at(1, 2, 1)), link(yes, pain)])
+  perform(edit linked, move(yes, at(2, 2, 2)), after: 1s)
+  perform(edit linked, remove(fifth))
+  expect repaired(linked, [Span { first: 1, end: 3 }]).buttons[yes]
+    == button("yes", at(1, 1, 1), pain)
+}
+
+test "it stays where it is if its old page is now behind it, or goes with the slips" {
+  (slip, work, drag) =
+    (add_page("Pain", at(2, 2, 2)), add("head", at(3, 1, 1)), move(fifth, at(1, 2, 1)))
+  board = without_odd_edits([slip, work, drag, move(drinks_door, at(3, 2, 2))])
+  expect board.buttons[fifth].place == at(1, 2, 1)
+
+  slips = [add_page("Pain", at(1, 2, 1)), add_page("Head", at(3, 1, 1))]
+  history = story(slips, [add("eyes", at(4, 1, 1)), move(ButtonId(6), at(1, 2, 3))])
+  without_pain = repaired(history, [Span { first: 0, end: 2 }, Span { first: 3, end: 4 }])
+  expect without_pain.buttons[ButtonId(6)].place == at(1, 2, 3) and not without_pain.pages.has(pain)
+}
+
+test "the cell that it leaves is room for a removed button" {
+  var history = story([add_page("Food", at(1, 2, 1))], [add_page("Pain", at(3, 1, 1))])
+  full = [at(1, 2, 2), at(1, 2, 3), at(2, 1, 2), at(2, 2, 1), at(2, 2, 2), at(4, 1, 1)]
+  for place in full { perform(edit history, add("word", place)) }
+  for request in [remove(tea), move(ButtonId(6), at(2, 1, 1))] { perform(edit history, request) }
+  board = repaired(history, [Span { first: 1, end: 2 }, Span { first: 8, end: 10 }])
+  expect board.buttons[tea].place == at(2, 1, 1) and board.buttons[ButtonId(6)].place == at(3, 1, 1)
 }
 
 test "a page that one slip added and another removed comes back if work between them uses it" {
@@ -206,7 +239,10 @@ test "the same holds with some buttons left alone" {
 
 test "the same holds of 3,000 histories in which doors are dragged about" {
   set_time_limit(120s)
-  for seed in 0..3000 {
+
+  // In these, a door can go back only once the door of the added page that it's on has gone.
+  rare = [7644, 8869, 12049, 22855]
+  for seed in List.filled_by(3000, i => i) + rare {
     check_against_model(history_of_dragged_doors(u32(seed)), u32(seed))
   }
 }

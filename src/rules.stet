@@ -87,25 +87,30 @@ pub spec fn is_best_cell(
   }
 }
 
-// Whether a visible button is still visible, and opens the same page from the same page.
+// Whether a visible button is still visible, and opens the same page.
 pub spec fn is_same_door(current: Button?, repaired: Button?) -> Bool {
   current?.opens is not none
     and current?.hidden == false
     and repaired?.hidden == false
     and repaired?.opens == current?.opens
-    and repaired?.place.page == current?.place.page
 }
 
 // Whether each part of `change` that still stands is reversed. Only a door may be let off.
 pub spec fn reverses_button(
   current: Button?,
   change: Change<Button>,
+  as_added: Button?,
   now: Button?,
   repaired: Board,
   overflow: PageId,
 ) -> Bool {
   (after, is_door) = (change.after, is_same_door(current, now))
-  before = change.before else return current != after or now is none or is_door
+  before = change.before
+    else return current != after
+      or now is none
+      or is_door
+        and (now?.place.page == current?.place.page or now?.place.page == as_added?.place.page)
+
   if (current is none) != (after is none) { return true }
   button = now else return false
   is_link_dead = before.opens is some(page) and not repaired.pages.has(page)
@@ -129,7 +134,14 @@ pub spec fn reverses_buttons(
   overflow: PageId,
 ) -> Bool {
   every id, change in mistake.buttons {
-    reverses_button(board.buttons.get(id), change, repaired.buttons.get(id), repaired, overflow)
+    reverses_button(
+      board.buttons.get(id),
+      change,
+      mistake.as_added.buttons.get(id),
+      repaired.buttons.get(id),
+      repaired,
+      overflow,
+    )
   }
 }
 

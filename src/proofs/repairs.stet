@@ -1,10 +1,11 @@
 // Why a repair ends.
 part of repairs
 
-// Each of today's buttons is pinned at most once. A page gets at most one new door that isn't on
-// the overflow page, and one that is.
+// Each of today's buttons is pinned at most once, and held at most once. A page gets at most one
+// new door that isn't on the overflow page, and one that is.
 spec fn pins_left(pins: Pins, board: Board, mistake: Mistake, overflow: PageId) -> Int {
   board.buttons.entry_list().count(entry => not pins.doors.has(entry.key))
+    + board.buttons.entry_list().count(entry => not pins.held.has(entry.key))
     + mistake.pages.entry_list().count(entry => not has_door(pins, entry.key))
     + mistake.pages.entry_list().count(entry => not has_door_on(pins, entry.key, overflow))
 }
@@ -25,8 +26,11 @@ proof fn door_is_progress(
   mistake: Mistake,
   overflow: PageId,
 ) {
-  require board.buttons.has(door), not was.doors.has(door), now.doors.has(door)
+  require board.buttons.has(door)
+  require now.doors.has(door) and not was.doors.has(door)
+    or now.held.has(door) and not was.held.has(door)
   require identical(was.new_doors, now.new_doors), every id in was.doors { now.doors.has(id) }
+  require every id in was.held { now.held.has(id) }
   claim pins_left(now, board, mistake, overflow) < pins_left(was, board, mistake, overflow)
 }
 
@@ -44,6 +48,7 @@ proof fn new_door_is_progress(
     not has_door_on(was, door.page, overflow)
   require door.place.page == overflow or not has_door(was, door.page)
   require identical(was.doors, now.doors),
+    identical(was.held, now.held),
     every key, kept in was.new_doors { now.new_doors.get(key) == kept }
   claim pins_left(now, board, mistake, overflow) < pins_left(was, board, mistake, overflow)
 }
