@@ -1354,3 +1354,27 @@ test "so does a door that has to stay visible" with scenarios {
       == "Saved in episode 4:\n  move button 3 \"thirsty\" from 3:1,1 (Food) to 1:2,1 (Home)\n"
   })
 }
+
+// Episode 2 moves "yes", "no" and "tea" from the first row to the second.
+const three_journal: [u8] = embed "golden/three"
+
+test "a second --leave adds to the first" with scenarios {
+  with_folder(three_journal, [], () => {
+    expect output_of("undo 2 --leave 1 --leave 2") == """
+      Episode 2, Thu 2020-01-02 10:00, on the screen:
+        move button 1 "yes" from 1:1,1 (Home) to 1:2,1 (Home)
+        move button 2 "no" from 1:1,2 (Home) to 1:2,2 (Home)
+        move button 3 "tea" from 1:1,3 (Home) to 1:2,3 (Home)
+
+      Left alone, as you asked:
+        button 1 "yes"
+        button 2 "no"
+
+      The repair will:
+        move button 3 "tea" from 1:2,3 (Home) to 1:1,3 (Home)
+
+      Nothing else will change. To go ahead, repeat the command with --confirm dfc3826c
+
+      """
+  })
+}
