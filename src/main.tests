@@ -1378,3 +1378,21 @@ test "a second --leave adds to the first" with scenarios {
       """
   })
 }
+
+type OneOfThree = Int where 1 <= it <= 3
+type Group = List<OneOfThree> where 1 <= it.size <= 3
+type Groups = List<Group> where 1 <= it.size <= 4
+
+test "an undo leaves just the buttons that --leave names, however they're grouped" (groups: Groups)
+    with scenarios {
+  named = groups.flat_map(group => copy group)
+  lists = groups.map(group => group.map(id => "{id}").join(","))
+  with_folder(three_journal, [], () => {
+    undo = "undo 2 --leave {lists.join(" --leave ")}"
+    expect output_of(undo) == output_of("undo 2 --leave {lists.join(",")}")
+
+    _ = saver(confirming(undo))
+    second_row = output_of("show").lines()[3]
+    for id in 1..=3 { expect second_row.contains("[{id} ") == named.has(id) }
+  })
+}
