@@ -18,6 +18,7 @@ None.
 12. If I hide a button and then unhide it, the board is exactly as it was.
 13. A recording is deleted only when the last episode that needs it is forgotten.
 14. A backup that I make and restore as README.md says gives me that board with all its recordings, whatever else is running.
+15. An undo never moves or removes a button that I asked it to leave.
 
 ## Other rules
 - The saver owns the board's folder, and both the screen and the helper make their edits through it. It draws no pictures and plays no sound.
@@ -28,7 +29,7 @@ None.
 - Hiding and unhiding are ordinary edits, described after any other lines for that button. For an undo, being hidden is one more part of a button. One that was removed while hidden comes back hidden, and its "add button" line ends with `, hidden`.
 - Removing a page removes its buttons and the buttons that open it. One that also has a recording stays, without its link.
 - A page has 1 to 99 rows and columns, fixed when it's made. No screen has more cells that can be touched.
-- `undo` takes a list of episodes, edits and inclusive ranges of episodes, in any order, and overlaps count once. `--screen` keeps only the chosen edits that were made on the screen. `--leave` repairs as if they hadn't touched the buttons that it names.
+- `undo` takes a list of episodes, edits and inclusive ranges of episodes, in any order, and overlaps count once. `--screen` keeps only the chosen edits that were made on the screen. `--leave` repairs as if they hadn't touched the buttons that it names, and several of them add up.
 - A malformed list or a backward range exits with 2. These exit with 1: a number or a range's end that isn't in the history, nothing left after `--screen`, a button to leave that no chosen edit touched, and an earlier undo that's still chosen along with anything else.
 - Chosen edits with no other edit between them are one slip, and the mistake is all of the slips. They're reversed newest first, part by part: a part goes back if it's as that slip left it, once the newer slips are reversed. The rules below for cells, pages and doors then apply once, to the result, so a cell that a button only passed through doesn't matter.
 - A list's standard form is oldest first, without ranges, and gives a wholly chosen episode by its number. A lone `2.1` keeps its name and its code, even if it's all of episode 2. The preview opens with a section for each item of it, and the code and `history` go by it. If it has several items, "What can't be as it was" gives pages and then buttons, by number.

@@ -64,7 +64,7 @@ fn run(folder: Path, command: Command) {
     :show => return commands.show(folder)
     :history(search) => return commands.list_history(folder, search.about, search.screen)
     :undo(list, undo) => {
-      leave = Set.of(undo.leave?.ids else [])
+      leave = Set.of(undo.leave.flat_map(buttons => copy buttons.ids))
       choice = Choice { items: list.items, only_screen: undo.screen, leave }
       overflow = PageId(undo.overflow)
       code = undo.confirm else return commands.preview_undo(folder, choice, overflow)

@@ -53,10 +53,10 @@ pub data Search {
 }
 
 pub data Undo {
-  confirm: Text?,     // make the repair, if it's still the one whose preview gave this code
-  overflow: Int = 1,  // the page for buttons that have no room on their own
-  screen: Bool,       // keep only the chosen edits that were made on the screen
-  leave: Buttons?,    // repair as if the chosen edits hadn't touched these buttons, such as 3,8
+  confirm: Text?,        // make the repair, if it's still the one whose preview gave this code
+  overflow: Int = 1,     // the page for buttons that have no room on their own
+  screen: Bool,          // keep only the chosen edits that were made on the screen
+  leave: List<Buttons>,  // repair as if the chosen edits hadn't touched these buttons, such as 3,8
 }
 
 pub data Tidy {
