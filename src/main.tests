@@ -1396,3 +1396,24 @@ test "an undo leaves just the buttons that --leave names, however they're groupe
     for id in 1..=3 { expect second_row.contains("[{id} ") == named.has(id) }
   })
 }
+
+test "a page that stays for a button that's left alone isn't put down to later work"
+    with scenarios {
+  first_edit = thirsty_journal.utf8_lossy().lines()[..2].map(line => "{line}\n").join("")
+  with_folder(first_edit, [], () => {
+    expect output_of("undo 1 --leave 1") == """
+      Episode 1, Wed 2020-01-01 10:00, by a helper:
+        add page 2 "Drinks"
+        add button 1 "Drinks" at 1:1,1 (Home), to open page 2 "Drinks"
+
+      What can't be as it was:
+        page 2 "Drinks" stays, because of a button that's left alone
+
+      Left alone, as you asked:
+        button 1 "Drinks"
+
+      There's nothing to undo.
+
+      """
+  })
+}
