@@ -1,10 +1,11 @@
 import ./boards { Button, ButtonId, Page, home }
+import ./histories { Span }
 import ./requests { RenamePage, Request, SetPicture }
 import ./samples {
   add, add_page, at, drinks, drinks_door, hide, link, move, no, only, perform, record, relabel,
   remove, remove_page, story, tea, unhide, yes,
 }
-import ./stories { random_history, random_slips }
+import ./stories { history_of_dragged_doors, random_history, random_slips }
 
 const first = only(1)
 
@@ -330,4 +331,66 @@ fn is_redone_by_a_slip(history: History, position: Size, chosen: [Int]) -> Bool 
       and (slip.pages.any((id, _) => made.pages.has(id))
         or slip.buttons.any((id, _) => made.buttons.has(id)))
   })
+}
+
+// The preview of undoing these slips. It's none if that's refused.
+fn preview_leaving(history: History, spans: [Span], leave: Set<ButtonId>) -> Preview? {
+  chosen = spans.flat_map(span => List.filled_by(span.end - span.first, i => span.first + i))
+  items = chosen.map(position => choices.Item.one(history.target_at(position)))
+  Preview.of(history, Choice { items, leave }, home) catch _ { none }
+}
+
+fn pages_that_stay(preview: Preview, history: History, reason: Str) -> List<PageId> {
+  (text, names) = (preview.text(history, Zone.new_utc()), Names.of(history))
+  preview.repaired.pages.keys()
+    .filter(page => text.contains("{names.page(page)} stays, {reason}\n"))
+}
+
+const for_work = "because later work uses it"
+const for_left = "because of a button that's left alone"
+
+test "a preview gives the true reason for a page that stays, whichever buttons are left" {
+  set_time_limit(120s)
+  var blamed_work = 0, blamed_left = 0
+  for seed in 0..3000 {
+    history = history_of_dragged_doors(u32(seed))
+    if history.edits.is_empty() { continue }
+    leave = Set.of([ButtonId(3 + seed % 7), ButtonId(3 + seed / 7 % 7)])
+
+    // If every edit from some point on is chosen, there's no later work.
+    to_the_end = Span { first: seed % history.edits.size / 2, end: history.edits.size }
+    if preview_leaving(history, [to_the_end], leave) is some(preview) {
+      expect pages_that_stay(preview, history, for_work).is_empty()
+    }
+
+    for spans in random_slips(history, u32(seed)) {
+      preview = preview_leaving(history, spans, leave) else continue
+      unasked = preview_leaving(history, spans, Set()) else continue
+      expect pages_that_stay(unasked, history, for_left).is_empty()
+
+      // Later work would keep its page without --leave too, and by a button that isn't left.
+      for page in pages_that_stay(preview, history, for_work) {
+        expect unasked.repaired.pages.has(page)
+        expect preview.repaired.buttons.any(
+          (id, button) => uses_page(button, page) and not leave.has(id)
+        )
+        blamed_work += 1
+      }
+
+      // No other button would use the page once every slip was reversed.
+      for page in pages_that_stay(preview, history, for_left) {
+        expect preview.reversal.wished.buttons.all((id, button) => {
+          leave.has(id) or not uses_page(button, page) or not unasked.repaired.pages.has(page)
+        })
+
+        blamed_left += 1
+      }
+    }
+  }
+
+  expect blamed_work >= 100 and blamed_left >= 100
+}
+
+fn uses_page(button: Button, page: PageId) -> Bool {
+  button.place.page == page or button.opens == page
 }
