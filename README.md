@@ -151,7 +151,7 @@ Before each edit or undo is saved, the new board is checked to be fit to use. It
 - Which doors stay, that a new door is needed and where it goes, which of two equally near cells is chosen, and just when there's no room. Thousands of random histories, with one slip or many, with and without hidden buttons, and with other edits in the way, are compared with a plain model of NOTES.md's rules in src/model.tests. On a crowded board, an undo can find no room where keeping other doors would have left some. `--overflow` can then name a page that has room.
 - Which of two buttons gets a cell that both left, and that the newer slips are reversed on an added page or door that has to stay. Such a door goes back from another page too, if every page can then be reached. On a crowded board it may stay, if a button that went back to the cell it left would cut a page off.
 - That reversing slips which no other edit has touched gives the board that the other edits alone would have made, and that each way of writing a list gives the same standard form, preview and code.
-- What a preview and the history say in words, which edits a search finds, which later edits a preview lists as kept or overridden, which removal it names as the latest, and that the code changes when the repair does. The code is a 32-bit hash, so two repairs share one about once in four billion times.
+- What a preview and the history say in words, which edits a search finds, which later edits a preview lists as kept or overridden, whether it puts a page that stays down to later work or to `--leave`, which removal it names as the latest, and that the code changes when the repair does. The code is a 32-bit hash, so two repairs share one about once in four billion times.
 - How a hidden button is drawn and sent to the screen, that other edits leave it hidden, and that a repair which changes none has the code that it had before hiding was added.
 - What each other kind of edit does, how edits are grouped, and the rest of the rule for when an episode expires.
 - That a changed byte in the journal is told from a crash, that the edits before any damage are shown with a warning, and that the first version's journals are still read.

@@ -23,6 +23,7 @@ pub type Shortfall =
   | needed_door(ButtonId, to: PageId)
   | page_changed(PageId)
   | page_in_use(PageId)
+  | page_left_alone(PageId)
   | button_removed_again(ButtonId, by: Target)
   | page_removed_again(PageId, by: Target)
 
@@ -222,12 +223,40 @@ pub spec fn names_real_doors(found: [Shortfall], repaired: Board) -> Bool {
   }
 }
 
+// The pages that the slips added, and that no button uses but those in `leave`, and doors that stay
+// as the way to them. `wished` is the board with every slip reversed.
+pub fn pages_used_only_by(leave: Set<ButtonId>, wished: Board, repaired: Board) -> Set<PageId> {
+  var pages = Set.of(repaired.pages.keys().filter(page => not wished.pages.has(page)))
+
+  // Once a page is found to be in use, so is the one that its door is on.
+  for _ in 0..repaired.pages.size {
+    count = pages.size
+    for id, button in repaired.buttons {
+      if leave.has(id) { continue }
+      wish = wished.buttons.get(id)
+      is_way = button.leads_to() is some(page) and pages.has(page)
+      if not is_way or wish?.place.page == button.place.page {
+        pages.swap_remove(button.place.page)
+      }
+
+      if button.opens is some(page) and (not is_way or wish?.opens == page) {
+        pages.swap_remove(page)
+      }
+    }
+
+    if pages.size == count { break }
+  }
+
+  pages
+}
+
 // Pages come first. Unless `by_number`, things are in the order of the slips' own lines.
 pub fn shortfalls(
   history: History,
   reversal: Reversal,
   repaired: Board,
   by_number: Bool = false,
+  pages_left_alone: Set<PageId> = Set(),
 ) -> List<Shortfall> {
   proved require any overflow: PageId {
     reverses_buttons(history.board, reversal.mistake, repaired, overflow)
@@ -249,7 +278,7 @@ pub fn shortfalls(
     if repaired.pages.get(id) == original { continue }
     found.push(
       if wished.pages.get(id) == original {
-        :page_in_use(id)
+        if pages_left_alone.has(id) { :page_left_alone(id) } else { :page_in_use(id) }
       } else if not wished.pages.has(id)
           and originals.removed_pages.has(id)
           and removals.pages.get(id) is some(position) {

@@ -8,7 +8,7 @@ import ./choices { Choice, Entry, Selection, are_chosen }
 import ./deltas { Delta, is_difference }
 import ./drafts { NoRoom }
 import ./findings { Relation, Shortfall }
-import ./histories { History, Target }
+import ./histories { History, Span, Target }
 import ./listings
 import ./repairs
 import ./retention
@@ -21,6 +21,7 @@ pub type Preview {
   pub readonly reversal: Reversal,
   pub readonly repaired: Board,
   pub readonly repair: Delta,
+  pages_left_alone: Set<PageId>,  // These stay only for buttons that are left alone.
 }
 
 pub fn Preview.of(history: History, choice: Choice, overflow: PageId) -> Preview {
@@ -133,7 +134,35 @@ pub fn Preview.of(history: History, choice: Choice, overflow: PageId) -> Preview
     boards, slips, choice.leave, history.fresh.button, mistake, repaired, overflow,
   )
   repair = Delta.between(history.board, repaired)
-  Preview { selection, reversal, repaired, repair }
+  pages_left_alone =
+    pages_kept_for(choice.leave, history, selection.slips, reversal.wished, repaired, overflow)
+  Preview { selection, reversal, repaired, repair, pages_left_alone }
+}
+
+fn pages_kept_for(
+  leave: Set<ButtonId>,
+  history: History,
+  slips: [Span],
+  wished: Board,
+  repaired: Board,
+  overflow: PageId,
+) -> Set<PageId> {
+  proved require reversals.are_slips(slips, history), history.board.pages.has(overflow)
+  claim terminates
+  claim never panics except [repairs.number_after]
+
+  if leave.is_empty() or repaired.pages.all((page, _) => wished.pages.has(page)) { return Set() }
+  var pages = findings.pages_used_only_by(leave, wished, repaired)
+
+  // A button can keep a page without using it, as when it has the cell that one there would go back
+  // to. Such a page would go if no button were left.
+  whole = Reversal.of(history, slips).mistake
+  unasked = repairs.repair(history.board, whole, overflow, history.fresh.button) catch NoRoom(_) {
+    return pages
+  }
+
+  pages.extend(repaired.pages.keys().filter(page => not unasked.pages.has(page)))
+  pages
 }
 
 pub fn Preview.is_empty(self) -> Bool { @repair.is_empty() }
@@ -157,8 +186,13 @@ pub fn Preview.text(self, history: History, local: Zone) -> Text {
   claim never panics
 
   names = Names.of(history)
-  shortfalls =
-    findings.shortfalls(history, @reversal, @repaired, by_number: @selection.form.size > 1)
+  shortfalls = findings.shortfalls(
+    history,
+    @reversal,
+    @repaired,
+    by_number: @selection.form.size > 1,
+    pages_left_alone: @pages_left_alone,
+  )
   involved = findings.involved_edits(history, @reversal, @repaired, shortfalls)
 
   var text = ""
@@ -206,6 +240,7 @@ fn explain(shortfall: Shortfall, names: Names) -> Text {
     :needed_door(id, to) => "{names.button(id)} is still needed as the way to {names.page(to)}"
     :page_changed(id) => "{names.page(id)} has been changed again since, and that stands"
     :page_in_use(id) => "{names.page(id)} stays, because later work uses it"
+    :page_left_alone(id) => "{names.page(id)} stays, because of a button that's left alone"
     :button_removed_again(id, by) => came_back(names.button(id), by)
     :page_removed_again(id, by) => came_back(names.page(id), by)
   }

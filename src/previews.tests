@@ -1,5 +1,4 @@
 import ./boards { Button, ButtonId, Page, home }
-import ./histories { Span }
 import ./requests { RenamePage, Request, SetPicture }
 import ./samples {
   add, add_page, at, drinks, drinks_door, hide, link, move, no, only, perform, record, relabel,
@@ -377,12 +376,17 @@ test "a preview gives the true reason for a page that stays, whichever buttons a
         blamed_work += 1
       }
 
-      // No other button would use the page once every slip was reversed.
+      // No other button that's on the page, or opens it, would do the same with every slip
+      // reversed.
       for page in pages_that_stay(preview, history, for_left) {
-        expect preview.reversal.wished.buttons.all((id, button) => {
-          leave.has(id) or not uses_page(button, page) or not unasked.repaired.pages.has(page)
+        is_used = preview.reversal.wished.buttons.any((id, wish) => {
+          now = preview.repaired.buttons.get(id) else return false
+          not leave.has(id)
+            and (wish.place.page == page and now.place.page == page
+              or wish.opens == page and now.opens == page)
         })
 
+        expect not is_used or not unasked.repaired.pages.has(page)
         blamed_left += 1
       }
     }
@@ -393,4 +397,20 @@ test "a preview gives the true reason for a page that stays, whichever buttons a
 
 fn uses_page(button: Button, page: PageId) -> Bool {
   button.place.page == page or button.opens == page
+}
+
+test "a page is put down to a button that's left alone just if nothing else keeps it" {
+  (pain, head, eyes) = (PageId(3), PageId(4), ButtonId(7))
+  slip = [add_page("Pain", at(1, 2, 1)), add_page("Head", at(3, 1, 1)), add("eyes", at(4, 1, 1))]
+  (later, for_eyes): (List<Request>, List<PageId>) = match each(0..3) {
+    0 => ([], [pain, head])
+    1 => ([add("back", at(3, 2, 2))], [head])
+    else => ([add("ears", at(4, 2, 2))], [])
+  }
+
+  history = story(slip, later)
+  preview = Preview.of(history, Choice { ..first, leave: Set.of([eyes]) }, home)
+  expect pages_that_stay(preview, history, for_left) == for_eyes
+  expect pages_that_stay(preview, history, for_work)
+    == [pain, head].filter(page => not for_eyes.has(page))
 }
