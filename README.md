@@ -138,7 +138,7 @@ Reading a command or a request is only tested, for all of the rules below.
 - A journal that's written whole reads back with the same edits and the same board, even if it loses its last newline.
 - A journal whose first line is whole gives a board that's fit to use, whatever comes after that line.
 - `tidy` forgets only whole episodes, oldest first, and the last to go is dated at least `--keep-days` ago. If it forgets any, it keeps at least one edit for every 30 of those days, whatever their dates.
-- Only `tidy` deletes a recording, and only one that an edit which it's forgetting in that run refers to.
+- Only `tidy` deletes a recording, and only one that an edit which it's forgetting in that run refers to. Telling a half-written file from a recording, by its name, is only tested.
 - A recording is deleted only if the whole journal can be read, as it's saved at that moment, and neither its board nor any of its edits refers to that recording. A repair brings back only recordings that the journal refers to.
 - The step that cuts off an unfinished end first asks for each recording that it finds, and that the rest of the journal doesn't refer to, to be set aside. No other recording is. Finding and moving them is only tested. So is that edits always take this step, and that `tidy` leaves such an end alone.
 

@@ -1,4 +1,5 @@
 # Reviews
+Bugs 1, 3 and 4 have since been fixed, and questions 1, 5 and 6 settled. The rest still stand.
 
 ## 2027-01-09, at 0e4500d
 Two bugs were found. Neither loses data.

@@ -424,10 +424,10 @@ pub fn Turn.sweep(self) {
   for inner in ["", @folder.recordings] { clear_half_written(@folder, inner) }
   moved = set_aside_unneeded(@folder, @journal.history)
   if moved == 0 { return }
+
   recordings = moved.with_noun("recording", "recordings")
-  warn(
-    "moved {recordings} that the journal doesn't name to {@folder.files.name_of(@folder.set_aside)}"
-  )
+  to = @folder.files.name_of(@folder.set_aside)
+  warn("moved {recordings} that the journal doesn't name to {to}")
 }
 
 // Whoever saves a file holds the lock, so no save is still using one of these.
