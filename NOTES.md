@@ -1,24 +1,16 @@
 # Notes
 
-## Open questions
-None.
-
 ## Rules that always hold
-1. An undo never moves a button that the mistake didn't move.
-2. An undo never loses work that was done since.
-3. I can get to every page from the home page, and no button hides another.
-4. No recording is deleted while the board, or an undo that's offered, refers to it.
-5. An undo does exactly what its preview showed, all of it or none.
-6. An edit that was reported as saved is still there after a crash or a power cut.
-7. No recording is deleted because the journal's end was dropped, even if the power fails meanwhile.
-8. If no other edit has touched what the slips changed, or is in the way, the board ends just as if they had never happened.
-9. Work done between the slips is as safe as work done after them.
-10. How I write the list never changes the repair.
-11. Hiding or unhiding a button changes nothing else about it, and nothing about any other.
-12. If I hide a button and then unhide it, the board is exactly as it was.
-13. A recording is deleted only when the last episode that needs it is forgotten.
-14. A backup that I make and restore as README.md says gives me that board with all its recordings, whatever else is running.
-15. An undo never moves or removes a button that I asked it to leave.
+1. An undo never moves a button that the mistake didn't move, and never moves or removes one that I asked it to leave.
+2. An undo never loses work that was done after the slips, or between them.
+3. If no other edit has touched what the slips changed, or is in the way, the board ends just as if they had never happened.
+4. An undo does exactly what its preview showed, all of it or none.
+5. How I write the list of slips never changes the repair.
+6. I can get to every page from the home page, and no button hides another.
+7. Hiding or unhiding a button changes nothing else on the board, so doing one and then the other leaves it exactly as it was.
+8. An edit that was reported as saved is still there after a crash or a power cut.
+9. A recording is deleted only when the last episode that needs it is forgotten. So none is deleted while the board or an offered undo refers to it, or because the journal's end was dropped, even if the power fails meanwhile.
+10. A backup that I make and restore as README.md says gives me that board with all its recordings, whatever else is running.
 
 ## Other rules
 - The saver owns the board's folder, and both the screen and the helper make their edits through it. It draws no pictures and plays no sound.
