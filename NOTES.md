@@ -15,7 +15,7 @@
 ## Other rules
 - The saver owns the board's folder, and both the screen and the helper make their edits through it. It draws no pictures and plays no sound.
 - An episode ends after 2 minutes without an edit, when the clock goes back, or when edits change from the screen's to a helper's or back. An undo is always an episode of its own.
-- `history --about` lists each edit whose description has the text, in either case, and each edit to a button or a page whose label or name has had it at any time in the retained history. An edit to a button isn't an edit to the page that it's on. With `--screen` it lists only those that were made on the screen.
+- `history --about` lists each edit whose description has the text, in either case, and each edit to a button or a page whose label or name has had it at any time in the retained history. It can miss the kinds of text that README.md's limits name. An edit to a button isn't an edit to the page that it's on. With `--screen` it lists only those that were made on the screen.
 - An edit is refused if it would put two buttons in a cell or cut a page off. So a page's last visible door can't be hidden, or removed without the page.
 - A hidden button keeps its cell, which counts as taken, and stays hidden when it's edited. It keeps its link too, but doesn't count as a door, even as an old one. Hiding a hidden button, or unhiding a visible one, changes nothing.
 - Hiding and unhiding are ordinary edits, described after any other lines for that button. For an undo, being hidden is one more part of a button. One that was removed while hidden comes back hidden, and its "add button" line ends with `, hidden`.
@@ -25,17 +25,17 @@
 - A malformed list or a backward range exits with 2. These exit with 1: a number or a range's end that isn't in the history, nothing left after `--screen`, a button to leave that no chosen edit touched, and an earlier undo that's still chosen along with anything else.
 - Chosen edits with no other edit between them are one slip, and the mistake is all of the slips. They're reversed newest first, part by part: a part goes back if it's as that slip left it, once the newer slips are reversed. The rules below for cells, pages and doors then apply once, to the result, so a cell that a button only passed through doesn't matter.
 - A list's standard form is oldest first, without ranges, and gives a wholly chosen episode by its number. A lone `2.1` keeps its name and its code, even if it's all of episode 2. The preview opens with a section for each item of it, and the code and `history` go by it. If it has several items, "What can't be as it was" gives pages and then buttons, by number.
-- A preview lists an edit that isn't chosen, once, if it bears on a slip before it. It's judged against the board with the slips after it reversed. A cell that a button only passed through isn't "its space".
+- A preview lists an edit that isn't chosen, once, if it bears on a slip before it, though very rarely it misses the one that makes a door stay. It's judged against the board with the slips after it reversed. A cell that a button only passed through isn't "its space".
 - Later work wins. Edits that depend on a mistake are kept, even if part of the mistake then has to stay, and the preview says which part and why.
 - A button or a page that has been on the board since a slip removed it isn't brought back for that slip, even if it wasn't changed meanwhile. The rest of the mistake is undone. If it stays away, the preview names its latest removal.
 - What's on the board goes by value. A cell, label or other part that's again what the mistake left counts as the mistake's, and the preview lists the later edits that it overrides. So two slips on one button can be undone, newest first.
-- A button whose old cell is taken goes to the nearest free cell on that page. If the page is full or gone, a moved button stays where it is, and a removed one goes to the home page, or to the page that `--overflow` names. If that's full too, the whole undo is refused.
+- A button whose old cell is taken goes to the nearest free cell on that page. If the page is full or gone, a moved button stays where it is, and a removed one goes to the home page, or to the page that `--overflow` names. If that's full too, the whole undo is refused, even where another arrangement had room.
 - Of two buttons that left one cell in different slips, the one that had it last gets it. The other goes to the nearest free cell, even if a slip has since put it back in that very cell.
 - A button that the mistake added stays if it's no longer as the mistake left it. A page that it added stays if later work uses it. A link stays, and a door that the mistake unhid stays visible, if it has become the only way to a page.
 - A page that stays only for buttons that `--leave` names "stays, because of a button that's left alone". That's so if only they and the doors on the way to them use it, or if it would go without `--leave`.
 - If a page or a door that one slip added has to stay, the newer slips to it are still reversed. If a newer slip removed such a page, and work done between the slips uses it, it comes back with a new door.
-- A door that has to stay still goes back like any moved button, from another page too. It stays on the page that it's on only if going back would cut a page off or leave a removed button no room, or if its old page is one that a slip added and nothing else keeps.
-- A restored page that has no way to it, even through another restored page, gets a new door, if possible where an old one was, and otherwise on the overflow page. A page that a slip added stays if the old door was on it. A door that `--leave` names doesn't count as an old one.
+- A door that has to stay still goes back like any moved button, from another page too. It stays on the page that it's on only if going back would cut a page off or leave a removed button no room, or if its old page is one that a slip added and nothing else keeps. Very rarely it stays because a button that would take its cell would cut a page off.
+- A restored page that has no way to it, even through another restored page, gets a new door, if possible where an old one was, and otherwise on the overflow page. A page that a slip added stays if the old door was on it. A door that `--leave` names doesn't count as an old one. Very rarely, new doors get other places or numbers than this would give.
 - Only `tidy` forgets history, and it keeps 90 days unless it's told otherwise. Only it deletes a recording, and only one that an episode which it forgets in that run refers to.
 - `tidy` and a confirmed undo clear half-written files, and move each recording that nothing refers to into `set-aside`, with a warning. That doesn't count as cleared, or change the exit code. If the move fails, `tidy` forgets nothing and exits with 3, and an undo is still saved, with a warning.
 - `tidy` ignores dates that are in the future or out of order. Among the rest, an episode's age is the sum of the pauses from its last edit to the newest, and each pause counts as 30 days at most.
@@ -47,7 +47,7 @@
 - Before an unfinished end is cut off, every recording that neither the board nor the remaining history refers to is moved to `set-aside`, even one that the new edit records again. If that fails, so does the edit. An edit that's refused or changes nothing leaves the end alone.
 - If `set-aside` has another sound under the same name, both are kept. The one that doesn't match the name gets its own SHA-256 as a suffix.
 - A command works on the one folder that it locked. If a backup is moved into that one's place meanwhile, it finishes on the old board. One that's still waiting for the lock gets the restored board.
-- `serve` outlives its folder. It sends `trouble` while there's none, and picks up one that's put in its place within 2 seconds.
+- `serve` outlives its folder, unless a plain file takes that name. It sends `trouble` while there's none, and picks up one that's put in its place within 2 seconds.
 - If the folder can't be watched, at the start or later, `serve` goes on without inotify until the folder is replaced, and notices changes within 2 seconds. It warns only once in a run.
 - A file `journal.syncing` that's left in the folder means that a sync may have failed. The next change then first writes the journal again, which needs room for a copy.
 - A new board's folder is private to its user. `init` refuses a folder that has recordings and no journal.

@@ -99,6 +99,15 @@ The program that draws the board runs `saver FOLDER serve`, and writes one JSON 
 
 Each request is answered in order, by a line whose `"event"` is `saved` (it's on the disk), `unchanged`, `refused` or `failed`. A `board` event has the whole board. It comes at the start and after any change, including a helper's, which is noticed through inotify. If the folder can't be watched, as when other programs have used up the watches, `serve` warns once on standard error and looks every second instead. A `trouble` event says that the folder needs a helper, or that the journal's end is unfinished and the next edit will drop it. A button's `recording` is the name of its sound file in `FOLDER/recordings`. A hidden button ends with `"hidden":true`. The screen has to draw its cell as empty, and do nothing when it's touched.
 
+## Limits
+- `--about` can miss Greek text that ends in a capital sigma, text with a line break or a direction mark, and text that only looks the same as what you typed. Try a shorter piece of the label.
+- An undo on a full page can be refused where another arrangement had room.
+- Very rarely, a preview names no edit as the cause of a door that stays, or a repair differs from the tests' model of the rules, mostly in its new doors.
+- Only `check` notices that a recording's file is gone.
+- Each jump of the clock can cost 30 days of history.
+- `serve` ends if a plain file takes its folder's name.
+- A saved edit exits with 101 if its output can't be written.
+
 ## What's proved
 A *slip* is a run of chosen edits with no other edit between them. A button's *parts* are its cell, label, picture, recording and link, and whether it's hidden. A *door* is a visible button that opens a page. A board is *fit to use* if every page can be reached from the home page through doors, every button has a cell of its own, and every link leads to a page.
 
