@@ -120,10 +120,10 @@ test "whatever happens to a line, the edits before it are read, and as many more
 }
 
 // The first version wrote this. A round trip wouldn't notice if the reader and writer both changed.
-const first_journal: [u8] = embed "golden/journal"
+const first_version: [u8] = embed "golden/first_version.journal"
 
 test "a journal from the first version is read, and written again byte for byte" {
-  journal = Journal.read(first_journal)
-  expect journal.ending == :clean and encode(journal.history).bytes == first_journal
+  journal = Journal.read(first_version)
+  expect journal.ending == :clean and encode(journal.history).bytes == first_version
   expect journal.history.board.buttons[ButtonId(2)].label == "té"
 }

@@ -506,7 +506,7 @@ test "whatever fails in any commands, the journal on the disk has all of its rec
 }
 
 // "tea" is removed in episode 2, brought back, recorded anew, relabeled "chai", and removed again.
-const chai_journal: [u8] = embed "golden/chai"
+const tea_removed_twice: [u8] = embed "golden/tea_removed_twice.journal"
 
 // Starts with a folder that has this journal and these sounds.
 fn with_folder(journal: [u8], sounds: [Str], scene: fn()) {
@@ -520,7 +520,7 @@ fn with_folder(journal: [u8], sounds: [Str], scene: fn()) {
 
 test "undoing the earlier of two removals leaves the work between them to the later"
     with scenarios {
-  with_folder(chai_journal, ["old", "new"], () => {
+  with_folder(tea_removed_twice, ["old", "new"], () => {
     expect output_of("undo 2") == """
       Episode 2, Sat 2020-01-11 10:00, on the screen:
         remove button 2 "tea" from 1:1,2 (Home)
@@ -544,7 +544,7 @@ test "undoing the earlier of two removals leaves the work between them to the la
 }
 
 fn chai_lines(count: Int) -> Text {
-  chai_journal.utf8_lossy().lines()[..count].map(line => "{line}\n").join("")
+  tea_removed_twice.utf8_lossy().lines()[..count].map(line => "{line}\n").join("")
 }
 
 test "one edit by a clock that's years ahead ages the history by 30 days" with scenarios {
@@ -756,7 +756,7 @@ test "check reports each thing that's wrong, and says that all is whole only if 
 }
 
 test "a search by a button's label finds the slip from when it had another" with scenarios {
-  with_folder(chai_journal, ["old", "new"], () => {
+  with_folder(tea_removed_twice, ["old", "new"], () => {
     expect output_of("history --about CHAI") == """
       Episode 1, Wed 2020-01-01 10:00, by a helper
         1.2  add button 2 "tea" at 1:1,2 (Home)
@@ -780,7 +780,7 @@ test "a search by a button's label finds the slip from when it had another" with
 }
 
 test "the history can be narrowed to the screen's edits, with or without a search" with scenarios {
-  with_folder(chai_journal, ["old", "new"], () => {
+  with_folder(tea_removed_twice, ["old", "new"], () => {
     expect output_of(each("history --screen", "history --screen --about chai")) == """
       Episode 2, Sat 2020-01-11 10:00, on the screen
         2.1  remove button 2 "tea" from 1:1,2 (Home)
@@ -795,10 +795,10 @@ test "the history can be narrowed to the screen's edits, with or without a searc
 }
 
 // Episodes 2 and 4 are slips. "yes" is moved on purpose between them, and "milk" is added after.
-const drinks_journal: [u8] = embed "golden/drinks"
+const page_removed_in_second_slip: [u8] = embed "golden/page_removed_in_second_slip.journal"
 
 test "a list's preview speaks of the end result" with scenarios {
-  with_folder(drinks_journal, [], () => {
+  with_folder(page_removed_in_second_slip, [], () => {
     expect output_of(each("undo 4,2", "undo 2.2,4-4,2.1,4.2")) == """
       Episode 2, Thu 2020-01-02 10:00, on the screen:
         move button 1 "yes" from 1:1,1 (Home) to 1:2,2 (Home)
@@ -835,10 +835,10 @@ test "a list's preview speaks of the end result" with scenarios {
 }
 
 // Episode 2 adds a button and episode 4 removes it. The page is then filled.
-const full_journal: [u8] = embed "golden/full"
+const slips_that_cancel: [u8] = embed "golden/slips_that_cancel.journal"
 
 test "slips that cancel out need no room" with scenarios {
-  with_folder(full_journal, [], () => {
+  with_folder(slips_that_cancel, [], () => {
     expect output_of("undo 2,4") == """
       Episode 2, Thu 2020-01-02 10:00, on the screen:
         add button 2 "zz" at 1:1,2 (Home)
@@ -854,7 +854,7 @@ test "slips that cancel out need no room" with scenarios {
 
 test "a list's repair is one episode, which can be undone, though not along with others"
     with scenarios {
-  with_folder(drinks_journal, [], () => {
+  with_folder(page_removed_in_second_slip, [], () => {
     before = output_of("show")
     expect output_of(confirming("undo 4,2.2")).starts_with("Saved in episode 6:")
     expect output_of("history").contains(", the undo of 2.2,4\n  6.1  add page 2")
@@ -865,22 +865,22 @@ test "a list's repair is one episode, which can be undone, though not along with
 }
 
 test "whatever fails, a list's repair is made whole or not at all" with scenarios {
-  with_folder(drinks_journal, [], () => {
+  with_folder(page_removed_in_second_slip, [], () => {
     check_all_or_nothing("b {confirming("undo 2,4")}", reads: ["b show"])
   })
 }
 
 test "a list's repair and an edit that want the same cell take turns" with scenarios {
-  with_folder(drinks_journal, [], () => {
+  with_folder(page_removed_in_second_slip, [], () => {
     check_concurrent("b {confirming("undo 2,4")}", "b add juice 1:1,1", reads: ["b show"])
   })
 }
 
 // The screen made episodes 2, 4 and 6. A helper recorded "help" anew in 3, and added "milk" in 5.
-const month_journal: [u8] = embed "golden/month"
+const month_of_slips: [u8] = embed "golden/month_of_slips.journal"
 
 test "a list can be narrowed to the screen's edits" with scenarios {
-  with_folder(month_journal, ["old", "new"], () => {
+  with_folder(month_of_slips, ["old", "new"], () => {
     expect output_of("undo 1-6 --screen") == output_of("undo 2,4,6")
     expect output_of("undo 3-5 --screen") == output_of("undo 4")
     expect saver(each("undo 3,5 --screen", "undo 1.2 --screen"))
@@ -893,7 +893,7 @@ test "a list can be narrowed to the screen's edits" with scenarios {
 }
 
 test "a month's slips are undone as one repair, however the list is written" with scenarios {
-  with_folder(month_journal, ["old", "new"], () => {
+  with_folder(month_of_slips, ["old", "new"], () => {
     expect output_of("undo 2-6 --screen --leave 1") == """
       Episode 2, Thu 2020-01-02 10:00, on the screen:
         move button 2 "tea" from 1:1,2 (Home) to 1:2,2 (Home)
@@ -941,7 +941,7 @@ test "a month's slips are undone as one repair, however the list is written" wit
 }
 
 test "only a button that a chosen edit touched can be left" with scenarios {
-  with_folder(drinks_journal, [], () => {
+  with_folder(page_removed_in_second_slip, [], () => {
     expect saver(each("undo 2,4 --leave 4", "undo 2-5 --screen --leave 1,4"))
       == refusal(`no chosen edit touched button 4 "milk", so it can't be left`)
     expect saver("undo 2,4 --leave {each("1,", "1-3", "x")}").exit_code == 2
@@ -950,7 +950,7 @@ test "only a button that a chosen edit touched can be left" with scenarios {
 
 test "buttons that are left are listed once each, by number, under their latest labels"
     with scenarios {
-  with_folder(month_journal, ["old", "new"], () => {
+  with_folder(month_of_slips, ["old", "new"], () => {
     _ = output_of("relabel 2 chai")
     expect output_of(each("undo 4 --leave 3,2,3", "undo 2,4 --leave 2,3")).ends_with("""
         remove button 3 "help" from 1:2,3 (Home)
@@ -966,11 +966,11 @@ test "buttons that are left are listed once each, by number, under their latest 
 }
 
 // "tea" is removed in episode 2. In episode 3, "milk" is added in its cell and given a recording.
-const milk_journal: [u8] = embed "golden/milk"
+const milk_in_teas_cell: [u8] = embed "golden/milk_in_teas_cell.journal"
 
 // Starts with "milk" hidden, in episode 4.
 fn with_hidden_milk(scene: fn()) {
-  with_folder(milk_journal, ["milk"], () => {
+  with_folder(milk_in_teas_cell, ["milk"], () => {
     expect output_of("hide 4") == "Saved in episode 4:\n  hide button 4 \"milk\"\n"
     scene()
   })
@@ -1076,15 +1076,15 @@ test "of two helpers who each hide one of a page's two doors, only one may" with
 }
 
 // "tea" is added in episode 1, and moved in episode 2.
-const moved_journal: [u8] = embed "golden/moved"
+const tea_moved: [u8] = embed "golden/tea_moved.journal"
 
 // "tea" gets "an old take" in episode 1, and is removed in episode 2. Episode 3 adds "milk".
-const retaken_journal: [u8] = embed "golden/retaken"
+const recorded_tea_removed: [u8] = embed "golden/recorded_tea_removed.journal"
 
 const set_one_aside = "saver: moved 1 recording that the journal doesn't name to b/set-aside\n"
 
 test "an undo sets aside the recording of an edit that was cut off" with scenarios {
-  with_folder(moved_journal, ["her own voice"], () => {
+  with_folder(tea_moved, ["her own voice"], () => {
     expect saver("undo 2 --confirm d378b7f5") == CommandResult {
       stdout: "Saved in episode 3:\n  move button 1 \"tea\" from 1:1,2 (Home) to 1:1,1 (Home)\n",
       stderr: set_one_aside,
@@ -1097,7 +1097,7 @@ test "an undo sets aside the recording of an edit that was cut off" with scenari
 
 test "so does tidy, which clears only the recording of the episodes that it forgets"
     with scenarios {
-  with_folder(retaken_journal, ["an old take", "her own voice"], () => {
+  with_folder(recorded_tea_removed, ["an old take", "her own voice"], () => {
     expect saver("tidy --keep-days 0") == CommandResult {
       stdout: "Forgot 3 episodes and cleared 1 recording.\n",
       stderr: set_one_aside,
@@ -1131,7 +1131,7 @@ test "wherever a journal is cut off, tidy deletes no sound that only the lost li
 test "whatever fails in a tidy or an undo, a recording that the journal doesn't name isn't lost"
     with scenarios {
   is_undo = each(false, true)
-  with_folder(retaken_journal, ["an old take", "her own voice"], () => {
+  with_folder(recorded_tea_removed, ["an old take", "her own voice"], () => {
     command = if is_undo { confirming("undo 3") } else { "tidy --keep-days 0" }
     _ = simulate(() => saver(command))
     power_loss()
@@ -1140,7 +1140,7 @@ test "whatever fails in a tidy or an undo, a recording that the journal doesn't 
 }
 
 test "if a recording can't be set aside, it stays, and tidy forgets nothing" with scenarios {
-  with_folder(moved_journal, ["her own voice"], () => {
+  with_folder(tea_moved, ["her own voice"], () => {
     write_file("b/set-aside", "not a folder")
     outcome = saver("tidy --keep-days 0")
     expect outcome.exit_code == 3 and outcome.stderr.contains("set-aside")
@@ -1156,7 +1156,7 @@ test "a tidy or an undo clears half-written files" with scenarios {
     name => "{name}.468a462e28c043be.saving~"
   )
   command = each("tidy", "undo 2 --confirm d378b7f5")
-  with_folder(moved_journal, [], () => {
+  with_folder(tea_moved, [], () => {
     for path in leavings { write_file(path, "half") }
     _ = output_of(command)
     for path in leavings { expect read_file(path) is none }
@@ -1184,7 +1184,7 @@ fn restoring_during(n: Int, command: concurrent fn() -> CommandResult) -> Comman
 
 test "a tidy that's at work during a restore leaves the restored board alone" with scenarios {
   (arguments, n) = (each("tidy", "tidy --keep-days 0"), each(1..=300))
-  with_folder(retaken_journal, ["an old take", "her own voice"], () => {
+  with_folder(recorded_tea_removed, ["an old take", "her own voice"], () => {
     write_file("copy/journal", chai_lines(4))
     write_file("copy/recordings/{recording_name("old")}", "old")
     outcome = restoring_during(n, () => saver(arguments)) else return
@@ -1221,7 +1221,7 @@ test "whenever a backup is restored, a command changes it only as one that had r
     with scenarios {
   set_time_limit(120s)
   (change, n) = (each(Change.all), each(1..=300))
-  journal = concat([retaken_journal.trim_end(), change.ending])
+  journal = concat([recorded_tea_removed.trim_end(), change.ending])
   with_folder(journal, ["an old take", "her own voice"], () => {
     if change is :failed_sync { write_file("b/journal.syncing", "") }
     for folder in ["copy", "twin"] {
@@ -1316,10 +1316,10 @@ test "whenever the watches run out, the screen has each new board within 2 secon
 }
 
 // Episode 2 adds Drinks, a helper puts "tea" on it, and episode 4 drags its door to Food.
-const dragged_journal: [u8] = embed "golden/dragged"
+const new_door_dragged: [u8] = embed "golden/new_door_dragged.journal"
 
 test "the door of a page that has to stay goes back from another page" with scenarios {
-  with_folder(dragged_journal, [], () => {
+  with_folder(new_door_dragged, [], () => {
     expect output_of("undo 2,4") == """
       Episode 2, Thu 2020-01-02 10:00, on the screen:
         add page 3 "Drinks"
@@ -1346,20 +1346,20 @@ test "the door of a page that has to stay goes back from another page" with scen
 
 // Episode 2 unhides "thirsty", which opens Drinks, and drags it to Food. Episode 3 removes the
 // other door to Drinks.
-const thirsty_journal: [u8] = embed "golden/thirsty"
+const unhidden_door_dragged: [u8] = embed "golden/unhidden_door_dragged.journal"
 
 test "so does a door that has to stay visible" with scenarios {
-  with_folder(thirsty_journal, [], () => {
+  with_folder(unhidden_door_dragged, [], () => {
     expect output_of("undo 2 --confirm 92acfc9c")
       == "Saved in episode 4:\n  move button 3 \"thirsty\" from 3:1,1 (Food) to 1:2,1 (Home)\n"
   })
 }
 
 // Episode 2 moves "yes", "no" and "tea" from the first row to the second.
-const three_journal: [u8] = embed "golden/three"
+const three_buttons_moved: [u8] = embed "golden/three_buttons_moved.journal"
 
 test "a second --leave adds to the first" with scenarios {
-  with_folder(three_journal, [], () => {
+  with_folder(three_buttons_moved, [], () => {
     expect output_of("undo 2 --leave 1 --leave 2") == """
       Episode 2, Thu 2020-01-02 10:00, on the screen:
         move button 1 "yes" from 1:1,1 (Home) to 1:2,1 (Home)
@@ -1387,7 +1387,7 @@ test "an undo leaves just the buttons that --leave names, however they're groupe
     with scenarios {
   named = groups.flat_map(group => copy group)
   lists = groups.map(group => group.map(id => "{id}").join(","))
-  with_folder(three_journal, [], () => {
+  with_folder(three_buttons_moved, [], () => {
     undo = "undo 2 --leave {lists.join(" --leave ")}"
     expect output_of(undo) == output_of("undo 2 --leave {lists.join(",")}")
 
@@ -1399,7 +1399,7 @@ test "an undo leaves just the buttons that --leave names, however they're groupe
 
 test "a page that stays for a button that's left alone isn't put down to later work"
     with scenarios {
-  first_edit = thirsty_journal.utf8_lossy().lines()[..2].map(line => "{line}\n").join("")
+  first_edit = unhidden_door_dragged.utf8_lossy().lines()[..2].map(line => "{line}\n").join("")
   with_folder(first_edit, [], () => {
     expect output_of("undo 1 --leave 1") == """
       Episode 1, Wed 2020-01-01 10:00, by a helper:
