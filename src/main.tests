@@ -81,7 +81,7 @@ test "every kind of edit shows on the board" with scenarios {
 
 test "a refused command says why, and saves nothing" with scenarios {
   with_board(() => {
-    before = read_file("b/journal")
+    before = journal_text()
     expect saver("move 1 1:1,2") == refusal("two buttons would be at 1:1,2 (Home)")
     expect saver("add x 1:3,1") == refusal("there's no cell 1:3,1 (Home)")
     expect saver("add x 9:1,1") == refusal("there's no cell 9:1,1")
@@ -96,13 +96,13 @@ test "a refused command says why, and saves nothing" with scenarios {
     expect run_command("other show")
       == refusal("there's no board in that folder. Make one with init")
     for cell in ["1:0,1", "1:1,100", "1:1", "x"] { expect saver("add x {cell}").exit_code == 2 }
-    expect read_file("b/journal") == before
+    expect journal_text() == before
   })
 }
 
 test "a damaged journal still shows the board as it was before the damage" with scenarios {
   with_board(() => {
-    write_file("b/journal", (read_file("b/journal") else "").replace(`"tea"`, `"tee"`))
+    write_file("b/journal", journal_text().replace(`"tea"`, `"tee"`))
     shown = saver("show")
     expect shown.exit_code == 3 and shown.stderr.contains("line 5 of the journal is damaged")
     expect shown.stdout.contains("[3 Drinks →2]")
@@ -126,11 +126,17 @@ fn next_week(arguments: Str) {
   _ = output_of(arguments)
 }
 
-// Previews an undo, and returns the arguments that confirm it.
-fn confirming(undo: Str) -> Text {
-  code = output_of(undo).words().last() else panic("a preview isn't empty")
-  "{undo} --confirm {code}"
+// Previews an undo, which has to work, and returns the arguments that confirm it.
+fn confirming(undo: Str) -> Text { with_code(undo, output_of(undo)) }
+
+// The same for an undo whose preview may be refused, or come with a warning.
+fn trying_to_confirm(undo: Str) -> Text { with_code(undo, saver(undo).stdout) }
+
+fn with_code(undo: Str, preview: Str) -> Text {
+  "{undo} --confirm {preview.words().last() else "none"}"
 }
+
+fn journal_text() -> Text { read_file("b/journal") else panic("the board has a journal") }
 
 test "a mistake from weeks ago is undone, and that can be undone too" with scenarios {
   with_board(() => {
@@ -216,7 +222,7 @@ test "an undo sets aside a recording that a crash left behind, and no other file
 
 test "nothing is cleared while the journal is damaged" with scenarios {
   with_spoiled_recording(() => {
-    write_file("b/journal", (read_file("b/journal") else "").replace(`"tea"`, `"tee"`))
+    write_file("b/journal", journal_text().replace(`"tea"`, `"tee"`))
     expect saver("tidy --keep-days 0").exit_code == 3
     expect has_recording("tea, please") and has_recording("crackle")
   })
@@ -224,7 +230,7 @@ test "nothing is cleared while the journal is damaged" with scenarios {
 
 test "a changed byte in the last line loses neither that edit nor its recording" with scenarios {
   with_board(() => {
-    whole = read_file("b/journal") else ""
+    whole = journal_text()
     name = recording_name("tea, please")
     decayed = each(whole.replace(name, "x{name[1..]}"), "{whole[..whole.size - 1]}x")
     write_file("b/journal", decayed)
@@ -233,18 +239,18 @@ test "a changed byte in the last line loses neither that edit nor its recording"
       expect outcome.exit_code == 3 and outcome.stderr.contains("line 6 of the journal is damaged")
     }
 
-    expect read_file("b/journal") == decayed and has_recording("tea, please")
+    expect journal_text() == decayed and has_recording("tea, please")
   })
 }
 
 test "nothing is forgotten or cleared while the journal's last line can't be read" with scenarios {
   with_board(() => {
-    whole = read_file("b/journal") else ""
+    whole = journal_text()
     torn = whole[..whole.size - 9]
     write_file("b/journal", torn)
     outcome = saver(each("tidy", "tidy --keep-days 0"))
     expect outcome.exit_code == 3 and outcome.stderr.contains("line 6 of the journal is unfinished")
-    expect read_file("b/journal") == torn and has_recording("tea, please")
+    expect journal_text() == torn and has_recording("tea, please")
 
     // The next edit drops that line, and sets its sound aside.
     expect saver("relabel 1 ja").stderr.contains("dropped an unfinished edit")
@@ -377,7 +383,7 @@ test "a helper's undo reaches the screen, even after a tidy has replaced the jou
 test "damage leaves the user a board to speak with, and a restored backup is picked up"
     with scenarios {
   with_board(() => {
-    backup = read_file("b/journal") else ""
+    backup = journal_text()
     write_file("b/journal", backup.replace(`"tea"`, `"tee"`))
     screen = start_screen()
     expect screen.stdout().contains(`{"event":"trouble","reason":"line 5 of the journal is damaged`)
@@ -390,7 +396,7 @@ test "damage leaves the user a board to speak with, and a restored backup is pic
 test "a line that's taken out of the journal leaves the user a board to speak with" with scenarios {
   with_board(() => {
     // Line 5 adds "tea", and line 6 gives it a recording.
-    lines = (read_file("b/journal") else "").lines().map(line => "{line}\n")
+    lines = journal_text().lines().map(line => "{line}\n")
     write_file("b/journal", lines[..4].join("") + lines[5])
     screen = start_screen()
     expect screen.stdout().contains(`"label":"Drinks"`)
@@ -402,7 +408,7 @@ test "a line that's taken out of the journal leaves the user a board to speak wi
 test "the screen is told of trouble when the journal is cut short under it" with scenarios {
   with_board(() => {
     screen = start_screen()
-    whole = read_file("b/journal") else ""
+    whole = journal_text()
     events = events_during(screen, () => write_file("b/journal", whole[..whole.size - 9]))
     expect events.size == 2 and not events[0].contains("recording")
     expect events[1].starts_with(`{"event":"trouble","reason":"line 6 of the journal is unfinished`)
@@ -413,7 +419,7 @@ test "nobody is shown a board with part of its journal left out, unless they're 
     with scenarios {
   with_board(() => {
     next_week("remove 1")
-    whole = read_file("b/journal") else ""
+    whole = journal_text()
     first = whole.lines()[0].size + 1
     kept = whole[..first + cut % (whole.size - first)]
 
@@ -427,7 +433,7 @@ test "nobody is shown a board with part of its journal left out, unless they're 
       expect told.contains("unfinished")
     }
 
-    expect read_file("b/journal") == kept
+    expect journal_text() == kept
   })
 }
 
@@ -481,7 +487,7 @@ fn command_for(chore: Chore, position: Int) -> Text {
     :record => "record 4 {if position % 2 == 0 { "noise" } else { "tea" }}.wav"
     :silence => "silence 4"
     :remove => "remove-page 2"
-    :undo => "undo 2 --confirm {saver("undo 2").stdout.words().last() else "none"}"
+    :undo => trying_to_confirm("undo 2")
     :tidy => "tidy --keep-days 10"
     :forget => "tidy --keep-days 0"
   }
@@ -543,21 +549,21 @@ test "undoing the earlier of two removals leaves the work between them to the la
   })
 }
 
-fn chai_lines(count: Int) -> Text {
-  tea_removed_twice.utf8_lossy().lines()[..count].map(line => "{line}\n").join("")
+fn first_lines(journal: [u8], count: Int) -> Text {
+  journal.utf8_lossy().lines()[..count].map(line => "{line}\n").join("")
 }
 
 test "one edit by a clock that's years ahead ages the history by 30 days" with scenarios {
   wrong = `d25c1409 {"episode":3,"at":"2025-01-01T10:00:00Z","by":"helper","delta":{"pages":[],`
     + `"buttons":[[3,{"after":{"place":{"page":1,"row":2,"column":1},"label":"no"}}]]}}`
-  with_folder("{chai_lines(5)}{wrong}\n", ["old"], () => {
+  with_folder("{first_lines(tea_removed_twice, 5)}{wrong}\n", ["old"], () => {
     expect output_of("tidy") == "Forgot 0 episodes and cleared 0 recordings.\n"
     expect output_of("tidy --keep-days 30") == "Forgot 2 episodes and cleared 1 recording.\n"
   })
 }
 
 test "a last line that lacks only its newline is kept by the next edit" with scenarios {
-  with_folder(chai_lines(4).trim_end(), ["old"], () => {
+  with_folder(first_lines(tea_removed_twice, 4).trim_end(), ["old"], () => {
     expect output_of("relabel 2 chai")
       == "Saved in episode 2:\n  relabel button 2 \"tea\" as \"chai\"\n"
     expect output_of("show") == """
@@ -571,7 +577,7 @@ test "a last line that lacks only its newline is kept by the next edit" with sce
 }
 
 test "every command does the same, whether or not the journal has its last newline" with scenarios {
-  whole = chai_lines(each(1..=9))
+  whole = first_lines(tea_removed_twice, each(1..=9))
   with_folder(whole, ["old", "new"], () => {
     for arguments in [
       "show",
@@ -579,7 +585,7 @@ test "every command does the same, whether or not the journal has its last newli
       "check",
       "serve",
       "undo 1",
-      "undo 1 --confirm {saver("undo 1").stdout.words().last() else "none"}",
+      trying_to_confirm("undo 1"),
       "add milk 1:2,2",
       "add milk 1:9,9",
       "tidy",
@@ -596,9 +602,7 @@ test "every command does the same, whether or not the journal has its last newli
   })
 }
 
-fn remove_last_newline() {
-  write_file("b/journal", (read_file("b/journal") else "").trim_end())
-}
+fn remove_last_newline() { write_file("b/journal", journal_text().trim_end()) }
 
 test "the screen isn't troubled by a lost newline, and keeps the edit before it" with scenarios {
   with_board(() => {
@@ -629,7 +633,8 @@ test "whatever fails in the next command, a line with no newline is still a save
 }
 
 test "the recording that an unfinished end named can be given to a button again" with scenarios {
-  torn = chai_lines(3) + `ed91ed69 {"episode":1,"at":"2020-01-01T10:00:30Z","by":"help`
+  torn = first_lines(tea_removed_twice, 3)
+    + `ed91ed69 {"episode":1,"at":"2020-01-01T10:00:30Z","by":"help`
   with_folder(torn, ["old"], () => {
     added = saver("add no 1:2,1")
     expect added.exit_code == 0
@@ -649,10 +654,10 @@ fn is_set_aside(sound: Str) -> Bool { read_file("b/set-aside/{recording_name(sou
 fn with_lost_end(scene: fn()) {
   with_board(() => {
     next_week("relabel 1 ja")
-    kept = read_file("b/journal") else ""
+    kept = journal_text()
     _ = output_of("record 1 noise.wav")
     expect run_command("b record 2 -", input: "no!").exit_code == 0
-    lost = (read_file("b/journal") else "").size - kept.size
+    lost = journal_text().size - kept.size
     write_file("b/journal", concat([kept, List.filled(lost, u8(0))]))
     scene()
   })
@@ -660,24 +665,22 @@ fn with_lost_end(scene: fn()) {
 
 type Ender = edit_label | same_sound | new_sound | undo | touch
 
-// Runs a command that drops an unfinished end. An undo needs `code`.
-fn drop_end(ender: Ender, code: Str) -> CommandResult {
+// Runs a command that drops an unfinished end. `undo` is the arguments that confirm one.
+fn drop_end(ender: Ender, undo: Str) -> CommandResult {
   match ender {
     :edit_label => saver("relabel 2 nein")
     :same_sound => saver("record 1 noise.wav")
     :new_sound => run_command("b record 1 -", input: "yes!")
-    :undo => saver("undo 2 --confirm {code}")
+    :undo => saver(undo)
     :touch => run_command("b serve", input: `{"do":"remove","button":2}`)
   }
 }
-
-fn code_for_undo() -> Text { saver("undo 2").stdout.words().last() else "none" }
 
 test "whatever drops an end, just the recordings that nothing else needs are set aside"
     with scenarios {
   ender = each(Ender.all)
   with_lost_end(() => {
-    outcome = drop_end(ender, code_for_undo())
+    outcome = drop_end(ender, trying_to_confirm("undo 2"))
     expect outcome.exit_code == 0 and outcome.stderr.contains("moved 2 recordings to b/set-aside")
     expect not is_set_aside("tea, please") and not is_set_aside("yes!")
     _ = output_of("check")
@@ -688,12 +691,12 @@ test "whatever drops an end, just the recordings that nothing else needs are set
 
 test "a command that saves no edit neither drops an end nor sets anything aside" with scenarios {
   with_lost_end(() => {
-    torn = read_file("b/journal")
+    torn = journal_text()
     for arguments in ["move 1 1:1,2", "record 9 tea.wav", "record 4 tea.wav", "tidy", "serve"] {
       _ = saver(arguments)
     }
 
-    expect read_file("b/journal") == torn and has_recording("crackle") and has_recording("no!")
+    expect journal_text() == torn and has_recording("crackle") and has_recording("no!")
   })
 }
 
@@ -701,14 +704,14 @@ test "whatever fails as an end is dropped, none of its recordings is lost" with 
   set_time_limit(120s)
   ender = each(Ender.all)
   with_lost_end(() => {
-    code = code_for_undo()
-    _ = simulate(() => drop_end(ender, code))
+    undo = trying_to_confirm("undo 2")
+    _ = simulate(() => drop_end(ender, undo))
     if each(false, true) { expect saver("relabel 4 chai").exit_code == 0 }
     power_loss()
     expect saver("relabel 4 cocoa").exit_code == 0
 
     // An edit that failed may have left the sound that it had saved.
-    journal = read_file("b/journal") else ""
+    journal = journal_text()
     has_stray = ["crackle", "yes!"].any(
       sound => has_recording(sound) and not journal.contains(recording_name(sound))
     )
@@ -733,7 +736,7 @@ test "setting a recording aside loses no file that has its name there" with scen
 }
 
 test "check doesn't call a history whole if its end is unfinished" with scenarios {
-  with_folder(chai_lines(3) + "ed91ed69 ", ["old"], () => {
+  with_folder(first_lines(tea_removed_twice, 3) + "ed91ed69 ", ["old"], () => {
     expect saver("check") == CommandResult {
       exit_code: 3,
       stdout: "The journal ends with an unfinished edit, which is left out.\n",
@@ -746,13 +749,17 @@ test "check reports each thing that's wrong, and says that all is whole only if 
     with scenarios {
   (ending, fault) = each(("", ""), ("12ab", "unfinished"), ("12ab\n", "is damaged"))
   has_sound = each(true, false)
-  with_folder(chai_lines(4) + ending, if has_sound { ["old"] } else { ["new"] }, () => {
-    outcome = saver("check")
-    (told, is_whole) = (outcome.stdout + outcome.stderr, ending == "" and has_sound)
-    expect outcome.exit_code == if is_whole { 0 } else { 3 }
-    expect told.contains("whole") == is_whole and told.contains(fault)
-    expect told.contains("is missing") != has_sound
-  })
+  with_folder(
+    first_lines(tea_removed_twice, 4) + ending,
+    if has_sound { ["old"] } else { ["new"] },
+    () => {
+      outcome = saver("check")
+      (told, is_whole) = (outcome.stdout + outcome.stderr, ending == "" and has_sound)
+      expect outcome.exit_code == if is_whole { 0 } else { 3 }
+      expect told.contains("whole") == is_whole and told.contains(fault)
+      expect told.contains("is missing") != has_sound
+    },
+  )
 }
 
 test "a search by a button's label finds the slip from when it had another" with scenarios {
@@ -1059,8 +1066,8 @@ test "an accidental hiding is undone, and that can be undone too" with scenarios
 test "a page's last visible door can't be hidden or taken away" with scenarios {
   with_board(() => {
     cut_off = refusal(`page 2 "Drinks" would have no way to it from the home page`)
-    before = read_file("b/journal")
-    expect saver("hide 3") == cut_off and read_file("b/journal") == before
+    before = journal_text()
+    expect saver("hide 3") == cut_off and journal_text() == before
 
     for arguments in ["link 1 2", "hide 3"] { _ = output_of(arguments) }
     expect saver(each("hide 1", "remove 1", "link 1", "move 1 2:2,2")) == cut_off
@@ -1095,7 +1102,7 @@ test "an undo sets aside the recording of an edit that was cut off" with scenari
   })
 }
 
-test "so does tidy, which clears only the recording of the episodes that it forgets"
+test "tidy sets aside the recording of an edit that was cut off, and clears a forgotten one"
     with scenarios {
   with_folder(recorded_tea_removed, ["an old take", "her own voice"], () => {
     expect saver("tidy --keep-days 0") == CommandResult {
@@ -1111,10 +1118,10 @@ test "so does tidy, which clears only the recording of the episodes that it forg
 
 test "wherever a journal is cut off, tidy deletes no sound that only the lost lines named"
     with scenarios {
-  (kept, days) = (chai_lines(each(1..=9)), each(0, 5, 90))
+  (kept, days) = (first_lines(tea_removed_twice, each(1..=9)), each(0, 5, 90))
   with_folder(kept, ["old", "new"], () => {
     outcome = saver("tidy --keep-days {days}")
-    left = read_file("b/journal") else ""
+    left = journal_text()
     var cleared = 0, moved = 0
     for sound in ["old", "new"] {
       name = recording_name(sound)
@@ -1185,7 +1192,7 @@ fn restoring_during(n: Int, command: concurrent fn() -> CommandResult) -> Comman
 test "a tidy that's at work during a restore leaves the restored board alone" with scenarios {
   (arguments, n) = (each("tidy", "tidy --keep-days 0"), each(1..=300))
   with_folder(recorded_tea_removed, ["an old take", "her own voice"], () => {
-    write_file("copy/journal", chai_lines(4))
+    write_file("copy/journal", first_lines(tea_removed_twice, 4))
     write_file("copy/recordings/{recording_name("old")}", "old")
     outcome = restoring_during(n, () => saver(arguments)) else return
     expect n < 300
@@ -1225,7 +1232,7 @@ test "whenever a backup is restored, a command changes it only as one that had r
   with_folder(journal, ["an old take", "her own voice"], () => {
     if change is :failed_sync { write_file("b/journal.syncing", "") }
     for folder in ["copy", "twin"] {
-      write_file("{folder}/journal", chai_lines(4))
+      write_file("{folder}/journal", first_lines(tea_removed_twice, 4))
       write_file("{folder}/recordings/{recording_name("old")}", "old")
       write_file("{folder}/.journal.468a462e28c043be.saving~", "half")
     }
@@ -1266,7 +1273,7 @@ test "whenever the watches run out, the screen has each new board within 2 secon
   is_chatty: Bool,
 ) with scenarios {
   with_board(() => {
-    backup = read_file("b/journal") else ""
+    backup = journal_text()
     limit_watches(first_watches % 3)
     screen = start_screen()
     var label = "yes"
@@ -1348,7 +1355,7 @@ test "the door of a page that has to stay goes back from another page" with scen
 // other door to Drinks.
 const unhidden_door_dragged: [u8] = embed "golden/unhidden_door_dragged.journal"
 
-test "so does a door that has to stay visible" with scenarios {
+test "a door that has to stay visible goes back from another page" with scenarios {
   with_folder(unhidden_door_dragged, [], () => {
     expect output_of("undo 2 --confirm 92acfc9c")
       == "Saved in episode 4:\n  move button 3 \"thirsty\" from 3:1,1 (Food) to 1:2,1 (Home)\n"
@@ -1399,8 +1406,7 @@ test "an undo leaves just the buttons that --leave names, however they're groupe
 
 test "a page that stays for a button that's left alone isn't put down to later work"
     with scenarios {
-  first_edit = unhidden_door_dragged.utf8_lossy().lines()[..2].map(line => "{line}\n").join("")
-  with_folder(first_edit, [], () => {
+  with_folder(first_lines(unhidden_door_dragged, 2), [], () => {
     expect output_of("undo 1 --leave 1") == """
       Episode 1, Wed 2020-01-01 10:00, by a helper:
         add page 2 "Drinks"
