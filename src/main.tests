@@ -1,48 +1,26 @@
 // These tests run the real main on a simulated machine.
 import sim
+import server/scenarios {
+  CommandResult, HostProcess, check_all_or_nothing, check_concurrent, main_host, move_clock,
+  power_loss, read_file, read_file_bytes, remove_file, run_command, start_command, wait, write_file,
+}
 import ./journals
 import ./requests { recording_name }
-import server/scenarios {
-  CommandResult, HostProcess, start_command, check_all_or_nothing, check_concurrent, main_host,
-  move_clock, power_loss, read_file, read_file_bytes, remove_file, run_command, wait, write_file,
+import ./scenes/goldens {
+  first_lines, month_of_slips, new_door_dragged, page_removed_in_second_slip, recorded_tea_removed,
+  slips_that_cancel, tea_moved, tea_removed_twice, three_buttons_moved, unhidden_door_dragged,
+}
+import ./scenes/setups {
+  with_board, with_folder, with_hidden_milk, with_lost_end, with_spoiled_recording,
+}
+import ./scenes/steps {
+  Ender, confirming, drop_end, has_recording, is_set_aside, journal_text, next_week, output_of,
+  refusal, remove_last_newline, restore, saver, set_one_aside, trying_to_confirm,
 }
 
-fn saver(arguments: Str) -> CommandResult { run_command("b {arguments}") }
+with scenarios
 
-// Runs a command that has to work, and returns what it prints.
-fn output_of(arguments: Str) -> Text {
-  outcome = saver(arguments)
-  expect (outcome.exit_code, outcome.stderr) == (0, "")
-  outcome.stdout
-}
-
-fn refusal(reason: Str) -> CommandResult {
-  CommandResult { exit_code: 1, stderr: "saver: {reason}\n" }
-}
-
-// Starts with episode 1, in which a helper made this board. Only "tea" has a recording.
-//
-// Home:  1 yes  2 no  3 Drinks        Drinks:  4 tea  .  .
-//        .      .     .                        .      .  .
-fn with_board(scene: fn()) {
-  files: [(Str, [u8])] = [("tea.wav", "tea, please"), ("noise.wav", "crackle"), ("empty.wav", "")]
-  scenarios.run(main, autostart: false, files: files, () => {
-    for arguments in [
-      "init --rows 2 --columns 3",
-      "add yes 1:1,1",
-      "add no 1:1,2",
-      "add-page Drinks 1:1,3",
-      "add tea 2:1,1",
-      "record 4 tea.wav",
-    ] {
-      _ = output_of(arguments)
-    }
-
-    scene()
-  })
-}
-
-test "every kind of edit shows on the board" with scenarios {
+test "every kind of edit shows on the board" {
   with_board(() => {
     expect output_of("move 1 1:2,1")
       == "Saved in episode 1:\n  move button 1 \"yes\" from 1:1,1 (Home) to 1:2,1 (Home)\n"
@@ -79,7 +57,7 @@ test "every kind of edit shows on the board" with scenarios {
   })
 }
 
-test "a refused command says why, and saves nothing" with scenarios {
+test "a refused command says why, and saves nothing" {
   with_board(() => {
     before = journal_text()
     expect saver("move 1 1:1,2") == refusal("two buttons would be at 1:1,2 (Home)")
@@ -100,7 +78,7 @@ test "a refused command says why, and saves nothing" with scenarios {
   })
 }
 
-test "a damaged journal still shows the board as it was before the damage" with scenarios {
+test "a damaged journal still shows the board as it was before the damage" {
   with_board(() => {
     write_file("b/journal", journal_text().replace(`"tea"`, `"tee"`))
     shown = saver("show")
@@ -110,7 +88,7 @@ test "a damaged journal still shows the board as it was before the damage" with 
   })
 }
 
-test "the history lists episodes, and can be searched" with scenarios {
+test "the history lists episodes, and can be searched" {
   with_board(() => {
     wait(3m)
     _ = output_of("remove 4")
@@ -120,25 +98,7 @@ test "the history lists episodes, and can be searched" with scenarios {
   })
 }
 
-// Makes an edit a week later, so that it's an episode of its own.
-fn next_week(arguments: Str) {
-  move_clock(7 * 24h)
-  _ = output_of(arguments)
-}
-
-// Previews an undo, which has to work, and returns the arguments that confirm it.
-fn confirming(undo: Str) -> Text { with_code(undo, output_of(undo)) }
-
-// The same for an undo whose preview may be refused, or come with a warning.
-fn trying_to_confirm(undo: Str) -> Text { with_code(undo, saver(undo).stdout) }
-
-fn with_code(undo: Str, preview: Str) -> Text {
-  "{undo} --confirm {preview.words().last() else "none"}"
-}
-
-fn journal_text() -> Text { read_file("b/journal") else panic("the board has a journal") }
-
-test "a mistake from weeks ago is undone, and that can be undone too" with scenarios {
+test "a mistake from weeks ago is undone, and that can be undone too" {
   with_board(() => {
     for arguments in ["remove 4", "add milk 2:1,1", "relabel 1 ja"] { next_week(arguments) }
     before = output_of("show")
@@ -156,7 +116,7 @@ test "a mistake from weeks ago is undone, and that can be undone too" with scena
   })
 }
 
-test "a repair that has changed since its preview isn't made" with scenarios {
+test "a repair that has changed since its preview isn't made" {
   with_board(() => {
     next_week("remove 4")
     confirm = confirming("undo 2.1")
@@ -168,33 +128,21 @@ test "a repair that has changed since its preview isn't made" with scenarios {
   })
 }
 
-test "whatever fails, an undo is made whole or not at all" with scenarios {
+test "whatever fails, an undo is made whole or not at all" {
   with_board(() => {
     next_week("remove-page 2")
     check_all_or_nothing("b {confirming("undo 2")}", reads: ["b show"])
   })
 }
 
-test "an undo and an edit that want the same cell take turns" with scenarios {
+test "an undo and an edit that want the same cell take turns" {
   with_board(() => {
     next_week("remove 4")
     check_concurrent("b {confirming("undo 2")}", "b add milk 2:1,1", reads: ["b show"])
   })
 }
 
-fn has_recording(sound: Str) -> Bool { read_file("b/recordings/{recording_name(sound)}") == sound }
-
-// In episode 2, tea's recording is replaced by noise. Episode 3 is two weeks after that.
-fn with_spoiled_recording(scene: fn()) {
-  with_board(() => {
-    next_week("record 4 noise.wav")
-    move_clock(7 * 24h + 1h)
-    next_week("relabel 1 ja")
-    scene()
-  })
-}
-
-test "a recording is kept for as long as an undo could bring it back" with scenarios {
+test "a recording is kept for as long as an undo could bring it back" {
   with_spoiled_recording(() => {
     expect output_of(each("tidy", "tidy --keep-days 9223372036854775807"))
       == "Forgot 0 episodes and cleared 0 recordings.\n"
@@ -209,7 +157,7 @@ test "a recording is kept for as long as an undo could bring it back" with scena
   })
 }
 
-test "an undo sets aside a recording that a crash left behind, and no other file" with scenarios {
+test "an undo sets aside a recording that a crash left behind, and no other file" {
   with_spoiled_recording(() => {
     write_file("b/recordings/{recording_name("stray")}", "stray")
     write_file("b/recordings/notes.txt", "mine")
@@ -220,7 +168,7 @@ test "an undo sets aside a recording that a crash left behind, and no other file
   })
 }
 
-test "nothing is cleared while the journal is damaged" with scenarios {
+test "nothing is cleared while the journal is damaged" {
   with_spoiled_recording(() => {
     write_file("b/journal", journal_text().replace(`"tea"`, `"tee"`))
     expect saver("tidy --keep-days 0").exit_code == 3
@@ -228,7 +176,7 @@ test "nothing is cleared while the journal is damaged" with scenarios {
   })
 }
 
-test "a changed byte in the last line loses neither that edit nor its recording" with scenarios {
+test "a changed byte in the last line loses neither that edit nor its recording" {
   with_board(() => {
     whole = journal_text()
     name = recording_name("tea, please")
@@ -243,7 +191,7 @@ test "a changed byte in the last line loses neither that edit nor its recording"
   })
 }
 
-test "nothing is forgotten or cleared while the journal's last line can't be read" with scenarios {
+test "nothing is forgotten or cleared while the journal's last line can't be read" {
   with_board(() => {
     whole = journal_text()
     torn = whole[..whole.size - 9]
@@ -259,8 +207,7 @@ test "nothing is forgotten or cleared while the journal's last line can't be rea
   })
 }
 
-test "whatever fails in a tidy or the next, an undo that's offered has its recording"
-    with scenarios {
+test "whatever fails in a tidy or the next, an undo that's offered has its recording" {
   with_spoiled_recording(() => {
     _ = simulate(() => saver("tidy --keep-days 14"))
     _ = saver(each("tidy", "show"))
@@ -292,7 +239,7 @@ fn check_allowing_torn_end() -> Bool {
   is_torn
 }
 
-test "whatever fails, a button never has a recording that isn't on the disk" with scenarios {
+test "whatever fails, a button never has a recording that isn't on the disk" {
   with_board(() => {
     outcome = simulate(() => saver("record 1 noise.wav"))
     _ = saver(each("tidy", "show"))
@@ -306,7 +253,7 @@ test "whatever fails, a button never has a recording that isn't on the disk" wit
   })
 }
 
-test "check finds a lost or spoiled recording, and recording it again mends that" with scenarios {
+test "check finds a lost or spoiled recording, and recording it again mends that" {
   with_board(() => {
     file = "recordings/{recording_name("tea, please")}"
     if each(true, false) { remove_file("b/{file}") } else { write_file("b/{file}", "tea, plea") }
@@ -337,7 +284,7 @@ fn start_screen() -> HostProcess {
   screen
 }
 
-test "the screen's edits are saved, in episodes of their own" with scenarios {
+test "the screen's edits are saved, in episodes of their own" {
   with_board(() => {
     screen = start_screen()
     events = touch(screen, `{"do":"move","button":1,"to":{"page":2,"row":2,"column":2}}`)
@@ -351,7 +298,7 @@ test "the screen's edits are saved, in episodes of their own" with scenarios {
   })
 }
 
-test "a bad request is refused, and the screen carries on" with scenarios {
+test "a bad request is refused, and the screen carries on" {
   with_board(() => {
     screen = start_screen()
     for request in [
@@ -369,8 +316,7 @@ test "a bad request is refused, and the screen carries on" with scenarios {
   })
 }
 
-test "a helper's undo reaches the screen, even after a tidy has replaced the journal"
-    with scenarios {
+test "a helper's undo reaches the screen, even after a tidy has replaced the journal" {
   with_board(() => {
     screen = start_screen()
     expect events_during(screen, () => { _ = output_of("tidy --keep-days 0") }).is_empty()
@@ -380,8 +326,7 @@ test "a helper's undo reaches the screen, even after a tidy has replaced the jou
   })
 }
 
-test "damage leaves the user a board to speak with, and a restored backup is picked up"
-    with scenarios {
+test "damage leaves the user a board to speak with, and a restored backup is picked up" {
   with_board(() => {
     backup = journal_text()
     write_file("b/journal", backup.replace(`"tea"`, `"tee"`))
@@ -393,7 +338,7 @@ test "damage leaves the user a board to speak with, and a restored backup is pic
   })
 }
 
-test "a line that's taken out of the journal leaves the user a board to speak with" with scenarios {
+test "a line that's taken out of the journal leaves the user a board to speak with" {
   with_board(() => {
     // Line 5 adds "tea", and line 6 gives it a recording.
     lines = journal_text().lines().map(line => "{line}\n")
@@ -405,7 +350,7 @@ test "a line that's taken out of the journal leaves the user a board to speak wi
   })
 }
 
-test "the screen is told of trouble when the journal is cut short under it" with scenarios {
+test "the screen is told of trouble when the journal is cut short under it" {
   with_board(() => {
     screen = start_screen()
     whole = journal_text()
@@ -415,8 +360,7 @@ test "the screen is told of trouble when the journal is cut short under it" with
   })
 }
 
-test "nobody is shown a board with part of its journal left out, unless they're told" (cut: u16)
-    with scenarios {
+test "nobody is shown a board with part of its journal left out, unless they're told" (cut: u16) {
   with_board(() => {
     next_week("remove 1")
     whole = journal_text()
@@ -437,7 +381,7 @@ test "nobody is shown a board with part of its journal left out, unless they're 
   })
 }
 
-test "whatever fails, each edit that the screen was told is saved survives" with scenarios {
+test "whatever fails, each edit that the screen was told is saved survives" {
   with_board(() => {
     input = [1, 2].map(id => "\{\"do\":\"relabel\",\"button\":{id},\"label\":\"new\"}\n").join("")
     outcome = simulate(() => run_command("b serve", input: input))
@@ -468,12 +412,11 @@ table Step | arguments: Str {
   tidy     | "b tidy --keep-days 0"
 }
 
-test "two commands at once act as if one ran after the other" (first: Step, second: Step)
-    with scenarios {
+test "two commands at once act as if one ran after the other" (first: Step, second: Step) {
   with_board(() => check_concurrent(first.arguments, second.arguments, reads: ["b show"]))
 }
 
-test "whatever fails, an edit is saved whole or not at all" with scenarios {
+test "whatever fails, an edit is saved whole or not at all" {
   command = each("b remove-page 2", "b record 1 noise.wav")
   with_board(() => check_all_or_nothing(command, reads: ["b show"]))
 }
@@ -495,7 +438,7 @@ fn command_for(chore: Chore, position: Int) -> Text {
 
 test "whatever fails in any commands, the journal on the disk has all of its recordings" (
   chores: Chores,
-) with scenarios {
+) {
   set_time_limit(120s)
   with_spoiled_recording(() => {
     for position, chore in chores {
@@ -511,21 +454,7 @@ test "whatever fails in any commands, the journal on the disk has all of its rec
   })
 }
 
-// "tea" is removed in episode 2, brought back, recorded anew, relabeled "chai", and removed again.
-const tea_removed_twice: [u8] = embed "golden/tea_removed_twice.journal"
-
-// Starts with a folder that has this journal and these sounds.
-fn with_folder(journal: [u8], sounds: [Str], scene: fn()) {
-  scenarios.run(main, autostart: false, () => {
-    _ = output_of("init")
-    write_file("b/journal", journal)
-    for sound in sounds { write_file("b/recordings/{recording_name(sound)}", sound) }
-    scene()
-  })
-}
-
-test "undoing the earlier of two removals leaves the work between them to the later"
-    with scenarios {
+test "undoing the earlier of two removals leaves the work between them to the later" {
   with_folder(tea_removed_twice, ["old", "new"], () => {
     expect output_of("undo 2") == """
       Episode 2, Sat 2020-01-11 10:00, on the screen:
@@ -549,11 +478,7 @@ test "undoing the earlier of two removals leaves the work between them to the la
   })
 }
 
-fn first_lines(journal: [u8], count: Int) -> Text {
-  journal.utf8_lossy().lines()[..count].map(line => "{line}\n").join("")
-}
-
-test "one edit by a clock that's years ahead ages the history by 30 days" with scenarios {
+test "one edit by a clock that's years ahead ages the history by 30 days" {
   wrong = `d25c1409 {"episode":3,"at":"2025-01-01T10:00:00Z","by":"helper","delta":{"pages":[],`
     + `"buttons":[[3,{"after":{"place":{"page":1,"row":2,"column":1},"label":"no"}}]]}}`
   with_folder("{first_lines(tea_removed_twice, 5)}{wrong}\n", ["old"], () => {
@@ -562,7 +487,7 @@ test "one edit by a clock that's years ahead ages the history by 30 days" with s
   })
 }
 
-test "a last line that lacks only its newline is kept by the next edit" with scenarios {
+test "a last line that lacks only its newline is kept by the next edit" {
   with_folder(first_lines(tea_removed_twice, 4).trim_end(), ["old"], () => {
     expect output_of("relabel 2 chai")
       == "Saved in episode 2:\n  relabel button 2 \"tea\" as \"chai\"\n"
@@ -576,7 +501,7 @@ test "a last line that lacks only its newline is kept by the next edit" with sce
   })
 }
 
-test "every command does the same, whether or not the journal has its last newline" with scenarios {
+test "every command does the same, whether or not the journal has its last newline" {
   whole = first_lines(tea_removed_twice, each(1..=9))
   with_folder(whole, ["old", "new"], () => {
     for arguments in [
@@ -602,9 +527,7 @@ test "every command does the same, whether or not the journal has its last newli
   })
 }
 
-fn remove_last_newline() { write_file("b/journal", journal_text().trim_end()) }
-
-test "the screen isn't troubled by a lost newline, and keeps the edit before it" with scenarios {
+test "the screen isn't troubled by a lost newline, and keeps the edit before it" {
   with_board(() => {
     screen = start_screen()
     expect events_during(screen, remove_last_newline).is_empty()
@@ -620,8 +543,7 @@ test "the screen isn't troubled by a lost newline, and keeps the edit before it"
   })
 }
 
-test "whatever fails in the next command, a line with no newline is still a saved edit"
-    with scenarios {
+test "whatever fails in the next command, a line with no newline is still a saved edit" {
   command = each("relabel 1 ja", "tidy")
   with_board(() => {
     remove_last_newline()
@@ -632,7 +554,7 @@ test "whatever fails in the next command, a line with no newline is still a save
   })
 }
 
-test "the recording that an unfinished end named can be given to a button again" with scenarios {
+test "the recording that an unfinished end named can be given to a button again" {
   torn = first_lines(tea_removed_twice, 3)
     + `ed91ed69 {"episode":1,"at":"2020-01-01T10:00:30Z","by":"help`
   with_folder(torn, ["old"], () => {
@@ -648,36 +570,7 @@ test "the recording that an unfinished end named can be given to a button again"
   })
 }
 
-fn is_set_aside(sound: Str) -> Bool { read_file("b/set-aside/{recording_name(sound)}") == sound }
-
-// Two saved edits, which gave "yes" and "no" a recording each, have been turned to zeros.
-fn with_lost_end(scene: fn()) {
-  with_board(() => {
-    next_week("relabel 1 ja")
-    kept = journal_text()
-    _ = output_of("record 1 noise.wav")
-    expect run_command("b record 2 -", input: "no!").exit_code == 0
-    lost = journal_text().size - kept.size
-    write_file("b/journal", concat([kept, List.filled(lost, u8(0))]))
-    scene()
-  })
-}
-
-type Ender = edit_label | same_sound | new_sound | undo | touch
-
-// Runs a command that drops an unfinished end. `undo` is the arguments that confirm one.
-fn drop_end(ender: Ender, undo: Str) -> CommandResult {
-  match ender {
-    :edit_label => saver("relabel 2 nein")
-    :same_sound => saver("record 1 noise.wav")
-    :new_sound => run_command("b record 1 -", input: "yes!")
-    :undo => saver(undo)
-    :touch => run_command("b serve", input: `{"do":"remove","button":2}`)
-  }
-}
-
-test "whatever drops an end, just the recordings that nothing else needs are set aside"
-    with scenarios {
+test "whatever drops an end, just the recordings that nothing else needs are set aside" {
   ender = each(Ender.all)
   with_lost_end(() => {
     outcome = drop_end(ender, trying_to_confirm("undo 2"))
@@ -689,7 +582,7 @@ test "whatever drops an end, just the recordings that nothing else needs are set
   })
 }
 
-test "a command that saves no edit neither drops an end nor sets anything aside" with scenarios {
+test "a command that saves no edit neither drops an end nor sets anything aside" {
   with_lost_end(() => {
     torn = journal_text()
     for arguments in ["move 1 1:1,2", "record 9 tea.wav", "record 4 tea.wav", "tidy", "serve"] {
@@ -700,7 +593,7 @@ test "a command that saves no edit neither drops an end nor sets anything aside"
   })
 }
 
-test "whatever fails as an end is dropped, none of its recordings is lost" with scenarios {
+test "whatever fails as an end is dropped, none of its recordings is lost" {
   set_time_limit(120s)
   ender = each(Ender.all)
   with_lost_end(() => {
@@ -722,7 +615,7 @@ test "whatever fails as an end is dropped, none of its recordings is lost" with 
   })
 }
 
-test "setting a recording aside loses no file that has its name there" with scenarios {
+test "setting a recording aside loses no file that has its name there" {
   (held, arriving) = each(("crackle", "crackle"), ("crack", "crackle"), ("crackle", "crack"))
   with_lost_end(() => {
     name = recording_name("crackle")
@@ -735,7 +628,7 @@ test "setting a recording aside loses no file that has its name there" with scen
   })
 }
 
-test "check doesn't call a history whole if its end is unfinished" with scenarios {
+test "check doesn't call a history whole if its end is unfinished" {
   with_folder(first_lines(tea_removed_twice, 3) + "ed91ed69 ", ["old"], () => {
     expect saver("check") == CommandResult {
       exit_code: 3,
@@ -745,8 +638,7 @@ test "check doesn't call a history whole if its end is unfinished" with scenario
   })
 }
 
-test "check reports each thing that's wrong, and says that all is whole only if nothing is"
-    with scenarios {
+test "check reports each thing that's wrong, and says that all is whole only if nothing is" {
   (ending, fault) = each(("", ""), ("12ab", "unfinished"), ("12ab\n", "is damaged"))
   has_sound = each(true, false)
   with_folder(
@@ -762,7 +654,7 @@ test "check reports each thing that's wrong, and says that all is whole only if 
   )
 }
 
-test "a search by a button's label finds the slip from when it had another" with scenarios {
+test "a search by a button's label finds the slip from when it had another" {
   with_folder(tea_removed_twice, ["old", "new"], () => {
     expect output_of("history --about CHAI") == """
       Episode 1, Wed 2020-01-01 10:00, by a helper
@@ -786,7 +678,7 @@ test "a search by a button's label finds the slip from when it had another" with
   })
 }
 
-test "the history can be narrowed to the screen's edits, with or without a search" with scenarios {
+test "the history can be narrowed to the screen's edits, with or without a search" {
   with_folder(tea_removed_twice, ["old", "new"], () => {
     expect output_of(each("history --screen", "history --screen --about chai")) == """
       Episode 2, Sat 2020-01-11 10:00, on the screen
@@ -801,10 +693,7 @@ test "the history can be narrowed to the screen's edits, with or without a searc
   })
 }
 
-// Episodes 2 and 4 are slips. "yes" is moved on purpose between them, and "milk" is added after.
-const page_removed_in_second_slip: [u8] = embed "golden/page_removed_in_second_slip.journal"
-
-test "a list's preview speaks of the end result" with scenarios {
+test "a list's preview speaks of the end result" {
   with_folder(page_removed_in_second_slip, [], () => {
     expect output_of(each("undo 4,2", "undo 2.2,4-4,2.1,4.2")) == """
       Episode 2, Thu 2020-01-02 10:00, on the screen:
@@ -841,10 +730,7 @@ test "a list's preview speaks of the end result" with scenarios {
   })
 }
 
-// Episode 2 adds a button and episode 4 removes it. The page is then filled.
-const slips_that_cancel: [u8] = embed "golden/slips_that_cancel.journal"
-
-test "slips that cancel out need no room" with scenarios {
+test "slips that cancel out need no room" {
   with_folder(slips_that_cancel, [], () => {
     expect output_of("undo 2,4") == """
       Episode 2, Thu 2020-01-02 10:00, on the screen:
@@ -859,8 +745,7 @@ test "slips that cancel out need no room" with scenarios {
   })
 }
 
-test "a list's repair is one episode, which can be undone, though not along with others"
-    with scenarios {
+test "a list's repair is one episode, which can be undone, though not along with others" {
   with_folder(page_removed_in_second_slip, [], () => {
     before = output_of("show")
     expect output_of(confirming("undo 4,2.2")).starts_with("Saved in episode 6:")
@@ -871,22 +756,19 @@ test "a list's repair is one episode, which can be undone, though not along with
   })
 }
 
-test "whatever fails, a list's repair is made whole or not at all" with scenarios {
+test "whatever fails, a list's repair is made whole or not at all" {
   with_folder(page_removed_in_second_slip, [], () => {
     check_all_or_nothing("b {confirming("undo 2,4")}", reads: ["b show"])
   })
 }
 
-test "a list's repair and an edit that want the same cell take turns" with scenarios {
+test "a list's repair and an edit that want the same cell take turns" {
   with_folder(page_removed_in_second_slip, [], () => {
     check_concurrent("b {confirming("undo 2,4")}", "b add juice 1:1,1", reads: ["b show"])
   })
 }
 
-// The screen made episodes 2, 4 and 6. A helper recorded "help" anew in 3, and added "milk" in 5.
-const month_of_slips: [u8] = embed "golden/month_of_slips.journal"
-
-test "a list can be narrowed to the screen's edits" with scenarios {
+test "a list can be narrowed to the screen's edits" {
   with_folder(month_of_slips, ["old", "new"], () => {
     expect output_of("undo 1-6 --screen") == output_of("undo 2,4,6")
     expect output_of("undo 3-5 --screen") == output_of("undo 4")
@@ -899,7 +781,7 @@ test "a list can be narrowed to the screen's edits" with scenarios {
   })
 }
 
-test "a month's slips are undone as one repair, however the list is written" with scenarios {
+test "a month's slips are undone as one repair, however the list is written" {
   with_folder(month_of_slips, ["old", "new"], () => {
     expect output_of("undo 2-6 --screen --leave 1") == """
       Episode 2, Thu 2020-01-02 10:00, on the screen:
@@ -947,7 +829,7 @@ test "a month's slips are undone as one repair, however the list is written" wit
   })
 }
 
-test "only a button that a chosen edit touched can be left" with scenarios {
+test "only a button that a chosen edit touched can be left" {
   with_folder(page_removed_in_second_slip, [], () => {
     expect saver(each("undo 2,4 --leave 4", "undo 2-5 --screen --leave 1,4"))
       == refusal(`no chosen edit touched button 4 "milk", so it can't be left`)
@@ -955,8 +837,7 @@ test "only a button that a chosen edit touched can be left" with scenarios {
   })
 }
 
-test "buttons that are left are listed once each, by number, under their latest labels"
-    with scenarios {
+test "buttons that are left are listed once each, by number, under their latest labels" {
   with_folder(month_of_slips, ["old", "new"], () => {
     _ = output_of("relabel 2 chai")
     expect output_of(each("undo 4 --leave 3,2,3", "undo 2,4 --leave 2,3")).ends_with("""
@@ -972,18 +853,7 @@ test "buttons that are left are listed once each, by number, under their latest 
   })
 }
 
-// "tea" is removed in episode 2. In episode 3, "milk" is added in its cell and given a recording.
-const milk_in_teas_cell: [u8] = embed "golden/milk_in_teas_cell.journal"
-
-// Starts with "milk" hidden, in episode 4.
-fn with_hidden_milk(scene: fn()) {
-  with_folder(milk_in_teas_cell, ["milk"], () => {
-    expect output_of("hide 4") == "Saved in episode 4:\n  hide button 4 \"milk\"\n"
-    scene()
-  })
-}
-
-test "a hidden button keeps its cell, and is drawn in round brackets" with scenarios {
+test "a hidden button keeps its cell, and is drawn in round brackets" {
   with_hidden_milk(() => {
     expect output_of(each("hide 4", "unhide 1")) == "The board is like that already.\n"
     expect saver("add juice 1:1,2") == refusal("two buttons would be at 1:1,2 (Home)")
@@ -1002,7 +872,7 @@ test "a hidden button keeps its cell, and is drawn in round brackets" with scena
   })
 }
 
-test "a repair goes around a hidden button, with the code that it had before" with scenarios {
+test "a repair goes around a hidden button, with the code that it had before" {
   with_hidden_milk(() => {
     expect output_of("undo 2 --confirm a24a6a26")
       == "Saved in episode 5:\n  add button 2 \"tea\" at 1:2,2 (Home)\n"
@@ -1016,7 +886,7 @@ test "a repair goes around a hidden button, with the code that it had before" wi
   })
 }
 
-test "the screen is told which buttons are hidden, and can hide and unhide them" with scenarios {
+test "the screen is told which buttons are hidden, and can hide and unhide them" {
   with_hidden_milk(() => {
     _ = output_of("undo 2 --confirm a24a6a26")
     up_to_milks_end = `{"event":"board","pages":{"1":{"name":"Home","rows":2,"columns":3}},`
@@ -1038,7 +908,7 @@ test "the screen is told which buttons are hidden, and can hide and unhide them"
   })
 }
 
-test "hiding a button is later work, which an undo of its addition keeps" with scenarios {
+test "hiding a button is later work, which an undo of its addition keeps" {
   with_hidden_milk(() => {
     expect output_of("undo 3") == """
       Episode 3, Fri 2020-01-03 10:00, by a helper:
@@ -1056,14 +926,14 @@ test "hiding a button is later work, which an undo of its addition keeps" with s
   })
 }
 
-test "an accidental hiding is undone, and that can be undone too" with scenarios {
+test "an accidental hiding is undone, and that can be undone too" {
   with_hidden_milk(() => {
     expect output_of(confirming("undo 4")) == "Saved in episode 5:\n  unhide button 4 \"milk\"\n"
     expect output_of(confirming("undo 5")) == "Saved in episode 6:\n  hide button 4 \"milk\"\n"
   })
 }
 
-test "a page's last visible door can't be hidden or taken away" with scenarios {
+test "a page's last visible door can't be hidden or taken away" {
   with_board(() => {
     cut_off = refusal(`page 2 "Drinks" would have no way to it from the home page`)
     before = journal_text()
@@ -1075,22 +945,14 @@ test "a page's last visible door can't be hidden or taken away" with scenarios {
   })
 }
 
-test "of two helpers who each hide one of a page's two doors, only one may" with scenarios {
+test "of two helpers who each hide one of a page's two doors, only one may" {
   with_board(() => {
     _ = output_of("link 1 2")
     check_concurrent("b hide 1", "b hide 3", reads: ["b show"])
   })
 }
 
-// "tea" is added in episode 1, and moved in episode 2.
-const tea_moved: [u8] = embed "golden/tea_moved.journal"
-
-// "tea" gets "an old take" in episode 1, and is removed in episode 2. Episode 3 adds "milk".
-const recorded_tea_removed: [u8] = embed "golden/recorded_tea_removed.journal"
-
-const set_one_aside = "saver: moved 1 recording that the journal doesn't name to b/set-aside\n"
-
-test "an undo sets aside the recording of an edit that was cut off" with scenarios {
+test "an undo sets aside the recording of an edit that was cut off" {
   with_folder(tea_moved, ["her own voice"], () => {
     expect saver("undo 2 --confirm d378b7f5") == CommandResult {
       stdout: "Saved in episode 3:\n  move button 1 \"tea\" from 1:1,2 (Home) to 1:1,1 (Home)\n",
@@ -1102,8 +964,7 @@ test "an undo sets aside the recording of an edit that was cut off" with scenari
   })
 }
 
-test "tidy sets aside the recording of an edit that was cut off, and clears a forgotten one"
-    with scenarios {
+test "tidy sets aside the recording of an edit that was cut off, and clears a forgotten one" {
   with_folder(recorded_tea_removed, ["an old take", "her own voice"], () => {
     expect saver("tidy --keep-days 0") == CommandResult {
       stdout: "Forgot 3 episodes and cleared 1 recording.\n",
@@ -1116,8 +977,7 @@ test "tidy sets aside the recording of an edit that was cut off, and clears a fo
   })
 }
 
-test "wherever a journal is cut off, tidy deletes no sound that only the lost lines named"
-    with scenarios {
+test "wherever a journal is cut off, tidy deletes no sound that only the lost lines named" {
   (kept, days) = (first_lines(tea_removed_twice, each(1..=9)), each(0, 5, 90))
   with_folder(kept, ["old", "new"], () => {
     outcome = saver("tidy --keep-days {days}")
@@ -1135,8 +995,7 @@ test "wherever a journal is cut off, tidy deletes no sound that only the lost li
   })
 }
 
-test "whatever fails in a tidy or an undo, a recording that the journal doesn't name isn't lost"
-    with scenarios {
+test "whatever fails in a tidy or an undo, a recording that the journal doesn't name isn't lost" {
   is_undo = each(false, true)
   with_folder(recorded_tea_removed, ["an old take", "her own voice"], () => {
     command = if is_undo { confirming("undo 3") } else { "tidy --keep-days 0" }
@@ -1146,7 +1005,7 @@ test "whatever fails in a tidy or an undo, a recording that the journal doesn't 
   })
 }
 
-test "if a recording can't be set aside, it stays, and tidy forgets nothing" with scenarios {
+test "if a recording can't be set aside, it stays, and tidy forgets nothing" {
   with_folder(tea_moved, ["her own voice"], () => {
     write_file("b/set-aside", "not a folder")
     outcome = saver("tidy --keep-days 0")
@@ -1158,7 +1017,7 @@ test "if a recording can't be set aside, it stays, and tidy forgets nothing" wit
   })
 }
 
-test "a tidy or an undo clears half-written files" with scenarios {
+test "a tidy or an undo clears half-written files" {
   leavings = ["b/.journal", "b/recordings/.{recording_name("x")}"].map(
     name => "{name}.468a462e28c043be.saving~"
   )
@@ -1170,18 +1029,6 @@ test "a tidy or an undo clears half-written files" with scenarios {
   })
 }
 
-// Moves the folder `copy` into the board's place, as README.md says, and the board to `spoiled`.
-fn restore(spoiled: Str = "spoiled") {
-  main_host().run_function(() => {
-    {
-      io.rename("b", "./{spoiled}")
-      io.rename("copy", "b")
-    } catch e {
-      panic("the restore failed: {e}")
-    }
-  })
-}
-
 // Runs a command, with a restore just before its nth file operation. Returns none if it makes
 // fewer.
 fn restoring_during(n: Int, command: concurrent fn() -> CommandResult) -> CommandResult? {
@@ -1189,7 +1036,7 @@ fn restoring_during(n: Int, command: concurrent fn() -> CommandResult) -> Comman
   restored.map(_ => outcome)
 }
 
-test "a tidy that's at work during a restore leaves the restored board alone" with scenarios {
+test "a tidy that's at work during a restore leaves the restored board alone" {
   (arguments, n) = (each("tidy", "tidy --keep-days 0"), each(1..=300))
   with_folder(recorded_tea_removed, ["an old take", "her own voice"], () => {
     write_file("copy/journal", first_lines(tea_removed_twice, 4))
@@ -1224,8 +1071,7 @@ fn contents_of(folder: Str) -> (Map<Text, List<u8>>, Size, Text) {
   (files, journal.count(byte => byte == '\n'), run_command("{folder} show").stdout)
 }
 
-test "whenever a backup is restored, a command changes it only as one that had read it would"
-    with scenarios {
+test "whenever a backup is restored, a command changes it only as one that had read it would" {
   set_time_limit(120s)
   (change, n) = (each(Change.all), each(1..=300))
   journal = concat([recorded_tea_removed.trim_end(), change.ending])
@@ -1251,8 +1097,7 @@ fn limit_watches(most: Int) {
   main_host().edit_disk(disk => { disk.max_watches = most })
 }
 
-test "with no inotify watch left, the screen still gets its board and saves its edits"
-    with scenarios {
+test "with no inotify watch left, the screen still gets its board and saves its edits" {
   with_board(() => {
     limit_watches(0)
     screen = start_screen()
@@ -1271,7 +1116,7 @@ test "whenever the watches run out, the screen has each new board within 2 secon
   happenings: Happenings,
   first_watches: u8,
   is_chatty: Bool,
-) with scenarios {
+) {
   with_board(() => {
     backup = journal_text()
     limit_watches(first_watches % 3)
@@ -1322,10 +1167,7 @@ test "whenever the watches run out, the screen has each new board within 2 secon
   })
 }
 
-// Episode 2 adds Drinks, a helper puts "tea" on it, and episode 4 drags its door to Food.
-const new_door_dragged: [u8] = embed "golden/new_door_dragged.journal"
-
-test "the door of a page that has to stay goes back from another page" with scenarios {
+test "the door of a page that has to stay goes back from another page" {
   with_folder(new_door_dragged, [], () => {
     expect output_of("undo 2,4") == """
       Episode 2, Thu 2020-01-02 10:00, on the screen:
@@ -1351,21 +1193,14 @@ test "the door of a page that has to stay goes back from another page" with scen
   })
 }
 
-// Episode 2 unhides "thirsty", which opens Drinks, and drags it to Food. Episode 3 removes the
-// other door to Drinks.
-const unhidden_door_dragged: [u8] = embed "golden/unhidden_door_dragged.journal"
-
-test "a door that has to stay visible goes back from another page" with scenarios {
+test "a door that has to stay visible goes back from another page" {
   with_folder(unhidden_door_dragged, [], () => {
     expect output_of("undo 2 --confirm 92acfc9c")
       == "Saved in episode 4:\n  move button 3 \"thirsty\" from 3:1,1 (Food) to 1:2,1 (Home)\n"
   })
 }
 
-// Episode 2 moves "yes", "no" and "tea" from the first row to the second.
-const three_buttons_moved: [u8] = embed "golden/three_buttons_moved.journal"
-
-test "a second --leave adds to the first" with scenarios {
+test "a second --leave adds to the first" {
   with_folder(three_buttons_moved, [], () => {
     expect output_of("undo 2 --leave 1 --leave 2") == """
       Episode 2, Thu 2020-01-02 10:00, on the screen:
@@ -1390,8 +1225,9 @@ type OneOfThree = Int where 1 <= it <= 3
 type Group = List<OneOfThree> where 1 <= it.size <= 3
 type Groups = List<Group> where 1 <= it.size <= 4
 
-test "an undo leaves just the buttons that --leave names, however they're grouped" (groups: Groups)
-    with scenarios {
+test "an undo leaves just the buttons that --leave names, however they're grouped" (
+  groups: Groups,
+) {
   named = groups.flat_map(group => copy group)
   lists = groups.map(group => group.map(id => "{id}").join(","))
   with_folder(three_buttons_moved, [], () => {
@@ -1404,8 +1240,7 @@ test "an undo leaves just the buttons that --leave names, however they're groupe
   })
 }
 
-test "a page that stays for a button that's left alone isn't put down to later work"
-    with scenarios {
+test "a page that stays for a button that's left alone isn't put down to later work" {
   with_folder(first_lines(unhidden_door_dragged, 2), [], () => {
     expect output_of("undo 1 --leave 1") == """
       Episode 1, Wed 2020-01-01 10:00, by a helper:
