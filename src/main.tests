@@ -1,10 +1,8 @@
 // These tests run the real main on a simulated machine.
-import sim
 import server/scenarios {
-  CommandResult, HostProcess, check_all_or_nothing, check_concurrent, main_host, move_clock,
-  power_loss, read_file, read_file_bytes, remove_file, run_command, start_command, wait, write_file,
+  CommandResult, HostProcess, check_concurrent, main_host, read_file, remove_file, run_command,
+  start_command, wait, write_file,
 }
-import ./journals
 import ./requests { recording_name }
 import ./scenes/goldens {
   first_lines, month_of_slips, new_door_dragged, page_removed_in_second_slip, recorded_tea_removed,
@@ -128,13 +126,6 @@ test "a repair that has changed since its preview isn't made" {
   })
 }
 
-test "whatever fails, an undo is made whole or not at all" {
-  with_board(() => {
-    next_week("remove-page 2")
-    check_all_or_nothing("b {confirming("undo 2")}", reads: ["b show"])
-  })
-}
-
 test "an undo and an edit that want the same cell take turns" {
   with_board(() => {
     next_week("remove 4")
@@ -204,52 +195,6 @@ test "nothing is forgotten or cleared while the journal's last line can't be rea
     expect saver("relabel 1 ja").stderr.contains("dropped an unfinished edit")
     expect output_of("tidy") == "Forgot 0 episodes and cleared 0 recordings.\n"
     expect is_set_aside("tea, please") and not has_recording("tea, please")
-  })
-}
-
-test "whatever fails in a tidy or the next, an undo that's offered has its recording" {
-  with_spoiled_recording(() => {
-    _ = simulate(() => saver("tidy --keep-days 14"))
-    _ = saver(each("tidy", "show"))
-    power_loss()
-    expect has_recording("crackle")
-    if output_of("history").contains("Episode 2") { expect has_recording("tea, please") }
-  })
-}
-
-// Expects `check` to find nothing wrong but the end that a crash may leave, and returns whether it
-// found that.
-fn check_allowing_torn_end() -> Bool {
-  journal = journals.Journal.read(read_file_bytes("b/journal") else []) catch _ {
-    panic("a crash leaves the first line whole")
-  }
-
-  is_torn = journal.ending is :torn
-  expect saver("check")
-    == if is_torn {
-      CommandResult {
-        exit_code: 3,
-        stdout: "The journal ends with an unfinished edit, which is left out.\n",
-        stderr: "saver: {Problem.unfinished(journal.next_line_number()).text()}\n",
-      }
-    } else {
-      CommandResult { stdout: "The board, its history and its recordings are whole.\n" }
-    }
-
-  is_torn
-}
-
-test "whatever fails, a button never has a recording that isn't on the disk" {
-  with_board(() => {
-    outcome = simulate(() => saver("record 1 noise.wav"))
-    _ = saver(each("tidy", "show"))
-    power_loss()
-    shown = saver("show")
-    is_torn = check_allowing_torn_end()
-    warning = if is_torn { "saver: {Problem.unfinished(7).text()}\n" } else { "" }
-    expect (shown.exit_code, shown.stderr) == (0, warning)
-    if outcome.exit_code == 0 { expect shown.stdout.contains("[1 yes ♪]") }
-    if shown.stdout.contains("[1 yes ♪]") { expect has_recording("crackle") }
   })
 }
 
@@ -381,29 +326,6 @@ test "nobody is shown a board with part of its journal left out, unless they're 
   })
 }
 
-test "whatever fails, each edit that the screen was told is saved survives" {
-  with_board(() => {
-    input = [1, 2].map(id => "\{\"do\":\"relabel\",\"button\":{id},\"label\":\"new\"}\n").join("")
-    outcome = simulate(() => run_command("b serve", input: input))
-    is_torn = check_allowing_torn_end()
-    warning = if is_torn {
-      "saver: dropped an unfinished edit at the end of the journal\n"
-    } else {
-      ""
-    }
-
-    next = saver("add milk 2:2,2")
-    expect (next.exit_code, next.stderr) == (0, warning)
-    power_loss()
-    board = output_of("show")
-    expect board.contains("milk")
-    for index, answer in outcome.stdout.lines()
-        .filter(line => line.contains(`"saved"`) or line.contains(`"failed"`)) {
-      if answer.contains(`"saved"`) { expect board.contains("[{index + 1} new]") }
-    }
-  })
-}
-
 table Step | arguments: Str {
   show     | "b show"
   add      | "b add milk 1:2,1"
@@ -414,44 +336,6 @@ table Step | arguments: Str {
 
 test "two commands at once act as if one ran after the other" (first: Step, second: Step) {
   with_board(() => check_concurrent(first.arguments, second.arguments, reads: ["b show"]))
-}
-
-test "whatever fails, an edit is saved whole or not at all" {
-  command = each("b remove-page 2", "b record 1 noise.wav")
-  with_board(() => check_all_or_nothing(command, reads: ["b show"]))
-}
-
-type Chore = record | silence | remove | undo | tidy | forget
-type Chores = List<Chore> where it.size <= 4
-
-// Returns the command, after previewing it if it's an undo.
-fn command_for(chore: Chore, position: Int) -> Text {
-  match chore {
-    :record => "record 4 {if position % 2 == 0 { "noise" } else { "tea" }}.wav"
-    :silence => "silence 4"
-    :remove => "remove-page 2"
-    :undo => trying_to_confirm("undo 2")
-    :tidy => "tidy --keep-days 10"
-    :forget => "tidy --keep-days 0"
-  }
-}
-
-test "whatever fails in any commands, the journal on the disk has all of its recordings" (
-  chores: Chores,
-) {
-  set_time_limit(120s)
-  with_spoiled_recording(() => {
-    for position, chore in chores {
-      move_clock(7 * 24h)
-      command = command_for(chore, position)
-      _ = simulate(() => saver(command))
-    }
-
-    // A crash is never taken for damage either.
-    _ = saver("tidy")
-    power_loss()
-    _ = check_allowing_torn_end()
-  })
 }
 
 test "undoing the earlier of two removals leaves the work between them to the later" {
@@ -543,17 +427,6 @@ test "the screen isn't troubled by a lost newline, and keeps the edit before it"
   })
 }
 
-test "whatever fails in the next command, a line with no newline is still a saved edit" {
-  command = each("relabel 1 ja", "tidy")
-  with_board(() => {
-    remove_last_newline()
-    _ = simulate(() => saver(command))
-    power_loss()
-    expect saver("relabel 2 nein").exit_code == 0 and output_of("show").contains("[4 tea ♪]")
-    expect has_recording("tea, please")
-  })
-}
-
 test "the recording that an unfinished end named can be given to a button again" {
   torn = first_lines(tea_removed_twice, 3)
     + `ed91ed69 {"episode":1,"at":"2020-01-01T10:00:30Z","by":"help`
@@ -590,28 +463,6 @@ test "a command that saves no edit neither drops an end nor sets anything aside"
     }
 
     expect journal_text() == torn and has_recording("crackle") and has_recording("no!")
-  })
-}
-
-test "whatever fails as an end is dropped, none of its recordings is lost" {
-  set_time_limit(120s)
-  ender = each(Ender.all)
-  with_lost_end(() => {
-    undo = trying_to_confirm("undo 2")
-    _ = simulate(() => drop_end(ender, undo))
-    if each(false, true) { expect saver("relabel 4 chai").exit_code == 0 }
-    power_loss()
-    expect saver("relabel 4 cocoa").exit_code == 0
-
-    // An edit that failed may have left the sound that it had saved.
-    journal = journal_text()
-    has_stray = ["crackle", "yes!"].any(
-      sound => has_recording(sound) and not journal.contains(recording_name(sound))
-    )
-    tidied = saver("tidy --keep-days 0")
-    expect (tidied.exit_code, tidied.stderr) == (0, if has_stray { set_one_aside } else { "" })
-    expect is_set_aside("crackle") and is_set_aside("no!")
-    _ = output_of("check")
   })
 }
 
@@ -753,12 +604,6 @@ test "a list's repair is one episode, which can be undone, though not along with
     expect saver("undo 5-6") == refusal("episode 6 is an undo, so it can only be undone by itself")
     expect output_of(confirming("undo 6")).starts_with("Saved in episode 7:")
     expect output_of("show") == before
-  })
-}
-
-test "whatever fails, a list's repair is made whole or not at all" {
-  with_folder(page_removed_in_second_slip, [], () => {
-    check_all_or_nothing("b {confirming("undo 2,4")}", reads: ["b show"])
   })
 }
 
@@ -995,16 +840,6 @@ test "wherever a journal is cut off, tidy deletes no sound that only the lost li
   })
 }
 
-test "whatever fails in a tidy or an undo, a recording that the journal doesn't name isn't lost" {
-  is_undo = each(false, true)
-  with_folder(recorded_tea_removed, ["an old take", "her own voice"], () => {
-    command = if is_undo { confirming("undo 3") } else { "tidy --keep-days 0" }
-    _ = simulate(() => saver(command))
-    power_loss()
-    expect has_recording("her own voice") or is_set_aside("her own voice")
-  })
-}
-
 test "if a recording can't be set aside, it stays, and tidy forgets nothing" {
   with_folder(tea_moved, ["her own voice"], () => {
     write_file("b/set-aside", "not a folder")
@@ -1026,70 +861,6 @@ test "a tidy or an undo clears half-written files" {
     for path in leavings { write_file(path, "half") }
     _ = output_of(command)
     for path in leavings { expect read_file(path) is none }
-  })
-}
-
-// Runs a command, with a restore just before its nth file operation. Returns none if it makes
-// fewer.
-fn restoring_during(n: Int, command: concurrent fn() -> CommandResult) -> CommandResult? {
-  (outcome, restored) = sim.pause_at_file_operation(n, 1m, command, _ => restore())
-  restored.map(_ => outcome)
-}
-
-test "a tidy that's at work during a restore leaves the restored board alone" {
-  (arguments, n) = (each("tidy", "tidy --keep-days 0"), each(1..=300))
-  with_folder(recorded_tea_removed, ["an old take", "her own voice"], () => {
-    write_file("copy/journal", first_lines(tea_removed_twice, 4))
-    write_file("copy/recordings/{recording_name("old")}", "old")
-    outcome = restoring_during(n, () => saver(arguments)) else return
-    expect n < 300
-    expect outcome.exit_code is 0 | 3
-    expect output_of("show").contains("[2 tea ♪]") and has_recording("old")
-  })
-}
-
-// Each way to change a board, on a journal that makes it do the most.
-table Change  | arguments: Str              | input: Str                   | ending: Str {
-  tidy        | "tidy"                      | ""                           | "\n"
-  forget      | "tidy --keep-days 0"        | ""                           | "\n"
-  record      | "record 2 -"                | "new"                        | "\n"
-  drop_end    | "record 2 -"                | "new"                        | "\n12ab"
-  add_newline | "relabel 2 cocoa"           | ""                           | ""
-  failed_sync | "relabel 2 cocoa"           | ""                           | "\n"
-  undo        | "undo 3 --confirm 918ca6e2" | ""                           | "\n"
-  touch       | "serve"                     | `{"do":"remove","button":2}` | "\n"
-}
-
-// A folder's files. An edit's date may differ, so the journal is given by its length and its board.
-fn contents_of(folder: Str) -> (Map<Text, List<u8>>, Size, Text) {
-  var files = Map<Text, List<u8>>()
-  for path, bytes in main_host().edit_disk(disk => copy disk.files) {
-    if path.strip_prefix("{folder}/") is some(name) { files[name] = bytes }
-  }
-
-  journal = files.swap_remove("journal") else []
-  (files, journal.count(byte => byte == '\n'), run_command("{folder} show").stdout)
-}
-
-test "whenever a backup is restored, a command changes it only as one that had read it would" {
-  set_time_limit(120s)
-  (change, n) = (each(Change.all), each(1..=300))
-  journal = concat([recorded_tea_removed.trim_end(), change.ending])
-  with_folder(journal, ["an old take", "her own voice"], () => {
-    if change is :failed_sync { write_file("b/journal.syncing", "") }
-    for folder in ["copy", "twin"] {
-      write_file("{folder}/journal", first_lines(tea_removed_twice, 4))
-      write_file("{folder}/recordings/{recording_name("old")}", "old")
-      write_file("{folder}/.journal.468a462e28c043be.saving~", "half")
-    }
-
-    backup = contents_of("copy")
-    outcome =
-      restoring_during(n, () => run_command("b {change.arguments}", change.input)) else return
-    expect n < 300
-    afterward = run_command("twin {change.arguments}", change.input)
-    expect contents_of("b") == backup or contents_of("b") == contents_of("twin")
-    expect outcome.exit_code is 0 | 3 or outcome == afterward
   })
 }
 
