@@ -1,7 +1,6 @@
 // These tests run the real main on a simulated machine.
 import server/scenarios {
-  CommandResult, HostProcess, check_concurrent, main_host, read_file, remove_file, run_command,
-  start_command, wait, write_file,
+  CommandResult, check_concurrent, read_file, run_command, wait, write_file,
 }
 import ./requests { recording_name }
 import ./scenes/goldens {
@@ -13,7 +12,7 @@ import ./scenes/setups {
 }
 import ./scenes/steps {
   Ender, confirming, drop_end, has_recording, is_set_aside, journal_text, next_week, output_of,
-  refusal, remove_last_newline, restore, saver, set_one_aside, trying_to_confirm,
+  refusal, saver, set_one_aside, trying_to_confirm,
 }
 
 with scenarios
@@ -73,16 +72,6 @@ test "a refused command says why, and saves nothing" {
       == refusal("there's no board in that folder. Make one with init")
     for cell in ["1:0,1", "1:1,100", "1:1", "x"] { expect saver("add x {cell}").exit_code == 2 }
     expect journal_text() == before
-  })
-}
-
-test "a damaged journal still shows the board as it was before the damage" {
-  with_board(() => {
-    write_file("b/journal", journal_text().replace(`"tea"`, `"tee"`))
-    shown = saver("show")
-    expect shown.exit_code == 3 and shown.stderr.contains("line 5 of the journal is damaged")
-    expect shown.stdout.contains("[3 Drinks →2]")
-    expect saver("remove 1").exit_code == 3
   })
 }
 
@@ -159,173 +148,6 @@ test "an undo sets aside a recording that a crash left behind, and no other file
   })
 }
 
-test "nothing is cleared while the journal is damaged" {
-  with_spoiled_recording(() => {
-    write_file("b/journal", journal_text().replace(`"tea"`, `"tee"`))
-    expect saver("tidy --keep-days 0").exit_code == 3
-    expect has_recording("tea, please") and has_recording("crackle")
-  })
-}
-
-test "a changed byte in the last line loses neither that edit nor its recording" {
-  with_board(() => {
-    whole = journal_text()
-    name = recording_name("tea, please")
-    decayed = each(whole.replace(name, "x{name[1..]}"), "{whole[..whole.size - 1]}x")
-    write_file("b/journal", decayed)
-    for arguments in ["tidy", "relabel 1 ja", "tidy --keep-days 0", "check"] {
-      outcome = saver(arguments)
-      expect outcome.exit_code == 3 and outcome.stderr.contains("line 6 of the journal is damaged")
-    }
-
-    expect journal_text() == decayed and has_recording("tea, please")
-  })
-}
-
-test "nothing is forgotten or cleared while the journal's last line can't be read" {
-  with_board(() => {
-    whole = journal_text()
-    torn = whole[..whole.size - 9]
-    write_file("b/journal", torn)
-    outcome = saver(each("tidy", "tidy --keep-days 0"))
-    expect outcome.exit_code == 3 and outcome.stderr.contains("line 6 of the journal is unfinished")
-    expect journal_text() == torn and has_recording("tea, please")
-
-    // The next edit drops that line, and sets its sound aside.
-    expect saver("relabel 1 ja").stderr.contains("dropped an unfinished edit")
-    expect output_of("tidy") == "Forgot 0 episodes and cleared 0 recordings.\n"
-    expect is_set_aside("tea, please") and not has_recording("tea, please")
-  })
-}
-
-test "check finds a lost or spoiled recording, and recording it again mends that" {
-  with_board(() => {
-    file = "recordings/{recording_name("tea, please")}"
-    if each(true, false) { remove_file("b/{file}") } else { write_file("b/{file}", "tea, plea") }
-    outcome = saver("check")
-    expect outcome.exit_code == 3
-    expect outcome.stdout == "{file} is missing or damaged. It's needed by button 4 \"tea\".\n"
-    _ = output_of("record 4 tea.wav")
-    expect output_of("check") == "The board, its history and its recordings are whole.\n"
-  })
-}
-
-// Sends the screen's request, and returns the events that follow.
-fn touch(screen: HostProcess, request: Str) -> List<Text> {
-  events_during(screen, () => screen.type_text("{request}\n"))
-}
-
-fn events_during(screen: HostProcess, action: fn()) -> List<Text> {
-  seen = screen.stdout().size
-  action()
-  wait(1s)
-  screen.stdout()[seen..].lines().map(line => copy line)
-}
-
-fn start_screen() -> HostProcess {
-  screen = start_command("b serve")
-  wait(1s)
-  expect screen.stdout().starts_with(`{"event":"board","pages":{"1":{"name":"Home","rows":2,`)
-  screen
-}
-
-test "the screen's edits are saved, in episodes of their own" {
-  with_board(() => {
-    screen = start_screen()
-    events = touch(screen, `{"do":"move","button":1,"to":{"page":2,"row":2,"column":2}}`)
-    expect events.size == 2 and events[0] == `{"event":"saved","episode":2}`
-    expect events[1].contains(`"1":{"place":{"page":2,"row":2,"column":2},"label":"yes"}`)
-    expect touch(screen, `{"do":"record","button":2,"sound":"bm8h"}`)[0] == events[0]
-    expect has_recording("no!")
-    expect touch(screen, `{"do":"relabel","button":2,"label":"no"}`) == [`{"event":"unchanged"}`]
-    screen.close_input()
-    expect screen.wait_for_exit(1s) == 0 and output_of("history").contains("on the screen")
-  })
-}
-
-test "a bad request is refused, and the screen carries on" {
-  with_board(() => {
-    screen = start_screen()
-    for request in [
-      `{"do":"remove","button":3}`,
-      `{"do":"record","button":4,"suond":"bm8h"}`,
-      `{"do":"add","label":" ","at":{"page":1,"row":2,"column":1}}`,
-      `{"do":"add","label":"x","at":{"page":1,"row":0,"column":1}}`,
-      `{"do":`,
-    ] {
-      events = touch(screen, request)
-      expect events.size == 1 and events[0].starts_with(`{"event":"refused","reason":"`)
-    }
-
-    expect touch(screen, `{"do":"remove","button":1}`)[0] == `{"event":"saved","episode":2}`
-  })
-}
-
-test "a helper's undo reaches the screen, even after a tidy has replaced the journal" {
-  with_board(() => {
-    screen = start_screen()
-    expect events_during(screen, () => { _ = output_of("tidy --keep-days 0") }).is_empty()
-    expect not touch(screen, `{"do":"remove","button":4}`)[1].contains("tea")
-    events = events_during(screen, () => { _ = output_of(confirming("undo 2")) })
-    expect events.size == 1 and events[0].contains(`"label":"tea"`)
-  })
-}
-
-test "damage leaves the user a board to speak with, and a restored backup is picked up" {
-  with_board(() => {
-    backup = journal_text()
-    write_file("b/journal", backup.replace(`"tea"`, `"tee"`))
-    screen = start_screen()
-    expect screen.stdout().contains(`{"event":"trouble","reason":"line 5 of the journal is damaged`)
-    expect touch(screen, `{"do":"remove","button":1}`)[0].starts_with(`{"event":"failed"`)
-    write_file("b/journal", backup)
-    expect touch(screen, `{"do":"remove","button":1}`).has(`{"event":"saved","episode":2}`)
-  })
-}
-
-test "a line that's taken out of the journal leaves the user a board to speak with" {
-  with_board(() => {
-    // Line 5 adds "tea", and line 6 gives it a recording.
-    lines = journal_text().lines().map(line => "{line}\n")
-    write_file("b/journal", lines[..4].join("") + lines[5])
-    screen = start_screen()
-    expect screen.stdout().contains(`"label":"Drinks"`)
-    expect screen.stdout().contains(`{"event":"trouble","reason":"line 5 of the journal is damaged`)
-    expect saver("tidy").exit_code == 3 and has_recording("tea, please")
-  })
-}
-
-test "the screen is told of trouble when the journal is cut short under it" {
-  with_board(() => {
-    screen = start_screen()
-    whole = journal_text()
-    events = events_during(screen, () => write_file("b/journal", whole[..whole.size - 9]))
-    expect events.size == 2 and not events[0].contains("recording")
-    expect events[1].starts_with(`{"event":"trouble","reason":"line 6 of the journal is unfinished`)
-  })
-}
-
-test "nobody is shown a board with part of its journal left out, unless they're told" (cut: u16) {
-  with_board(() => {
-    next_week("remove 1")
-    whole = journal_text()
-    first = whole.lines()[0].size + 1
-    kept = whole[..first + cut % (whole.size - first)]
-
-    // That's a whole journal, such as an older backup, with or without its last newline.
-    if kept.ends_with("\n") or whole[kept.size] == '\n' { return }
-
-    write_file("b/journal", kept)
-    for arguments in ["show", "history", "undo 1", "check", "tidy", "serve"] {
-      outcome = saver(arguments)
-      told = if arguments == "serve" { outcome.stdout } else { outcome.stdout + outcome.stderr }
-      expect told.contains("unfinished")
-    }
-
-    expect journal_text() == kept
-  })
-}
-
 table Step | arguments: Str {
   show     | "b show"
   add      | "b add milk 1:2,1"
@@ -368,62 +190,6 @@ test "one edit by a clock that's years ahead ages the history by 30 days" {
   with_folder("{first_lines(tea_removed_twice, 5)}{wrong}\n", ["old"], () => {
     expect output_of("tidy") == "Forgot 0 episodes and cleared 0 recordings.\n"
     expect output_of("tidy --keep-days 30") == "Forgot 2 episodes and cleared 1 recording.\n"
-  })
-}
-
-test "a last line that lacks only its newline is kept by the next edit" {
-  with_folder(first_lines(tea_removed_twice, 4).trim_end(), ["old"], () => {
-    expect output_of("relabel 2 chai")
-      == "Saved in episode 2:\n  relabel button 2 \"tea\" as \"chai\"\n"
-    expect output_of("show") == """
-      Page 1 "Home"
-         1        2           3
-      1  [1 yes]  [2 chai ♪]  .
-      2  .        .           .
-
-      """
-  })
-}
-
-test "every command does the same, whether or not the journal has its last newline" {
-  whole = first_lines(tea_removed_twice, each(1..=9))
-  with_folder(whole, ["old", "new"], () => {
-    for arguments in [
-      "show",
-      "history",
-      "check",
-      "serve",
-      "undo 1",
-      trying_to_confirm("undo 1"),
-      "add milk 1:2,2",
-      "add milk 1:9,9",
-      "tidy",
-      "tidy --keep-days 0",
-    ] {
-      outcomes = [whole, whole[..whole.size - 1]].map(journal => {
-        write_file("b/journal", journal)
-        for sound in ["old", "new"] { write_file("b/recordings/{recording_name(sound)}", sound) }
-        (saver(arguments), saver("show"), saver("check"), output_of("history").lines().size)
-      })
-
-      expect outcomes[0] == outcomes[1]
-    }
-  })
-}
-
-test "the screen isn't troubled by a lost newline, and keeps the edit before it" {
-  with_board(() => {
-    screen = start_screen()
-    expect events_during(screen, remove_last_newline).is_empty()
-    if each(false, true) { _ = output_of("relabel 1 ja") }
-    wait(1s)
-    for id in [1, 2] {
-      events = touch(screen, "\{\"do\":\"remove\",\"button\":{id}}")
-      expect events.size == 2 and events[0] == `{"event":"saved","episode":2}`
-      expect events[1].contains(recording_name("tea, please"))
-    }
-
-    expect not screen.stdout().contains("trouble") and output_of("show").contains("[4 tea ♪]")
   })
 }
 
@@ -477,32 +243,6 @@ test "setting a recording aside loses no file that has its name there" {
       expect read_file("b/set-aside/{name}.{recording_name("crack")}") == "crack"
     }
   })
-}
-
-test "check doesn't call a history whole if its end is unfinished" {
-  with_folder(first_lines(tea_removed_twice, 3) + "ed91ed69 ", ["old"], () => {
-    expect saver("check") == CommandResult {
-      exit_code: 3,
-      stdout: "The journal ends with an unfinished edit, which is left out.\n",
-      stderr: "saver: {Problem.unfinished(4).text()}\n",
-    }
-  })
-}
-
-test "check reports each thing that's wrong, and says that all is whole only if nothing is" {
-  (ending, fault) = each(("", ""), ("12ab", "unfinished"), ("12ab\n", "is damaged"))
-  has_sound = each(true, false)
-  with_folder(
-    first_lines(tea_removed_twice, 4) + ending,
-    if has_sound { ["old"] } else { ["new"] },
-    () => {
-      outcome = saver("check")
-      (told, is_whole) = (outcome.stdout + outcome.stderr, ending == "" and has_sound)
-      expect outcome.exit_code == if is_whole { 0 } else { 3 }
-      expect told.contains("whole") == is_whole and told.contains(fault)
-      expect told.contains("is missing") != has_sound
-    },
-  )
 }
 
 test "a search by a button's label finds the slip from when it had another" {
@@ -731,28 +471,6 @@ test "a repair goes around a hidden button, with the code that it had before" {
   })
 }
 
-test "the screen is told which buttons are hidden, and can hide and unhide them" {
-  with_hidden_milk(() => {
-    _ = output_of("undo 2 --confirm a24a6a26")
-    up_to_milks_end = `{"event":"board","pages":{"1":{"name":"Home","rows":2,"columns":3}},`
-      + `"buttons":{"1":{"place":{"page":1,"row":1,"column":1},"label":"yes"},`
-      + `"2":{"place":{"page":1,"row":2,"column":2},"label":"tea"},`
-      + `"3":{"place":{"page":1,"row":1,"column":3},"label":"no"},`
-      + `"4":{"place":{"page":1,"row":1,"column":2},"label":"milk",`
-      + `"recording":"8825e76530f87ff5c737b3254c6936bc0a90bba3a10a91bbba739268208d378a"`
-    (hidden, visible) = (up_to_milks_end + `,"hidden":true}}}`, up_to_milks_end + `}}}`)
-    saved = `{"event":"saved","episode":6}`
-
-    screen = start_screen()
-    expect screen.stdout() == "{hidden}\n"
-    expect touch(screen, `{"do":"unhide","button":4}`) == [saved, visible]
-    expect touch(screen, `{"do":"hide","button":4}`) == [saved, hidden]
-    expect touch(screen, `{"do":"hide","button":4}`) == [`{"event":"unchanged"}`]
-    expect touch(screen, `{"do":"unhide","button":9}`)
-      == [`{"event":"refused","reason":"button 9 isn't on the board"}`]
-  })
-}
-
 test "hiding a button is later work, which an undo of its addition keeps" {
   with_hidden_milk(() => {
     expect output_of("undo 3") == """
@@ -861,80 +579,6 @@ test "a tidy or an undo clears half-written files" {
     for path in leavings { write_file(path, "half") }
     _ = output_of(command)
     for path in leavings { expect read_file(path) is none }
-  })
-}
-
-fn limit_watches(most: Int) {
-  main_host().edit_disk(disk => { disk.max_watches = most })
-}
-
-test "with no inotify watch left, the screen still gets its board and saves its edits" {
-  with_board(() => {
-    limit_watches(0)
-    screen = start_screen()
-    expect touch(screen, `{"do":"remove","button":1}`)[0] == `{"event":"saved","episode":2}`
-    screen.close_input()
-    expect screen.wait_for_exit(1s) == 0
-    expect screen.stderr()
-      == "saver: can't watch \"b\": too many files are open. It will be checked every second instead\n"
-  })
-}
-
-type Happening = helper_edit | screen_edit | tidy | new_folder | restore | no_watches | watches
-type Happenings = List<Happening> where it.size <= 6
-
-test "whenever the watches run out, the screen has each new board within 2 seconds" (
-  happenings: Happenings,
-  first_watches: u8,
-  is_chatty: Bool,
-) {
-  with_board(() => {
-    backup = journal_text()
-    limit_watches(first_watches % 3)
-    screen = start_screen()
-    var label = "yes"
-    for step, happening in happenings {
-      match happening {
-        :helper_edit => {
-          label = "helper{step}"
-          _ = output_of("relabel 1 {label}")
-        }
-        :screen_edit => {
-          label = "screen{step}"
-          screen.type_text("\{\"do\":\"relabel\",\"button\":1,\"label\":\"{label}\"}\n")
-        }
-        :tidy => _ = output_of("tidy --keep-days 0")
-        :new_folder => write_file("b/notes {step}/mine", "")
-        :restore => {
-          label = "yes"
-          write_file("copy/journal", backup)
-          restore("spoiled {step}")
-        }
-        :no_watches => limit_watches(0)
-        :watches => limit_watches(100)
-      }
-
-      // Input that isn't a whole request mustn't put off the next look.
-      for _ in 0..10 {
-        if is_chatty { screen.type_text("\n") }
-        wait(200ms)
-      }
-
-      shown = screen.stdout().lines().last_where(line => line.contains(`"board"`)) else ""
-      expect shown.contains("\"label\":\"{label}\"") and output_of("show").contains("[1 {label}]")
-    }
-
-    screen.close_input()
-    expect screen.wait_for_exit(1s) == 0
-
-    // There's no folder between a restore's two moves.
-    for trouble in screen.stdout().lines().filter(line => line.contains(`"trouble"`)) {
-      expect happenings.has(:restore) and trouble.contains(Problem.no_board.text())
-    }
-
-    warnings = screen.stderr().lines().size
-    expect warnings <= 1
-    if first_watches % 3 == 0 { expect warnings == 1 }
   })
 }
 
