@@ -1,10 +1,19 @@
-// These tests run the real main on a simulated machine.
+// Editing a board and listing its history. These tests run the real main on a simulated machine, as
+// do those in scenes/, which has a file for each other topic.
 import server/scenarios { check_concurrent, run_command, wait }
 import ./scenes/goldens { tea_removed_twice }
-import ./scenes/setups { with_board, with_folder, with_hidden_milk }
-import ./scenes/steps { confirming, journal_text, output_of, refusal, saver }
+import ./scenes/setups { with_board, with_folder }
+import ./scenes/steps { journal_text, output_of, refusal, saver }
 
 with scenarios
+
+table Step | arguments: Str {
+  show     | "b show"
+  add      | "b add milk 1:2,1"
+  move     | "b move 1 1:2,1"
+  record   | "b record 4 noise.wav"
+  tidy     | "b tidy --keep-days 0"
+}
 
 test "every kind of edit shows on the board" {
   with_board(() => {
@@ -64,6 +73,10 @@ test "a refused command says why, and saves nothing" {
   })
 }
 
+test "two commands at once act as if one ran after the other" (first: Step, second: Step) {
+  with_board(() => check_concurrent(first.arguments, second.arguments, reads: ["b show"]))
+}
+
 test "the history lists episodes, and can be searched" {
   with_board(() => {
     wait(3m)
@@ -72,18 +85,6 @@ test "the history lists episodes, and can be searched" {
     found = output_of("history --about YES").lines()
     expect found.size == 2 and found[1] == `  1.1  add button 1 "yes" at 1:1,1 (Home)`
   })
-}
-
-table Step | arguments: Str {
-  show     | "b show"
-  add      | "b add milk 1:2,1"
-  move     | "b move 1 1:2,1"
-  record   | "b record 4 noise.wav"
-  tidy     | "b tidy --keep-days 0"
-}
-
-test "two commands at once act as if one ran after the other" (first: Step, second: Step) {
-  with_board(() => check_concurrent(first.arguments, second.arguments, reads: ["b show"]))
 }
 
 test "a search by a button's label finds the slip from when it had another" {
@@ -122,82 +123,5 @@ test "the history can be narrowed to the screen's edits, with or without a searc
       """
 
     expect output_of("history --screen --about yes") == "No edits were found.\n"
-  })
-}
-
-test "a hidden button keeps its cell, and is drawn in round brackets" {
-  with_hidden_milk(() => {
-    expect output_of(each("hide 4", "unhide 1")) == "The board is like that already.\n"
-    expect saver("add juice 1:1,2") == refusal("two buttons would be at 1:1,2 (Home)")
-    expect saver(each("hide 9", "unhide 9")) == refusal("button 9 isn't on the board")
-    expect saver("hide 2") == refusal(`button 2 "tea" isn't on the board`)
-    expect output_of("show") == """
-      Page 1 "Home"
-         1        2           3
-      1  [1 yes]  (4 milk ♪)  [3 no]
-      2  .        .           .
-
-      """
-
-    expect output_of("unhide 4") == "Saved in episode 4:\n  unhide button 4 \"milk\"\n"
-    expect output_of("show").contains("[4 milk ♪]")
-  })
-}
-
-test "a repair goes around a hidden button, with the code that it had before" {
-  with_hidden_milk(() => {
-    expect output_of("undo 2 --confirm a24a6a26")
-      == "Saved in episode 5:\n  add button 2 \"tea\" at 1:2,2 (Home)\n"
-    expect output_of("show") == """
-      Page 1 "Home"
-         1        2           3
-      1  [1 yes]  (4 milk ♪)  [3 no]
-      2  .        [2 tea]     .
-
-      """
-  })
-}
-
-test "hiding a button is later work, which an undo of its addition keeps" {
-  with_hidden_milk(() => {
-    expect output_of("undo 3") == """
-      Episode 3, Fri 2020-01-03 10:00, by a helper:
-        add button 4 "milk" at 1:1,2 (Home), with its recording
-
-      Later edits that depend on it, and are kept:
-        4.1  hide button 4 "milk"
-
-      What can't be as it was:
-        button 4 "milk" has been changed again since, and that stands
-
-      There's nothing to undo.
-
-      """
-  })
-}
-
-test "an accidental hiding is undone, and that can be undone too" {
-  with_hidden_milk(() => {
-    expect output_of(confirming("undo 4")) == "Saved in episode 5:\n  unhide button 4 \"milk\"\n"
-    expect output_of(confirming("undo 5")) == "Saved in episode 6:\n  hide button 4 \"milk\"\n"
-  })
-}
-
-test "a page's last visible door can't be hidden or taken away" {
-  with_board(() => {
-    cut_off = refusal(`page 2 "Drinks" would have no way to it from the home page`)
-    before = journal_text()
-    expect saver("hide 3") == cut_off and journal_text() == before
-
-    for arguments in ["link 1 2", "hide 3"] { _ = output_of(arguments) }
-    expect saver(each("hide 1", "remove 1", "link 1", "move 1 2:2,2")) == cut_off
-    expect output_of("show").contains("[1 yes →2]  [2 no]  (3 Drinks →2)")
-  })
-}
-
-test "of two helpers who each hide one of a page's two doors, only one may" {
-  with_board(() => {
-    _ = output_of("link 1 2")
-    check_concurrent("b hide 1", "b hide 3", reads: ["b show"])
   })
 }
