@@ -2,7 +2,7 @@
 import server/scenarios { CommandResult, remove_file, write_file }
 import ../requests { recording_name }
 import ../store { Problem }
-import ./goldens { first_lines, tea_removed_twice }
+import ./goldens { first_lines, tea_moved_back_and_forth, tea_removed_twice }
 import ./setups { with_board, with_folder, with_spoiled_recording }
 import ./steps {
   has_recording, is_set_aside, journal_text, next_week, output_of, saver, trying_to_confirm,
@@ -17,6 +17,21 @@ test "a damaged journal still shows the board as it was before the damage" {
     expect shown.exit_code == 3 and shown.stderr.contains("line 5 of the journal is damaged")
     expect shown.stdout.contains("[3 Drinks →2]")
     expect saver("remove 1").exit_code == 3
+  })
+}
+
+test "the edits after a damaged line are left out, even though they're whole" {
+  damaged = tea_moved_back_and_forth.replace("screen", "scroen")
+  with_folder(damaged, ["tea, please"], () => {
+    shown = saver("show")
+    expect (shown.exit_code, shown.stderr) == (3, "saver: {Problem.damaged(4).text()}\n")
+    expect shown.stdout == """
+      Page 1 "Home"
+         1          2
+      1  [1 tea ♪]  .
+      2  .          .
+
+      """
   })
 }
 
@@ -155,5 +170,16 @@ test "check finds a lost or spoiled recording, and recording it again mends that
     expect outcome.stdout == "{file} is missing or damaged. It's needed by button 4 \"tea\".\n"
     _ = output_of("record 4 tea.wav")
     expect output_of("check") == "The board, its history and its recordings are whole.\n"
+  })
+}
+
+test "check names a recording whose file is gone, and advises a backup" {
+  with_folder(tea_moved_back_and_forth, [], () => {
+    expect saver("check") == CommandResult {
+      exit_code: 3,
+      stdout: "recordings/eb5e8b4366ce907d6eb51652f0352a0c160b0f51f93f382bd047be4ad247a031 is "
+        + "missing or damaged. It's needed by button 1 \"tea\".\n",
+      stderr: "saver: some recordings have to be restored from a backup, or made again\n",
+    }
   })
 }

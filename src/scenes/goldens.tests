@@ -1,4 +1,5 @@
 // Journals with fixed dates, whose previews and codes can be written out in a test.
+
 // "tea" is added in episode 1, and moved in episode 2.
 pub const tea_moved: [u8] = embed "../golden/tea_moved.journal"
 
@@ -29,6 +30,16 @@ pub const new_door_dragged: [u8] = embed "../golden/new_door_dragged.journal"
 // Episode 2 unhides "thirsty", which opens Drinks, and drags it to Food. Episode 3 removes the
 // other door to Drinks.
 pub const unhidden_door_dragged: [u8] = embed "../golden/unhidden_door_dragged.journal"
+
+// Home has two cells. Episode 2 removes "tea" from one, and episode 3 puts "milk" there. The other
+// has the door to Food, which is empty.
+pub const home_filled: [u8] = embed "../golden/home_filled.journal"
+
+// Episode 2 removes Drinks, whose door stays since it says "thirsty". Episode 3 removes that door.
+pub const speaking_door_removed: [u8] = embed "../golden/speaking_door_removed.journal"
+
+// "tea" says "tea, please". Episode 2 moves it, 3 moves it back, and 4 makes the first move again.
+pub const tea_moved_back_and_forth: [u8] = embed "../golden/tea_moved_back_and_forth.journal"
 
 pub fn first_lines(journal: [u8], count: Int) -> Text {
   journal.utf8_lossy().lines()[..count].map(line => "{line}\n").join("")

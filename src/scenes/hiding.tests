@@ -1,6 +1,7 @@
 // Hiding buttons, and undoing around them.
 import server/scenarios { check_concurrent }
-import ./setups { with_board, with_hidden_milk }
+import ./goldens { home_filled }
+import ./setups { with_board, with_folder, with_hidden_milk }
 import ./steps { confirming, journal_text, output_of, refusal, saver }
 
 with scenarios
@@ -33,6 +34,12 @@ test "a page's last visible door can't be hidden or taken away" {
     for arguments in ["link 1 2", "hide 3"] { _ = output_of(arguments) }
     expect saver(each("hide 1", "remove 1", "link 1", "move 1 2:2,2")) == cut_off
     expect output_of("show").contains("[1 yes →2]  [2 no]  (3 Drinks →2)")
+  })
+}
+
+test "the last door of an empty page can't be hidden" {
+  with_folder(home_filled, [], () => {
+    expect saver("hide 2") == refusal(`page 2 "Food" would have no way to it from the home page`)
   })
 }
 

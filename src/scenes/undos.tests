@@ -1,6 +1,9 @@
 // Undoing one episode or edit.
 import server/scenarios { check_concurrent }
-import ./goldens { tea_removed_twice, unhidden_door_dragged }
+import ./goldens {
+  home_filled, speaking_door_removed, tea_moved_back_and_forth, tea_removed_twice,
+  unhidden_door_dragged,
+}
 import ./setups { with_board, with_folder }
 import ./steps { confirming, next_week, output_of, refusal, saver }
 
@@ -71,5 +74,80 @@ test "a door that has to stay visible goes back from another page" {
   with_folder(unhidden_door_dragged, [], () => {
     expect output_of("undo 2 --confirm 92acfc9c")
       == "Saved in episode 4:\n  move button 3 \"thirsty\" from 3:1,1 (Food) to 1:2,1 (Home)\n"
+  })
+}
+
+test "an undo with no room is refused, until --overflow names a page that has some" {
+  with_folder(home_filled, [], () => {
+    expect saver("undo 2") == refusal(
+      `there's no free cell for "tea" (see edit 3.1). Free one, or name a page that has room `
+        + "with --overflow"
+    )
+
+    expect output_of("undo 2 --overflow 2") == """
+      Episode 2, Thu 2020-01-02 10:00, on the screen:
+        remove button 1 "tea" from 1:1,1 (Home)
+
+      Later edits that now occupy its space, and are kept:
+        3.1  add button 3 "milk" at 1:1,1 (Home)
+
+      What can't be as it was:
+        button 1 "tea" can't have 1:1,1 (Home), which button 3 "milk" keeps
+
+      The repair will:
+        add button 1 "tea" at 2:1,1 (Food)
+
+      Nothing else will change. To go ahead, repeat the command with --confirm f2d8e63d
+
+      """
+  })
+}
+
+test "a restored page gets a new door where its old one was" {
+  with_folder(speaking_door_removed, ["thirsty"], () => {
+    expect output_of("undo 2") == """
+      Episode 2, Thu 2020-01-02 10:00, on the screen:
+        remove page 2 "Drinks"
+        have button 1 "Drinks" open nothing
+        remove button 2 "tea" from 2:1,1 (Drinks)
+
+      Later edits that depend on it, and are kept:
+        3.1  remove button 1 "Drinks" from 1:1,2 (Home)
+
+      What can't be as it was:
+        button 1 "Drinks" has been changed again since, and that stands
+
+      The repair will:
+        add page 2 "Drinks"
+        add button 2 "tea" at 2:1,1 (Drinks)
+        add button 3 "Drinks" at 1:1,2 (Home), to open page 2 "Drinks"
+
+      Nothing else will change. To go ahead, repeat the command with --confirm 93b9f2c7
+
+      """
+  })
+}
+
+test "a preview tells an overridden edit from a kept one, and no other code confirms it" {
+  with_folder(tea_moved_back_and_forth, ["tea, please"], () => {
+    expect output_of("undo 2") == """
+      Episode 2, Thu 2020-01-02 10:00, on the screen:
+        move button 1 "tea" from 1:1,1 (Home) to 1:2,2 (Home)
+
+      Later edits that the repair overrides:
+        4.1  move button 1 "tea" from 1:1,1 (Home) to 1:2,2 (Home)
+
+      Later edits that depend on it, and are kept:
+        3.1  move button 1 "tea" from 1:2,2 (Home) to 1:1,1 (Home)
+
+      The repair will:
+        move button 1 "tea" from 1:2,2 (Home) to 1:1,1 (Home)
+
+      Nothing else will change. To go ahead, repeat the command with --confirm 5561b277
+
+      """
+
+    expect saver("undo 2 --confirm 7ad6befb")
+      == refusal("that code isn't for the repair as it is now. Preview it again")
   })
 }
