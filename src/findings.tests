@@ -62,14 +62,14 @@ test "work on a page that the mistake added depends on it" {
     == [:page_in_use(PageId(3)), :needed_door(fifth, to: PageId(3))]
 }
 
-test "so does removing the other way to a page, or the page that a button came from" {
+test "removing the other way to a page, or the page that a button came from, depends on a mistake" {
   expect involved(link(yes, drinks), [remove(drinks_door)]) == [(2, :depends)]
   expect shortfalls_of(link(yes, drinks), [remove(drinks_door)]) == [:needed_door(yes, to: drinks)]
   expect involved(remove(tea), [remove_page(drinks)]) == [(2, :depends)]
   expect shortfalls_of(remove(tea), [remove_page(drinks)]) == [:page_gone(tea, drinks)]
 }
 
-test "so does hiding the other way, but not removing a door that was hidden already" {
+test "hiding the other way to a page depends on a mistake, but removing a hidden door doesn't" {
   expect findings_of(link(yes, drinks), [hide(drinks_door)])
     == ([:needed_door(yes, to: drinks)], [(2, :depends)])
 

@@ -174,7 +174,7 @@ test "a restored page whose door comes back hidden gets a new one, where the vis
   expect board.buttons[fifth] == button("Drinks", at(1, 1, 2), drinks)
 }
 
-test "so does one whose door has been hidden since, and that stays hidden" {
+test "a restored page whose door has been hidden since gets a new one, and the old stays hidden" {
   history = story([record(drinks_door, "I'm thirsty")], [remove_page(drinks), hide(drinks_door)])
   board = Preview.of(history, only(2), home).repaired
   expect board.buttons[drinks_door].hidden and board.buttons[drinks_door].opens == drinks
@@ -227,7 +227,7 @@ test "any undo leaves a sound board, and where it can, the one that would have b
   check_every_undo(random_history(seed, hiding))
 }
 
-test "the same holds of 5,000 fixed histories, which reach the rarer repairs" {
+test "undos in 5,000 fixed histories leave sound boards, and where they can, the exact ones" {
   set_time_limit(120s)
   hiding = each(false, true)
   for seed in 0..5000 { check_every_undo(random_history(u32(seed), hiding)) }
@@ -283,7 +283,7 @@ test "an undo adds a door only if a page would be cut off without it" (seed: u32
   }
 }
 
-test "the same holds of 5,000 fixed histories that lose pages" {
+test "undos in 5,000 fixed histories that lose pages add only doors that are needed" {
   set_time_limit(120s)
   hiding = each(false, true)
   histories = List.filled_by(5000, seed => history_of_lost_pages(u32(seed), hiding))
@@ -339,7 +339,7 @@ test "any undo gives a board that the model allows, whatever is in the way" (see
   _ = check_against_model(random_history(seed, hiding))
 }
 
-test "the same holds of 3,000 fixed histories, which meet every obstacle" {
+test "the model allows each single undo in 3,000 fixed histories, which meet every obstacle" {
   set_time_limit(120s)
   hiding = each(false, true)
 

@@ -58,7 +58,7 @@ test "of two buttons that left a cell, the one that was put there between the sl
   expect board.buttons[first].place == small_board().buttons[second].place
 }
 
-test "it does even if a slip has put the other back there, unless that has nowhere to go" {
+test "a button that a slip put back yields its cell to one that had it since, if it can move" {
   swap = Request.swap(Swap { button: tea, other: fifth })
   edits = [move(tea, at(1, 2, 2)), add("milk", at(2, 1, 1)), swap]
   board = without_odd_edits(edits)
@@ -93,7 +93,7 @@ test "a door that has to stay goes back from another page, or beside its cell if
     == button("yes", at(1, 1, 1), pain)
 }
 
-test "it stays where it is if its old page is now behind it, or goes with the slips" {
+test "a door that has to stay doesn't go back to a page that's behind it, or goes with the slips" {
   (slip, work, drag) =
     (add_page("Pain", at(2, 2, 2)), add("head", at(3, 1, 1)), move(fifth, at(1, 2, 1)))
   board = without_odd_edits([slip, work, drag, move(drinks_door, at(3, 2, 2))])
@@ -105,7 +105,7 @@ test "it stays where it is if its old page is now behind it, or goes with the sl
   expect without_pain.buttons[ButtonId(6)].place == at(1, 2, 3) and not without_pain.pages.has(pain)
 }
 
-test "the cell that it leaves is room for a removed button" {
+test "the cell that a kept door leaves when it goes back is room for a removed button" {
   var history = story([add_page("Food", at(1, 2, 1))], [add_page("Pain", at(3, 1, 1))])
   full = [at(1, 2, 2), at(1, 2, 3), at(2, 1, 2), at(2, 2, 1), at(2, 2, 2), at(4, 1, 1)]
   for place in full { perform(edit history, add("word", place)) }
@@ -124,7 +124,7 @@ test "a page that one slip added and another removed comes back if work between 
   expect without_odd_edits([slip, other, removal]) == story([], [other]).board
 }
 
-test "so does the way there, through another page that the slip added" {
+test "a page that comes back for work between slips keeps its way through another added page" {
   inner = PageId(4)
   slip = [add_page("Pain", at(1, 2, 1)), add_page("Head", at(3, 2, 2))]
   var history = story(slip, [add("eyes", at(4, 1, 1))])
@@ -217,7 +217,7 @@ test "the undo of any slips gives a board that the model allows" (seed: u32) {
   check_against_model(random_history(seed, hiding: each(false, true)), seed)
 }
 
-test "the same holds of 3,000 fixed histories" {
+test "the model allows the undo of random slips in 3,000 fixed histories" {
   set_time_limit(120s)
   hiding = each(false, true)
 
@@ -228,7 +228,7 @@ test "the same holds of 3,000 fixed histories" {
   }
 }
 
-test "the same holds with some buttons left alone" {
+test "the model allows the undo of random slips with some buttons left alone" {
   set_time_limit(120s)
   hiding = each(false, true)
   for seed in 0..2000 {
@@ -237,7 +237,7 @@ test "the same holds with some buttons left alone" {
   }
 }
 
-test "the same holds of 3,000 histories in which doors are dragged about" {
+test "the model allows the undo of random slips in 3,000 histories whose doors are dragged about" {
   set_time_limit(120s)
 
   // In these, a door can go back only once the door of the added page that it's on has gone.
