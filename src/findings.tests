@@ -4,12 +4,10 @@ import ./previews { Preview }
 import ./repairs
 import ./requests { Request }
 import ./samples {
-  add, add_page, at, drinks, drinks_door, hide, link, move, no, only, relabel, remove, remove_page,
-  story, tea, unhide, yes,
+  add, add_page, at, drinks, drinks_door, fifth, hide, link, move, no, only, relabel, remove,
+  remove_page, story, tea, unhide, yes,
 }
 import ./stories { random_history, random_slips }
-
-const fifth = ButtonId(5)
 
 type Findings = (List<Shortfall>, List<(Int, Relation)>)
 

@@ -1,5 +1,6 @@
-import ./boards { Board }
-import ./samples { at, drinks, move, relabel, remove_page, small_history, story, tea, yes }
+import ./samples {
+  at, boards_of, drinks, move, relabel, remove_page, small_history, story, tea, yes,
+}
 import ./stories { random_history }
 
 fn listed(about: Str?) -> Text {
@@ -30,14 +31,8 @@ expect episodes(small_history(), none, Zone.new_utc()) == "No edits were found.\
 
 // The numbers of the edits that a search has to list, worked out from every board in the history.
 fn numbers_about(history: History, sought: Str) -> List<Text> {
-  var boards: List<Board> = [history.start.board], numbers = List<Text>()
-  for made in history.edits {
-    var board = copy boards[boards.size - 1]
-    made.delta.apply_to(edit board)
-    boards.push(board)
-  }
-
-  names = Names.of(history)
+  (boards, names) = (boards_of(history), Names.of(history))
+  var numbers = List<Text>()
   for position, made in history.edits {
     is_mentioned = names.describe(made.delta).any(line => line.lower_ascii().contains(sought))
     was_called = boards.any(board => {

@@ -288,6 +288,15 @@ test "a list brings back a button for its latest removal, and not for an earlier
   expect without.text(history, Zone.new_utc()).contains("came back, and edit 4.1 removed it again")
 }
 
+fn positions_in(spans: [Span]) -> List<Int> {
+  spans.flat_map(span => List.filled_by(span.end - span.first, i => span.first + i))
+}
+
+// A list that names each edit in these spans by its own number.
+fn items_for(history: History, spans: [Span]) -> List<choices.Item> {
+  positions_in(spans).map(position => choices.Item.one(history.target_at(position)))
+}
+
 test "a list takes away no other edit's work without saying so, however it's written" {
   set_time_limit(120s)
   hiding = each(false, true)
@@ -295,8 +304,7 @@ test "a list takes away no other edit's work without saying so, however it's wri
   for seed in 0..2000 {
     history = random_history(u32(seed), hiding)
     for spans in random_slips(history, u32(seed)) {
-      chosen = spans.flat_map(span => List.filled_by(span.end - span.first, i => span.first + i))
-      items = chosen.map(position => choices.Item.one(history.target_at(position)))
+      (chosen, items) = (positions_in(spans), items_for(history, spans))
       if items.size < 2 { continue }
       preview = Preview.of(history, Choice { items }, home) catch _ { continue }
       text = preview.text(history, Zone.new_utc())
@@ -334,9 +342,7 @@ fn is_redone_by_a_slip(history: History, position: Size, chosen: [Int]) -> Bool 
 
 // The preview of undoing these slips. It's none if that's refused.
 fn preview_leaving(history: History, spans: [Span], leave: Set<ButtonId>) -> Preview? {
-  chosen = spans.flat_map(span => List.filled_by(span.end - span.first, i => span.first + i))
-  items = chosen.map(position => choices.Item.one(history.target_at(position)))
-  Preview.of(history, Choice { items, leave }, home) catch _ { none }
+  Preview.of(history, Choice { items: items_for(history, spans), leave }, home) catch _ { none }
 }
 
 fn pages_that_stay(preview: Preview, history: History, reason: Str) -> List<PageId> {

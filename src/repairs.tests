@@ -5,14 +5,11 @@ import ./model { Outcome, Slip, Undo }
 import ./previews { Preview }
 import ./requests { RenamePage, Request, Swap }
 import ./samples {
-  add, add_page, at, boards_of, button, drinks, drinks_door, hide, link, move, no, only, perform,
-  record, relabel, remove, remove_page, small_board, story, tea, unhide, whole_mistake, yes,
+  add, add_page, at, boards_of, button, drinks, drinks_door, fifth, hide, link, move, no, only,
+  perform, record, relabel, remove, remove_page, sixth, small_board, story, tea, third_page, unhide,
+  whole_mistake, yes,
 }
 import ./stories { history_of_lost_pages, random_history }
-
-const fifth = ButtonId(5)
-const sixth = ButtonId(6)
-const third_page = PageId(3)
 
 fn undone(mistake: [Request], later: [Request], overflow: PageId = home) -> Board {
   history = story(mistake, later)
@@ -181,9 +178,9 @@ test "a restored page whose door has been hidden since gets a new one, and the o
   expect board.buttons[fifth] == button("Drinks", at(1, 2, 3), drinks)
 }
 
-// The model: what the board would be if the episode had never happened. It's none if a later edit
-// touched the same things, or if the result isn't fit to use.
-fn board_without(history: History, span: Span) -> Board? {
+// What the board would be if the episode had never happened. It's none if a later edit no longer
+// fits without it, or if the result isn't fit to use.
+fn replayed_without(history: History, span: Span) -> Board? {
   var board = copy history.start.board
   for position, change in history.edits {
     if span.first <= position < span.end { continue }
@@ -197,7 +194,7 @@ fn board_without(history: History, span: Span) -> Board? {
 // Undoes each episode of a random history in turn.
 fn check_every_undo(history: History) {
   for span in history.episodes() {
-    expected = board_without(history, span)
+    expected = replayed_without(history, span)
     board = repair(
       history.board,
       whole_mistake(history, span),

@@ -3,12 +3,10 @@ import ./model { Outcome, Undo }
 import ./repairs
 import ./requests { RenamePage, Request, Swap }
 import ./samples {
-  add, add_page, at, boards_of, button, drinks, drinks_door, hide, link, move, no, perform, record,
-  relabel, remove, remove_page, small_board, story, tea, unhide, yes,
+  add, add_page, at, boards_of, button, drinks, drinks_door, fifth, hide, link, move, no, perform,
+  record, relabel, remove, remove_page, small_board, story, tea, unhide, yes,
 }
 import ./stories { history_of_dragged_doors, random_history, random_slips }
-
-const fifth = ButtonId(5)
 
 fn repaired(history: History, spans: [Span], leave: [ButtonId] = []) -> Board {
   mistake = Reversal.of(history, spans, Set.of(leave)).mistake
@@ -145,7 +143,7 @@ test "a new door goes where an old one was before it slipped, unless it was move
 
 // What the board would be if the slips had never happened. It's none if another edit has touched
 // what they changed, or if the result isn't fit to use.
-fn board_without(history: History, spans: [Span]) -> Board? {
+fn without_untouched_slips(history: History, spans: [Span]) -> Board? {
   var board = copy history.start.board, pages = Set<PageId>(), buttons = Set<ButtonId>()
   for position, change in history.edits {
     if spans.any(span => span.first <= position < span.end) {
@@ -172,7 +170,7 @@ test "if no other edit touched the slips' work or is in the way, it's as if they
   for seed in 0..10000 {
     history = random_history(u32(seed), hiding)
     for spans in random_slips(history, u32(seed)) {
-      expected = board_without(history, spans) else continue
+      expected = without_untouched_slips(history, spans) else continue
       expect repaired(history, spans) == expected
       if spans.size > 1 { compared += 1 }
     }

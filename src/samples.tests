@@ -13,6 +13,11 @@ pub const no = ButtonId(2)
 pub const drinks_door = ButtonId(3)
 pub const tea = ButtonId(4)
 
+// The numbers that the next buttons and the next page get.
+pub const fifth = ButtonId(5)
+pub const sixth = ButtonId(6)
+pub const third_page = PageId(3)
+
 pub fn at(page: Int, row: Line, column: Line) -> Place { Place { page: PageId(page), row, column } }
 
 pub fn button(label: Words, place: Place, opens: PageId? = none) -> Button {
