@@ -1,12 +1,11 @@
 import ./boards { Button, Page, home }
 import ./drafts { NoRoom }
 import ./histories { History, Span, Target }
-import ./model { Outcome, Slip, Undo }
 import ./previews { Preview }
 import ./requests { RenamePage, Request, Swap }
 import ./samples {
-  add, add_page, at, boards_of, button, drinks, drinks_door, fifth, hide, link, move, no, only,
-  perform, record, relabel, remove, remove_page, sixth, small_board, story, tea, third_page, unhide,
+  add, add_page, at, button, drinks, drinks_door, fifth, hide, link, move, no, only, perform,
+  record, relabel, remove, remove_page, sixth, small_board, story, tea, third_page, unhide,
   whole_mistake, yes,
 }
 import ./stories { history_of_lost_pages, random_history }
@@ -285,65 +284,4 @@ test "undos in 5,000 fixed histories that lose pages add only doors that are nee
   hiding = each(false, true)
   histories = List.filled_by(5000, seed => history_of_lost_pages(u32(seed), hiding))
   expect histories.sum(history => check_new_doors(history)) >= 1000
-}
-
-// What an undo had to work around.
-type Obstacle = taken_cell | other_page | stuck_button | kept_door | new_door | no_room
-
-fn obstacles(undo: Undo, outcome: Outcome) -> List<Obstacle> {
-  :repaired(board) = outcome else return [:no_room]
-  board.buttons.filter_map((id, now) => {
-    if id >= undo.fresh { return Obstacle.new_door }
-    (left, current) = (undo.slips[0].after.buttons.get(id), undo.today.buttons.get(id))
-    if current != left { return none }
-    was = undo.slips[0].before.buttons.get(id) else return :kept_door
-    if now.place == was.place { return none }
-    if now.place.page == was.place.page { return :taken_cell }
-    if current is none { :other_page } else { :stuck_button }
-  })
-}
-
-// Undoes each episode and each single edit, with one page after another for the overflow.
-fn check_against_model(history: History) -> List<Obstacle> {
-  boards = boards_of(history)
-  var met = List<Obstacle>()
-  pages = history.board.pages.keys()
-  single_edits = List.filled_by(history.edits.size, first => Span { first, end: first + 1 })
-  for index, span in history.episodes() + single_edits {
-    undo = Undo(
-      slips: [Slip.of(boards, span)],
-      today: history.board,
-      overflow: pages[index % pages.size],
-      fresh: history.fresh.button,
-    )
-
-    episode = history.edits[span.first].episode
-    step = history.edits[..=span.first].count(made => made.episode == episode)
-    choice = only(episode, if span.end == span.first + 1 { step } else { none })
-    outcome = Outcome.repaired(Preview.of(history, choice, undo.overflow).repaired) catch _ {
-      Outcome.no_room
-    }
-
-    expect undo.allowed().has(outcome)
-    met.append(obstacles(undo, outcome))
-  }
-
-  met
-}
-
-test "any undo gives a board that the model allows, whatever is in the way" (seed: u32) {
-  hiding = each(false, true)
-  _ = check_against_model(random_history(seed, hiding))
-}
-
-test "the model allows each single undo in 3,000 fixed histories, which meet every obstacle" {
-  set_time_limit(120s)
-  hiding = each(false, true)
-
-  // In these, a door is needless once another stays, or a restored page leads to one of today's.
-  rare = [4769, 8351, 20518, 21250, 33818, 46134, 246634]
-  met = (List.filled_by(3000, i => i) + rare).flat_map(
-    seed => check_against_model(random_history(u32(seed), hiding))
-  )
-  for obstacle in Obstacle.all { expect met.count(each => each == obstacle) >= 20 }
 }

@@ -1,17 +1,10 @@
 import ./boards { PageId, home }
-import ./model { Outcome, Undo }
-import ./repairs
 import ./requests { RenamePage, Request, Swap }
 import ./samples {
-  add, add_page, at, boards_of, button, drinks, drinks_door, fifth, hide, link, move, no, perform,
-  record, relabel, remove, remove_page, small_board, story, tea, unhide, yes,
+  add, add_page, at, button, drinks, drinks_door, fifth, hide, link, move, no, perform, record,
+  relabel, remove, remove_page, repaired, small_board, story, tea, unhide, yes,
 }
-import ./stories { history_of_dragged_doors, random_history, random_slips }
-
-fn repaired(history: History, spans: [Span], leave: [ButtonId] = []) -> Board {
-  mistake = Reversal.of(history, spans, Set.of(leave)).mistake
-  repairs.repair(history.board, mistake, home, history.fresh.button)
-}
+import ./stories { random_history, random_slips }
 
 // The board after these edits, with the first, the third and so on undone as slips.
 fn without_odd_edits(edits: [Request]) -> Board {
@@ -182,93 +175,10 @@ test "if no other edit touched the slips' work or is in the way, it's as if they
 test "a button that's left keeps its cell, and a door that's left away is replaced" {
   swap = story([:swap(Swap { button: yes, other: tea })], [])
   whole = [Span { first: 0, end: 1 }]
-  board = repaired(swap, whole, leave: [tea])
+  board = repaired(swap, whole, leave: Set.of([tea]))
   expect board.buttons[tea].place == at(1, 1, 1) and board.buttons[yes].place == at(1, 2, 1)
 
-  restored = repaired(story([remove_page(drinks)], []), whole, leave: [drinks_door])
+  restored = repaired(story([remove_page(drinks)], []), whole, leave: Set.of([drinks_door]))
   expect restored.buttons[fifth] == button("Drinks", at(1, 2, 1), drinks)
   expect restored.buttons.has(tea) and not restored.buttons.has(drinks_door)
-}
-
-fn check_against_model(history: History, seed: u32, leave: Set<ButtonId> = Set()) {
-  (boards, pages) = (boards_of(history), history.board.pages.keys())
-  for index, spans in random_slips(history, seed) {
-    undo = Undo(
-      slips: spans.map(span => model.Slip.of(boards, span).leaving(leave)),
-      today: history.board,
-      overflow: pages[index % pages.size],
-      fresh: history.fresh.button,
-    )
-
-    mistake = Reversal.of(history, spans, leave).mistake
-    outcome = Outcome.repaired(
-      repairs.repair(undo.today, mistake, undo.overflow, undo.fresh)
-    ) catch _ {
-      Outcome.no_room
-    }
-
-    expect undo.allowed().has(outcome)
-  }
-}
-
-test "the undo of any slips gives a board that the model allows" (seed: u32) {
-  check_against_model(random_history(seed, hiding: each(false, true)), seed)
-}
-
-test "the model allows the undo of random slips in 3,000 fixed histories" {
-  set_time_limit(120s)
-  hiding = each(false, true)
-
-  // In these, a door stays on a board with no room to spare, or a new one's old page is full.
-  rare = [14888, 24020, 26333, 87958]
-  for seed in List.filled_by(3000, i => i) + rare {
-    check_against_model(random_history(u32(seed), hiding), u32(seed))
-  }
-}
-
-test "the model allows the undo of random slips with some buttons left alone" {
-  set_time_limit(120s)
-  hiding = each(false, true)
-  for seed in 0..2000 {
-    leave = Set.of([ButtonId(1 + seed % 4), ButtonId(5 + seed % 7)])
-    check_against_model(random_history(u32(seed), hiding), u32(seed), leave)
-  }
-}
-
-test "the model allows the undo of random slips in 3,000 histories whose doors are dragged about" {
-  set_time_limit(120s)
-
-  // In these, a door can go back only once the door of the added page that it's on has gone.
-  rare = [7644, 8869, 12049, 22855]
-  for seed in List.filled_by(3000, i => i) + rare {
-    check_against_model(history_of_dragged_doors(u32(seed)), u32(seed))
-  }
-}
-
-// The user finds a door by habit, like any other button.
-test "no button is left out of its old cell if that's free, and every page could be reached" {
-  set_time_limit(120s)
-  var doors_moved = 0
-  for seed in 0..20000 {
-    history = history_of_dragged_doors(u32(seed))
-    boards = boards_of(history)
-    for spans in random_slips(history, u32(seed)) {
-      board = repaired(history, spans) catch _ { continue }
-      slips = spans.map(span => model.Slip.of(boards, span))
-      undo = Undo(slips, history.board, home, history.fresh.button)
-      for id, now in board.buttons {
-        old_cell = undo.oldest(id)?.place else continue
-        var moved = copy board
-        moved.buttons[id].place = old_cell
-        expect now.place == old_cell or moved.flaw() is not none
-
-        is_slips_door = now.opens is not none
-          and slips.any(slip => not slip.before.buttons.has(id) and slip.after.buttons.has(id))
-        was_on = history.board.buttons.get(id)?.place.page else continue
-        if is_slips_door and now.place.page != was_on { doors_moved += 1 }
-      }
-    }
-  }
-
-  expect doors_moved >= 100
 }

@@ -1,11 +1,13 @@
 // Boards and histories for the other tests to start from.
-import ./boards { Board, Button, ButtonId, Line, Page, PageId, Place, Words }
+import ./boards { Board, Button, ButtonId, Line, Page, PageId, Place, Words, home }
 import ./choices { Choice }
 import ./histories { Author, History, Span, Start, Target }
 import ./mistakes { Door, Mistake }
+import ./repairs
 import ./requests {
   Add, AddPage, FreshIds, Hide, Link, Move, Record, Relabel, Remove, RemovePage, Request, Unhide,
 }
+import ./reversals { Reversal }
 
 pub const drinks = PageId(2)
 pub const yes = ButtonId(1)
@@ -97,6 +99,17 @@ pub fn boards_of(history: History) -> List<Board> {
   }
 
   boards
+}
+
+// The board that undoing these slips gives.
+pub fn repaired(
+  history: History,
+  spans: [Span],
+  leave: Set<ButtonId> = Set(),
+  overflow: PageId = home,
+) -> Board {
+  mistake = Reversal.of(history, spans, leave).mistake
+  repairs.repair(history.board, mistake, overflow, history.fresh.button)
 }
 
 // All that these edits did, even what has been changed again or has been back since.
