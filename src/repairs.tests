@@ -4,16 +4,16 @@ import ./histories { History, Span, Target }
 import ./previews { Preview }
 import ./requests { RenamePage, Request, Swap }
 import ./samples {
-  add, add_page, at, button, drinks, drinks_door, fifth, hide, link, move, no, only, perform,
-  record, relabel, remove, remove_page, sixth, small_board, story, tea, third_page, unhide,
-  whole_mistake, yes,
+  add, add_page, at, boards_of, button, drinks, drinks_door, fifth, hide, link, move, no, only,
+  perform, record, relabel, remove, remove_page, repaired, sixth, small_board, story, tea,
+  third_page, unhide, yes,
 }
 import ./stories { history_of_lost_pages, random_history }
 
 fn undone(mistake: [Request], later: [Request], overflow: PageId = home) -> Board {
   history = story(mistake, later)
   span = history.find(Target { episode: 1 }) else panic("the mistake changed something")
-  board = repair(history.board, whole_mistake(history, span), overflow, history.fresh.button)
+  board = repaired(history, [span], overflow: overflow)
   expect board.flaw() is none
   board
 }
@@ -89,8 +89,7 @@ test "a restored page that another one leads to needs no door, and no room for o
   for id in [fifth, drinks_door] { perform(edit history, remove(id)) }
   for column in 1..=each(2, 3) { perform(edit history, add("new", at(1, 2, column))) }
 
-  removal = whole_mistake(history, history.episodes()[1])
-  board = repair(history.board, removal, home, history.fresh.button)
+  board = repaired(history, [history.episodes()[1]])
   new_doors =
     board.buttons.filter_map((id, door) => if id >= history.fresh.button { door } else { none })
   expect new_doors == [button("Drinks", at(1, 1, 3), drinks)]
@@ -104,8 +103,7 @@ test "a restored page needs no door if a link to it turns out to be free to go b
   }
 
   for request in [remove(fifth), move(drinks_door, at(4, 1, 1))] { perform(edit history, request) }
-  mistake = whole_mistake(history, history.episodes()[1])
-  board = repair(history.board, mistake, home, history.fresh.button)
+  board = repaired(history, [history.episodes()[1]])
   expect board.buttons[yes].opens == third_page and not board.buttons.has(history.fresh.button)
 }
 
@@ -144,8 +142,7 @@ test "a link doesn't stay if a door that has to stay leads to its page too" {
 test "a door doesn't go back behind itself" {
   later = [move(fifth, at(1, 2, 1)), move(drinks_door, at(3, 1, 1))]
   history = story([add_page("Pain", at(2, 2, 2))], later)
-  expect repair(history.board, whole_mistake(history, history.episodes()[1]), home, sixth)
-    == history.board
+  expect repaired(history, [history.episodes()[1]]) == history.board
 }
 
 test "an unhidden door stays visible just if it has become the only way to its page" {
@@ -194,12 +191,7 @@ fn replayed_without(history: History, span: Span) -> Board? {
 fn check_every_undo(history: History) {
   for span in history.episodes() {
     expected = replayed_without(history, span)
-    board = repair(
-      history.board,
-      whole_mistake(history, span),
-      home,
-      history.fresh.button,
-    ) catch _ {
+    board = repaired(history, [span]) catch _ {
       expect expected is none
       continue
     }
@@ -229,22 +221,33 @@ test "undos in 5,000 fixed histories leave sound boards, and where they can, the
   for seed in 0..5000 { check_every_undo(random_history(u32(seed), hiding)) }
 }
 
-test "with a roomy overflow page, an undo always brings back all that was removed" (seed: u32) {
-  hiding = each(false, true)
-  history = random_history(seed, hiding)
-  spare = history.fresh.page
-  var board = copy history.board
-  board.pages[spare] = Page { name: "Spare", rows: 20, columns: 20 }
+test "with a roomy overflow page, an undo brings back all that has stayed away" (seed: u32) {
+  var history = random_history(seed, hiding: each(false, true))
+  (episodes, spare) = (history.episodes(), history.fresh.page)
+  var roomy = copy history.board
+  roomy.pages[spare] = Page { name: "Spare", rows: 20, columns: 20 }
 
   // The way to it is from a new row of the home page.
-  board.pages[home].rows = 3
-  board.buttons[ButtonId(0)] = button("Spare", at(1, 3, 1), spare)
-  for span in history.episodes() {
-    mistake = whole_mistake(history, span)
-    repaired = repair(board, mistake, spare, history.fresh.button)
-    expect repaired.flaw() is none
-    expect mistake.buttons.all((id, change) => change.after is not none or repaired.buttons.has(id))
-    expect mistake.pages.all((id, change) => change.after is not none or repaired.pages.has(id))
+  roomy.pages[home].rows = 3
+  roomy.buttons[ButtonId(0)] = button("Spare", at(1, 3, 1), spare)
+  history.replay([history.edit_to(roomy, :helper, Moment.epoch()) else panic("it changes")])
+
+  boards = boards_of(history)
+  for span in episodes {
+    (made, since) = (history.net_change(span), boards[span.end..])
+    board = repaired(history, [span], overflow: spare)
+    expect board.flaw() is none
+    for id, change in made.buttons {
+      if change.after is not none { continue }
+      has_stayed_away = since.all(later => not later.buttons.has(id))
+      expect board.buttons.has(id) == (has_stayed_away or roomy.buttons.has(id))
+    }
+
+    for id, change in made.pages {
+      if change.after is not none { continue }
+      has_stayed_away = since.all(later => not later.pages.has(id))
+      expect board.pages.has(id) == (has_stayed_away or roomy.pages.has(id))
+    }
   }
 }
 
@@ -252,14 +255,7 @@ test "with a roomy overflow page, an undo always brings back all that was remove
 fn check_new_doors(history: History) -> Int {
   var count = 0
   for span in history.episodes() {
-    board = repair(
-      history.board,
-      whole_mistake(history, span),
-      home,
-      history.fresh.button,
-    ) catch _ {
-      continue
-    }
+    board = repaired(history, [span]) catch _ { continue }
 
     for door in board.buttons.keys().filter(id => id >= history.fresh.button) {
       var without = copy board

@@ -1,8 +1,6 @@
 import random
-import ./boards { home }
 import ./histories
-import ./repairs
-import ./samples { whole_mistake, perform, relabel, small_history, yes }
+import ./samples { perform, relabel, repaired, small_history, yes }
 import ./stories { random_history }
 
 fn day(number: Int) -> Moment { Moment.epoch() + 24h * number }
@@ -133,11 +131,8 @@ test "after forgetting, the rest replays, and each undo has its recordings" (see
 
   needed = needed_recordings(history)
   for span in history.episodes() {
-    repaired = repairs.repair(board, whole_mistake(history, span), home, fresh.button) catch _ {
-      continue
-    }
-
-    expect repaired.buttons.values()
+    undone = repaired(history, [span]) catch _ { continue }
+    expect undone.buttons.values()
       .filter_map(button => button.recording)
       .all(name => needed.has(name))
   }

@@ -6,6 +6,19 @@ import ./samples {
 }
 import ./stories { random_history, random_slips }
 
+// What the first versions would have reversed. They brought back even what had been back since, and
+// kept no more of a mistake than this.
+pub fn first_versions_mistake(history: History, span: Span) -> Mistake {
+  made = history.net_change(span)
+  standing = still_standing(made, span.end, history.board, history.board, Removals {})
+  doors = made.buttons.filter_map((_, change) => Door {
+    page: try change.before?.opens,
+    place: try change.before?.place,
+  })
+
+  Mistake { pages: standing.pages, buttons: standing.buttons, old_doors: doors }
+}
+
 // The board after these edits, with the first, the third and so on undone as slips.
 fn without_odd_edits(edits: [Request]) -> Board {
   spans = List.filled_by(edits.size.ceil_div(2), i => Span { first: 2 * i, end: 2 * i + 1 })

@@ -2,7 +2,6 @@
 import ./boards { Board, Button, ButtonId, Line, Page, PageId, Place, Words, home }
 import ./choices { Choice }
 import ./histories { Author, History, Span, Start, Target }
-import ./mistakes { Door, Mistake }
 import ./repairs
 import ./requests {
   Add, AddPage, FreshIds, Hide, Link, Move, Record, Relabel, Remove, RemovePage, Request, Unhide,
@@ -110,15 +109,4 @@ pub fn repaired(
 ) -> Board {
   mistake = Reversal.of(history, spans, leave).mistake
   repairs.repair(history.board, mistake, overflow, history.fresh.button)
-}
-
-// All that these edits did, even what has been changed again or has been back since.
-pub fn whole_mistake(history: History, span: Span) -> Mistake {
-  made = history.net_change(span)
-  old_doors = made.buttons.filter_map((_, change) => Door {
-    page: try change.before?.opens,
-    place: try change.before?.place,
-  })
-
-  Mistake { pages: made.pages, buttons: made.buttons, old_doors }
 }

@@ -4,9 +4,9 @@ import ./boards { Board, ButtonId, Line, PageId, Place, Words, home }
 import ./histories { History, Span, Target }
 import ./repairs
 import ./requests { AddPage, RenamePage, Request, SetPicture, Swap }
+import ./reversals { first_versions_mistake }
 import ./samples {
   add, hide, link, move, perform, record, relabel, remove, remove_page, small_history, unhide,
-  whole_mistake,
 }
 
 // Some tests name seeds that reach rare repairs, so without `hiding` a seed's history never
@@ -123,10 +123,11 @@ fn random_place(edit rng: Rng, board: Board) -> Place {
   Place { page, row: 1 + rng.below(grid.rows), column: 1 + rng.below(grid.columns) }
 }
 
-// As the first versions did, this brings back even what has been back since, so that these
-// histories include any that an old journal may have.
+// It undoes as the first versions did, so that these histories include any that an old journal may
+// have.
 fn undo(edit history: History, span: Span) {
-  board = repairs.repair(history.board, whole_mistake(history, span), home, history.fresh.button)
+  mistake = first_versions_mistake(history, span)
+  board = repairs.repair(history.board, mistake, home, history.fresh.button)
   target = Target { episode: history.edits[span.first].episode }
   now = history.edits[history.edits.size - 1].at + 1h
   if history.edit_to(board, :undo(target), now) is some(change) { history.replay([change]) }
