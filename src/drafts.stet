@@ -1,5 +1,5 @@
-// Reverses a mistake around the work done since, and finds each button a cell. The result is only a
-// draft of a repair, since it may leave a page with no way to it.
+// Takes a mistake off the board, except for the doors that are pinned, and has each button seated.
+// The result is only a draft of a repair, since it may leave a page with no way to it.
 import ./boards {
   Board, Button, ButtonId, Page, PageId, Place, has_live_links, has_own_cells, home, is_free,
   is_laid_out, is_same,
@@ -64,7 +64,7 @@ pub spec fn adds_only_pinned_doors(
 }
 
 pub fn drafted(board: Board, mistake: Mistake, pins: Pins, overflow: PageId) -> Board {
-  proved require is_laid_out(board), are_valid(pins, board, mistake)
+  proved require is_laid_out(board), mistake.ends_at(board), are_valid(pins, board, mistake)
   claim if succeeds { spares_buttons(board, mistake, result.buttons) }
   claim if succeeds { spares_pages(board, mistake, result.pages) }
   claim if succeeds { has_known_recordings(board, mistake, result.buttons) }
@@ -83,7 +83,7 @@ pub fn drafted(board: Board, mistake: Mistake, pins: Pins, overflow: PageId) -> 
 
   var draft = copy board
   restore_pages(edit draft.pages, mistake)
-  revert_buttons(edit draft, mistake, pins)
+  restore_buttons(edit draft, mistake, pins)
   add_new_doors(edit draft, pins)
   prove has_live_links(draft)
   prove every plain: Board {
@@ -100,7 +100,7 @@ pub fn drafted(board: Board, mistake: Mistake, pins: Pins, overflow: PageId) -> 
   }
 
   spec wishes = draft
-  returning = round_trips(board, mistake)
+  returning = round_trips(mistake)
   prove every id in returning {
     not wishes.buttons.has(id) or wishes.buttons[id].place == board.buttons.get(id)?.place
   }
@@ -108,7 +108,7 @@ pub fn drafted(board: Board, mistake: Mistake, pins: Pins, overflow: PageId) -> 
   seat_travelers(edit draft, board, returning, mistake.left_at, overflow)
   prove has_live_links(draft)
   spec seated = draft
-  drop_unused_pages(edit draft, board, mistake)
+  drop_unused_pages(edit draft, mistake)
   prove every cell: Place {
     if is_free(draft, cell) { is_free(seated, cell) }
   }
@@ -131,7 +131,6 @@ fn restore_pages(edit pages: Map<PageId, Page>, mistake: Mistake) {
     pages.get(id)
       == if mistake.pages.get(id) is some(change)
           and mistake.old_page(id) is some(before)
-          and (old pages).get(id) == change.after
           and not is_resize(Change { before, after: change.after }) {
             some(before)
           } else {
@@ -145,61 +144,53 @@ fn restore_pages(edit pages: Map<PageId, Page>, mistake: Mistake) {
     // A smaller page might have no cell for a button that mustn't move.
     is_same_size = change.after is none
       or change.after?.rows == before.rows and change.after?.columns == before.columns
-    if pages.get(id) == change.after and is_same_size { pages[id] = before }
+    if is_same_size { pages[id] = before }
   }
 }
 
-fn revert_buttons(edit draft: Board, mistake: Mistake, pins: Pins) {
+fn restore_buttons(edit draft: Board, mistake: Mistake, pins: Pins) {
+  proved require every id, change in mistake.buttons { change.after == draft.buttons.get(id) }
   claim identical(draft.pages, old draft.pages)
   claim every id: ButtonId {
-    draft.buttons.get(id) == reverted(id, (old draft).buttons.get(id), mistake, draft.pages, pins)
+    draft.buttons.get(id)
+      == if mistake.buttons.has(id) {
+        drafted_button(id, mistake, draft.pages, pins)
+      } else {
+        (old draft).buttons.get(id)
+      }
   }
 
   claim spares_buttons(old draft, mistake, draft.buttons)
   claim has_known_recordings(old draft, mistake, draft.buttons)
 
   for id, _ in mistake.buttons {
-    match reverted(id, draft.buttons.get(id), mistake, draft.pages, pins) {
+    match drafted_button(id, mistake, draft.pages, pins) {
       some(button) => draft.buttons[id] = button
       none => _ = draft.buttons.swap_remove(id)
     }
   }
 }
 
-// Returns what becomes of one button. Its cell may turn out to be taken.
-fn reverted(
-  id: ButtonId,
-  current: Button?,
-  mistake: Mistake,
-  pages: Map<PageId, Page>,
-  pins: Pins,
-) -> Button? {
-  claim if current is some(button) { spares_button(button, mistake, id, result) }
+// Returns what becomes of a button that the mistake changed. Its cell may turn out to be taken.
+fn drafted_button(id: ButtonId, mistake: Mistake, pages: Map<PageId, Page>, pins: Pins) -> Button? {
+  proved require mistake.buttons.has(id)
+  claim if mistake.buttons[id].after is some(button) { spares_button(button, mistake, id, result) }
   claim result?.recording is none
-    or result?.recording == current?.recording
+    or result?.recording == mistake.buttons[id].after?.recording
     or result?.recording == mistake.old_button(id)?.recording
 
-  change = mistake.buttons.get(id) else return current
-  is_door = pins.doors.has(id)
-  if change.before is none {
-    if current != change.after { return current }
-    if not is_door { return none }
+  change = mistake.buttons[id]
+  is_pinned = pins.doors.has(id)
+  if change.before is none and not is_pinned { return none }
+
+  current = change.after
+  var button = mistake.old_button(id) else return current
+  if button.opens is some(page) and not pages.has(page) { button.opens = current?.opens }
+  if is_pinned and current is some(door) {
+    (button.opens, button.hidden) = (door.opens, door.hidden)
+    if pins.held.has(id) and button.place.page != door.place.page { button.place = door.place }
   }
 
-  before = mistake.old_button(id) else return current
-  can_link = before.opens is none or before.opens is some(page) and pages.has(page)
-  after = change.after else {
-    return current else Button { ..before, opens: if can_link { before.opens } else { none } }
-  }
-
-  var button = try current
-  can_move = not (is_door and pins.held.has(id)) or before.place.page == after.place.page
-  if button.place == after.place and can_move { button.place = before.place }
-  if button.label == after.label { button.label = before.label }
-  if button.picture == after.picture { button.picture = before.picture }
-  if button.recording == after.recording { button.recording = before.recording }
-  if button.opens == after.opens and can_link and not is_door { button.opens = before.opens }
-  if button.hidden == after.hidden and not is_door { button.hidden = before.hidden }
   button
 }
 
@@ -228,26 +219,21 @@ fn add_new_doors(edit draft: Board, pins: Pins) {
 
 // The buttons that one slip took from a cell and another put back there. Each is seated like any
 // other that goes back, since another button may have had that cell meanwhile.
-fn round_trips(board: Board, mistake: Mistake) -> Set<ButtonId> {
-  claim every id: ButtonId { result.has(id) == is_round_trip(board, mistake, id) }
+fn round_trips(mistake: Mistake) -> Set<ButtonId> {
+  claim every id: ButtonId { result.has(id) == is_round_trip(mistake, id) }
 
   var found = Set<ButtonId>()
   for id, change in mistake.buttons {
-    button = board.buttons.get(id) else continue
-    if mistake.left_at.has(id)
-        and change.after == button
-        and mistake.old_button(id)?.place == button.place {
-      found.add(id)
-    }
+    button = change.after else continue
+    if mistake.left_at.has(id) and mistake.old_button(id)?.place == button.place { found.add(id) }
   }
 
   found
 }
 
-spec fn is_round_trip(board: Board, mistake: Mistake, id: ButtonId) -> Bool {
+spec fn is_round_trip(mistake: Mistake, id: ButtonId) -> Bool {
   mistake.left_at.has(id)
-    and board.buttons.get(id) is some(button)
-    and mistake.buttons.get(id)?.after == button
+    and mistake.buttons.get(id)?.after is some(button)
     and mistake.old_button(id)?.place == button.place
 }
 
@@ -524,14 +510,13 @@ fn put_back(edit draft: Board, unseated: [Traveler]) {
   }
 }
 
-// A page that the mistake added goes only if nobody has renamed it, filled it or linked to it.
-fn drop_unused_pages(edit draft: Board, board: Board, mistake: Mistake) {
+// A page that the mistake added goes only if no button is on it or linked to it.
+fn drop_unused_pages(edit draft: Board, mistake: Mistake) {
   claim identical(draft.buttons, old draft.buttons)
   claim every id: PageId {
     draft.pages.get(id)
       == if mistake.pages.get(id) is some(change)
           and change.before is none
-          and board.pages.get(id) == change.after
           and not is_in_use(old draft, id) {
             none
           } else {
@@ -547,8 +532,6 @@ fn drop_unused_pages(edit draft: Board, board: Board, mistake: Mistake) {
 
   prove every page: PageId { used.has(page) == is_in_use(draft, page) }
   for id, change in mistake.pages {
-    if change.before is none and board.pages.get(id) == change.after and not used.has(id) {
-      draft.pages.swap_remove(id)
-    }
+    if change.before is none and not used.has(id) { draft.pages.swap_remove(id) }
   }
 }

@@ -382,7 +382,7 @@ fn Originals.of(today: Board, reversal: Reversal) -> Originals {
 
     for id, change in slip.made.buttons {
       edit original = originals.buttons.get_or_insert(id, today.buttons.get(id))
-      original = forced_back(change, original)
+      original = with_all_parts_back(change, original)
       if change.after is none { originals.removed_buttons.add(id) }
     }
   }
@@ -395,7 +395,7 @@ fn in_order<K: Key + Ordered + Plain, V: Copy + Owned>(things: Map<K, V>) -> Map
 }
 
 // Puts back each part that `change` set, even if it has been changed again since.
-fn forced_back(change: Change<Button>, current: Button?) -> Button? {
+fn with_all_parts_back(change: Change<Button>, current: Button?) -> Button? {
   (some(before), some(after), some(now)) =
     (change.before, change.after, current) else return change.before
   Button {

@@ -18,6 +18,13 @@ pub data Mistake {
   as_added: Board = Board { pages: Map() },
 }
 
+// Whether each change ends with what's on this board. Anything that has been changed again since
+// was left out when the slips were reversed, so a repair needn't look for it.
+pub spec fn Mistake.ends_at(self, board: Board) -> Bool {
+  (every id, change in @pages { change.after == board.pages.get(id) })
+    and every id, change in @buttons { change.after == board.buttons.get(id) }
+}
+
 // What a page that the mistake changed goes back to, if it's on the board at all afterward.
 pub fn Mistake.old_page(self, id: PageId) -> Page? {
   (try @pages.get(id)).before else @as_added.pages.get(id)

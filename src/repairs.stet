@@ -18,7 +18,7 @@ import ./rules { has_losses, is_lost_page, is_plain_reversal, is_undo, was_displ
 // page needs as its door is numbered from `fresh`.
 pub fn repair(board: Board, mistake: Mistake, overflow: PageId, fresh: ButtonId) -> Board {
   require board.pages.has(overflow)
-  proved require is_sound(board)
+  proved require is_sound(board), mistake.ends_at(board)
   proved require every id, _ in board.buttons { id < fresh }
   proved require every id, _ in mistake.buttons { id < fresh }
 
@@ -121,7 +121,7 @@ fn without_spare_pins(
   take pins: Pins,
   overflow: PageId,
 ) -> Board {
-  proved require is_laid_out(board), are_valid(pins, board, mistake)
+  proved require is_laid_out(board), mistake.ends_at(board), are_valid(pins, board, mistake)
   proved require is_sound(draft), is_undo(board, mistake, draft, overflow)
   proved require adds_only_pinned_doors(draft, pins, board, mistake)
   claim adds_only_pinned_doors(result, old pins, board, mistake)
@@ -195,7 +195,7 @@ fn stuck_doors(draft: Board, board: Board, mistake: Mistake) -> List<ButtonId> {
 
 // It's none if these pins leave no room, or cut a page off.
 fn sound_draft(board: Board, mistake: Mistake, pins: Pins, overflow: PageId) -> Board? {
-  proved require is_laid_out(board), are_valid(pins, board, mistake)
+  proved require is_laid_out(board), mistake.ends_at(board), are_valid(pins, board, mistake)
   claim if result is some(draft) {
     is_sound(draft)
       and is_undo(board, mistake, draft, overflow)

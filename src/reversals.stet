@@ -39,6 +39,7 @@ pub spec fn Reversal.is_within(self, history: History) -> Bool {
 pub fn Reversal.of(history: History, spans: [Span], leave: Set<ButtonId> = Set()) -> Reversal {
   proved require are_slips(spans, history)
   claim is_mistake(result.mistake, history.boards, spans, leave)
+  claim result.mistake.ends_at(history.board)
   claim every id, _ in result.mistake.buttons { id < history.fresh.button }
   claim result.is_within(history)
 
@@ -126,7 +127,7 @@ fn still_standing(made: Delta, end: Size, board: Board, today: Board, removals: 
   for id, change in made.buttons {
     if change.after is none and has_been_back(id, end, today.buttons, removals.buttons) { continue }
     current = board.buttons.get(id)
-    earlier = reversed(change, current)
+    earlier = with_standing_parts_back(change, current)
     if earlier != current {
       standing.buttons[id] = Change { before: earlier, after: current }
     }
@@ -135,7 +136,8 @@ fn still_standing(made: Delta, end: Size, board: Board, today: Board, removals: 
   standing
 }
 
-fn reversed(change: Change<Button>, current: Button?) -> Button? {
+// Puts back each part that's still as `change` left it.
+fn with_standing_parts_back(change: Change<Button>, current: Button?) -> Button? {
   claim result == parts_back(change.before, change.after, current)
 
   if current == change.after { return change.before }
