@@ -6,7 +6,6 @@ import zone { Zone }
 import ./boards { Board, ButtonId, PageId, is_same, is_sound }
 import ./choices { Choice, Entry, Selection, are_chosen }
 import ./deltas { Delta, is_difference }
-import ./drafts { NoRoom }
 import ./findings { Relation, Shortfall }
 import ./histories { History, Span, Target }
 import ./listings
@@ -14,6 +13,7 @@ import ./repairs
 import ./retention
 import ./reversals { Reversal }
 import ./rules
+import ./seating { NoRoom }
 import ./wording { Names, Refused }
 
 pub type Preview {

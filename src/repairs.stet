@@ -10,9 +10,10 @@ import ./boards {
   Board, ButtonId, PageId, Place, Routes, home, is_closed, is_laid_out, is_nearest_first,
   is_reachable, is_same, is_sound,
 }
-import ./drafts { NoRoom, Pins, adds_only_pinned_doors, are_valid, counts_fewer, drafted }
+import ./drafts { Pins, adds_only_pinned_doors, are_valid, drafted }
 import ./mistakes { Door, Mistake }
 import ./rules { has_losses, is_lost_page, is_plain_reversal, is_undo, was_displaced }
+import ./seating { NoRoom }
 
 // `overflow` is the page for buttons that have no room on their own. Any new button that a restored
 // page needs as its door is numbered from `fresh`.

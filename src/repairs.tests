@@ -1,5 +1,4 @@
 import ./boards { Button, Page, home }
-import ./drafts { NoRoom }
 import ./histories { History, Span, Target }
 import ./previews { Preview }
 import ./requests { RenamePage, Request, Swap }
