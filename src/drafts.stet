@@ -5,22 +5,14 @@ import ./boards {
   is_laid_out, is_same,
 }
 import ./deltas { Change }
-import ./mistakes { Door, Mistake }
+import ./mistakes { Mistake }
+import ./pins { Pins }
 import ./rules {
   adds_only_lost_things, has_known_recordings, has_losses, is_best_cell, is_in_use, is_lost_page,
   is_plain_reversal, is_resize, is_same_door, reverses_button, reverses_buttons, reverses_pages,
   spares_button, spares_buttons, spares_pages,
 }
 import ./seating
-
-// What a draft has to keep, or add, for every page to have a way to it.
-pub data Pins {
-  doors: Set<ButtonId> = Set(),  // These go on leading to the same page.
-  held: Set<ButtonId> = Set(),   // Of those, these don't go back to another page either.
-  new_doors: Map<ButtonId, Door> = Map(),
-}
-
-pub fn Pins.count(self) -> Int { @doors.size + @held.size + @new_doors.size }
 
 // Whether each pinned door is a door today, and each new one has an unused number and a lost page.
 pub spec fn are_valid(pins: Pins, board: Board, mistake: Mistake) -> Bool {
@@ -30,10 +22,6 @@ pub spec fn are_valid(pins: Pins, board: Board, mistake: Mistake) -> Bool {
         and not mistake.buttons.has(id)
         and is_lost_page(board, mistake, door.page)
     }
-}
-
-pub spec fn is_empty(pins: Pins) -> Bool {
-  pins.doors.is_empty() and pins.held.is_empty() and pins.new_doors.is_empty()
 }
 
 pub spec fn has_pins(draft: Board, pins: Pins, board: Board, overflow: PageId) -> Bool {
@@ -73,7 +61,7 @@ pub fn drafted(board: Board, mistake: Mistake, pins: Pins, overflow: PageId) -> 
   claim if fails { has_losses(board, mistake) }
   claim if succeeds { has_pins(result, pins, board, overflow) }
   claim every plain: Board {
-    if is_empty(pins) and is_plain_reversal(board, mistake, plain) and is_laid_out(plain) {
+    if pins.is_empty() and is_plain_reversal(board, mistake, plain) and is_laid_out(plain) {
       succeeds and is_same(result, plain)
     }
   }
@@ -84,14 +72,14 @@ pub fn drafted(board: Board, mistake: Mistake, pins: Pins, overflow: PageId) -> 
   add_new_doors(edit draft, pins)
   prove has_live_links(draft)
   prove every plain: Board {
-    if is_empty(pins) and is_plain_reversal(board, mistake, plain) and is_laid_out(plain) {
+    if pins.is_empty() and is_plain_reversal(board, mistake, plain) and is_laid_out(plain) {
       (every id, page in plain.pages { draft.pages.get(id) == page })
         and (every id: ButtonId { draft.buttons.get(id) == plain.buttons.get(id) })
     }
   }
 
   prove every plain: Board {
-    if is_empty(pins) and is_plain_reversal(board, mistake, plain) and is_laid_out(plain) {
+    if pins.is_empty() and is_plain_reversal(board, mistake, plain) and is_laid_out(plain) {
       has_own_cells(draft)
     }
   }

@@ -10,8 +10,9 @@ import ./boards {
   Board, ButtonId, PageId, Place, Routes, home, is_closed, is_laid_out, is_nearest_first,
   is_reachable, is_same, is_sound,
 }
-import ./drafts { Pins, adds_only_pinned_doors, are_valid, drafted }
+import ./drafts { adds_only_pinned_doors, are_valid, drafted }
 import ./mistakes { Door, Mistake }
+import ./pins { Pins }
 import ./rules { has_losses, is_lost_page, is_plain_reversal, is_undo, was_displaced }
 import ./seating { NoRoom }
 
@@ -52,7 +53,7 @@ pub fn repair(board: Board, mistake: Mistake, overflow: PageId, fresh: ButtonId)
   claim never panics except [number_after]
 
   routes = board.routes()
-  var pins = Pins {}, is_crowded = false
+  var pins = Pins(), is_crowded = false
   loop {
     invariant are_valid(pins, board, mistake)
     invariant every id, _ in pins.new_doors {
@@ -60,7 +61,7 @@ pub fn repair(board: Board, mistake: Mistake, overflow: PageId, fresh: ButtonId)
     }
 
     invariant every plain: Board {
-      if is_plain_reversal(board, mistake, plain) and is_sound(plain) { drafts.is_empty(pins) }
+      if is_plain_reversal(board, mistake, plain) and is_sound(plain) { pins.is_empty() }
     }
 
     decreases (if is_crowded { 0 } else { 1 }, pins_left(pins, board, mistake, overflow))
@@ -71,7 +72,7 @@ pub fn repair(board: Board, mistake: Mistake, overflow: PageId, fresh: ButtonId)
 
       // A held door may have the cell that's needed. So start again, and hold a door only once
       // pinning it has turned out not to be enough.
-      (pins, is_crowded) = (Pins {}, true)
+      (pins, is_crowded) = (Pins(), true)
       continue
     }
 
@@ -89,8 +90,7 @@ pub fn repair(board: Board, mistake: Mistake, overflow: PageId, fresh: ButtonId)
 
       // Every draft keeps its pins, so this door lacks one.
       prove not (pins.doors.has(door) and pins.held.has(door))
-      if pins.doors.has(door) or not is_crowded { pins.held.add(door) }
-      pins.doors.add(door)
+      pins.pin(door, if pins.doors.has(door) or not is_crowded { :held } else { :kept })
       proof door_is_progress(earlier, pins, door, board, mistake, overflow)
     } else if new_door(draft, reached, mistake, pins, overflow) is some(door) {
       prove not is_sound(draft)
@@ -102,7 +102,7 @@ pub fn repair(board: Board, mistake: Mistake, overflow: PageId, fresh: ButtonId)
       // The overflow page isn't cut off, so a page with a door there wouldn't be either.
       prove not has_door_on(pins, door.page, overflow)
       id = number_after(fresh, pins.new_doors.size)
-      pins.new_doors[id] = door
+      pins.add_new_door(id, door)
       proof new_door_is_progress(earlier, pins, id, door, board, mistake, overflow)
     } else {
       return without_spare_pins(draft, board, mistake, pins, overflow)
@@ -127,7 +127,7 @@ fn without_spare_pins(
   proved require adds_only_pinned_doors(draft, pins, board, mistake)
   claim adds_only_pinned_doors(result, old pins, board, mistake)
   claim is_sound(result), is_undo(board, mistake, result, overflow)
-  claim if drafts.is_empty(pins) { identical(result, draft) }
+  claim if pins.is_empty() { identical(result, draft) }
 
   var untried = copy pins.held
   loop {
@@ -136,7 +136,7 @@ fn without_spare_pins(
       is_undo(board, mistake, draft, overflow)
     invariant adds_only_pinned_doors(draft, old pins, board, mistake)
     invariant every id, _ in pins.new_doors { (old pins).new_doors.has(id) }
-    invariant if drafts.is_empty(old pins) { drafts.is_empty(pins) and identical(draft, old draft) }
+    invariant if (old pins).is_empty() { pins.is_empty() and identical(draft, old draft) }
 
     decreases (untried.size, pins.count())
 
@@ -144,9 +144,7 @@ fn without_spare_pins(
     for door in pins.doors.keys() + pins.new_doors.keys() {
       if is_only_way(draft, door, mistake) { continue }
       var fewer = copy pins
-      fewer.doors.swap_remove(door)
-      fewer.held.swap_remove(door)
-      fewer.new_doors.swap_remove(door)
+      fewer.remove(door)
       if sound_draft(board, mistake, fewer, overflow) is some(simpler) {
         (draft, pins) = (simpler, fewer)
       }
@@ -156,15 +154,14 @@ fn without_spare_pins(
     for door in pins.held.keys() {
       if not is_astray(draft, door, mistake) { continue }
       var looser = copy pins
-      looser.held.swap_remove(door)
+      looser.loosen(door)
       var found = sound_draft(board, mistake, looser, overflow)
 
       // Another door may have gone back to the cell that this one left, and cut a page off. So try
       // with those held. That adds pins, so it's done only once for each door.
       if found is none and untried.swap_remove(door) {
         others = stuck_doors(draft, board, mistake).filter(id => not pins.held.has(id))
-        looser.doors.extend(others)
-        looser.held.extend(others)
+        for other in others { looser.pin(other, :held) }
         if not others.is_empty() { found = sound_draft(board, mistake, looser, overflow) }
       }
 

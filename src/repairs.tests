@@ -1,7 +1,7 @@
 import ./boards { Button, Page, home }
 import ./histories { History, Span, Target }
 import ./previews { Preview }
-import ./requests { RenamePage, Request, Swap }
+import ./requests { AddPage, RenamePage, Request, Swap }
 import ./samples {
   add, add_page, at, boards_of, button, drinks, drinks_door, fifth, hide, link, move, no, only,
   perform, record, relabel, remove, remove_page, repaired, sixth, small_board, story, tea,
@@ -171,6 +171,31 @@ test "a restored page whose door has been hidden since gets a new one, and the o
   board = Preview.of(history, only(2), home).repaired
   expect board.buttons[drinks_door].hidden and board.buttons[drinks_door].opens == drinks
   expect board.buttons[fifth] == button("Drinks", at(1, 2, 3), drinks)
+}
+
+fn add_roomy_page(door: Place) -> Request {
+  :add_page(AddPage { name: "page", door, rows: 3, columns: 3 })
+}
+
+// If held doors were loosened in the order in which they were pinned, page 3 would stay instead.
+test "the order in which held doors are loosened decides which added page goes" {
+  doors = [at(2, 2, 2), at(3, 3, 3), at(2, 2, 1), at(4, 1, 1), at(5, 2, 3), at(5, 2, 2)]
+  later = [
+    move(fifth, at(1, 2, 2)),
+    add("word", at(6, 1, 3)),
+    add("word", at(2, 2, 2)),
+    move(ButtonId(7), at(3, 3, 1)),
+    move(ButtonId(9), at(2, 1, 2)),
+    move(sixth, at(7, 3, 2)),
+    add("word", at(2, 2, 1)),
+    move(ButtonId(8), at(7, 2, 1)),
+    move(fifth, at(4, 1, 1)),
+  ]
+
+  history = story(doors.map(door => add_roomy_page(door)), later)
+  slips = [(0, 5), (6, 7), (9, 12), (13, 15)].map(((first, end)) => Span { first, end })
+  pages = repaired(history, slips).pages
+  expect pages.has(PageId(7)) and not pages.has(third_page)
 }
 
 // What the board would be if the episode had never happened. It's none if a later edit no longer
