@@ -11,6 +11,7 @@ import ./boards {
   is_reachable, is_same, is_sound,
 }
 import ./drafts { adds_only_pinned_doors, are_valid, drafted }
+import ./loosening
 import ./mistakes { Door, Mistake }
 import ./pins { Pins }
 import ./rules { has_losses, is_lost_page, is_plain_reversal, is_undo, was_displaced }
@@ -105,118 +106,13 @@ pub fn repair(board: Board, mistake: Mistake, overflow: PageId, fresh: ButtonId)
       pins.add_new_door(id, door)
       proof new_door_is_progress(earlier, pins, id, door, board, mistake, overflow)
     } else {
-      return without_spare_pins(draft, board, mistake, pins, overflow)
+      return loosening.loosened(draft, board, mistake, pins, overflow)
     }
   }
 }
 
 // This panics only if a board has used up all 2^63 numbers.
 fn number_after(fresh: ButtonId, count: Size) -> ButtonId { ButtonId(Int(fresh) + count) }
-
-// A door that was pinned or added may not be needed any more, if what came after it has opened
-// another way to its page. One that is needed may still be free to go back to its old page.
-fn without_spare_pins(
-  take draft: Board,
-  board: Board,
-  mistake: Mistake,
-  take pins: Pins,
-  overflow: PageId,
-) -> Board {
-  proved require is_laid_out(board), mistake.ends_at(board), are_valid(pins, board, mistake)
-  proved require is_sound(draft), is_undo(board, mistake, draft, overflow)
-  proved require adds_only_pinned_doors(draft, pins, board, mistake)
-  claim adds_only_pinned_doors(result, old pins, board, mistake)
-  claim is_sound(result), is_undo(board, mistake, result, overflow)
-  claim if pins.is_empty() { identical(result, draft) }
-
-  var untried = copy pins.held
-  loop {
-    invariant are_valid(pins, board, mistake),
-      is_sound(draft),
-      is_undo(board, mistake, draft, overflow)
-    invariant adds_only_pinned_doors(draft, old pins, board, mistake)
-    invariant every id, _ in pins.new_doors { (old pins).new_doors.has(id) }
-    invariant if (old pins).is_empty() { pins.is_empty() and identical(draft, old draft) }
-
-    decreases (untried.size, pins.count())
-
-    (to_try, pinned) = (untried.size, pins.count())
-    for door in pins.doors.keys() + pins.new_doors.keys() {
-      if is_only_way(draft, door, mistake) { continue }
-      var fewer = copy pins
-      fewer.remove(door)
-      if sound_draft(board, mistake, fewer, overflow) is some(simpler) {
-        (draft, pins) = (simpler, fewer)
-      }
-    }
-
-    if pins.count() < pinned { continue }
-    for door in pins.held.keys() {
-      if not is_astray(draft, door, mistake) { continue }
-      var looser = copy pins
-      looser.loosen(door)
-      var found = sound_draft(board, mistake, looser, overflow)
-
-      // Another door may have gone back to the cell that this one left, and cut a page off. So try
-      // with those held. That adds pins, so it's done only once for each door.
-      if found is none and untried.swap_remove(door) {
-        others = stuck_doors(draft, board, mistake).filter(id => not pins.held.has(id))
-        for other in others { looser.pin(other, :held) }
-        if not others.is_empty() { found = sound_draft(board, mistake, looser, overflow) }
-      }
-
-      if found is some(better) { (draft, pins) = (better, looser) }
-    }
-
-    if (untried.size, pins.count()) == (to_try, pinned) { return draft }
-  }
-}
-
-// Whether a button isn't on the page that it would go back to.
-fn is_astray(draft: Board, id: ButtonId, mistake: Mistake) -> Bool {
-  mistake.old_button(id) is some(was) and was.place.page != draft.buttons.get(id)?.place.page
-}
-
-// Today's doors that are still doors, and haven't gone back to their old pages.
-fn stuck_doors(draft: Board, board: Board, mistake: Mistake) -> List<ButtonId> {
-  claim every id in result { board.buttons.get(id)?.leads_to() is not none }
-
-  board.buttons.filter_map((id, button) => {
-    page = try button.leads_to()
-    if draft.buttons.get(id)?.leads_to() == page and is_astray(draft, id, mistake) {
-      id
-    } else {
-      none
-    }
-  })
-}
-
-// It's none if these pins leave no room, or cut a page off.
-fn sound_draft(board: Board, mistake: Mistake, pins: Pins, overflow: PageId) -> Board? {
-  proved require is_laid_out(board), mistake.ends_at(board), are_valid(pins, board, mistake)
-  claim if result is some(draft) {
-    is_sound(draft)
-      and is_undo(board, mistake, draft, overflow)
-      and adds_only_pinned_doors(draft, pins, board, mistake)
-  }
-
-  draft = drafted(board, mistake, pins, overflow) catch NoRoom(_) { return none }
-  reached = draft.routes()
-  if draft.pages.all((page, _) => reached.has(page)) { draft } else { none }
-}
-
-// Whether undoing this door would take away the last way to a page that has buttons of its own.
-// That's the usual reason for a pin, and is quicker to see than by making another draft.
-fn is_only_way(draft: Board, door: ButtonId, mistake: Mistake) -> Bool {
-  page = draft.buttons.get(door)?.leads_to() else return false
-  change = mistake.buttons.get(door) else return false
-  change.before?.leads_to() is none
-    and change.after?.leads_to() == page
-    and draft.buttons.any(
-      (id, button) => button.place.page == page and not is_astray(draft, id, mistake)
-    )
-    and draft.buttons.all((id, button) => id == door or button.leads_to() != page)
-}
 
 // Returns the door, on today's board, of the nearest page that the draft cuts off. No page on the
 // way there is cut off, so it's this door that the draft has changed.
