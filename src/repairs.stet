@@ -1,9 +1,11 @@
-// Works out the board that undoing an old mistake would give.
+// Works out the board that undoing an old mistake would give. reversals.stet has already found what
+// goes back, and what's left is to make that fit to use.
 //
-// Each thing that the mistake changed goes back, unless it has been changed again since. That draft
-// may leave a page with no way to it. If so, one more door is pinned where it is, or a new one is
-// added, and the draft is made again. Once every page has a way to it, each pin that can be is
-// taken out or loosened.
+// 1. A draft takes the mistake off the board (drafts.stet). That may cut a page off.
+// 2. If so, one more door is held where it is, or a new one is added, and the draft is made again.
+// 3. If a draft has no room, a held door may have the cell that's needed. Step 2 then starts again,
+//    just once, and holds a door only if keeping it as a door has turned out not to be enough.
+// 4. Once every page has a way to it, each pin that can be is taken back (loosening.stet).
 part proofs/repairs
 
 import ./boards {
@@ -13,7 +15,7 @@ import ./boards {
 import ./drafts { adds_only_pinned_doors, are_valid, drafted }
 import ./loosening
 import ./mistakes { Door, Mistake }
-import ./pins { Pins }
+import ./pins { Firmness, Pins }
 import ./rules { has_losses, is_lost_page, is_plain_reversal, is_undo, was_displaced }
 import ./seating { NoRoom }
 
@@ -53,8 +55,45 @@ pub fn repair(board: Board, mistake: Mistake, overflow: PageId, fresh: ButtonId)
   claim terminates
   claim never panics except [number_after]
 
+  var pins = Pins()
+  draft = pin_until_sound(edit pins, :held, board, mistake, overflow, fresh) catch NoRoom(e) {
+    // Starting again can only help if a door was held, since nothing else would differ.
+    if pins.held.is_empty() { fail e }
+    pins = Pins()
+    pin_until_sound(edit pins, :kept, board, mistake, overflow, fresh)
+  }
+
+  loosening.loosened(draft, board, mistake, pins, overflow)
+}
+
+// Adds one pin after another, and returns the first draft in which every page has a way to it. A
+// door is pinned as firmly as `at_first` says, and is held if it has to be pinned again.
+fn pin_until_sound(
+  edit pins: Pins,
+  at_first: Firmness,
+  board: Board,
+  mistake: Mistake,
+  overflow: PageId,
+  fresh: ButtonId,
+) -> Board {
+  proved require pins.is_empty(), board.pages.has(overflow)
+  proved require is_sound(board), mistake.ends_at(board)
+  proved require every id, _ in board.buttons { id < fresh }
+  proved require every id, _ in mistake.buttons { id < fresh }
+  claim if succeeds {
+    is_sound(result) and is_undo(board, mistake, result, overflow)
+  }
+
+  claim if succeeds { adds_only_pinned_doors(result, pins, board, mistake) }
+  claim if fails { has_losses(board, mistake) }
+  claim are_valid(pins, board, mistake), every id, _ in pins.new_doors { id >= fresh }
+  claim every plain: Board {
+    if is_plain_reversal(board, mistake, plain) and is_sound(plain) {
+      succeeds and is_same(result, plain) and pins.is_empty()
+    }
+  }
+
   routes = board.routes()
-  var pins = Pins(), is_crowded = false
   loop {
     invariant are_valid(pins, board, mistake)
     invariant every id, _ in pins.new_doors {
@@ -65,18 +104,10 @@ pub fn repair(board: Board, mistake: Mistake, overflow: PageId, fresh: ButtonId)
       if is_plain_reversal(board, mistake, plain) and is_sound(plain) { pins.is_empty() }
     }
 
-    decreases (if is_crowded { 0 } else { 1 }, pins_left(pins, board, mistake, overflow))
+    decreases pins_left(pins, board, mistake, overflow)
 
     spec earlier = pins
-    draft = drafted(board, mistake, pins, overflow) catch NoRoom(e) {
-      if is_crowded or pins.held.is_empty() { fail e }
-
-      // A held door may have the cell that's needed. So start again, and hold a door only once
-      // pinning it has turned out not to be enough.
-      (pins, is_crowded) = (Pins(), true)
-      continue
-    }
-
+    draft = drafted(board, mistake, pins, overflow)
     reached = draft.routes()
     prove every plain: Board {
       if is_plain_reversal(board, mistake, plain) and is_sound(plain) { is_sound(draft) }
@@ -91,7 +122,7 @@ pub fn repair(board: Board, mistake: Mistake, overflow: PageId, fresh: ButtonId)
 
       // Every draft keeps its pins, so this door lacks one.
       prove not (pins.doors.has(door) and pins.held.has(door))
-      pins.pin(door, if pins.doors.has(door) or not is_crowded { :held } else { :kept })
+      pins.pin(door, if pins.doors.has(door) { :held } else { at_first })
       proof door_is_progress(earlier, pins, door, board, mistake, overflow)
     } else if new_door(draft, reached, mistake, pins, overflow) is some(door) {
       prove not is_sound(draft)
@@ -106,7 +137,7 @@ pub fn repair(board: Board, mistake: Mistake, overflow: PageId, fresh: ButtonId)
       pins.add_new_door(id, door)
       proof new_door_is_progress(earlier, pins, id, door, board, mistake, overflow)
     } else {
-      return loosening.loosened(draft, board, mistake, pins, overflow)
+      return draft
     }
   }
 }
