@@ -1,20 +1,24 @@
-import ./boards { home }
-import ./histories { Span }
+// What a preview finds. A shortfall needs a later edit to explain it, so both are tested here.
+import ./boards { Board, PageId, home }
+import ./histories { History, Span }
+import ./later_edits { Relation, involved_edits }
 import ./previews { Preview }
 import ./repairs
 import ./requests { Request }
+import ./reversals { Reversal }
 import ./samples {
   add, add_page, at, drinks, drinks_door, fifth, hide, link, move, no, only, relabel, remove,
   remove_page, story, tea, unhide, yes,
 }
+import ./shortfalls { Shortfall, needed_doors }
 import ./stories { random_history, random_slips }
 
 type Findings = (List<Shortfall>, List<(Int, Relation)>)
 
 // Returns the shortfalls, and the episodes of the edits that are involved.
 fn findings_in(history: History, reversal: Reversal, repaired: Board) -> Findings {
-  found = shortfalls(history, reversal, repaired)
-  edits = involved_edits(history, reversal, repaired, found)
+  found = shortfalls.find(history, reversal, repaired)
+  edits = involved_edits(history, reversal, repaired, needed_doors(found))
   (found, edits.map(later => (later.target.episode, later.relation)))
 }
 
@@ -126,8 +130,9 @@ test "with any slips, an edit that isn't chosen is involved once at most, and ex
         continue
       }
 
-      found = shortfalls(history, reversal, repaired)
-      positions = involved_edits(history, reversal, repaired, found).map(later => later.position)
+      found = shortfalls.find(history, reversal, repaired)
+      positions = involved_edits(history, reversal, repaired, needed_doors(found))
+        .map(later => later.position)
       expect positions.is_sorted() and Set.of(positions).size == positions.size
       expect positions.all(position => not spans.any(span => span.first <= position < span.end))
       if positions.is_empty() { expect found.is_empty() }

@@ -6,14 +6,15 @@ import zone { Zone }
 import ./boards { Board, ButtonId, PageId, is_same, is_sound }
 import ./choices { Choice, Entry, Selection, are_chosen }
 import ./deltas { Delta, is_difference }
-import ./findings { Relation, Shortfall }
 import ./histories { History, Span, Target }
+import ./later_edits { Relation }
 import ./listings
 import ./repairs
 import ./retention
 import ./reversals { Reversal }
 import ./rules
 import ./seating { NoRoom }
+import ./shortfalls { Shortfall }
 import ./wording { Names, Refused }
 
 pub type Preview {
@@ -152,7 +153,7 @@ fn pages_kept_for(
   claim never panics except [repairs.number_after]
 
   if leave.is_empty() or repaired.pages.all((page, _) => wished.pages.has(page)) { return Set() }
-  var pages = findings.pages_used_only_by(leave, wished, repaired)
+  var pages = shortfalls.pages_used_only_by(leave, wished, repaired)
 
   // A button can keep a page without using it, as when it has the cell that one there would go back
   // to. Such a page would go if no button were left.
@@ -186,14 +187,15 @@ pub fn Preview.text(self, history: History, local: Zone) -> Text {
   claim never panics
 
   names = Names.of(history)
-  shortfalls = findings.shortfalls(
+  found = shortfalls.find(
     history,
     @reversal,
     @repaired,
     by_number: @selection.form.size > 1,
     pages_left_alone: @pages_left_alone,
   )
-  involved = findings.involved_edits(history, @reversal, @repaired, shortfalls)
+  doors = shortfalls.needed_doors(found)
+  involved = later_edits.involved_edits(history, @reversal, @repaired, doors)
 
   var text = ""
   for entry in @selection.form { text.add(opening(entry, history, names, local)) }
@@ -208,7 +210,7 @@ pub fn Preview.text(self, history: History, local: Zone) -> Text {
     text.add("\n")
   }
 
-  text.add(section("What can't be as it was", shortfalls.map(each => explain(each, names))))
+  text.add(section("What can't be as it was", found.map(each => explain(each, names))))
   text.add(section("Left alone, as you asked", @selection.left_alone.map(id => names.button(id))))
   text.add(section("The repair will", names.describe(@repair)))
   if @is_empty() { return text + "There's nothing to undo.\n" }
@@ -253,9 +255,7 @@ fn came_back(name: Str, removal: Target) -> Text {
 fn no_room(history: History, reversal: Reversal, problem: NoRoom) -> Text {
   proved require reversal.is_within(history)
 
-  involved = findings.involved_edits(history, reversal, repaired: history.board, found: [])
-  occupying = involved.filter(later => later.relation is :occupies)
-  numbers = occupying.map(later => later.target.number())
+  numbers = later_edits.occupying_edits(history, reversal).map(target => target.number())
   cause = if numbers.is_empty() { "" } else { " (see edit {numbers.join(", ")})" }
   "there's no free cell for {wording.quoted(problem.button.label)}{cause}. Free one, or name a "
     + "page that has room with --overflow"
