@@ -6,7 +6,7 @@ import zone { Zone }
 import ./boards { Board, ButtonId, PageId, is_same, is_sound }
 import ./choices { Choice, Entry, Selection, are_chosen }
 import ./deltas { Delta, is_difference }
-import ./histories { History, Span, Target }
+import ./histories { History, Target }
 import ./later_edits { Relation }
 import ./listings
 import ./repairs
@@ -135,35 +135,10 @@ pub fn Preview.of(history: History, choice: Choice, overflow: PageId) -> Preview
     boards, slips, choice.leave, history.fresh.button, mistake, repaired, overflow,
   )
   repair = Delta.between(history.board, repaired)
-  pages_left_alone =
-    pages_kept_for(choice.leave, history, selection.slips, reversal.wished, repaired, overflow)
+  pages_left_alone = shortfalls.pages_kept_for(
+    choice.leave, history, selection.slips, reversal.wished, repaired, overflow,
+  )
   Preview { selection, reversal, repaired, repair, pages_left_alone }
-}
-
-fn pages_kept_for(
-  leave: Set<ButtonId>,
-  history: History,
-  slips: [Span],
-  wished: Board,
-  repaired: Board,
-  overflow: PageId,
-) -> Set<PageId> {
-  proved require reversals.are_slips(slips, history), history.board.pages.has(overflow)
-  claim terminates
-  claim never panics except [repairs.number_after]
-
-  if leave.is_empty() or repaired.pages.all((page, _) => wished.pages.has(page)) { return Set() }
-  var pages = shortfalls.pages_used_only_by(leave, wished, repaired)
-
-  // A button can keep a page without using it, as when it has the cell that one there would go back
-  // to. Such a page would go if no button were left.
-  whole = Reversal.of(history, slips).mistake
-  unasked = repairs.repair(history.board, whole, overflow, history.fresh.button) catch NoRoom(_) {
-    return pages
-  }
-
-  pages.extend(repaired.pages.keys().filter(page => not unasked.pages.has(page)))
-  pages
 }
 
 pub fn Preview.is_empty(self) -> Bool { @repair.is_empty() }
@@ -179,7 +154,7 @@ pub fn Preview.text(self, history: History, local: Zone) -> Text {
     entry.span.first < entry.span.end <= history.edits.size
   }
 
-  proved require @reversal.is_within(history)
+  proved require @reversal.is_within(history), @reversal.mistake.ends_at(history.board)
   proved require any overflow: PageId {
     rules.is_undo(history.board, @reversal.mistake, @repaired, overflow)
   }

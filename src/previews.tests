@@ -1,4 +1,5 @@
 import ./boards { Button, ButtonId, Page, home }
+import ./histories { Span }
 import ./requests { RenamePage, Request, SetPicture }
 import ./samples {
   add, add_page, at, drinks, drinks_door, hide, link, move, no, only, perform, record, relabel,
