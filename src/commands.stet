@@ -9,9 +9,10 @@ import ./histories { Edit, History, Start }
 import ./journals { Journal }
 import ./listings
 import ./previews { Preview }
+import ./problems { Problem }
 import ./requests { Request }
 import ./retention
-import ./store { Problem, Turn }
+import ./store { Turn }
 import ./wording { Names, Refused }
 
 pub fn init(folder: Path, rows: Line, columns: Line) {
@@ -122,19 +123,19 @@ pub fn check(folder: Path) {
     Console.print("recordings/{name} is missing or damaged. It's needed by {needed_by}.")
   }
 
-  store.refuse_damage(journal)
+  problems.refuse_damage(journal)
   if journal.ending is :torn {
     Console.print("The journal ends with an unfinished edit, which is left out.")
   }
 
   if not faulty.is_empty() { fail Problem.faulty_recordings }
-  store.refuse_torn_end(journal)
+  problems.refuse_torn_end(journal)
   Console.print("The board, its history and its recordings are whole.")
 }
 
 fn report_ending(journal: Journal) {
-  store.refuse_damage(journal)
-  if store.warning(journal) is some(warning) { io.print_error("saver: {warning}") }
+  problems.refuse_damage(journal)
+  if problems.notice_of_torn_end(journal) is some(notice) { io.print_error("saver: {notice}") }
 }
 
 fn print_saved(history: History, saved: Edit?) {

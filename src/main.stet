@@ -11,12 +11,14 @@ import ./choices { Choice }
 import ./commands
 import ./folders
 import ./options { Command, Options }
+import ./problems { Problem }
 import ./requests {
   Add, AddPage, Hide, Link, Move, Record, Relabel, Remove, RemovePage, RenamePage, Request,
   SetPicture, Swap, Unhide,
 }
 import ./screen
-import ./store { Problem }
+import ./store
+import ./syncing
 import ./wording { Refused }
 
 // A backup may be put at the board's path at any moment, so no file is changed by its path, only
@@ -48,11 +50,11 @@ claim never uses io.Folder.open_to_edit except [folders.Folder.hold]
 claim never uses io.Folder.remove except [
   store.delete_recording,
   store.clear_half_written,
-  store.clear_marker,
+  syncing.clear_marker,
 ]
 
 claim never uses io.Folder.rename except [store.set_aside]
-claim never uses io.Folder.open_to_write except [store.set_marker]
+claim never uses io.Folder.open_to_write except [syncing.set_marker]
 claim never uses io.Appender.add except [store.Turn.commit]
 claim never uses io.Appender.cut_to except [store.Turn.drop_torn_end]
 claim never uses store.delete_recording except [store.Turn.forget]

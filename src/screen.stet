@@ -7,6 +7,7 @@ import streams
 import system
 import tasks
 import ./boards { Board, Button, Page }
+import ./problems
 import ./requests { Request }
 import ./store { Cache, Turn }
 import ./watching { Watch }
@@ -75,7 +76,7 @@ fn Session.answer(edit self, line: [u8]) -> Event {
 
   request = json.decode_strict<Request>(line) catch e { return :refused(Reason { reason: "{e}" }) }
   var turn = Turn.begin(@folder, @cache.take()) catch e { return :failed(Reason { reason: "{e}" }) }
-  @trouble = store.warning(turn.journal)
+  @trouble = problems.notice_of_torn_end(turn.journal)
   event: Event = match turn.perform(request, :screen) {
     some(change) => :saved(Saved { episode: change.episode })
     none => :unchanged
@@ -115,9 +116,9 @@ fn Session.look(edit self) -> (Board?, Text?) {
     return (store.read(@folder).history.board, "{e}")
   }
 
-  (board, warning) = (copy turn.journal.history.board, store.warning(turn.journal))
+  (board, notice) = (copy turn.journal.history.board, problems.notice_of_torn_end(turn.journal))
   @cache = turn.end_with_cache()
-  (board, warning)
+  (board, notice)
 }
 
 fn layout(board: Board) -> Layout {

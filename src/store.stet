@@ -7,39 +7,11 @@ import ./boards { Board, Flaw, Recording, is_same, is_sound }
 import ./folders { Folder }
 import ./histories { Author, Edit, History }
 import ./journals { Journal, records }
+import ./problems { Problem }
 import ./requests { BadRequest, Request }
 import ./retention
+import ./syncing
 import ./wording { Names, Refused }
-
-pub type Problem =
-  | no_board
-  | already_a_board
-  | unreadable
-  | lost_journal
-  | damaged(line_number: Int)
-  | unfinished(line_number: Int)
-  | faulty_recordings
-
-pub Problem is Shown {
-  fn text(self) -> Text {
-    match self {
-      :no_board => "there's no board in that folder. Make one with init"
-      :already_a_board => "there's already a board in that folder"
-      :unreadable => "the journal can't be read. Restore it from a backup"
-      :lost_journal => "that folder has recordings but no journal. Restore it from a backup"
-      :faulty_recordings => "some recordings have to be restored from a backup, or made again"
-      :damaged(line) =>
-        "line {line} of the journal is damaged, so that edit and all later ones are left out, and "
-          + "nothing can be changed. Restore it from a backup, or cut it off before that line"
-      :unfinished(line) =>
-        "line {line} of the journal is unfinished, so it's left out, and nothing is forgotten or "
-          + "cleared. If a crash left it, the next edit will drop it. If not, restore the journal "
-          + "from a backup"
-    }
-  }
-}
-
-const marker = "journal.syncing"
 
 // `recordings` is made for the first recording.
 fn names_in(folder: Folder, inner: Str) -> List<Text> {
@@ -85,20 +57,6 @@ pub fn read(path: Path) -> Journal {
 
 fn parse(bytes: [u8]) -> Journal {
   Journal.read(bytes) catch _ { fail Problem.unreadable }
-}
-
-pub fn refuse_damage(journal: Journal) {
-  if journal.ending is :damaged { fail Problem.damaged(journal.next_line_number()) }
-}
-
-pub fn refuse_torn_end(journal: Journal) {
-  if journal.ending is :torn { fail Problem.unfinished(journal.next_line_number()) }
-}
-
-// What to tell whoever is shown this journal. An unfinished end may have been saved edits, which
-// can be restored only until the next edit drops it.
-pub fn warning(journal: Journal) -> Text? {
-  if journal.ending is :torn { Problem.unfinished(journal.next_line_number()).text() } else { none }
 }
 
 // Reads the journal and every recording that it needs, and returns those that are missing or whose
@@ -159,36 +117,18 @@ pub fn Turn.begin(path: Path, take cache: Cache? = none) -> Turn {
     none => (none, none)
   }
 
-  recover_from_failed_sync(folder)
+  syncing.recover_from_failed_sync(folder)
   var log = folder.files.open_appender(folder.journal, bookmark)
   is_new = known is none or log.change is not :same
   (journal, found) = catch_up(log, known)
-  refuse_damage(journal)
+  problems.refuse_damage(journal)
 
   // A run that was killed may have left the journal, or its name, unsynced. If this turn built on
   // that, a power cut could spoil more than the last line, or bring back edits whose recordings
   // have been cleared.
-  if is_new { sync(folder, edit log) }
+  if is_new { syncing.sync(folder, edit log) }
   Turn { folder, log, journal, found }
 }
-
-// What a failed sync has lost still reads back until the power goes, and no later sync saves it. So
-// a marker stays in the folder unless the sync is seen to work. It needn't outlast a power cut.
-fn sync(folder: Folder, edit log: io.Appender) {
-  set_marker(folder)
-  log.sync()
-  clear_marker(folder)
-}
-
-// Only a new copy of the journal is sure to reach the disk.
-fn recover_from_failed_sync(folder: Folder) {
-  if not folder.files.exists(marker) { return }
-  folder.files.save(folder.journal, folder.files.read(folder.journal))
-  clear_marker(folder)
-}
-
-fn set_marker(folder: Folder) { _ = folder.files.open_to_write(marker, durable: false) }
-fn clear_marker(folder: Folder) { folder.files.remove(marker, durable: false) }
 
 // Returns the journal, and all of the file's bytes. If the log has only grown since `known` was
 // read, it reads just the rest.
@@ -293,7 +233,7 @@ pub fn Turn.commit(edit self, board: Board, by: Author) -> Edit? {
 
   proof boards.same_is_sound(@journal.history.board, board)
   @log.add(line)
-  sync(@folder, edit @log)
+  syncing.sync(@folder, edit @log)
   change
 }
 
@@ -329,7 +269,7 @@ fn Turn.drop_torn_end(edit self) {
 
   warn(warning)
   @log.cut_to(@journal.size)
-  sync(@folder, edit @log)
+  syncing.sync(@folder, edit @log)
   @journal.ending = :clean
 }
 
@@ -399,7 +339,7 @@ pub fn Turn.forget(take self, count: Size) -> Int {
 
   // What looks like a crash's leavings may be a saved edit that has lost a sector, and that needs a
   // recording.
-  refuse_torn_end(@journal)
+  problems.refuse_torn_end(@journal)
   @sweep()
   if count == 0 and @journal.ending is :clean { return 0 }
 

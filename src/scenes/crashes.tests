@@ -3,8 +3,8 @@ import server/scenarios {
   CommandResult, check_all_or_nothing, move_clock, power_loss, read_file_bytes, run_command,
 }
 import ../journals
+import ../problems { Problem }
 import ../requests { recording_name }
-import ../store { Problem }
 import ./goldens { page_removed_in_second_slip, recorded_tea_removed }
 import ./setups { with_board, with_folder, with_lost_end, with_spoiled_recording }
 import ./steps {

@@ -1,7 +1,7 @@
 // A journal that's damaged, unfinished or short of its last newline, and what `check` reports.
 import server/scenarios { CommandResult, remove_file, write_file }
+import ../problems { Problem }
 import ../requests { recording_name }
-import ../store { Problem }
 import ./goldens { first_lines, tea_moved_back_and_forth, tea_removed_twice }
 import ./setups { with_board, with_folder, with_spoiled_recording }
 import ./steps {

@@ -1,7 +1,7 @@
 // What `serve` saves for the screen, and tells it.
 import server/scenarios { HostProcess, main_host, start_command, wait, write_file }
+import ../problems { Problem }
 import ../requests { recording_name }
-import ../store { Problem }
 import ./setups { with_board, with_hidden_milk }
 import ./steps {
   confirming, has_recording, journal_text, output_of, remove_last_newline, restore, saver,
