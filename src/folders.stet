@@ -1,6 +1,7 @@
 // A board's folder, locked and held open. A helper may move a backup to its path at any moment, and
 // `files` is then still the folder that was locked.
 import file_details
+import file_trees
 import io
 
 // The lock is the folder's own flock, which the kernel releases however a run ends. The last three
@@ -33,6 +34,22 @@ pub fn Folder.hold(path: Path, shared: Bool) -> Folder {
 
 pub fn Folder.recording(self, name: Str) -> Text { "{@recordings}/{name}" }
 pub fn Folder.aside(self, name: Str) -> Text { "{@set_aside}/{name}" }
+
+// `inner` may be missing, as `recordings` is until the first recording.
+pub fn Folder.names_in(self, inner: Str) -> List<Text> {
+  @files.list_names(inner) catch io.Error { reason: :missing, .. } { [] }
+}
+
+// Whoever saves a file holds the lock, so no save is still using one of these.
+pub fn Folder.clear_half_written(self) {
+  for inner in ["", @recordings] {
+    for name in @names_in(inner) {
+      if not file_trees.is_unfinished(name) { continue }
+      path = if inner.is_empty() { name } else { "{inner}/{name}" }
+      if @files.stat(path)?.kind == :file { @files.remove(path, durable: false) }
+    }
+  }
+}
 
 pub fn Folder.read_sound(self, file: Str) -> List<u8> {
   @files.read(file) catch io.Error { reason: :link, .. } { @files.read(followed(@path, file)) }

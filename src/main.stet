@@ -12,6 +12,7 @@ import ./commands
 import ./folders
 import ./options { Command, Options }
 import ./problems { Problem }
+import ./recordings
 import ./requests {
   Add, AddPage, Hide, Link, Move, Record, Relabel, Remove, RemovePage, RenamePage, Request,
   SetPicture, Swap, Unhide,
@@ -48,16 +49,16 @@ claim never uses io.Folder.open_to_edit except [folders.Folder.hold]
 // The only deletions are of recordings whose last episode `tidy` has forgotten, of half-written
 // files, and of the marker for a sync. Only unneeded recordings are set aside.
 claim never uses io.Folder.remove except [
-  store.delete_recording,
-  store.clear_half_written,
+  recordings.delete,
+  folders.Folder.clear_half_written,
   syncing.clear_marker,
 ]
 
-claim never uses io.Folder.rename except [store.set_aside]
+claim never uses io.Folder.rename except [recordings.set_aside]
 claim never uses io.Folder.open_to_write except [syncing.set_marker]
 claim never uses io.Appender.add except [store.Turn.commit]
 claim never uses io.Appender.cut_to except [store.Turn.drop_torn_end]
-claim never uses store.delete_recording except [store.Turn.forget]
+claim never uses recordings.delete except [store.Turn.forget]
 claim never uses store.Turn.forget except [commands.tidy]
 
 fn run(folder: Path, command: Command) {

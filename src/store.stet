@@ -1,34 +1,24 @@
 // What's kept in a board's folder: the file `journal`, and the folders `recordings` and
 // `set-aside`.
-import file_trees
 import io
 import system
-import ./boards { Board, Flaw, Recording, is_same, is_sound }
+import ./boards { Board, Flaw, is_same, is_sound }
 import ./folders { Folder }
 import ./histories { Author, Edit, History }
 import ./journals { Journal, records }
 import ./problems { Problem }
+import ./recordings
 import ./requests { BadRequest, Request }
 import ./retention
 import ./syncing
 import ./wording { Names, Refused }
-
-// `recordings` is made for the first recording.
-fn names_in(folder: Folder, inner: Str) -> List<Text> {
-  folder.files.list_names(inner) catch io.Error { reason: :missing, .. } { [] }
-}
-
-// Any other files there are left alone.
-fn stored_recordings(folder: Folder) -> List<Text> {
-  names_in(folder, folder.recordings).filter(name => Recording.of(name) is not none)
-}
 
 pub fn create(path: Path, history: History) {
   io.make_private_folders(path)  // It holds someone's voice.
   folder = Folder.hold(path, shared: false)
 
   // A new history wouldn't need the old one's recordings, so the next tidy would set them aside.
-  if not folder.files.exists(folder.journal) and not stored_recordings(folder).is_empty() {
+  if not folder.files.exists(folder.journal) and not recordings.stored(folder).is_empty() {
     fail Problem.lost_journal
   }
 
@@ -64,12 +54,7 @@ fn parse(bytes: [u8]) -> Journal {
 pub fn audit(path: Path) -> (Journal, List<Text>) {
   folder = hold(path, shared: true)
   journal = parse(folder.files.read(folder.journal))
-  var faulty = List<Text>()
-  for name in retention.needed_recordings(journal.history) {
-    sound = folder.read_sound(folder.recording(name)) catch io.Error { reason: :missing, .. } { [] }
-    if requests.recording_name(sound) != name { faulty.push(name) }
-  }
-
+  faulty = recordings.faulty(folder, journal.history)
   (journal, faulty)
 }
 
@@ -187,8 +172,7 @@ pub fn Turn.perform(edit self, request: Request, by: Author) -> Edit? {
   if request is :record(record) and record.sound is some(sound) {
     // A torn end goes first, or this sound would be set aside with it.
     if @journal.ending is :torn and board != @journal.history.board { @drop_torn_end() }
-    @folder.files.make_folders(@folder.recordings, mode: 0o700)
-    @folder.files.save(@folder.recording(requests.recording_name(sound)), sound)
+    recordings.save(@folder, sound)
   }
 
   @commit(board, by)
@@ -255,70 +239,17 @@ fn Turn.drop_torn_end(edit self) {
   claim if succeeds { @is_in_step() and @journal.ending is :clean }
   claim identical(@journal.history, old @journal.history) and identical(@folder, old @folder)
   claim before io.Appender.cut_to(_, _) {
-    any set_aside_unneeded(folder, history) returned _ {
+    any recordings.set_aside_unneeded(folder, history) returned _ {
       identical(folder, old @folder) and identical(history, old @journal.history)
     }
   }
 
-  moved = set_aside_unneeded(@folder, @journal.history)
-  var warning = "dropped an unfinished edit at the end of the journal"
-  if moved > 0 {
-    recordings = moved.with_noun("recording", "recordings")
-    warning += ", and moved {recordings} to {@folder.files.name_of(@folder.set_aside)}"
-  }
-
-  warn(warning)
+  moved = recordings.set_aside_unneeded(@folder, @journal.history)
+  also = if moved > 0 { ", and {recordings.describe_move(@folder, moved)}" } else { "" }
+  warn("dropped an unfinished edit at the end of the journal{also}")
   @log.cut_to(@journal.size)
   syncing.sync(@folder, edit @log)
   @journal.ending = :clean
-}
-
-// Lines that are torn or lost may have named any recording that the history doesn't. Returns how
-// many there were.
-fn set_aside_unneeded(folder: Folder, history: History) -> Int {
-  claim if succeeds {
-    any stored_recordings(_) returned names {
-      every stored in names {
-        retention.refers_to(history, stored) or set_aside(name: stored) returned _
-      }
-    }
-  }
-
-  needed = retention.needed_recordings(history)
-  unneeded = stored_recordings(folder).filter(name => not needed.has(name))
-  if not unneeded.is_empty() { folder.files.make_folders(folder.set_aside, mode: 0o700) }
-
-  // A run that was killed may have left that folder, or its moves, unsynced. A power cut would then
-  // lose a recording, or put it back.
-  folder.files.sync()
-  for done, name in unneeded {
-    invariant every moved in unneeded[..done] { set_aside(name: moved) returned _ }
-
-    set_aside(folder, name, history)
-  }
-
-  folder.files.sync(folder.set_aside)
-  folder.files.sync(folder.recordings)
-  unneeded.size
-}
-
-fn set_aside(folder: Folder, name: Str, history: History) {
-  proved require not retention.refers_to(history, name)
-
-  (from, to) = (folder.recording(name), folder.aside(name))
-  if folder.files.exists(to) {
-    // Only the same sound may be replaced. Otherwise one of the two isn't what its name says, and
-    // that one gets its true name as a suffix.
-    held = requests.recording_name(folder.read_sound(to))
-    arriving = requests.recording_name(folder.read_sound(from))
-    if held != name {
-      folder.files.rename(to, folder.aside("{name}.{held}"))
-    } else if arriving != name {
-      return folder.files.rename(from, folder.aside("{name}.{arriving}"))
-    }
-  }
-
-  folder.files.rename(from, to)
 }
 
 // Forgets the oldest `count` edits, and then clears the recordings that only they needed. Returns
@@ -328,12 +259,12 @@ pub fn Turn.forget(take self, count: Size) -> Int {
   proved require @is_in_step()
 
   // A recording goes only with an edit that refers to it.
-  claim before delete_recording(_, name, _, _) {
+  claim before recordings.delete(_, name, _, _) {
     any made in @journal.history.edits[..count] { retention.mentions(made.delta, name) }
   }
 
   // The journal that excuses a deletion is one that's already saved.
-  claim before delete_recording(_, _, _, saved) {
+  claim before recordings.delete(_, _, _, saved) {
     any io.Folder.save(_, path, text, _, _) returned _ { path == @folder.journal and text == saved }
   }
 
@@ -346,54 +277,17 @@ pub fn Turn.forget(take self, count: Size) -> Int {
   forgotten = retention.recordings_in(@journal.history.edits[..count])
   text = @journal.forget(count) catch _ { fail Problem.unreadable }
   @folder.files.save(@folder.journal, text)
-
-  needed = retention.needed_recordings(@journal.history)
-  var cleared = 0
-  for name in stored_recordings(@folder) {
-    if needed.has(name) or not forgotten.has(name) { continue }
-    delete_recording(@folder, name, @journal.history, @journal.bytes)
-    cleared += 1
-  }
-
-  cleared
+  recordings.clear_forgotten(@folder, forgotten, @journal.history, @journal.bytes)
 }
 
 // Clears half-written files, and sets aside the recordings that nothing refers to. One of those may
 // be a crash's leavings, or the voice of an edit that the journal has lost.
 pub fn Turn.sweep(self) {
-  for inner in ["", @folder.recordings] { clear_half_written(@folder, inner) }
-  moved = set_aside_unneeded(@folder, @journal.history)
-  if moved == 0 { return }
-
-  recordings = moved.with_noun("recording", "recordings")
-  to = @folder.files.name_of(@folder.set_aside)
-  warn("moved {recordings} that the journal doesn't name to {to}")
-}
-
-// Whoever saves a file holds the lock, so no save is still using one of these.
-fn clear_half_written(folder: Folder, inner: Str) {
-  for name in names_in(folder, inner) {
-    if not file_trees.is_unfinished(name) { continue }
-    path = if inner.is_empty() { name } else { "{inner}/{name}" }
-    if folder.files.stat(path)?.kind == :file { folder.files.remove(path, durable: false) }
+  @folder.clear_half_written()
+  moved = recordings.set_aside_unneeded(@folder, @journal.history)
+  if moved > 0 {
+    warn(recordings.describe_move(@folder, moved, " that the journal doesn't name"))
   }
 }
 
 fn warn(warning: Str) { Log.line("saver: {system.unquoted_line(warning)}") }
-
-// `saved` is all that the journal's file holds.
-fn delete_recording(folder: Folder, name: Str, history: History, saved: ProofOnly<List<u8>>) {
-  proved require records(saved, history), not retention.refers_to(history, name)
-
-  folder.files.remove(folder.recording(name))
-}
-
-// So whoever reads that file next can read all of it, and finds no need for the recording.
-pub proof fn deleted_is_never_missed(saved: [u8], history: History, name: Str) {
-  require saved.size <= Size.max_items()
-  require records(saved, history), not retention.refers_to(history, name)
-  claim not (Journal.read(saved) fails)
-  claim if Journal.read(saved) returns journal {
-    journal.ending is :clean and not retention.refers_to(journal.history, name)
-  }
-}
