@@ -12,7 +12,8 @@ import ./previews { Preview }
 import ./problems { Problem }
 import ./requests { Request }
 import ./retention
-import ./store { Turn }
+import ./store
+import ./turns { Turn }
 import ./wording { Names, Refused }
 
 pub fn init(folder: Path, rows: Line, columns: Line) {

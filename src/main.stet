@@ -20,6 +20,7 @@ import ./requests {
 import ./screen
 import ./store
 import ./syncing
+import ./turns
 import ./wording { Refused }
 
 // A backup may be put at the board's path at any moment, so no file is changed by its path, only
@@ -56,10 +57,10 @@ claim never uses io.Folder.remove except [
 
 claim never uses io.Folder.rename except [recordings.set_aside]
 claim never uses io.Folder.open_to_write except [syncing.set_marker]
-claim never uses io.Appender.add except [store.Turn.commit]
-claim never uses io.Appender.cut_to except [store.Turn.drop_torn_end]
-claim never uses recordings.delete except [store.Turn.forget]
-claim never uses store.Turn.forget except [commands.tidy]
+claim never uses io.Appender.add except [turns.Turn.commit]
+claim never uses io.Appender.cut_to except [turns.Turn.drop_torn_end]
+claim never uses recordings.delete except [turns.Turn.forget]
+claim never uses turns.Turn.forget except [commands.tidy]
 
 fn run(folder: Path, command: Command) {
   request: Request = match command {

@@ -9,7 +9,8 @@ import tasks
 import ./boards { Board, Button, Page }
 import ./problems
 import ./requests { Request }
-import ./store { Cache, Turn }
+import ./store
+import ./turns { Cache, Turn }
 import ./watching { Watch }
 import ./wording { Refused }
 

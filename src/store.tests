@@ -1,7 +1,10 @@
+// A board's folder on a fake disk, as store.stet and turns.stet keep it.
 import file_details
 import system { FakeDisk, FakeLog }
-import ./requests { Record }
+import ./requests { Record, Request }
 import ./samples { drinks_door, no, relabel, remove, small_history, tea, yes }
+import ./turns { Cache, Turn }
+import ./wording { Refused }
 
 with Fs, Disk, FileInfo, FileControl = FakeDisk.new(), Log = FakeLog.new()
 
