@@ -91,7 +91,7 @@ pub fn undo(folder: Path, choice: Choice, overflow: PageId, code: Str) {
 
 pub fn tidy(folder: Path, keep: Duration) {
   // It forgets just the edits that have expired in the journal that it holds.
-  claim before Turn.forget(turn, count) {
+  claim before Turn.tidy(turn, count) {
     any retention.expired_edits(history, _, kept) returned expired {
       identical(history, turn.journal.history) and kept == keep and count == expired
     }
@@ -100,7 +100,7 @@ pub fn tidy(folder: Path, keep: Duration) {
   turn = Turn.begin(folder)
   expired = retention.expired_edits(turn.journal.history, Clock.now(), keep)
   episodes = turn.journal.history.episodes().count(span => span.end <= expired)
-  cleared = turn.forget(expired)
+  cleared = turn.tidy(expired)
   forgotten = episodes.with_noun("episode", "episodes")
   Console.print("Forgot {forgotten} and cleared {cleared.with_noun("recording", "recordings")}.")
 }

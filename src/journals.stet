@@ -361,17 +361,26 @@ pub fn Journal.forget(edit self, count: Size) -> Text {
   }
 
   @history.forget(count)
-  text = encode(@history)
-  (@bytes, @size, @ending) = (proof_only(text.bytes), text.size, :clean)
-  text
+  encode_anew(@history, edit @bytes, edit @size, edit @ending)
 }
 
 // Returns the text that has to replace the file.
 pub fn Journal.rewrite(edit self) -> Text {
   claim @bytes == result.bytes and @ending is :clean and identical(@history, old @history)
 
-  text = encode(@history)
-  (@bytes, @size, @ending) = (proof_only(text.bytes), text.size, :clean)
+  encode_anew(@history, edit @bytes, edit @size, edit @ending)
+}
+
+// Brings a journal's other fields into step with its history. It takes them one by one, since a
+// journal that's out of step breaks its claim, and can't be passed on.
+fn encode_anew(
+  history: History,
+  edit bytes: ProofOnly<List<u8>>,
+  edit size: Size,
+  edit ending: Ending,
+) -> Text {
+  text = encode(history)
+  (bytes, size, ending) = (proof_only(text.bytes), text.size, :clean)
   text
 }
 

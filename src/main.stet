@@ -59,8 +59,8 @@ claim never uses io.Folder.rename except [recordings.set_aside]
 claim never uses io.Folder.open_to_write except [syncing.set_marker]
 claim never uses io.Appender.add except [turns.Turn.commit]
 claim never uses io.Appender.cut_to except [turns.Turn.drop_torn_end]
-claim never uses recordings.delete except [turns.Turn.forget]
-claim never uses turns.Turn.forget except [commands.tidy]
+claim never uses recordings.delete except [turns.Turn.tidy]
+claim never uses turns.Turn.tidy except [commands.tidy]
 
 fn run(folder: Path, command: Command) {
   request: Request = match command {

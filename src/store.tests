@@ -66,7 +66,7 @@ test "a run that stays open catches up with what others have added, or replaced"
   cache = cached()
   expect cache is not none
   if each(true, false) { save(remove(tea)) }
-  if each(true, false) { _ = Turn.begin("b").forget(1) }
+  if each(true, false) { _ = Turn.begin("b").tidy(1) }
   if each(true, false) { io.append_lines("b/journal", "12ab") }
 
   expected = read("b").history
@@ -167,7 +167,7 @@ test "wherever a run that drops an end is killed, a power cut after the next los
   Fs.failing_calls = []
   save(relabel(no, "z"))
   Disk.restart(each(0..4))
-  _ = Turn.begin("b").forget(0)
+  _ = Turn.begin("b").tidy(0)
   expect io.read("b/set-aside/{requests.recording_name([1, 2])}") == [1, 2]
 }
 
@@ -185,7 +185,7 @@ test "a link that stays inside the folder is followed" {
   file_details.make_symlink(target, link)
 
   save(:record(Record { button: no, sound: [3] }))
-  expect Turn.begin("b").forget(4) == 0
+  expect Turn.begin("b").tidy(4) == 0
   (journal, faulty) = audit("b")
   expect journal.history.edits.is_empty() and faulty.is_empty()
 }

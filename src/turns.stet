@@ -207,9 +207,10 @@ fn Turn.drop_torn_end(edit self) {
   @journal.ending = :clean
 }
 
-// Forgets the oldest `count` edits, and then clears the recordings that only they needed. Returns
-// how many recordings that was. It ends the turn, since the journal is then another file.
-pub fn Turn.forget(take self, count: Size) -> Int {
+// Sweeps the folder, restores a lost newline, forgets the oldest `count` edits, and clears the
+// recordings that only they needed. Returns how many recordings that was. It ends the turn, since
+// the journal may then be another file.
+pub fn Turn.tidy(take self, count: Size) -> Int {
   require count <= @journal.history.edits.size
   proved require @is_in_step()
 
@@ -227,6 +228,8 @@ pub fn Turn.forget(take self, count: Size) -> Int {
   // recording.
   problems.refuse_torn_end(@journal)
   @sweep()
+
+  // Even with nothing to forget, a journal that has lost its last newline is written again with it.
   if count == 0 and @journal.ending is :clean { return 0 }
 
   forgotten = retention.recordings_in(@journal.history.edits[..count])
