@@ -4,6 +4,11 @@ import file_details
 import file_trees
 import io
 
+pub const journal_name = "journal"
+
+// For looking at the journal without the lock.
+pub fn journal_path(folder: Path) -> Path { "{folder}/{journal_name}" }
+
 // The lock is the folder's own flock, which the kernel releases however a run ends. The last three
 // fields are paths inside `files`.
 pub unique type Folder {
@@ -19,7 +24,7 @@ pub unique type Folder {
 pub fn Folder.hold(path: Path, shared: Bool) -> Folder {
   loop {
     lock = io.lock("{path}/", shared: shared)
-    journal = followed(path, "journal")
+    journal = followed(path, journal_name)
     recordings = followed(path, "recordings")
     set_aside = followed(path, "set-aside")
     files = if shared { io.Folder.open_to_read(path) } else { io.Folder.open_to_edit(path) }

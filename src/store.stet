@@ -25,7 +25,7 @@ pub fn create(path: Path, history: History) {
 }
 
 pub fn require_board(path: Path) {
-  if not io.exists("{path}/journal") { fail Problem.no_board }
+  if not io.exists(folders.journal_path(path)) { fail Problem.no_board }
 }
 
 pub fn hold(path: Path, shared: Bool) -> Folder {

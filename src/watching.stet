@@ -6,6 +6,7 @@ import io
 import system
 import tasks
 import unix
+import ./folders { journal_name, journal_path }
 
 // inotify doesn't say when a path comes to lead somewhere else, so that's checked this often. So is
 // the journal, if the folder can't be watched.
@@ -115,13 +116,13 @@ fn identity_of(folder: Path) -> Identity? {
 }
 
 fn stamp_of(folder: Path) -> Stamp? {
-  file = try (file_details.metadata("{folder}/journal", follow: true) catch _ { none })
+  file = try (file_details.metadata(journal_path(folder), follow: true) catch _ { none })
   Stamp { inode: file.inode, size: file.size, changed: file.changed }
 }
 
 // A close doesn't count, since every refresh closes the journal and would set off the next one.
 fn affects_journal(change: unix.Change) -> Bool {
   change.kind is :events_lost
-    or change.name == "journal".bytes
+    or change.name == journal_name.bytes
       and change.kind is :written | :created | :moved_here | :moved_away | :removed
 }
