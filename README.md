@@ -1,26 +1,46 @@
 # Undo One Old Mistake
 
-`saver` keeps a phrase board: pages of picture buttons that someone speaks through. It journals every edit and groups bursts of edits into episodes. Weeks later, a helper can undo the episode in which a button was moved or deleted by accident, or a whole month's slips as one repair, and keep all the other work done since. It runs on Linux.
+`saver` looks after a phrase board, which is a set of pages of picture buttons that someone speaks through. An unsteady touch can move or delete a button, and it may be weeks before anyone notices. So `saver` keeps a history of every edit, and a helper can undo an old mistake while keeping the work that was done since. No unrelated button is moved, because the user finds them by habit.
 
-Build it with `stet release -o out/saver`, and put `out` on your PATH. `saver --help` lists the commands.
+It runs on Linux. It doesn't draw the board or play its sounds, which is the job of a separate program, called the screen here.
+
+Build it with `stet release -o out/saver`, and put the folder `out` on your PATH. Then `saver --help` lists the commands.
 
 ## Try it
-Make a board in the folder `board`. A cell is `PAGE:ROW,COLUMN`, and buttons and pages go by the numbers that `show` prints.
+Start in an empty folder, and paste each block of commands in turn.
+
+### Make a board, and a mistake
+These commands make a board in the folder `board`. A cell is written as `PAGE:ROW,COLUMN`, and buttons and pages go by the numbers that `show` prints.
 
     saver board init --rows 2 --columns 3
     saver board add yes 1:1,1 --picture thumbs-up
     saver board add-page Drinks 1:1,3
     saver board add tea 2:1,1
     printf 'any sound file' | saver board record 3 -
+    saver board show
 
-An unsteady touch on the screen deletes "tea", and later someone fills the gap.
+Now an unsteady touch on the screen deletes "tea", and later a helper fills the gap with "milk".
 
     echo '{"do":"remove","button":3}' | saver board serve
     saver board add milk 2:1,1
 
-Find the mistake, by any label that the button has had, and preview its undo.
+### Find the mistake
+The history groups each burst of edits into a numbered episode. A pause of two minutes starts a new one, so your numbers and codes will differ if you paused in the middle of a block. You can search for any label that a button has had.
 
     saver board history --about tea
+
+```text
+Episode 1, Sat 2027-01-09 10:30, by a helper
+  1.3  add button 3 "tea" at 2:1,1 (Drinks)
+  1.4  give button 3 "tea" the recording 7ccf178e
+
+Episode 2, Sat 2027-01-09 10:31, on the screen
+  2.1  remove button 3 "tea" from 2:1,1 (Drinks)
+```
+
+### Undo it
+Episode 2 is the mistake. By itself, `undo` only shows what it would do.
+
     saver board undo 2
 
 ```text
@@ -36,43 +56,49 @@ What can't be as it was:
 The repair will:
   add button 3 "tea" at 2:1,2 (Drinks), with its recording
 
-Nothing else will change. To go ahead, repeat the command with --confirm CODE
+Nothing else will change. To go ahead, repeat the command with --confirm 7a6882a6
 ```
 
-    saver board undo 2 --confirm CODE
+To make the repair, give it that code. The code works only for the repair that was shown.
+
+    saver board undo 2 --confirm 7a6882a6
+
+### Undo several slips at once
+Here the screen drags "yes" away in episode 5, a helper adds "no" in episode 6, and the screen deletes "milk" in episode 7.
+
+    echo '{"do":"move","button":1,"to":{"page":1,"row":2,"column":2}}' | saver board serve
+    saver board add no 1:1,2
+    echo '{"do":"remove","button":4}' | saver board serve
+
+With `--screen`, both `history` and `undo` take only the edits that were made on the screen. So these commands undo the two slips as one repair, and keep "no".
+
+    saver board history --screen
+    saver board undo 5-7 --screen
+    saver board undo 5-7 --screen --confirm fd46388d
     saver board show
 
-The code works only for the repair that was shown. An undo is an episode too, so it can be undone. `undo 2.1` undoes one edit of an episode.
+```text
+Page 1 "Home"
+   1                    2       3
+1  [1 yes (thumbs-up)]  [5 no]  [2 Drinks →2]
+2  .                    .       .
 
-Slips that have piled up are undone as one repair, from a list of episodes, edits and ranges in any order. Work that was done between them is kept too.
+Page 2 "Drinks"
+   1         2          3
+1  [4 milk]  [3 tea ♪]  .
+2  .         .          .
+```
 
-    saver board history --screen              # only the edits that were made on the screen
-    saver board undo 7-9,2,5.3
-    saver board undo 2-30 --screen            # of those, only the screen's
-    saver board undo 2-30 --screen --leave 3  # as if they hadn't touched button 3
+## More about undoing
+- You can name a whole episode, such as `7`, or one of its edits, such as `7.2`. You can also give a list of episodes, edits and ranges of episodes in any order, such as `7-9,2,5.3`.
+- If the user has got used to a change, `--leave 3,8` makes the repair as if the chosen edits hadn't touched buttons 3 and 8.
+- A button whose old cell is taken goes to the nearest free cell on that page. If the page is full or gone, a moved button stays where it is, and a removed one goes to the overflow page. That's the home page, unless you name another, as in `--overflow 2`. If the overflow page is full too, the whole undo is refused.
+- An undo is an episode of its own, so it can be undone too, though only by itself.
 
-An earlier undo can only be undone by itself. Once a journal has the undo of a list, versions from before lists take that line for damage.
+## Hiding buttons
+You can start someone with a few buttons, and reveal the rest over weeks. `saver board hide 4` takes button 4 off the screen, and `saver board unhide 4` puts it back. A hidden button keeps its cell and can be edited as usual, and `show` draws it in round brackets. It opens nothing, so you can't hide the only way to a page. Hiding can be undone like any other edit.
 
-To start someone with a few buttons and reveal the rest over weeks, hide the rest. A hidden button keeps its cell and can be edited as usual, and `show` draws it in round brackets. Hiding is an edit like any other, so it can be undone.
-
-    saver board hide 4
-    saver board unhide 4
-
-A hidden button opens nothing, so a page's last visible door can't be hidden. Once a journal has a hidden button, versions from before hiding take that line for damage.
-
-Now and then, or from a timer:
-
-    saver board tidy     # forgets episodes 90 days older than the newest edit, and the recordings that only they needed
-    saver board check    # reports a damaged or unfinished journal, or a damaged recording
-
-`tidy` counts a pause between two edits as 30 days at most, since it can't tell a long one from a wrong clock. So a jump of the clock can still cost 30 days of history.
-
-The exit code is 1 if a command is refused, 2 if its arguments are wrong, and 3 if the disk fails or a file is damaged. `check` and `tidy` also exit with 3 if the journal's end is unfinished.
-
-A crash can leave the journal with an unfinished end, which the next edit drops. It first moves the recordings that nothing else refers to into `board/set-aside`, and its warning says so. `tidy` and an undo do the same with any that the journal doesn't name, as when you've cut it off before a damaged line. The saver never deletes from there. To use one again:
-
-    saver board record 3 board/set-aside/NAME
-
+## Backing up and restoring
 To back a board up, copy its folder under its lock, to a new name each time. This follows any links, so the backup is a separate copy in the current folder.
 
     env -C board flock -s . cp -aLT . "$PWD/backup-$(date +%F-%H%M%S)"
@@ -82,6 +108,18 @@ To restore one, put its name for BACKUP, and a copy of it is moved into place. N
     copy=$(mktemp -d restored-XXXXXX) && cp -aLT BACKUP "$copy" && mv -T --backup=numbered "$copy" board
 
 The restored board then lives in a plain folder called `board`, in the current folder, and what had that name becomes `board.~1~`, `board.~2~` and so on. If `board` was a link to a memory card, just the link is renamed. The card keeps the old board and gets no more edits, so the screen and any timer have to go by the name `board`. A backup that `ls -ld` shows to be a link is no copy, so make a new one.
+
+## Looking after a board
+Run these two commands now and then, or from a timer.
+
+- `saver board tidy` forgets the episodes that are 90 days older than the newest edit, and deletes the recordings that only they needed. `--keep-days` sets another number of days. It counts a pause between two edits as 30 days at most, since it can't tell a long pause from a wrong clock.
+- `saver board check` reports a damaged or missing recording, and any damage to the journal, which is the file that holds the history.
+
+A crash can leave the journal with an unfinished end, which the next edit drops. That edit first moves the recordings that nothing else refers to into `board/set-aside`, and prints a warning. `tidy` and an undo do the same with any recording that the journal doesn't name, as when you've cut the journal off before a damaged line. Nothing is ever deleted from that folder. To give such a recording to button 3 again, run `saver board record 3 board/set-aside/NAME`.
+
+The exit code is 1 if a command is refused, 2 if its arguments are wrong, and 3 if the disk fails or a file is damaged. `check` and `tidy` also exit with 3 if the journal's end is unfinished.
+
+Don't go back to an older version of `saver`. One from before lists takes the undo of a list for damage, and one from before hiding does the same with a hidden button.
 
 ## Connecting a screen
 The program that draws the board runs `saver FOLDER serve`, and writes one JSON request on each line. A PLACE is `{"page":1,"row":2,"column":3}`, and fields in brackets may be left out.
@@ -97,7 +135,11 @@ The program that draws the board runs `saver FOLDER serve`, and writes one JSON 
 | `add_page` | `name`, `door`: PLACE, [`rows`], [`columns`] |
 | `rename_page`, `remove_page` | `page`, and for a rename `name` |
 
-Each request is answered in order, by a line whose `"event"` is `saved` (it's on the disk), `unchanged`, `refused` or `failed`. A `board` event has the whole board. It comes at the start and after any change, including a helper's, which is noticed through inotify. If the folder can't be watched, as when other programs have used up the watches, `serve` warns once on standard error and looks every second instead. A `trouble` event says that the folder needs a helper, or that the journal's end is unfinished and the next edit will drop it. A button's `recording` is the name of its sound file in `FOLDER/recordings`. A hidden button ends with `"hidden":true`. The screen has to draw its cell as empty, and do nothing when it's touched.
+Each request is answered in order, by a line whose `"event"` is `saved` (it's on the disk), `unchanged`, `refused` or `failed`.
+
+A `board` event has the whole board. It comes at the start and after any change, including a helper's, which is noticed through inotify. If the folder can't be watched, as when other programs have used up the watches, `serve` warns once on standard error and looks every second instead. A `trouble` event says that the folder needs a helper, or that the journal's end is unfinished and the next edit will drop it.
+
+A button's `recording` is the name of its sound file in `FOLDER/recordings`. A hidden button ends with `"hidden":true`. The screen has to draw its cell as empty, and do nothing when it's touched.
 
 ## Limits
 - `--about` can miss Greek text that ends in a capital sigma, text with a line break or a direction mark, and text that only looks the same as what you typed. Try a shorter piece of the label.
