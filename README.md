@@ -151,65 +151,42 @@ A button's `recording` is the name of its sound file in `FOLDER/recordings`. A h
 - A saved edit exits with 101 if its output can't be written.
 
 ## What's proved
-A *slip* is a run of chosen edits with no other edit between them. A button's *parts* are its cell, label, picture, recording and link, and whether it's hidden. A *door* is a visible button that opens a page. A board is *fit to use* if every page can be reached from the home page through doors, every button has a cell of its own, and every link leads to a page.
+The compiler proves these rules for every board and history. A *slip* is a run of chosen edits with no other edit between them. A *door* is a visible button that opens a page. A board is *fit to use* if every page can be reached from the home page through doors, every button has a cell of its own, and every link leads to a page.
 
-Reading a command or a request is only tested, for all of the rules below.
-
-**Hiding a button**
-- The board that `hide` or `unhide` works out differs from today's only in whether that button is hidden. A button that isn't on the board is refused.
-- Hiding a visible button and then unhiding it gives exactly the same board.
-
-**Which mistake is undone**
-- `undo 7` chooses every edit in episode 7 and no other, and `undo 7.2` its second edit. A list chooses just the edits that it names, or with `--screen` those of them that were made on the screen.
-- A well-formed list is refused as a choice in just four cases: a number or a range's end isn't in the history, `--screen` leaves nothing, no chosen edit touched a button that `--leave` names, or an undo is chosen with another episode's edit.
-- The slips are reversed newest first. A part goes back if, by then, it's as its slip left it. This goes by values, so it holds even if later edits changed that part and changed it back.
-
-**What a repair leaves alone**
+**An undo leaves other work alone.**
+- It works on just the edits that you chose.
 - A button stays exactly as it is if no chosen edit touched it, or if `--leave` names it. It stays in its cell unless a slip added, removed or moved it.
-- A part of a button, or a page, changes only if reversing a slip changes it.
-- A button or a page is removed only if a slip added it, and it's as that slip left it once the newer slips are reversed.
-- Nothing is added but what a slip removed, and doors to those pages.
-- A button or a page that's gone, and that no slip added, comes back just if a slip removed it, it hasn't been on the board since, and `--leave` doesn't name it.
+- Nothing is changed or removed unless reversing a slip calls for that. Nothing is added but what a slip removed, and doors to those pages.
 
-**What a repair does**
-- The repaired board is fit to use.
-- If reversing the slips gives a board that's fit to use, the repair gives exactly that board.
-- Otherwise each part that can go back still does, with these exceptions:
-  - A button whose old cell is taken or gone stays where it is, or gets the nearest free cell on its old page. A removed one goes to the overflow page only if its own has no free cell.
-  - A link to a page that's gone doesn't come back.
-  - A page that a slip added stays if it's in use.
-  - A door may stay a door, and may stay on the page that it's on. One that a slip added ends on that page or on the one where it was added, and its cell there is only tested.
-- It isn't proved that a door or a displaced button stays only when it has to.
-- A repair that brings back no button or page is never refused for lack of room.
-- Working out a repair always ends. Neither that nor writing its preview can panic, unless a board has used up all 2^63 button numbers.
+**An undo reverses the mistake.**
+- The repaired board is fit to use. If simply reversing the slips gives such a board, the repair gives exactly that one.
+- Otherwise, whatever is still as a slip left it goes back, with four exceptions. A button whose old cell is taken or gone stays where it is, or gets the nearest free cell on its old page, or overflows as described above. A link to a page that's gone doesn't return. A page that a slip added stays if it's in use. A door may stay a door, and may stay on its page.
+- Working out a repair always ends. It's never refused for lack of room unless it brings back a button or a page.
 
-**What's saved**
-- `undo --confirm CODE` saves only a repair that has that code, as one line. When it reports success, the journal's file has been synced, and reads back as the repaired board.
-- For any other edit, the screen is told that it's saved only after a sync, and a sound is saved before the journal names it. That the saved edit is the one that was asked for is only tested, even for `hide` and `unhide`.
-- A journal that's written whole reads back with the same edits and the same board, even if it loses its last newline.
-- A journal whose first line is whole gives a board that's fit to use, whatever comes after that line.
-- `tidy` forgets only whole episodes, oldest first, and the last to go is dated at least `--keep-days` ago. If it forgets any, it keeps at least one edit for every 30 of those days, whatever their dates.
-- Only `tidy` deletes a recording, and only one that an edit which it's forgetting in that run refers to. Telling a half-written file from a recording, by its name, is only tested.
-- A recording is deleted only if the whole journal can be read, as it's saved at that moment, and neither its board nor any of its edits refers to that recording. A repair brings back only recordings that the journal refers to.
-- The step that cuts off an unfinished end first asks for each recording that it finds, and that the rest of the journal doesn't refer to, to be set aside. No other recording is. Finding and moving them is only tested. So is that edits always take this step, and that `tidy` leaves such an end alone.
+**What's saved can be relied on.**
+- `undo --confirm` saves only a repair that has that code. When it reports success, the journal has been synced to the disk, and reads back as the repaired board.
+- The screen is told that an edit is saved only after a sync, and a sound is saved before the journal names it.
+- A whole journal reads back with the same edits and board, even if it loses its last newline. If its first line is whole, it gives a board that's fit to use, whatever comes after that.
 
-These proofs assume that the journal's file holds what the command read from it and wrote to it. They don't cover a crash, or a program that writes there without the lock. A journal that has lost whole lines, or that a helper has cut off by hand, can still count as whole. The next `tidy` or undo then sets aside the recordings that only those lines named.
+**Recordings are kept while they're needed.**
+- `tidy` forgets only whole episodes, oldest first, and the last to go is dated at least `--keep-days` ago.
+- Only `tidy` deletes a recording. It does so only if an edit that it's forgetting refers to that recording, and neither the board nor any edit in the saved journal does.
+- A repair brings back only recordings that the journal refers to.
 
-## What's checked at run time
-Before each edit or undo is saved, the new board is checked to be fit to use. It's proved that a board passes just when it is, so a repair always does. Each line of the journal is checked against its checksum, and against the lines before it, whenever it's read. A line that's missing altogether is noticed only if a later one doesn't fit without it.
+**Hiding changes nothing else.** The board that `hide` or `unhide` works out differs only in whether that button is hidden. Hiding a visible button and then unhiding it gives exactly the same board.
+
+The proofs assume that the journal's file holds what the command read from it and wrote to it. So they don't cover a crash, or a program that writes there without the lock.
+
+## What's checked as it runs
+Before an edit is saved, the new board is checked to be fit to use. Whenever the journal is read, each line is checked against its checksum, and against the lines before it. A line that's missing altogether is noticed only if a later one doesn't fit without it.
 
 ## What's only tested
-- Which doors stay, that a new door is needed and where it goes, which of two equally near cells is chosen, and just when there's no room. Thousands of random histories, with one slip or many, with and without hidden buttons, and with other edits in the way, are compared with a plain model of NOTES.md's rules in src/model.tests. On a crowded board, an undo can find no room where keeping other doors would have left some. `--overflow` can then name a page that has room.
-- Which of two buttons gets a cell that both left, and that the newer slips are reversed on an added page or door that has to stay. Such a door goes back from another page too, if every page can then be reached. On a crowded board it may stay, if a button that went back to the cell it left would cut a page off.
-- That reversing slips which no other edit has touched gives the board that the other edits alone would have made, and that each way of writing a list gives the same standard form, preview and code.
-- What a preview and the history say in words, which edits a search finds, which later edits a preview lists as kept or overridden, whether it puts a page that stays down to later work or to `--leave`, which removal it names as the latest, and that the code changes when the repair does. The code is a 32-bit hash, so two repairs share one about once in four billion times.
-- How a hidden button is drawn and sent to the screen, that other edits leave it hidden, and that a repair which changes none has the code that it had before hiding was added.
-- What each other kind of edit does, how edits are grouped, and the rest of the rule for when an episode expires.
-- That a changed byte in the journal is told from a crash, that the edits before any damage are shown with a warning, and that the first version's journals are still read.
-- That an edit or an undo is saved whole or not at all, and that recordings survive, under simulated kills, power cuts, failing disks and commands that run at once.
-- That the recordings of a dropped end, and others that the journal doesn't name, reach `set-aside` with a warning, and a line with no newline is kept, under the same faults.
-- That a saved edit survives a power cut even if an earlier sync failed.
-- That a backup that's restored at any moment of another command isn't spoiled by it. The compiler checks that no file is changed by its path, only through a folder that's held open.
-- That `serve` notices what others have saved, and a backup that's restored, within 2 seconds even if the folder can't be watched.
-- That the commands above for a backup and a restore give the board back with its recordings, link or no link. test/backup.sh runs them as they're written here.
-- The scripts in test/ use the real locks, inotify and SIGKILL, a board of 3,200 buttons, the hiding of 3,000 of them, and a list of 1,500 slips.
+- Tests cover how commands and requests are read, what the other kinds of edit do, and that the edit which is saved is the one that was asked for. They also cover how edits are grouped into episodes, and exactly when an episode expires.
+- Thousands of random histories are compared with a slow, plain model of the rules, in src/model.tests. That checks which doors stay and where, where new doors go, which of two buttons gets a cell, that a button is kept from its old cell only when it has to be, and when there's no room.
+- Tests check that undoing slips which no other edit has touched gives the board that the other edits alone would have made, and that every way of writing a list gives the same preview.
+- All wording is only tested. That includes how the board is drawn and sent to the screen, which edits a search finds, and the later edits and reasons that a preview gives.
+- Tests check that a repair's code changes when the repair does. It's a 32-bit hash, so two repairs share one about once in four billion times.
+- Simulated kills, power cuts, failing disks and commands that run at once check that an edit is saved whole or not at all, and that no saved edit or recording is lost. They also check that recordings reach `set-aside` when they should.
+- Tests check that damage is told from a crash, that a half-written file is told from a recording, and that the first version's journals are still read.
+- Tests check that a backup which is restored during another command isn't spoiled, and that `serve` notices any change within 2 seconds.
+- The scripts in test/ run the built program with real locks, inotify and SIGKILL, and on a board of 3,200 buttons. They also run this page's example, and its commands for a backup and a restore, as they're written here.
