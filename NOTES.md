@@ -13,41 +13,48 @@
 10. A backup that I make and restore as README.md says gives me that board with all its recordings, whatever else is running.
 
 ## Other rules
-- The saver owns the board's folder, and both the screen and the helper make their edits through it. It draws no pictures and plays no sound.
-- An episode ends after 2 minutes without an edit, when the clock goes back, or when edits change from the screen's to a helper's or back. An undo is always an episode of its own.
-- `history --about` lists each edit whose description has the text, in either case, and each edit to a button or a page whose label or name has had it at any time in the retained history. It can miss the kinds of text that README.md's limits name. An edit to a button isn't an edit to the page that it's on. With `--screen` it lists only those that were made on the screen.
-- An edit is refused if it would put two buttons in a cell or cut a page off. So a page's last visible door can't be hidden, or removed without the page.
-- A hidden button keeps its cell, which counts as taken, and stays hidden when it's edited. It keeps its link too, but doesn't count as a door, even as an old one. Hiding a hidden button, or unhiding a visible one, changes nothing.
-- Hiding and unhiding are ordinary edits, described after any other lines for that button. For an undo, being hidden is one more part of a button. One that was removed while hidden comes back hidden, and its "add button" line ends with `, hidden`.
+### Edits and the history
+- An episode also ends when the clock goes back, and when edits change from the screen's to a helper's or back.
+- `history --about` lists each edit whose description has the text, in either case, and each edit to a button or a page whose label or name has had it at any time in the retained history, though it can miss the kinds of text that README.md's limits name. An edit to a button isn't an edit to the page that it's on.
+- An edit is refused if it would put two buttons in a cell or cut a page off.
 - Removing a page removes its buttons and the buttons that open it. One that also has a recording stays, without its link.
 - A page has 1 to 99 rows and columns, fixed when it's made. No screen has more cells that can be touched.
-- `undo` takes a list of episodes, edits and inclusive ranges of episodes, in any order, and overlaps count once. `--screen` keeps only the chosen edits that were made on the screen. `--leave` repairs as if they hadn't touched the buttons that it names, and several of them add up.
+- A hidden button stays hidden when it's edited. It keeps its link, but doesn't count as a door, even as an old one. Hiding a hidden button, or unhiding a visible one, changes nothing.
+- Hiding and unhiding are described after any other lines for that button. One that was removed while hidden comes back hidden, and its "add button" line ends with `, hidden`.
+
+### Choosing what to undo
+- A range includes both of its ends, overlaps in a list count once, and several `--leave` options add up.
 - A malformed list or a backward range exits with 2. These exit with 1: a number or a range's end that isn't in the history, nothing left after `--screen`, a button to leave that no chosen edit touched, and an earlier undo that's still chosen along with anything else.
-- Chosen edits with no other edit between them are one slip, and the mistake is all of the slips. They're reversed newest first, part by part: a part goes back if it's as that slip left it, once the newer slips are reversed. The rules below for cells, pages and doors then apply once, to the result, so a cell that a button only passed through doesn't matter.
-- A list's standard form is oldest first, without ranges, and gives a wholly chosen episode by its number. A lone `2.1` keeps its name and its code, even if it's all of episode 2. The preview opens with a section for each item of it, and the code and `history` go by it. If it has several items, "What can't be as it was" gives pages and then buttons, by number.
-- A preview lists an edit that isn't chosen, once, if it bears on a slip before it, though very rarely it misses the one that makes a door stay. It's judged against the board with the slips after it reversed. A cell that a button only passed through isn't "its space".
-- Later work wins. Edits that depend on a mistake are kept, even if part of the mistake then has to stay, and the preview says which part and why.
-- A button or a page that has been on the board since a slip removed it isn't brought back for that slip, even if it wasn't changed meanwhile. The rest of the mistake is undone. If it stays away, the preview names its latest removal.
-- What's on the board goes by value. A cell, label or other part that's again what the mistake left counts as the mistake's, and the preview lists the later edits that it overrides. So two slips on one button can be undone, newest first.
-- A button whose old cell is taken goes to the nearest free cell on that page. If the page is full or gone, a moved button stays where it is, and a removed one goes to the home page, or to the page that `--overflow` names. If that's full too, the whole undo is refused, even where another arrangement had room.
+- A list's standard form is oldest first, without ranges, and gives a wholly chosen episode by its number, except that a lone `2.1` is never called `2`. The preview opens with a section for each item of it, and the code and `history` go by it. If it has several items, "What can't be as it was" gives pages and then buttons, by number.
+
+### The repair
+- The mistake is all of the slips. They're reversed newest first, part by part: a button's cell, label, picture, recording, link or being hidden goes back if it's as that slip left it, once the newer slips are reversed. The rules for cells, pages and doors then apply once, to the result, so a cell that a button only passed through doesn't matter.
+- That goes by value. A part that's again what the mistake left counts as the mistake's, and the preview lists the later edits that it overrides. So two slips on one button can be undone, newest first.
+- A button or a page that a slip removed comes back unless it has been on the board since, even unchanged. The rest of the mistake is undone either way. If it stays away, the preview names its latest removal.
 - Of two buttons that left one cell in different slips, the one that had it last gets it. The other goes to the nearest free cell, even if a slip has since put it back in that very cell.
-- A button that the mistake added stays if it's no longer as the mistake left it. A page that it added stays if later work uses it. A link stays, and a door that the mistake unhid stays visible, if it has become the only way to a page.
-- A page that stays only for buttons that `--leave` names "stays, because of a button that's left alone". That's so if only they and the doors on the way to them use it, or if it would go without `--leave`.
+- A button or a page that the mistake added stays if it's no longer as the mistake left it. A link stays, and a door that the mistake unhid stays visible, if it has become the only way to a page.
 - If a page or a door that one slip added has to stay, the newer slips to it are still reversed. If a newer slip removed such a page, and work done between the slips uses it, it comes back with a new door.
-- A door that has to stay still goes back like any moved button, from another page too. It stays on the page that it's on only if going back would cut a page off or leave a removed button no room, or if its old page is one that a slip added and nothing else keeps. Very rarely it stays because a button that would take its cell would cut a page off.
+- A door that has to stay still goes back like any moved button, from another page too. It stays on the page that it's on if going back would cut a page off or leave a removed button no room, or if its old page is one that a slip added and nothing else keeps. Very rarely it also stays because a button that would take its cell would cut a page off.
 - A restored page that has no way to it, even through another restored page, gets a new door, if possible where an old one was, and otherwise on the overflow page. A page that a slip added stays if the old door was on it. A door that `--leave` names doesn't count as an old one. Very rarely, new doors get other places or numbers than this would give.
-- Only `tidy` forgets history, and it keeps 90 days unless it's told otherwise. Only it deletes a recording, and only one that an episode which it forgets in that run refers to.
-- `tidy` and a confirmed undo clear half-written files, and move each recording that nothing refers to into `set-aside`, with a warning. That doesn't count as cleared, or change the exit code. If the move fails, `tidy` forgets nothing and exits with 3, and an undo is still saved, with a warning.
-- `tidy` ignores dates that are in the future or out of order. Among the rest, an episode's age is the sum of the pauses from its last edit to the newest, and each pause counts as 30 days at most.
-- `tidy` forgets and clears nothing while the journal's last line is unfinished, and exits with 3.
-- A last line of the journal that lacks only its newline is read like any other, with no warning. The next edit or `tidy` writes the journal again with it, which needs room for a copy.
-- A last line that otherwise stops short, or has a 512-byte sector of zeros, is taken for a crash. `show`, `history` and a preview warn of it, `check` reports it and exits with 3, and the screen gets a `trouble` event, until the next edit cuts it off. Any other damage, such as a changed byte or a line that doesn't follow from those before it, stops all changes, and `show`, `history` and a screen that starts then get the board as it was before the damage. If the first line is damaged, there's no board to give.
-- Old bytes that a file system leaves after a power cut, in place of zeros, count as damage. They stop all changes until a helper cuts the line off.
-- A missing line goes unnoticed if no later line depends on it. `check` then calls the journal whole, and `tidy` sets its recording aside.
-- Before an unfinished end is cut off, every recording that neither the board nor the remaining history refers to is moved to `set-aside`, even one that the new edit records again. If that fails, so does the edit. An edit that's refused or changes nothing leaves the end alone.
+
+### The preview
+- It lists an edit that isn't chosen, once, if it bears on a slip before it, though very rarely it misses the one that makes a door stay. The edit is judged against the board with the slips after it reversed. A cell that a button only passed through isn't "its space".
+- If part of the mistake has to stay, it says which part and why.
+- A page that stays only for buttons that `--leave` names "stays, because of a button that's left alone". That's so if only they and the doors on the way to them use it, or if it would go without `--leave`.
+
+### Tidying and recordings
+- `tidy` ignores dates that are in the future or out of order. Among the rest, an episode's age is the sum of the pauses from its last edit to the newest.
+- `tidy` forgets and clears nothing while the journal's last line is unfinished.
+- `tidy` and a confirmed undo clear half-written files. A recording that they set aside doesn't count as cleared, or change the exit code. If it can't be moved, `tidy` forgets nothing and exits with 3, and an undo is still saved, with a warning.
+- An edit that drops an unfinished end sets aside even a recording that it then records again. If that fails, so does the edit. An edit that's refused or changes nothing leaves the end alone.
 - If `set-aside` has another sound under the same name, both are kept. The one that doesn't match the name gets its own SHA-256 as a suffix.
-- A command works on the one folder that it locked. If a backup is moved into that one's place meanwhile, it finishes on the old board. One that's still waiting for the lock gets the restored board.
-- `serve` outlives its folder, unless a plain file takes that name. It sends `trouble` while there's none, and picks up one that's put in its place within 2 seconds.
-- If the folder can't be watched, at the start or later, `serve` goes on without inotify until the folder is replaced, and notices changes within 2 seconds. It warns only once in a run.
+
+### The journal and its folder
+- A last line that lacks only its newline brings no warning. The next edit or `tidy` writes the journal again with it, which needs room for a copy.
+- A last line that otherwise stops short, or has a 512-byte sector of zeros, is taken for a crash. `show`, `history` and a preview warn of it until the next edit cuts it off.
+- Any other damage stops all changes until a helper mends the journal. That includes a changed byte, a line that doesn't follow from those before it, and old bytes that a file system leaves after a power cut in place of zeros. `show`, `history` and a screen that starts then get the board as it was before the damage. If the first line is damaged, there's no board to give.
 - A file `journal.syncing` that's left in the folder means that a sync may have failed. The next change then first writes the journal again, which needs room for a copy.
+- A command that's still waiting for the lock when a backup is restored gets the restored board.
+- `serve` sends `trouble` while its folder is missing, and picks up one that's put in its place within 2 seconds, unless a plain file has had that name meanwhile.
+- If the folder can't be watched, at the start or later, `serve` goes on without inotify until the folder is replaced.
 - A new board's folder is private to its user. `init` refuses a folder that has recordings and no journal.

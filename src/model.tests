@@ -1,6 +1,6 @@
-// A slow, plain model of an undo, written from the rules in NOTES.md. It works from whole boards,
-// and shares no code with the repair. Where the rules leave a choice, such as which of two doors
-// stays, it lists every outcome that they allow.
+// A slow, plain model of an undo, written from the rules in README.md and NOTES.md. It works from
+// whole boards, and shares no code with the repair. Where the rules leave a choice, such as which
+// of two doors stays, it lists every outcome that they allow.
 import ./boards { Board, Button, ButtonId, PageId, Place, home }
 import ./histories { Span }
 

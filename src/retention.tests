@@ -71,7 +71,7 @@ fn edited_by_any_clock(seed: u32) -> History {
   history
 }
 
-// A plain model, from NOTES.md. It's none for an edit whose date isn't believed.
+// A plain model, from README.md and NOTES.md. It's none for an edit whose date isn't believed.
 fn age_of(history: History, position: Int, now: Moment) -> Duration? {
   dates = [history.start.at] + history.edits.map(change => change.at)
   believed = List.filled_by(dates.size, i => i).filter(i => {
