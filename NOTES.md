@@ -14,6 +14,7 @@
 
 ## Other rules
 ### Edits and the history
+- The saver owns the board's folder, and both the screen and the helper make their edits through it.
 - An episode also ends when the clock goes back, and when edits change from the screen's to a helper's or back.
 - `history --about` lists each edit whose description has the text, in either case, and each edit to a button or a page whose label or name has had it at any time in the retained history, though it can miss the kinds of text that README.md's limits name. An edit to a button isn't an edit to the page that it's on.
 - An edit is refused if it would put two buttons in a cell or cut a page off.

@@ -151,7 +151,7 @@ A button's `recording` is the name of its sound file in `FOLDER/recordings`. A h
 - A saved edit exits with 101 if its output can't be written.
 
 ## What's proved
-The compiler proves these rules for every board and history. A *slip* is a run of chosen edits with no other edit between them. A *door* is a visible button that opens a page. A board is *fit to use* if every page can be reached from the home page through doors, every button has a cell of its own, and every link leads to a page.
+The compiler proves the rules in this section. A *slip* is a run of chosen edits with no other edit between them. A *door* is a visible button that opens a page. A board is *fit to use* if every page can be reached from the home page through doors, every button has a cell of its own, and every link leads to a page.
 
 **An undo leaves other work alone.**
 - It works on just the edits that you chose.
@@ -160,13 +160,14 @@ The compiler proves these rules for every board and history. A *slip* is a run o
 
 **An undo reverses the mistake.**
 - The repaired board is fit to use. If simply reversing the slips gives such a board, the repair gives exactly that one.
-- Otherwise, whatever is still as a slip left it goes back, with four exceptions. A button whose old cell is taken or gone stays where it is, or gets the nearest free cell on its old page, or overflows as described above. A link to a page that's gone doesn't return. A page that a slip added stays if it's in use. A door may stay a door, and may stay on its page.
+- A button or a page that a slip removed, and that none added, comes back if it has been gone ever since and `--leave` doesn't name it. One that has been back and was removed again by other work stays away.
+- Each other change that's still as its slip left it is reversed, with four exceptions. A button whose old cell is taken or gone stays where it is, or gets the nearest free cell on its old page, or overflows as described above. A link to a page that's gone doesn't return. A page that a slip added stays if it's in use. A door may stay a door, and may stay on its page.
 - Working out a repair always ends. It's never refused for lack of room unless it brings back a button or a page.
 
 **What's saved can be relied on.**
 - `undo --confirm` saves only a repair that has that code. When it reports success, the journal has been synced to the disk, and reads back as the repaired board.
 - The screen is told that an edit is saved only after a sync, and a sound is saved before the journal names it.
-- A whole journal reads back with the same edits and board, even if it loses its last newline. If its first line is whole, it gives a board that's fit to use, whatever comes after that.
+- A journal that's written whole reads back with the same edits and board, even if it loses its last newline. If its first line is whole, it gives a board that's fit to use, whatever comes after that.
 
 **Recordings are kept while they're needed.**
 - `tidy` forgets only whole episodes, oldest first, and the last to go is dated at least `--keep-days` ago.
