@@ -9,8 +9,8 @@ import ./mistakes { Mistake }
 import ./pins { Pins }
 import ./rules {
   adds_only_lost_things, has_known_recordings, has_losses, is_best_cell, is_in_use, is_lost_page,
-  is_plain_reversal, is_resize, is_same_door, reverses_button, reverses_buttons, reverses_pages,
-  spares_button, spares_buttons, spares_pages,
+  is_plain_reversal, is_resize, is_same_door, reverses_buttons, reverses_pages, spares_button,
+  spares_buttons, spares_pages,
 }
 import ./seating
 

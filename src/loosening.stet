@@ -16,13 +16,14 @@ type Search {
   draft: Board,
   pins: Pins,
   untried: Set<ButtonId>,  // The held doors that may still have other doors held for their sake.
-  first_pins: ProofOnly<Pins>,
+  first_pins: ProofOnly<Pins>,  // No draft adds a door that these didn't.
 }
   claim is_laid_out(@board), @mistake.ends_at(@board), are_valid(@pins, @board, @mistake)
   claim is_sound(@draft), is_undo(@board, @mistake, @draft, @overflow)
   claim adds_only_pinned_doors(@draft, @first_pins, @board, @mistake)
   claim every id, _ in @pins.new_doors { @first_pins.new_doors.has(id) }
 
+// Why the search ends.
 spec fn Search.is_further_on_than(self, earlier: Search) -> Bool {
   @untried.size < earlier.untried.size
     or @untried.size == earlier.untried.size and @pins.count() < earlier.pins.count()

@@ -8,10 +8,7 @@
 // 4. Once every page has a way to it, each pin that can be is taken back (loosening.stet).
 part proofs/repairs
 
-import ./boards {
-  Board, ButtonId, PageId, Place, Routes, home, is_closed, is_laid_out, is_nearest_first,
-  is_reachable, is_same, is_sound,
-}
+import ./boards { Board, ButtonId, PageId, Place, Routes, home, is_same, is_sound }
 import ./drafts { adds_only_pinned_doors, are_valid, drafted }
 import ./loosening
 import ./mistakes { Door, Mistake }

@@ -1,4 +1,4 @@
-import ./boards { PageId, home }
+import ./boards { PageId }
 import ./requests { RenamePage, Request, Swap }
 import ./samples {
   add, add_page, at, button, drinks, drinks_door, fifth, hide, link, move, no, perform, record,
