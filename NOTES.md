@@ -35,7 +35,7 @@
 - Of two buttons that left one cell in different slips, the one that had it last gets it. The other goes to the nearest free cell, even if a slip has since put it back in that very cell.
 - A button or a page that the mistake added stays if it's no longer as the mistake left it. A link stays, and a door that the mistake unhid stays visible, if it has become the only way to a page.
 - If a page or a door that one slip added has to stay, the newer slips to it are still reversed. If a newer slip removed such a page, and work done between the slips uses it, it comes back with a new door.
-- A door that has to stay still goes back like any moved button, from another page too. It stays on the page that it's on if going back would cut a page off or leave a removed button no room, or if its old page is one that a slip added and nothing else keeps. Very rarely it also stays because a button that would take its cell would cut a page off.
+- A door that has to stay still goes back like any moved button, from another page too. With one exception, it stays on the page that it's on only if going back would cut a page off or leave a removed button no room, or if its old page is one that a slip added and nothing else keeps. The exception is very rare: it may stay because a button that would take its cell would cut a page off.
 - A restored page that has no way to it, even through another restored page, gets a new door, if possible where an old one was, and otherwise on the overflow page. A page that a slip added stays if the old door was on it. A door that `--leave` names doesn't count as an old one. Very rarely, new doors get other places or numbers than this would give.
 
 ### The preview
